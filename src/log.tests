@@ -1,0 +1,48 @@
+const heading = "time,event,blocks,crew\n"
+
+fn problem_in(text: Str) -> Text {
+  _ = parse("log.csv", text) catch bad { return "{bad.line}: {bad.problem}" }
+  "none"
+}
+
+test "each row becomes an entry that knows its line" {
+  text = "{heading}1970-01-01 00:05,made,40,\n\n1970-01-01 01:00,requested,12,\"Nyame, Yɛ\"\n"
+  expect parse("log.csv", text) == [
+    Entry { time: 5, kind: :made, blocks: 40, file: "log.csv", line: 2 },
+    Entry { time: 60, kind: :requested, blocks: 12, crew: "Nyame, Yɛ", file: "log.csv", line: 4 },
+  ]
+}
+
+test "a spreadsheet's habits are accepted" {
+  text = "\u{feff}Blocks; Event ;Note;Time\r\n;;;\r\n 3 ;Discarded;cracked;1970-01-01 1:00:00\r\n"
+  expect parse("", text) == [Entry { time: 60, kind: :discarded, blocks: 3, line: 3 }]
+}
+
+test "a bad row is refused, with its line and its cell" {
+  expect problem_in("{heading}2026-08-04 05:30,made,1,\nnoon,made,1,\n")
+    == `3: time should be a time such as 2026-08-04 05:30, and not "noon"`
+  expect problem_in("{heading}2026-08-04 05:30,sold,1,\n")
+    == `2: event should be made, requested, collected or discarded, and not "sold"`
+  expect problem_in("{heading}2026-08-04 05:30,made\n").starts_with("2: ")
+
+  blocks = each("", "-1", "2.5", "4294967296")
+  expect problem_in("{heading}2026-08-04 05:30,made,{blocks},\n")
+    == "2: blocks should be a whole number from 0 to 4,294,967,295, and not \"{blocks}\""
+}
+
+test "a log needs its heading" {
+  expect problem_in("") == `1: the heading has no "time" column`
+  expect problem_in("time,event\n") == `1: the heading has no "blocks" column`
+}
+
+test "every row that's written is read back" (rows: List<(u16, Kind, u32)>) {
+  var text = "{heading}"
+  for (minute, kind, blocks) in rows {
+    text.add("{clock.date_of(minute)} {clock.time_text(minute)},{kind.name},{blocks},\n")
+  }
+
+  expect parse("", text).map(entry => (entry.time, entry.kind, entry.blocks))
+    == rows.map(((minute, kind, blocks)) => (Int(minute), kind, blocks))
+}
+
+test "no text makes the reader panic" (text: Text) { _ = problem_in("{heading}{text}") }
