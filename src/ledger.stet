@@ -1,0 +1,148 @@
+// The running totals, which are the heights of the cumulative curves at any minute.
+import ./clock { Minute }
+import ./log { Entry, Kind }
+
+// The blocks that have been counted by the end of a minute.
+pub data Totals {
+  made: Int = 0,
+  requested: Int = 0,
+  collected: Int = 0,
+  discarded: Int = 0,
+  // Blocks that were collected when no request was open for them.
+  unrequested: Int = 0,
+}
+
+pub fn Totals.taken(self) -> Int { @collected + @discarded }
+
+// This is negative if the logs have more ice leaving than was made.
+pub fn Totals.stock(self) -> Int { @made - @taken() }
+
+// Blocks collected with no request count as wanted on the spot, or they would fill a later order.
+pub fn Totals.wanted(self) -> Int { @requested + @unrequested }
+
+// The blocks that waiting crews have yet to collect.
+pub fn Totals.owed(self) -> Int { @wanted() - @collected }
+
+// The totals from this minute until the next step. All of a minute's rows make one step, since a
+// log can't be trusted to have them in order.
+pub data Step { time: Minute, totals: Totals }
+
+// The blocks in all the rows of one kind, up to and including a minute.
+pub spec fn logged(entries: [Entry], kind: Kind, until: Int) -> Int {
+  entries.sum(entry => if entry.kind == kind and entry.time <= until { entry.blocks } else { 0 })
+}
+
+pub spec fn agrees(totals: Totals, entries: [Entry], until: Int) -> Bool {
+  totals.made == logged(entries, :made, until)
+    and totals.requested == logged(entries, :requested, until)
+    and totals.collected == logged(entries, :collected, until)
+    and totals.discarded == logged(entries, :discarded, until)
+}
+
+pub spec fn is_in_time_order(entries: [Entry]) -> Bool {
+  every j in 0..entries.size {
+    every i in 0..j { entries[i].time <= entries[j].time }
+  }
+}
+
+pub spec fn is_rising(steps: [Step]) -> Bool {
+  every j in 0..steps.size {
+    every i in 0..j { steps[i].time < steps[j].time }
+  }
+}
+
+pub type Ledger { pub readonly entries: List<Entry>, pub readonly steps: List<Step> }
+  claim is_in_time_order(@entries) and is_rising(@steps)
+  claim every step in @steps { agrees(step.totals, @entries, step.time) }
+  claim every entry in @entries {
+    any step in @steps { step.time == entry.time }
+  }
+
+// Rows of the same minute stay in the order they're given.
+pub fn Ledger.new(take entries: List<Entry>) -> Ledger {
+  // No row is lost or counted twice.
+  claim is_permutation(result.entries, old entries)
+
+  entries.sort_by_int(entry => entry.time)
+  steps = running_totals(entries)
+  Ledger { entries, steps }
+}
+
+fn running_totals(entries: [Entry]) -> List<Step> {
+  proved require is_in_time_order(entries)
+  claim is_rising(result)
+  claim every step in result { agrees(step.totals, entries, step.time) }
+  claim every entry in entries {
+    any step in result { step.time == entry.time }
+  }
+
+  var steps = List<Step>(), totals = Totals {}
+  for index, entry in entries {
+    invariant is_rising(steps)
+    invariant every step in steps { agrees(step.totals, entries, step.time) }
+    invariant index == entries.size or every step in steps { step.time < entries[index].time }
+    invariant every i in 0..index {
+      (index < entries.size and entries[i].time == entries[index].time)
+        or any step in steps { step.time == entries[i].time }
+    }
+
+    invariant totals.made == all_logged(entries[..index], :made)
+    invariant totals.requested == all_logged(entries[..index], :requested)
+    invariant totals.collected == all_logged(entries[..index], :collected)
+    invariant totals.discarded == all_logged(entries[..index], :discarded)
+
+    match entry.kind {
+      :made => totals.made += entry.blocks
+      :requested => totals.requested += entry.blocks
+      :collected => totals.collected += entry.blocks
+      :discarded => totals.discarded += entry.blocks
+    }
+
+    if index + 1 == entries.size or entries[index + 1].time > entry.time {
+      totals.unrequested = max(totals.unrequested, totals.collected - totals.requested)
+      proof logged_is_prefix(entries, index + 1, entry.time, :made)
+      proof logged_is_prefix(entries, index + 1, entry.time, :requested)
+      proof logged_is_prefix(entries, index + 1, entry.time, :collected)
+      proof logged_is_prefix(entries, index + 1, entry.time, :discarded)
+      steps.push(Step { time: entry.time, totals })
+    }
+  }
+
+  steps
+}
+
+spec fn all_logged(entries: [Entry], kind: Kind) -> Int {
+  entries.sum(entry => if entry.kind == kind { entry.blocks } else { 0 })
+}
+
+proof fn logged_is_prefix(entries: [Entry], count: Int, until: Int, kind: Kind) {
+  require 0 <= count <= entries.size
+  require every i in 0..entries.size { (entries[i].time <= until) == (i < count) }
+  claim logged(entries, kind, until) == all_logged(entries[..count], kind)
+
+  if entries.size > 0 {
+    logged_is_prefix(entries[..entries.size - 1], min(count, entries.size - 1), until, kind)
+  }
+}
+
+// How many steps there have been by the end of this minute.
+pub fn Ledger.steps_by(self, minute: Minute) -> Size {
+  claim result <= @steps.size
+  claim every i in 0..@steps.size { (@steps[i].time <= minute) == (i < result) }
+
+  @steps.partition_point(step => step.time <= minute)
+}
+
+pub fn Ledger.totals_after(self, step_count: Size) -> Totals {
+  if step_count == 0 { Totals {} } else { @steps[step_count - 1].totals }
+}
+
+pub fn Ledger.at(self, minute: Minute) -> Totals {
+  claim agrees(result, @entries, minute)
+
+  // Blocks made always equal blocks collected, discarded and in stock.
+  claim logged(@entries, :made, minute)
+    == logged(@entries, :collected, minute) + logged(@entries, :discarded, minute) + result.stock()
+
+  @totals_after(@steps_by(minute))
+}
