@@ -1,0 +1,52 @@
+import ./helpers { Row, collected, discarded, last_minute, ledger_of, made, requested }
+import ./model
+
+fn line_at(books: Ledger, minute: Minute) -> List<Text> {
+  queue = Queue.new(books)
+  queue.waiting_at(books, minute)
+    .map(order => "{order.crew} {order.received(books.at(minute))}/{order.blocks}")
+}
+
+test "a partly filled order keeps its place" {
+  books = Ledger.new([
+    made(0, 6),
+    requested(1, 10, "Ama"),
+    collected(2, 6),
+    requested(3, 2, "Kofi"),
+    made(4, 20),
+    collected(5, 5),
+    collected(6, 1),
+  ])
+
+  expect line_at(books, 3) == ["Ama 6/10", "Kofi 0/2"]
+  expect line_at(books, 5) == ["Kofi 1/2"]
+  expect line_at(books, 6).is_empty()
+  queue = Queue.new(books)
+  expect queue.orders.map(order => order.filled_at(books)) == [5, 6]
+}
+
+test "requests of the same minute line up as they were written" {
+  books = Ledger.new([requested(5, 1, "Yaw"), requested(5, 9, "Ama"), requested(4, 2, "Kofi")])
+  expect line_at(books, 5) == ["Kofi 0/2", "Yaw 0/1", "Ama 0/9"]
+  expect Queue.new(books).orders[0].filled_at(books) is none
+}
+
+test "the oldest ice goes first, whether it's collected or discarded" {
+  books =
+    Ledger.new([made(0, 5), made(10, 5), collected(20, 4), discarded(30, 1), collected(40, 5)])
+  expect [-1, 0, 20, 30, 40].map(minute => oldest_ice(books, minute)) == [none, 0, 0, 10, none]
+}
+
+test "the line and the oldest ice match the model's" (rows: List<Row>) {
+  books = ledger_of(rows)
+  queue = Queue.new(books)
+  var house = model.House {}
+  for minute in 0..=last_minute {
+    house.run_minute(rows.filter(row => row.time == minute))
+    expect oldest_ice(books, minute) == house.ice.first()
+    expect queue.waiting_at(books, minute).map(order => model.Crew {
+      asked_at: order.time,
+      needs: order.blocks - order.received(books.at(minute)),
+    }) == house.line
+  }
+}
