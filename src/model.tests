@@ -41,3 +41,14 @@ fn House.hand_over(edit self) {
   @line[0].needs -= 1
   if @line[0].needs == 0 { _ = @line.remove(0) }
 }
+
+// Sets ice aside for each crew in turn, and says which of them don't get all that they need.
+pub fn House.who_is_short(self) -> List<Bool> {
+  var unclaimed = @ice.size, answers = List<Bool>()
+  for crew in @line {
+    answers.push(unclaimed < crew.needs)
+    unclaimed -= min(unclaimed, crew.needs)
+  }
+
+  answers
+}

@@ -1,0 +1,47 @@
+import ./helpers { Row, collected, discarded, last_minute, ledger_of, made, requested }
+import ./model
+
+fn waits(entries: [Entry], until: Minute) -> List<Wait> {
+  books = Ledger.new(copy entries)
+  Queue.new(books).orders.map(order => wait_until(books, order, order.filled_at(books) else until))
+}
+
+test "a wait beside enough ice isn't blamed on shortage" {
+  expect waits([made(0, 10), requested(5, 10), collected(45, 10)], 99)
+    == [Wait { short: 0, ice_there: 40 }]
+}
+
+test "the blame stops when the ice is made, and not when it's collected" {
+  expect waits([made(0, 9), requested(5, 10), made(35, 1), collected(45, 10)], 99)
+    == [Wait { short: 30, ice_there: 10 }]
+}
+
+test "ice that's owed to an earlier crew isn't there for a later one" {
+  expect waits([made(0, 10), requested(0, 10), requested(0, 10)], 20)
+    == [Wait { short: 0, ice_there: 20 }, Wait { short: 20, ice_there: 0 }]
+}
+
+test "a discard can put a waiting order short" {
+  expect waits([made(0, 10), requested(0, 10), discarded(5, 1), made(12, 1)], 20)
+    == [Wait { short: 7, ice_there: 13 }]
+}
+
+test "a partly filled order only needs the rest" {
+  expect waits([made(0, 6), requested(0, 10), collected(5, 6), made(8, 4), collected(20, 4)], 99)
+    == [Wait { short: 8, ice_there: 12 }]
+}
+
+test "each minute of each wait is blamed as the model blames it" (rows: List<Row>) {
+  books = ledger_of(rows)
+  line = Queue.new(books)
+  var house = model.House {}
+  for minute in 0..=last_minute {
+    house.run_minute(rows.filter(row => row.time == minute))
+    blamed = line.waiting_at(books, minute).map(order => {
+      wait_until(books, order, minute + 1).short > wait_until(books, order, minute).short
+    })
+
+    expect blamed == house.who_is_short()
+    expect crews_short(line, books.at(minute), minute) == blamed.count(is_blamed => is_blamed)
+  }
+}
