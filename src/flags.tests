@@ -1,0 +1,44 @@
+import ./helpers { Row, collected, discarded, last_minute, ledger_of, made, requested }
+import ./model
+
+fn flags_of(entries: [Entry]) -> List<Flag> {
+  books = Ledger.new(copy entries)
+  find(books, Queue.new(books))
+}
+
+test "a negative stock is flagged at the row that overdrew it" {
+  entries = [made(0, 5), discarded(1, 6), discarded(1, 2), made(1, 1), discarded(2, 1), made(3, 3)]
+  expect flags_of(entries) == [Flag { entry: discarded(1, 2), problem: :negative_stock(-3, 3) }]
+  expect flags_of([discarded(0, 1)])[0].problem == :negative_stock(-1, none)
+}
+
+test "ice may be taken in the minute that it's made, whichever row comes first" {
+  expect flags_of([collected(1, 5), requested(1, 5), made(1, 5)]).is_empty()
+}
+
+test "blocks that nobody requested are flagged" {
+  expect flags_of([made(0, 20), requested(1, 5), collected(2, 8), requested(3, 3)])
+    == [Flag { entry: collected(2, 8), problem: :unrequested(3) }]
+}
+
+test "a crew that collects out of turn is flagged, and a missing name or a capital isn't" {
+  line = [made(0, 20), requested(1, 5, "Ama"), requested(2, 5, "Kofi")]
+  expect flags_of(line + [collected(3, 5, "Kofi")]).map(flag => flag.problem)
+    == [:out_of_turn("Ama")]
+  expect flags_of(line + [collected(3, 5, "AMA"), collected(4, 5)]).is_empty()
+}
+
+test "a minute is under a flag exactly when the model is missing blocks" (rows: List<Row>) {
+  books = ledger_of(rows)
+  found = find(books, Queue.new(books))
+  var house = model.House {}
+  for minute in 0..=last_minute {
+    house.run_minute(rows.filter(row => row.time == minute))
+    expect (house.missing > 0) == found.any(flag => {
+      flag.problem is :negative_stock(_, until) and flag.entry.time <= minute < (until else 99)
+    })
+  }
+
+  expect found.sum(flag => if flag.problem is :unrequested(blocks) { blocks } else { 0 })
+    == books.at(last_minute).unrequested
+}
