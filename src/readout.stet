@@ -1,0 +1,92 @@
+// The measurements at the cursor, in words and numbers.
+import extra/term_ui as ui
+import extra/tui { Run }
+import ./blame
+import ./clock { Minute, length_text, moment_text }
+import ./ledger { Totals }
+import ./queue { Order }
+import ./season { Season }
+import ./styles
+
+const order_headings = ["Asked", "Blocks", "Waited", "Ice short", "Ice there"]
+const order_widths = [16, 9, 11, 11, 11]
+
+pub fn show(season: Season, cursor: Minute, rows: Size) {
+  ui.column(height: :fixed(rows), () => {
+    ui.styled_text(headline(season, cursor), wraps: false)
+    ui.label(balance(season.books.at(cursor)), style: styles.faint)
+    ui.with_size((_, rows_left) => nearby_orders(season, cursor, rows_left))
+  })
+}
+
+fn headline(season: Season, cursor: Minute) -> List<Run> {
+  stock = season.books.at(cursor).stock()
+  gap = Run { text: "  " }
+  var runs: List<Run> = [Run { text: moment_text(cursor), style: styles.strong }, gap]
+  if stock < 0 {
+    runs.push(Run { text: "Stock {stock.with_commas()} is impossible", style: styles.impossible })
+  } else {
+    runs.push(Run { text: "Stock {stock.with_commas()}", style: styles.ice })
+  }
+
+  if queue.oldest_ice(season.books, cursor) is some(made_at) {
+    runs += [gap, Run { text: "Oldest ice {length_text(cursor - made_at)}", style: styles.ice }]
+  }
+
+  waiting = season.line.waiting_at(season.books, cursor)
+  first = waiting.first() else return runs + [gap, Run { text: "Nobody waiting" }]
+  text = "{waiting.size} waiting, up to {length_text(cursor - first.time)}"
+  runs + [gap, Run { text, style: styles.waiting }]
+}
+
+fn balance(totals: Totals) -> Text {
+  "{totals.made.with_commas()} made = {totals.collected.with_commas()} collected"
+    + " + {totals.discarded.with_commas()} discarded + {totals.stock().with_commas()} in stock"
+}
+
+// Lists the line from its front. Any rows left over go to the orders that were filled last.
+fn nearby_orders(season: Season, cursor: Minute, rows: Size) {
+  if rows < 2 { return }
+  totals = season.books.at(cursor)
+  front = season.line.filled_by(totals.collected)
+  end = min(season.line.placed_by(cursor), front + rows - 1)
+
+  order_row("Crew", order_headings.map(heading => "{heading}"), styles.faint)
+  for order in season.line.orders[max(end - (rows - 1), 0)..end] {
+    style = if order.is_filled(totals) {
+      styles.faint
+    } else if blame.is_short(order, totals) {
+      styles.short
+    } else {
+      styles.waiting
+    }
+
+    order_row(crew_name(order), order_cells(season, order, cursor), style)
+  }
+}
+
+fn order_row(crew: Str, cells: [Text], style: tui.Style) {
+  ui.row(height: :fixed(1), gap: 1, () => {
+    ui.label(crew, style: style, width: :fixed(17))
+    for column, cell in cells {
+      ui.label(cell, style: style, align: :right, width: :fixed(order_widths[column]))
+    }
+  })
+}
+
+pub fn crew_name(order: Order) -> Text {
+  if order.crew.is_empty() { "(no name)" } else { order.crew }
+}
+
+// The order as it stood at this minute.
+pub fn order_cells(season: Season, order: Order, minute: Minute) -> List<Text> {
+  until = min(order.filled_at(season.books) else minute, minute)
+  wait = blame.wait_until(season.books, order, until)
+  [
+    moment_text(order.time),
+    "{order.received(season.books.at(minute))}/{order.blocks}",
+    length_text(wait.minutes()),
+    length_text(wait.short),
+    length_text(wait.ice_there),
+  ]
+}
