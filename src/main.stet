@@ -8,13 +8,17 @@ import system
 import terminal
 import extra/term_ui as ui
 import ./app { App }
+import ./demo
 import ./log { Entry }
 import ./season { Season }
 import ./view
 
 // Draws the ice made and taken at an ice house. Each LOG is a CSV file with the columns time, event
 // (made, requested, collected or discarded), blocks and, if you like, crew.
-data Options { logs: List<cli.File> } where not logs.is_empty(), "name at least one log"
+data Options {
+  logs: List<cli.File>,
+  demo: Bool,  // show a made-up season
+} where demo == logs.is_empty(), "name one or more logs, or else pass --demo"
 
 Options is cli.Cli { logs as "LOG" }
 
@@ -70,7 +74,7 @@ fn run_on_screen(season: Season) -> ui.Ending {
 
 fn main() -> u8 {
   options = cli.read<Options>("icehouse") catch e { return cli.report(e) }
-  entries = read_logs(options.logs) catch failure {
+  entries = (if options.demo { demo.entries() } else { read_logs(options.logs) }) catch failure {
     return io.report(1, "icehouse: {system.unquoted_line(failure.message)}")
   }
 

@@ -68,3 +68,10 @@ test "it asks for a log if there's none" {
   Env.arguments = []
   expect main() == 2
 }
+
+test "the demo needs no files" {
+  run_as_written()
+  Env.arguments = ["--demo"]
+  Stdin.after(1s, "q")
+  expect main() == 0 and Stdout.out.contains("1 Jul – 30 Sep 2026")
+}
