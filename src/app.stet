@@ -1,9 +1,10 @@
 // Where the manager is looking, and the ways that she can move. This module knows nothing about the
 // screen.
+import ./curves { Pair }
 import ./season { Season }
 import ./window { Direction, Window }
 
-pub data App { window: Window }
+pub data App { window: Window, pair: Pair = :ice }
 
 pub fn App.new(season: Season) -> App {
   steps = season.books.steps

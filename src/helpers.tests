@@ -2,6 +2,7 @@
 import ./clock { Minute }
 import ./ledger { Ledger }
 import ./log { Entry, Kind }
+import ./season { Season }
 
 pub fn made(time: Minute, blocks: u32) -> Entry { Entry { time, kind: :made, blocks } }
 
@@ -27,3 +28,20 @@ pub fn entries_of(rows: [Row]) -> List<Entry> {
 }
 
 pub fn ledger_of(rows: [Row]) -> Ledger { Ledger.new(entries_of(rows)) }
+
+// Ama is left four blocks short until 07:00, and Kofi waits behind her.
+pub const short_morning = """
+  time,event,blocks,crew
+  2026-08-03 22:00,made,20,
+  2026-08-04 04:00,requested,12,Yaw
+  2026-08-04 04:30,collected,12,Yaw
+  2026-08-04 04:45,discarded,2,
+  2026-08-04 05:00,requested,10,Ama
+  2026-08-04 05:10,collected,6,Ama
+  2026-08-04 06:00,requested,5,Kofi
+  2026-08-04 07:00,made,30,
+  2026-08-04 07:15,collected,4,Ama
+  2026-08-04 07:30,collected,5,Kofi
+  """
+
+pub fn season_of(text: Str) -> Season { Season.new(log.parse("log.csv", text)) }

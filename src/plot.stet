@@ -6,7 +6,7 @@ import ./styles
 const braille_blank = 0x2800
 const dot_bits: [[u8; 2]; 4] = [[0x01, 0x08], [0x02, 0x10], [0x04, 0x20], [0x40, 0x80]]
 
-data Cell { dots: u8 = 0, mark: Char = ' ', style: Style = Style {} }
+data Cell { dots: u8 = 0, mark: Char = ' ', style: Style = Style {}, is_label: Bool = false }
 
 pub type Plot { columns: Int, rows: Int, cells: List<Cell> }
 
@@ -39,6 +39,22 @@ pub fn Plot.mark_behind(edit self, column: Int, row: Int, mark: Char, style: Sty
 pub fn Plot.mark_over(edit self, column: Int, row: Int, mark: Char, style: Style) {
   index = @index_of(column, row)
   @cells[index] = Cell { mark, style }
+}
+
+// Writes ASCII text at the first (column, row) where it fits and hides no curve or other label. If
+// there's no such place, it's left out.
+pub fn Plot.label(edit self, text: Str, places: [(Int, Int)]) {
+  (column, row) = places.first_where(place => @has_room(place.0, place.1, text.size)) else return
+  for offset, byte in text.bytes {
+    index = @index_of(column + offset, row)
+    @cells[index] = Cell { mark: Char(byte), style: styles.strong, is_label: true }
+  }
+}
+
+fn Plot.has_room(self, column: Int, row: Int, width: Int) -> Bool {
+  if column < 0 or column + width > @columns or row < 0 or row >= @rows { return false }
+  first = @index_of(column, row)
+  @cells[first..first + width].all(cell => cell.dots == 0 and not cell.is_label)
 }
 
 pub fn Plot.draw(self, edit frame: Frame, left: Int) {

@@ -6,6 +6,7 @@ pub const plain = Style {}
 pub const strong = Style { bold: true }
 pub const faint = Style { dim: true }
 pub const ice = Style { color: :cyan, bold: true }
+pub const taken = Style { color: :green, bold: true }
 pub const waiting = Style { color: :yellow, bold: true }
 pub const short = Style { color: :red, bold: true }
 pub const impossible = Style { color: :magenta, bold: true, reverse: true }

@@ -1,6 +1,7 @@
 // What the screen shows, and what each key does.
 import extra/term_ui as ui
 import ./app { App }
+import ./chart
 import ./clock
 import ./readout
 import ./season { Season }
@@ -10,9 +11,11 @@ import ./window { Window }
 // This runs again after every key, so the state changes only inside a key's handler.
 pub fn show(edit app: App, season: Season) {
   ui.label("Ice Made and Taken  {period_text(app.window)}", style: styles.strong)
-  ui.spacer()
+  ui.styled_text(chart.legend(app.pair), wraps: false)
+  ui.canvas((edit frame) => chart.draw(edit frame, season, app.window, app.pair))
   readout.show(season, app.window.cursor, 8)
   movement_keys(edit app, season)
+  if ui.is_pressed(:tab) or is_typed("c") { app.pair = app.pair.other() }
   if is_typed("q") { ui.quit() }
 }
 

@@ -1,22 +1,5 @@
 // A Session runs the view with no terminal.
-import ./log
-
-// Ama is left four blocks short until 07:00, and Kofi waits behind her.
-const short_morning = """
-  time,event,blocks,crew
-  2026-08-03 22:00,made,20,
-  2026-08-04 04:00,requested,12,Yaw
-  2026-08-04 04:30,collected,12,Yaw
-  2026-08-04 04:45,discarded,2,
-  2026-08-04 05:00,requested,10,Ama
-  2026-08-04 05:10,collected,6,Ama
-  2026-08-04 06:00,requested,5,Kofi
-  2026-08-04 07:00,made,30,
-  2026-08-04 07:15,collected,4,Ama
-  2026-08-04 07:30,collected,5,Kofi
-  """
-
-fn season_of(text: Str) -> Season { Season.new(log.parse("log.csv", text)) }
+import ./helpers { season_of, short_morning }
 
 fn render(edit session: ui.Session, edit app: App, season: Season) -> Text {
   session.render((edit provider) => with ui.View = edit provider { show(edit app, season) }).text()
@@ -56,4 +39,9 @@ test "a negative stock is shown as it is, and called impossible" {
 test "the title follows the zoom" {
   expect screen_after("").contains("3 Aug – 4 Aug 2026")
   expect screen_after("5").contains("Tue 4 Aug 2026, 02:00–07:59")
+}
+
+test "Tab swaps the ice's curves for the boats'" {
+  expect screen_after("").contains("made ⠒⠒ taken")
+  expect screen_after("\t").contains("requested ⠒⠒ collected")
 }

@@ -1,0 +1,59 @@
+// The two pairs of cumulative curves. In each, blocks come in along the upper curve and leave along
+// the lower one, so the gap upward is how many are there, and the gap across is how long they stay.
+import ./clock { Minute }
+import ./ledger { Totals }
+import ./queue
+import ./season { Season }
+
+pub table Pair | upper_name: Str | lower_name: Str | gap_name: Str {
+  ice          | "made"          | "taken"         | "in stock"
+  boats        | "requested"     | "collected"     | "owed"
+}
+
+pub fn Pair.other(self) -> Pair {
+  if self is :ice { :boats } else { :ice }
+}
+
+pub fn Pair.upper(self, totals: Totals) -> Int {
+  match self {
+    :ice => totals.made
+    :boats => totals.wanted()
+  }
+}
+
+pub fn Pair.lower(self, totals: Totals) -> Int {
+  match self {
+    :ice => totals.taken()
+    :boats => totals.collected
+  }
+}
+
+// When the next block to leave came in, or none if there's none between the curves.
+pub fn Pair.waiting_since(self, season: Season, minute: Minute) -> Minute? {
+  match self {
+    :ice => queue.oldest_ice(season.books, minute)
+    :boats => season.line.waiting_at(season.books, minute).first()?.time
+  }
+}
+
+pub type Shade = stock | ice_there | short | impossible
+
+// The heights from `low` to `high`.
+pub data Band { shade: Shade, low: Int, high: Int }
+
+pub fn Pair.bands(self, totals: Totals) -> List<Band> {
+  (upper, lower) = (@upper(totals), @lower(totals))
+  supplied = lower + max(totals.stock(), 0)
+  needed = lower + totals.owed()
+  between: List<Band> = match self {
+    :ice => [
+      Band { shade: :stock, low: lower, high: upper },
+      Band { shade: :impossible, low: upper, high: lower },
+    ]
+    :boats => [Band { shade: :ice_there, low: lower, high: min(supplied, needed) }]
+  }
+
+  (between + [Band { shade: :short, low: supplied, high: needed }]).filter(
+    band => band.low < band.high
+  )
+}
