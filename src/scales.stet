@@ -21,6 +21,10 @@ pub fn TimeScale.minutes_at(self, dot: Int) -> (Minute, Minute) {
   (@start + dot * @span / @dots(), @start + ((dot + 1) * @span - 1) / @dots())
 }
 
+pub fn TimeScale.minutes_in(self, column: Int) -> (Minute, Minute) {
+  (@minutes_at(column * dots_across).0, @minutes_at((column + 1) * dots_across - 1).1)
+}
+
 const tick_intervals = [
   5,
   10,
@@ -133,5 +137,5 @@ test "every minute is drawn in the column that the cursor has for it" (
   minute = scale.start + at % scale.span
   column = scale.column_of(minute)
   expect 0 <= column < scale.columns
-  expect scale.minutes_at(column * 2).0 <= minute <= scale.minutes_at(column * 2 + 1).1
+  expect scale.minutes_in(column).0 <= minute <= scale.minutes_in(column).1
 }

@@ -5,6 +5,7 @@ import ./chart
 import ./clock
 import ./readout
 import ./season { Season }
+import ./strips
 import ./styles
 import ./window { Window }
 
@@ -13,6 +14,7 @@ pub fn show(edit app: App, season: Season) {
   ui.label("Ice Made and Taken  {period_text(app.window)}", style: styles.strong)
   ui.styled_text(chart.legend(app.pair), wraps: false)
   ui.canvas((edit frame) => chart.draw(edit frame, season, app.window, app.pair))
+  ui.canvas(height: :fixed(3), (edit frame) => strips.draw(edit frame, season.books, app.window))
   readout.show(season, app.window.cursor, 8)
   movement_keys(edit app, season)
   if ui.is_pressed(:tab) or is_typed("c") { app.pair = app.pair.other() }
