@@ -4,7 +4,14 @@ import ./curves { Pair }
 import ./season { Season }
 import ./window { Direction, Window }
 
-pub data App { window: Window, pair: Pair = :ice }
+pub data App {
+  window: Window,
+  pair: Pair = :ice,
+  // The shortage that she last traced. Several can share a fall, so the cursor alone doesn't say.
+  traced: Size? = none,
+  // Why the last key did nothing.
+  notice: Text = "",
+}
 
 pub fn App.new(season: Season) -> App {
   steps = season.books.steps
@@ -19,4 +26,50 @@ pub fn App.go_to_row(edit self, season: Season, direction: Direction) {
   }
 
   if season.books.steps.get(index) is some(step) { @window.jump_to(step.time) }
+}
+
+// The shortage that the cursor is in, or that the stock is falling toward.
+pub fn App.shortage_at_cursor(self, season: Season) -> Size? {
+  cursor = @window.cursor
+  if @traced is some(index) and season.shortages[index].fall?.began == cursor { return index }
+
+  next = season.shortages.partition_point(each => each.finish is some(finish) and finish <= cursor)
+  shortage = try season.shortages.get(next)
+  if (shortage.fall?.began else shortage.start) <= cursor { next } else { none }
+}
+
+pub fn App.go_to_shortage(edit self, season: Season, direction: Direction) {
+  found = match direction {
+    :back => season.shortages.last_where(each => each.start < @window.cursor)
+    :forward => season.shortages.first_where(each => each.start > @window.cursor)
+  }
+
+  if found is some(shortage) {
+    @window.jump_to(shortage.start)
+    @traced = none
+  } else {
+    @notice = "There's no {if direction is :back { "earlier" } else { "later" }} shortage."
+  }
+}
+
+// Goes back to when the stock began falling, or from there, forward to the shortage again.
+pub fn App.trace_back(edit self, season: Season) {
+  index = @shortage_at_cursor(season) else {
+    @notice = "There's no shortage here to trace. Press n or p to find one."
+    return
+  }
+
+  shortage = season.shortages[index]
+  fall = shortage.fall else {
+    @notice = "The stock wasn't falling before this shortage."
+    return
+  }
+
+  if @window.cursor == fall.began {
+    @window.jump_to(shortage.start)
+    @traced = none
+  } else {
+    @window.frame(fall.began, shortage.start)
+    @traced = index
+  }
 }

@@ -6,6 +6,7 @@ import ./ledger { Totals }
 import ./plot { Plot }
 import ./scales { BlockScale, TimeScale, dots_across }
 import ./season { Season }
+import ./shortages { Shortage }
 import ./styles
 import ./window { Window }
 
@@ -40,7 +41,13 @@ pub fn legend(pair: Pair) -> List<Run> {
 }
 
 // The bottom row of the frame is the time axis.
-pub fn draw(edit frame: Frame, season: Season, shown: Window, pair: Pair) {
+pub fn draw(
+  edit frame: Frame,
+  season: Season,
+  shown: Window,
+  pair: Pair,
+  traced: Shortage? = none,
+) {
   if frame.columns <= margin or frame.rows < 2 { return }
   times = TimeScale { start: shown.start, span: shown.span, columns: frame.columns - margin }
   before = season.books.at(shown.start - 1)
@@ -52,6 +59,7 @@ pub fn draw(edit frame: Frame, season: Season, shown: Window, pair: Pair) {
   draw_curve(edit plot, heights, totals.map(each => pair.lower(each)), styles.taken)
   draw_curve(edit plot, heights, totals.map(each => pair.upper(each)), upper_style(pair))
   shade_bands(edit plot, heights, pair, samples)
+  if traced is some(shortage) { draw_fall(edit plot, times, heights, shortage) }
   draw_rulers(edit plot, times, heights, season, shown.cursor, pair)
   plot.draw(edit frame, margin)
   draw_axes(edit frame, times, heights)
@@ -94,6 +102,28 @@ fn shade_bands(edit plot: Plot, heights: BlockScale, pair: Pair, samples: [Total
       }
     }
   }
+}
+
+// A bracket along the top, from when the stock began falling to the start of the shortage.
+fn draw_fall(edit plot: Plot, times: TimeScale, heights: BlockScale, shortage: Shortage) {
+  fall = shortage.fall else return
+  (from, to) = (times.column_of(fall.began), times.column_of(shortage.start))
+  for column in max(from, 0)..=min(to, times.columns - 1) {
+    if column == from or column == to {
+      for row in 1..heights.rows { plot.mark_behind(column, row, '╎', styles.falling) }
+    }
+
+    mark = if column == to { '╮' } else if column == from { '╭' } else { '╌' }
+    plot.mark_behind(column, 0, mark, styles.falling)
+  }
+
+  text = " stock falling "
+  inside = max(from, 0) + 2
+  plot.label(
+    text,
+    [(if inside + text.size < to { inside } else { from - text.size }, 0)],
+    styles.falling,
+  )
 }
 
 // The rulers meet on the lower curve. One runs up to the upper curve, and the other back to it.

@@ -43,11 +43,11 @@ pub fn Plot.mark_over(edit self, column: Int, row: Int, mark: Char, style: Style
 
 // Writes ASCII text at the first (column, row) where it fits and hides no curve or other label. If
 // there's no such place, it's left out.
-pub fn Plot.label(edit self, text: Str, places: [(Int, Int)]) {
+pub fn Plot.label(edit self, text: Str, places: [(Int, Int)], style: Style = styles.strong) {
   (column, row) = places.first_where(place => @has_room(place.0, place.1, text.size)) else return
   for offset, byte in text.bytes {
     index = @index_of(column + offset, row)
-    @cells[index] = Cell { mark: Char(byte), style: styles.strong, is_label: true }
+    @cells[index] = Cell { mark: Char(byte), style, is_label: true }
   }
 }
 

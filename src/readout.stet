@@ -11,10 +11,11 @@ import ./styles
 const order_headings = ["Asked", "Blocks", "Waited", "Ice short", "Ice there"]
 const order_widths = [16, 9, 11, 11, 11]
 
-pub fn show(season: Season, cursor: Minute, rows: Size) {
+pub fn show(season: Season, cursor: Minute, shortage: Size?, rows: Size) {
   ui.column(height: :fixed(rows), () => {
     ui.styled_text(headline(season, cursor), wraps: false)
     ui.label(balance(season.books.at(cursor)), style: styles.faint)
+    if shortage is some(index) { explain_shortage(season, index) }
     ui.with_size((_, rows_left) => nearby_orders(season, cursor, rows_left))
   })
 }
@@ -42,6 +43,29 @@ fn headline(season: Season, cursor: Minute) -> List<Run> {
 fn balance(totals: Totals) -> Text {
   "{totals.made.with_commas()} made = {totals.collected.with_commas()} collected"
     + " + {totals.discarded.with_commas()} discarded + {totals.stock().with_commas()} in stock"
+}
+
+fn explain_shortage(season: Season, index: Size) {
+  shortage = season.shortages[index]
+  length = if shortage.finish is some(finish) {
+    "for {length_text(finish - shortage.start)}"
+  } else {
+    "and not over"
+  }
+
+  ui.label(
+    "Shortage {index + 1} of {season.shortages.size}: {moment_text(shortage.start)} {length},"
+      + " up to {shortage.most_lacking.with_noun("block", "blocks")} short",
+    style: styles.short,
+  )
+
+  fall = shortage.fall
+    else return ui.text("The stock wasn't falling. The orders were more than it held.")
+  ui.text(
+    "Falling since {moment_text(fall.began)} from {fall.from_stock}:"
+      + " +{fall.made} made -{fall.collected} collected -{fall.discarded} discarded",
+    style: styles.falling,
+  )
 }
 
 // Lists the line from its front. Any rows left over go to the orders that were filled last.

@@ -9,4 +9,5 @@ pub const ice = Style { color: :cyan, bold: true }
 pub const taken = Style { color: :green, bold: true }
 pub const waiting = Style { color: :yellow, bold: true }
 pub const short = Style { color: :red, bold: true }
+pub const falling = Style { color: :red }
 pub const impossible = Style { color: :magenta, bold: true, reverse: true }

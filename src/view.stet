@@ -11,11 +11,26 @@ import ./window { Window }
 
 // This runs again after every key, so the state changes only inside a key's handler.
 pub fn show(edit app: App, season: Season) {
+  ui.intercept_keys(_ => {
+    app.notice.clear()
+    false
+  })
+
+  shortage = app.shortage_at_cursor(season)
   ui.label("Ice Made and Taken  {period_text(app.window)}", style: styles.strong)
   ui.styled_text(chart.legend(app.pair), wraps: false)
-  ui.canvas((edit frame) => chart.draw(edit frame, season, app.window, app.pair))
+  ui.canvas(
+    (edit frame) => chart.draw(
+      edit frame,
+      season,
+      app.window,
+      app.pair,
+      shortage.map(index => season.shortages[index]),
+    )
+  )
   ui.canvas(height: :fixed(3), (edit frame) => strips.draw(edit frame, season.books, app.window))
-  readout.show(season, app.window.cursor, 8)
+  readout.show(season, app.window.cursor, shortage, 7)
+  ui.label(app.notice, style: styles.waiting)
   movement_keys(edit app, season)
   if ui.is_pressed(:tab) or is_typed("c") { app.pair = app.pair.other() }
   if is_typed("q") { ui.quit() }
@@ -45,6 +60,9 @@ fn movement_keys(edit app: App, season: Season) {
   if ui.is_pressed(:end) or is_typed("G") { app.window.jump_to(app.window.last) }
   if is_typed(",") { app.go_to_row(season, :back) }
   if is_typed(".") { app.go_to_row(season, :forward) }
+  if is_typed("p") { app.go_to_shortage(season, :back) }
+  if is_typed("n") { app.go_to_shortage(season, :forward) }
+  if is_typed("b") { app.trace_back(season) }
 
   if ui.is_pressed(:up) or is_typed("+=k") { app.window.zoom_in() }
   if ui.is_pressed(:down) or is_typed("-j") { app.window.zoom_out() }

@@ -45,3 +45,33 @@ test "Tab swaps the ice's curves for the boats'" {
   expect screen_after("").contains("made ⠒⠒ taken")
   expect screen_after("\t").contains("requested ⠒⠒ collected")
 }
+
+test "a shortage is explained, and b goes back to when the stock began falling" {
+  at_shortage = screen_after("gn")
+  expect at_shortage.contains("Tue 4 Aug 05:00 Stock 6")
+  expect at_shortage.contains("Shortage 1 of 1: Tue 4 Aug 05:00 for 2h 00m, up to 9 blocks short")
+  expect at_shortage.contains(
+    "Falling since Tue 4 Aug 04:30 from 20: +0 made -12 collected -2 discarded"
+  )
+
+  traced = screen_after("gnb")
+  expect traced.contains("Tue 4 Aug 04:30 Stock 8") and traced.contains("stock falling")
+  expect screen_after("gnbb").contains("Tue 4 Aug 05:00 Stock 6")
+  expect not screen_after("g").contains("Shortage") and not screen_after(",,").contains("Shortage")
+}
+
+test "the second shortage of one fall stays in view while it's traced" {
+  longer = "{short_morning}\n2026-08-04 07:00,discarded,20,\n2026-08-04 09:00,requested,5,Esi"
+  expect screen_after("b", longer).contains("Shortage 2 of 2: Tue 4 Aug 09:00 and not over")
+  expect screen_after("b", longer).contains("Tue 4 Aug 04:30 Stock 8")
+  expect screen_after("bb", longer).contains("Tue 4 Aug 09:00 Stock 1")
+}
+
+test "a key that can do nothing says why, until the next key" {
+  expect screen_after("n").contains("There's no later shortage.")
+  expect screen_after("b").contains("There's no shortage here")
+  expect not screen_after("n,").contains("There's no")
+
+  no_ice = "time,event,blocks\n2026-08-04 09:00,requested,5"
+  expect screen_after("b", no_ice).contains("The stock wasn't falling before this shortage.")
+}
