@@ -1,10 +1,16 @@
-// Where the manager is looking, and the ways that she can move. This module knows nothing about the
-// screen.
+// Where the manager is looking, and the ways that she can move.
+import ./clock
 import ./curves { Pair }
+import ./lists { Listing }
 import ./season { Season }
 import ./window { Direction, Window }
 
+pub type Page = chart | list(Listing)
+
 pub data App {
+  page: Page = :chart,
+  // The selected row, while a list is open.
+  row: Size = 0,
   window: Window,
   pair: Pair = :ice,
   // The shortage that she last traced. Several can share a fall, so the cursor alone doesn't say.
@@ -14,8 +20,7 @@ pub data App {
 }
 
 pub fn App.new(season: Season) -> App {
-  steps = season.books.steps
-  App { window: Window.new(steps[0].time, steps[steps.size - 1].time) }
+  App { window: Window.new(season.first_minute(), season.last_minute()) }
 }
 
 // Moves to the nearest minute in that direction that has a row in the logs.
@@ -72,4 +77,22 @@ pub fn App.trace_back(edit self, season: Season) {
     @window.frame(fall.began, shortage.start)
     @traced = index
   }
+}
+
+pub fn App.open_list(edit self, season: Season, listing: Listing) {
+  if listing.size(season) == 0 {
+    @notice = "There are no {listing.name}."
+    return
+  }
+
+  @page = :list(listing)
+  @row = listing.row_near(season, @window.cursor)
+}
+
+// Closes the list, and shows its selected row on the chart, close enough to read.
+pub fn App.go_to_listed(edit self, season: Season, listing: Listing) {
+  @page = :chart
+  @traced = none
+  @window.jump_to(listing.time_of(season, @row))
+  @window.zoom_to(min(@window.span, clock.day))
 }

@@ -49,8 +49,7 @@ test "the boats' rulers run up to the blocks requested, and back to the first cr
 
 test "the band is marked where the taken curve is above the made one" {
   season = season_of("{short_morning}\n2026-08-04 08:00,discarded,90,\n2026-08-04 12:00,made,90,")
-  steps = season.books.steps
-  shown = Window.new(steps[0].time, steps[steps.size - 1].time)
+  shown = Window.new(season.first_minute(), season.last_minute())
   expect drawn(season, shown, :ice, (56, 11)).contains("!!!!")
 }
 
@@ -62,7 +61,7 @@ test "any log can be drawn at any size, with the cursor on it" (
   cursor: u8,
 ) {
   season = Season.new(entries_of(rows) + [made(0, 0)])
-  var shown = Window.new(0, season.books.steps[season.books.steps.size - 1].time)
+  var shown = Window.new(0, season.last_minute())
   shown.jump_to(cursor % 25)
   size = (Int(columns % 100), Int(height % 30))
   expect drawn(season, shown, pair, size).contains("●") == (size.0 > margin and size.1 >= 2)

@@ -14,10 +14,10 @@ pub type Problem =
 
 pub data Flag { entry: Entry, problem: Problem }
 
-// Returns the flags in time order.
+// Negative stocks come first, so that lesser flags can't bury them. Each sort is in time order.
 pub fn find(books: Ledger, line: Queue) -> List<Flag> {
   impossible = spells.find(books.steps, :negative_stock).map(spell => flag_negative(books, spell))
-  (impossible + odd_collections(books, line)).sorted_by(flag => flag.entry.time)
+  impossible + odd_collections(books, line)
 }
 
 fn flag_negative(books: Ledger, spell: Spell) -> Flag {

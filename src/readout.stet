@@ -3,6 +3,7 @@ import extra/term_ui as ui
 import extra/tui { Run }
 import ./blame
 import ./clock { Minute, length_text, moment_text }
+import ./flags { Flag }
 import ./ledger { Totals }
 import ./queue { Order }
 import ./season { Season }
@@ -15,6 +16,10 @@ pub fn show(season: Season, cursor: Minute, shortage: Size?, rows: Size) {
   ui.column(height: :fixed(rows), () => {
     ui.styled_text(headline(season, cursor), wraps: false)
     ui.label(balance(season.books.at(cursor)), style: styles.faint)
+    if season.flags.first_where(flag => flag.entry.time == cursor) is some(flag) {
+      ui.text(flag_text(flag), style: styles.flag)
+    }
+
     if shortage is some(index) { explain_shortage(season, index) }
     ui.with_size((_, rows_left) => nearby_orders(season, cursor, rows_left))
   })
@@ -43,6 +48,17 @@ fn headline(season: Season, cursor: Minute) -> List<Run> {
 fn balance(totals: Totals) -> Text {
   "{totals.made.with_commas()} made = {totals.collected.with_commas()} collected"
     + " + {totals.discarded.with_commas()} discarded + {totals.stock().with_commas()} in stock"
+}
+
+pub fn flag_text(flag: Flag) -> Text {
+  problem = match flag.problem {
+    :negative_stock(lowest, some(until)) => "Stock is {lowest} at worst, until {moment_text(until)}"
+    :negative_stock(lowest, none) => "Stock is {lowest} at worst, and never recovers"
+    :unrequested(blocks) => "No request for {blocks.with_noun("block", "blocks")} collected"
+    :out_of_turn(first) => "{flag.entry.crew} collected ahead of {first}"
+  }
+
+  "{problem} ({flag.entry.file}, line {flag.entry.line})"
 }
 
 fn explain_shortage(season: Season, index: Size) {

@@ -1,4 +1,5 @@
 // All that's worked out from the logs. It never changes once they're loaded.
+import ./clock { Minute }
 import ./flags { Flag }
 import ./ledger { Ledger }
 import ./log { Entry }
@@ -19,3 +20,7 @@ pub fn Season.new(take entries: List<Entry>) -> Season {
   line = Queue.new(books)
   Season { shortages: shortages.find(books, line), flags: flags.find(books, line), books, line }
 }
+
+pub fn Season.first_minute(self) -> Minute { @books.steps[0].time }
+
+pub fn Season.last_minute(self) -> Minute { @books.steps[@books.steps.size - 1].time }

@@ -10,4 +10,5 @@ pub const taken = Style { color: :green, bold: true }
 pub const waiting = Style { color: :yellow, bold: true }
 pub const short = Style { color: :red, bold: true }
 pub const falling = Style { color: :red }
+pub const flag = Style { color: :magenta }
 pub const impossible = Style { color: :magenta, bold: true, reverse: true }

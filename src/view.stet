@@ -3,6 +3,7 @@ import extra/term_ui as ui
 import ./app { App }
 import ./chart
 import ./clock
+import ./lists { Listing }
 import ./readout
 import ./season { Season }
 import ./strips
@@ -16,24 +17,51 @@ pub fn show(edit app: App, season: Season) {
     false
   })
 
+  match app.page {
+    :chart => chart_page(edit app, season)
+    :list(listing) => list_page(edit app, season, listing)
+  }
+
+  ui.label(app.notice, style: styles.waiting)
+  if is_typed("s") { app.open_list(season, :shortages) }
+  if is_typed("o") { app.open_list(season, :orders) }
+  if is_typed("f") { app.open_list(season, :flags) }
+  if is_typed("q") { ui.quit() }
+}
+
+fn chart_page(edit app: App, season: Season) {
   shortage = app.shortage_at_cursor(season)
-  ui.label("Ice Made and Taken  {period_text(app.window)}", style: styles.strong)
+  traced = shortage.map(index => season.shortages[index])
+  ui.row(height: :fixed(1), gap: 1, () => {
+    ui.label("Ice Made and Taken  {period_text(app.window)}", style: styles.strong, width: :fill)
+    flag_badge(season)
+  })
+
   ui.styled_text(chart.legend(app.pair), wraps: false)
-  ui.canvas(
-    (edit frame) => chart.draw(
-      edit frame,
-      season,
-      app.window,
-      app.pair,
-      shortage.map(index => season.shortages[index]),
-    )
-  )
+  ui.canvas((edit frame) => chart.draw(edit frame, season, app.window, app.pair, traced))
   ui.canvas(height: :fixed(3), (edit frame) => strips.draw(edit frame, season.books, app.window))
   readout.show(season, app.window.cursor, shortage, 7)
-  ui.label(app.notice, style: styles.waiting)
+
   movement_keys(edit app, season)
   if ui.is_pressed(:tab) or is_typed("c") { app.pair = app.pair.other() }
-  if is_typed("q") { ui.quit() }
+}
+
+// This stays on the screen wherever the cursor is, since a mistake in a log affects all that
+// follows.
+fn flag_badge(season: Season) {
+  worst = season.flags.first() else return
+  if worst.problem is :negative_stock(_, _) {
+    ui.label(" Negative stock: press f ", style: styles.impossible)
+  } else {
+    ui.label("{season.flags.size.with_noun("flag", "flags")}: press f", style: styles.flag)
+  }
+}
+
+fn list_page(edit app: App, season: Season, listing: Listing) {
+  row = lists.show(listing, season, app.row)
+  app.row = row
+  if ui.is_pressed(:enter) { app.go_to_listed(season, listing) }
+  if ui.is_pressed(:escape) { app.page = :chart }
 }
 
 fn period_text(shown: Window) -> Text {

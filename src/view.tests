@@ -75,3 +75,25 @@ test "a key that can do nothing says why, until the next key" {
   no_ice = "time,event,blocks\n2026-08-04 09:00,requested,5"
   expect screen_after("b", no_ice).contains("The stock wasn't falling before this shortage.")
 }
+
+const up = "\x1b[A"
+
+test "a negative stock is flagged wherever the cursor is, ahead of lesser flags" {
+  overdrawn = "{short_morning}\n2026-08-04 08:00,collected,1,\n2026-08-04 09:00,discarded,25,"
+  expect screen_after("g", overdrawn).contains("Negative stock: press f")
+  expect screen_after("gf", overdrawn).contains(
+    "Tue 4 Aug 09:00 Stock is -5 at worst, and never recovers (log.csv, line 13)\n"
+      + "Tue 4 Aug 08:00 No request for 1 block collected (log.csv, line 12)"
+  )
+
+  at_flag = screen_after("gf\r", overdrawn)
+  expect at_flag.contains("Tue 4 Aug 09:00 Stock -5") and at_flag.contains("(log.csv, line 13)")
+  expect screen_after("f").contains("There are no flags.")
+}
+
+test "the lists have every shortage and every order, and Enter goes to one" {
+  expect screen_after("s").contains("Tue 4 Aug 05:00 2h 00m 9 3h 00m Tue 4 Aug 04:30 20")
+  expect screen_after("go").contains("Kofi Tue 4 Aug 06:00 5/5 1h 30m 1h 00m 30m")
+  expect screen_after("o{up}\r").contains("Tue 4 Aug 05:00 Stock 6")
+  expect screen_after("o{up}\x1b").contains("Tue 4 Aug 07:30 Stock 21")
+}

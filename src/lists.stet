@@ -1,0 +1,103 @@
+// Pages that list every shortage, order or flag. Each row leads to its minute on the chart.
+import extra/term_ui as ui
+import ./clock { Minute, length_text, moment_text }
+import ./readout
+import ./season { Season }
+import ./styles
+
+pub table Listing | title: Str {
+  shortages       | "Shortages"
+  orders          | "Orders"
+  flags           | "Flags"
+}
+
+pub fn Listing.size(self, season: Season) -> Size {
+  match self {
+    :shortages => season.shortages.size
+    :orders => season.line.orders.size
+    :flags => season.flags.size
+  }
+}
+
+pub fn Listing.time_of(self, season: Season, row: Size) -> Minute {
+  match self {
+    :shortages => season.shortages[row].start
+    :orders => season.line.orders[row].time
+    :flags => season.flags[row].entry.time
+  }
+}
+
+// The row to select when the list opens. Flags always open at the top, where the worst are.
+pub fn Listing.row_near(self, season: Season, cursor: Minute) -> Size {
+  row = match self {
+    :shortages => season.shortages.partition_point(each => each.start <= cursor) - 1
+    :orders => min(
+      season.line.filled_by(season.books.at(cursor).collected),
+      season.line.placed_by(cursor) - 1,
+    )
+    :flags => 0
+  }
+
+  max(row, 0)
+}
+
+fn number_column(title: Str, width: Size) -> ui.TableColumn {
+  ui.TableColumn { title, width: :fixed(width), align: :right }
+}
+
+fn Listing.columns(self) -> List<ui.TableColumn> {
+  match self {
+    :shortages => [
+      number_column("Began", 16),
+      number_column("Lasted", 10),
+      number_column("Short by", 8),
+      number_column("Crews lost", 11),
+      number_column("Falling since", 16),
+      number_column("From", 6),
+    ]
+    :orders => [
+      ui.TableColumn { title: "Crew", width: :fill },
+      number_column("Asked", 16),
+      number_column("Blocks", 7),
+      number_column("Waited", 10),
+      number_column("Ice short", 10),
+      number_column("Ice there", 10),
+    ]
+    :flags => [number_column("When", 16), ui.TableColumn { title: "What to check", width: :fill }]
+  }
+}
+
+fn Listing.cells(self, season: Season, row: Size) -> List<Text> {
+  match self {
+    :shortages => {
+      shortage = season.shortages[row]
+      [
+        moment_text(shortage.start),
+        if shortage.finish is some(finish) {
+          length_text(finish - shortage.start)
+        } else {
+          "not over"
+        },
+        shortage.most_lacking.with_commas(),
+        length_text(shortage.crew_minutes),
+        if shortage.fall is some(fall) { moment_text(fall.began) } else { "no fall" },
+        if shortage.fall is some(fall) { fall.from_stock.with_commas() } else { "" },
+      ]
+    }
+    :orders => {
+      order = season.line.orders[row]
+      [readout.crew_name(order)] + readout.order_cells(season, order, season.last_minute())
+    }
+    :flags => [moment_text(season.flags[row].entry.time), readout.flag_text(season.flags[row])]
+  }
+}
+
+// Returns the row that's selected now.
+pub fn show(listing: Listing, season: Season, selected: Size) -> Size {
+  count = listing.size(season)
+  ui.label("{listing.title} ({count.with_commas()})", style: styles.strong)
+  columns = listing.columns()
+  ui.table_list(listing.name, columns, count, selected, (row, column) => {
+    ui.label(listing.cells(season, row)[column], align: columns[column].align)
+  })
+}
