@@ -51,9 +51,10 @@ fn Listing.columns(self) -> List<ui.TableColumn> {
       number_column("Began", 16),
       number_column("Lasted", 10),
       number_column("Short by", 8),
-      number_column("Crews lost", 11),
+      number_column("Crews lost", 10),
       number_column("Falling since", 16),
-      number_column("From", 6),
+      number_column("From", 5),
+      number_column("", 8),
     ]
     :orders => [
       ui.TableColumn { title: "Crew", width: :fill },
@@ -82,6 +83,7 @@ fn Listing.cells(self, season: Season, row: Size) -> List<Text> {
         length_text(shortage.crew_minutes),
         if shortage.fall is some(fall) { moment_text(fall.began) } else { "no fall" },
         if shortage.fall is some(fall) { fall.from_stock.with_commas() } else { "" },
+        if shortage.is_doubtful { "doubtful" } else { "" },
       ]
     }
     :orders => {

@@ -69,8 +69,9 @@ fn explain_shortage(season: Season, index: Size) {
     "and not over"
   }
 
+  name = if shortage.is_doubtful { "Doubtful shortage" } else { "Shortage" }
   ui.label(
-    "Shortage {index + 1} of {season.shortages.size}: {moment_text(shortage.start)} {length},"
+    "{name} {index + 1} of {season.shortages.size}: {moment_text(shortage.start)} {length},"
       + " up to {shortage.most_lacking.with_noun("block", "blocks")} short",
     style: styles.short,
   )

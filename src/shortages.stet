@@ -21,6 +21,8 @@ pub data Shortage {
   crew_minutes: Int,
   // This is none if the stock wasn't falling, and the orders just outgrew it.
   fall: Fall?,
+  // The stock was negative at some point, so the ice may have been there and not written down.
+  is_doubtful: Bool = false,
 }
 
 pub fn find(books: Ledger, line: Queue) -> List<Shortage> {
@@ -31,6 +33,7 @@ pub fn find(books: Ledger, line: Queue) -> List<Shortage> {
     most_lacking: spell.worst(books, :shortage),
     crew_minutes: crew_minutes(books, line, spell),
     fall: fall_between(books.steps, tops[spell.first], spell.first),
+    is_doubtful: spell.worst(books, :negative_stock) > 0,
   })
 }
 

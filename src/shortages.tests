@@ -69,6 +69,11 @@ test "an order that outgrows a rising stock has no fall" {
     == [Shortage { start: 20, finish: none, most_lacking: 1, crew_minutes: 0, fall: none }]
 }
 
+test "a shortage is doubtful if the stock is negative during it" {
+  entries = [requested(0, 5), made(1, 5), collected(2, 5), requested(3, 9), collected(4, 2)]
+  expect shortages_of(entries).map(each => each.is_doubtful) == [false, true]
+}
+
 test "the shortages cover the minutes in which the model has a crew short" (rows: List<Row>) {
   books = ledger_of(rows)
   found = find(books, Queue.new(books))

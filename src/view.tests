@@ -97,3 +97,9 @@ test "the lists have every shortage and every order, and Enter goes to one" {
   expect screen_after("o{up}\r").contains("Tue 4 Aug 05:00 Stock 6")
   expect screen_after("o{up}\x1b").contains("Tue 4 Aug 07:30 Stock 21")
 }
+
+test "a shortage that rests on a negative stock is called doubtful" {
+  overdrawn = "{short_morning}\n2026-08-04 06:30,discarded,1,"
+  expect screen_after("p", overdrawn).contains("Doubtful shortage 1 of 1")
+  expect screen_after("s", overdrawn).contains("Tue 4 Aug 04:30 20 doubtful")
+}
