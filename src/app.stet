@@ -5,7 +5,7 @@ import ./lists { Listing }
 import ./season { Season }
 import ./window { Direction, Window }
 
-pub type Page = chart | list(Listing)
+pub type Page = chart | list(Listing) | help
 
 pub data App {
   page: Page = :chart,

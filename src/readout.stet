@@ -14,7 +14,7 @@ const order_widths = [16, 9, 11, 11, 11]
 
 pub fn show(season: Season, cursor: Minute, shortage: Size?, rows: Size) {
   ui.column(height: :fixed(rows), () => {
-    ui.styled_text(headline(season, cursor), wraps: false)
+    ui.styled_text(headline(season, cursor))
     ui.label(balance(season.books.at(cursor)), style: styles.faint)
     if season.flags.first_where(flag => flag.entry.time == cursor) is some(flag) {
       ui.text(flag_text(flag), style: styles.flag)
@@ -70,7 +70,7 @@ fn explain_shortage(season: Season, index: Size) {
   }
 
   name = if shortage.is_doubtful { "Doubtful shortage" } else { "Shortage" }
-  ui.label(
+  ui.text(
     "{name} {index + 1} of {season.shortages.size}: {moment_text(shortage.start)} {length},"
       + " up to {shortage.most_lacking.with_noun("block", "blocks")} short",
     style: styles.short,

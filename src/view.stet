@@ -1,8 +1,9 @@
 // What the screen shows, and what each key does.
 import extra/term_ui as ui
-import ./app { App }
+import ./app { App, Page }
 import ./chart
 import ./clock
+import ./help
 import ./lists { Listing }
 import ./readout
 import ./season { Season }
@@ -18,18 +19,33 @@ pub fn show(edit app: App, season: Season) {
   })
 
   match app.page {
-    :chart => chart_page(edit app, season)
+    :chart => ui.with_size((_, rows) => chart_page(edit app, season, rows))
     :list(listing) => list_page(edit app, season, listing)
+    :help => help.show()
   }
 
-  ui.label(app.notice, style: styles.waiting)
+  if app.notice.is_empty() {
+    ui.label(key_hints(app.page), style: styles.faint)
+  } else {
+    ui.label(app.notice, style: styles.waiting)
+  }
+
+  if ui.is_pressed(:escape) { app.page = :chart }
+  if is_typed("?") { app.page = :help }
   if is_typed("s") { app.open_list(season, :shortages) }
   if is_typed("o") { app.open_list(season, :orders) }
   if is_typed("f") { app.open_list(season, :flags) }
   if is_typed("q") { ui.quit() }
 }
 
-fn chart_page(edit app: App, season: Season) {
+table key_hints(page: Page) -> Str {
+  :chart   => "? help  ←→ move  ↑↓ zoom  n p shortage  b trace  Tab curves  s o f lists  q quit"
+  :list(_) => "↑↓ choose  Enter show on the chart  Esc back  q quit"
+  :help    => "Esc back  q quit"
+}
+
+// The readout grows with the screen, and on a short one the strips give way to the chart.
+fn chart_page(edit app: App, season: Season, rows: Size) {
   shortage = app.shortage_at_cursor(season)
   traced = shortage.map(index => season.shortages[index])
   ui.row(height: :fixed(1), gap: 1, () => {
@@ -39,8 +55,11 @@ fn chart_page(edit app: App, season: Season) {
 
   ui.styled_text(chart.legend(app.pair), wraps: false)
   ui.canvas((edit frame) => chart.draw(edit frame, season, app.window, app.pair, traced))
-  ui.canvas(height: :fixed(3), (edit frame) => strips.draw(edit frame, season.books, app.window))
-  readout.show(season, app.window.cursor, shortage, 7)
+  if rows >= 20 {
+    ui.canvas(height: :fixed(3), (edit frame) => strips.draw(edit frame, season.books, app.window))
+  }
+
+  readout.show(season, app.window.cursor, shortage, (rows / 3).clamp(4, 14))
 
   movement_keys(edit app, season)
   if ui.is_pressed(:tab) or is_typed("c") { app.pair = app.pair.other() }
@@ -61,7 +80,6 @@ fn list_page(edit app: App, season: Season, listing: Listing) {
   row = lists.show(listing, season, app.row)
   app.row = row
   if ui.is_pressed(:enter) { app.go_to_listed(season, listing) }
-  if ui.is_pressed(:escape) { app.page = :chart }
 }
 
 fn period_text(shown: Window) -> Text {
@@ -98,5 +116,5 @@ fn movement_keys(edit app: App, season: Season) {
   if is_typed("2") { app.window.zoom_to(window.month) }
   if is_typed("3") { app.window.zoom_to(clock.week) }
   if is_typed("4") { app.window.zoom_to(clock.day) }
-  if is_typed("5") { app.window.zoom_to(window.morning) }
+  if is_typed("5") { app.window.show_morning() }
 }

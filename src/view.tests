@@ -1,5 +1,6 @@
 // A Session runs the view with no terminal.
-import ./helpers { season_of, short_morning }
+import ./helpers { Row, entries_of, made, season_of, short_morning }
+import ./log
 
 fn render(edit session: ui.Session, edit app: App, season: Season) -> Text {
   session.render((edit provider) => with ui.View = edit provider { show(edit app, season) }).text()
@@ -24,7 +25,7 @@ test "the cursor gives the stock, the ice's age and the crews' wait" {
 }
 
 test "each wait is split into the time that ice was short and the time that it was there" {
-  screen = screen_after(",,5ll")
+  screen = screen_after(",,5l")
   expect screen.contains(
     "Ama Tue 4 Aug 05:00 6/10 2h 10m 2h 00m 10m\nKofi Tue 4 Aug 06:00 0/5 1h 10m 1h 00m 10m"
   )
@@ -38,7 +39,7 @@ test "a negative stock is shown as it is, and called impossible" {
 
 test "the title follows the zoom" {
   expect screen_after("").contains("3 Aug – 4 Aug 2026")
-  expect screen_after("5").contains("Tue 4 Aug 2026, 02:00–07:59")
+  expect screen_after("5").contains("Tue 4 Aug 2026, 00:00–07:59")
 }
 
 test "Tab swaps the ice's curves for the boats'" {
@@ -102,4 +103,42 @@ test "a shortage that rests on a negative stock is called doubtful" {
   overdrawn = "{short_morning}\n2026-08-04 06:30,discarded,1,"
   expect screen_after("p", overdrawn).contains("Doubtful shortage 1 of 1")
   expect screen_after("s", overdrawn).contains("Tue 4 Aug 04:30 20 doubtful")
+}
+
+test "? explains the chart, and Esc goes back to it" {
+  expect screen_after("?").contains("back to when the stock began falling")
+  expect screen_after("?").contains("a mistake in the logs.")
+  expect screen_after("?\x1b") == screen_after("")
+}
+
+// This runs the view directly, so a panic in it fails the test.
+test "whatever is pressed, the readout is for the cursor's minute" (
+  rows: List<Row>,
+  choices: List<u8>,
+  columns: u8,
+  height: u8,
+) {
+  season = Season.new(
+    entries_of(rows).map(entry => log.Entry { ..entry, time: entry.time * 500 }) + [made(0, 0)]
+  )
+  var app = App.new(season), session = ui.Session.new((columns % 120, height % 40))
+  _ = render(edit session, edit app, season)
+  for choice in choices.first_items(25) {
+    events = session.active_events()
+    if events.is_empty() { break }
+    session.send_event(events[choice % events.size])
+    _ = render(edit session, edit app, season)
+  }
+
+  app.page = :chart
+  cursor = app.window.cursor
+  stock = rows.filter(row => row.time * 500 <= cursor).sum(row => match row.kind {
+    :made => Int(row.blocks)
+    :requested => 0
+    :collected | :discarded => -Int(row.blocks)
+  })
+
+  var full_size = ui.Session.new((80, 24))
+  screen = render(edit full_size, edit app, season)
+  expect screen.contains("{clock.moment_text(cursor)}  Stock {stock} ") and screen.contains("●")
 }

@@ -1,13 +1,14 @@
 // The stretch of time that's on the screen, and the cursor in it.
 import ./clock { Minute, day, hour, week }
 
-pub const morning = 6 * hour
 pub const month = 30 * day
+const morning_start = 4 * hour
+const morning_span = 8 * hour
 
 const zoom_spans = [
   hour,
   3 * hour,
-  morning,
+  6 * hour,
   12 * hour,
   day,
   3 * day,
@@ -109,11 +110,17 @@ pub fn Window.zoom_out(edit self) {
   @zoom_to(zoom_spans.first_where(span => span > @span) else @whole_span())
 }
 
+// Shows the morning of the cursor's day, and brings the cursor into it.
+pub fn Window.show_morning(edit self) {
+  start = clock.start_of_day(@cursor) + morning_start
+  @place(start, morning_span, @cursor.clamp(start, start + morning_span - 1))
+}
+
 // Zooms to show all of a stretch of time, with a margin, and puts the cursor at its start.
 pub fn Window.frame(edit self, from: Minute, to: Minute) {
   require from <= to
 
-  needed = max((to - from) * 5 / 4, morning)
+  needed = max((to - from) * 5 / 4, 6 * hour)
   span = zoom_spans.first_where(each => each >= needed) else needed
   @place(from + (to - from) / 2 - span / 2, span, from)
 }

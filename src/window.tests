@@ -17,7 +17,7 @@ test "it zooms from a season down to an hour and back, around the cursor" {
 test "the cursor moves to round times, and pushes the window along at its edge" {
   var window = season()
   window.jump_to(day + 2)
-  window.zoom_to(morning)
+  window.zoom_to(6 * hour)
   window.nudge(:forward)
   expect window.cursor == day + 5
   for _ in 0..100 { window.nudge(:back) }
@@ -47,4 +47,13 @@ test "a log of one minute still has a window" {
   window.nudge(each(Direction.all))
   window.scroll(each(Direction.all))
   expect (window.start, window.span, window.cursor) == (-hour, hour, -7)
+}
+
+test "a morning runs from 04:00 to noon" {
+  (hour_before, minute_after) = each((7, 7 * hour), (1, 4 * hour), (21, 12 * hour - 1))
+  var window = season()
+  window.jump_to(9 * day + hour_before * hour)
+  window.show_morning()
+  expect (window.start, window.end()) == (9 * day + 4 * hour, 9 * day + 12 * hour)
+  expect window.cursor == 9 * day + minute_after
 }
