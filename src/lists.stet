@@ -99,7 +99,11 @@ pub fn show(listing: Listing, season: Season, selected: Size) -> Size {
   count = listing.size(season)
   ui.label("{listing.title} ({count.with_commas()})", style: styles.strong)
   columns = listing.columns()
+
+  // A long wait is slow to measure, so a row's cells are worked out together, once.
+  var cells_by_row = Map<Size, List<Text>>()
   ui.table_list(listing.name, columns, count, selected, (row, column) => {
-    ui.label(listing.cells(season, row)[column], align: columns[column].align)
+    cells = cells_by_row.get_or_insert_by(row, () => listing.cells(season, row))
+    ui.label(cells[column], align: columns[column].align)
   })
 }

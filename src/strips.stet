@@ -42,10 +42,10 @@ pub fn draw(edit frame: Frame, books: Ledger, shown: Window) {
   if frame.columns <= margin or frame.rows < 2 { return }
   times = TimeScale { start: shown.start, span: shown.span, columns: frame.columns - margin }
   columns = worst_by_column(books, times, shown)
-  full = max(columns.map(worst => worst.stock).max() else panic("the cursor's column is there"), 1)
+  highest = columns.map(worst => worst.stock).max() else panic("the cursor's column is there")
   bar_rows = frame.rows - 1
 
-  if bar_rows > 1 { put_title(edit frame, 0, scales.short_count(full)) }
+  if bar_rows > 1 and highest > 0 { put_title(edit frame, 0, scales.short_count(highest)) }
   put_title(edit frame, bar_rows - 1, "stock")
   put_title(edit frame, bar_rows, "waits")
 
@@ -54,8 +54,8 @@ pub fn draw(edit frame: Frame, books: Ledger, shown: Window) {
     style = if is_cursor { styles.strong } else { Style { color: :cyan } }
     if worst.stock < 0 {
       frame.put(margin + column, bar_rows - 1, "!", styles.impossible)
-    } else {
-      draw_bar(edit frame, margin + column, (worst.stock * bar_rows * 8).ceil_div(full), style)
+    } else if worst.stock > 0 {
+      draw_bar(edit frame, margin + column, (worst.stock * bar_rows * 8).ceil_div(highest), style)
     }
 
     if worst.has_shortage {

@@ -24,3 +24,7 @@ test "each column has its lowest stock, and one minute's trouble shows" {
 
   expect ten_days(entries) == ["     16 █▄▄", "  stock ███▁▁▁██!█", "  waits  ·   ▲"]
 }
+
+test "an empty store has no bars and no scale" {
+  expect ten_days([requested(9 * day, 1)]) == ["", "  stock", "  waits          ▲"]
+}

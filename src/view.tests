@@ -142,3 +142,15 @@ test "whatever is pressed, the readout is for the cursor's minute" (
   screen = render(edit full_size, edit app, season)
   expect screen.contains("{clock.moment_text(cursor)}  Stock {stock} ") and screen.contains("●")
 }
+
+test "the largest rows, at the ends of the calendar, can be browsed" {
+  extremes = """
+    time,event,blocks,crew
+    0000-01-01 00:00,requested,4294967295,\x1b[31m
+    0000-01-01 00:00,discarded,4294967295,
+    5000-01-01 00:00,collected,4294967295,Esi
+    9999-12-31 23:59,made,4294967295,
+    """
+  screen = screen_after(each("", "5l]+++", "g5h[4b", "g.-\t", "o\r", "s\r", "f\r"), extremes)
+  expect screen.contains("is impossible") and not screen.contains("\x1b")
+}

@@ -1,11 +1,12 @@
 // Types into the built program, PROGRAM, on a terminal of its own, and checks what it draws.
 //
-// Keep this to starting, a key or two and quitting. Test whole screens with a ui.Session.
+// Whole screens are tested with a ui.Session, in src/.
 import exec
 import io
 import net
 import settings
 import tasks
+import time
 import extra/tui
 
 // Plays the program's output on `screen`, which is a terminal emulator, until that shows `text`.
@@ -16,7 +17,8 @@ fn wait_for(terminal: net.Conn, edit screen: tui.Pane, text: Str) {
   }
 }
 
-fn main() {
+// Each step is some keys to type, and the text that they should bring up.
+fn browse(log: Str, steps: [(Str, Str)]) {
   program = settings.program("PROGRAM") else panic("PROGRAM isn't set")
   options = exec.Start {
     input: :terminal,
@@ -26,16 +28,45 @@ fn main() {
     input_permit: exec.any_input(),
   }
 
-  io.save("log.csv", "time,event,blocks\n2026-08-04 02:00,made,40\n2026-08-04 05:00,discarded,7\n")
+  io.save("log.csv", "time,event,blocks\n{log}")
   :started(child) = exec.start("{program} log.csv", options) else panic("it didn't start")
   terminal = Exec.stream(child, :input) else panic("it has no terminal")
   var screen = tui.Pane.new(80, 24, 0)
-  wait_for(terminal, edit screen, "Stock 33")
-  terminal.add("g".bytes)
-  wait_for(terminal, edit screen, "Stock 40")
+  for (keys, expected) in steps {
+    terminal.add(keys.bytes)
+    wait_for(terminal, edit screen, expected)
+  }
+
   terminal.add("q".bytes)
 
   // Read to the end, since it can't end while the terminal's buffer is full.
   while tasks.limit_waits(10s, () => terminal.next()) is not none {}
   if not exec.wait_for_end(child) is :exited(0) { panic("it didn't end cleanly") }
+}
+
+// A row a minute for 200,000 minutes. Nothing is collected, so every wait runs to the end, which is
+// the most work that a log of this size can make.
+fn endless_queue() -> Text {
+  var log = ""
+  for minute in 0..200_000 {
+    moment = Moment.from_ms(minute * 60_000)
+    log.add(
+      "{time.date(moment)} {time.time_of_day(moment)},{if minute % 2 == 0 { "requested,5" } else { "made,4" }}\n"
+    )
+  }
+
+  log
+}
+
+fn main() {
+  browse("2026-08-04 02:00,made,40\n2026-08-04 05:00,discarded,7\n", [
+    ("", "Stock 33"),
+    ("g", "Stock 40"),
+  ])
+  browse(endless_queue(), [
+    ("", "Stock 400,000"),
+    ("o", "Orders (100,000)"),
+    ("s", "not over"),
+    ("\r", "Stock 0"),
+  ])
 }
