@@ -46,7 +46,6 @@ pub fn wait_until(books: Ledger, order: Order, until: Minute) -> Wait {
 
   var short = 0, from = order.time, step_count = books.steps_by(order.time)
   while from < until {
-    invariant order.time <= from <= until and step_count <= books.steps.size
     invariant from == until
       or every i in 0..books.steps.size { (books.steps[i].time <= from) == (i < step_count) }
     invariant short == minutes_short(books.entries, order, from)

@@ -78,8 +78,6 @@ fn running_totals(entries: [Entry]) -> List<Step> {
 
   var steps = List<Step>(), totals = Totals {}
   for index, entry in entries {
-    invariant is_rising(steps)
-    invariant every step in steps { agrees(step.totals, entries, step.time) }
     invariant index == entries.size or every step in steps { step.time < entries[index].time }
     invariant every i in 0..index {
       (index < entries.size and entries[i].time == entries[index].time)

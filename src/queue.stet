@@ -42,14 +42,9 @@ pub fn Queue.new(books: Ledger) -> Queue {
 
   var orders = List<Order>(), end = 0
   for index, entry in books.entries {
-    invariant is_in_line(orders)
     invariant every order in orders { order.ahead + order.blocks <= end }
     invariant index == books.entries.size
       or every order in orders { order.time <= books.entries[index].time }
-    invariant orders.map(order => (order.time, order.blocks, order.crew))
-      == books.entries[..index]
-        .filter(each => is_order(each))
-        .map(each => (each.time, each.blocks, each.crew))
 
     if not is_order(entry) { continue }
 

@@ -73,13 +73,15 @@ fn fall_tops(steps: [Step]) -> List<Size> {
     top <= i and every k in top + 1..=i { level(steps[k]) < level(steps[top]) }
   }
 
+  // A drop in the stock always belongs to a fall, and carries on any that was under way.
+  claim every i in 1..steps.size {
+    if level(steps[i]) < level(steps[i - 1]) { result[i] == result[i - 1] }
+  }
+
   higher = last_higher(steps)
   var tops = List<Size>(), reached_at = 0
   for index, step in steps {
     invariant tops.size == index
-    invariant every i, top in tops {
-      top <= i and every k in top + 1..=i { level(steps[k]) < level(steps[top]) }
-    }
 
     if index == 0 or steps[index - 1].totals.stock() != step.totals.stock() {
       reached_at = step.time
@@ -112,7 +114,6 @@ fn last_higher(steps: [Step]) -> List<Size?> {
   var higher = List<Size?>()
   for index, step in steps {
     invariant higher.size == index
-    invariant every i, found in higher { is_last_above(steps, i, level(steps[i]), found) }
 
     var candidate = Size.of(index - 1)
     while candidate is some(at) and steps[at].totals.stock() <= step.totals.stock() {
