@@ -70,7 +70,9 @@ pub fn App.trace_back(edit self, season: Season) {
     return
   }
 
-  if @window.cursor == fall.began {
+  if @window.cursor == fall.began == shortage.start {
+    @notice = "The stock began falling in this very minute."
+  } else if @window.cursor == fall.began {
     @window.jump_to(shortage.start)
     @traced = none
   } else {

@@ -75,6 +75,9 @@ test "a key that can do nothing says why, until the next key" {
 
   no_ice = "time,event,blocks\n2026-08-04 09:00,requested,5"
   expect screen_after("b", no_ice).contains("The stock wasn't falling before this shortage.")
+
+  spoiled = "{no_ice}\n2026-08-04 08:00,made,5\n2026-08-04 09:30,discarded,1"
+  expect screen_after("b", spoiled).contains("The stock began falling in this very minute.")
 }
 
 const up = "\x1b[A"
