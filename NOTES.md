@@ -10,6 +10,8 @@
 - **When did stock "begin falling", given that it rises with every batch?** I took the top of the whole
   slide, and not the last batch. The trace goes back to each higher stock that was still held within
   36 hours before the lower one was reached, which spans one daily cycle.
+- **Is a wait blamed on shortage while the logged stock is negative?** Yes, since the logs show no ice. But
+  the ice may have been there and not written down, so that shortage is marked as doubtful.
 
 ## Rules that must always hold
 1. Blocks made always equal blocks collected, discarded and in stock, and every row is counted once.
@@ -18,3 +20,20 @@
 4. A wait is blamed on shortage only for the time when there was too little ice for that order.
 5. Every shortage is found, and traced back to when the stock began falling.
 6. However I scroll and zoom, the cursor is on the screen, and its numbers are exact for its minute.
+
+## Other rules
+- Times are local, and count to the minute. Seconds are dropped.
+- A minute's rows take effect together, so the stock is only judged at the end of the minute.
+- Requests of the same minute line up as they're written, and across files, as the files are named.
+- Discards use up the oldest ice, as collections do.
+- Blocks collected with no open request count as wanted on the spot, and are flagged. They never fill a
+  later order.
+- After a negative stock, the next blocks made first make up for the missing ones.
+- A shortage lasts as long as some waiting order is short of ice. An empty store with nobody waiting
+  isn't one.
+- If the stock wasn't falling before a shortage, the viewer says so, and traces nothing.
+- A wait or a shortage that's still open is counted up to the last row of the logs.
+- A row has 0 to 4,294,967,295 blocks. A request for 0 isn't an order.
+- One unreadable row, a file that's named twice, or logs with no rows at all stop the program with a
+  message and exit code 1.
+- A morning is 04:00 to noon. If the logs start or end within it, the window slides to stay inside them.
