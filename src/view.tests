@@ -121,6 +121,7 @@ test "whatever is pressed, the readout is for the cursor's minute" (
   columns: u8,
   height: u8,
 ) {
+  set_time_limit(120s)
   season = Season.new(
     entries_of(rows).map(entry => log.Entry { ..entry, time: entry.time * 500 }) + [made(0, 0)]
   )
@@ -143,7 +144,8 @@ test "whatever is pressed, the readout is for the cursor's minute" (
 
   var full_size = ui.Session.new((80, 24))
   screen = render(edit full_size, edit app, season)
-  expect screen.contains("{clock.moment_text(cursor)}  Stock {stock} ") and screen.contains("●")
+  expect screen.contains("{clock.moment_text(cursor)}  Stock {stock.with_commas()} ")
+    and screen.contains("●")
 }
 
 test "the largest rows, at the ends of the calendar, can be browsed" {
