@@ -32,11 +32,31 @@ pub spec fn logged(entries: [Entry], kind: Kind, until: Int) -> Int {
   entries.sum(entry => if entry.kind == kind and entry.time <= until { entry.blocks } else { 0 })
 }
 
+// The blocks that crews have asked for and not yet had, by the end of a minute. Each minute adds
+// its requests and takes off its collections, and a collection can't pay off a request that's to
+// come.
+pub spec fn owed(entries: [Entry], minute: Int) -> Int {
+  claim result >= 0
+  decreases if entries.is_empty() { 0 } else { max(minute + 1 - entries[0].time, 0) }
+
+  if entries.is_empty() or minute < entries[0].time { return 0 }
+  asked = logged(entries, :requested, minute) - logged(entries, :requested, minute - 1)
+  given = logged(entries, :collected, minute) - logged(entries, :collected, minute - 1)
+  max(owed(entries, minute - 1) + asked - given, 0)
+}
+
+// The blocks that have been collected and didn't pay off any request.
+pub spec fn unrequested(entries: [Entry], minute: Int) -> Int {
+  logged(entries, :collected, minute)
+    - (logged(entries, :requested, minute) - owed(entries, minute))
+}
+
 pub spec fn agrees(totals: Totals, entries: [Entry], until: Int) -> Bool {
   totals.made == logged(entries, :made, until)
     and totals.requested == logged(entries, :requested, until)
     and totals.collected == logged(entries, :collected, until)
     and totals.discarded == logged(entries, :discarded, until)
+    and totals.unrequested == unrequested(entries, until)
 }
 
 pub spec fn is_in_time_order(entries: [Entry]) -> Bool {
@@ -62,6 +82,7 @@ pub type Ledger { pub readonly entries: List<Entry>, pub readonly steps: List<St
 pub fn Ledger.new(take entries: List<Entry>) -> Ledger {
   // No row is lost or counted twice.
   claim is_permutation(result.entries, old entries)
+  claim keeps_ties(result.entries, old entries, (a, b) => a.time < b.time)
 
   entries.sort_by_int(entry => entry.time)
   steps = running_totals(entries)
@@ -88,6 +109,8 @@ fn running_totals(entries: [Entry]) -> List<Step> {
     invariant totals.requested == all_logged(entries[..index], :requested)
     invariant totals.collected == all_logged(entries[..index], :collected)
     invariant totals.discarded == all_logged(entries[..index], :discarded)
+    invariant index == entries.size
+      or totals.unrequested == unrequested(entries, entries[index].time - 1)
 
     match entry.kind {
       :made => totals.made += entry.blocks
@@ -102,6 +125,10 @@ fn running_totals(entries: [Entry]) -> List<Step> {
       proof logged_is_prefix(entries, index + 1, entry.time, :requested)
       proof logged_is_prefix(entries, index + 1, entry.time, :collected)
       proof logged_is_prefix(entries, index + 1, entry.time, :discarded)
+      proof if index + 1 < entries.size {
+        nothing_changes(entries, entry.time, entries[index + 1].time - 1)
+      }
+
       steps.push(Step { time: entry.time, totals })
     }
   }
@@ -123,6 +150,16 @@ proof fn logged_is_prefix(entries: [Entry], count: Int, until: Int, kind: Kind) 
   }
 }
 
+// All of the totals stand still while there are no rows.
+pub proof fn nothing_changes(entries: [Entry], from: Int, to: Int) {
+  require from <= to and every entry in entries { not (from < entry.time <= to) }
+  claim every kind: Kind { logged(entries, kind, to) == logged(entries, kind, from) }
+  claim owed(entries, to) == owed(entries, from)
+  decreases to - from
+
+  if from < to { nothing_changes(entries, from, to - 1) }
+}
+
 // How many steps there have been by the end of this minute.
 pub fn Ledger.steps_by(self, minute: Minute) -> Size {
   claim result <= @steps.size
@@ -141,6 +178,11 @@ pub fn Ledger.at(self, minute: Minute) -> Totals {
   // Blocks made always equal blocks collected, discarded and in stock.
   claim logged(@entries, :made, minute)
     == logged(@entries, :collected, minute) + logged(@entries, :discarded, minute) + result.stock()
+  claim result.owed() == owed(@entries, minute)
+
+  proof if @steps_by(minute) > 0 {
+    nothing_changes(@entries, @steps[@steps_by(minute) - 1].time, minute)
+  }
 
   @totals_after(@steps_by(minute))
 }
