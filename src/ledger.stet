@@ -150,6 +150,11 @@ proof fn logged_is_prefix(entries: [Entry], count: Int, until: Int, kind: Kind) 
   }
 }
 
+pub proof fn logged_grows(entries: [Entry], kind: Kind, from: Int, to: Int) {
+  require from <= to
+  claim 0 <= logged(entries, kind, from) <= logged(entries, kind, to)
+}
+
 // All of the totals stand still while there are no rows.
 pub proof fn nothing_changes(entries: [Entry], from: Int, to: Int) {
   require from <= to and every entry in entries { not (from < entry.time <= to) }

@@ -1,15 +1,28 @@
 // Matches the oldest ice to the earliest request. Blocks are numbered in the order that they're
 // made, and again in the order that they're wanted, and each kind leaves in number order.
+part proofs/queue
+
 import ./clock { Minute }
-import ./ledger { Ledger, Totals, logged }
+import ./ledger { Ledger, Totals, logged, owed, unrequested }
 import ./log { Entry }
 
 // `ahead` is how many blocks were wanted before this order's. It never changes, which is how a
 // partly filled order keeps its place.
-pub data Order { time: Minute, crew: Text, blocks: u32, ahead: Int }
+pub type Order {
+  pub readonly time: Minute,
+  pub readonly crew: Text,
+  pub readonly blocks: u32,
+  pub readonly ahead: Int,
+}
+  claim @blocks > 0 and @ahead >= 0
 
 // The order is filled once this many blocks have been collected in all.
 pub fn Order.end(self) -> Int { @ahead + @blocks }
+
+// The blocks that the order has yet to get, by the end of a minute.
+pub spec fn Order.still_needs(self, entries: [Entry], minute: Int) -> Int {
+  min(max(@ahead + @blocks - logged(entries, :collected, minute), 0), @blocks)
+}
 
 pub fn Order.received(self, totals: Totals) -> Int { (totals.collected - @ahead).clamp(0, @blocks) }
 
@@ -17,7 +30,21 @@ pub fn Order.is_filled(self, totals: Totals) -> Bool { totals.collected >= @end(
 
 // Returns none if the logs end first.
 pub fn Order.filled_at(self, books: Ledger) -> Minute? {
-  books.steps.get(books.steps.partition_point(step => not @is_filled(step.totals)))?.time
+  // The order needs nothing from that minute on, and needs something in every minute before it.
+  claim every minute: Minute {
+    (@still_needs(books.entries, minute) == 0) == (result is some(filled) and filled <= minute)
+  }
+
+  end = @end()
+  count = books.steps.partition_point(step => step.totals.collected < end)
+  prove every minute: Minute {
+    (logged(books.entries, :collected, minute) >= end)
+      == (count < books.steps.size and books.steps[count].time <= minute)
+  } by {
+    collections_reach(books, end, count, minute)
+  }
+
+  books.steps.get(count)?.time
 }
 
 spec fn is_in_line(orders: [Order]) -> Bool {
@@ -31,30 +58,81 @@ spec fn is_in_line(orders: [Order]) -> Bool {
 pub type Queue { pub readonly orders: List<Order> }
   claim is_in_line(@orders)
 
-fn is_order(entry: Entry) -> Bool { entry.kind is :requested and entry.blocks > 0 }
+spec fn blocks_in(orders: [Order]) -> Int { orders.sum(order => Int(order.blocks)) }
+
+// Every request for some ice has a place, in the order of the rows. Ahead of it are just the blocks
+// of the earlier orders, and those that had been collected with no request before its minute.
+pub spec fn Queue.is_from(self, entries: [Entry]) -> Bool {
+  opaque
+
+  @orders.map(order => (order.time, order.blocks, order.crew))
+      == entries
+        .filter(entry => entry.kind is :requested and entry.blocks > 0)
+        .map(entry => (entry.time, entry.blocks, entry.crew))
+    and every i, order in @orders {
+      order.ahead == blocks_in(@orders[..i]) + unrequested(entries, order.time - 1)
+    }
+}
 
 pub fn Queue.new(books: Ledger) -> Queue {
-  // Every request for some ice has a place, in the ledger's order.
-  claim result.orders.map(order => (order.time, order.blocks, order.crew))
-    == books.entries
-      .filter(entry => is_order(entry))
-      .map(entry => (entry.time, entry.blocks, entry.crew))
+  claim result.is_from(books.entries)
 
-  var orders = List<Order>(), end = 0
+  var orders = List<Order>(), requested = 0
   for index, entry in books.entries {
-    invariant every order in orders { order.ahead + order.blocks <= end }
-    invariant index == books.entries.size
-      or every order in orders { order.time <= books.entries[index].time }
+    invariant requested == blocks_in(orders)
+    invariant every i, order in orders {
+      order.ahead == blocks_in(orders[..i]) + unrequested(books.entries, order.time - 1)
+    }
 
-    if not is_order(entry) { continue }
+    invariant index == books.entries.size or every order in orders {
+      order.time <= books.entries[index].time
+        and order.ahead + order.blocks
+          <= requested + unrequested(books.entries, books.entries[index].time - 1)
+    }
+
+    proof if index + 1 < books.entries.size {
+      unrequested_grows(books, entry.time - 1, books.entries[index + 1].time - 1)
+    }
+
+    if entry.kind is not :requested or entry.blocks == 0 { continue }
 
     // The line also moves on when blocks are collected with no request.
-    ahead = max(end, books.at(entry.time - 1).collected)
+    ahead = requested + books.at(entry.time - 1).unrequested
+    proof unrequested_grows(books, entry.time - 1, entry.time - 1)
     orders.push(Order { time: entry.time, crew: entry.crew, blocks: entry.blocks, ahead })
-    end = ahead + entry.blocks
+    requested += entry.blocks
   }
 
   Queue { orders }
+}
+
+// No order is credited with a block that was collected before its crew asked.
+pub proof fn nothing_comes_early(queue: Queue, books: Ledger, index: Size, minute: Int) {
+  require queue.is_from(books.entries)
+  require index < queue.orders.size and minute < queue.orders[index].time
+  claim logged(books.entries, :collected, minute) <= queue.orders[index].ahead
+
+  unfold queue.is_from(books.entries)
+  spec time = queue.orders[index].time
+  spec count = queue.orders.partition_point(order => order.time <= time - 1)
+  requests_are_placed(queue, books, time - 1, count)
+  prove blocks_in(queue.orders[..count]) <= blocks_in(queue.orders[..index])
+  prove logged(books.entries, :collected, minute) <= logged(books.entries, :collected, time - 1)
+}
+
+// The line has no gaps: what the crews in it still need adds up to what the rows say is owed.
+pub proof fn line_needs_what_is_owed(queue: Queue, books: Ledger, minute: Int) {
+  require queue.is_from(books.entries)
+  claim owed(books.entries, minute) == queue.orders.sum(order => {
+    if order.time <= minute { order.still_needs(books.entries, minute) } else { 0 }
+  })
+
+  spec count = queue.orders.partition_point(order => order.time <= minute)
+  last_order_ends_what_is_owed(queue, books, minute, count)
+  needs_add_up(queue, books, minute, count)
+  prove queue.orders[count..].sum(order => {
+    if order.time <= minute { order.still_needs(books.entries, minute) } else { 0 }
+  }) == 0
 }
 
 // No order gets a block until every earlier one is full.
@@ -84,7 +162,26 @@ pub fn Queue.placed_by(self, minute: Minute) -> Size {
 
 // The orders that have been placed and not yet filled, earliest first.
 pub fn Queue.waiting_at(self, books: Ledger, minute: Minute) -> [Order] {
-  @orders[@filled_by(books.at(minute).collected)..@placed_by(minute)]
+  proved require @is_from(books.entries)
+  claim result == @orders.filter(order => {
+    order.time <= minute and order.still_needs(books.entries, minute) > 0
+  })
+
+  (front, end) = (@filled_by(books.at(minute).collected), @placed_by(minute))
+  proof if end < @orders.size { nothing_comes_early(self, books, end, minute) }
+  prove front <= end
+  prove every i in 0..@orders.size {
+    (@orders[i].time <= minute and @orders[i].still_needs(books.entries, minute) > 0)
+      == (front <= i < end)
+  }
+
+  proof filter_is_slice(
+    @orders,
+    front,
+    end,
+    order => order.time <= minute and order.still_needs(books.entries, minute) > 0,
+  )
+  @orders[front..end]
 }
 
 // When the oldest block in stock was made, or none if there's no ice. Discards use up the oldest

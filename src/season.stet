@@ -12,6 +12,7 @@ pub type Season {
   pub readonly shortages: List<Shortage>,
   pub readonly flags: List<Flag>,
 }
+  claim @line.is_from(@books.entries)
 
 pub fn Season.new(take entries: List<Entry>) -> Season {
   require not entries.is_empty()

@@ -1,0 +1,149 @@
+// Lemmas for the claims on the line.
+part of queue
+
+proof fn unrequested_grows(books: Ledger, from: Int, to: Int) {
+  require from <= to
+  claim 0 <= unrequested(books.entries, from) <= unrequested(books.entries, to)
+  decreases to - from
+
+  unrequested_is_positive(books, from)
+  if from < to { unrequested_grows(books, from, to - 1) }
+}
+
+proof fn unrequested_is_positive(books: Ledger, minute: Int) {
+  claim unrequested(books.entries, minute) >= 0
+  decreases if books.entries.is_empty() { 0 } else { max(minute + 1 - books.entries[0].time, 0) }
+
+  if not books.entries.is_empty() and minute >= books.entries[0].time {
+    unrequested_is_positive(books, minute - 1)
+  } else {
+    prove every entry in books.entries { entry.time > minute }
+  }
+}
+
+// While nothing more is requested, only the latest minute can raise the count.
+proof fn unrequested_since(books: Ledger, from: Int, to: Int) {
+  require from <= to
+  require logged(books.entries, :requested, from) == logged(books.entries, :requested, to)
+  claim unrequested(books.entries, to) == max(
+    unrequested(books.entries, from - 1),
+    logged(books.entries, :collected, to) - logged(books.entries, :requested, to),
+  )
+  decreases to - from
+
+  if from < to { unrequested_since(books, from, to - 1) }
+}
+
+// `count` is how many orders have been placed by this minute.
+proof fn requests_are_placed(queue: Queue, books: Ledger, minute: Int, count: Int) {
+  require queue.is_from(books.entries) and 0 <= count <= queue.orders.size
+  require every i in 0..queue.orders.size { (queue.orders[i].time <= minute) == (i < count) }
+  claim blocks_in(queue.orders[..count]) == logged(books.entries, :requested, minute)
+
+  unfold queue.is_from(books.entries)
+  prove blocks_in(queue.orders[..count])
+    == queue.orders.sum(order => if order.time <= minute { order.blocks } else { 0 })
+  prove queue.orders.sum(order => if order.time <= minute { order.blocks } else { 0 })
+    == queue.orders
+      .map(order => (order.time, order.blocks, order.crew))
+      .sum(row => if row.0 <= minute { row.1 } else { 0 })
+  prove logged(books.entries, :requested, minute)
+    == books.entries
+      .filter(entry => entry.kind is :requested and entry.blocks > 0)
+      .map(entry => (entry.time, entry.blocks, entry.crew))
+      .sum(row => if row.0 <= minute { row.1 } else { 0 })
+}
+
+// What's owed runs up to the end of the last order that has been placed.
+pub proof fn last_order_ends_what_is_owed(queue: Queue, books: Ledger, minute: Int, count: Int) {
+  require queue.is_from(books.entries) and 0 <= count <= queue.orders.size
+  require every i in 0..queue.orders.size { (queue.orders[i].time <= minute) == (i < count) }
+
+  claim owed(books.entries, minute)
+    == max(end_of(queue.orders, count) - logged(books.entries, :collected, minute), 0)
+
+  unfold queue.is_from(books.entries)
+  requests_are_placed(queue, books, minute, count)
+  if count > 0 {
+    requests_are_placed(queue, books, queue.orders[count - 1].time, count)
+    unrequested_since(books, queue.orders[count - 1].time, minute)
+  } else {
+    unrequested_grows(books, minute, minute)
+    owed_at_most_requested(books, minute)
+  }
+}
+
+proof fn owed_at_most_requested(books: Ledger, minute: Int) {
+  claim owed(books.entries, minute) <= logged(books.entries, :requested, minute)
+}
+
+// Any gap in front of an order was collected before it was placed, so no gap counts as needed.
+proof fn needs_add_up(queue: Queue, books: Ledger, minute: Int, count: Int) {
+  require queue.is_from(books.entries) and 0 <= count <= queue.orders.size
+  require every i in 0..count { queue.orders[i].time <= minute }
+  claim queue.orders[..count].sum(order => {
+    if order.time <= minute { order.still_needs(books.entries, minute) } else { 0 }
+  }) == max(end_of(queue.orders, count) - logged(books.entries, :collected, minute), 0)
+
+  decreases count
+
+  if count > 0 {
+    needs_add_up(queue, books, minute, count - 1)
+    gap_was_collected(queue, books, count - 1)
+    ledger.logged_grows(books.entries, :collected, queue.orders[count - 1].time - 1, minute)
+  }
+}
+
+// The number of blocks that fills the first `count` orders.
+pub spec fn end_of(orders: [Order], count: Int) -> Int {
+  if 0 < count <= orders.size { orders[count - 1].ahead + orders[count - 1].blocks } else { 0 }
+}
+
+proof fn gap_was_collected(queue: Queue, books: Ledger, index: Int) {
+  require queue.is_from(books.entries) and 0 <= index < queue.orders.size
+
+  spec time = queue.orders[index].time
+  claim queue.orders[index].ahead
+    == max(end_of(queue.orders, index), logged(books.entries, :collected, time - 1))
+
+  unfold queue.is_from(books.entries)
+  nothing_comes_early(queue, books, index, time - 1)
+  if index == 0 or queue.orders[index - 1].time < time {
+    requests_are_placed(queue, books, time - 1, index)
+    last_order_ends_what_is_owed(queue, books, time - 1, index)
+  }
+}
+
+proof fn filter_is_slice(orders: [Order], from: Int, to: Int, keep: fn(Order) -> Bool) {
+  require 0 <= from <= to <= orders.size
+  require every i in 0..orders.size { keep(orders[i]) == (from <= i < to) }
+  claim orders.filter(keep) == orders[from..to]
+
+  if orders.size > 0 {
+    filter_is_slice(
+      orders[..orders.size - 1],
+      min(from, orders.size - 1),
+      min(to, orders.size - 1),
+      keep,
+    )
+  }
+}
+
+// `count` is the first step by which this many blocks have been collected.
+proof fn collections_reach(books: Ledger, blocks: Int, count: Int, minute: Int) {
+  require blocks > 0 and 0 <= count <= books.steps.size
+  require count == 0 or books.steps[count - 1].totals.collected < blocks
+  require count == books.steps.size or books.steps[count].totals.collected >= blocks
+  claim (logged(books.entries, :collected, minute) >= blocks)
+    == (count < books.steps.size and books.steps[count].time <= minute)
+
+  if count < books.steps.size and books.steps[count].time <= minute {
+    ledger.logged_grows(books.entries, :collected, books.steps[count].time, minute)
+  } else if count == 0 {
+    prove every entry in books.entries { entry.time > minute }
+  } else if minute < books.steps[count - 1].time {
+    ledger.logged_grows(books.entries, :collected, minute, books.steps[count - 1].time)
+  } else {
+    ledger.nothing_changes(books.entries, books.steps[count - 1].time, minute)
+  }
+}
