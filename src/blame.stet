@@ -1,6 +1,6 @@
 // Splits a crew's wait into the time when ice was short and the time when it was there.
 import ./clock { Minute }
-import ./ledger { Ledger, Totals, logged }
+import ./ledger { Ledger, Totals, in_stock, logged, owed }
 import ./log { Entry }
 import ./queue { Order, Queue }
 
@@ -19,11 +19,9 @@ pub proof fn blame_is_fair(order: Order, totals: Totals) {
 }
 
 // The same rule, read straight from the rows of the log.
-spec fn was_short(entries: [Entry], order: Order, minute: Int) -> Bool {
-  collected = logged(entries, :collected, minute)
-  stock = logged(entries, :made, minute) - collected - logged(entries, :discarded, minute)
-  still_owed = order.ahead + order.blocks - collected
-  still_owed > 0 and stock < still_owed
+pub spec fn was_short(entries: [Entry], order: Order, minute: Int) -> Bool {
+  still_owed = order.ahead + order.blocks - logged(entries, :collected, minute)
+  still_owed > 0 and in_stock(entries, minute) < still_owed
 }
 
 spec fn minutes_short(entries: [Entry], order: Order, until: Int) -> Int {
@@ -33,13 +31,49 @@ spec fn minutes_short(entries: [Entry], order: Order, until: Int) -> Int {
   minutes_short(entries, order, until - 1) + Int(was_short(entries, order, until - 1))
 }
 
+spec fn minutes_waiting(entries: [Entry], order: Order, until: Int) -> Int {
+  decreases max(until - order.time, 0)
+
+  if until <= order.time { return 0 }
+  minutes_waiting(entries, order, until - 1) + Int(order.still_needs(entries, until - 1) > 0)
+}
+
 // `ice_there` is the rest of the wait, which may have gone on loading, paying or turning up.
 pub data Wait { short: Int, ice_there: Int }
 
 pub fn Wait.minutes(self) -> Int { @short + @ice_there }
 
+// The wait as the screen shows it at this minute. It stops when the order is filled.
+pub fn wait_at(books: Ledger, order: Order, minute: Minute) -> Wait {
+  claim result.short == minutes_short(books.entries, order, minute)
+  claim result.short + result.ice_there == minutes_waiting(books.entries, order, minute)
+  claim result.short >= 0 and result.ice_there >= 0
+
+  until = min(order.filled_at(books) else minute, minute)
+  wait = wait_until(books, order, until)
+  proof wait_stops(books.entries, order, until, minute)
+  wait
+}
+
+// `until` is when the order was filled, unless that's after this minute.
+proof fn wait_stops(entries: [Entry], order: Order, until: Int, minute: Int) {
+  require order.time <= until <= minute
+  require every each in order.time..minute {
+    (order.still_needs(entries, each) > 0) == (each < until)
+  }
+
+  claim minutes_short(entries, order, minute) == minutes_short(entries, order, until)
+  claim minutes_waiting(entries, order, minute) == until - order.time
+  claim 0 <= minutes_short(entries, order, minute) <= until - order.time
+  decreases minute - order.time
+
+  if minute > order.time {
+    wait_stops(entries, order, min(until, minute - 1), minute - 1)
+  }
+}
+
 // The wait from the request until this minute begins.
-pub fn wait_until(books: Ledger, order: Order, until: Minute) -> Wait {
+fn wait_until(books: Ledger, order: Order, until: Minute) -> Wait {
   require order.time <= until
   claim result.short == minutes_short(books.entries, order, until)
   claim result.short + result.ice_there == until - order.time
@@ -76,8 +110,36 @@ proof fn steady_stretch(books: Ledger, order: Order, step_count: Size, from: Int
   if from < to { steady_stretch(books, order, step_count, from, to - 1) }
 }
 
-// How many crews are short of ice, when the totals are those of this minute.
-pub fn crews_short(line: Queue, totals: Totals, minute: Minute) -> Int {
+// How many crews are short of ice at the end of a minute, order by order.
+pub spec fn short_count(entries: [Entry], orders: [Order], minute: Int) -> Int {
+  orders.count(order => order.time <= minute and was_short(entries, order, minute))
+}
+
+// Some waiting order is short exactly when more is owed than the store holds.
+pub proof fn short_when_owed(line: Queue, books: Ledger, minute: Int) {
+  require line.is_from(books.entries)
+  claim (short_count(books.entries, line.orders, minute) > 0)
+    == (owed(books.entries, minute) > max(in_stock(books.entries, minute), 0))
+
+  spec count = line.orders.partition_point(order => order.time <= minute)
+  queue.last_order_ends_what_is_owed(line, books, minute, count)
+  prove if count > 0 and owed(books.entries, minute) > max(in_stock(books.entries, minute), 0) {
+    line.orders[count - 1].time <= minute
+      and was_short(books.entries, line.orders[count - 1], minute)
+  }
+}
+
+pub fn crews_short(line: Queue, books: Ledger, minute: Minute) -> Int {
+  claim result == short_count(books.entries, line.orders, minute)
+
+  totals = books.at(minute)
   covered = line.filled_by(totals.collected + max(totals.stock(), 0))
-  max(line.placed_by(minute) - covered, 0)
+  placed = line.placed_by(minute)
+  proof queue.filter_is_slice(
+    line.orders,
+    min(covered, placed),
+    placed,
+    order => order.time <= minute and was_short(books.entries, order, minute),
+  )
+  max(placed - covered, 0)
 }

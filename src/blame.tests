@@ -3,7 +3,7 @@ import ./model
 
 fn waits(entries: [Entry], until: Minute) -> List<Wait> {
   books = Ledger.new(copy entries)
-  Queue.new(books).orders.map(order => wait_until(books, order, order.filled_at(books) else until))
+  Queue.new(books).orders.map(order => wait_at(books, order, until))
 }
 
 test "a wait beside enough ice isn't blamed on shortage" {
@@ -42,6 +42,6 @@ test "each minute of each wait is blamed as the model blames it" (rows: List<Row
     })
 
     expect blamed == house.who_is_short()
-    expect crews_short(line, books.at(minute), minute) == blamed.count(is_blamed => is_blamed)
+    expect crews_short(line, books, minute) == blamed.count(is_blamed => is_blamed)
   }
 }

@@ -32,6 +32,12 @@ pub spec fn logged(entries: [Entry], kind: Kind, until: Int) -> Int {
   entries.sum(entry => if entry.kind == kind and entry.time <= until { entry.blocks } else { 0 })
 }
 
+pub spec fn in_stock(entries: [Entry], minute: Int) -> Int {
+  logged(entries, :made, minute)
+    - logged(entries, :collected, minute)
+    - logged(entries, :discarded, minute)
+}
+
 // The blocks that crews have asked for and not yet had, by the end of a minute. Each minute adds
 // its requests and takes off its collections, and a collection can't pay off a request that's to
 // come.

@@ -26,6 +26,12 @@ pub spec fn Order.still_needs(self, entries: [Entry], minute: Int) -> Int {
 
 pub fn Order.received(self, totals: Totals) -> Int { (totals.collected - @ahead).clamp(0, @blocks) }
 
+pub fn Order.received_by(self, books: Ledger, minute: Minute) -> Int {
+  claim result == @blocks - @still_needs(books.entries, minute)
+
+  @received(books.at(minute))
+}
+
 pub fn Order.is_filled(self, totals: Totals) -> Bool { totals.collected >= @end() }
 
 // Returns none if the logs end first.

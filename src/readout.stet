@@ -121,11 +121,10 @@ pub fn crew_name(order: Order) -> Text {
 
 // The order as it stood at this minute.
 pub fn order_cells(season: Season, order: Order, minute: Minute) -> List<Text> {
-  until = min(order.filled_at(season.books) else minute, minute)
-  wait = blame.wait_until(season.books, order, until)
+  wait = blame.wait_at(season.books, order, minute)
   [
     moment_text(order.time),
-    "{order.received(season.books.at(minute))}/{order.blocks}",
+    "{order.received_by(season.books, minute)}/{order.blocks}",
     length_text(wait.minutes()),
     length_text(wait.short),
     length_text(wait.ice_there),

@@ -41,8 +41,7 @@ fn crew_minutes(books: Ledger, line: Queue, spell: Spell) -> Int {
   var total = 0
   for index in spell.first..min(spell.end, books.steps.size - 1) {
     step = books.steps[index]
-    total += blame.crews_short(line, step.totals, step.time)
-      * (books.steps[index + 1].time - step.time)
+    total += blame.crews_short(line, books, step.time) * (books.steps[index + 1].time - step.time)
   }
 
   total

@@ -114,7 +114,7 @@ proof fn gap_was_collected(queue: Queue, books: Ledger, index: Int) {
   }
 }
 
-proof fn filter_is_slice(orders: [Order], from: Int, to: Int, keep: fn(Order) -> Bool) {
+pub proof fn filter_is_slice(orders: [Order], from: Int, to: Int, keep: fn(Order) -> Bool) {
   require 0 <= from <= to <= orders.size
   require every i in 0..orders.size { keep(orders[i]) == (from <= i < to) }
   claim orders.filter(keep) == orders[from..to]
