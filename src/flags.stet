@@ -16,11 +16,13 @@ pub data Flag { entry: Entry, problem: Problem }
 
 // Negative stocks come first, so that lesser flags can't bury them. Each sort is in time order.
 pub fn find(books: Ledger, line: Queue) -> List<Flag> {
-  impossible = spells.find(books.steps, :negative_stock).map(spell => flag_negative(books, spell))
+  impossible = spells.find(books, :negative_stock).map(spell => flag_negative(books, spell))
   impossible + odd_collections(books, line)
 }
 
 fn flag_negative(books: Ledger, spell: Spell) -> Flag {
+  proved require spell.is_in(books)
+
   Flag {
     entry: overdrawing_row(books, spell),
     problem: :negative_stock(-spell.worst(books, :negative_stock), spell.finish(books)),

@@ -27,7 +27,7 @@ pub data Shortage {
 
 pub fn find(books: Ledger, line: Queue) -> List<Shortage> {
   tops = fall_tops(books.steps)
-  spells.find(books.steps, :shortage).map(spell => Shortage {
+  spells.find(books, :shortage).map(spell => Shortage {
     start: spell.start(books),
     finish: spell.finish(books),
     most_lacking: spell.worst(books, :shortage),
