@@ -83,6 +83,8 @@ pub type Ledger { pub readonly entries: List<Entry>, pub readonly steps: List<St
   claim every entry in @entries {
     any step in @steps { step.time == entry.time }
   }
+  claim @steps.first()?.time == @entries.first()?.time
+    and @steps.last()?.time == @entries.last()?.time
 
 // Rows of the same minute stay in the order they're given.
 pub fn Ledger.new(take entries: List<Entry>) -> Ledger {
@@ -103,12 +105,19 @@ fn running_totals(entries: [Entry]) -> List<Step> {
     any step in result { step.time == entry.time }
   }
 
+  claim result.first()?.time == entries.first()?.time
+    and result.last()?.time == entries.last()?.time
+
   var steps = List<Step>(), totals = Totals {}
   for index, entry in entries {
     invariant index == entries.size or every step in steps { step.time < entries[index].time }
     invariant every i in 0..index {
       (index < entries.size and entries[i].time == entries[index].time)
         or any step in steps { step.time == entries[i].time }
+    }
+
+    invariant every step in steps {
+      index > 0 and entries[0].time <= step.time <= entries[index - 1].time
     }
 
     invariant totals.made == all_logged(entries[..index], :made)

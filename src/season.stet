@@ -13,6 +13,7 @@ pub type Season {
   pub readonly flags: List<Flag>,
 }
   claim @line.is_from(@books.entries)
+  claim shortages.are_from(@shortages, @books, @line)
 
 pub fn Season.new(take entries: List<Entry>) -> Season {
   require not entries.is_empty()

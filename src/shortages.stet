@@ -1,9 +1,11 @@
 // Finds each shortage, and traces it back to when the stock began falling.
-import ./blame
+part proofs/shortages
+
+import ./blame { short_count }
 import ./clock { Minute, hour }
-import ./ledger { Ledger, Step }
+import ./ledger { Ledger, Step, in_stock }
 import ./queue { Queue }
-import ./spells { Spell }
+import ./spells { Spell, Trouble, is_during }
 
 // Every batch lifts the stock a little, and every night lifts it more. A lift doesn't end a fall if
 // the stock was higher still within this time, which reaches back to the previous day's top.
@@ -25,23 +27,102 @@ pub data Shortage {
   is_doubtful: Bool = false,
 }
 
+spec fn Shortage.covers(self, minute: Int) -> Bool { is_during(minute, @start, @finish) }
+
+// The crews that are short in each minute from `from` up to `to`, added up.
+spec fn minutes_lost(books: Ledger, line: Queue, from: Int, to: Int) -> Int {
+  decreases max(to - from, 0)
+
+  if to <= from { return 0 }
+  minutes_lost(books, line, from, to - 1) + short_count(books.entries, line.orders, to - 1)
+}
+
+// Whether the shortage's figures are the ones that the rows give.
+spec fn Shortage.is_measured(self, books: Ledger, line: Queue) -> Bool {
+  opaque
+
+  Trouble.shortage.is_worst(@most_lacking, books.entries, @start, @finish)
+    and @crew_minutes
+      == minutes_lost(books, line, @start, @finish else books.entries.last()?.time else @start)
+    and @is_doubtful
+      == any minute: Minute { @covers(minute) and in_stock(books.entries, minute) < 0 }
+}
+
+pub spec fn are_from(found: [Shortage], books: Ledger, line: Queue) -> Bool {
+  opaque
+
+  // A shortage lasts exactly while some waiting order is short of ice.
+  lasts_while_short = every minute: Minute {
+    (short_count(books.entries, line.orders, minute) > 0)
+      == any each in found { each.covers(minute) }
+  }
+
+  // They're in order, with a minute or more between them, and none is empty.
+  are_whole = every j, later in found {
+    later.covers(later.start)
+      and every i in 0..j { found[i].finish is some(finish) and finish < later.start }
+  }
+
+  lasts_while_short and are_whole and every each in found { each.is_measured(books, line) }
+}
+
 pub fn find(books: Ledger, line: Queue) -> List<Shortage> {
+  proved require line.is_from(books.entries)
+  claim are_from(result, books, line)
+
   tops = fall_tops(books.steps)
-  spells.find(books, :shortage).map(spell => Shortage {
+  stretches = spells.find(books, :shortage)
+  found = stretches.map(spell => measure(books, line, spell, tops[spell.first]))
+  prove every i, spell in stretches {
+    found[i].start == books.steps[spell.first].time
+      and found[i].finish == books.steps.get(spell.end)?.time
+      and found[i].is_measured(books, line)
+  }
+
+  prove every minute: Minute {
+    (short_count(books.entries, line.orders, minute) > 0)
+      == any each in found { each.covers(minute) }
+  } by {
+    blame.short_when_owed(line, books, minute)
+    prove (Trouble.shortage.depth_at(books.entries, minute) > 0)
+      == any spell in stretches { spell.covers(books, minute) }
+    prove every i, spell in stretches { found[i].covers(minute) == spell.covers(books, minute) }
+  }
+
+  proof unfold are_from(found, books, line)
+  found
+}
+
+// `top` is the step at the top of the fall that leads to the spell.
+fn measure(books: Ledger, line: Queue, spell: Spell, top: Size) -> Shortage {
+  proved require line.is_from(books.entries) and spell.is_in(books)
+  claim result.start == books.steps[spell.first].time
+  claim result.finish == books.steps.get(spell.end)?.time
+  claim result.is_measured(books, line) by { unfold result.is_measured(books, line) }
+
+  Shortage {
     start: spell.start(books),
     finish: spell.finish(books),
     most_lacking: spell.worst(books, :shortage),
     crew_minutes: crew_minutes(books, line, spell),
-    fall: fall_between(books.steps, tops[spell.first], spell.first),
+    fall: fall_between(books.steps, top, spell.first),
     is_doubtful: spell.worst(books, :negative_stock) > 0,
-  })
+  }
 }
 
 fn crew_minutes(books: Ledger, line: Queue, spell: Spell) -> Int {
+  proved require line.is_from(books.entries) and spell.is_in(books)
+  spec start = books.steps[spell.first].time
+  claim result
+    == minutes_lost(books, line, start, books.steps[min(spell.end, books.steps.size - 1)].time)
+
   var total = 0
   for index in spell.first..min(spell.end, books.steps.size - 1) {
-    step = books.steps[index]
-    total += blame.crews_short(line, books, step.time) * (books.steps[index + 1].time - step.time)
+    invariant total == minutes_lost(books, line, start, books.steps[index].time)
+
+    (from, to) = (books.steps[index].time, books.steps[index + 1].time)
+    proof steady_loss(books, line, start, from, to)
+    total += blame.crews_short(line, books, from) * (to - from)
   }
 
   total

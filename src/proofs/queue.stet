@@ -147,3 +147,17 @@ proof fn collections_reach(books: Ledger, blocks: Int, count: Int, minute: Int) 
     ledger.nothing_changes(books.entries, books.steps[count - 1].time, minute)
   }
 }
+
+pub proof fn orders_have_rows(queue: Queue, entries: [Entry]) {
+  require queue.is_from(entries)
+  claim every order in queue.orders {
+    any entry in entries { entry.time == order.time }
+  }
+
+  unfold queue.is_from(entries)
+  spec requests = entries.filter(entry => entry.kind is :requested and entry.blocks > 0)
+  prove every i, order in queue.orders { i < requests.size and requests[i].time == order.time } by {
+    prove queue.orders.map(each => (each.time, each.blocks, each.crew))[i]
+      == requests.map(entry => (entry.time, entry.blocks, entry.crew))[i]
+  }
+}
