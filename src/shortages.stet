@@ -3,7 +3,8 @@ part proofs/shortages
 
 import ./blame { short_count }
 import ./clock { Minute, hour }
-import ./ledger { Ledger, Step, in_stock }
+import ./ledger { Ledger, Step, in_stock, is_rising, logged }
+import ./log { Entry }
 import ./queue { Queue }
 import ./spells { Spell, Trouble, is_during }
 
@@ -48,6 +49,27 @@ spec fn Shortage.is_measured(self, books: Ledger, line: Queue) -> Bool {
       == any minute: Minute { @covers(minute) and in_stock(books.entries, minute) < 0 }
 }
 
+// The stock is lower in every minute of the fall than just before it, and its blocks are the rows'.
+spec fn Fall.leads_to(self, entries: [Entry], start: Int) -> Bool {
+  before = @began - 1
+  @began <= start
+    and @from_stock == in_stock(entries, before)
+    and @made == logged(entries, :made, start) - logged(entries, :made, before)
+    and @collected == logged(entries, :collected, start) - logged(entries, :collected, before)
+    and @discarded == logged(entries, :discarded, start) - logged(entries, :discarded, before)
+    and every minute in @began..=start { in_stock(entries, minute) < @from_stock }
+}
+
+// Whether the fall begins where the stock leaves the top that `top_of` gives.
+spec fn Shortage.is_traced(self, books: Ledger) -> Bool {
+  opaque
+
+  at = spells.step_for(books, @start)
+  top = top_of(books.steps, at)
+  fall = @fall else return top == at
+  0 <= top < at and fall.began == books.steps[top + 1].time and fall.leads_to(books.entries, @start)
+}
+
 pub spec fn are_from(found: [Shortage], books: Ledger, line: Queue) -> Bool {
   opaque
 
@@ -63,7 +85,9 @@ pub spec fn are_from(found: [Shortage], books: Ledger, line: Queue) -> Bool {
       and every i in 0..j { found[i].finish is some(finish) and finish < later.start }
   }
 
-  lasts_while_short and are_whole and every each in found { each.is_measured(books, line) }
+  lasts_while_short
+    and are_whole
+    and every each in found { each.is_measured(books, line) and each.is_traced(books) }
 }
 
 pub fn find(books: Ledger, line: Queue) -> List<Shortage> {
@@ -77,6 +101,7 @@ pub fn find(books: Ledger, line: Queue) -> List<Shortage> {
     found[i].start == books.steps[spell.first].time
       and found[i].finish == books.steps.get(spell.end)?.time
       and found[i].is_measured(books, line)
+      and found[i].is_traced(books)
   }
 
   prove every minute: Minute {
@@ -96,6 +121,12 @@ pub fn find(books: Ledger, line: Queue) -> List<Shortage> {
 // `top` is the step at the top of the fall that leads to the spell.
 fn measure(books: Ledger, line: Queue, spell: Spell, top: Size) -> Shortage {
   proved require line.is_from(books.entries) and spell.is_in(books)
+  proved require top == top_of(books.steps, spell.first)
+  claim result.is_traced(books) by {
+    prove spells.step_for(books, result.start) == spell.first
+    unfold result.is_traced(books)
+  }
+
   claim result.start == books.steps[spell.first].time
   claim result.finish == books.steps.get(spell.end)?.time
   claim result.is_measured(books, line) by { unfold result.is_measured(books, line) }
@@ -105,7 +136,7 @@ fn measure(books: Ledger, line: Queue, spell: Spell, top: Size) -> Shortage {
     finish: spell.finish(books),
     most_lacking: spell.worst(books, :shortage),
     crew_minutes: crew_minutes(books, line, spell),
-    fall: fall_between(books.steps, top, spell.first),
+    fall: fall_between(books, top, spell.first),
     is_doubtful: spell.worst(books, :negative_stock) > 0,
   }
 }
@@ -128,8 +159,17 @@ fn crew_minutes(books: Ledger, line: Queue, spell: Spell) -> Int {
   total
 }
 
-fn fall_between(steps: [Step], top: Size, bottom: Size) -> Fall? {
+fn fall_between(books: Ledger, top: Size, bottom: Size) -> Fall? {
+  proved require bottom < books.steps.size and top == top_of(books.steps, bottom)
+  claim (result is none) == (top == bottom)
+  claim if result is some(fall) {
+    fall.began == books.steps[top + 1].time
+      and fall.leads_to(books.entries, books.steps[bottom].time)
+  }
+
   if top == bottom { return none }
+  proof below_the_top(books, top, bottom)
+  steps = books.steps
   (before, after) = (steps[top].totals, steps[bottom].totals)
   Fall {
     began: steps[top + 1].time,
@@ -144,9 +184,42 @@ spec fn level(step: Step) -> Int {
   step.totals.made - step.totals.collected - step.totals.discarded
 }
 
+// When the stock came to this step's level. Rows that leave it as it was don't count.
+spec fn level_since(steps: [Step], at: Int) -> Int {
+  step = steps.get(at) else return 0
+  if at > 0 and level(steps[at - 1]) == level(step) {
+    level_since(steps, at - 1)
+  } else {
+    step.time
+  }
+}
+
+// Whether an earlier step had more in stock, and still had it within 36 hours before this level.
+spec fn was_lately_higher(steps: [Step], high: Int, at: Int) -> Bool {
+  0 <= high < at < steps.size
+    and level(steps[high]) > level(steps[at])
+    and level_since(steps, at) - steps[high + 1].time <= 36 * 60
+}
+
+// Goes back to the latest stock that was lately higher, again and again, until there's none.
+spec fn top_of(steps: [Step], at: Int) -> Int {
+  claim result <= at and (at < 0 or result >= 0)
+  decreases max(at, 0)
+
+  high =
+    range_list(0, at).find_last_where(each => was_lately_higher(steps, each, at)) else return at
+  top_of(steps, high)
+}
+
 // For each step, the step at the top of the fall that it's part of, or itself if it's in none.
 fn fall_tops(steps: [Step]) -> List<Size> {
-  claim result.size == steps.size
+  proved require is_rising(steps)
+  claim result.size == steps.size and every i, top in result { top == top_of(steps, i) }
+
+  // A batch doesn't end a fall, so a trace never stops below a stock that was lately higher.
+  claim every top in result {
+    every high in 0..top { not was_lately_higher(steps, high, top) }
+  }
 
   // The stock never gets back to its top during a fall.
   claim every i, top in result {
@@ -161,12 +234,15 @@ fn fall_tops(steps: [Step]) -> List<Size> {
   higher = last_higher(steps)
   var tops = List<Size>(), reached_at = 0
   for index, step in steps {
-    invariant tops.size == index
+    invariant tops.size == index and (index == 0 or reached_at == level_since(steps, index - 1))
+    invariant every i, top in tops { top == top_of(steps, i) }
 
     if index == 0 or steps[index - 1].totals.stock() != step.totals.stock() {
       reached_at = step.time
     }
 
+    prove reached_at == level_since(steps, index)
+    proof nearest_is_enough(steps, index, higher[index])
     if higher[index] is some(high) and reached_at - steps[high + 1].time <= daily_cycle {
       tops.push(tops[high])
     } else {

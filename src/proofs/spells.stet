@@ -2,7 +2,7 @@
 part of spells
 
 // The step that's in force at this minute, or -1 before the first.
-spec fn step_for(books: Ledger, minute: Int) -> Int {
+pub spec fn step_for(books: Ledger, minute: Int) -> Int {
   claim -1 <= result < books.steps.size
   claim every i in 0..books.steps.size { (books.steps[i].time <= minute) == (i <= result) }
 
