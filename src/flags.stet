@@ -1,10 +1,12 @@
 // Finds what the manager should check in her logs.
+part proofs/flags
+
 import unicode
 import ./clock { Minute }
-import ./ledger { Ledger }
+import ./ledger { Ledger, in_stock }
 import ./log { Entry }
 import ./queue { Queue }
-import ./spells { Spell }
+import ./spells { Spell, Trouble, is_during }
 
 pub type Problem =
   // `until` is none if the stock never recovers.
@@ -14,14 +16,88 @@ pub type Problem =
 
 pub data Flag { entry: Entry, problem: Problem }
 
+pub spec fn Flag.is_negative_at(self, minute: Int) -> Bool {
+  @problem is :negative_stock(_, until) and is_during(minute, @entry.time, until)
+}
+
+// Whether a negative stock's flag has its lowest figure, and names a row that took ice as it began.
+spec fn Flag.is_measured(self, books: Ledger) -> Bool {
+  opaque
+
+  @problem is :negative_stock(lowest, until)
+    and Trouble.negative_stock.is_worst(-lowest, books.entries, @entry.time, until)
+    and books.entries.has(@entry)
+    and @entry.kind is :collected | :discarded
+    and @entry.blocks > 0
+}
+
+// This says nothing of the lesser flags, except that they come last.
+pub spec fn are_from(found: [Flag], books: Ledger) -> Bool {
+  opaque
+
+  // A minute is under a flag exactly when its stock is negative.
+  cover_negative_stock = every minute: Minute {
+    (in_stock(books.entries, minute) < 0) == any flag in found { flag.is_negative_at(minute) }
+  }
+
+  // Those flags come first and in order, with a minute or more between them, and none is empty.
+  cover_negative_stock and every j, later in found {
+    if later.problem is :negative_stock(_, _) {
+      later.is_measured(books) and later.is_negative_at(later.entry.time) and every i in 0..j {
+        found[i].problem is :negative_stock(_, some(until)) and until < later.entry.time
+      }
+    }
+  }
+}
+
 // Negative stocks come first, so that lesser flags can't bury them. Each sort is in time order.
 pub fn find(books: Ledger, line: Queue) -> List<Flag> {
-  impossible = spells.find(books, :negative_stock).map(spell => flag_negative(books, spell))
-  impossible + odd_collections(books, line)
+  claim are_from(result, books)
+
+  stretches = spells.find(books, :negative_stock)
+  prove every spell in stretches {
+    spell.covers(books, books.steps[spell.first].time) and goes_negative(books, spell)
+  } by {
+    prove spell.covers(books, books.steps[spell.first].time)
+    prove spell.first == 0
+      or every other in stretches { not other.covers(books, books.steps[spell.first - 1].time) }
+  }
+
+  found = stretches.map(spell => flag_negative(books, spell)) + odd_collections(books, line)
+  prove every i, spell in stretches {
+    found[i].entry.time == books.steps[spell.first].time
+      and found[i].problem is :negative_stock(_, until)
+      and until == books.steps.get(spell.end)?.time
+      and found[i].is_measured(books)
+  }
+
+  prove every i in stretches.size..found.size { found[i].problem is not :negative_stock(_, _) }
+  prove every minute: Minute {
+    (in_stock(books.entries, minute) < 0) == any flag in found { flag.is_negative_at(minute) }
+  } by {
+    prove (Trouble.negative_stock.depth_at(books.entries, minute) > 0)
+      == any spell in stretches { spell.covers(books, minute) }
+    prove every i, spell in stretches {
+      found[i].is_negative_at(minute) == spell.covers(books, minute)
+    }
+  }
+
+  proof unfold are_from(found, books)
+  found
+}
+
+// Whether the stock goes from none or more to below zero as the spell begins.
+spec fn goes_negative(books: Ledger, spell: Spell) -> Bool {
+  spell.is_in(books)
+    and in_stock(books.entries, books.steps[spell.first].time) < 0
+    and (spell.first == 0 or in_stock(books.entries, books.steps[spell.first - 1].time) >= 0)
 }
 
 fn flag_negative(books: Ledger, spell: Spell) -> Flag {
-  proved require spell.is_in(books)
+  proved require goes_negative(books, spell)
+  claim result.entry.time == books.steps[spell.first].time
+  claim result.problem is :negative_stock(_, until) and until == books.steps.get(spell.end)?.time
+  claim result.is_measured(books) by { unfold result.is_measured(books) }
 
   Flag {
     entry: overdrawing_row(books, spell),
@@ -31,9 +107,20 @@ fn flag_negative(books: Ledger, spell: Spell) -> Flag {
 
 // The row that first takes a block that isn't there, counting all that was made in its minute.
 fn overdrawing_row(books: Ledger, spell: Spell) -> Entry {
+  proved require goes_negative(books, spell)
+  claim result.time == books.steps[spell.first].time and books.entries.has(result)
+  claim result.kind is :collected | :discarded and result.blocks > 0
+
   step = books.steps[spell.first]
   var stock = step.totals.made - books.totals_after(spell.first).taken()
-  for entry in books.entries[books.entries.partition_point(each => each.time < step.time)..] {
+  from = books.entries.partition_point(each => each.time < step.time)
+  spec to = books.entries.partition_point(each => each.time <= step.time)
+  proof minute_overdraws(books, spell, from, to)
+  for index in from..books.entries.size {
+    invariant index < to and stock >= 0
+    invariant stock == step.totals.made - taken_in(books.entries[..index])
+
+    entry = books.entries[index]
     if entry.kind is :collected | :discarded { stock -= entry.blocks }
     if stock < 0 { return entry }
   }
@@ -42,6 +129,8 @@ fn overdrawing_row(books: Ledger, spell: Spell) -> Entry {
 }
 
 fn odd_collections(books: Ledger, line: Queue) -> List<Flag> {
+  claim every flag in result { flag.problem is not :negative_stock(_, _) }
+
   var found = List<Flag>(), collected = 0
   for entry in books.entries {
     if entry.kind is not :collected or entry.blocks == 0 { continue }

@@ -151,11 +151,11 @@ fn running_totals(entries: [Entry]) -> List<Step> {
   steps
 }
 
-spec fn all_logged(entries: [Entry], kind: Kind) -> Int {
+pub spec fn all_logged(entries: [Entry], kind: Kind) -> Int {
   entries.sum(entry => if entry.kind == kind { entry.blocks } else { 0 })
 }
 
-proof fn logged_is_prefix(entries: [Entry], count: Int, until: Int, kind: Kind) {
+pub proof fn logged_is_prefix(entries: [Entry], count: Int, until: Int, kind: Kind) {
   require 0 <= count <= entries.size
   require every i in 0..entries.size { (entries[i].time <= until) == (i < count) }
   claim logged(entries, kind, until) == all_logged(entries[..count], kind)

@@ -1,7 +1,7 @@
 // All that's worked out from the logs. It never changes once they're loaded.
 import ./clock { Minute }
 import ./flags { Flag }
-import ./ledger { Ledger }
+import ./ledger { Ledger, in_stock }
 import ./log { Entry }
 import ./queue { Queue }
 import ./shortages { Shortage }
@@ -14,9 +14,12 @@ pub type Season {
 }
   claim @line.is_from(@books.entries)
   claim shortages.are_from(@shortages, @books, @line)
+  claim flags.are_from(@flags, @books)
 
 pub fn Season.new(take entries: List<Entry>) -> Season {
   require not entries.is_empty()
+  claim is_permutation(result.books.entries, old entries)
+  claim keeps_ties(result.books.entries, old entries, (a, b) => a.time < b.time)
 
   books = Ledger.new(entries)
   line = Queue.new(books)
@@ -26,3 +29,14 @@ pub fn Season.new(take entries: List<Entry>) -> Season {
 pub fn Season.first_minute(self) -> Minute { @books.steps[0].time }
 
 pub fn Season.last_minute(self) -> Minute { @books.steps[@books.steps.size - 1].time }
+
+pub fn Season.has_negative_stock(self) -> Bool {
+  claim result == any minute: Minute { in_stock(@books.entries, minute) < 0 }
+
+  proof unfold flags.are_from(@flags, @books)
+  prove if @flags.size > 0 and @flags[0].problem is :negative_stock(_, _) {
+    in_stock(@books.entries, @flags[0].entry.time) < 0
+  }
+
+  @flags.first()?.problem is some(:negative_stock(_, _))
+}

@@ -68,10 +68,9 @@ fn chart_page(edit app: App, season: Season, rows: Size) {
 // This stays on the screen wherever the cursor is, since a mistake in a log affects all that
 // follows.
 fn flag_badge(season: Season) {
-  worst = season.flags.first() else return
-  if worst.problem is :negative_stock(_, _) {
+  if season.has_negative_stock() {
     ui.label(" Negative stock: press f ", style: styles.impossible)
-  } else {
+  } else if not season.flags.is_empty() {
     ui.label("{season.flags.size.with_noun("flag", "flags")}: press f", style: styles.flag)
   }
 }
