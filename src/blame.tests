@@ -1,4 +1,4 @@
-import ./helpers { Row, collected, discarded, last_minute, ledger_of, made, requested }
+import ./helpers { Row, collected, discarded, entries_of, last_minute, ledger_of, made, requested }
 import ./model
 
 fn waits(entries: [Entry], until: Minute) -> List<Wait> {
@@ -36,7 +36,7 @@ test "each minute of each wait is blamed as the model blames it" (rows: List<Row
   line = Queue.new(books)
   var house = model.House {}
   for minute in 0..=last_minute {
-    house.run_minute(rows.filter(row => row.time == minute))
+    house.run_minute(minute, entries_of(rows).filter(row => row.time == minute))
     blamed = line.waiting_at(books, minute).map(order => {
       wait_until(books, order, minute + 1).short > wait_until(books, order, minute).short
     })

@@ -1,4 +1,7 @@
-import ./helpers { Row, collected, discarded, last_minute, ledger_of, made, requested }
+import ./helpers {
+  LongLog, Row, long_entries, collected, discarded, entries_of, last_minute, ledger_of, made,
+  requested,
+}
 import ./model
 
 fn flags_of(entries: [Entry]) -> List<Flag> {
@@ -33,7 +36,7 @@ test "a minute is under a flag exactly when the model is missing blocks" (rows: 
   found = find(books, Queue.new(books))
   var house = model.House {}
   for minute in 0..=last_minute {
-    house.run_minute(rows.filter(row => row.time == minute))
+    house.run_minute(minute, entries_of(rows).filter(row => row.time == minute))
     expect (house.missing > 0) == found.any(flag => {
       flag.problem is :negative_stock(_, until) and flag.entry.time <= minute < (until else 99)
     })
@@ -41,4 +44,25 @@ test "a minute is under a flag exactly when the model is missing blocks" (rows: 
 
   expect found.sum(flag => if flag.problem is :unrequested(blocks) { blocks } else { 0 })
     == books.at(last_minute).unrequested
+}
+
+test "with crews named, each flag and its row are the model's" (rows: LongLog) {
+  entries = long_entries(rows)
+  house = model.run(entries)
+  var expected = house.overdrafts.map(each => Flag {
+    entry: each.row,
+    problem: :negative_stock(each.lowest, each.until),
+  })
+
+  for each in house.collections {
+    if each.unrequested > 0 {
+      expected.push(Flag { entry: each.row, problem: :unrequested(each.unrequested) })
+    }
+
+    if each.passed is some(name) {
+      expected.push(Flag { entry: each.row, problem: :out_of_turn(name) })
+    }
+  }
+
+  expect flags_of(entries) == expected
 }

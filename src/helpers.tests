@@ -1,5 +1,5 @@
 // Builds logs for the other tests.
-import ./clock { Minute }
+import ./clock { Minute, day, hour }
 import ./ledger { Ledger }
 import ./log { Entry, Kind }
 import ./season { Season }
@@ -28,6 +28,36 @@ pub fn entries_of(rows: [Row]) -> List<Entry> {
 }
 
 pub fn ledger_of(rows: [Row]) -> Ledger { Ledger.new(entries_of(rows)) }
+
+// Long logs span five days, and name their crews. Their rows fall within two minutes of a noon or a
+// midnight, so that gaps of 36 hours, and a minute more or less, are common.
+pub table Name    | text: Str {
+  nobody          | ""
+  ama             | "Ama"
+  ama_in_capitals | "AMA"
+  kofi            | "Kofi"
+  yaw             | "Yaw"
+}
+
+pub type HalfDays = Int where 0 <= it <= 10
+pub type MinutesPast = Int where 0 <= it <= 2
+pub data LongTime { half_days: HalfDays, past: MinutesPast }
+pub data LongRow { time: LongTime, kind: Kind, blocks: RowBlocks, name: Name }
+pub type LongLog = List<LongRow> where 1 <= it.size <= 60
+
+// The logs start on 8 August 2026.
+pub fn LongTime.minute(self) -> Minute { 20_673 * day + @half_days * 12 * hour + @past }
+
+pub fn long_entries(rows: [LongRow]) -> List<Entry> {
+  List.filled_by(rows.size, index => Entry {
+    time: rows[index].time.minute(),
+    kind: rows[index].kind,
+    blocks: rows[index].blocks,
+    crew: rows[index].name.text,
+    file: "log",
+    line: index + 2,
+  })
+}
 
 // Ama is left four blocks short until 07:00, and Kofi waits behind her.
 pub const short_morning = """

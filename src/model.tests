@@ -1,8 +1,35 @@
-// A slow ice house that handles one block and one minute at a time, written from the spec's words.
-// It shares no code with the program, which the tests compare with it.
-import ./helpers { Row }
+// A slow ice house that handles one block and one minute at a time, written from the words of the
+// spec and the notes. It shares no code with the program, which the tests compare with it.
+import ./log { Entry }
 
-pub data Crew { asked_at: Int, needs: Int }
+pub data Crew {
+  name: Text,
+  asked_at: Int,
+  blocks: Int,
+  needs: Int,
+  // The minutes that it has waited with too little ice, and with enough.
+  short: Int = 0,
+  ice_there: Int = 0,
+}
+
+pub data Counts { made: Int = 0, collected: Int = 0, discarded: Int = 0, stock: Int = 0 }
+
+pub data Fall { began: Int, from_stock: Int, made: Int, collected: Int, discarded: Int }
+
+pub data Shortage {
+  start: Int,
+  fall: Fall?,
+  finish: Int? = none,
+  most_lacking: Int = 0,
+  crew_minutes: Int = 0,
+  is_doubtful: Bool = false,
+}
+
+// A stretch of negative stock, and the row that first took a block that wasn't there.
+pub data Overdraft { row: Entry, lowest: Int = 0, until: Int? = none }
+
+// `passed` is the first other crew that the row's blocks were credited to.
+pub data Collection { row: Entry, unrequested: Int = 0, passed: Text? = none }
 
 pub data House {
   // When each block in stock was made, oldest first.
@@ -10,36 +37,94 @@ pub data House {
   // Blocks that left when there were none.
   missing: Int = 0,
   line: List<Crew> = [],
+  served: List<Crew> = [],
+  counts: Counts = Counts {},
+  // The counts at the end of each minute so far.
+  history: List<Counts> = [],
+  shortages: List<Shortage> = [],
+  overdrafts: List<Overdraft> = [],
+  collections: List<Collection> = [],
 }
 
-pub fn House.run_minute(edit self, rows: [Row]) {
+// The house at the end of a minute, or of the last row's.
+pub fn run(rows: [Entry], until: Int? = none) -> House {
+  times = rows.map(row => row.time)
+  by_minute = rows.group_by(row => row.time)
+  var house = House {}
+  for minute in (times.min() else 0)..=(until else times.max() else 0) {
+    house.run_minute(minute, by_minute.get(minute) else [])
+  }
+
+  house
+}
+
+pub fn House.run_minute(edit self, minute: Int, rows: [Entry]) {
+  @wait_a_minute()
   for row in rows {
+    if row.kind is :made { @put_in(row) }
     if row.kind is :requested and row.blocks > 0 {
-      @line.push(Crew { asked_at: row.time, needs: row.blocks })
+      @line.push(Crew { name: row.crew, asked_at: minute, blocks: row.blocks, needs: row.blocks })
     }
   }
 
   for row in rows {
-    for _ in 0..row.blocks {
-      if row.kind is :made { @put_in(row.time) }
-      if row.kind is :collected | :discarded { @take_out() }
-      if row.kind is :collected { @hand_over() }
+    if row.kind is :collected | :discarded { @take_out(row) }
+    if row.kind is :collected { @hand_over(row) }
+  }
+
+  @counts.stock = @ice.size - @missing
+  @history.push(@counts)
+  @note_overdraft(minute)
+  @note_shortage(minute)
+}
+
+// Charges the minute that has just gone by to everyone in line.
+fn House.wait_a_minute(edit self) {
+  for place, is_short in @who_is_short() {
+    if is_short {
+      @line[place].short += 1
+      @shortages[@shortages.size - 1].crew_minutes += 1
+    } else {
+      @line[place].ice_there += 1
     }
   }
 }
 
-fn House.put_in(edit self, minute: Int) {
-  if @missing > 0 { @missing -= 1 } else { @ice.push(minute) }
+fn House.put_in(edit self, row: Entry) {
+  for _ in 0..row.blocks {
+    @counts.made += 1
+    if @missing > 0 { @missing -= 1 } else { @ice.push(row.time) }
+  }
 }
 
-fn House.take_out(edit self) {
-  if @ice.is_empty() { @missing += 1 } else { _ = @ice.remove(0) }
+fn House.take_out(edit self, row: Entry) {
+  for _ in 0..row.blocks {
+    if row.kind is :collected { @counts.collected += 1 } else { @counts.discarded += 1 }
+    if @ice.is_empty() { @missing += 1 } else { _ = @ice.remove(0) }
+    if @missing > 0 and @overdrafts.all(each => each.until is not none) {
+      @overdrafts.push(Overdraft { row })
+    }
+  }
 }
 
-fn House.hand_over(edit self) {
-  if @line.is_empty() { return }
-  @line[0].needs -= 1
-  if @line[0].needs == 0 { _ = @line.remove(0) }
+fn House.hand_over(edit self, row: Entry) {
+  var collection = Collection { row }
+  for _ in 0..row.blocks {
+    if @line.is_empty() {
+      collection.unrequested += 1
+      continue
+    }
+
+    names = [@line[0].name.lower_ascii(), row.crew.lower_ascii()]
+    if collection.passed is none and names[0] != names[1] and names.all(name => name != "") {
+      collection.passed = @line[0].name
+    }
+
+    @line[0].needs -= 1
+    if @line[0].needs == 0 { @served.push(@line.remove(0)) }
+  }
+
+  @collections.push(collection)
 }
 
 // Sets ice aside for each crew in turn, and says which of them don't get all that they need.
@@ -51,4 +136,50 @@ pub fn House.who_is_short(self) -> List<Bool> {
   }
 
   answers
+}
+
+fn House.note_overdraft(edit self, minute: Int) {
+  missing = @missing
+  edit open = @overdrafts.last_where(each => each.until is none) else return
+  if missing == 0 { open.until = minute } else { open.lowest = min(open.lowest, -missing) }
+}
+
+fn House.note_shortage(edit self, minute: Int) {
+  is_short = @who_is_short().has(true)
+  if is_short and @shortages.all(each => each.finish is not none) {
+    @shortages.push(Shortage { start: minute, fall: @fall_to(minute) })
+  }
+
+  (lacking, missing) = (@line.sum(crew => crew.needs) - @ice.size, @missing)
+  edit open = @shortages.last_where(each => each.finish is none) else return
+  if is_short {
+    open.most_lacking = max(open.most_lacking, lacking)
+    if missing > 0 { open.is_doubtful = true }
+  } else {
+    open.finish = minute
+  }
+}
+
+// Walks back from this minute, which is the last in the history.
+fn House.fall_to(self, minute: Int) -> Fall? {
+  now = @history.size - 1
+  var top = now
+  while @lately_higher(top) is some(higher) { top = higher }
+  if top == now { return none }
+  Fall {
+    began: minute - (now - top) + 1,
+    from_stock: @history[top].stock,
+    made: @counts.made - @history[top].made,
+    collected: @counts.collected - @history[top].collected,
+    discarded: @counts.discarded - @history[top].discarded,
+  }
+}
+
+// The last minute with more in stock, if 36 hours or less lie between the two stocks.
+fn House.lately_higher(self, at: Int) -> Int? {
+  stock = @history[at].stock
+  var reached = at
+  while reached > 0 and @history[reached - 1].stock == stock { reached -= 1 }
+  higher = try @history[..reached].find_last_where(counts => counts.stock > stock)
+  if @history[higher + 1..reached].size <= 36 * 60 { higher } else { none }
 }

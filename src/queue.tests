@@ -1,4 +1,4 @@
-import ./helpers { Row, collected, discarded, last_minute, ledger_of, made, requested }
+import ./helpers { Row, collected, discarded, entries_of, last_minute, ledger_of, made, requested }
 import ./model
 
 fn line_at(books: Ledger, minute: Minute) -> List<Text> {
@@ -42,11 +42,10 @@ test "the line and the oldest ice match the model's" (rows: List<Row>) {
   queue = Queue.new(books)
   var house = model.House {}
   for minute in 0..=last_minute {
-    house.run_minute(rows.filter(row => row.time == minute))
+    house.run_minute(minute, entries_of(rows).filter(row => row.time == minute))
     expect oldest_ice(books, minute) == house.ice.first()
-    expect queue.waiting_at(books, minute).map(order => model.Crew {
-      asked_at: order.time,
-      needs: order.blocks - order.received(books.at(minute)),
-    }) == house.line
+    expect queue.waiting_at(books, minute)
+        .map(order => (order.time, order.blocks - order.received(books.at(minute))))
+      == house.line.map(crew => (crew.asked_at, crew.needs))
   }
 }

@@ -1,5 +1,8 @@
 import ./clock { day }
-import ./helpers { Row, collected, discarded, last_minute, ledger_of, made, requested }
+import ./helpers {
+  LongLog, Row, long_entries, collected, discarded, entries_of, last_minute, ledger_of, made,
+  requested,
+}
 import ./model
 import ./log { Entry }
 
@@ -79,7 +82,7 @@ test "the shortages cover the minutes in which the model has a crew short" (rows
   found = find(books, Queue.new(books))
   var house = model.House {}, lost_minutes = 0
   for minute in 0..=last_minute {
-    house.run_minute(rows.filter(row => row.time == minute))
+    house.run_minute(minute, entries_of(rows).filter(row => row.time == minute))
     short = house.who_is_short().count(is_short => is_short)
     expect found.count(each => each.start <= minute < (each.finish else 99)) == min(short, 1)
     if rows.any(row => row.time > minute) { lost_minutes += short }
@@ -100,4 +103,22 @@ test "in a short log, a fall starts from the highest stock so far" (rows: List<R
       expect fall.from_stock + fall.made - fall.collected - fall.discarded == at_start
     }
   }
+}
+
+test "over several days, each shortage and its fall are the model's" (rows: LongLog) {
+  entries = long_entries(rows)
+  expect shortages_of(entries) == model.run(entries).shortages.map(each => Shortage {
+    start: each.start,
+    finish: each.finish,
+    most_lacking: each.most_lacking,
+    crew_minutes: each.crew_minutes,
+    fall: each.fall.map(fall => Fall {
+      began: fall.began,
+      from_stock: fall.from_stock,
+      made: fall.made,
+      collected: fall.collected,
+      discarded: fall.discarded,
+    }),
+    is_doubtful: each.is_doubtful,
+  })
 }
