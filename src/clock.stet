@@ -74,3 +74,14 @@ test "a length of time is shown in full" {
   expect [0, 59, 60, 125, day, day + 190].map(minutes => length_text(minutes))
     == ["0m", "59m", "1h 00m", "2h 05m", "1d 0h 00m", "1d 3h 10m"]
 }
+
+test "the parts of a length of time add up to it" (minutes: u32) {
+  var total = 0
+  for part in length_text(minutes).words() {
+    unit = if part.ends_with("d") { 24 * 60 } else if part.ends_with("h") { 60 } else { 1 }
+    total += unit
+      * (part[..part.size - 1].to_int() else panic("each part is a number and a letter"))
+  }
+
+  expect total == minutes
+}

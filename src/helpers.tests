@@ -1,8 +1,11 @@
-// Builds logs for the other tests.
+// Builds logs and screens for the other tests.
+import extra/term_ui as ui
+import ./app { App }
 import ./clock { Minute, day, hour }
 import ./ledger { Ledger }
 import ./log { Entry, Kind }
 import ./season { Season }
+import ./view
 
 pub fn made(time: Minute, blocks: u32) -> Entry { Entry { time, kind: :made, blocks } }
 
@@ -75,3 +78,12 @@ pub const short_morning = """
   """
 
 pub fn season_of(text: Str) -> Season { Season.new(log.parse("log.csv", text)) }
+
+// The whole screen after these keys are typed, with each run of spaces cut to one.
+pub fn screen_lines(edit app: App, season: Season, size: (Int, Int), keys: Str = "") -> List<Text> {
+  var session = ui.Session.new(size)
+  session.send_keys(keys)
+  frame =
+    session.render((edit provider) => with ui.View = edit provider { view.show(edit app, season) })
+  frame.text().lines().map(line => line.words().list().join(" "))
+}

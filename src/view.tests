@@ -1,6 +1,8 @@
 // A Session runs the view with no terminal.
-import ./helpers { Row, entries_of, made, season_of, short_morning }
+import ./helpers { Row, entries_of, made, screen_lines, season_of, short_morning }
 import ./log
+import ./model
+import ./words
 
 fn render(edit session: ui.Session, edit app: App, season: Season) -> Text {
   session.render((edit provider) => with ui.View = edit provider { show(edit app, season) }).text()
@@ -9,12 +11,8 @@ fn render(edit session: ui.Session, edit app: App, season: Season) -> Text {
 // The screen after these keys are typed, with each run of spaces cut to one.
 fn screen_after(keys: Str, text: Str = short_morning) -> Text {
   season = season_of(text)
-  var app = App.new(season), session = ui.Session.new((80, 24))
-  session.send_keys(keys)
-  render(edit session, edit app, season)
-    .lines()
-    .map(line => line.words().list().join(" "))
-    .join("\n")
+  var app = App.new(season)
+  screen_lines(edit app, season, (80, 24), keys).join("\n")
 }
 
 test "the cursor gives the stock, the ice's age and the crews' wait" {
@@ -122,9 +120,9 @@ test "whatever is pressed, the readout is for the cursor's minute" (
   height: u8,
 ) {
   set_time_limit(120s)
-  season = Season.new(
+  entries =
     entries_of(rows).map(entry => log.Entry { ..entry, time: entry.time * 500 }) + [made(0, 0)]
-  )
+  season = Season.new(entries)
   var app = App.new(season), session = ui.Session.new((columns % 120, height % 40))
   _ = render(edit session, edit app, season)
   for choice in choices.first_items(25) {
@@ -146,6 +144,10 @@ test "whatever is pressed, the readout is for the cursor's minute" (
   screen = render(edit full_size, edit app, season)
   expect screen.contains("{clock.moment_text(cursor)}  Stock {stock.with_commas()} ")
     and screen.contains("●")
+  expect screen.words()
+    .list()
+    .join(" ")
+    .contains(words.headline(model.run(entries, cursor), cursor))
 }
 
 test "the largest rows, at the ends of the calendar, can be browsed" {

@@ -1,0 +1,39 @@
+// Compares all that the readout says with the slow model. `words` has the text that's expected.
+import ./app { App }
+import ./helpers { LongLog, LongTime, long_entries, screen_lines }
+import ./model
+import ./words
+
+// At this size, nothing wraps, and the readout has 14 rows above the line of key hints.
+const screen_size = (120, 43)
+const readout_rows = 14
+
+test "every figure in the readout is the model's" (rows: LongLog, time: LongTime, nudge: i8) {
+  entries = long_entries(rows)
+  season = Season.new(entries)
+  var app = App.new(season)
+  app.window.jump_to(time.minute() + nudge % 3)
+  cursor = app.window.cursor
+  (now, at_end) = (model.run(entries, cursor), model.run(entries))
+
+  var expected = [words.headline(now, cursor), words.balance(now)].map(line => "{line}")
+  if words.flags(at_end).first_where(((minute, _)) => minute == cursor) is some((_, text)) {
+    expected.push(text)
+  }
+
+  if at_end.shortages.find_where(each => {
+    (each.fall?.began else each.start) <= cursor < (each.finish else cursor + 1)
+  }) is some(index) {
+    expected += words.explanation(at_end.shortages, index)
+  }
+
+  expected.push("Crew Asked Blocks Waited Ice short Ice there")
+  room = readout_rows - expected.size
+  waiting = now.line.first_items(room)
+  for crew in now.served.last_items(room - waiting.size) + waiting {
+    expected.push(words.order(crew))
+  }
+
+  shown = screen_lines(edit app, season, screen_size).last_items(readout_rows + 1)[..readout_rows]
+  expect shown.filter(line => line != "") == expected
+}

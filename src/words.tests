@@ -1,0 +1,68 @@
+// What the screen should say about the slow model's house, with one space between cells.
+import ./clock { length_text, moment_text }
+import ./model { Crew, House, Shortage }
+
+pub fn headline(house: House, minute: Int) -> Text {
+  stock = house.counts.stock
+  var text = "{moment_text(minute)} Stock {stock.with_commas()}"
+  if stock < 0 { text.add(" is impossible") }
+  if house.ice.first() is some(made_at) { text.add(" Oldest ice {length_text(minute - made_at)}") }
+  longest =
+    house.line.map(crew => crew.short + crew.ice_there).max() else return "{text} Nobody waiting"
+  "{text} {house.line.size} waiting, up to {length_text(longest)}"
+}
+
+pub fn balance(house: House) -> Text {
+  counts = house.counts
+  "{counts.made} made = {counts.collected} collected + {counts.discarded} discarded + {counts.stock} in stock"
+}
+
+pub fn order(crew: Crew) -> Text {
+  name = if crew.name == "" { "(no name)" } else { crew.name }
+  "{name} {moment_text(crew.asked_at)} {crew.blocks - crew.needs}/{crew.blocks}"
+    + " {length_text(crew.short + crew.ice_there)} {length_text(crew.short)} {length_text(crew.ice_there)}"
+}
+
+// Each flag's minute and text, with the negative stocks first.
+pub fn flags(house: House) -> List<(Int, Text)> {
+  var found = house.overdrafts.map(each => {
+    ending = if each.until is some(until) {
+      "until {moment_text(until)}"
+    } else {
+      "and never recovers"
+    }
+
+    (each.row, "Stock is {each.lowest} at worst, {ending}")
+  })
+
+  for each in house.collections {
+    if each.unrequested > 0 {
+      found.push(
+        (each.row, "No request for {each.unrequested.with_noun("block", "blocks")} collected")
+      )
+    }
+
+    if each.passed is some(name) {
+      found.push((each.row, "{each.row.crew} collected ahead of {name}"))
+    }
+  }
+
+  found.map(((row, text)) => (row.time, "{text} ({row.file}, line {row.line})"))
+}
+
+// The readout's two lines on one of the shortages.
+pub fn explanation(shortages: [Shortage], index: Int) -> List<Text> {
+  each = shortages[index]
+  name = if each.is_doubtful { "Doubtful shortage" } else { "Shortage" }
+  length = each.finish.map(finish => "for {length_text(finish - each.start)}") else "and not over"
+  cause = each.fall.map(fall => {
+    "Falling since {moment_text(fall.began)} from {fall.from_stock}:"
+      + " +{fall.made} made -{fall.collected} collected -{fall.discarded} discarded"
+  })
+
+  [
+    "{name} {index + 1} of {shortages.size}: {moment_text(each.start)} {length},"
+      + " up to {each.most_lacking.with_noun("block", "blocks")} short",
+    cause else "The stock wasn't falling. The orders were more than it held.",
+  ]
+}
