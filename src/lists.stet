@@ -41,30 +41,32 @@ pub fn Listing.row_near(self, season: Season, cursor: Minute) -> Size {
   max(row, 0)
 }
 
-fn number_column(title: Str, width: Size) -> ui.TableColumn {
-  ui.TableColumn { title, width: :fixed(width), align: :right }
+// It grows to fit its cells, since a figure that's cut off can't be read.
+fn number_column(title: Str) -> ui.TableColumn {
+  ui.TableColumn { title, width: :fit, align: :right }
 }
 
 fn Listing.columns(self) -> List<ui.TableColumn> {
   match self {
     :shortages => [
-      number_column("Began", 16),
-      number_column("Lasted", 10),
-      number_column("Short by", 8),
-      number_column("Crews lost", 10),
-      number_column("Falling since", 16),
-      number_column("From", 5),
-      number_column("", 8),
+      number_column("Began"),
+      number_column("Lasted"),
+      number_column("Short by"),
+      number_column("Crews lost"),
+      number_column("Falling since"),
+      number_column("From"),
+      // If the figures need the room, this word gives way to them.
+      ui.TableColumn { title: "", width: :fill },
     ]
     :orders => [
       ui.TableColumn { title: "Crew", width: :fill },
-      number_column("Asked", 16),
-      number_column("Blocks", 7),
-      number_column("Waited", 10),
-      number_column("Ice short", 10),
-      number_column("Ice there", 10),
+      number_column("Asked"),
+      number_column("Blocks"),
+      number_column("Waited"),
+      number_column("Ice short"),
+      number_column("Ice there"),
     ]
-    :flags => [number_column("When", 16), ui.TableColumn { title: "What to check", width: :fill }]
+    :flags => [number_column("When"), ui.TableColumn { title: "What to check", width: :fill }]
   }
 }
 

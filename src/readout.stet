@@ -10,7 +10,8 @@ import ./season { Season }
 import ./styles
 
 const order_headings = ["Asked", "Blocks", "Waited", "Ice short", "Ice there"]
-const order_widths = [16, 9, 11, 11, 11]
+const least_widths = [16, 9, 11, 11, 11]
+const crew_width = 17
 
 pub fn show(season: Season, cursor: Minute, shortage: Size?, rows: Size) {
   ui.column(height: :fixed(rows), () => {
@@ -92,8 +93,14 @@ fn nearby_orders(season: Season, cursor: Minute, rows: Size) {
   front = season.line.filled_by(totals.collected)
   end = min(season.line.placed_by(cursor), front + rows - 1)
 
-  order_row("Crew", order_headings.map(heading => "{heading}"), styles.faint)
-  for order in season.line.orders[max(end - (rows - 1), 0)..end] {
+  orders = season.line.orders[max(end - (rows - 1), 0)..end]
+  cells = orders.map(order => order_cells(season, order, cursor))
+  widths = List.filled_by(least_widths.size, column => {
+    max(least_widths[column], cells.map(row => row[column].size).max() else 0)
+  })
+
+  order_row("Crew", order_headings.map(heading => "{heading}"), widths, styles.faint)
+  for index, order in orders {
     style = if order.is_filled(totals) {
       styles.faint
     } else if blame.is_short(order, totals) {
@@ -102,15 +109,17 @@ fn nearby_orders(season: Season, cursor: Minute, rows: Size) {
       styles.waiting
     }
 
-    order_row(crew_name(order), order_cells(season, order, cursor), style)
+    order_row(crew_name(order), cells[index], widths, style)
   }
 }
 
-fn order_row(crew: Str, cells: [Text], style: tui.Style) {
+// The crew's name gives up its room to a long figure, which couldn't be read if it were cut off.
+fn order_row(crew: Str, cells: [Text], widths: [Int], style: tui.Style) {
+  room = max(crew_width + least_widths.sum() - widths.sum(), 0)
   ui.row(height: :fixed(1), gap: 1, () => {
-    ui.label(crew, style: style, width: :fixed(17))
+    ui.label(crew, style: style, width: :fixed(room))
     for column, cell in cells {
-      ui.label(cell, style: style, align: :right, width: :fixed(order_widths[column]))
+      ui.label(cell, style: style, align: :right, width: :fixed(widths[column]))
     }
   })
 }

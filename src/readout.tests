@@ -1,6 +1,7 @@
 // Compares all that the readout says with the slow model. `words` has the text that's expected.
 import ./app { App }
-import ./helpers { LongLog, LongTime, long_entries, screen_lines }
+import ./clock { day, hour }
+import ./helpers { LongLog, LongTime, collected, long_entries, made, requested, screen_lines }
 import ./model
 import ./words
 
@@ -36,4 +37,17 @@ test "every figure in the readout is the model's" (rows: LongLog, time: LongTime
 
   shown = screen_lines(edit app, season, screen_size).last_items(readout_rows + 1)[..readout_rows]
   expect shown.filter(line => line != "") == expected
+}
+
+test "a large order that waits for months has its figures in full" {
+  season = Season.new([
+    made(0, 1_000),
+    requested(0, 10_000, "Ama"),
+    collected(0, 1_000),
+    made(100 * day + 10 * hour, 0),
+  ])
+
+  var app = App.new(season)
+  expect screen_lines(edit app, season, (80, 24))
+    .has("Ama Thu 1 Jan 00:00 1000/10000 100d 10h 00m 100d 10h 00m 0m")
 }

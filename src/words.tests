@@ -66,3 +66,11 @@ pub fn explanation(shortages: [Shortage], index: Int) -> List<Text> {
     cause else "The stock wasn't falling. The orders were more than it held.",
   ]
 }
+
+// A row of the list of shortages.
+pub fn shortage(each: Shortage) -> Text {
+  length = each.finish.map(finish => length_text(finish - each.start)) else "not over"
+  cause = each.fall.map(fall => "{moment_text(fall.began)} {fall.from_stock}") else "no fall"
+  "{moment_text(each.start)} {length} {each.most_lacking} {length_text(each.crew_minutes)} {cause}"
+    + if each.is_doubtful { " doubtful" } else { "" }
+}

@@ -1,0 +1,59 @@
+// Compares the lists with the slow model. `words` has the text that's expected.
+import ./app { App }
+import ./clock { day, hour }
+import ./helpers { LongLog, collected, discarded, long_entries, made, requested, screen_lines }
+import ./log { Entry }
+import ./model
+import ./words
+
+// The rows that this key lists, on a screen that's tall enough for them all.
+fn listed(entries: [Entry], key: Str, columns: Int = 80) -> List<Text> {
+  season = Season.new(copy entries)
+  var app = App.new(season)
+  lines = screen_lines(edit app, season, (columns, 2 * entries.size + 4), key)
+  if app.page is :chart { return [] }
+  lines[2..lines.size - 1].filter(line => line != "")
+}
+
+test "every cell of every list is the model's" (rows: LongLog) {
+  entries = long_entries(rows)
+  house = model.run(entries)
+
+  // One more column leaves room for all of "doubtful", even beside a hundred days of lost time.
+  expect listed(entries, "s", 81) == house.shortages.map(each => words.shortage(each))
+  expect listed(entries, "o") == (house.served + house.line).map(crew => words.order(crew))
+  expect listed(entries, "f")
+    == words.flags(house).map(((minute, text)) => "{moment_text(minute)} {text}")
+}
+
+test "ten days of lost time aren't cut off" {
+  entries = [requested(0, 1), requested(0, 1), requested(0, 1), made(3 * day + 12 * hour, 0)]
+  expect listed(entries, "s") == ["Thu 1 Jan 00:00 not over 3 10d 12h 00m no fall"]
+}
+
+test "a large order that waits for weeks has its figures in full" {
+  entries = [
+    made(0, 12_000),
+    discarded(1, 1),
+    requested(10 * day, 13_000, "Ama"),
+    collected(10 * day, 10_000),
+    made(20 * day + 10 * hour, 2_000),
+  ]
+
+  expect listed(entries, "o") == ["Ama Sun 11 Jan 00:00 10000/13000 10d 10h 00m 10d 10h 00m 0m"]
+  expect listed(entries, "s")
+    == ["Sun 11 Jan 00:00 10d 10h 00m 1,001 10d 10h 00m Thu 1 Jan 00:01 12,000"]
+}
+
+test "a shortage of months keeps its figures, even if it has to cut its last word" {
+  entries = [
+    made(0, 12_000),
+    requested(10 * day, 13_000),
+    requested(10 * day, 10),
+    collected(10 * day, 12_100),
+    made(132 * day, 2_000),
+  ]
+
+  expect listed(entries, "s")
+    == ["Sun 11 Jan 00:00 122d 0h 00m 910 244d 0h 00m Sun 11 Jan 00:00 12,000 doub…"]
+}
