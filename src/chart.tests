@@ -1,4 +1,7 @@
-import ./helpers { Row, entries_of, made, season_of, short_morning }
+import ./helpers {
+  LongLog, LongTime, Row, entries_of, long_entries, made, season_of, short_morning,
+}
+import ./model
 
 fn drawn(season: Season, shown: Window, pair: Pair, size: (Int, Int)) -> Text {
   var frame = Frame.new(size)
@@ -65,4 +68,27 @@ test "any log can be drawn at any size, with the cursor on it" (
   shown.jump_to(cursor % 25)
   size = (Int(columns % 100), Int(height % 30))
   expect drawn(season, shown, pair, size).contains("●") == (size.0 > margin and size.1 >= 2)
+}
+
+test "the rulers measure what the model has" (rows: LongLog, time: LongTime, pair: Pair) {
+  entries = long_entries(rows)
+  season = Season.new(entries)
+  var shown = Window.new(season.first_minute(), season.last_minute())
+  shown.jump_to(time.minute())
+  house = model.run(entries, shown.cursor)
+  (gap, name, since) = match pair {
+    :ice => (house.counts.stock, "in stock", house.ice.first())
+    :boats => (house.line.sum(crew => crew.needs), "owed", house.line.first()?.asked_at)
+  }
+
+  expect pair.upper(season.books.at(shown.cursor)) - pair.lower(season.books.at(shown.cursor))
+    == gap
+  expect pair.waiting_since(season, shown.cursor) == since
+
+  // A label is left out if it would hide a curve. In August, only the time's label has an "m".
+  picture = drawn(season, shown, pair, (80, 14))
+  if picture.contains(name) { expect gap != 0 and picture.contains(" {gap} {name}") }
+  if picture.contains("m") {
+    expect since is some(minute) and picture.contains(" {clock.length_text(shown.cursor - minute)}")
+  }
 }

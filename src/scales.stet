@@ -13,6 +13,9 @@ pub data TimeScale { start: Minute, span: Int, columns: Int } where span > 0 and
 pub fn TimeScale.dots(self) -> Int { @columns * dots_across }
 
 pub fn TimeScale.column_of(self, minute: Minute) -> Int {
+  // A minute has a column on the screen exactly when it's in the window, as the cursor always is.
+  claim (0 <= result < @columns) == (@start <= minute < @start + @span)
+
   ((minute - @start) * @columns).floor_div(@span)
 }
 

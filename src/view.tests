@@ -1,5 +1,7 @@
 // A Session runs the view with no terminal.
-import ./helpers { Row, entries_of, made, screen_lines, season_of, short_morning }
+import ./helpers {
+  LongLog, Row, entries_of, long_entries, made, screen_lines, season_of, short_morning,
+}
 import ./log
 import ./model
 import ./words
@@ -160,4 +162,19 @@ test "the largest rows, at the ends of the calendar, can be browsed" {
     """
   screen = screen_after(each("", "5l]+++", "g5h[4b", "g.-\t", "o\r", "s\r", "f\r"), extremes)
   expect screen.contains("is impossible") and not screen.contains("\x1b")
+}
+
+test "n reaches each of the model's shortages, and b goes to its fall and back" (rows: LongLog) {
+  entries = long_entries(rows)
+  season = Season.new(entries)
+  var app = App.new(season)
+  _ = screen_lines(edit app, season, (80, 24), "g")
+  for each in model.run(entries).shortages {
+    if app.window.cursor < each.start { _ = screen_lines(edit app, season, (80, 24), "n") }
+    expect app.window.cursor == each.start
+    _ = screen_lines(edit app, season, (80, 24), "b")
+    expect app.window.cursor == (each.fall?.began else each.start)
+    _ = screen_lines(edit app, season, (80, 24), "b")
+    expect app.window.cursor == each.start
+  }
 }
