@@ -123,10 +123,6 @@ pub proof fn short_when_owed(line: Queue, books: Ledger, minute: Int) {
 
   spec count = line.orders.partition_point(order => order.time <= minute)
   queue.last_order_ends_what_is_owed(line, books, minute, count)
-  prove if count > 0 and owed(books.entries, minute) > max(in_stock(books.entries, minute), 0) {
-    line.orders[count - 1].time <= minute
-      and was_short(books.entries, line.orders[count - 1], minute)
-  }
 }
 
 pub fn crews_short(line: Queue, books: Ledger, minute: Minute) -> Int {

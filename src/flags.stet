@@ -59,8 +59,6 @@ pub fn find(books: Ledger, line: Queue) -> List<Flag> {
     spell.covers(books, books.steps[spell.first].time) and goes_negative(books, spell)
   } by {
     prove spell.covers(books, books.steps[spell.first].time)
-    prove spell.first == 0
-      or every other in stretches { not other.covers(books, books.steps[spell.first - 1].time) }
   }
 
   found = stretches.map(spell => flag_negative(books, spell)) + odd_collections(books, line)
@@ -74,15 +72,8 @@ pub fn find(books: Ledger, line: Queue) -> List<Flag> {
   prove every i in stretches.size..found.size { found[i].problem is not :negative_stock(_, _) }
   prove every minute: Minute {
     (in_stock(books.entries, minute) < 0) == any flag in found { flag.is_negative_at(minute) }
-  } by {
-    prove (Trouble.negative_stock.depth_at(books.entries, minute) > 0)
-      == any spell in stretches { spell.covers(books, minute) }
-    prove every i, spell in stretches {
-      found[i].is_negative_at(minute) == spell.covers(books, minute)
-    }
   }
 
-  proof unfold are_from(found, books)
   found
 }
 
@@ -97,7 +88,7 @@ fn flag_negative(books: Ledger, spell: Spell) -> Flag {
   proved require goes_negative(books, spell)
   claim result.entry.time == books.steps[spell.first].time
   claim result.problem is :negative_stock(_, until) and until == books.steps.get(spell.end)?.time
-  claim result.is_measured(books) by { unfold result.is_measured(books) }
+  claim result.is_measured(books)
 
   Flag {
     entry: overdrawing_row(books, spell),

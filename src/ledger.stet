@@ -155,7 +155,7 @@ pub spec fn all_logged(entries: [Entry], kind: Kind) -> Int {
   entries.sum(entry => if entry.kind == kind { entry.blocks } else { 0 })
 }
 
-pub proof fn logged_is_prefix(entries: [Entry], count: Int, until: Int, kind: Kind) {
+proof fn logged_is_prefix(entries: [Entry], count: Int, until: Int, kind: Kind) {
   require 0 <= count <= entries.size
   require every i in 0..entries.size { (entries[i].time <= until) == (i < count) }
   claim logged(entries, kind, until) == all_logged(entries[..count], kind)

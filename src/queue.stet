@@ -86,9 +86,6 @@ pub fn Queue.new(books: Ledger) -> Queue {
   var orders = List<Order>(), requested = 0
   for index, entry in books.entries {
     invariant requested == blocks_in(orders)
-    invariant every i, order in orders {
-      order.ahead == blocks_in(orders[..i]) + unrequested(books.entries, order.time - 1)
-    }
 
     invariant index == books.entries.size or every order in orders {
       order.time <= books.entries[index].time
@@ -104,7 +101,6 @@ pub fn Queue.new(books: Ledger) -> Queue {
 
     // The line also moves on when blocks are collected with no request.
     ahead = requested + books.at(entry.time - 1).unrequested
-    proof unrequested_grows(books, entry.time - 1, entry.time - 1)
     orders.push(Order { time: entry.time, crew: entry.crew, blocks: entry.blocks, ahead })
     requested += entry.blocks
   }
@@ -118,12 +114,9 @@ pub proof fn nothing_comes_early(queue: Queue, books: Ledger, index: Size, minut
   require index < queue.orders.size and minute < queue.orders[index].time
   claim logged(books.entries, :collected, minute) <= queue.orders[index].ahead
 
-  unfold queue.is_from(books.entries)
   spec time = queue.orders[index].time
   spec count = queue.orders.partition_point(order => order.time <= time - 1)
   requests_are_placed(queue, books, time - 1, count)
-  prove blocks_in(queue.orders[..count]) <= blocks_in(queue.orders[..index])
-  prove logged(books.entries, :collected, minute) <= logged(books.entries, :collected, time - 1)
 }
 
 // The line has no gaps: what the crews in it still need adds up to what the rows say is owed.
@@ -136,9 +129,6 @@ pub proof fn line_needs_what_is_owed(queue: Queue, books: Ledger, minute: Int) {
   spec count = queue.orders.partition_point(order => order.time <= minute)
   last_order_ends_what_is_owed(queue, books, minute, count)
   needs_add_up(queue, books, minute, count)
-  prove queue.orders[count..].sum(order => {
-    if order.time <= minute { order.still_needs(books.entries, minute) } else { 0 }
-  }) == 0
 }
 
 // No order gets a block until every earlier one is full.
@@ -175,11 +165,6 @@ pub fn Queue.waiting_at(self, books: Ledger, minute: Minute) -> [Order] {
 
   (front, end) = (@filled_by(books.at(minute).collected), @placed_by(minute))
   proof if end < @orders.size { nothing_comes_early(self, books, end, minute) }
-  prove front <= end
-  prove every i in 0..@orders.size {
-    (@orders[i].time <= minute and @orders[i].still_needs(books.entries, minute) > 0)
-      == (front <= i < end)
-  }
 
   proof filter_is_slice(
     @orders,

@@ -33,10 +33,5 @@ pub fn Season.last_minute(self) -> Minute { @books.steps[@books.steps.size - 1].
 pub fn Season.has_negative_stock(self) -> Bool {
   claim result == any minute: Minute { in_stock(@books.entries, minute) < 0 }
 
-  proof unfold flags.are_from(@flags, @books)
-  prove if @flags.size > 0 and @flags[0].problem is :negative_stock(_, _) {
-    in_stock(@books.entries, @flags[0].entry.time) < 0
-  }
-
   @flags.first()?.problem is some(:negative_stock(_, _))
 }

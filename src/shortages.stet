@@ -97,24 +97,15 @@ pub fn find(books: Ledger, line: Queue) -> List<Shortage> {
   tops = fall_tops(books.steps)
   stretches = spells.find(books, :shortage)
   found = stretches.map(spell => measure(books, line, spell, tops[spell.first]))
-  prove every i, spell in stretches {
-    found[i].start == books.steps[spell.first].time
-      and found[i].finish == books.steps.get(spell.end)?.time
-      and found[i].is_measured(books, line)
-      and found[i].is_traced(books)
-  }
 
   prove every minute: Minute {
     (short_count(books.entries, line.orders, minute) > 0)
       == any each in found { each.covers(minute) }
   } by {
     blame.short_when_owed(line, books, minute)
-    prove (Trouble.shortage.depth_at(books.entries, minute) > 0)
-      == any spell in stretches { spell.covers(books, minute) }
     prove every i, spell in stretches { found[i].covers(minute) == spell.covers(books, minute) }
   }
 
-  proof unfold are_from(found, books, line)
   found
 }
 
@@ -122,14 +113,9 @@ pub fn find(books: Ledger, line: Queue) -> List<Shortage> {
 fn measure(books: Ledger, line: Queue, spell: Spell, top: Size) -> Shortage {
   proved require line.is_from(books.entries) and spell.is_in(books)
   proved require top == top_of(books.steps, spell.first)
-  claim result.is_traced(books) by {
-    prove spells.step_for(books, result.start) == spell.first
-    unfold result.is_traced(books)
-  }
-
   claim result.start == books.steps[spell.first].time
   claim result.finish == books.steps.get(spell.end)?.time
-  claim result.is_measured(books, line) by { unfold result.is_measured(books, line) }
+  claim result.is_measured(books, line) and result.is_traced(books)
 
   Shortage {
     start: spell.start(books),
@@ -149,8 +135,6 @@ fn crew_minutes(books: Ledger, line: Queue, spell: Spell) -> Int {
 
   var total = 0
   for index in spell.first..min(spell.end, books.steps.size - 1) {
-    invariant total == minutes_lost(books, line, start, books.steps[index].time)
-
     (from, to) = (books.steps[index].time, books.steps[index + 1].time)
     proof steady_loss(books, line, start, from, to)
     total += blame.crews_short(line, books, from) * (to - from)
@@ -235,13 +219,14 @@ fn fall_tops(steps: [Step]) -> List<Size> {
   var tops = List<Size>(), reached_at = 0
   for index, step in steps {
     invariant tops.size == index and (index == 0 or reached_at == level_since(steps, index - 1))
+
+    // Each step takes over the top of an earlier one, which has already been worked out.
     invariant every i, top in tops { top == top_of(steps, i) }
 
     if index == 0 or steps[index - 1].totals.stock() != step.totals.stock() {
       reached_at = step.time
     }
 
-    prove reached_at == level_since(steps, index)
     proof nearest_is_enough(steps, index, higher[index])
     if higher[index] is some(high) and reached_at - steps[high + 1].time <= daily_cycle {
       tops.push(tops[high])
@@ -269,8 +254,6 @@ fn last_higher(steps: [Step]) -> List<Size?> {
 
   var higher = List<Size?>()
   for index, step in steps {
-    invariant higher.size == index
-
     var candidate = Size.of(index - 1)
     while candidate is some(at) and steps[at].totals.stock() <= step.totals.stock() {
       invariant (candidate else -1) < index

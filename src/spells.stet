@@ -48,6 +48,14 @@ pub spec fn Trouble.is_worst(
     }
 }
 
+// The step that's in force at this minute, or -1 before the first.
+pub spec fn step_for(books: Ledger, minute: Int) -> Int {
+  claim -1 <= result < books.steps.size
+  claim every i in 0..books.steps.size { (books.steps[i].time <= minute) == (i <= result) }
+
+  books.steps.find_last_where(step => step.time <= minute) else -1
+}
+
 // The ledger's steps from `first`, up to but not including `end`.
 pub data Spell { first: Size, end: Size }
 
@@ -79,11 +87,7 @@ pub fn find(books: Ledger, trouble: Trouble) -> List<Spell> {
     (trouble.depth_at(books.entries, minute) > 0)
       == any spell in spells { spell.covers(books, minute) }
   } by {
-    spec at = step_for(books, minute)
     depth_holds(books, trouble, minute)
-    prove every spell in spells {
-      spell.covers(books, minute) == (spell.first <= at < spell.end)
-    }
   }
 
   spells

@@ -10,9 +10,6 @@ proof fn taken_is_prefix(entries: [Entry], count: Int, until: Int) {
   require every i in 0..entries.size { (entries[i].time <= until) == (i < count) }
   claim taken_in(entries[..count])
     == ledger.logged(entries, :collected, until) + ledger.logged(entries, :discarded, until)
-
-  ledger.logged_is_prefix(entries, count, until, :collected)
-  ledger.logged_is_prefix(entries, count, until, :discarded)
 }
 
 // The rows of a spell's first minute start with no ice missing, and end with some missing.

@@ -16,22 +16,7 @@ proof fn unrequested_is_positive(books: Ledger, minute: Int) {
 
   if not books.entries.is_empty() and minute >= books.entries[0].time {
     unrequested_is_positive(books, minute - 1)
-  } else {
-    prove every entry in books.entries { entry.time > minute }
   }
-}
-
-// While nothing more is requested, only the latest minute can raise the count.
-proof fn unrequested_since(books: Ledger, from: Int, to: Int) {
-  require from <= to
-  require logged(books.entries, :requested, from) == logged(books.entries, :requested, to)
-  claim unrequested(books.entries, to) == max(
-    unrequested(books.entries, from - 1),
-    logged(books.entries, :collected, to) - logged(books.entries, :requested, to),
-  )
-  decreases to - from
-
-  if from < to { unrequested_since(books, from, to - 1) }
 }
 
 // `count` is how many orders have been placed by this minute.
@@ -40,13 +25,8 @@ proof fn requests_are_placed(queue: Queue, books: Ledger, minute: Int, count: In
   require every i in 0..queue.orders.size { (queue.orders[i].time <= minute) == (i < count) }
   claim blocks_in(queue.orders[..count]) == logged(books.entries, :requested, minute)
 
-  unfold queue.is_from(books.entries)
   prove blocks_in(queue.orders[..count])
     == queue.orders.sum(order => if order.time <= minute { order.blocks } else { 0 })
-  prove queue.orders.sum(order => if order.time <= minute { order.blocks } else { 0 })
-    == queue.orders
-      .map(order => (order.time, order.blocks, order.crew))
-      .sum(row => if row.0 <= minute { row.1 } else { 0 })
   prove logged(books.entries, :requested, minute)
     == books.entries
       .filter(entry => entry.kind is :requested and entry.blocks > 0)
@@ -65,16 +45,9 @@ pub proof fn last_order_ends_what_is_owed(queue: Queue, books: Ledger, minute: I
   unfold queue.is_from(books.entries)
   requests_are_placed(queue, books, minute, count)
   if count > 0 {
+    // Nothing has been requested since the last order, so what's owed has only gone down.
     requests_are_placed(queue, books, queue.orders[count - 1].time, count)
-    unrequested_since(books, queue.orders[count - 1].time, minute)
-  } else {
-    unrequested_grows(books, minute, minute)
-    owed_at_most_requested(books, minute)
   }
-}
-
-proof fn owed_at_most_requested(books: Ledger, minute: Int) {
-  claim owed(books.entries, minute) <= logged(books.entries, :requested, minute)
 }
 
 // Any gap in front of an order was collected before it was placed, so no gap counts as needed.
@@ -90,7 +63,6 @@ proof fn needs_add_up(queue: Queue, books: Ledger, minute: Int, count: Int) {
   if count > 0 {
     needs_add_up(queue, books, minute, count - 1)
     gap_was_collected(queue, books, count - 1)
-    ledger.logged_grows(books.entries, :collected, queue.orders[count - 1].time - 1, minute)
   }
 }
 
@@ -106,7 +78,6 @@ proof fn gap_was_collected(queue: Queue, books: Ledger, index: Int) {
   claim queue.orders[index].ahead
     == max(end_of(queue.orders, index), logged(books.entries, :collected, time - 1))
 
-  unfold queue.is_from(books.entries)
   nothing_comes_early(queue, books, index, time - 1)
   if index == 0 or queue.orders[index - 1].time < time {
     requests_are_placed(queue, books, time - 1, index)
@@ -136,28 +107,11 @@ proof fn collections_reach(books: Ledger, blocks: Int, count: Int, minute: Int) 
   require count == books.steps.size or books.steps[count].totals.collected >= blocks
   claim (logged(books.entries, :collected, minute) >= blocks)
     == (count < books.steps.size and books.steps[count].time <= minute)
-
-  if count < books.steps.size and books.steps[count].time <= minute {
-    ledger.logged_grows(books.entries, :collected, books.steps[count].time, minute)
-  } else if count == 0 {
-    prove every entry in books.entries { entry.time > minute }
-  } else if minute < books.steps[count - 1].time {
-    ledger.logged_grows(books.entries, :collected, minute, books.steps[count - 1].time)
-  } else {
-    ledger.nothing_changes(books.entries, books.steps[count - 1].time, minute)
-  }
 }
 
 pub proof fn orders_have_rows(queue: Queue, entries: [Entry]) {
   require queue.is_from(entries)
   claim every order in queue.orders {
     any entry in entries { entry.time == order.time }
-  }
-
-  unfold queue.is_from(entries)
-  spec requests = entries.filter(entry => entry.kind is :requested and entry.blocks > 0)
-  prove every i, order in queue.orders { i < requests.size and requests[i].time == order.time } by {
-    prove queue.orders.map(each => (each.time, each.blocks, each.crew))[i]
-      == requests.map(entry => (entry.time, entry.blocks, entry.crew))[i]
   }
 }

@@ -14,13 +14,6 @@ proof fn steady_loss(books: Ledger, line: Queue, start: Int, from: Int, to: Int)
     steady_loss(books, line, start, from, to - 1)
     ledger.nothing_changes(books.entries, from, to - 1)
     queue.orders_have_rows(line, books.entries)
-    prove every order in line.orders { (order.time <= from) == (order.time <= to - 1) }
-    prove every order in line.orders {
-      blame.was_short(books.entries, order, from) == blame.was_short(books.entries, order, to - 1)
-    }
-
-    prove short_count(books.entries, line.orders, from)
-      == short_count(books.entries, line.orders, to - 1)
   }
 }
 
@@ -37,9 +30,6 @@ proof fn nearest_is_enough(steps: [Step], at: Int, found: Size?) {
   if found is some(high) and was_lately_higher(steps, high, at) {
     spec before = range_list(0, at)
     prove before[high] == high and was_lately_higher(steps, before[high], at)
-    prove every k in high + 1..at { not was_lately_higher(steps, before[k], at) }
-    prove before.find_last_where(each => was_lately_higher(steps, each, at)) == high
-    unfold top_of(steps, at)
   }
 }
 
@@ -50,8 +40,6 @@ proof fn never_regains_top(steps: [Step], at: Int) {
 
   if range_list(0, at).find_last_where(each => was_lately_higher(steps, each, at)) is some(high) {
     never_regains_top(steps, high)
-    prove every k in high + 1..at { not was_lately_higher(steps, k, at) }
-    prove every k in high + 1..=at { level(steps[k]) <= level(steps[at]) }
   }
 }
 
