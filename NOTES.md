@@ -5,11 +5,14 @@
   blocks in stock and two orders of 10, the second crew is short of ice and the first isn't.
 - **What if a crew collects out of turn?** The spec matches ice to the earliest request, so the
   blocks are credited to the crew at the front, whoever the row names. The row is flagged.
+  Collections of one minute are credited as they're written, so two crews who are served together and
+  written in the other order are both flagged. Should that be let off?
 - **What if a crew gives up and sails?** The spec has no such event, so the order stays open and takes
   the next blocks collected. The manager has to lower that request in the log to what the crew took.
 - **When did stock "begin falling", given that it rises with every batch?** I took the top of the whole
-  slide, and not the last batch. The trace goes back to each higher stock that was still held within
-  36 hours before the lower one was reached, which spans one daily cycle.
+  slide, and not the last batch. The trace goes back to the latest higher stock, if that was still held
+  within 36 hours before the lower one was reached, and then on from there in the same way. That spans
+  one daily cycle.
 - **Is a wait blamed on shortage while the logged stock is negative?** Yes, since the logs show no ice. But
   the ice may have been there and not written down, so that shortage is marked as doubtful.
 
@@ -32,8 +35,12 @@
 - A shortage lasts as long as some waiting order is short of ice. An empty store with nobody waiting
   isn't one.
 - If the stock wasn't falling before a shortage, the viewer says so, and traces nothing.
+- A trace never goes back past the first minute of the logs, even if the stock is negative by its end.
 - A wait or a shortage that's still open is counted up to the last row of the logs.
 - A row has 0 to 4,294,967,295 blocks. A request for 0 isn't an order.
 - One unreadable row, a file that's named twice, or logs with no rows at all stop the program with a
   message and exit code 1.
+- The columns of figures, in the lists and the readout, grow to fit. If there's no room, a crew's name or
+  the word "doubtful" is cut first.
+- A label on the chart is left out if it would hide a curve.
 - A morning is 04:00 to noon. If the logs start or end within it, the window slides to stay inside them.

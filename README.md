@@ -67,26 +67,45 @@ a `made` row. NOTES.md has the finer rules.
 
 ## What's proved
 
-These hold for any rows, once they've been read.
+These hold for any rows, once they've been read, and for every minute. The screen reads from one
+`Season`, whose line, shortages and negative-stock flags are proved to come from the same rows.
 
-- At every minute, the totals equal the sums of the rows so far, and blocks made equal blocks collected,
-  discarded and in stock.
-- Every stretch of negative stock is found, and nothing else is taken for one. Turning each into a flag
-  is only tested.
-- Every request for ice has a place in line, in time order, and no order is credited with a block until
-  all those before it are full. The oldest ice is the earliest batch that hasn't all gone.
-- The part of a wait that's blamed on shortage is exactly the minutes in which the stock couldn't cover
-  the rest of that order and those ahead of it. Counting the blocks ahead of an order, and finding when it
-  was filled, are only tested.
-- Every stretch in which crews are owed more than the stock is found. Working out what's owed, when ice
-  is collected with no request, is only tested.
-- A trace goes back through an unbroken run of drops, and to a stock that isn't reached again before the
-  shortage. How far it goes past a rise is only tested.
-- The cursor stays within the logs, and within the stretch of time that's shown.
+- **Totals.** No row is lost or counted twice. The totals equal the sums of the rows so far, and blocks
+  made equal blocks collected, discarded and in stock. What's owed is exact, even when ice is collected
+  with no request.
+- **Negative stock.** Each stretch of it has one flag, with its exact start, end and lowest figure, and
+  no other minute is under such a flag. The flag names a row that took ice in the stretch's first
+  minute. Which row, if there are several, is only tested.
+- **The line.** Every request for ice has a place, in time order, and as written within a minute. No
+  order is credited with a block before it's placed, or until all those before it are full. The line has
+  no gaps: what its crews still need adds up to what's owed. Who is waiting, how much each has had and
+  when each order was filled all follow exactly from the rows.
+- **The ice's age.** The oldest ice is the earliest batch that hasn't all gone.
+- **Blame.** A wait runs from the request until the order is filled. The part that's blamed on shortage
+  is exactly the minutes in which the stock couldn't cover the rest of that order and those ahead of it.
+- **Shortages.** A shortage lasts exactly while some waiting order is short. They're in time order, and
+  none is empty, split or repeated. Each one's "short by" and its crews' lost time are exact, and it's
+  doubtful just when the stock is negative during it.
+- **Traces.** A trace goes back exactly as far as the 36-hour rule in NOTES.md says, to a stock that isn't
+  reached again before the shortage. The blocks made, collected and discarded in the fall are the rows'.
+- **The cursor** stays within the logs and within the stretch of time that's shown, and each minute of
+  that stretch falls in one of the chart's columns.
+
+The proofs start at the rows that were read, and stop at the figures, before those become text or a
+picture. They're about calls that return, so they don't rule out a panic. Indexes and arithmetic overflow
+are checked at run time.
 
 ## What's only tested
 
-The line, the ice's age, the blame, the shortages and the negative-stock flags are also compared, on
-generated logs, with a slow model that moves one block at a time. Reading the files, the other flags, the
-drawing, the readout and the keys have tests and no proofs. A script runs the built program on a log of
-200,000 rows. Arithmetic overflow is checked at run time.
+A slow model moves one block and one minute at a time. It's compared with the program on generated logs,
+some of 25 minutes, and some of five days with crews named. That checks the figures above a second
+way, and is the main check on these:
+
+- The flags for a collection that's out of turn, or has no request.
+- The text of the readout and of the three lists, and which shortage the readout explains.
+- The figures on the rulers, and the strips' marks for a wait, a shortage and a negative stock.
+- Where `n` and `b` go.
+
+Reading and merging the files, writing times, the curves, the stock's bars, the title bar and the other
+keys have their own tests, and no proofs. A script runs the built program on a log of 200,000 rows.
+Nothing checks the colors.
