@@ -46,3 +46,14 @@ test "every row that's written is read back" (rows: List<(u16, Kind, u32)>) {
 }
 
 test "no text makes the reader panic" (text: Text) { _ = problem_in("{heading}{text}") }
+
+test "ditto marks don't make rows vanish" {
+  text = """
+    time,event,blocks,crew
+    2026-08-04 04:00,requested,12,Yaw
+    2026-08-04 04:30,collected,6,"
+    2026-08-04 05:00,made,30,
+    2026-08-04 05:10,collected,6,"
+    """
+  expect problem_in(text) == `3: a quote mark (") joins this row to the ones below it`
+}
