@@ -57,3 +57,33 @@ test "ditto marks don't make rows vanish" {
     """
   expect problem_in(text) == `3: a quote mark (") joins this row to the ones below it`
 }
+
+// What may be in a cell of free text, as it's written in the file.
+table Remark | text: Str              | is_sound: Bool {
+  nothing    | ""                     | true
+  name       | "Ama"                  | true
+  quoted     | `"Ama, ""Jr""; Yaw"`   | true
+  two_lines  | "\"late,\nmade,slow\"" | true
+  ditto      | `"`                    | false
+  never_shut | `"Ama`                 | false
+  never_open | `Ama"`                 | false
+}
+
+test "a log is read whole or refused, and it's read if its quotes are sound" (
+  rows: List<(Remark, Kind, u8, Remark)>,
+) {
+  separator = each(",", ";", "\t")
+  var text = ["note", "time", "event", "blocks", "crew"].join(separator)
+  for (note, kind, blocks, crew) in rows {
+    text.add("\n")
+    text.add([note.text, "2026-08-04 05:30", kind.name, "{blocks}", crew.text].join(separator))
+  }
+
+  entries = parse("", text) catch _ {
+    expect rows.any(((note, _, _, crew)) => not note.is_sound or not crew.is_sound)
+    return
+  }
+
+  expect entries.map(entry => (entry.kind, entry.blocks))
+    == rows.map(((_, kind, blocks, _)) => (kind, u32(blocks)))
+}
