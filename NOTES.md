@@ -40,6 +40,8 @@
 - A row has 0 to 4,294,967,295 blocks. A request for 0 isn't an order.
 - One unreadable row, a file that's named twice, or logs with no rows at all stop the program with a
   message and exit code 1.
+- A cell of several lines that holds a time and an event is refused too. That's how two ditto marks (")
+  would swallow the rows between them.
 - The columns of figures, in the lists and the readout, grow to fit. If there's no room, a crew's name or
   the word "doubtful" is cut first.
 - A label on the chart is left out if it would hide a curve.

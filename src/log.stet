@@ -27,7 +27,8 @@ pub fn parse(file: Str, text: Str) -> List<Entry> {
 }
 
 fn read_rows(file: Str, text: Str) -> List<Entry> {
-  var reader = csv.named_reader(text, csv.guess_separator(text))
+  separator = csv.guess_separator(text)
+  var reader = csv.named_reader(text, separator)
   reader.rename_columns(name => name.trim().lower_ascii())
   for column in needed_columns {
     if not reader.names.any(name => name == column) {
@@ -39,16 +40,32 @@ fn read_rows(file: Str, text: Str) -> List<Entry> {
   while reader.next() {
     // A spreadsheet saves an empty row as a line of commas.
     if reader.row.all(text_in_cell => text_in_cell.is_blank()) { continue }
+    if reader.row.any(text_in_cell => holds_a_row(text_in_cell, separator)) {
+      fail BadRow {
+        line: reader.line,
+        problem: "a quote mark (\") joins this row to the ones below it",
+      }
+    }
+
     entries.push(read_entry(file, reader))
   }
 
   entries
 }
 
+// All that's between two stray quotes, such as ditto marks, is read as one cell. A remark may have
+// several lines too, but not a row's time and event.
+fn holds_a_row(text_in_cell: Str, separator: csv.Separator) -> Bool {
+  if not text_in_cell.has('\n') { return false }
+  pieces = text_in_cell.split_in(ascii_set([separator, '\n'])).map(piece => piece.trim())
+  pieces.any(piece => clock.parse(piece) is not none)
+    and pieces.any(piece => parse_kind(piece) is not none)
+}
+
 fn read_entry(file: Str, reader: csv.Reader) -> Entry {
   time = clock.parse(cell(reader, "time"))
     else fail bad_cell(reader, "time", "a time such as 2026-08-04 05:30")
-  kind = Kind.from_name(cell(reader, "event").lower_ascii())
+  kind = parse_kind(cell(reader, "event"))
     else fail bad_cell(reader, "event", "made, requested, collected or discarded")
   blocks = parse_blocks(cell(reader, "blocks")) else fail bad_cell(
     reader,
@@ -57,6 +74,8 @@ fn read_entry(file: Str, reader: csv.Reader) -> Entry {
   )
   Entry { time, kind, blocks, crew: cell(reader, "crew"), file, line: reader.line }
 }
+
+fn parse_kind(text: Str) -> Kind? { Kind.from_name(text.lower_ascii()) }
 
 fn parse_blocks(text: Str) -> u32? { u32.of(try text.to_u64()) }
 
