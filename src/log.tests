@@ -87,3 +87,12 @@ test "a log is read whole or refused, and it's read if its quotes are sound" (
   expect entries.map(entry => (entry.kind, entry.blocks))
     == rows.map(((_, kind, blocks, _)) => (kind, u32(blocks)))
 }
+
+test "a note of several lines doesn't change the separator" {
+  text = "time,event,blocks,note\n1970-01-01 00:05,made,4,\"pump; off\nfan; on\nbelt; worn\"\n"
+  expect parse("", text) == [Entry { time: 5, kind: :made, blocks: 4, line: 2 }]
+}
+
+test "a fault in the heading is reported at the heading's line" {
+  expect problem_in("\n\ntime;event\n") == `3: the heading has no "blocks" column`
+}
