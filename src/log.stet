@@ -17,6 +17,7 @@ pub data Entry {
 pub data BadRow { line: Size, problem: Text }
 
 const needed_columns = ["time", "event", "blocks"]
+const separators: List<csv.Separator> = [',', ';', '\t', '|']
 
 // Returns every row, or fails at the first that can't be read. To skip a row would put every later
 // total wrong.
@@ -27,12 +28,12 @@ pub fn parse(file: Str, text: Str) -> List<Entry> {
 }
 
 fn read_rows(file: Str, text: Str) -> List<Entry> {
-  separator = csv.guess_separator(text)
+  separator = separator_of(text)
   var reader = csv.named_reader(text, separator)
-  reader.rename_columns(name => name.trim().lower_ascii())
+  reader.rename_columns(name => column_name(name))
   for column in needed_columns {
     if not reader.names.any(name => name == column) {
-      fail BadRow { line: 1, problem: "the heading has no \"{column}\" column" }
+      fail BadRow { line: reader.line, problem: "the heading has no \"{column}\" column" }
     }
   }
 
@@ -51,6 +52,19 @@ fn read_rows(file: Str, text: Str) -> List<Entry> {
   }
 
   entries
+}
+
+fn column_name(heading: Str) -> Text { heading.trim().lower_ascii() }
+
+// Only the heading decides, since a remark below it may have any punctuation.
+fn separator_of(text: Str) -> csv.Separator {
+  separators.min_by(separator => columns_missing(text, separator)) else panic("there are four")
+}
+
+fn columns_missing(text: Str, separator: csv.Separator) -> Int {
+  var reader = csv.reader(text, separator)
+  _ = reader.next() catch _ { return needed_columns.size }
+  needed_columns.count(column => not reader.row.any(heading => column_name(heading) == column))
 }
 
 // All that's between two stray quotes, such as ditto marks, is read as one cell. A remark may have

@@ -72,7 +72,7 @@ table Remark | text: Str              | is_sound: Bool {
 test "a log is read whole or refused, and it's read if its quotes are sound" (
   rows: List<(Remark, Kind, u8, Remark)>,
 ) {
-  separator = each(",", ";", "\t")
+  separator = each(",", ";", "\t", "|")
   var text = ["note", "time", "event", "blocks", "crew"].join(separator)
   for (note, kind, blocks, crew) in rows {
     text.add("\n")
