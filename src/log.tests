@@ -96,3 +96,10 @@ test "a note of several lines doesn't change the separator" {
 test "a fault in the heading is reported at the heading's line" {
   expect problem_in("\n\ntime;event\n") == `3: the heading has no "blocks" column`
 }
+
+test "a no-break space is trimmed like any other" {
+  text = "time,event,blocks,crew\u{a0}\n1970-01-01 00:05,collected,4,Ama\u{a0}\n"
+  expect parse("", text).map(entry => entry.crew) == ["Ama"]
+  expect parse("", "{heading}1970-01-01 00:05,collected\u{a0},4,\u{a0}\n")
+    == [Entry { time: 5, kind: :collected, blocks: 4, line: 2 }]
+}
