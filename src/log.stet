@@ -1,5 +1,6 @@
 // Reads the ice house's logs, which are CSV files with a row for each thing that happened.
 import csv
+import unicode
 import ./clock { Minute }
 
 pub type Kind = made | requested | collected | discarded
@@ -40,7 +41,7 @@ fn read_rows(file: Str, text: Str) -> List<Entry> {
   var entries = List<Entry>()
   while reader.next() {
     // A spreadsheet saves an empty row as a line of commas.
-    if reader.row.all(text_in_cell => text_in_cell.is_blank()) { continue }
+    if reader.row.all(text_in_cell => unicode.trim(text_in_cell).is_empty()) { continue }
     if reader.row.any(text_in_cell => holds_a_row(text_in_cell, separator)) {
       fail BadRow {
         line: reader.line,
@@ -54,7 +55,7 @@ fn read_rows(file: Str, text: Str) -> List<Entry> {
   entries
 }
 
-fn column_name(heading: Str) -> Text { heading.trim().lower_ascii() }
+fn column_name(heading: Str) -> Text { unicode.trim(heading).lower_ascii() }
 
 // Only the heading decides, since a remark below it may have any punctuation.
 fn separator_of(text: Str) -> csv.Separator {
@@ -71,7 +72,7 @@ fn columns_missing(text: Str, separator: csv.Separator) -> Int {
 // several lines too, but not a row's time and event.
 fn holds_a_row(text_in_cell: Str, separator: csv.Separator) -> Bool {
   if not text_in_cell.has('\n') { return false }
-  pieces = text_in_cell.split_in(ascii_set([separator, '\n'])).map(piece => piece.trim())
+  pieces = text_in_cell.split_in(ascii_set([separator, '\n'])).map(piece => unicode.trim(piece))
   pieces.any(piece => clock.parse(piece) is not none)
     and pieces.any(piece => parse_kind(piece) is not none)
 }
@@ -94,7 +95,7 @@ fn parse_kind(text: Str) -> Kind? { Kind.from_name(text.lower_ascii()) }
 fn parse_blocks(text: Str) -> u32? { u32.of(try text.to_u64()) }
 
 // The crew column may be left out, and its cells are then empty.
-fn cell(reader: csv.Reader, column: Str) -> Text { (reader.get(column) else "").trim() }
+fn cell(reader: csv.Reader, column: Str) -> Text { unicode.trim(reader.get(column) else "") }
 
 fn bad_cell(reader: csv.Reader, column: Str, expected: Str) -> BadRow {
   BadRow {
