@@ -59,7 +59,7 @@ test "with crews named, each flag and its row are the model's" (rows: LongLog) {
       expected.push(Flag { entry: each.row, problem: :unrequested(each.unrequested) })
     }
 
-    if each.passed is some(name) {
+    if each.credited_to is some(name) {
       expected.push(Flag { entry: each.row, problem: :out_of_turn(name) })
     }
   }

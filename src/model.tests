@@ -28,8 +28,8 @@ pub data Shortage {
 // A stretch of negative stock, and the row that first took a block that wasn't there.
 pub data Overdraft { row: Entry, lowest: Int = 0, until: Int? = none }
 
-// `passed` is the first other crew that the row's blocks were credited to.
-pub data Collection { row: Entry, unrequested: Int = 0, passed: Text? = none }
+// `credited_to` is the first other crew that the row's blocks were credited to.
+pub data Collection { row: Entry, unrequested: Int = 0, credited_to: Text? = none }
 
 pub data House {
   // When each block in stock was made, oldest first.
@@ -116,8 +116,8 @@ fn House.hand_over(edit self, row: Entry) {
     }
 
     names = [@line[0].name.lower_ascii(), row.crew.lower_ascii()]
-    if collection.passed is none and names[0] != names[1] and names.all(name => name != "") {
-      collection.passed = @line[0].name
+    if collection.credited_to is none and names[0] != names[1] and names.all(name => name != "") {
+      collection.credited_to = @line[0].name
     }
 
     @line[0].needs -= 1

@@ -42,8 +42,8 @@ pub fn flags(house: House) -> List<(Int, Text)> {
       )
     }
 
-    if each.passed is some(name) {
-      found.push((each.row, "{each.row.crew} collected ahead of {name}"))
+    if each.credited_to is some(name) {
+      found.push((each.row, "Collected by {each.row.crew}, credited to {name}"))
     }
   }
 
