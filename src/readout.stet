@@ -56,7 +56,7 @@ pub fn flag_text(flag: Flag) -> Text {
     :negative_stock(lowest, some(until)) => "Stock is {lowest} at worst, until {moment_text(until)}"
     :negative_stock(lowest, none) => "Stock is {lowest} at worst, and never recovers"
     :unrequested(blocks) => "No request for {blocks.with_noun("block", "blocks")} collected"
-    :out_of_turn(first) => "{flag.entry.crew} collected ahead of {first}"
+    :out_of_turn(credited_to) => "Collected by {flag.entry.crew}, credited to {credited_to}"
   }
 
   "{problem} ({flag.entry.file}, line {flag.entry.line})"
