@@ -81,6 +81,7 @@ test "a key that can do nothing says why, until the next key" {
 }
 
 const up = "\x1b[A"
+const down = "\x1b[B"
 
 test "a negative stock is flagged wherever the cursor is, ahead of lesser flags" {
   overdrawn = "{short_morning}\n2026-08-04 08:00,collected,1,\n2026-08-04 09:00,discarded,25,"
@@ -93,6 +94,12 @@ test "a negative stock is flagged wherever the cursor is, ahead of lesser flags"
   at_flag = screen_after("gf\r", overdrawn)
   expect at_flag.contains("Tue 4 Aug 09:00 Stock -5") and at_flag.contains("(log.csv, line 13)")
   expect screen_after("f").contains("There are no flags.")
+}
+
+test "Enter on the second flag of a minute shows that flag" {
+  overdrawn = "{short_morning}\n2026-08-04 09:00,discarded,25,\n2026-08-04 09:00,collected,1,"
+  expect screen_after("f{down}\r", overdrawn)
+    .contains("No request for 1 block collected (log.csv, line 13)")
 }
 
 test "the lists have every shortage and every order, and Enter goes to one" {
