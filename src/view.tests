@@ -185,3 +185,19 @@ test "n reaches each of the model's shortages, and b goes to its fall and back" 
     expect app.window.cursor == each.start
   }
 }
+
+test "Enter on any flag shows it, until the cursor leaves its minute" (rows: LongLog, choice: u8) {
+  entries = long_entries(rows)
+  flags = words.flags(model.run(entries))
+  if flags.is_empty() { return }
+  row = choice % flags.size
+  (minute, text) = flags[row]
+
+  season = Season.new(entries)
+  var app = App.new(season)
+  expect screen_lines(edit app, season, (120, 43), "f{down.repeat(row)}\r").has(text)
+  expect app.window.cursor == minute
+
+  at_start = screen_lines(edit app, season, (120, 43), "g")
+  if app.window.cursor != minute { expect not at_start.has(text) }
+}
