@@ -44,5 +44,6 @@
   would swallow the rows between them.
 - The columns of figures, in the lists and the readout, grow to fit. If there's no room, a crew's name or
   the word "doubtful" is cut first.
+- The readout shows one flag of the cursor's minute: the one that was chosen in the list, or else the first.
 - A label on the chart is left out if it would hide a curve.
 - A morning is 04:00 to noon. If the logs start or end within it, the window slides to stay inside them.

@@ -15,6 +15,8 @@ pub data App {
   pair: Pair = :ice,
   // The shortage that she last traced. Several can share a fall, so the cursor alone doesn't say.
   traced: Size? = none,
+  // The flag that she last chose from the list. Several can share a minute.
+  chosen_flag: Size? = none,
   // Why the last key did nothing.
   notice: Text = "",
 }
@@ -41,6 +43,13 @@ pub fn App.shortage_at_cursor(self, season: Season) -> Size? {
   next = season.shortages.partition_point(each => each.finish is some(finish) and finish <= cursor)
   shortage = try season.shortages.get(next)
   if (shortage.fall?.began else shortage.start) <= cursor { next } else { none }
+}
+
+// The flag that she chose, if it's in the cursor's minute, or else that minute's first.
+pub fn App.flag_at_cursor(self, season: Season) -> Size? {
+  cursor = @window.cursor
+  if @chosen_flag is some(index) and season.flags[index].entry.time == cursor { return index }
+  season.flags.find_where(flag => flag.entry.time == cursor)
 }
 
 pub fn App.go_to_shortage(edit self, season: Season, direction: Direction) {
@@ -95,6 +104,7 @@ pub fn App.open_list(edit self, season: Season, listing: Listing) {
 pub fn App.go_to_listed(edit self, season: Season, listing: Listing) {
   @page = :chart
   @traced = none
+  if listing is :flags { @chosen_flag = @row }
   @window.jump_to(listing.time_of(season, @row))
   @window.zoom_to(min(@window.span, clock.day))
 }

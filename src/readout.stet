@@ -13,14 +13,11 @@ const order_headings = ["Asked", "Blocks", "Waited", "Ice short", "Ice there"]
 const least_widths = [16, 9, 11, 11, 11]
 const crew_width = 17
 
-pub fn show(season: Season, cursor: Minute, shortage: Size?, rows: Size) {
+pub fn show(season: Season, cursor: Minute, flag: Size?, shortage: Size?, rows: Size) {
   ui.column(height: :fixed(rows), () => {
     ui.styled_text(headline(season, cursor))
     ui.label(balance(season.books.at(cursor)), style: styles.faint)
-    if season.flags.first_where(flag => flag.entry.time == cursor) is some(flag) {
-      ui.text(flag_text(flag), style: styles.flag)
-    }
-
+    if flag is some(index) { ui.text(flag_text(season.flags[index]), style: styles.flag) }
     if shortage is some(index) { explain_shortage(season, index) }
     ui.with_size((_, rows_left) => nearby_orders(season, cursor, rows_left))
   })

@@ -59,7 +59,13 @@ fn chart_page(edit app: App, season: Season, rows: Size) {
     ui.canvas(height: :fixed(3), (edit frame) => strips.draw(edit frame, season.books, app.window))
   }
 
-  readout.show(season, app.window.cursor, shortage, (rows / 3).clamp(4, 14))
+  readout.show(
+    season,
+    app.window.cursor,
+    app.flag_at_cursor(season),
+    shortage,
+    (rows / 3).clamp(4, 14),
+  )
 
   movement_keys(edit app, season)
   if ui.is_pressed(:tab) or is_typed("c") { app.pair = app.pair.other() }
