@@ -71,3 +71,8 @@ test "a crew that's passed over isn't said to have jumped the line" {
   expect kofi.contains("Collected by Kofi, credited to Ama")
   expect ama.contains("Collected by Ama, credited to Kofi")
 }
+
+test "a flag's line number isn't cut off" {
+  row = Entry { ..discarded(0, 5), file: "august-sales.csv", line: 1234 }
+  expect listed([row, made(day, 5)], "f")[0].contains("1234")
+}
