@@ -22,8 +22,7 @@ test "every cell of every list is the model's" (rows: LongLog) {
   // One more column leaves room for all of "doubtful", even beside a hundred days of lost time.
   expect listed(entries, "s", 81) == house.shortages.map(each => words.shortage(each))
   expect listed(entries, "o") == (house.served + house.line).map(crew => words.order(crew))
-  expect listed(entries, "f")
-    == words.flags(house).map(((minute, text)) => "{moment_text(minute)} {text}")
+  expect listed(entries, "f") == words.flags(house).map(flag => flag.in_list())
 }
 
 test "ten days of lost time aren't cut off" {
@@ -75,4 +74,13 @@ test "a crew that's passed over isn't said to have jumped the line" {
 test "a flag's line number isn't cut off" {
   row = Entry { ..discarded(0, 5), file: "august-sales.csv", line: 1234 }
   expect listed([row, made(day, 5)], "f")[0].contains("1234")
+}
+
+test "each flag keeps its line number, whatever its file is called" (rows: LongLog, length: u8) {
+  entries = long_entries(rows)
+    .map(entry => Entry { ..entry, file: "x".repeat(length), line: 1_000 + entry.line })
+  flags = words.flags(model.run(entries))
+  shown = listed(entries, "f")
+  expect shown.size == flags.size
+  for index, flag in flags { expect shown[index].contains("{flag.row.line}") }
 }

@@ -18,8 +18,8 @@ test "every figure in the readout is the model's" (rows: LongLog, time: LongTime
   (now, at_end) = (model.run(entries, cursor), model.run(entries))
 
   var expected = [words.headline(now, cursor), words.balance(now)].map(line => "{line}")
-  if words.flags(at_end).first_where(((minute, _)) => minute == cursor) is some((_, text)) {
-    expected.push(text)
+  if words.flags(at_end).first_where(flag => flag.row.time == cursor) is some(flag) {
+    expected.push(flag.in_readout())
   }
 
   if at_end.shortages.find_where(each => {

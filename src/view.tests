@@ -191,7 +191,7 @@ test "Enter on any flag shows it, until the cursor leaves its minute" (rows: Lon
   flags = words.flags(model.run(entries))
   if flags.is_empty() { return }
   row = choice % flags.size
-  (minute, text) = flags[row]
+  (minute, text) = (flags[row].row.time, flags[row].in_readout())
 
   season = Season.new(entries)
   var app = App.new(season)

@@ -1,5 +1,6 @@
 // What the screen should say about the slow model's house, with one space between cells.
 import ./clock { length_text, moment_text }
+import ./log { Entry }
 import ./model { Crew, House, Shortage }
 
 pub fn headline(house: House, minute: Int) -> Text {
@@ -23,8 +24,14 @@ pub fn order(crew: Crew) -> Text {
     + " {length_text(crew.short + crew.ice_there)} {length_text(crew.short)} {length_text(crew.ice_there)}"
 }
 
-// Each flag's minute and text, with the negative stocks first.
-pub fn flags(house: House) -> List<(Int, Text)> {
+pub data Flag { row: Entry, problem: Text }
+
+pub fn Flag.in_readout(self) -> Text { "{@problem} ({@row.file}, line {@row.line})" }
+
+pub fn Flag.in_list(self) -> Text { "{moment_text(@row.time)} {@in_readout()}" }
+
+// The negative stocks come first.
+pub fn flags(house: House) -> List<Flag> {
   var found = house.overdrafts.map(each => {
     ending = if each.until is some(until) {
       "until {moment_text(until)}"
@@ -47,7 +54,7 @@ pub fn flags(house: House) -> List<(Int, Text)> {
     }
   }
 
-  found.map(((row, text)) => (row.time, "{text} ({row.file}, line {row.line})"))
+  found.map(((row, problem)) => Flag { row, problem })
 }
 
 // The readout's two lines on one of the shortages.
