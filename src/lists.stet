@@ -66,7 +66,11 @@ fn Listing.columns(self) -> List<ui.TableColumn> {
       number_column("Ice short"),
       number_column("Ice there"),
     ]
-    :flags => [number_column("When"), ui.TableColumn { title: "What to check", width: :fill }]
+    :flags => [
+      number_column("When"),
+      number_column("Line"),
+      ui.TableColumn { title: "What to check", width: :fill },
+    ]
   }
 }
 
@@ -92,7 +96,14 @@ fn Listing.cells(self, season: Season, row: Size) -> List<Text> {
       order = season.line.orders[row]
       [readout.crew_name(order)] + readout.order_cells(season, order, season.last_minute())
     }
-    :flags => [moment_text(season.flags[row].entry.time), readout.flag_text(season.flags[row])]
+    :flags => {
+      flag = season.flags[row]
+      [
+        moment_text(flag.entry.time),
+        "{flag.entry.line}",
+        "{readout.problem_text(flag)} ({flag.entry.file})",
+      ]
+    }
   }
 }
 

@@ -48,15 +48,17 @@ fn balance(totals: Totals) -> Text {
     + " + {totals.discarded.with_commas()} discarded + {totals.stock().with_commas()} in stock"
 }
 
-pub fn flag_text(flag: Flag) -> Text {
-  problem = match flag.problem {
+fn flag_text(flag: Flag) -> Text {
+  "{problem_text(flag)} ({flag.entry.file}, line {flag.entry.line})"
+}
+
+pub fn problem_text(flag: Flag) -> Text {
+  match flag.problem {
     :negative_stock(lowest, some(until)) => "Stock is {lowest} at worst, until {moment_text(until)}"
     :negative_stock(lowest, none) => "Stock is {lowest} at worst, and never recovers"
     :unrequested(blocks) => "No request for {blocks.with_noun("block", "blocks")} collected"
     :out_of_turn(credited_to) => "Collected by {flag.entry.crew}, credited to {credited_to}"
   }
-
-  "{problem} ({flag.entry.file}, line {flag.entry.line})"
 }
 
 fn explain_shortage(season: Season, index: Size) {

@@ -28,7 +28,9 @@ pub data Flag { row: Entry, problem: Text }
 
 pub fn Flag.in_readout(self) -> Text { "{@problem} ({@row.file}, line {@row.line})" }
 
-pub fn Flag.in_list(self) -> Text { "{moment_text(@row.time)} {@in_readout()}" }
+pub fn Flag.in_list(self) -> Text {
+  "{moment_text(@row.time)} {@row.line} {@problem} ({@row.file})"
+}
 
 // The negative stocks come first.
 pub fn flags(house: House) -> List<Flag> {
