@@ -2,6 +2,7 @@
 import ./app { App }
 import ./clock { day, hour }
 import ./helpers { LongLog, LongTime, collected, long_entries, made, requested, screen_lines }
+import ./log { Entry }
 import ./model
 import ./words
 
@@ -50,4 +51,26 @@ test "a large order that waits for months has its figures in full" {
   var app = App.new(season)
   expect screen_lines(edit app, season, (80, 24))
     .has("Ama Thu 1 Jan 00:00 1000/10000 100d 10h 00m 100d 10h 00m 0m")
+}
+
+test "lines that wrap don't push the fall or the first crew off an 80 by 24 screen" {
+  season = Season.new(
+    [
+      made(0, 1_300),
+      requested(60, 1_000),
+      collected(70, 1_120),
+      requested(80, 1_500, "Ama"),
+      collected(90, 400),
+      made(2 * day, 3_000),
+    ].map(entry => Entry {
+      ..entry,
+      time: 10 * day + entry.time,
+      file: "harbor/2026/august-sales.csv",
+    })
+  )
+
+  var app = App.new(season)
+  screen = screen_lines(edit app, season, (80, 24), "f\r").join(" ")
+  expect screen.contains("from 1300: +0 made -1120 collected -0 discarded")
+  expect screen.contains("Ama Sun 11 Jan 01:20 400/1500 10m 10m 0m")
 }
