@@ -10,14 +10,7 @@ import ./words
 const screen_size = (120, 43)
 const readout_rows = 14
 
-test "every figure in the readout is the model's" (rows: LongLog, time: LongTime, nudge: i8) {
-  entries = long_entries(rows)
-  season = Season.new(entries)
-  var app = App.new(season)
-  app.window.jump_to(time.minute() + nudge % 3)
-  cursor = app.window.cursor
-  (now, at_end) = (model.run(entries, cursor), model.run(entries))
-
+fn lines_above_crews(now: model.House, at_end: model.House, cursor: Minute) -> List<Text> {
   var expected = [words.headline(now, cursor), words.balance(now)].map(line => "{line}")
   if words.flags(at_end).first_where(flag => flag.row.time == cursor) is some(flag) {
     expected.push(flag.in_readout())
@@ -30,6 +23,18 @@ test "every figure in the readout is the model's" (rows: LongLog, time: LongTime
   }
 
   expected.push("Crew Asked Blocks Waited Ice short Ice there")
+  expected
+}
+
+test "every figure in the readout is the model's" (rows: LongLog, time: LongTime, nudge: i8) {
+  entries = long_entries(rows)
+  season = Season.new(entries)
+  var app = App.new(season)
+  app.window.jump_to(time.minute() + nudge % 3)
+  cursor = app.window.cursor
+  (now, at_end) = (model.run(entries, cursor), model.run(entries))
+
+  var expected = lines_above_crews(now, at_end, cursor)
   room = readout_rows - expected.size
   waiting = now.line.first_items(room)
   for crew in now.served.last_items(room - waiting.size) + waiting {
@@ -38,6 +43,26 @@ test "every figure in the readout is the model's" (rows: LongLog, time: LongTime
 
   shown = screen_lines(edit app, season, screen_size).last_items(readout_rows + 1)[..readout_rows]
   expect shown.filter(line => line != "") == expected
+}
+
+type NameLength = Int where 1 <= it <= 78
+
+test "an 80 by 24 screen has every line in full, and the first crew" (
+  rows: LongLog,
+  choice: u8,
+  length: NameLength,
+) {
+  entries = long_entries(rows).map(entry => Entry { ..entry, file: "x".repeat(length) })
+  season = Season.new(entries)
+  var app = App.new(season)
+  cursor = entries[choice % entries.size].time
+  app.window.jump_to(cursor)
+  now = model.run(entries, cursor)
+
+  screen = screen_lines(edit app, season, (80, 24)).join(" ")
+  expect screen.contains("●")
+  expect screen.contains(lines_above_crews(now, model.run(entries), cursor).join(" "))
+  if now.line.first() is some(crew) { expect screen.contains(words.order(crew)) }
 }
 
 test "a large order that waits for months has its figures in full" {
