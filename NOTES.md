@@ -45,5 +45,6 @@
 - The columns of figures, in the lists and the readout, grow to fit. If there's no room, a crew's name or
   the word "doubtful" is cut first. In the list of flags it's the file's name, which Enter shows in full.
 - The readout shows one flag of the cursor's minute: the one that was chosen in the list, or else the first.
+- When a line of the readout wraps, the chart gives up a row for it, down to six rows.
 - A label on the chart is left out if it would hide a curve.
 - A morning is 04:00 to noon. If the logs start or end within it, the window slides to stay inside them.

@@ -13,13 +13,23 @@ const order_headings = ["Asked", "Blocks", "Waited", "Ice short", "Ice there"]
 const least_widths = [16, 9, 11, 11, 11]
 const crew_width = 17
 
-pub fn show(season: Season, cursor: Minute, flag: Size?, shortage: Size?, rows: Size) {
-  ui.column(height: :fixed(rows), () => {
+// The readout takes `rows`, and a row more for each time that a line wraps, up to `most_rows`.
+pub fn show(
+  season: Season,
+  cursor: Minute,
+  flag: Size?,
+  shortage: Size?,
+  rows: Size,
+  most_rows: Size,
+) {
+  lines = 2 + Int(flag is not none) + 2 * Int(shortage is not none)
+  order_rows = max(rows - lines, 0)
+  ui.column(height: :at_most(most_rows), () => {
     ui.styled_text(headline(season, cursor))
-    ui.label(balance(season.books.at(cursor)), style: styles.faint)
+    ui.text(balance(season.books.at(cursor)), style: styles.faint)
     if flag is some(index) { ui.text(flag_text(season.flags[index]), style: styles.flag) }
     if shortage is some(index) { explain_shortage(season, index) }
-    ui.with_size((_, rows_left) => nearby_orders(season, cursor, rows_left))
+    ui.column(height: :fixed(order_rows), () => nearby_orders(season, cursor, order_rows))
   })
 }
 

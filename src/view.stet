@@ -44,6 +44,9 @@ table key_hints(page: Page) -> Str {
   :help    => "Esc back  q quit"
 }
 
+// The title, the legend, the strips and a chart of six rows.
+const least_rows_above = 11
+
 // The readout grows with the screen, and on a short one the strips give way to the chart.
 fn chart_page(edit app: App, season: Season, rows: Size) {
   shortage = app.shortage_at_cursor(season)
@@ -59,13 +62,10 @@ fn chart_page(edit app: App, season: Season, rows: Size) {
     ui.canvas(height: :fixed(3), (edit frame) => strips.draw(edit frame, season.books, app.window))
   }
 
-  readout.show(
-    season,
-    app.window.cursor,
-    app.flag_at_cursor(season),
-    shortage,
-    (rows / 3).clamp(4, 14),
-  )
+  readout_rows = (rows / 3).clamp(4, 14)
+  most_rows = max(readout_rows, rows - least_rows_above)
+  flag = app.flag_at_cursor(season)
+  readout.show(season, app.window.cursor, flag, shortage, readout_rows, most_rows)
 
   movement_keys(edit app, season)
   if ui.is_pressed(:tab) or is_typed("c") { app.pair = app.pair.other() }
