@@ -22,6 +22,9 @@ pub data App {
 }
 
 pub fn App.new(season: Season) -> App {
+  claim result.window.first == season.books.entries.first()?.time
+    and result.window.last == season.books.entries.last()?.time
+
   App { window: Window.new(season.first_minute(), season.last_minute()) }
 }
 

@@ -26,9 +26,17 @@ pub fn Season.new(take entries: List<Entry>) -> Season {
   Season { shortages: shortages.find(books, line), flags: flags.find(books, line), books, line }
 }
 
-pub fn Season.first_minute(self) -> Minute { @books.steps[0].time }
+pub fn Season.first_minute(self) -> Minute {
+  claim result == @books.entries.first()?.time
 
-pub fn Season.last_minute(self) -> Minute { @books.steps[@books.steps.size - 1].time }
+  @books.steps[0].time
+}
+
+pub fn Season.last_minute(self) -> Minute {
+  claim result == @books.entries.last()?.time
+
+  @books.steps[@books.steps.size - 1].time
+}
 
 pub fn Season.has_negative_stock(self) -> Bool {
   claim result == any minute: Minute { in_stock(@books.entries, minute) < 0 }

@@ -38,10 +38,12 @@ pub type Window {
 }
   // The cursor is always on the screen, and at a time that the logs cover.
   claim @start <= @cursor < @start + @span and @first <= @cursor <= @last
+  claim every method { @first == old @first and @last == old @last }
 
 // Shows the whole of the logs, with the cursor at their end.
 pub fn Window.new(first: Minute, last: Minute) -> Window {
   require first <= last
+  claim result.first == first and result.last == last
 
   start = start_of_hour(first)
   Window { first, last, start, span: start_of_hour(last) + hour - start, cursor: last }
@@ -56,7 +58,8 @@ pub fn Window.whole_span(self) -> Int { Window.new(@first, @last).span }
 // Comes as close to what's asked as the logs allow, scrolling as little as will show the cursor.
 fn Window.place(edit self, start: Minute, span: Int, cursor: Minute) {
   require span > 0
-  claim @cursor == cursor.clamp(@first, @last) and @first == old @first and @last == old @last
+  claim @cursor == cursor.clamp(@first, @last)
+  claim if span <= @last - @first { @span == span }
 
   whole = Window.new(@first, @last)
   new_cursor = cursor.clamp(@first, @last)
@@ -98,6 +101,7 @@ pub fn Window.scroll(edit self, direction: Direction) {
 pub fn Window.zoom_to(edit self, span: Int) {
   require span > 0
   claim @cursor == old @cursor
+  claim if span <= @last - @first { @span == span }
 
   @place(@cursor - span / 2, span, @cursor)
 }
