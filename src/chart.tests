@@ -92,3 +92,18 @@ test "the rulers measure what the model has" (rows: LongLog, time: LongTime, pai
     expect since is some(minute) and picture.contains(" {clock.length_text(shown.cursor - minute)}")
   }
 }
+
+test "the shading between the curves is the model's" (rows: LongLog, time: LongTime, pair: Pair) {
+  entries = long_entries(rows)
+  house = model.run(entries, time.minute())
+  owed = house.line.sum(crew => crew.needs)
+  covered = min(owed, house.ice.size)
+  between: List<(Shade, Int)> = match pair {
+    :ice => [(:stock, house.ice.size), (:impossible, house.missing)]
+    :boats => [(:ice_there, covered)]
+  }
+
+  bands = pair.bands(Season.new(entries).books.at(time.minute()))
+  expect bands.map(band => (band.shade, band.high - band.low))
+    == (between + [(:short, owed - covered)]).filter(((_, blocks)) => blocks > 0)
+}

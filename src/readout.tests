@@ -45,6 +45,28 @@ test "every figure in the readout is the model's" (rows: LongLog, time: LongTime
   expect shown.filter(line => line != "") == expected
 }
 
+test "a crew is red if the model has it short, yellow if its ice is there, and dim once served" (
+  rows: LongLog,
+  time: LongTime,
+) {
+  entries = long_entries(rows)
+  season = Season.new(entries)
+  var shown = App.new(season).window, session = ui.Session.new((80, 70))
+  shown.jump_to(time.minute())
+  house = model.run(entries, shown.cursor)
+  frame = session.render((edit provider) => with ui.View = edit provider {
+    nearby_orders(season, shown.cursor, 70)
+  })
+
+  looks =
+    frame.runs()[1..].filter_map(runs => runs.first().map(run => (run.style.color, run.style.dim)))
+  expect looks.size == house.served.size + house.line.size
+  expect looks[..house.served.size].all(look => look == (:usual, true))
+  for place, is_short in house.who_is_short() {
+    expect looks[house.served.size + place] == (if is_short { :red } else { :yellow }, false)
+  }
+}
+
 type NameLength = Int where 1 <= it <= 78
 
 test "an 80 by 24 screen has every line in full, and the first crew" (
