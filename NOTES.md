@@ -9,10 +9,19 @@
   written in the other order are both flagged. Should that be let off?
 - **What if a crew gives up and sails?** The spec has no such event, so the order stays open and takes
   the next blocks collected. The manager has to lower that request in the log to what the crew took.
+  Until she does, every later wait is wrong: one crew that leaves 2 blocks behind can turn each later
+  wait of 10 minutes into a day. If the log names no crews, nothing flags it. Should there be a
+  `canceled` event, or a flag for an order that stays open overnight?
 - **When did stock "begin falling", given that it rises with every batch?** I took the top of the whole
   slide, and not the last batch. The trace goes back to the latest higher stock, if that was still held
   within 36 hours before the lower one was reached, and then on from there in the same way. That spans
-  one daily cycle.
+  one daily cycle. So if the store has stood empty for longer, and a small batch then comes, the next
+  shortage has no trace. Should it go back to the fall that emptied the store?
+- **Can two logs overlap?** I assumed not. A file that's named twice is refused, but a copy of it, or an
+  export that repeats some days, counts twice with no warning. Should rows that match across files be
+  flagged?
+- **How does the manager's spreadsheet write dates?** Only 2026-08-04 is read. 04/08/2026 is refused, since
+  it could be April or August. If it's always day first, it could be accepted.
 - **Is a wait blamed on shortage while the logged stock is negative?** Yes, since the logs show no ice. But
   the ice may have been there and not written down, so that shortage is marked as doubtful.
 
@@ -40,11 +49,14 @@
 - A row has 0 to 4,294,967,295 blocks. A request for 0 isn't an order.
 - One unreadable row, a file that's named twice, or logs with no rows at all stop the program with a
   message and exit code 1.
+- Cells may be separated by commas, semicolons, tabs or bars, and the heading decides which. No two
+  columns may have the same name, and each row needs a cell for every column, even if it's empty.
 - A cell of several lines that holds a time and an event is refused too. That's how two ditto marks (")
   would swallow the rows between them.
 - The columns of figures, in the lists and the readout, grow to fit. If there's no room, a crew's name or
   the word "doubtful" is cut first. In the list of flags it's the file's name, which Enter shows in full.
 - The readout shows one flag of the cursor's minute: the one that was chosen in the list, or else the first.
 - When a line of the readout wraps, the chart gives up a row for it, down to six rows.
+- From a million blocks, the chart's axis shows three digits, as in 1.23e6. The readout is always exact.
 - A label on the chart is left out if it would hide a curve.
 - A morning is 04:00 to noon. If the logs start or end within it, the window slides to stay inside them.

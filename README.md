@@ -103,9 +103,10 @@ way, and is the main check on these:
 
 - The flags for a collection that's out of turn, or has no request.
 - The text of the readout and of the three lists, and which shortage the readout explains.
+- The colors of the crews in the readout, and how many blocks each of the chart's shades covers.
 - The figures on the rulers, and the strips' marks for a wait, a shortage and a negative stock.
-- Where `n` and `b` go.
+- Where `n` and `b` go, and which flag Enter shows.
 
 Reading and merging the files, writing times, the curves, the stock's bars, the title bar and the other
 keys have their own tests, and no proofs. A script runs the built program on a log of 200,000 rows.
-Nothing checks the colors.
+Nothing checks the other colors.
