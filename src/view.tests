@@ -201,3 +201,33 @@ test "Enter on any flag shows it, until the cursor leaves its minute" (rows: Lon
   at_start = screen_lines(edit app, season, (120, 43), "g")
   if app.window.cursor != minute { expect not at_start.has(text) }
 }
+
+// The store is run down on Monday, and no ice comes until Thursday.
+fn breakdown(first_batch: Int) -> Text {
+  """
+    time,event,blocks,crew
+    2026-08-03 02:00,made,{first_batch},
+    2026-08-03 05:00,requested,100,Ama
+    2026-08-03 05:00,collected,60,Ama
+    2026-08-03 06:00,collected,40,Ama
+    2026-08-06 02:00,made,5,
+    2026-08-06 05:00,requested,10,Kofi
+    2026-08-06 07:00,made,5,
+    2026-08-06 07:00,collected,10,Kofi
+    """
+}
+
+test "a shortage after a breakdown is traced to the fall that emptied the store" {
+  screen = screen_after("p", breakdown(100))
+  expect screen.contains("Shortage 1 of 1: Thu 6 Aug 05:00 for 2h 00m")
+  expect screen.contains(
+    "Falling since Mon 3 Aug 05:00 from 100: +5 made -100 collected -0 discarded"
+  )
+  expect screen_after("pb", breakdown(100)).contains("Mon 3 Aug 05:00 Stock 40")
+}
+
+test "one block left in the store for days ends the fall" {
+  screen = screen_after("p", breakdown(101))
+  expect screen.contains("Shortage 1 of 1: Thu 6 Aug 05:00 for 2h 00m")
+  expect screen.contains("The stock wasn't falling.")
+}
