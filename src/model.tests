@@ -175,11 +175,13 @@ fn House.fall_to(self, minute: Int) -> Fall? {
   }
 }
 
-// The last minute with more in stock, if 36 hours or less lie between the two stocks.
+// The last minute with more in stock, if 36 hours or less lie between the two stocks. The minutes
+// in which the stock is zero or less don't count.
 fn House.lately_higher(self, at: Int) -> Int? {
   stock = @history[at].stock
   var reached = at
   while reached > 0 and @history[reached - 1].stock == stock { reached -= 1 }
   higher = try @history[..reached].find_last_where(counts => counts.stock > stock)
-  if @history[higher + 1..reached].size <= 36 * 60 { higher } else { none }
+  counted = @history[higher + 1..reached].count(counts => counts.stock > 0)
+  if counted <= 36 * 60 { higher } else { none }
 }

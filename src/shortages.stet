@@ -3,7 +3,7 @@ part proofs/shortages
 
 import ./blame { short_count }
 import ./clock { Minute, hour }
-import ./ledger { Ledger, Step, in_stock, is_rising, logged }
+import ./ledger { Ledger, Step, in_stock, logged }
 import ./log { Entry }
 import ./queue { Queue }
 import ./spells { Spell, Trouble, is_during }
@@ -65,7 +65,7 @@ spec fn Shortage.is_traced(self, books: Ledger) -> Bool {
   opaque
 
   at = spells.step_for(books, @start)
-  top = top_of(books.steps, at)
+  top = top_of(books, at)
   fall = @fall else return top == at
   0 <= top < at and fall.began == books.steps[top + 1].time and fall.leads_to(books.entries, @start)
 }
@@ -94,7 +94,7 @@ pub fn find(books: Ledger, line: Queue) -> List<Shortage> {
   proved require line.is_from(books.entries)
   claim are_from(result, books, line)
 
-  tops = fall_tops(books.steps)
+  tops = fall_tops(books)
   stretches = spells.find(books, :shortage)
   found = stretches.map(spell => measure(books, line, spell, tops[spell.first]))
 
@@ -112,7 +112,7 @@ pub fn find(books: Ledger, line: Queue) -> List<Shortage> {
 // `top` is the step at the top of the fall that leads to the spell.
 fn measure(books: Ledger, line: Queue, spell: Spell, top: Size) -> Shortage {
   proved require line.is_from(books.entries) and spell.is_in(books)
-  proved require top == top_of(books.steps, spell.first)
+  proved require top == top_of(books, spell.first)
   claim result.start == books.steps[spell.first].time
   claim result.finish == books.steps.get(spell.end)?.time
   claim result.is_measured(books, line) and result.is_traced(books)
@@ -144,7 +144,7 @@ fn crew_minutes(books: Ledger, line: Queue, spell: Spell) -> Int {
 }
 
 fn fall_between(books: Ledger, top: Size, bottom: Size) -> Fall? {
-  proved require bottom < books.steps.size and top == top_of(books.steps, bottom)
+  proved require bottom < books.steps.size and top == top_of(books, bottom)
   claim (result is none) == (top == bottom)
   claim if result is some(fall) {
     fall.began == books.steps[top + 1].time
@@ -178,56 +178,79 @@ spec fn level_since(steps: [Step], at: Int) -> Int {
   }
 }
 
+// How many of the minutes before this one ended with some ice in the store.
+spec fn minutes_with_ice(entries: [Entry], until: Int) -> Int {
+  decreases if entries.is_empty() { 0 } else { max(until - entries[0].time, 0) }
+
+  if entries.is_empty() or until <= entries[0].time { return 0 }
+  minutes_with_ice(entries, until - 1) + Int(in_stock(entries, until - 1) > 0)
+}
+
 // Whether an earlier step had more in stock, and still had it within 36 hours before this level.
-spec fn was_lately_higher(steps: [Step], high: Int, at: Int) -> Bool {
-  0 <= high < at < steps.size
-    and level(steps[high]) > level(steps[at])
-    and level_since(steps, at) - steps[high + 1].time <= 36 * 60
+// Only the minutes with ice in the store count.
+spec fn was_lately_higher(books: Ledger, high: Int, at: Int) -> Bool {
+  0 <= high < at < books.steps.size
+    and level(books.steps[high]) > level(books.steps[at])
+    and minutes_with_ice(books.entries, level_since(books.steps, at))
+        - minutes_with_ice(books.entries, books.steps[high + 1].time)
+      <= 36 * 60
 }
 
 // Goes back to the latest stock that was lately higher, again and again, until there's none.
-spec fn top_of(steps: [Step], at: Int) -> Int {
+spec fn top_of(books: Ledger, at: Int) -> Int {
   claim result <= at and (at < 0 or result >= 0)
   decreases max(at, 0)
 
   high =
-    range_list(0, at).find_last_where(each => was_lately_higher(steps, each, at)) else return at
-  top_of(steps, high)
+    range_list(0, at).find_last_where(each => was_lately_higher(books, each, at)) else return at
+  top_of(books, high)
 }
 
 // For each step, the step at the top of the fall that it's part of, or itself if it's in none.
-fn fall_tops(steps: [Step]) -> List<Size> {
-  proved require is_rising(steps)
-  claim result.size == steps.size and every i, top in result { top == top_of(steps, i) }
+fn fall_tops(books: Ledger) -> List<Size> {
+  claim result.size == books.steps.size and every i, top in result { top == top_of(books, i) }
 
   // A batch doesn't end a fall, so a trace never stops below a stock that was lately higher.
   claim every top in result {
-    every high in 0..top { not was_lately_higher(steps, high, top) }
+    every high in 0..top { not was_lately_higher(books, high, top) }
+  }
+
+  // An empty store never hides a fall. If a trace stops short of a higher stock, the store held ice
+  // at some time between the two.
+  claim every top in result {
+    every high in 0..top {
+      if level(books.steps[high]) > level(books.steps[top]) {
+        any minute in books.steps[high + 1].time..level_since(books.steps, top) {
+          in_stock(books.entries, minute) > 0
+        }
+      }
+    }
   }
 
   // The stock never gets back to its top during a fall.
   claim every i, top in result {
-    top <= i and every k in top + 1..=i { level(steps[k]) < level(steps[top]) }
+    top <= i and every k in top + 1..=i { level(books.steps[k]) < level(books.steps[top]) }
   }
 
   // A drop in the stock always belongs to a fall, and carries on any that was under way.
-  claim every i in 1..steps.size {
-    if level(steps[i]) < level(steps[i - 1]) { result[i] == result[i - 1] }
+  claim every i in 1..books.steps.size {
+    if level(books.steps[i]) < level(books.steps[i - 1]) { result[i] == result[i - 1] }
   }
 
+  steps = books.steps
   higher = last_higher(steps)
   var tops = List<Size>(), reached_at = 0
   for index, step in steps {
     invariant tops.size == index and (index == 0 or reached_at == level_since(steps, index - 1))
 
     // Each step takes over the top of an earlier one, which has already been worked out.
-    invariant every i, top in tops { top == top_of(steps, i) }
+    invariant every i, top in tops { top == top_of(books, i) }
 
     if index == 0 or steps[index - 1].totals.stock() != step.totals.stock() {
       reached_at = step.time
     }
 
-    proof nearest_is_enough(steps, index, higher[index])
+    proof nearest_is_enough(books, index, higher[index])
     if higher[index] is some(high) and reached_at - steps[high + 1].time <= daily_cycle {
       tops.push(tops[high])
     } else {

@@ -67,6 +67,20 @@ test "a higher stock counts for 36 hours" {
   expect traced(before + [made(11 + 36 * hour, 1)], 9 * day) is none
 }
 
+test "a trace is the same however long the store stands empty" (rows: LongLog, days: u8) {
+  entries = long_entries(rows)
+  emptied = Ledger.new(entries).steps.filter(step => step.totals.stock() <= 0)
+  stretched = entries.map(entry => Entry { ..entry, time: delayed(entry.time, emptied, days) })
+  expect shortages_of(stretched).map(each => each.fall) == shortages_of(entries).map(each => {
+    each.fall.map(fall => Fall { ..fall, began: delayed(fall.began, emptied, days) })
+  })
+}
+
+// When this minute comes, if nothing happens for some more days after each of the pauses.
+fn delayed(minute: Minute, pauses: [Step], days: Int) -> Minute {
+  minute + days * day * pauses.count(step => step.time < minute)
+}
+
 test "an order that outgrows a rising stock has no fall" {
   expect shortages_of([made(0, 5), made(10, 5), requested(20, 11)])
     == [Shortage { start: 20, finish: none, most_lacking: 1, crew_minutes: 0, fall: none }]

@@ -18,41 +18,44 @@ proof fn steady_loss(books: Ledger, line: Queue, start: Int, from: Int, to: Int)
 }
 
 // If the last higher stock was too long ago, so were all the others.
-proof fn nearest_is_enough(steps: [Step], at: Int, found: Size?) {
-  require is_rising(steps) and 0 <= at < steps.size
-  require is_last_above(steps, at, level(steps[at]), found)
-  claim if found is some(high) and was_lately_higher(steps, high, at) {
-    top_of(steps, at) == top_of(steps, high)
+proof fn nearest_is_enough(books: Ledger, at: Int, found: Size?) {
+  require 0 <= at < books.steps.size
+  require is_last_above(books.steps, at, level(books.steps[at]), found)
+  claim if found is some(high) and was_lately_higher(books, high, at) {
+    top_of(books, at) == top_of(books, high)
   } else {
-    top_of(steps, at) == at and every high in 0..at { not was_lately_higher(steps, high, at) }
+    top_of(books, at) == at and every high in 0..at { not was_lately_higher(books, high, at) }
   }
 
-  if found is some(high) and was_lately_higher(steps, high, at) {
+  if found is some(high) and was_lately_higher(books, high, at) {
     spec before = range_list(0, at)
-    prove before[high] == high and was_lately_higher(steps, before[high], at)
+    prove before[high] == high and was_lately_higher(books, before[high], at)
   }
 }
 
-proof fn never_regains_top(steps: [Step], at: Int) {
-  require is_rising(steps) and 0 <= at < steps.size
-  claim every k in top_of(steps, at) + 1..=at { level(steps[k]) < level(steps[top_of(steps, at)]) }
+proof fn never_regains_top(books: Ledger, at: Int) {
+  require 0 <= at < books.steps.size
+  claim every k in top_of(books, at) + 1..=at {
+    level(books.steps[k]) < level(books.steps[top_of(books, at)])
+  }
+
   decreases at
 
-  if range_list(0, at).find_last_where(each => was_lately_higher(steps, each, at)) is some(high) {
-    never_regains_top(steps, high)
+  if range_list(0, at).find_last_where(each => was_lately_higher(books, each, at)) is some(high) {
+    never_regains_top(books, high)
   }
 }
 
 // What's true of a fall's steps is true of all its minutes.
 proof fn below_the_top(books: Ledger, top: Int, bottom: Int) {
-  require 0 <= top < bottom < books.steps.size and top == top_of(books.steps, bottom)
+  require 0 <= top < bottom < books.steps.size and top == top_of(books, bottom)
 
   spec began = books.steps[top + 1].time
   claim ledger.agrees(books.steps[top].totals, books.entries, began - 1)
   claim every minute in began..=books.steps[bottom].time {
     in_stock(books.entries, minute) < level(books.steps[top])
   } by {
-    never_regains_top(books.steps, bottom)
+    never_regains_top(books, bottom)
     ledger.nothing_changes(books.entries, books.steps[spells.step_for(books, minute)].time, minute)
   }
 
