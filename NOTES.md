@@ -12,11 +12,6 @@
   Until she does, every later wait is wrong: one crew that leaves 2 blocks behind can turn each later
   wait of 10 minutes into a day. If the log names no crews, nothing flags it. Should there be a
   `canceled` event, or a flag for an order that stays open overnight?
-- **When did stock "begin falling", given that it rises with every batch?** I took the top of the whole
-  slide, and not the last batch. The trace goes back to the latest higher stock, if that was still held
-  within 36 hours before the lower one was reached, and then on from there in the same way. That spans
-  one daily cycle. So if the store has stood empty for longer, and a small batch then comes, the next
-  shortage has no trace. Should it go back to the fall that emptied the store?
 - **Can two logs overlap?** I assumed not. A file that's named twice is refused, but a copy of it, or an
   export that repeats some days, counts twice with no warning. Should rows that match across files be
   flagged?
@@ -30,7 +25,8 @@
 2. Whenever the logs make the stock negative, I'm told. It's never hidden or rounded up to zero.
 3. The oldest ice goes first, to the earliest request. A partly filled order keeps its place.
 4. A wait is blamed on shortage only for the time when there was too little ice for that order.
-5. Every shortage is found, and traced back to when the stock began falling.
+5. Every shortage is found, and traced back to when the stock began falling, however long the store then
+   stood empty.
 6. However I scroll and zoom, the cursor is on the screen, and its numbers are exact for its minute.
 
 ## Other rules

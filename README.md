@@ -65,6 +65,16 @@ A log is a CSV file in UTF-8, as a spreadsheet saves it. The rows may be in any 
 `crew` is optional, and other columns are ignored. The store starts empty, so write any opening stock as
 a `made` row. NOTES.md has the finer rules.
 
+## Traces
+
+The stock rises with every batch, so a shortage is traced to the top of the whole slide. The trace goes
+back to the latest higher stock, if that was still held within 36 hours before the lower one was reached,
+and then on from there in the same way. At every step, the minutes in which the stock is zero or less
+don't count toward the 36 hours, so the trace reaches back across a breakdown of any length.
+
+That only holds for an empty store. If even one block stays in it for more than 36 hours, and a batch then
+lifts the stock, the fall has ended there, and the next shortage may have none.
+
 ## What's proved
 
 These hold for any rows, once they've been read, and for every minute. The screen reads from one
@@ -86,8 +96,9 @@ These hold for any rows, once they've been read, and for every minute. The scree
 - **Shortages.** A shortage lasts exactly while some waiting order is short. They're in time order, and
   none is empty, split or repeated. Each one's "short by" and its crews' lost time are exact, and it's
   doubtful just when the stock is negative during it.
-- **Traces.** A trace goes back exactly as far as the 36-hour rule in NOTES.md says, to a stock that isn't
-  reached again before the shortage. The blocks made, collected and discarded in the fall are the rows'.
+- **Traces.** A trace goes back exactly as far as the 36-hour rule above says, to a stock that isn't
+  reached again before the shortage. It never stops short of a higher stock when only an empty store lies
+  between them. The blocks made, collected and discarded in the fall are the rows'.
 - **The cursor** stays within the logs and within the stretch of time that's shown, and each minute of
   that stretch falls in one of the chart's columns.
 

@@ -9,7 +9,8 @@ import ./queue { Queue }
 import ./spells { Spell, Trouble, is_during }
 
 // Every batch lifts the stock a little, and every night lifts it more. A lift doesn't end a fall if
-// the stock was higher still within this time, which reaches back to the previous day's top.
+// the stock was higher still within this time, which reaches back to the previous day's top. Only
+// time with ice in the store counts, so a breakdown doesn't end a fall either.
 const daily_cycle = 36 * hour
 
 // How the stock got from its top to the start of a shortage.
@@ -225,6 +226,9 @@ fn fall_tops(books: Ledger) -> List<Size> {
         }
       }
     }
+  } by {
+    prove not was_lately_higher(books, high, top)
+    ice_time_grows(books.entries, books.steps[high + 1].time, level_since(books.steps, top))
   }
 
   // The stock never gets back to its top during a fall.
@@ -239,19 +243,22 @@ fn fall_tops(books: Ledger) -> List<Size> {
 
   steps = books.steps
   higher = last_higher(steps)
-  var tops = List<Size>(), reached_at = 0
+  iced = time_with_ice(books)
+  var tops = List<Size>(), iced_when_reached = 0
   for index, step in steps {
-    invariant tops.size == index and (index == 0 or reached_at == level_since(steps, index - 1))
+    invariant tops.size == index
+    invariant index == 0
+      or iced_when_reached == minutes_with_ice(books.entries, level_since(steps, index - 1))
 
     // Each step takes over the top of an earlier one, which has already been worked out.
     invariant every i, top in tops { top == top_of(books, i) }
 
     if index == 0 or steps[index - 1].totals.stock() != step.totals.stock() {
-      reached_at = step.time
+      iced_when_reached = iced[index]
     }
 
     proof nearest_is_enough(books, index, higher[index])
-    if higher[index] is some(high) and reached_at - steps[high + 1].time <= daily_cycle {
+    if higher[index] is some(high) and iced_when_reached - iced[high + 1] <= daily_cycle {
       tops.push(tops[high])
     } else {
       tops.push(index)
@@ -259,6 +266,28 @@ fn fall_tops(books: Ledger) -> List<Size> {
   }
 
   tops
+}
+
+// For each step, how many minutes the store had held ice before it.
+fn time_with_ice(books: Ledger) -> List<Int> {
+  claim result.size == books.steps.size
+  claim every i, minutes in result {
+    minutes == minutes_with_ice(books.entries, books.steps[i].time)
+  }
+
+  var so_far = List<Int>(), minutes = 0
+  for index, step in books.steps {
+    invariant index == books.steps.size
+      or minutes == minutes_with_ice(books.entries, books.steps[index].time)
+
+    so_far.push(minutes)
+    if books.steps.get(index + 1) is some(next) {
+      proof steady_ice(books.entries, step.time, next.time)
+      if step.totals.stock() > 0 { minutes += next.time - step.time }
+    }
+  }
+
+  so_far
 }
 
 // Whether `found` is the last step before `end` with more than this stock, or none if there's none.

@@ -17,6 +17,33 @@ proof fn steady_loss(books: Ledger, line: Queue, start: Int, from: Int, to: Int)
   }
 }
 
+// Between two rows, the store has ice in every minute or in none.
+proof fn steady_ice(entries: [Entry], from: Int, to: Int) {
+  require not entries.is_empty() and entries[0].time <= from <= to
+  require every entry in entries { not (from < entry.time < to) }
+  claim minutes_with_ice(entries, to)
+    == minutes_with_ice(entries, from) + if in_stock(entries, from) > 0 { to - from } else { 0 }
+  decreases to - from
+
+  if from < to {
+    steady_ice(entries, from, to - 1)
+    ledger.nothing_changes(entries, from, to - 1)
+  }
+}
+
+// The count of minutes with ice never goes down, and only goes up when there's ice.
+proof fn ice_time_grows(entries: [Entry], from: Int, to: Int) {
+  claim if minutes_with_ice(entries, from) < minutes_with_ice(entries, to) {
+    any minute in from..to { in_stock(entries, minute) > 0 }
+  }
+
+  claim from > to or minutes_with_ice(entries, from) <= minutes_with_ice(entries, to)
+  decreases (to - from).abs()
+
+  if from < to { ice_time_grows(entries, from, to - 1) }
+  if from > to { ice_time_grows(entries, from - 1, to) }
+}
+
 // If the last higher stock was too long ago, so were all the others.
 proof fn nearest_is_enough(books: Ledger, at: Int, found: Size?) {
   require 0 <= at < books.steps.size
@@ -25,6 +52,15 @@ proof fn nearest_is_enough(books: Ledger, at: Int, found: Size?) {
     top_of(books, at) == top_of(books, high)
   } else {
     top_of(books, at) == at and every high in 0..at { not was_lately_higher(books, high, at) }
+  }
+
+  if found is some(high) {
+    prove every earlier in 0..high {
+      minutes_with_ice(books.entries, books.steps[earlier + 1].time)
+        <= minutes_with_ice(books.entries, books.steps[high + 1].time)
+    } by {
+      ice_time_grows(books.entries, books.steps[earlier + 1].time, books.steps[high + 1].time)
+    }
   }
 
   if found is some(high) and was_lately_higher(books, high, at) {
@@ -43,6 +79,11 @@ proof fn never_regains_top(books: Ledger, at: Int) {
 
   if range_list(0, at).find_last_where(each => was_lately_higher(books, each, at)) is some(high) {
     never_regains_top(books, high)
+    prove top_of(books, at) == top_of(books, high) and was_lately_higher(books, high, at)
+    prove every k in high + 1..at { level(books.steps[k]) <= level(books.steps[at]) } by {
+      prove not was_lately_higher(books, range_list(0, at)[k], at)
+      ice_time_grows(books.entries, books.steps[high + 1].time, books.steps[k + 1].time)
+    }
   }
 }
 
