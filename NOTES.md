@@ -1,24 +1,7 @@
 # Notes
 
 ## Open questions
-- **Does ice that's owed to earlier crews count as ice for a later order?** I assumed not. With 10
-  blocks in stock and two orders of 10, the second crew is short of ice and the first isn't.
-- **What if a crew collects out of turn?** The spec matches ice to the earliest request, so the
-  blocks are credited to the crew at the front, whoever the row names. The row is flagged.
-  Collections of one minute are credited as they're written, so two crews who are served together and
-  written in the other order are both flagged. Should that be let off?
-- **What if a crew gives up and sails?** The spec has no such event, so the order stays open and takes
-  the next blocks collected. The manager has to lower that request in the log to what the crew took.
-  Until she does, every later wait is wrong: one crew that leaves 2 blocks behind can turn each later
-  wait of 10 minutes into a day. If the log names no crews, nothing flags it. Should there be a
-  `canceled` event, or a flag for an order that stays open overnight?
-- **Can two logs overlap?** I assumed not. A file that's named twice is refused, but a copy of it, or an
-  export that repeats some days, counts twice with no warning. Should rows that match across files be
-  flagged?
-- **How does the manager's spreadsheet write dates?** Only 2026-08-04 is read. 04/08/2026 is refused, since
-  it could be April or August. If it's always day first, it could be accepted.
-- **Is a wait blamed on shortage while the logged stock is negative?** Yes, since the logs show no ice. But
-  the ice may have been there and not written down, so that shortage is marked as doubtful.
+None.
 
 ## Rules that must always hold
 1. Blocks made always equal blocks collected, discarded and in stock, and every row is counted once.
@@ -28,15 +11,28 @@
 5. Every shortage is found, and traced back to when the stock began falling, however long the store then
    stood empty.
 6. However I scroll and zoom, the cursor is on the screen, and its numbers are exact for its minute.
+7. A flag never changes a total, a wait or its blame.
+8. A log gives the same figures whichever way its dates are written.
 
 ## Other rules
 - Times are local, and count to the minute. Seconds are dropped.
+- A date with slashes is day first, with one or two digits for the day and the month, and four for the year.
 - A minute's rows take effect together, so the stock is only judged at the end of the minute.
 - Requests of the same minute line up as they're written, and across files, as the files are named.
+- Ice that's owed to earlier crews isn't there for a later order. With 10 blocks in stock and two orders of
+  10, the second crew is short of ice and the first isn't.
+- Blocks collected out of turn are credited to the front of the line, for now, whoever the row names. The
+  row is flagged, unless over that whole minute its crew is credited with at least as many blocks as it
+  collected. Only orders in the crew's name count as its credit.
+- An order is flagged, on its request's row, if its "Ice there" time is 8 hours or more, filled or not.
+- A row repeats if a file named earlier has one with the same minute, event, blocks and crew, in any case.
+  It still counts. Each file with such rows gets one flag, on the earliest, or the first written in a tie.
+- Negative stocks are listed first. The other flags follow together, by time, and then in the rows' order.
 - Discards use up the oldest ice, as collections do.
 - Blocks collected with no open request count as wanted on the spot, and are flagged. They never fill a
   later order.
 - After a negative stock, the next blocks made first make up for the missing ones.
+- A wait during a negative stock is blamed on shortage, and that shortage is marked as doubtful.
 - A shortage lasts as long as some waiting order is short of ice. An empty store with nobody waiting
   isn't one.
 - If the stock wasn't falling before a shortage, the viewer says so, and traces nothing.
