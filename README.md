@@ -65,6 +65,10 @@ A log is a CSV file in UTF-8, as a spreadsheet saves it. The rows may be in any 
 `crew` is optional, and other columns are ignored. The store starts empty, so write any opening stock as
 a `made` row. NOTES.md has the finer rules.
 
+A date may also have slashes, as in 04/08/2026 or 4/8/2026, and one file may have both forms. It's always
+day first, with a four-digit year. Month first is never read: 08/13/2026 is refused, and 08/04/2026 is
+taken as 8 April.
+
 ## Traces
 
 The stock rises with every batch, so a shortage is traced to the top of the whole slide. The trace goes

@@ -11,16 +11,27 @@ pub const week = 7 * day
 
 const weekday_names = ["Mon", "Tue", "Wed", "Thu", "Fri", "Sat", "Sun"]
 
-// Reads a time such as "2026-08-04 05:30". Any seconds are dropped.
+// Reads a time such as "2026-08-04 05:30" or "04/08/2026 05:30". Any seconds are dropped.
 pub fn parse(text: Str) -> Minute? {
   (date_text, rest) = text.cut(if text.has('T') { 'T' } else { ' ' })
-  date = try time.Date.parse(date_text)
+  date = try (time.Date.parse(date_text) else parse_day_first(date_text))
   time_text = try rest
 
   // Spreadsheets write 5:30 for 05:30.
   padded = if time_text.find(':') == 1 { "0{time_text}" } else { "{time_text}" }
   time_of_day = try time.TimeOfDay.parse(padded)
   date.day_number() * day + time_of_day.hour * hour + time_of_day.minute
+}
+
+// Reads a date such as "04/08/2026" or "4/8/2026", which are both in August.
+fn parse_day_first(text: Str) -> time.Date? {
+  [day_of_month, month, year] = text.split('/').list() else return none
+  if day_of_month.size > 2 or month.size > 2 or year.size != 4 { return none }
+  time.Date.of(
+    try year.parse_digits(10),
+    try month.parse_digits(10),
+    try day_of_month.parse_digits(10),
+  )
 }
 
 pub fn start_of_day(minute: Minute) -> Minute { minute.floor_div(day) * day }
@@ -68,6 +79,40 @@ test "a time is read to the minute" {
 test "a time that's incomplete or doesn't exist is refused" {
   expect parse(each("", "2026-08-04", "2026-02-30 05:30", "2026-08-04 24:00", "4/8/26 5:30"))
     is none
+}
+
+test "a date with slashes is read day first, and the time follows as after any date" {
+  date = each("04/08/2026", "4/8/2026", "04/8/2026", "4/08/2026")
+  time_of_day = each(" 05:30", " 5:30", "T05:30:59")
+  expect parse("{date}{time_of_day}") == parse("2026-08-04 05:30")
+}
+
+test "a date with slashes is refused if it has any other form" {
+  date = each(
+    "4/8",
+    "4/8/2026/1",
+    "/8/2026",
+    "004/8/2026",
+    "4/008/2026",
+    "4/8/026",
+    "4/8/02026",
+    "+4/8/2026",
+    "4/8/-026",
+    "2026/08/04",
+    "4/8-2026",
+  )
+  expect parse("{date} 05:30") is none
+}
+
+test "every day and month with slashes is read or refused just as it is with dashes" {
+  year = each("0000", "1900", "2026", "2028", "9999")
+  for month in 0..=32 {
+    for date in 0..=32 {
+      expected = parse("{year}-{month.zero_pad(2)}-{date.zero_pad(2)} 05:30")
+      expect parse("{date}/{month}/{year} 05:30") == expected
+      expect parse("{date.zero_pad(2)}/{month.zero_pad(2)}/{year} 05:30") == expected
+    }
+  }
 }
 
 test "a length of time is shown in full" {

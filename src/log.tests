@@ -45,6 +45,18 @@ test "every row that's written is read back" (rows: List<(u16, Kind, u32)>) {
     == rows.map(((minute, kind, blocks)) => (Int(minute), kind, blocks))
 }
 
+test "a log is the same whichever way each date is written" (rows: List<(u16, Kind, u32, Bool)>) {
+  var dashed = "{heading}", mixed = "{heading}"
+  for (days, kind, blocks, has_slashes) in rows {
+    date = clock.date_of(days * clock.day)
+    written = if has_slashes { "{date.day}/{date.month}/{date.year}" } else { "{date}" }
+    dashed.add("{date} 05:30,{kind.name},{blocks},\n")
+    mixed.add("{written} 05:30,{kind.name},{blocks},\n")
+  }
+
+  expect parse("", mixed) == parse("", dashed)
+}
+
 test "no text makes the reader panic" (text: Text) { _ = problem_in("{heading}{text}") }
 
 test "ditto marks don't make rows vanish" {
@@ -55,7 +67,8 @@ test "ditto marks don't make rows vanish" {
     2026-08-04 05:00,made,30,
     2026-08-04 05:10,collected,6,"
     """
-  expect problem_in(text) == `3: a quote mark (") joins this row to the ones below it`
+  expect problem_in(text.replace("2026-08-04", each("2026-08-04", "04/08/2026")))
+    == `3: a quote mark (") joins this row to the ones below it`
 }
 
 // What may be in a cell of free text, as it's written in the file.

@@ -64,6 +64,14 @@ test "logs that can't be trusted are refused before the screen opens" {
   expect Log.lines.any(line => line.contains(message))
 }
 
+test "a date that's month first, doesn't exist or has a short year is refused with its line" {
+  date = each("08/13/2026", "31/06/2026", "04/08/26")
+  Fs.files["plant.csv"] =
+    copy "time,event,blocks\n04/08/2026 02:00,made,20\n{date} 02:00,made,20\n".bytes
+  expect main() == 1 and Stdout.out.is_empty()
+  expect Log.lines.any(line => line.contains("plant.csv, line 3: time should be"))
+}
+
 test "it asks for a log if there's none" {
   Env.arguments = []
   expect main() == 2

@@ -231,3 +231,14 @@ test "one block left in the store for days ends the fall" {
   expect screen.contains("Shortage 1 of 1: Thu 6 Aug 05:00 for 2h 00m")
   expect screen.contains("The stock wasn't falling.")
 }
+
+test "both forms of date may be in one log" {
+  text = """
+    time,event,blocks,crew
+    04/08/2026 02:00,made,20,
+    4/8/2026 3:00,made,20,
+    2026-08-04 04:00,made,20,
+    """
+  expect screen_after("", text).contains("Tue 4 Aug 04:00 Stock 60")
+  expect screen_after("g.", text).contains("Tue 4 Aug 03:00 Stock 40")
+}
