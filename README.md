@@ -79,6 +79,15 @@ don't count toward the 36 hours, so the trace reaches back across a breakdown of
 That only holds for an empty store. If even one block stays in it for more than 36 hours, and a batch then
 lifts the stock, the fall has ended there, and the next shortage may have none.
 
+## Flags
+
+The title bar says when there's something to check, and `f` lists it, with any negative stock first. A
+flag never changes a total, a wait or its blame.
+
+- **"Collected by Kofi, credited to Ama."** Blocks always go to the front of the line, whoever took them.
+  Crews that are served in one minute may be written in any order: a row isn't flagged if, over that whole
+  minute, its crew is credited with at least as many blocks as it collected.
+
 ## What's proved
 
 These hold for any rows, once they've been read, and for every minute. The screen reads from one

@@ -122,11 +122,19 @@ fn overdrawing_row(books: Ledger, spell: Spell) -> Entry {
 fn odd_collections(books: Ledger, line: Queue) -> List<Flag> {
   claim every flag in result { flag.problem is not :negative_stock(_, _) }
 
+  net = net_credits(books, line)
   var found = List<Flag>(), collected = 0
   for entry in books.entries {
     if entry.kind is not :collected or entry.blocks == 0 { continue }
-    for problem in collection_problems(line, entry, collected) {
-      found.push(Flag { entry, problem })
+    credits = credits_for(line, entry, collected)
+    unrequested = entry.blocks - credits.sum(credit => credit.blocks)
+    if unrequested > 0 {
+      found.push(Flag { entry, problem: :unrequested(unrequested) })
+    }
+
+    if credits.first_where(credit => are_different_crews(credit.crew, entry.crew)) is some(other)
+        and net[(entry.time, unicode.name_key(entry.crew))] < 0 {
+      found.push(Flag { entry, problem: :out_of_turn(other.crew) })
     }
 
     collected += entry.blocks
@@ -135,20 +143,34 @@ fn odd_collections(books: Ledger, line: Queue) -> List<Flag> {
   found
 }
 
+// The part of a collection that goes to one order.
+data Credit { crew: Str, blocks: Int }
+
 // `before` is how many blocks were collected ahead of this row's.
-fn collection_problems(line: Queue, entry: Entry, before: Int) -> List<Problem> {
+fn credits_for(line: Queue, entry: Entry, before: Int) -> List<Credit> {
   after = before + entry.blocks
   served =
     line.orders[line.filled_by(before)..line.orders.partition_point(order => order.ahead < after)]
-  requested = served.sum(order => min(order.end(), after) - max(order.ahead, before))
+  served.map(order => Credit {
+    crew: order.crew,
+    blocks: min(order.end(), after) - max(order.ahead, before),
+  })
+}
 
-  var problems = List<Problem>()
-  if requested < entry.blocks { problems.push(:unrequested(entry.blocks - requested)) }
-  if served.first_where(order => are_different_crews(order.crew, entry.crew)) is some(order) {
-    problems.push(:out_of_turn(order.crew))
+// By minute and crew, the blocks that the crew is credited with, less those that it collected.
+fn net_credits(books: Ledger, line: Queue) -> Map<(Minute, Text), Int> {
+  var net = Map<(Minute, Text), Int>(), collected = 0
+  for entry in books.entries {
+    if entry.kind is not :collected { continue }
+    net.get_or_insert((entry.time, unicode.name_key(entry.crew)), 0) -= entry.blocks
+    for credit in credits_for(line, entry, collected) {
+      net.get_or_insert((entry.time, unicode.name_key(credit.crew)), 0) += credit.blocks
+    }
+
+    collected += entry.blocks
   }
 
-  problems
+  net
 }
 
 fn are_different_crews(a: Str, b: Str) -> Bool {

@@ -1,6 +1,6 @@
 import ./helpers {
-  LongLog, Row, long_entries, collected, discarded, entries_of, last_minute, ledger_of, made,
-  requested,
+  LongLog, Name, Row, RowBlocks, long_entries, collected, discarded, entries_of, last_minute,
+  ledger_of, made, requested,
 }
 import ./model
 
@@ -31,6 +31,23 @@ test "a crew that collects out of turn is flagged, and a missing name or a capit
   expect flags_of(line + [collected(3, 5, "AMA"), collected(4, 5)]).is_empty()
 }
 
+test "crews that are served in full in one minute may be written in any order" (
+  crews: List<(Name, RowBlocks, u8)>,
+) {
+  asked = crews.map(((name, blocks, _)) => requested(1, blocks, name.text))
+  served =
+    crews.sorted_by(crew => crew.2).map(((name, blocks, _)) => collected(2, blocks, name.text))
+  expect flags_of([made(0, 1_000_000)] + asked + served).is_empty()
+}
+
+test "a crew's rows of one minute are added up, and other minutes don't count" {
+  line = [made(0, 30), requested(1, 5, "Ama"), requested(2, 5, "Kofi"), requested(2, 5, "Yaw")]
+  jumped = [Flag { entry: collected(3, 5, "Kofi"), problem: :out_of_turn("Ama") }]
+  expect flags_of(line + [collected(3, 5, "Kofi"), collected(3, 5, "KOFI")]) == jumped
+  expect flags_of(line + [collected(3, 5, "Kofi"), collected(4, 5)]) == jumped
+  expect flags_of(line + [collected(3, 5, "Kofi"), collected(3, 5)]).is_empty()
+}
+
 test "a minute is under a flag exactly when the model is missing blocks" (rows: List<Row>) {
   books = ledger_of(rows)
   found = find(books, Queue.new(books))
@@ -46,8 +63,7 @@ test "a minute is under a flag exactly when the model is missing blocks" (rows: 
     == books.at(last_minute).unrequested
 }
 
-test "with crews named, each flag and its row are the model's" (rows: LongLog) {
-  entries = long_entries(rows)
+fn flags_of_model(entries: [Entry]) -> List<Flag> {
   house = model.run(entries)
   var expected = house.overdrafts.map(each => Flag {
     entry: each.row,
@@ -64,5 +80,15 @@ test "with crews named, each flag and its row are the model's" (rows: LongLog) {
     }
   }
 
-  expect flags_of(entries) == expected
+  expected
+}
+
+test "with crews named, each flag and its row are the model's" (rows: LongLog) {
+  entries = long_entries(rows)
+  expect flags_of(entries) == flags_of_model(entries)
+}
+
+test "when all the rows fall in three minutes, the flags are still the model's" (rows: LongLog) {
+  entries = long_entries(rows).map(entry => Entry { ..entry, time: entry.time % clock.hour })
+  expect flags_of(entries) == flags_of_model(entries)
 }

@@ -28,7 +28,8 @@ pub data Shortage {
 // A stretch of negative stock, and the row that first took a block that wasn't there.
 pub data Overdraft { row: Entry, lowest: Int = 0, until: Int? = none }
 
-// `credited_to` is the first other crew that the row's blocks were credited to.
+// `credited_to` is the first other crew that the row's blocks were credited to, unless the row's
+// crew was credited with as many blocks as it collected in that minute.
 pub data Collection { row: Entry, unrequested: Int = 0, credited_to: Text? = none }
 
 pub data House {
@@ -44,6 +45,8 @@ pub data House {
   shortages: List<Shortage> = [],
   overdrafts: List<Overdraft> = [],
   collections: List<Collection> = [],
+  // The crew that each block of this minute was credited to, in lower case.
+  credited: List<Text> = [],
 }
 
 // The house at the end of a minute, or of the last row's.
@@ -72,6 +75,7 @@ pub fn House.run_minute(edit self, minute: Int, rows: [Entry]) {
     if row.kind is :collected { @hand_over(row) }
   }
 
+  @excuse_collections(minute, rows)
   @counts.stock = @ice.size - @missing
   @history.push(@counts)
   @note_overdraft(minute)
@@ -120,11 +124,25 @@ fn House.hand_over(edit self, row: Entry) {
       collection.credited_to = @line[0].name
     }
 
+    @credited.push(names[0])
     @line[0].needs -= 1
     if @line[0].needs == 0 { @served.push(@line.remove(0)) }
   }
 
   @collections.push(collection)
+}
+
+fn House.excuse_collections(edit self, minute: Int, rows: [Entry]) {
+  credited = replace(edit @credited, [])
+  if credited.is_empty() { return }
+  for edit each in @collections {
+    if each.row.time != minute { continue }
+    name = each.row.crew.lower_ascii()
+    own_rows = rows.filter(row => row.kind is :collected and row.crew.lower_ascii() == name)
+    if credited.count(crew => crew == name) >= own_rows.sum(row => Int(row.blocks)) {
+      each.credited_to = none
+    }
+  }
 }
 
 // Sets ice aside for each crew in turn, and says which of them don't get all that they need.

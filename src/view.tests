@@ -242,3 +242,19 @@ test "both forms of date may be in one log" {
   expect screen_after("", text).contains("Tue 4 Aug 04:00 Stock 60")
   expect screen_after("g.", text).contains("Tue 4 Aug 03:00 Stock 40")
 }
+
+test "crews served together aren't flagged, unless one takes more than it's credited with" {
+  until_ama = """
+    time,event,blocks,crew
+    2026-08-03 00:00,made,20,
+    2026-08-03 04:00,requested,10,Ama
+    2026-08-03 04:05,requested,10,Kofi
+    2026-08-03 04:30,collected,10,Kofi
+    """
+  expect screen_after("f", "{until_ama}\n2026-08-03 04:30,collected,10,Ama")
+    .contains("There are no flags.")
+
+  screen = screen_after("f\r", "{until_ama}\n2026-08-03 04:30,collected,5,Ama")
+  expect screen.contains("1 flag: press f")
+  expect screen.contains("Collected by Kofi, credited to Ama (log.csv, line 5)")
+}
