@@ -87,6 +87,12 @@ flag never changes a total, a wait or its blame.
 - **"Collected by Kofi, credited to Ama."** Blocks always go to the front of the line, whoever took them.
   Crews that are served in one minute may be written in any order: a row isn't flagged if, over that whole
   minute, its crew is credited with at least as many blocks as it collected.
+- **"Ice there 8h or more. Did a crew leave?"** is on the request's row of any order, filled or still open,
+  whose "Ice there" time is that long. Time short of ice doesn't count. A crew that sails without all its
+  ice keeps its place, and is credited with the next crews' blocks, so their waits look too long as well.
+  The logs can't show who left, and it may be an earlier crew than the one that's flagged. To correct the
+  log, start at the first such flag, and look at that order and the ones before it. Lower the request of
+  the crew that left to the blocks that it took, or to 0 if it took none, and load the log again.
 
 ## What's proved
 

@@ -110,6 +110,35 @@ proof fn steady_stretch(books: Ledger, order: Order, step_count: Size, from: Int
   if from < to { steady_stretch(books, order, step_count, from, to - 1) }
 }
 
+// Each order's time with its ice there, by the last row of the logs. To call `wait_at` for every
+// order would walk a long queue's steps once for each, and this walks them once in all.
+pub fn ice_there_by_order(books: Ledger, line: Queue) -> List<Int> {
+  // How much longer each order has had its ice there than the one before it.
+  var gains = List.filled(line.orders.size + 1, 0)
+  for index in 1..books.steps.size {
+    (from, to) = (books.steps[index - 1].time, books.steps[index].time)
+    (front, end) = with_ice_there(line, books, from)
+    gains[front] += to - from
+    gains[end] -= to - from
+  }
+
+  var times = List<Int>(), minutes = 0
+  for index in 0..line.orders.size {
+    minutes += gains[index]
+    times.push(minutes)
+  }
+
+  times
+}
+
+// The range of the orders that are waiting with their ice there, at the end of a minute.
+fn with_ice_there(line: Queue, books: Ledger, minute: Minute) -> (Size, Size) {
+  totals = books.at(minute)
+  covered = line.filled_by(totals.collected + max(totals.stock(), 0))
+  end = min(covered, line.placed_by(minute))
+  (min(line.filled_by(totals.collected), end), end)
+}
+
 // How many crews are short of ice at the end of a minute, order by order.
 pub spec fn short_count(entries: [Entry], orders: [Order], minute: Int) -> Int {
   orders.count(order => order.time <= minute and was_short(entries, order, minute))

@@ -2,17 +2,22 @@
 part proofs/flags
 
 import unicode
-import ./clock { Minute }
+import ./blame
+import ./clock { Minute, hour }
 import ./ledger { Ledger, in_stock }
 import ./log { Entry }
 import ./queue { Queue }
 import ./spells { Spell, Trouble, is_during }
+
+// No crew stands this long beside its ice, so the blocks are probably owed to one that has sailed.
+pub const long_wait_hours = 8
 
 pub type Problem =
   // `until` is none if the stock never recovers.
   | negative_stock(lowest: Int, until: Minute?)
   | unrequested(blocks: Int)
   | out_of_turn(credited_to: Text)
+  | long_wait
 
 pub data Flag { entry: Entry, problem: Problem }
 
@@ -50,7 +55,8 @@ pub spec fn are_from(found: [Flag], books: Ledger) -> Bool {
   }
 }
 
-// Negative stocks come first, so that lesser flags can't bury them. Each sort is in time order.
+// Negative stocks come first, so that lesser flags can't bury them. They're in time order, and
+// so are the rest.
 pub fn find(books: Ledger, line: Queue) -> List<Flag> {
   claim are_from(result, books)
 
@@ -61,7 +67,7 @@ pub fn find(books: Ledger, line: Queue) -> List<Flag> {
     prove spell.covers(books, books.steps[spell.first].time)
   }
 
-  found = stretches.map(spell => flag_negative(books, spell)) + odd_collections(books, line)
+  found = stretches.map(spell => flag_negative(books, spell)) + lesser_flags(books, line)
   prove every i, spell in stretches {
     found[i].entry.time == books.steps[spell.first].time
       and found[i].problem is :negative_stock(_, until)
@@ -119,22 +125,48 @@ fn overdrawing_row(books: Ledger, spell: Spell) -> Entry {
   panic("some row made the stock negative")
 }
 
-fn odd_collections(books: Ledger, line: Queue) -> List<Flag> {
+// A problem, and the position of its row in the ledger.
+data Finding { row: Size, problem: Problem }
+
+// These are in the order of their rows.
+fn lesser_flags(books: Ledger, line: Queue) -> List<Flag> {
   claim every flag in result { flag.problem is not :negative_stock(_, _) }
 
+  found = odd_collections(books, line) + long_waits(books, line)
+  found
+    .sorted_by(each => each.row)
+    .map(each => Flag { entry: books.entries[each.row], problem: each.problem })
+}
+
+fn long_waits(books: Ledger, line: Queue) -> List<Finding> {
+  ice_there = blame.ice_there_by_order(books, line)
+  var found = List<Finding>(), place = 0
+  for row, entry in books.entries {
+    if entry.kind is not :requested or entry.blocks == 0 { continue }
+    if ice_there[place] >= long_wait_hours * hour {
+      found.push(Finding { row, problem: :long_wait })
+    }
+
+    place += 1
+  }
+
+  found
+}
+
+fn odd_collections(books: Ledger, line: Queue) -> List<Finding> {
   net = net_credits(books, line)
-  var found = List<Flag>(), collected = 0
-  for entry in books.entries {
+  var found = List<Finding>(), collected = 0
+  for row, entry in books.entries {
     if entry.kind is not :collected or entry.blocks == 0 { continue }
     credits = credits_for(line, entry, collected)
     unrequested = entry.blocks - credits.sum(credit => credit.blocks)
     if unrequested > 0 {
-      found.push(Flag { entry, problem: :unrequested(unrequested) })
+      found.push(Finding { row, problem: :unrequested(unrequested) })
     }
 
     if credits.first_where(credit => are_different_crews(credit.crew, entry.crew)) is some(other)
         and net[(entry.time, unicode.name_key(entry.crew))] < 0 {
-      found.push(Flag { entry, problem: :out_of_turn(other.crew) })
+      found.push(Finding { row, problem: :out_of_turn(other.crew) })
     }
 
     collected += entry.blocks

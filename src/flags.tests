@@ -70,14 +70,14 @@ fn flags_of_model(entries: [Entry]) -> List<Flag> {
     problem: :negative_stock(each.lowest, each.until),
   })
 
-  for each in house.collections {
-    if each.unrequested > 0 {
-      expected.push(Flag { entry: each.row, problem: :unrequested(each.unrequested) })
+  for (entry, remark) in house.remarks() {
+    problem: Problem = match remark {
+      :unrequested(blocks) => :unrequested(blocks)
+      :out_of_turn(name) => :out_of_turn(name)
+      :long_wait => :long_wait
     }
 
-    if each.credited_to is some(name) {
-      expected.push(Flag { entry: each.row, problem: :out_of_turn(name) })
-    }
+    expected.push(Flag { entry, problem })
   }
 
   expected
@@ -89,6 +89,13 @@ test "with crews named, each flag and its row are the model's" (rows: LongLog) {
 }
 
 test "when all the rows fall in three minutes, the flags are still the model's" (rows: LongLog) {
-  entries = long_entries(rows).map(entry => Entry { ..entry, time: entry.time % clock.hour })
+  entries = long_entries(rows).map(entry => Entry { ..entry, time: entry.time % hour })
+  expect flags_of(entries) == flags_of_model(entries)
+}
+
+test "when waits of about 8 hours are common, the flags are still the model's" (rows: LongLog) {
+  entries = long_entries(rows)
+    .map(entry => Entry { ..entry, time: entry.time / (12 * hour) * 4 * hour + entry.time % hour })
+
   expect flags_of(entries) == flags_of_model(entries)
 }

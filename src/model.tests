@@ -3,6 +3,7 @@
 import ./log { Entry }
 
 pub data Crew {
+  row: Entry,
   name: Text,
   asked_at: Int,
   blocks: Int,
@@ -32,7 +33,11 @@ pub data Overdraft { row: Entry, lowest: Int = 0, until: Int? = none }
 // crew was credited with as many blocks as it collected in that minute.
 pub data Collection { row: Entry, unrequested: Int = 0, credited_to: Text? = none }
 
+pub type Remark = unrequested(Int) | out_of_turn(Text) | long_wait
+
 pub data House {
+  // The rows so far, by minute, and then as they were given.
+  rows: List<Entry> = [],
   // When each block in stock was made, oldest first.
   ice: List<Int> = [],
   // Blocks that left when there were none.
@@ -63,10 +68,17 @@ pub fn run(rows: [Entry], until: Int? = none) -> House {
 
 pub fn House.run_minute(edit self, minute: Int, rows: [Entry]) {
   @wait_a_minute()
+  @rows.extend(rows)
   for row in rows {
     if row.kind is :made { @put_in(row) }
     if row.kind is :requested and row.blocks > 0 {
-      @line.push(Crew { name: row.crew, asked_at: minute, blocks: row.blocks, needs: row.blocks })
+      @line.push(Crew {
+        row,
+        name: row.crew,
+        asked_at: minute,
+        blocks: row.blocks,
+        needs: row.blocks,
+      })
     }
   }
 
@@ -143,6 +155,24 @@ fn House.excuse_collections(edit self, minute: Int, rows: [Entry]) {
       each.credited_to = none
     }
   }
+}
+
+// The flags other than negative stock, row by row. The rows have to differ, if only by their lines.
+pub fn House.remarks(self) -> List<(Entry, Remark)> {
+  crews = @served + @line
+  var found = List<(Entry, Remark)>()
+  for row in @rows {
+    if @collections.first_where(each => each.row == row) is some(each) {
+      if each.unrequested > 0 { found.push((row, :unrequested(each.unrequested))) }
+      if each.credited_to is some(name) { found.push((row, :out_of_turn(name))) }
+    }
+
+    if crews.any(crew => crew.row == row and crew.ice_there >= 8 * 60) {
+      found.push((row, :long_wait))
+    }
+  }
+
+  found
 }
 
 // Sets ice aside for each crew in turn, and says which of them don't get all that they need.

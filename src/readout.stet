@@ -68,6 +68,7 @@ pub fn problem_text(flag: Flag) -> Text {
     :negative_stock(lowest, none) => "Stock is {lowest} at worst, and never recovers"
     :unrequested(blocks) => "No request for {blocks.with_noun("block", "blocks")} collected"
     :out_of_turn(credited_to) => "Collected by {flag.entry.crew}, credited to {credited_to}"
+    :long_wait => "Ice there {flags.long_wait_hours}h or more. Did a crew leave?"
   }
 }
 

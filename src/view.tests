@@ -258,3 +258,54 @@ test "crews served together aren't flagged, unless one takes more than it's cred
   expect screen.contains("1 flag: press f")
   expect screen.contains("Collected by Kofi, credited to Ama (log.csv, line 5)")
 }
+
+// The rows of the list of flags.
+fn flags_listed(text: Str) -> List<Text> {
+  screen = screen_after("f", text)
+  if screen.contains("There are no flags.") { return [] }
+  screen.lines().filter(line => line.contains("Aug")).map(line => "{line}")
+}
+
+// Monday's crew sails with 8 of the blocks that it asked for.
+fn crew_that_left(asked_for: Int) -> Text {
+  """
+    time,event,blocks,crew
+    2026-08-03 02:00,made,50,
+    2026-08-03 05:00,requested,{asked_for},
+    2026-08-03 05:10,collected,8,
+    2026-08-04 05:00,requested,10,
+    2026-08-04 05:10,collected,10,
+    2026-08-05 05:00,requested,10,
+    2026-08-05 05:10,collected,10,
+    """
+}
+
+test "the waits that a crew spoils by leaving are flagged, and stay as they were" {
+  expect flags_listed(crew_that_left(10)) == [
+    "Mon 3 Aug 05:00 3 Ice there 8h or more. Did a crew leave? (log.csv)",
+    "Tue 4 Aug 05:00 5 Ice there 8h or more. Did a crew leave? (log.csv)",
+  ]
+
+  expect screen_after("o", crew_that_left(10)).contains(
+    "(no name) Mon 3 Aug 05:00 10/10 1d 0h 10m 0m 1d 0h 10m\n"
+      + "(no name) Tue 4 Aug 05:00 10/10 1d 0h 10m 0m 1d 0h 10m\n"
+      + "(no name) Wed 5 Aug 05:00 8/10 10m 0m 10m"
+  )
+
+  screen = screen_after("f{down}\r", crew_that_left(10))
+  expect screen.contains("2 flags: press f")
+  expect screen.contains("Ice there 8h or more. Did a crew leave? (log.csv, line 5)")
+}
+
+test "lowering the request of the crew that left clears the flags" {
+  expect flags_listed(crew_that_left(8)).is_empty()
+}
+
+test "an order is flagged from 8 hours with its ice there, filled or not, however long it was short" {
+  waiting = "time,event,blocks,crew\n2026-08-03 01:00,requested,10,Ama\n2026-08-03 10:00,made,10,"
+  last_row = each("collected,10,Ama", "made,0,")
+  expect screen_after("o", "{waiting}\n2026-08-03 17:59,{last_row}").contains("9h 00m 7h 59m")
+  expect flags_listed("{waiting}\n2026-08-03 17:59,{last_row}").is_empty()
+  expect flags_listed("{waiting}\n2026-08-03 18:00,{last_row}")
+    == ["Mon 3 Aug 01:00 2 Ice there 8h or more. Did a crew leave? (log.csv)"]
+}

@@ -44,16 +44,14 @@ pub fn flags(house: House) -> List<Flag> {
     (each.row, "Stock is {each.lowest} at worst, {ending}")
   })
 
-  for each in house.collections {
-    if each.unrequested > 0 {
-      found.push(
-        (each.row, "No request for {each.unrequested.with_noun("block", "blocks")} collected")
-      )
+  for (row, remark) in house.remarks() {
+    problem = match remark {
+      :unrequested(blocks) => "No request for {blocks.with_noun("block", "blocks")} collected"
+      :out_of_turn(name) => "Collected by {row.crew}, credited to {name}"
+      :long_wait => "Ice there 8h or more. Did a crew leave?"
     }
 
-    if each.credited_to is some(name) {
-      found.push((each.row, "Collected by {each.row.crew}, credited to {name}"))
-    }
+    found.push((row, problem))
   }
 
   found.map(((row, problem)) => Flag { row, problem })

@@ -66,6 +66,7 @@ fn main() {
   browse(endless_queue(), [
     ("", "Stock 400,000"),
     ("o", "Orders (100,000)"),
+    ("f", "Flags (79,808)"),
     ("s", "not over"),
     ("\r", "Stock 0"),
   ])
