@@ -93,6 +93,10 @@ flag never changes a total, a wait or its blame.
   The logs can't show who left, and it may be an earlier crew than the one that's flagged. To correct the
   log, start at the first such flag, and look at that order and the ones before it. Lower the request of
   the crew that left to the blocks that it took, or to 0 if it took none, and load the log again.
+- **"3 rows repeat an earlier file"** may mean that two logs overlap. A row repeats if a file named earlier
+  has a row with the same minute, event, blocks and crew, ignoring the name's case. Each file with such
+  rows gets one flag, on the earliest of them. They still count, since two machines may log alike, so
+  delete them if they're copies. Equal rows within one file aren't repeats.
 
 ## What's proved
 

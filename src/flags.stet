@@ -5,7 +5,7 @@ import unicode
 import ./blame
 import ./clock { Minute, hour }
 import ./ledger { Ledger, in_stock }
-import ./log { Entry }
+import ./log { Entry, Kind }
 import ./queue { Queue }
 import ./spells { Spell, Trouble, is_during }
 
@@ -18,6 +18,7 @@ pub type Problem =
   | unrequested(blocks: Int)
   | out_of_turn(credited_to: Text)
   | long_wait
+  | repeats(rows: Int)
 
 pub data Flag { entry: Entry, problem: Problem }
 
@@ -132,7 +133,7 @@ data Finding { row: Size, problem: Problem }
 fn lesser_flags(books: Ledger, line: Queue) -> List<Flag> {
   claim every flag in result { flag.problem is not :negative_stock(_, _) }
 
-  found = odd_collections(books, line) + long_waits(books, line)
+  found = odd_collections(books, line) + long_waits(books, line) + repeats(books)
   found
     .sorted_by(each => each.row)
     .map(each => Flag { entry: books.entries[each.row], problem: each.problem })
@@ -151,6 +152,20 @@ fn long_waits(books: Ledger, line: Queue) -> List<Finding> {
   }
 
   found
+}
+
+// Within a minute, the ledger has the rows in the order that their files were named. So of the rows
+// that are alike, the first is from the earliest file.
+fn repeats(books: Ledger) -> List<Finding> {
+  var first_file = Map<(Minute, Kind, u32, Text), Str>(), by_file = Map<Str, List<Size>>()
+  for row, entry in books.entries {
+    key = (entry.time, entry.kind, entry.blocks, unicode.name_key(entry.crew))
+    if first_file.get_or_insert(key, entry.file) != entry.file {
+      by_file.get_or_insert(entry.file, []).push(row)
+    }
+  }
+
+  by_file.map((_, rows) => Finding { row: rows[0], problem: :repeats(rows.size) })
 }
 
 fn odd_collections(books: Ledger, line: Queue) -> List<Finding> {

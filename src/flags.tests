@@ -1,6 +1,6 @@
 import ./helpers {
-  LongLog, Name, Row, RowBlocks, long_entries, collected, discarded, entries_of, last_minute,
-  ledger_of, made, requested,
+  overlapping_entries, LongLog, Name, Row, RowBlocks, long_entries, collected, discarded,
+  entries_of, last_minute, ledger_of, made, requested,
 }
 import ./model
 
@@ -48,6 +48,38 @@ test "a crew's rows of one minute are added up, and other minutes don't count" {
   expect flags_of(line + [collected(3, 5, "Kofi"), collected(3, 5)]).is_empty()
 }
 
+// The flags of these files, named in this order, as each one's file, line and problem.
+fn flags_in_files(files: [List<Entry>]) -> List<(Text, Int, Problem)> {
+  var entries = List<Entry>()
+  for number, rows in files {
+    for index, row in rows {
+      entries.push(Entry { ..row, file: "{number + 1}", line: index + 2 })
+    }
+  }
+
+  flags_of(entries).map(flag => (flag.entry.file, Int(flag.entry.line), flag.problem))
+}
+
+test "a file's repeats are flagged once, on the earliest, and the first written in a tie" {
+  first = [made(1, 5), made(1, 6), made(2, 7)]
+  second = [made(2, 7), made(1, 6), made(1, 5), made(1, 5), made(0, 5)]
+  expect flags_in_files([first, second, [made(0, 5)]])
+    == [("3", 2, :repeats(1)), ("2", 3, :repeats(4))]
+}
+
+test "a row only repeats if all but the case of its name is the same" {
+  row = requested(1, 5, "Ɛsi")
+  expect flags_in_files([[row], [requested(1, 5, "ɛSI")]]) == [("2", 2, :repeats(1))]
+
+  others = [
+    requested(2, 5, "Ɛsi"),
+    requested(1, 6, "Ɛsi"),
+    requested(1, 5),
+    Entry { ..row, kind: :made },
+  ]
+  expect flags_in_files([[row, row], others]).is_empty()
+}
+
 test "a minute is under a flag exactly when the model is missing blocks" (rows: List<Row>) {
   books = ledger_of(rows)
   found = find(books, Queue.new(books))
@@ -75,6 +107,7 @@ fn flags_of_model(entries: [Entry]) -> List<Flag> {
       :unrequested(blocks) => :unrequested(blocks)
       :out_of_turn(name) => :out_of_turn(name)
       :long_wait => :long_wait
+      :repeats(rows) => :repeats(rows)
     }
 
     expected.push(Flag { entry, problem })
@@ -97,5 +130,10 @@ test "when waits of about 8 hours are common, the flags are still the model's" (
   entries = long_entries(rows)
     .map(entry => Entry { ..entry, time: entry.time / (12 * hour) * 4 * hour + entry.time % hour })
 
+  expect flags_of(entries) == flags_of_model(entries)
+}
+
+test "when files overlap, the flags are still the model's" (rows: LongLog) {
+  entries = overlapping_entries(rows)
   expect flags_of(entries) == flags_of_model(entries)
 }

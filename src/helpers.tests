@@ -62,6 +62,16 @@ pub fn long_entries(rows: [LongRow]) -> List<Entry> {
   })
 }
 
+// The rows are dealt into three files, and have so few times and amounts that many are alike.
+pub fn overlapping_entries(rows: [LongRow]) -> List<Entry> {
+  long_entries(rows).map(entry => Entry {
+    ..entry,
+    time: entry.time % day,
+    blocks: entry.blocks % 3,
+    file: ["c", "a", "b"][(entry.line - 2) * 3 / rows.size],
+  })
+}
+
 // Ama is left four blocks short until 07:00, and Kofi waits behind her.
 pub const short_morning = """
   time,event,blocks,crew

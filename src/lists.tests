@@ -1,7 +1,9 @@
 // Compares the lists with the slow model. `words` has the text that's expected.
 import ./app { App }
 import ./clock { day, hour }
-import ./helpers { LongLog, collected, discarded, long_entries, made, requested, screen_lines }
+import ./helpers {
+  LongLog, collected, discarded, long_entries, made, overlapping_entries, requested, screen_lines,
+}
 import ./log { Entry }
 import ./model
 import ./words
@@ -10,7 +12,7 @@ import ./words
 fn listed(entries: [Entry], key: Str, columns: Int = 80) -> List<Text> {
   season = Season.new(copy entries)
   var app = App.new(season)
-  lines = screen_lines(edit app, season, (columns, 2 * entries.size + 4), key)
+  lines = screen_lines(edit app, season, (columns, 3 * entries.size + 7), key)
   if app.page is :chart { return [] }
   lines[2..lines.size - 1].filter(line => line != "")
 }
@@ -23,6 +25,12 @@ test "every cell of every list is the model's" (rows: LongLog) {
   expect listed(entries, "s", 81) == house.shortages.map(each => words.shortage(each))
   expect listed(entries, "o") == (house.served + house.line).map(crew => words.order(crew))
   expect listed(entries, "f") == words.flags(house).map(flag => flag.in_list())
+}
+
+test "repeats are listed among the other flags, and change no wait" (rows: LongLog) {
+  entries = overlapping_entries(rows)
+  expect listed(entries, "f") == words.flags(model.run(entries)).map(flag => flag.in_list())
+  expect listed(entries, "o") == listed(entries.map(entry => Entry { ..entry, file: "log" }), "o")
 }
 
 test "ten days of lost time aren't cut off" {

@@ -33,6 +33,15 @@ test "the logs are merged, q quits, and the terminal is put back" {
   expect Stdout.out.contains("Stock 33")
 }
 
+test "of two logs that overlap, the one that's named later is flagged" {
+  run_as_written()
+  Fs.files["copy.csv"] = copy Fs.files["plant.csv"]
+  Env.arguments = ["plant.csv", "copy.csv"]
+  Stdin.after(2s, "q")
+  expect main() == 0 and Stdout.out.contains("Stock 80")
+  expect Stdout.out.contains("1 row repeats an earlier file (copy.csv, line 2)")
+}
+
 test "Ctrl-C isn't a success" {
   run_as_written()
   Stdin.after(1s, "\x03")

@@ -33,9 +33,11 @@ pub data Overdraft { row: Entry, lowest: Int = 0, until: Int? = none }
 // crew was credited with as many blocks as it collected in that minute.
 pub data Collection { row: Entry, unrequested: Int = 0, credited_to: Text? = none }
 
-pub type Remark = unrequested(Int) | out_of_turn(Text) | long_wait
+pub type Remark = unrequested(Int) | out_of_turn(Text) | long_wait | repeats(Int)
 
 pub data House {
+  // The files, in the order that they were named.
+  files: List<Text> = [],
   // The rows so far, by minute, and then as they were given.
   rows: List<Entry> = [],
   // When each block in stock was made, oldest first.
@@ -59,6 +61,7 @@ pub fn run(rows: [Entry], until: Int? = none) -> House {
   times = rows.map(row => row.time)
   by_minute = rows.group_by(row => row.time)
   var house = House {}
+  for row in rows { house.files.push_unique(row.file) }
   for minute in (times.min() else 0)..=(until else times.max() else 0) {
     house.run_minute(minute, by_minute.get(minute) else [])
   }
@@ -160,6 +163,7 @@ fn House.excuse_collections(edit self, minute: Int, rows: [Entry]) {
 // The flags other than negative stock, row by row. The rows have to differ, if only by their lines.
 pub fn House.remarks(self) -> List<(Entry, Remark)> {
   crews = @served + @line
+  repeated = @rows.filter(row => @is_repeat(row))
   var found = List<(Entry, Remark)>()
   for row in @rows {
     if @collections.first_where(each => each.row == row) is some(each) {
@@ -170,9 +174,23 @@ pub fn House.remarks(self) -> List<(Entry, Remark)> {
     if crews.any(crew => crew.row == row and crew.ice_there >= 8 * 60) {
       found.push((row, :long_wait))
     }
+
+    in_file = repeated.filter(each => each.file == row.file)
+    if in_file.min_by(each => (each.time, each.line)) == row {
+      found.push((row, :repeats(in_file.size)))
+    }
   }
 
   found
+}
+
+fn House.is_repeat(self, row: Entry) -> Bool {
+  earlier_files = @files[..@files.find(row.file) else panic("`run` lists every file")]
+  @rows.any(other => {
+    earlier_files.has(other.file)
+      and (other.time, other.kind, other.blocks) == (row.time, row.kind, row.blocks)
+      and other.crew.lower_ascii() == row.crew.lower_ascii()
+  })
 }
 
 // Sets ice aside for each crew in turn, and says which of them don't get all that they need.

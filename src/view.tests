@@ -309,3 +309,22 @@ test "an order is flagged from 8 hours with its ice there, filled or not, howeve
   expect flags_listed("{waiting}\n2026-08-03 18:00,{last_row}")
     == ["Mon 3 Aug 01:00 2 Ice there 8h or more. Did a crew leave? (log.csv)"]
 }
+
+test "rows that repeat an earlier file are flagged and still count, but not within one file" {
+  first = """
+    time,event,blocks,crew
+    2026-08-03 02:00,made,20,
+    2026-08-03 05:00,requested,10,Ama
+    2026-08-03 05:10,collected,10,Ama
+    """
+  second = "{first.replace("Ama", "AMA")}\n2026-08-04 02:00,made,20,"
+  season = Season.new(log.parse("a.csv", first) + log.parse("b.csv", second))
+  var app = App.new(season)
+  at_end = screen_lines(edit app, season, (80, 24))
+  expect at_end[0].ends_with(" 1 flag: press f")
+  expect at_end.has("60 made = 20 collected + 0 discarded + 40 in stock")
+  expect screen_lines(edit app, season, (80, 24), "f\r")
+    .has("3 rows repeat an earlier file (b.csv, line 2)")
+
+  expect flags_listed(first + second.trim_prefix("time,event,blocks,crew")).is_empty()
+}

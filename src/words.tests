@@ -49,6 +49,8 @@ pub fn flags(house: House) -> List<Flag> {
       :unrequested(blocks) => "No request for {blocks.with_noun("block", "blocks")} collected"
       :out_of_turn(name) => "Collected by {row.crew}, credited to {name}"
       :long_wait => "Ice there 8h or more. Did a crew leave?"
+      :repeats(1) => "1 row repeats an earlier file"
+      :repeats(rows) => "{rows} rows repeat an earlier file"
     }
 
     found.push((row, problem))
