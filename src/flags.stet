@@ -157,38 +157,58 @@ fn long_waits(books: Ledger, line: Queue) -> List<Finding> {
 // Within a minute, the ledger has the rows in the order that their files were named. So of the rows
 // that are alike, the first is from the earliest file.
 fn repeats(books: Ledger) -> List<Finding> {
-  var first_file = Map<(Minute, Kind, u32, Text), Str>(), by_file = Map<Str, List<Size>>()
-  for row, entry in books.entries {
-    key = (entry.time, entry.kind, entry.blocks, unicode.name_key(entry.crew))
-    if first_file.get_or_insert(key, entry.file) != entry.file {
-      by_file.get_or_insert(entry.file, []).push(row)
+  var by_file = Map<Str, List<Size>>(), start = 0
+  for rows in books.entries.chunks_by(entry => entry.time) {
+    if rows.any(entry => entry.file != rows[0].file) {
+      var first_file = Map<(Kind, u32, Text), Str>()
+      for index, entry in rows {
+        key = (entry.kind, entry.blocks, unicode.name_key(entry.crew))
+        if first_file.get_or_insert(key, entry.file) != entry.file {
+          by_file.get_or_insert(entry.file, []).push(start + index)
+        }
+      }
     }
+
+    start += rows.size
   }
 
   by_file.map((_, rows) => Finding { row: rows[0], problem: :repeats(rows.size) })
 }
 
 fn odd_collections(books: Ledger, line: Queue) -> List<Finding> {
-  net = net_credits(books, line)
+  // By minute and crew, the blocks that the crew is credited with, less those that it collected.
+  var net = Map<(Minute, Text), Int>()
   var found = List<Finding>(), collected = 0
   for row, entry in books.entries {
     if entry.kind is not :collected or entry.blocks == 0 { continue }
     credits = credits_for(line, entry, collected)
+    collected += entry.blocks
     unrequested = entry.blocks - credits.sum(credit => credit.blocks)
+
+    // Most rows are credited in full to their own crew, which nets to nothing.
+    if unrequested == 0 and credits.all(credit => credit.crew == entry.crew) { continue }
+    net.get_or_insert(crew_in(entry.time, entry.crew), 0) -= entry.blocks
+    for credit in credits {
+      net.get_or_insert(crew_in(entry.time, credit.crew), 0) += credit.blocks
+    }
+
     if unrequested > 0 {
       found.push(Finding { row, problem: :unrequested(unrequested) })
     }
 
-    if credits.first_where(credit => are_different_crews(credit.crew, entry.crew)) is some(other)
-        and net[(entry.time, unicode.name_key(entry.crew))] < 0 {
+    if credits.first_where(credit => are_different_crews(credit.crew, entry.crew)) is some(other) {
       found.push(Finding { row, problem: :out_of_turn(other.crew) })
     }
-
-    collected += entry.blocks
   }
 
-  found
+  // A minute's rows take effect together, so a crew that came out even wasn't out of turn.
+  found.filter(each => {
+    entry = books.entries[each.row]
+    each.problem is not :out_of_turn(_) or net[crew_in(entry.time, entry.crew)] < 0
+  })
 }
+
+fn crew_in(minute: Minute, crew: Str) -> (Minute, Text) { (minute, unicode.name_key(crew)) }
 
 // The part of a collection that goes to one order.
 data Credit { crew: Str, blocks: Int }
@@ -202,22 +222,6 @@ fn credits_for(line: Queue, entry: Entry, before: Int) -> List<Credit> {
     crew: order.crew,
     blocks: min(order.end(), after) - max(order.ahead, before),
   })
-}
-
-// By minute and crew, the blocks that the crew is credited with, less those that it collected.
-fn net_credits(books: Ledger, line: Queue) -> Map<(Minute, Text), Int> {
-  var net = Map<(Minute, Text), Int>(), collected = 0
-  for entry in books.entries {
-    if entry.kind is not :collected { continue }
-    net.get_or_insert((entry.time, unicode.name_key(entry.crew)), 0) -= entry.blocks
-    for credit in credits_for(line, entry, collected) {
-      net.get_or_insert((entry.time, unicode.name_key(credit.crew)), 0) += credit.blocks
-    }
-
-    collected += entry.blocks
-  }
-
-  net
 }
 
 fn are_different_crews(a: Str, b: Str) -> Bool {
