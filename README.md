@@ -116,6 +116,8 @@ These hold for any rows, once they've been read, and for every minute. The scree
 - **The ice's age.** The oldest ice is the earliest batch that hasn't all gone.
 - **Blame.** A wait runs from the request until the order is filled. The part that's blamed on shortage
   is exactly the minutes in which the stock couldn't cover the rest of that order and those ahead of it.
+  The "Ice there" times behind the 8-hour flag are exactly the rest of each wait, up to the last row. Which
+  rows then get that flag is only tested.
 - **Shortages.** A shortage lasts exactly while some waiting order is short. They're in time order, and
   none is empty, split or repeated. Each one's "short by" and its crews' lost time are exact, and it's
   doubtful just when the stock is negative during it.
@@ -135,12 +137,13 @@ A slow model moves one block and one minute at a time. It's compared with the pr
 some of 25 minutes, and some of five days with crews named. That checks the figures above a second
 way, and is the main check on these:
 
-- The flags for a collection that's out of turn, or has no request.
+- The flags for a collection that's out of turn or has no request, for 8 hours with ice there, and for
+  rows that repeat an earlier file, and the order of those flags.
 - The text of the readout and of the three lists, and which shortage the readout explains.
 - The colors of the crews in the readout, and how many blocks each of the chart's shades covers.
 - The figures on the rulers, and the strips' marks for a wait, a shortage and a negative stock.
 - Where `n` and `b` go, and which flag Enter shows.
 
-Reading and merging the files, writing times, the curves, the stock's bars, the title bar and the other
+Reading and merging the files, both forms of date, writing times, the curves, the stock's bars, the title bar and the other
 keys have their own tests, and no proofs. A script runs the built program on a log of 200,000 rows.
 Nothing checks the other colors.

@@ -1,6 +1,6 @@
 // Splits a crew's wait into the time when ice was short and the time when it was there.
 import ./clock { Minute }
-import ./ledger { Ledger, Totals, in_stock, logged, owed }
+import ./ledger { Ledger, Step, Totals, in_stock, logged, owed }
 import ./log { Entry }
 import ./queue { Order, Queue }
 
@@ -36,6 +36,10 @@ spec fn minutes_waiting(entries: [Entry], order: Order, until: Int) -> Int {
 
   if until <= order.time { return 0 }
   minutes_waiting(entries, order, until - 1) + Int(order.still_needs(entries, until - 1) > 0)
+}
+
+pub spec fn minutes_ice_there(entries: [Entry], order: Order, until: Int) -> Int {
+  minutes_waiting(entries, order, until) - minutes_short(entries, order, until)
 }
 
 // `ice_there` is the rest of the wait, which may have gone on loading, paying or turning up.
@@ -113,17 +117,43 @@ proof fn steady_stretch(books: Ledger, order: Order, step_count: Size, from: Int
 // Each order's time with its ice there, by the last row of the logs. To call `wait_at` for every
 // order would walk a long queue's steps once for each, and this walks them once in all.
 pub fn ice_there_by_order(books: Ledger, line: Queue) -> List<Int> {
+  proved require line.is_from(books.entries)
+  claim result.size == line.orders.size
+  claim if books.entries.last() is some(last) {
+    every i, order in line.orders {
+      result[i] == minutes_ice_there(books.entries, order, last.time)
+    }
+  }
+
+  proof queue.orders_have_rows(line, books.entries)
+
   // How much longer each order has had its ice there than the one before it.
   var gains = List.filled(line.orders.size + 1, 0)
-  for index in 1..books.steps.size {
-    (from, to) = (books.steps[index - 1].time, books.steps[index].time)
-    (front, end) = with_ice_there(line, books, from)
-    gains[front] += to - from
-    gains[end] -= to - from
+  for index, step in books.steps {
+    invariant gains.size == line.orders.size + 1
+    invariant books.steps.is_empty() or every i, order in line.orders {
+      gains[..i + 1].sum() == minutes_ice_there(
+        books.entries,
+        order,
+        books.steps[min(index, books.steps.size - 1)].time,
+      )
+    }
+
+    next = books.steps.get(index + 1) else continue
+    (front, end) = with_ice_there(line, books, step)
+    add_to_range(edit gains, front, end, next.time - step.time)
+    prove every i, order in line.orders {
+      gains[..i + 1].sum() == minutes_ice_there(books.entries, order, next.time)
+    } by {
+      steady_wait(books.entries, order, step.time, next.time)
+    }
   }
 
   var times = List<Int>(), minutes = 0
   for index in 0..line.orders.size {
+    invariant minutes == gains[..index].sum()
+    invariant times.size == index and every i, time in times { time == gains[..i + 1].sum() }
+
     minutes += gains[index]
     times.push(minutes)
   }
@@ -131,12 +161,51 @@ pub fn ice_there_by_order(books: Ledger, line: Queue) -> List<Int> {
   times
 }
 
-// The range of the orders that are waiting with their ice there, at the end of a minute.
-fn with_ice_there(line: Queue, books: Ledger, minute: Minute) -> (Size, Size) {
-  totals = books.at(minute)
+// Adds to the running sum of `gains` at each place from `front` up to `end`.
+fn add_to_range(edit gains: List<Int>, front: Size, end: Size, amount: Int) {
+  require front <= end < gains.size
+  claim gains.size == old gains.size
+  claim every i in 0..gains.size {
+    gains[..i + 1].sum() == (old gains)[..i + 1].sum() + if front <= i < end { amount } else { 0 }
+  }
+
+  gains[front] += amount
+  gains[end] -= amount
+}
+
+// The range of the orders that are waiting with their ice there, from this step until the next.
+fn with_ice_there(line: Queue, books: Ledger, step: Step) -> (Size, Size) {
+  proved require ledger.agrees(step.totals, books.entries, step.time)
+  claim result.0 <= result.1 <= line.orders.size
+  claim every i, order in line.orders {
+    (result.0 <= i < result.1) == had_ice_there(books.entries, order, step.time)
+  }
+
+  totals = step.totals
   covered = line.filled_by(totals.collected + max(totals.stock(), 0))
-  end = min(covered, line.placed_by(minute))
+  end = min(covered, line.placed_by(step.time))
   (min(line.filled_by(totals.collected), end), end)
+}
+
+spec fn had_ice_there(entries: [Entry], order: Order, minute: Int) -> Bool {
+  order.time <= minute
+    and order.still_needs(entries, minute) > 0
+    and not was_short(entries, order, minute)
+}
+
+// Between two rows, an order has its ice there for every minute or for none.
+proof fn steady_wait(entries: [Entry], order: Order, from: Int, to: Int) {
+  require from <= to
+  require not (from < order.time < to) and every entry in entries { not (from < entry.time < to) }
+  claim minutes_ice_there(entries, order, to)
+    == minutes_ice_there(entries, order, from)
+      + if had_ice_there(entries, order, from) { to - from } else { 0 }
+  decreases to - from
+
+  if from < to {
+    steady_wait(entries, order, from, to - 1)
+    ledger.nothing_changes(entries, from, to - 1)
+  }
 }
 
 // How many crews are short of ice at the end of a minute, order by order.

@@ -59,6 +59,7 @@ pub spec fn are_from(found: [Flag], books: Ledger) -> Bool {
 // Negative stocks come first, so that lesser flags can't bury them. They're in time order, and
 // so are the rest.
 pub fn find(books: Ledger, line: Queue) -> List<Flag> {
+  proved require line.is_from(books.entries)
   claim are_from(result, books)
 
   stretches = spells.find(books, :negative_stock)
@@ -131,6 +132,7 @@ data Finding { row: Size, problem: Problem }
 
 // These are in the order of their rows.
 fn lesser_flags(books: Ledger, line: Queue) -> List<Flag> {
+  proved require line.is_from(books.entries)
   claim every flag in result { flag.problem is not :negative_stock(_, _) }
 
   found = odd_collections(books, line) + long_waits(books, line) + repeats(books)
@@ -140,6 +142,9 @@ fn lesser_flags(books: Ledger, line: Queue) -> List<Flag> {
 }
 
 fn long_waits(books: Ledger, line: Queue) -> List<Finding> {
+  proved require line.is_from(books.entries)
+  claim every each in result { each.problem is :long_wait }
+
   ice_there = blame.ice_there_by_order(books, line)
   var found = List<Finding>(), place = 0
   for row, entry in books.entries {
@@ -157,6 +162,8 @@ fn long_waits(books: Ledger, line: Queue) -> List<Finding> {
 // Within a minute, the ledger has the rows in the order that their files were named. So of the rows
 // that are alike, the first is from the earliest file.
 fn repeats(books: Ledger) -> List<Finding> {
+  claim every each in result { each.problem is :repeats(_) }
+
   var by_file = Map<Str, List<Size>>(), start = 0
   for rows in books.entries.chunks_by(entry => entry.time) {
     if rows.any(entry => entry.file != rows[0].file) {
@@ -176,6 +183,8 @@ fn repeats(books: Ledger) -> List<Finding> {
 }
 
 fn odd_collections(books: Ledger, line: Queue) -> List<Finding> {
+  claim every each in result { each.problem is :unrequested(_) | :out_of_turn(_) }
+
   // By minute and crew, the blocks that the crew is credited with, less those that it collected.
   var net = Map<(Minute, Text), Int>()
   var found = List<Finding>(), collected = 0
