@@ -130,7 +130,6 @@ pub fn ice_there_by_order(books: Ledger, line: Queue) -> List<Int> {
   // How much longer each order has had its ice there than the one before it.
   var gains = List.filled(line.orders.size + 1, 0)
   for index, step in books.steps {
-    invariant gains.size == line.orders.size + 1
     invariant books.steps.is_empty() or every i, order in line.orders {
       gains[..i + 1].sum() == minutes_ice_there(
         books.entries,

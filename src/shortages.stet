@@ -227,7 +227,6 @@ fn fall_tops(books: Ledger) -> List<Size> {
       }
     }
   } by {
-    prove not was_lately_higher(books, high, top)
     ice_time_grows(books.entries, books.steps[high + 1].time, level_since(books.steps, top))
   }
 

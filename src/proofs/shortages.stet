@@ -25,10 +25,7 @@ proof fn steady_ice(entries: [Entry], from: Int, to: Int) {
     == minutes_with_ice(entries, from) + if in_stock(entries, from) > 0 { to - from } else { 0 }
   decreases to - from
 
-  if from < to {
-    steady_ice(entries, from, to - 1)
-    ledger.nothing_changes(entries, from, to - 1)
-  }
+  if from < to { steady_ice(entries, from, to - 1) }
 }
 
 // The count of minutes with ice never goes down, and only goes up when there's ice.
@@ -79,9 +76,7 @@ proof fn never_regains_top(books: Ledger, at: Int) {
 
   if range_list(0, at).find_last_where(each => was_lately_higher(books, each, at)) is some(high) {
     never_regains_top(books, high)
-    prove top_of(books, at) == top_of(books, high) and was_lately_higher(books, high, at)
     prove every k in high + 1..at { level(books.steps[k]) <= level(books.steps[at]) } by {
-      prove not was_lately_higher(books, range_list(0, at)[k], at)
       ice_time_grows(books.entries, books.steps[high + 1].time, books.steps[k + 1].time)
     }
   }
