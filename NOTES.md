@@ -16,18 +16,15 @@ None.
 
 ## Other rules
 - Times are local, and count to the minute. Seconds are dropped.
-- A date with slashes is day first, with one or two digits for the day and the month, and four for the year.
 - A minute's rows take effect together, so the stock is only judged at the end of the minute.
 - Requests of the same minute line up as they're written, and across files, as the files are named.
 - Ice that's owed to earlier crews isn't there for a later order. With 10 blocks in stock and two orders of
   10, the second crew is short of ice and the first isn't.
-- Blocks collected out of turn are credited to the front of the line, for now, whoever the row names. The
-  row is flagged, unless over that whole minute its crew is credited with at least as many blocks as it
-  collected. Only orders in the crew's name count as its credit.
-- An order is flagged, on its request's row, if its "Ice there" time is 8 hours or more, filled or not.
-- A row repeats if a file named earlier has one with the same minute, event, blocks and crew, in any case.
-  It still counts. Each file with such rows gets one flag, on the earliest, or the first written in a tie.
-- Negative stocks are listed first. The other flags follow together, by time, and then in the rows' order.
+- Blocks collected out of turn are credited to the front of the line, for now. In judging whether a crew
+  came out even over a minute, only orders in its own name count, and not unnamed or unrequested blocks.
+- A file's flag for repeats is on the first written, if several are earliest. Every row that matches is
+  counted, even if they all match one row of the earlier file.
+- After the negative stocks, the other flags are listed together, by time, and then in the rows' order.
 - Discards use up the oldest ice, as collections do.
 - Blocks collected with no open request count as wanted on the spot, and are flagged. They never fill a
   later order.
