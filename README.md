@@ -144,6 +144,6 @@ way, and is the main check on these:
 - The figures on the rulers, and the strips' marks for a wait, a shortage and a negative stock.
 - Where `n` and `b` go, and which flag Enter shows.
 
-Reading and merging the files, both forms of date, writing times, the curves, the stock's bars, the title bar and the other
-keys have their own tests, and no proofs. A script runs the built program on a log of 200,000 rows.
-Nothing checks the other colors.
+Reading and merging the files, both forms of date, writing times, the curves, the stock's bars, the title
+bar and the other keys have their own tests, and no proofs. A script runs the built program on a log of
+200,000 rows. Nothing checks the other colors.
