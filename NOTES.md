@@ -6,22 +6,37 @@ None.
 ## Rules that must always hold
 1. Blocks made always equal blocks collected, discarded and in stock, and every row is counted once.
 2. Whenever the logs make the stock negative, I'm told. It's never hidden or rounded up to zero.
-3. The oldest ice goes first, to the earliest request. A partly filled order keeps its place.
+3. The oldest ice goes first, to the earliest request, but never to blocks that are canceled, even later.
+   What's left of an order that's partly filled or partly canceled keeps its place.
 4. A wait is blamed on shortage only for the time when there was too little ice for that order.
 5. Every shortage is found, and traced back to when the stock began falling, however long the store then
    stood empty.
 6. However I scroll and zoom, the cursor is on the screen, and its numbers are exact for its minute.
 7. A flag never changes a total, a wait or its blame.
 8. A log gives the same figures whichever way its dates are written.
+9. At every minute, each block of an order is exactly one of credited, canceled or still owed.
+10. A cancellation never changes the stock.
+11. The days add up exactly to the season's totals and to the orders' waits.
 
 ## Other rules
 - Times are local, and count to the minute. Seconds are dropped.
-- A minute's rows take effect together, so the stock is only judged at the end of the minute.
+- A minute's rows take effect together, so the stock is only judged at the end of the minute. Its
+  cancellations come after its requests and collections.
+- A crew can cancel only what it has requested by then, and has neither collected nor canceled. That goes
+  by the names on the rows, ignoring case, with blank as one name. For this, a crew's collections use up its
+  own earliest requests, and never one from a later minute.
+- A cancellation takes from the crew's latest request first. Any excess changes nothing, and is flagged.
+- Until they're canceled, blocks are owed like any others, and count in waits, blame and shortages. A wait
+  ends when all of the order's blocks are credited or canceled.
+- Canceled blocks are lost if their order would be short of ice at the end of that minute, were it not for
+  that minute's cancellations.
+- `d` lists every calendar day from the first row's to the last's. A wait is split at midnight, Lost is part
+  of Canceled, and excess is in neither.
 - Requests of the same minute line up as they're written, and across files, as the files are named.
 - Ice that's owed to earlier crews isn't there for a later order. With 10 blocks in stock and two orders of
   10, the second crew is short of ice and the first isn't.
-- Blocks collected out of turn are credited to the front of the line, for now. In judging whether a crew
-  came out even over a minute, only orders in its own name count, and not unnamed or unrequested blocks.
+- Blocks collected out of turn are credited to the front of the line. In judging whether a crew came
+  out even over a minute, only orders in its own name count, and not unnamed or unrequested blocks.
 - A file's flag for repeats is on the first written, if several are earliest. Every row that matches is
   counted, even if they all match one row of the earlier file.
 - After the negative stocks, the other flags are listed together, by time, and then in the rows' order.
