@@ -16,6 +16,7 @@ pub type Problem =
   // `until` is none if the stock never recovers.
   | negative_stock(lowest: Int, until: Minute?)
   | unrequested(blocks: Int)
+  | no_order(blocks: Int)
   | out_of_turn(credited_to: Text)
   | long_wait
   | repeats(rows: Int)
@@ -135,10 +136,26 @@ fn lesser_flags(books: Ledger, line: Queue) -> List<Flag> {
   proved require line.is_from(books.entries)
   claim every flag in result { flag.problem is not :negative_stock(_, _) }
 
-  found = odd_collections(books, line) + long_waits(books, line) + repeats(books)
+  found = odd_collections(books, line)
+    + excess_cancellations(books)
+    + long_waits(books, line)
+    + repeats(books)
   found
     .sorted_by(each => each.row)
     .map(each => Flag { entry: books.entries[each.row], problem: each.problem })
+}
+
+fn excess_cancellations(books: Ledger) -> List<Finding> {
+  claim every each in result { each.problem is :no_order(_) }
+
+  var found = List<Finding>()
+  for row, entry in books.entries {
+    if entry.kind is not :canceled { continue }
+    excess = entry.blocks - books.cancellations.by_row[row]
+    if excess > 0 { found.push(Finding { row, problem: :no_order(excess) }) }
+  }
+
+  found
 }
 
 fn long_waits(books: Ledger, line: Queue) -> List<Finding> {

@@ -1,5 +1,5 @@
 import ./helpers {
-  overlapping_entries, LongLog, Name, Row, RowBlocks, long_entries, collected, discarded,
+  overlapping_entries, LongLog, Name, Row, RowBlocks, long_entries, canceled, collected, discarded,
   entries_of, last_minute, ledger_of, made, requested,
 }
 import ./model
@@ -22,6 +22,11 @@ test "ice may be taken in the minute that it's made, whichever row comes first" 
 test "blocks that nobody requested are flagged" {
   expect flags_of([made(0, 20), requested(1, 5), collected(2, 8), requested(3, 3)])
     == [Flag { entry: collected(2, 8), problem: :unrequested(3) }]
+}
+
+test "blocks that a crew had no order for can't be canceled, and are flagged" {
+  expect flags_of([requested(1, 5, "Ama"), canceled(2, 8, "Ama"), canceled(2, 0, "Kofi")])
+    == [Flag { entry: canceled(2, 8, "Ama"), problem: :no_order(3) }]
 }
 
 test "a crew that collects out of turn is flagged, and a missing name or a capital isn't" {
@@ -67,6 +72,11 @@ test "a file's repeats are flagged once, on the earliest, and the first written 
     == [("3", 2, :repeats(1)), ("2", 3, :repeats(4))]
 }
 
+test "a canceled row repeats like any other" {
+  expect flags_in_files([[requested(0, 9, "Ama"), canceled(1, 2, "Ama")], [canceled(1, 2, "AMA")]])
+    == [("2", 2, :repeats(1))]
+}
+
 test "a row only repeats if all but the case of its name is the same" {
   row = requested(1, 5, "Ɛsi")
   expect flags_in_files([[row], [requested(1, 5, "ɛSI")]]) == [("2", 2, :repeats(1))]
@@ -105,6 +115,7 @@ fn flags_of_model(entries: [Entry]) -> List<Flag> {
   for (entry, remark) in house.remarks() {
     problem: Problem = match remark {
       :unrequested(blocks) => :unrequested(blocks)
+      :no_order(blocks) => :no_order(blocks)
       :out_of_turn(name) => :out_of_turn(name)
       :long_wait => :long_wait
       :repeats(rows) => :repeats(rows)

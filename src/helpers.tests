@@ -19,6 +19,10 @@ pub fn collected(time: Minute, blocks: u32, crew: Str = "") -> Entry {
 
 pub fn discarded(time: Minute, blocks: u32) -> Entry { Entry { time, kind: :discarded, blocks } }
 
+pub fn canceled(time: Minute, blocks: u32, crew: Str = "") -> Entry {
+  Entry { time, kind: :canceled, blocks, crew }
+}
+
 // Generated rows have few times and small amounts, so that ties and near misses are common. They
 // come in any order.
 pub const last_minute = 24

@@ -1,4 +1,5 @@
 // The running totals, which are the heights of the cumulative curves at any minute.
+import ./cancellations { Cancellations }
 import ./clock { Minute }
 import ./log { Entry, Kind }
 
@@ -77,7 +78,12 @@ pub spec fn is_rising(steps: [Step]) -> Bool {
   }
 }
 
-pub type Ledger { pub readonly entries: List<Entry>, pub readonly steps: List<Step> }
+pub type Ledger {
+  pub readonly entries: List<Entry>,
+  pub readonly cancellations: Cancellations,
+  pub readonly steps: List<Step>,
+}
+  claim @cancellations.is_from(@entries)
   claim is_in_time_order(@entries) and is_rising(@steps)
   claim every step in @steps { agrees(step.totals, @entries, step.time) }
   claim every entry in @entries {
@@ -93,8 +99,9 @@ pub fn Ledger.new(take entries: List<Entry>) -> Ledger {
   claim keeps_ties(result.entries, old entries, (a, b) => a.time < b.time)
 
   entries.sort_by_int(entry => entry.time)
+  cancellations = Cancellations.new(entries)
   steps = running_totals(entries)
-  Ledger { entries, steps }
+  Ledger { entries, cancellations, steps }
 }
 
 fn running_totals(entries: [Entry]) -> List<Step> {
@@ -132,6 +139,7 @@ fn running_totals(entries: [Entry]) -> List<Step> {
       :requested => totals.requested += entry.blocks
       :collected => totals.collected += entry.blocks
       :discarded => totals.discarded += entry.blocks
+      :canceled => {}
     }
 
     if index + 1 == entries.size or entries[index + 1].time > entry.time {

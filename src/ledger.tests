@@ -32,6 +32,7 @@ test "the stock and what's owed match a count that's kept minute by minute" (row
         :requested => owed += row.blocks
         :collected => (stock, owed) = (stock - row.blocks, owed - row.blocks)
         :discarded => stock -= row.blocks
+        :canceled => {}
       }
     }
 

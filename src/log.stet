@@ -3,7 +3,7 @@ import csv
 import unicode
 import ./clock { Minute }
 
-pub type Kind = made | requested | collected | discarded
+pub type Kind = made | requested | collected | discarded | canceled
 
 // One row of a log. `crew` is empty if the row names none.
 pub data Entry {
@@ -81,7 +81,7 @@ fn read_entry(file: Str, reader: csv.Reader) -> Entry {
   time = clock.parse(cell(reader, "time"))
     else fail bad_cell(reader, "time", "a time such as 2026-08-04 05:30")
   kind = parse_kind(cell(reader, "event"))
-    else fail bad_cell(reader, "event", "made, requested, collected or discarded")
+    else fail bad_cell(reader, "event", "made, requested, collected, discarded or canceled")
   blocks = parse_blocks(cell(reader, "blocks")) else fail bad_cell(
     reader,
     "blocks",
@@ -90,7 +90,10 @@ fn read_entry(file: Str, reader: csv.Reader) -> Entry {
   Entry { time, kind, blocks, crew: cell(reader, "crew"), file, line: reader.line }
 }
 
-fn parse_kind(text: Str) -> Kind? { Kind.from_name(text.lower_ascii()) }
+fn parse_kind(text: Str) -> Kind? {
+  name = text.lower_ascii()
+  if name == "cancelled" { :canceled } else { Kind.from_name(name) }
+}
 
 fn parse_blocks(text: Str) -> u32? { u32.of(try text.to_u64()) }
 

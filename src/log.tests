@@ -18,11 +18,16 @@ test "a spreadsheet's habits are accepted" {
   expect parse("", text) == [Entry { time: 60, kind: :discarded, blocks: 3, line: 3 }]
 }
 
+test "a cancellation may be spelled either way" {
+  expect parse("", "{heading}1970-01-01 00:05,{each("canceled", "cancelled", "CANCELLED")},2,Ama")
+    == [Entry { time: 5, kind: :canceled, blocks: 2, crew: "Ama", line: 2 }]
+}
+
 test "a bad row is refused, with its line and its cell" {
   expect problem_in("{heading}2026-08-04 05:30,made,1,\nnoon,made,1,\n")
     == `3: time should be a time such as 2026-08-04 05:30, and not "noon"`
   expect problem_in("{heading}2026-08-04 05:30,sold,1,\n")
-    == `2: event should be made, requested, collected or discarded, and not "sold"`
+    == `2: event should be made, requested, collected, discarded or canceled, and not "sold"`
   expect problem_in("{heading}2026-08-04 05:30,made\n").starts_with("2: ")
 
   blocks = each("", "-1", "2.5", "4294967296")

@@ -14,7 +14,7 @@ import ./season { Season }
 import ./view
 
 // Draws the ice made and taken at an ice house. Each LOG is a CSV file with the columns time, event
-// (made, requested, collected or discarded), blocks and, if you like, crew.
+// (made, requested, collected, discarded or canceled), blocks and, if you like, crew.
 data Options {
   logs: List<cli.File>,
   demo: Bool,  // show a made-up season

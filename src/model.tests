@@ -1,6 +1,6 @@
 // A slow ice house that handles one block and one minute at a time, written from the words of the
 // spec and the notes. It shares no code with the program, which the tests compare with it.
-import ./log { Entry }
+import ./log { Entry, Kind }
 
 pub data Crew {
   row: Entry,
@@ -33,11 +33,13 @@ pub data Overdraft { row: Entry, lowest: Int = 0, until: Int? = none }
 // crew was credited with as many blocks as it collected in that minute.
 pub data Collection { row: Entry, unrequested: Int = 0, credited_to: Text? = none }
 
-pub type Remark = unrequested(Int) | out_of_turn(Text) | long_wait | repeats(Int)
+pub type Remark = unrequested(Int) | no_order(Int) | out_of_turn(Text) | long_wait | repeats(Int)
 
 pub data House {
   // The files, in the order that they were named.
   files: List<Text> = [],
+  // All the blocks that are ever canceled.
+  given_up: List<GivenUp> = [],
   // The rows so far, by minute, and then as they were given.
   rows: List<Entry> = [],
   // When each block in stock was made, oldest first.
@@ -56,11 +58,40 @@ pub data House {
   credited: List<Text> = [],
 }
 
+// One block that a canceled row takes from a request.
+pub data GivenUp { row: Entry, request: Entry }
+
+// The rows have to differ, if only by their lines.
+pub fn given_up(rows: [Entry]) -> List<GivenUp> {
+  // Each block that its crew could still cancel, as the row that requested it.
+  var open = List<Entry>(), found = List<GivenUp>()
+  for minute in Set.of(rows.map(row => row.time)).keys().sorted() {
+    for kind in [Kind.requested, Kind.collected, Kind.canceled] {
+      for row in rows.filter(row => row.time == minute and row.kind == kind) {
+        name = row.crew.lower_ascii()
+        for _ in 0..row.blocks {
+          if kind is :requested {
+            open.push(row)
+          } else if kind is :collected {
+            first = open.find_where(block => block.crew.lower_ascii() == name) else break
+            _ = open.remove(first)
+          } else {
+            last = open.find_last_where(block => block.crew.lower_ascii() == name) else break
+            found.push(GivenUp { row, request: open.remove(last) })
+          }
+        }
+      }
+    }
+  }
+
+  found
+}
+
 // The house at the end of a minute, or of the last row's.
 pub fn run(rows: [Entry], until: Int? = none) -> House {
   times = rows.map(row => row.time)
   by_minute = rows.group_by(row => row.time)
-  var house = House {}
+  var house = House { given_up: given_up(rows) }
   for row in rows { house.files.push_unique(row.file) }
   for minute in (times.min() else 0)..=(until else times.max() else 0) {
     house.run_minute(minute, by_minute.get(minute) else [])
@@ -170,6 +201,9 @@ pub fn House.remarks(self) -> List<(Entry, Remark)> {
       if each.unrequested > 0 { found.push((row, :unrequested(each.unrequested))) }
       if each.credited_to is some(name) { found.push((row, :out_of_turn(name))) }
     }
+
+    excess = row.blocks - @given_up.count(block => block.row == row)
+    if row.kind is :canceled and excess > 0 { found.push((row, :no_order(excess))) }
 
     if crews.any(crew => crew.row == row and crew.ice_there >= 8 * 60) {
       found.push((row, :long_wait))

@@ -67,6 +67,7 @@ pub fn problem_text(flag: Flag) -> Text {
     :negative_stock(lowest, some(until)) => "Stock is {lowest} at worst, until {moment_text(until)}"
     :negative_stock(lowest, none) => "Stock is {lowest} at worst, and never recovers"
     :unrequested(blocks) => "No request for {blocks.with_noun("block", "blocks")} collected"
+    :no_order(blocks) => "No order for {blocks.with_noun("canceled block", "canceled blocks")}"
     :out_of_turn(credited_to) => "Collected by {flag.entry.crew}, credited to {credited_to}"
     :long_wait => "Ice there {flags.long_wait_hours}h or more. Did a crew leave?"
     :repeats(rows) => "{rows.with_noun("row repeats", "rows repeat")} an earlier file"

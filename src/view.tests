@@ -145,7 +145,7 @@ test "whatever is pressed, the readout is for the cursor's minute" (
   cursor = app.window.cursor
   stock = rows.filter(row => row.time * 500 <= cursor).sum(row => match row.kind {
     :made => Int(row.blocks)
-    :requested => 0
+    :requested | :canceled => 0
     :collected | :discarded => -Int(row.blocks)
   })
 

@@ -47,6 +47,8 @@ pub fn flags(house: House) -> List<Flag> {
   for (row, remark) in house.remarks() {
     problem = match remark {
       :unrequested(blocks) => "No request for {blocks.with_noun("block", "blocks")} collected"
+      :no_order(1) => "No order for 1 canceled block"
+      :no_order(blocks) => "No order for {blocks} canceled blocks"
       :out_of_turn(name) => "Collected by {row.crew}, credited to {name}"
       :long_wait => "Ice there 8h or more. Did a crew leave?"
       :repeats(1) => "1 row repeats an earlier file"
