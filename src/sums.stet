@@ -1,0 +1,111 @@
+// A list of numbers that can be changed, and added up to any place, each in logarithmic time. It's
+// a Fenwick tree.
+
+// Each part is the sum of the numbers from `first_in_part` up to and including its own place.
+pub type Sums { pub readonly parts: List<Int> }
+
+fn first_in_part(place: Size) -> Size {
+  claim result <= place
+
+  place & (place + 1)
+}
+
+spec fn is_in_part(place: Size, part: Size) -> Bool { first_in_part(part) <= place <= part }
+
+// The next part that has this place in it too.
+fn next_part(part: Size, place: Size) -> Int {
+  proved require is_in_part(place, part)
+  claim result > part
+  claim every later: Size {
+    if part < later <= result { is_in_part(place, later) == (later == result) }
+  }
+
+  part | (part + 1)
+}
+
+// The sum of the numbers before this place, which may be past the end.
+pub spec fn Sums.sum_before(self, place: Int) -> Int {
+  decreases max(min(place, @parts.size), 0)
+
+  last = Size.of(min(place, @parts.size) - 1) else return 0
+  @parts[last] + @sum_before(first_in_part(last))
+}
+
+// The numbers start at 0.
+pub fn Sums.new(size: Size) -> Sums {
+  claim result.parts.size == size
+  claim every end: Size { result.sum_before(end) == 0 } by { zeros_add_to_zero(result, end) }
+
+  Sums { parts: List.filled(size, 0) }
+}
+
+proof fn zeros_add_to_zero(sums: Sums, end: Size) {
+  require every part in sums.parts { part == 0 }
+  claim sums.sum_before(end) == 0
+  decreases end
+
+  if Size.of(min(end, sums.parts.size) - 1) is some(last) {
+    zeros_add_to_zero(sums, first_in_part(last))
+  }
+}
+
+pub fn Sums.add(edit self, place: Size, amount: Int) {
+  require place < @parts.size
+  claim @parts.size == old @parts.size
+  claim every end: Size {
+    @sum_before(end) == (old self).sum_before(end) + if place < end { amount } else { 0 }
+  } by {
+    adds_once(old self, self, place, amount, end)
+  }
+
+  var part: Int = place
+  while part < @parts.size {
+    invariant @parts.size == old @parts.size and place <= part
+    invariant part >= @parts.size or is_in_part(place, part)
+    invariant every i in 0..@parts.size {
+      @parts[i] == (old @parts)[i] + if i < part and is_in_part(place, i) { amount } else { 0 }
+    }
+
+    @parts[part] += amount
+    part = next_part(part, place)
+  }
+}
+
+// A sum is made of parts that don't overlap, so no more than one of them has this place.
+proof fn adds_once(before: Sums, after: Sums, place: Size, amount: Int, end: Size) {
+  require place < before.parts.size == after.parts.size
+  require every i in 0..after.parts.size {
+    after.parts[i] == before.parts[i] + if is_in_part(place, i) { amount } else { 0 }
+  }
+
+  claim after.sum_before(end) == before.sum_before(end) + if place < end { amount } else { 0 }
+  decreases end
+
+  if end > 0 {
+    adds_once(before, after, place, amount, first_in_part(min(end, after.parts.size) - 1))
+  }
+}
+
+pub fn Sums.before(self, place: Size) -> Int {
+  claim result == @sum_before(place)
+
+  var total = 0, end = min(place, @parts.size)
+  while end > 0 {
+    invariant 0 <= end <= @parts.size and total + @sum_before(end) == @sum_before(place)
+
+    total += @parts[end - 1]
+    end = first_in_part(end - 1)
+  }
+
+  total
+}
+
+test "the sums are those of a plain list" (size: u8, changes: List<(u8, i32)>) {
+  var sums = Sums.new(size), plain = List.filled(size, 0)
+  for (place, amount) in changes.filter(change => change.0 < size) {
+    sums.add(place, amount)
+    plain[place] += amount
+  }
+
+  for place in 0..size + Int(3) { expect sums.before(place) == plain.first_items(place).sum() }
+}
