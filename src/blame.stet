@@ -6,7 +6,7 @@ import ./queue { Order, Queue }
 
 // An order is short of ice while the stock can't cover the rest of it, after the orders ahead.
 pub fn is_short(order: Order, totals: Totals) -> Bool {
-  not order.is_filled(totals) and totals.stock() < order.end() - totals.collected
+  totals.collected < order.end() and totals.stock() < order.end() - totals.collected
 }
 
 // A crew is never told that ice is short when there's enough for it and everyone ahead, even if the
@@ -53,7 +53,7 @@ pub fn wait_at(books: Ledger, order: Order, minute: Minute) -> Wait {
   claim result.short + result.ice_there == minutes_waiting(books.entries, order, minute)
   claim result.short >= 0 and result.ice_there >= 0
 
-  until = min(order.filled_at(books) else minute, minute)
+  until = min(order.ended else minute, minute)
   wait = wait_until(books, order, until)
   proof wait_stops(books.entries, order, until, minute)
   wait

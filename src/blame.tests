@@ -37,7 +37,8 @@ test "each minute of each wait is blamed as the model blames it" (rows: List<Row
   var house = model.House {}
   for minute in 0..=last_minute {
     house.run_minute(minute, entries_of(rows).filter(row => row.time == minute))
-    blamed = line.waiting_at(books, minute).map(order => {
+    blamed = line.waiting_at(books, minute).map(place => {
+      order = line.orders[place]
       wait_until(books, order, minute + 1).short > wait_until(books, order, minute).short
     })
 

@@ -32,7 +32,9 @@ pub fn Pair.lower(self, totals: Totals) -> Int {
 pub fn Pair.waiting_since(self, season: Season, minute: Minute) -> Minute? {
   match self {
     :ice => queue.oldest_ice(season.books, minute)
-    :boats => season.line.waiting_at(season.books, minute).first()?.time
+    :boats => season.line.waiting_at(season.books, minute)
+      .first()
+      .map(place => season.line.orders[place].time)
   }
 }
 

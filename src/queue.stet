@@ -13,6 +13,8 @@ pub type Order {
   pub readonly crew: Text,
   pub readonly blocks: u32,
   pub readonly ahead: Int,
+  // When its wait ended, or none if the logs end first.
+  pub readonly ended: Minute?,
 }
   claim @blocks > 0 and @ahead >= 0
 
@@ -32,22 +34,22 @@ pub fn Order.received_by(self, books: Ledger, minute: Minute) -> Int {
   @received(books.at(minute))
 }
 
-pub fn Order.is_filled(self, totals: Totals) -> Bool { totals.collected >= @end() }
+pub fn Order.has_ended(self, minute: Minute) -> Bool { @ended is some(time) and time <= minute }
 
-// Returns none if the logs end first.
-pub fn Order.filled_at(self, books: Ledger) -> Minute? {
-  // The order needs nothing from that minute on, and needs something in every minute before it.
+// When this many blocks had been collected in all, or none if the logs end first.
+fn collected_at(books: Ledger, blocks: Int) -> Minute? {
+  proved require blocks > 0
   claim every minute: Minute {
-    (@still_needs(books.entries, minute) == 0) == (result is some(filled) and filled <= minute)
+    (logged(books.entries, :collected, minute) >= blocks)
+      == (result is some(time) and time <= minute)
   }
 
-  end = @end()
-  count = books.steps.partition_point(step => step.totals.collected < end)
+  count = books.steps.partition_point(step => step.totals.collected < blocks)
   prove every minute: Minute {
-    (logged(books.entries, :collected, minute) >= end)
+    (logged(books.entries, :collected, minute) >= blocks)
       == (count < books.steps.size and books.steps[count].time <= minute)
   } by {
-    collections_reach(books, end, count, minute)
+    collections_reach(books, blocks, count, minute)
   }
 
   books.steps.get(count)?.time
@@ -61,8 +63,22 @@ spec fn is_in_line(orders: [Order]) -> Bool {
   }
 }
 
-pub type Queue { pub readonly orders: List<Order> }
-  claim is_in_line(@orders)
+// The end of the wait of the order at this place in the line.
+pub data Ending { time: Minute, place: Size }
+
+// Each wait that has ended is there, in time order.
+pub spec fn are_endings(endings: [Ending], orders: [Order]) -> Bool {
+  every j, ending in endings {
+    orders.get(ending.place)?.ended == ending.time
+      and every i in 0..j { endings[i].time <= ending.time }
+  }
+    and every place, order in orders {
+      order.ended is none or any ending in endings { ending.place == place }
+    }
+}
+
+pub type Queue { pub readonly orders: List<Order>, pub readonly endings: List<Ending> }
+  claim is_in_line(@orders) and are_endings(@endings, @orders)
 
 spec fn blocks_in(orders: [Order]) -> Int { orders.sum(order => Int(order.blocks)) }
 
@@ -77,6 +93,12 @@ pub spec fn Queue.is_from(self, entries: [Entry]) -> Bool {
         .map(entry => (entry.time, entry.blocks, entry.crew))
     and every i, order in @orders {
       order.ahead == blocks_in(@orders[..i]) + unrequested(entries, order.time - 1)
+    }
+    // An order needs nothing once its wait has ended, and needs something in every minute before.
+    and every order in @orders {
+      every minute: Minute {
+        (order.still_needs(entries, minute) == 0) == order.has_ended(minute)
+      }
     }
 }
 
@@ -101,11 +123,25 @@ pub fn Queue.new(books: Ledger) -> Queue {
 
     // The line also moves on when blocks are collected with no request.
     ahead = requested + books.at(entry.time - 1).unrequested
-    orders.push(Order { time: entry.time, crew: entry.crew, blocks: entry.blocks, ahead })
+    ended = collected_at(books, ahead + entry.blocks)
+    orders.push(Order { time: entry.time, crew: entry.crew, blocks: entry.blocks, ahead, ended })
     requested += entry.blocks
   }
 
-  Queue { orders }
+  Queue { endings: endings_of(orders), orders }
+}
+
+// Waits that end in the same minute stay in the order of the line.
+fn endings_of(orders: [Order]) -> List<Ending> {
+  claim are_endings(result, orders)
+
+  var endings = List<Ending>()
+  for place, order in orders {
+    if order.ended is some(time) { endings.push(Ending { time, place }) }
+  }
+
+  endings.sort_by_int(ending => ending.time)
+  endings
 }
 
 // No order is credited with a block that was collected before its crew asked.
@@ -156,23 +192,27 @@ pub fn Queue.placed_by(self, minute: Minute) -> Size {
   @orders.partition_point(order => order.time <= minute)
 }
 
-// The orders that have been placed and not yet filled, earliest first.
-pub fn Queue.waiting_at(self, books: Ledger, minute: Minute) -> [Order] {
+// How many waits have ended by the end of this minute.
+pub fn Queue.ended_by(self, minute: Minute) -> Size {
+  claim result <= @endings.size
+  claim every i in 0..@endings.size { (@endings[i].time <= minute) == (i < result) }
+
+  @endings.partition_point(ending => ending.time <= minute)
+}
+
+// The places of the orders that have been placed and still need ice, earliest first.
+pub fn Queue.waiting_at(self, books: Ledger, minute: Minute) -> List<Size> {
   proved require @is_from(books.entries)
-  claim result == @orders.filter(order => {
-    order.time <= minute and order.still_needs(books.entries, minute) > 0
+  claim result == range_list(0, @orders.size).filter(place => {
+    @orders[place].time <= minute and @orders[place].still_needs(books.entries, minute) > 0
   })
 
-  (front, end) = (@filled_by(books.at(minute).collected), @placed_by(minute))
-  proof if end < @orders.size { nothing_comes_early(self, books, end, minute) }
+  var places = List<Size>()
+  for place in 0..@placed_by(minute) {
+    if not @orders[place].has_ended(minute) { places.push(place) }
+  }
 
-  proof filter_is_slice(
-    @orders,
-    front,
-    end,
-    order => order.time <= minute and order.still_needs(books.entries, minute) > 0,
-  )
-  @orders[front..end]
+  places
 }
 
 // When the oldest block in stock was made, or none if there's no ice. Discards use up the oldest

@@ -4,6 +4,7 @@ import ./model
 fn line_at(books: Ledger, minute: Minute) -> List<Text> {
   queue = Queue.new(books)
   queue.waiting_at(books, minute)
+    .map(place => queue.orders[place])
     .map(order => "{order.crew} {order.received(books.at(minute))}/{order.blocks}")
 }
 
@@ -22,13 +23,13 @@ test "a partly filled order keeps its place" {
   expect line_at(books, 5) == ["Kofi 1/2"]
   expect line_at(books, 6).is_empty()
   queue = Queue.new(books)
-  expect queue.orders.map(order => order.filled_at(books)) == [5, 6]
+  expect queue.orders.map(order => order.ended) == [5, 6]
 }
 
 test "requests of the same minute line up as they were written" {
   books = Ledger.new([requested(5, 1, "Yaw"), requested(5, 9, "Ama"), requested(4, 2, "Kofi")])
   expect line_at(books, 5) == ["Kofi 0/2", "Yaw 0/1", "Ama 0/9"]
-  expect Queue.new(books).orders[0].filled_at(books) is none
+  expect Queue.new(books).orders[0].ended is none
 }
 
 test "the oldest ice goes first, whether it's collected or discarded" {
@@ -45,6 +46,7 @@ test "the line and the oldest ice match the model's" (rows: List<Row>) {
     house.run_minute(minute, entries_of(rows).filter(row => row.time == minute))
     expect oldest_ice(books, minute) == house.ice.first()
     expect queue.waiting_at(books, minute)
+        .map(place => queue.orders[place])
         .map(order => (order.time, order.blocks - order.received(books.at(minute))))
       == house.line.map(crew => (crew.asked_at, crew.needs))
   }

@@ -49,7 +49,7 @@ fn headline(season: Season, cursor: Minute) -> List<Run> {
 
   waiting = season.line.waiting_at(season.books, cursor)
   first = waiting.first() else return runs + [gap, Run { text: "Nobody waiting" }]
-  text = "{waiting.size} waiting, up to {length_text(cursor - first.time)}"
+  text = "{waiting.size} waiting, up to {length_text(cursor - season.line.orders[first].time)}"
   runs + [gap, Run { text, style: styles.waiting }]
 }
 
@@ -98,14 +98,15 @@ fn explain_shortage(season: Season, index: Size) {
   )
 }
 
-// Lists the line from its front. Any rows left over go to the orders that were filled last.
+// Lists the line from its front. Any rows left over go to the waits that ended last.
 fn nearby_orders(season: Season, cursor: Minute, rows: Size) {
   if rows < 2 { return }
   totals = season.books.at(cursor)
-  front = season.line.filled_by(totals.collected)
-  end = min(season.line.placed_by(cursor), front + rows - 1)
+  waiting = season.line.waiting_at(season.books, cursor)
+  front = waiting.first_items(rows - 1)
+  ended = season.line.endings[..season.line.ended_by(cursor)].last_items(rows - 1 - front.size)
 
-  orders = season.line.orders[max(end - (rows - 1), 0)..end]
+  orders = (ended.map(ending => ending.place) + front).map(place => season.line.orders[place])
   cells = orders.map(order => order_cells(season, order, cursor))
   widths = List.filled_by(least_widths.size, column => {
     max(least_widths[column], cells.map(row => row[column].size).max() else 0)
@@ -113,7 +114,7 @@ fn nearby_orders(season: Season, cursor: Minute, rows: Size) {
 
   order_row("Crew", order_headings.map(heading => "{heading}"), widths, styles.faint)
   for index, order in orders {
-    style = if order.is_filled(totals) {
+    style = if order.has_ended(cursor) {
       styles.faint
     } else if blame.is_short(order, totals) {
       styles.short
