@@ -3,7 +3,9 @@ import ./model
 
 fn waits(entries: [Entry], until: Minute) -> List<Wait> {
   books = Ledger.new(copy entries)
-  Queue.new(books).orders.map(order => wait_at(books, order, until))
+  line = Queue.new(books)
+  by_step = standings.find(books, line)
+  List.filled_by(line.orders.size, place => wait_at(books, line, by_step, place, until))
 }
 
 test "a wait beside enough ice isn't blamed on shortage" {
@@ -34,15 +36,18 @@ test "a partly filled order only needs the rest" {
 test "each minute of each wait is blamed as the model blames it" (rows: List<Row>) {
   books = ledger_of(rows)
   line = Queue.new(books)
+  by_step = standings.find(books, line)
   var house = model.House {}
   for minute in 0..=last_minute {
     house.run_minute(minute, entries_of(rows).filter(row => row.time == minute))
     blamed = line.waiting_at(books, minute).map(place => {
-      order = line.orders[place]
-      wait_until(books, order, minute + 1).short > wait_until(books, order, minute).short
+      wait_at(books, line, by_step, place, minute + 1).short
+        > wait_at(books, line, by_step, place, minute).short
     })
 
     expect blamed == house.who_is_short()
-    expect crews_short(line, books, minute) == blamed.count(is_blamed => is_blamed)
+    counts = by_step.get(books.steps_by(minute) - 1).map(each => (each.short, each.ice_there))
+    expect (counts else (0, 0))
+      == (blamed.count(is_blamed => is_blamed), blamed.count(is_blamed => not is_blamed))
   }
 }

@@ -8,6 +8,7 @@ import ./ledger { Ledger, in_stock }
 import ./log { Entry, Kind }
 import ./queue { Queue }
 import ./spells { Spell, Trouble, is_during }
+import ./standings { Standing }
 
 // No crew stands this long beside its ice, so the blocks are probably owed to one that has sailed.
 pub const long_wait_hours = 8
@@ -59,8 +60,8 @@ pub spec fn are_from(found: [Flag], books: Ledger) -> Bool {
 
 // Negative stocks come first, so that lesser flags can't bury them. They're in time order, and
 // so are the rest.
-pub fn find(books: Ledger, line: Queue) -> List<Flag> {
-  proved require line.is_from(books.entries)
+pub fn find(books: Ledger, line: Queue, by_step: [Standing]) -> List<Flag> {
+  proved require line.is_from(books.entries) and standings.are_from(by_step, books, line)
   claim are_from(result, books)
 
   stretches = spells.find(books, :negative_stock)
@@ -70,7 +71,7 @@ pub fn find(books: Ledger, line: Queue) -> List<Flag> {
     prove spell.covers(books, books.steps[spell.first].time)
   }
 
-  found = stretches.map(spell => flag_negative(books, spell)) + lesser_flags(books, line)
+  found = stretches.map(spell => flag_negative(books, spell)) + lesser_flags(books, line, by_step)
   prove every i, spell in stretches {
     found[i].entry.time == books.steps[spell.first].time
       and found[i].problem is :negative_stock(_, until)
@@ -132,13 +133,13 @@ fn overdrawing_row(books: Ledger, spell: Spell) -> Entry {
 data Finding { row: Size, problem: Problem }
 
 // These are in the order of their rows.
-fn lesser_flags(books: Ledger, line: Queue) -> List<Flag> {
-  proved require line.is_from(books.entries)
+fn lesser_flags(books: Ledger, line: Queue, by_step: [Standing]) -> List<Flag> {
+  proved require line.is_from(books.entries) and standings.are_from(by_step, books, line)
   claim every flag in result { flag.problem is not :negative_stock(_, _) }
 
   found = odd_collections(books, line)
     + excess_cancellations(books)
-    + long_waits(books, line)
+    + long_waits(books, line, by_step)
     + repeats(books)
   found
     .sorted_by(each => each.row)
@@ -158,11 +159,11 @@ fn excess_cancellations(books: Ledger) -> List<Finding> {
   found
 }
 
-fn long_waits(books: Ledger, line: Queue) -> List<Finding> {
-  proved require line.is_from(books.entries)
+fn long_waits(books: Ledger, line: Queue, by_step: [Standing]) -> List<Finding> {
+  proved require line.is_from(books.entries) and standings.are_from(by_step, books, line)
   claim every each in result { each.problem is :long_wait }
 
-  ice_there = blame.ice_there_by_order(books, line)
+  ice_there = blame.ice_there_by_order(books, line, by_step)
   var found = List<Finding>(), place = 0
   for row, entry in books.entries {
     if entry.kind is not :requested or entry.blocks == 0 { continue }

@@ -6,7 +6,8 @@ import ./model
 
 fn flags_of(entries: [Entry]) -> List<Flag> {
   books = Ledger.new(copy entries)
-  find(books, Queue.new(books))
+  line = Queue.new(books)
+  find(books, line, standings.find(books, line))
 }
 
 test "a negative stock is flagged at the row that overdrew it" {
@@ -92,7 +93,7 @@ test "a row only repeats if all but the case of its name is the same" {
 
 test "a minute is under a flag exactly when the model is missing blocks" (rows: List<Row>) {
   books = ledger_of(rows)
-  found = find(books, Queue.new(books))
+  found = flags_of(entries_of(rows))
   var house = model.House {}
   for minute in 0..=last_minute {
     house.run_minute(minute, entries_of(rows).filter(row => row.time == minute))

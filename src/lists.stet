@@ -92,7 +92,7 @@ fn Listing.cells(self, season: Season, row: Size) -> List<Text> {
     }
     :orders => {
       order = season.line.orders[row]
-      [readout.crew_name(order)] + readout.order_cells(season, order, season.last_minute())
+      [readout.crew_name(order)] + readout.order_cells(season, row, season.last_minute())
     }
     :flags => {
       flag = season.flags[row]

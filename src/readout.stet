@@ -101,22 +101,22 @@ fn explain_shortage(season: Season, index: Size) {
 // Lists the line from its front. Any rows left over go to the waits that ended last.
 fn nearby_orders(season: Season, cursor: Minute, rows: Size) {
   if rows < 2 { return }
-  totals = season.books.at(cursor)
   waiting = season.line.waiting_at(season.books, cursor)
   front = waiting.first_items(rows - 1)
   ended = season.line.endings[..season.line.ended_by(cursor)].last_items(rows - 1 - front.size)
 
-  orders = (ended.map(ending => ending.place) + front).map(place => season.line.orders[place])
-  cells = orders.map(order => order_cells(season, order, cursor))
+  places = ended.map(ending => ending.place) + front
+  cells = places.map(place => order_cells(season, place, cursor))
   widths = List.filled_by(least_widths.size, column => {
     max(least_widths[column], cells.map(row => row[column].size).max() else 0)
   })
 
   order_row("Crew", order_headings.map(heading => "{heading}"), widths, styles.faint)
-  for index, order in orders {
+  for index, place in places {
+    order = season.line.orders[place]
     style = if order.has_ended(cursor) {
       styles.faint
-    } else if blame.is_short(order, totals) {
+    } else if blame.is_short(season.books, season.line, season.standings, place, cursor) {
       styles.short
     } else {
       styles.waiting
@@ -141,9 +141,10 @@ pub fn crew_name(order: Order) -> Text {
   if order.crew.is_empty() { "(no name)" } else { order.crew }
 }
 
-// The order as it stood at this minute.
-pub fn order_cells(season: Season, order: Order, minute: Minute) -> List<Text> {
-  wait = blame.wait_at(season.books, order, minute)
+// The order at this place in the line, as it stood at this minute.
+pub fn order_cells(season: Season, place: Size, minute: Minute) -> List<Text> {
+  order = season.line.orders[place]
+  wait = blame.wait_at(season.books, season.line, season.standings, place, minute)
   [
     moment_text(order.time),
     "{order.received_by(season.books, minute)}/{order.blocks}",

@@ -5,14 +5,17 @@ import ./ledger { Ledger, in_stock }
 import ./log { Entry }
 import ./queue { Queue }
 import ./shortages { Shortage }
+import ./standings { Standing }
 
 pub type Season {
   pub readonly books: Ledger,
   pub readonly line: Queue,
+  pub readonly standings: List<Standing>,
   pub readonly shortages: List<Shortage>,
   pub readonly flags: List<Flag>,
 }
   claim @line.is_from(@books.entries)
+  claim standings.are_from(@standings, @books, @line)
   claim shortages.are_from(@shortages, @books, @line)
   claim flags.are_from(@flags, @books)
 
@@ -23,7 +26,14 @@ pub fn Season.new(take entries: List<Entry>) -> Season {
 
   books = Ledger.new(entries)
   line = Queue.new(books)
-  Season { shortages: shortages.find(books, line), flags: flags.find(books, line), books, line }
+  by_step = standings.find(books, line)
+  Season {
+    shortages: shortages.find(books, line, by_step),
+    flags: flags.find(books, line, by_step),
+    books,
+    line,
+    standings: by_step,
+  }
 }
 
 pub fn Season.first_minute(self) -> Minute {

@@ -7,6 +7,7 @@ import ./ledger { Ledger, Step, in_stock, logged }
 import ./log { Entry }
 import ./queue { Queue }
 import ./spells { Spell, Trouble, is_during }
+import ./standings { Standing }
 
 // Every batch lifts the stock a little, and every night lifts it more. A lift doesn't end a fall if
 // the stock was higher still within this time, which reaches back to the previous day's top. Only
@@ -91,13 +92,13 @@ pub spec fn are_from(found: [Shortage], books: Ledger, line: Queue) -> Bool {
     and every each in found { each.is_measured(books, line) and each.is_traced(books) }
 }
 
-pub fn find(books: Ledger, line: Queue) -> List<Shortage> {
-  proved require line.is_from(books.entries)
+pub fn find(books: Ledger, line: Queue, by_step: [Standing]) -> List<Shortage> {
+  proved require line.is_from(books.entries) and standings.are_from(by_step, books, line)
   claim are_from(result, books, line)
 
   tops = fall_tops(books)
   stretches = spells.find(books, :shortage)
-  found = stretches.map(spell => measure(books, line, spell, tops[spell.first]))
+  found = stretches.map(spell => measure(books, line, by_step, spell, tops[spell.first]))
 
   prove every minute: Minute {
     (short_count(books.entries, line.orders, minute) > 0)
@@ -111,7 +112,8 @@ pub fn find(books: Ledger, line: Queue) -> List<Shortage> {
 }
 
 // `top` is the step at the top of the fall that leads to the spell.
-fn measure(books: Ledger, line: Queue, spell: Spell, top: Size) -> Shortage {
+fn measure(books: Ledger, line: Queue, by_step: [Standing], spell: Spell, top: Size) -> Shortage {
+  proved require standings.are_from(by_step, books, line)
   proved require line.is_from(books.entries) and spell.is_in(books)
   proved require top == top_of(books, spell.first)
   claim result.start == books.steps[spell.first].time
@@ -122,13 +124,14 @@ fn measure(books: Ledger, line: Queue, spell: Spell, top: Size) -> Shortage {
     start: spell.start(books),
     finish: spell.finish(books),
     most_lacking: spell.worst(books, :shortage),
-    crew_minutes: crew_minutes(books, line, spell),
+    crew_minutes: crew_minutes(books, line, by_step, spell),
     fall: fall_between(books, top, spell.first),
     is_doubtful: spell.worst(books, :negative_stock) > 0,
   }
 }
 
-fn crew_minutes(books: Ledger, line: Queue, spell: Spell) -> Int {
+fn crew_minutes(books: Ledger, line: Queue, by_step: [Standing], spell: Spell) -> Int {
+  proved require standings.are_from(by_step, books, line)
   proved require line.is_from(books.entries) and spell.is_in(books)
   spec start = books.steps[spell.first].time
   claim result
@@ -138,7 +141,7 @@ fn crew_minutes(books: Ledger, line: Queue, spell: Spell) -> Int {
   for index in spell.first..min(spell.end, books.steps.size - 1) {
     (from, to) = (books.steps[index].time, books.steps[index + 1].time)
     proof steady_loss(books, line, start, from, to)
-    total += blame.crews_short(line, books, from) * (to - from)
+    total += by_step[index].short * (to - from)
   }
 
   total

@@ -8,7 +8,8 @@ import ./log { Entry }
 
 fn shortages_of(entries: [Entry]) -> List<Shortage> {
   books = Ledger.new(copy entries)
-  find(books, Queue.new(books))
+  line = Queue.new(books)
+  find(books, line, standings.find(books, line))
 }
 
 // When the fall began that leads to a huge order at this time.
@@ -92,8 +93,7 @@ test "a shortage is doubtful if the stock is negative during it" {
 }
 
 test "the shortages cover the minutes in which the model has a crew short" (rows: List<Row>) {
-  books = ledger_of(rows)
-  found = find(books, Queue.new(books))
+  found = shortages_of(entries_of(rows))
   var house = model.House {}, lost_minutes = 0
   for minute in 0..=last_minute {
     house.run_minute(minute, entries_of(rows).filter(row => row.time == minute))
@@ -107,7 +107,7 @@ test "the shortages cover the minutes in which the model has a crew short" (rows
 
 test "in a short log, a fall starts from the highest stock so far" (rows: List<Row>) {
   books = ledger_of(rows)
-  for shortage in find(books, Queue.new(books)) {
+  for shortage in shortages_of(entries_of(rows)) {
     levels =
       books.steps.filter(step => step.time <= shortage.start).map(step => step.totals.stock())
     at_start = books.at(shortage.start).stock()
