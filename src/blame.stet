@@ -1,15 +1,14 @@
 // Splits a crew's wait into the time when ice was short and the time when it was there.
 import ./clock { Minute }
-import ./ledger { Ledger, in_stock, logged, owed }
-import ./log { Entry }
+import ./ledger { Ledger, in_stock, owed }
 import ./queue { Order, Queue }
 import ./standings { Standing }
 import ./sums { Sums }
 
 // An order is short of ice while the stock can't cover the rest of it, after the orders ahead.
-pub spec fn was_short(entries: [Entry], order: Order, minute: Int) -> Bool {
-  still_owed = order.ahead + order.blocks - logged(entries, :collected, minute)
-  still_owed > 0 and in_stock(entries, minute) < still_owed
+pub spec fn was_short(books: Ledger, order: Order, minute: Int) -> Bool {
+  order.still_needs(books, minute) > 0
+    and in_stock(books.entries, minute) < order.needs_with_those_ahead(books, minute)
 }
 
 // Whether the order at this place is waiting, and short of ice, at the end of a minute.
@@ -20,9 +19,9 @@ pub fn is_short(
   place: Size,
   minute: Minute,
 ) -> Bool {
-  proved require line.is_from(books.entries) and standings.are_from(by_step, books, line)
+  proved require line.is_from(books) and standings.are_from(by_step, books, line)
   require place < line.orders.size and line.orders[place].time <= minute
-  claim result == was_short(books.entries, line.orders[place], minute)
+  claim result == was_short(books, line.orders[place], minute)
 
   not line.orders[place].has_ended(minute) and by_step[books.steps_by(minute) - 1].covered <= place
 }
@@ -30,34 +29,32 @@ pub fn is_short(
 // A crew is never told that ice is short when there's enough for it and everyone ahead, even if the
 // crews behind will go without. Nor is it told that its ice is there when the store is empty.
 pub proof fn blame_is_fair(books: Ledger, line: Queue, place: Size, minute: Int) {
-  require line.is_from(books.entries)
-    and place < line.orders.size
-    and line.orders[place].time <= minute
+  require line.is_from(books) and place < line.orders.size and line.orders[place].time <= minute
 
   spec order = line.orders[place]
   spec stock = in_stock(books.entries, minute)
-  spec owed_ahead = line.orders[..place].sum(ahead => ahead.still_needs(books.entries, minute))
-  spec still_needs = order.still_needs(books.entries, minute)
-  claim if stock >= owed_ahead + still_needs { not was_short(books.entries, order, minute) }
-  claim if still_needs > 0 and stock < still_needs { was_short(books.entries, order, minute) }
+  spec owed_ahead = line.orders[..place].sum(ahead => ahead.still_needs(books, minute))
+  spec still_needs = order.still_needs(books, minute)
+  claim if stock >= owed_ahead + still_needs { not was_short(books, order, minute) }
+  claim if still_needs > 0 and stock < still_needs { was_short(books, order, minute) }
 }
 
-spec fn minutes_short(entries: [Entry], order: Order, until: Int) -> Int {
+spec fn minutes_short(books: Ledger, order: Order, until: Int) -> Int {
   decreases max(until - order.time, 0)
 
   if until <= order.time { return 0 }
-  minutes_short(entries, order, until - 1) + Int(was_short(entries, order, until - 1))
+  minutes_short(books, order, until - 1) + Int(was_short(books, order, until - 1))
 }
 
-spec fn minutes_waiting(entries: [Entry], order: Order, until: Int) -> Int {
+spec fn minutes_waiting(books: Ledger, order: Order, until: Int) -> Int {
   decreases max(until - order.time, 0)
 
   if until <= order.time { return 0 }
-  minutes_waiting(entries, order, until - 1) + Int(order.still_needs(entries, until - 1) > 0)
+  minutes_waiting(books, order, until - 1) + Int(order.still_needs(books, until - 1) > 0)
 }
 
-pub spec fn minutes_ice_there(entries: [Entry], order: Order, until: Int) -> Int {
-  minutes_waiting(entries, order, until) - minutes_short(entries, order, until)
+pub spec fn minutes_ice_there(books: Ledger, order: Order, until: Int) -> Int {
+  minutes_waiting(books, order, until) - minutes_short(books, order, until)
 }
 
 // `ice_there` is the rest of the wait, which may have gone on loading, paying or turning up.
@@ -73,50 +70,47 @@ pub fn wait_at(
   place: Size,
   minute: Minute,
 ) -> Wait {
-  proved require line.is_from(books.entries) and standings.are_from(by_step, books, line)
+  proved require line.is_from(books) and standings.are_from(by_step, books, line)
   require place < line.orders.size
-  claim result.short == minutes_short(books.entries, line.orders[place], minute)
-  claim result.short + result.ice_there
-    == minutes_waiting(books.entries, line.orders[place], minute)
+  claim result.short == minutes_short(books, line.orders[place], minute)
+  claim result.short + result.ice_there == minutes_waiting(books, line.orders[place], minute)
   claim result.short >= 0 and result.ice_there >= 0
 
   order = line.orders[place]
   until = min(order.ended else minute, minute)
   short = short_until(books, line, by_step, place, until)
-  proof wait_stops(books.entries, order, until, minute)
+  proof wait_stops(books, order, until, minute)
   Wait { short, ice_there: until - order.time - short }
 }
 
 // `until` is when the wait ended, unless that's after this minute.
-proof fn wait_stops(entries: [Entry], order: Order, until: Int, minute: Int) {
+proof fn wait_stops(books: Ledger, order: Order, until: Int, minute: Int) {
   require order.time <= until <= minute
   require every each in order.time..minute {
-    (order.still_needs(entries, each) > 0) == (each < until)
+    (order.still_needs(books, each) > 0) == (each < until)
   }
 
-  claim minutes_short(entries, order, minute) == minutes_short(entries, order, until)
-  claim minutes_waiting(entries, order, minute) == until - order.time
-  claim 0 <= minutes_short(entries, order, minute) <= until - order.time
+  claim minutes_short(books, order, minute) == minutes_short(books, order, until)
+  claim minutes_waiting(books, order, minute) == until - order.time
+  claim 0 <= minutes_short(books, order, minute) <= until - order.time
   decreases minute - order.time
 
-  if minute > order.time {
-    wait_stops(entries, order, min(until, minute - 1), minute - 1)
-  }
+  if minute > order.time { wait_stops(books, order, min(until, minute - 1), minute - 1) }
 }
 
 // The time short of ice from the request until this minute begins, while the order is waiting.
 fn short_until(books: Ledger, line: Queue, by_step: [Standing], place: Size, until: Minute) -> Int {
-  proved require line.is_from(books.entries) and standings.are_from(by_step, books, line)
+  proved require line.is_from(books) and standings.are_from(by_step, books, line)
   require place < line.orders.size and line.orders[place].time <= until
   proved require line.orders[place].ended is none or until <= (line.orders[place].ended else until)
-  claim result == minutes_short(books.entries, line.orders[place], until)
+  claim result == minutes_short(books, line.orders[place], until)
 
   order = line.orders[place]
   var short = 0, from = order.time, step_count = books.steps_by(order.time)
   while from < until {
     invariant from == until
       or every i in 0..books.steps.size { (books.steps[i].time <= from) == (i < step_count) }
-    invariant short == minutes_short(books.entries, order, from)
+    invariant short == minutes_short(books, order, from)
 
     to = if books.steps.get(step_count) is some(next) { min(next.time, until) } else { until }
     proof steady_stretch(books, order, step_count, from, to)
@@ -135,9 +129,8 @@ proof fn steady_stretch(books: Ledger, order: Order, step_count: Size, from: Int
     if i < step_count { books.steps[i].time <= from } else { books.steps[i].time >= to }
   }
 
-  claim minutes_short(books.entries, order, to)
-    == minutes_short(books.entries, order, from)
-      + (to - from) * Int(was_short(books.entries, order, from))
+  claim minutes_short(books, order, to)
+    == minutes_short(books, order, from) + (to - from) * Int(was_short(books, order, from))
   decreases to - from
 
   if from < to { steady_stretch(books, order, step_count, from, to - 1) }
@@ -146,15 +139,13 @@ proof fn steady_stretch(books: Ledger, order: Order, step_count: Size, from: Int
 // Each order's time with its ice there, by the last row of the logs. To call `wait_at` for every
 // order would walk a long queue's steps once for each, and this walks them once in all.
 pub fn ice_there_by_order(books: Ledger, line: Queue, by_step: [Standing]) -> List<Int> {
-  proved require line.is_from(books.entries) and standings.are_from(by_step, books, line)
+  proved require line.is_from(books) and standings.are_from(by_step, books, line)
   claim result.size == line.orders.size
   claim if books.entries.last() is some(last) {
-    every i, order in line.orders {
-      result[i] == minutes_ice_there(books.entries, order, last.time)
-    }
+    every i, order in line.orders { result[i] == minutes_ice_there(books, order, last.time) }
   }
 
-  proof queue.orders_have_rows(line, books.entries)
+  proof queue.orders_have_rows(line, books)
 
   // `spent` has the minutes in which the stock covered just so many orders. So an order has had its
   // ice there for all the time so far, except what's there up to its place.
@@ -171,10 +162,10 @@ pub fn ice_there_by_order(books: Ledger, line: Queue, by_step: [Standing]) -> Li
     elapsed += next.time - step.time
     prove every i, order in line.orders {
       if not order.has_ended(step.time) {
-        elapsed - spent.sum_before(i + 1) == minutes_ice_there(books.entries, order, next.time)
+        elapsed - spent.sum_before(i + 1) == minutes_ice_there(books, order, next.time)
       }
     } by {
-      steady_wait(books.entries, order, step.time, next.time)
+      steady_wait(books, order, step.time, next.time)
     }
   }
 
@@ -185,41 +176,42 @@ pub fn ice_there_by_order(books: Ledger, line: Queue, by_step: [Standing]) -> Li
   times
 }
 
-pub spec fn had_ice_there(entries: [Entry], order: Order, minute: Int) -> Bool {
+pub spec fn had_ice_there(books: Ledger, order: Order, minute: Int) -> Bool {
   order.time <= minute
-    and order.still_needs(entries, minute) > 0
-    and not was_short(entries, order, minute)
+    and order.still_needs(books, minute) > 0
+    and not was_short(books, order, minute)
 }
 
 // Between two rows, an order has its ice there for every minute or for none.
-proof fn steady_wait(entries: [Entry], order: Order, from: Int, to: Int) {
+proof fn steady_wait(books: Ledger, order: Order, from: Int, to: Int) {
   require from <= to
-  require not (from < order.time < to) and every entry in entries { not (from < entry.time < to) }
-  claim minutes_ice_there(entries, order, to)
-    == minutes_ice_there(entries, order, from)
-      + if had_ice_there(entries, order, from) { to - from } else { 0 }
+  require not (from < order.time < to)
+    and every entry in books.entries { not (from < entry.time < to) }
+  claim minutes_ice_there(books, order, to)
+    == minutes_ice_there(books, order, from)
+      + if had_ice_there(books, order, from) { to - from } else { 0 }
   decreases to - from
 
   if from < to {
-    steady_wait(entries, order, from, to - 1)
-    ledger.nothing_changes(entries, from, to - 1)
+    steady_wait(books, order, from, to - 1)
+    ledger.nothing_changes(books.entries, books.cuts, from, to - 1)
   }
 }
 
 // How many crews are short of ice at the end of a minute, order by order.
-pub spec fn short_count(entries: [Entry], orders: [Order], minute: Int) -> Int {
-  orders.count(order => order.time <= minute and was_short(entries, order, minute))
+pub spec fn short_count(books: Ledger, orders: [Order], minute: Int) -> Int {
+  orders.count(order => order.time <= minute and was_short(books, order, minute))
 }
 
-pub spec fn ice_there_count(entries: [Entry], orders: [Order], minute: Int) -> Int {
-  orders.count(order => had_ice_there(entries, order, minute))
+pub spec fn ice_there_count(books: Ledger, orders: [Order], minute: Int) -> Int {
+  orders.count(order => had_ice_there(books, order, minute))
 }
 
 // Some waiting order is short exactly when more is owed than the store holds.
 pub proof fn short_when_owed(line: Queue, books: Ledger, minute: Int) {
-  require line.is_from(books.entries)
-  claim (short_count(books.entries, line.orders, minute) > 0)
-    == (owed(books.entries, minute) > max(in_stock(books.entries, minute), 0))
+  require line.is_from(books)
+  claim (short_count(books, line.orders, minute) > 0)
+    == (owed(books.entries, books.cuts, minute) > max(in_stock(books.entries, minute), 0))
 
   spec count = line.orders.partition_point(order => order.time <= minute)
   queue.last_order_ends_what_is_owed(line, books, minute, count)

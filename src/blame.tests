@@ -1,5 +1,6 @@
 import ./helpers { Row, collected, discarded, entries_of, last_minute, ledger_of, made, requested }
 import ./model
+import ./log { Entry }
 
 fn waits(entries: [Entry], until: Minute) -> List<Wait> {
   books = Ledger.new(copy entries)
@@ -37,7 +38,7 @@ test "each minute of each wait is blamed as the model blames it" (rows: List<Row
   books = ledger_of(rows)
   line = Queue.new(books)
   by_step = standings.find(books, line)
-  var house = model.House {}
+  var house = model.House.new(entries_of(rows))
   for minute in 0..=last_minute {
     house.run_minute(minute, entries_of(rows).filter(row => row.time == minute))
     blamed = line.waiting_at(books, minute).map(place => {

@@ -13,8 +13,15 @@ pub spec fn cut_in(cuts: [Cut], row: Int) -> Int {
   cuts.sum(cut => if cut.row == row or cut.request == row { cut.blocks } else { 0 })
 }
 
-// The cuts are in time order. `by_row` has `cut_in` for each of the entries.
-pub type Cancellations { pub readonly cuts: List<Cut>, pub readonly by_row: List<u32> }
+// The blocks that have been canceled by the end of a minute. An excess isn't among them.
+pub spec fn blocks_canceled(cuts: [Cut], until: Int) -> Int {
+  cuts.sum(cut => if cut.time <= until { cut.blocks } else { 0 })
+}
+
+// The blocks that have been requested by the end of a minute, and will be canceled in a later one.
+pub spec fn to_be_canceled(cuts: [Cut], minute: Int) -> Int {
+  cuts.sum(cut => if cut.asked <= minute < cut.time { cut.blocks } else { 0 })
+}
 
 // Whether the cut joins a canceled row to a request that had been made by then.
 pub spec fn Cut.is_from(self, entries: [Entry]) -> Bool {
@@ -26,14 +33,22 @@ pub spec fn Cut.is_from(self, entries: [Entry]) -> Bool {
     and @blocks > 0
 }
 
-pub spec fn Cancellations.is_from(self, entries: [Entry]) -> Bool {
-  @by_row.size == entries.size
-    and every cut in @cuts { cut.is_from(entries) }
-    and every j in 0..@cuts.size {
-      every i in 0..j { @cuts[i].time <= @cuts[j].time }
-    }
-    // No row cancels more than it says, and no request loses more than it asked for.
-    and every row, entry in entries { cut_in(@cuts, row) == @by_row[row] <= entry.blocks }
+pub spec fn are_from(cuts: [Cut], entries: [Entry]) -> Bool {
+  in_time_order = every j in 0..cuts.size {
+    every i in 0..j { cuts[i].time <= cuts[j].time }
+  }
+
+  // No row cancels more than it says, and no request loses more than it asked for.
+  in_time_order
+    and every cut in cuts { cut.is_from(entries) }
+    and every row, entry in entries { cut_in(cuts, row) <= entry.blocks }
+}
+
+// `by_row` has `cut_in` for each of the entries.
+pub data Cancellations { cuts: List<Cut>, by_row: List<u32> }
+
+pub spec fn are_sums(by_row: [u32], cuts: [Cut], entries: [Entry]) -> Bool {
+  by_row.size == entries.size and every row, blocks in by_row { blocks == cut_in(cuts, row) }
 }
 
 // The order in which a minute's rows take effect on a crew's requests.
@@ -48,7 +63,7 @@ table turn(kind: Kind) -> Int {
 data Open { request: Size, blocks: u32 }
 
 pub fn Cancellations.new(entries: [Entry]) -> Cancellations {
-  claim result.is_from(entries)
+  claim are_from(result.cuts, entries) and are_sums(result.by_row, result.cuts, entries)
 
   var found = Cancellations { cuts: [], by_row: List.filled(entries.size, u32(0)) }
   if not entries.any(entry => entry.kind is :canceled) { return found }

@@ -4,7 +4,7 @@ import ./model
 
 // Each cut's minute, the minute of the request that it's from, and its blocks.
 fn cuts_of(entries: [Entry]) -> List<(Int, Int, Int)> {
-  Ledger.new(copy entries).cancellations.cuts.map(cut => (cut.time, cut.asked, Int(cut.blocks)))
+  Ledger.new(copy entries).cuts.map(cut => (cut.time, cut.asked, Int(cut.blocks)))
 }
 
 test "a cancellation takes from its crew's latest request, and then from earlier ones" {
@@ -30,7 +30,7 @@ test "a cancellation comes after its minute's requests and collections, however 
 test "each request loses the blocks that the model takes from it" (rows: LongLog) {
   entries = long_entries(rows)
   books = Ledger.new(entries)
-  blocks = books.cancellations.cuts.flat_map(cut => {
+  blocks = books.cuts.flat_map(cut => {
     List.filled(cut.blocks, (books.entries[cut.row], books.entries[cut.request]))
   })
 

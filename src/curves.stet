@@ -24,7 +24,7 @@ pub fn Pair.upper(self, totals: Totals) -> Int {
 pub fn Pair.lower(self, totals: Totals) -> Int {
   match self {
     :ice => totals.taken()
-    :boats => totals.collected
+    :boats => totals.settled()
   }
 }
 

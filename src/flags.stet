@@ -33,7 +33,7 @@ spec fn Flag.is_measured(self, books: Ledger) -> Bool {
   opaque
 
   @problem is :negative_stock(lowest, until)
-    and Trouble.negative_stock.is_worst(-lowest, books.entries, @entry.time, until)
+    and Trouble.negative_stock.is_worst(-lowest, books, @entry.time, until)
     and books.entries.has(@entry)
     and @entry.kind is :collected | :discarded
     and @entry.blocks > 0
@@ -61,7 +61,7 @@ pub spec fn are_from(found: [Flag], books: Ledger) -> Bool {
 // Negative stocks come first, so that lesser flags can't bury them. They're in time order, and
 // so are the rest.
 pub fn find(books: Ledger, line: Queue, by_step: [Standing]) -> List<Flag> {
-  proved require line.is_from(books.entries) and standings.are_from(by_step, books, line)
+  proved require line.is_from(books) and standings.are_from(by_step, books, line)
   claim are_from(result, books)
 
   stretches = spells.find(books, :negative_stock)
@@ -134,7 +134,7 @@ data Finding { row: Size, problem: Problem }
 
 // These are in the order of their rows.
 fn lesser_flags(books: Ledger, line: Queue, by_step: [Standing]) -> List<Flag> {
-  proved require line.is_from(books.entries) and standings.are_from(by_step, books, line)
+  proved require line.is_from(books) and standings.are_from(by_step, books, line)
   claim every flag in result { flag.problem is not :negative_stock(_, _) }
 
   found = odd_collections(books, line)
@@ -152,7 +152,7 @@ fn excess_cancellations(books: Ledger) -> List<Finding> {
   var found = List<Finding>()
   for row, entry in books.entries {
     if entry.kind is not :canceled { continue }
-    excess = entry.blocks - books.cancellations.by_row[row]
+    excess = entry.blocks - books.cut_by_row[row]
     if excess > 0 { found.push(Finding { row, problem: :no_order(excess) }) }
   }
 
@@ -160,7 +160,7 @@ fn excess_cancellations(books: Ledger) -> List<Finding> {
 }
 
 fn long_waits(books: Ledger, line: Queue, by_step: [Standing]) -> List<Finding> {
-  proved require line.is_from(books.entries) and standings.are_from(by_step, books, line)
+  proved require line.is_from(books) and standings.are_from(by_step, books, line)
   claim every each in result { each.problem is :long_wait }
 
   ice_there = blame.ice_there_by_order(books, line, by_step)
@@ -245,10 +245,12 @@ fn credits_for(line: Queue, entry: Entry, before: Int) -> List<Credit> {
   after = before + entry.blocks
   served =
     line.orders[line.filled_by(before)..line.orders.partition_point(order => order.ahead < after)]
-  served.map(order => Credit {
-    crew: order.crew,
-    blocks: min(order.end(), after) - max(order.ahead, before),
-  })
+  served
+    .map(order => Credit {
+      crew: order.crew,
+      blocks: min(order.end(), after) - max(order.ahead, before),
+    })
+    .filter(credit => credit.blocks > 0)
 }
 
 fn are_different_crews(a: Str, b: Str) -> Bool {

@@ -94,7 +94,7 @@ test "a row only repeats if all but the case of its name is the same" {
 test "a minute is under a flag exactly when the model is missing blocks" (rows: List<Row>) {
   books = ledger_of(rows)
   found = flags_of(entries_of(rows))
-  var house = model.House {}
+  var house = model.House.new(entries_of(rows))
   for minute in 0..=last_minute {
     house.run_minute(minute, entries_of(rows).filter(row => row.time == minute))
     expect (house.missing > 0) == found.any(flag => {

@@ -31,7 +31,12 @@ pub type RowBlocks = u32 where it <= 9
 pub data Row { time: RowTime, kind: Kind, blocks: RowBlocks }
 
 pub fn entries_of(rows: [Row]) -> List<Entry> {
-  rows.map(row => Entry { time: row.time, kind: row.kind, blocks: row.blocks })
+  List.filled_by(rows.size, index => Entry {
+    time: rows[index].time,
+    kind: rows[index].kind,
+    blocks: rows[index].blocks,
+    line: index + 2,
+  })
 }
 
 pub fn ledger_of(rows: [Row]) -> Ledger { Ledger.new(entries_of(rows)) }

@@ -1,5 +1,5 @@
 // The running totals, which are the heights of the cumulative curves at any minute.
-import ./cancellations { Cancellations }
+import ./cancellations { Cancellations, Cut, blocks_canceled, to_be_canceled }
 import ./clock { Minute }
 import ./log { Entry, Kind }
 
@@ -9,6 +9,8 @@ pub data Totals {
   requested: Int = 0,
   collected: Int = 0,
   discarded: Int = 0,
+  // This leaves out any excess that a crew had no order for.
+  canceled: Int = 0,
   // Blocks that were collected when no request was open for them.
   unrequested: Int = 0,
 }
@@ -21,8 +23,10 @@ pub fn Totals.stock(self) -> Int { @made - @taken() }
 // Blocks collected with no request count as wanted on the spot, or they would fill a later order.
 pub fn Totals.wanted(self) -> Int { @requested + @unrequested }
 
-// The blocks that waiting crews have yet to collect.
-pub fn Totals.owed(self) -> Int { @wanted() - @collected }
+pub fn Totals.settled(self) -> Int { @collected + @canceled }
+
+// The blocks that waiting crews have yet to collect or cancel.
+pub fn Totals.owed(self) -> Int { @wanted() - @settled() }
 
 // The totals from this minute until the next step. All of a minute's rows make one step, since a
 // log can't be trusted to have them in order.
@@ -39,31 +43,43 @@ pub spec fn in_stock(entries: [Entry], minute: Int) -> Int {
     - logged(entries, :discarded, minute)
 }
 
-// The blocks that crews have asked for and not yet had, by the end of a minute. Each minute adds
-// its requests and takes off its collections, and a collection can't pay off a request that's to
-// come.
-pub spec fn owed(entries: [Entry], minute: Int) -> Int {
+// The blocks that have been requested by the end of a minute, and are never canceled. Only these
+// can be credited with a collection.
+pub spec fn kept(entries: [Entry], cuts: [Cut], until: Int) -> Int {
+  logged(entries, :requested, until)
+    - cuts.sum(cut => if cut.asked <= until { cut.blocks } else { 0 })
+}
+
+// Those of them that crews haven't yet had. Each minute adds its requests and takes off its
+// collections, and a collection can't pay off a request that's to come.
+pub spec fn to_be_collected(entries: [Entry], cuts: [Cut], minute: Int) -> Int {
   claim result >= 0
   decreases if entries.is_empty() { 0 } else { max(minute + 1 - entries[0].time, 0) }
 
   if entries.is_empty() or minute < entries[0].time { return 0 }
-  asked = logged(entries, :requested, minute) - logged(entries, :requested, minute - 1)
+  asked = kept(entries, cuts, minute) - kept(entries, cuts, minute - 1)
   given = logged(entries, :collected, minute) - logged(entries, :collected, minute - 1)
-  max(owed(entries, minute - 1) + asked - given, 0)
+  max(to_be_collected(entries, cuts, minute - 1) + asked - given, 0)
+}
+
+// Until they're canceled, blocks are owed like any others.
+pub spec fn owed(entries: [Entry], cuts: [Cut], minute: Int) -> Int {
+  to_be_collected(entries, cuts, minute) + to_be_canceled(cuts, minute)
 }
 
 // The blocks that have been collected and didn't pay off any request.
-pub spec fn unrequested(entries: [Entry], minute: Int) -> Int {
+pub spec fn unrequested(entries: [Entry], cuts: [Cut], minute: Int) -> Int {
   logged(entries, :collected, minute)
-    - (logged(entries, :requested, minute) - owed(entries, minute))
+    - (kept(entries, cuts, minute) - to_be_collected(entries, cuts, minute))
 }
 
-pub spec fn agrees(totals: Totals, entries: [Entry], until: Int) -> Bool {
+pub spec fn agrees(totals: Totals, entries: [Entry], cuts: [Cut], until: Int) -> Bool {
   totals.made == logged(entries, :made, until)
     and totals.requested == logged(entries, :requested, until)
     and totals.collected == logged(entries, :collected, until)
     and totals.discarded == logged(entries, :discarded, until)
-    and totals.unrequested == unrequested(entries, until)
+    and totals.canceled == blocks_canceled(cuts, until)
+    and totals.unrequested == unrequested(entries, cuts, until)
 }
 
 pub spec fn is_in_time_order(entries: [Entry]) -> Bool {
@@ -80,12 +96,15 @@ pub spec fn is_rising(steps: [Step]) -> Bool {
 
 pub type Ledger {
   pub readonly entries: List<Entry>,
-  pub readonly cancellations: Cancellations,
+  pub readonly cuts: List<Cut>,
+  // For each entry, the blocks that it cancels, or that are canceled of it.
+  pub readonly cut_by_row: List<u32>,
   pub readonly steps: List<Step>,
 }
-  claim @cancellations.is_from(@entries)
+  claim cancellations.are_from(@cuts, @entries)
+    and cancellations.are_sums(@cut_by_row, @cuts, @entries)
   claim is_in_time_order(@entries) and is_rising(@steps)
-  claim every step in @steps { agrees(step.totals, @entries, step.time) }
+  claim every step in @steps { agrees(step.totals, @entries, @cuts, step.time) }
   claim every entry in @entries {
     any step in @steps { step.time == entry.time }
   }
@@ -99,15 +118,17 @@ pub fn Ledger.new(take entries: List<Entry>) -> Ledger {
   claim keeps_ties(result.entries, old entries, (a, b) => a.time < b.time)
 
   entries.sort_by_int(entry => entry.time)
-  cancellations = Cancellations.new(entries)
-  steps = running_totals(entries)
-  Ledger { entries, cancellations, steps }
+  Cancellations { cuts, by_row } = Cancellations.new(entries)
+  steps = running_totals(entries, cuts, by_row)
+  Ledger { entries, cuts, cut_by_row: by_row, steps }
 }
 
-fn running_totals(entries: [Entry]) -> List<Step> {
+fn running_totals(entries: [Entry], cuts: [Cut], cut_by_row: [u32]) -> List<Step> {
+  proved require cancellations.are_from(cuts, entries)
+    and cancellations.are_sums(cut_by_row, cuts, entries)
   proved require is_in_time_order(entries)
   claim is_rising(result)
-  claim every step in result { agrees(step.totals, entries, step.time) }
+  claim every step in result { agrees(step.totals, entries, cuts, step.time) }
   claim every entry in entries {
     any step in result { step.time == entry.time }
   }
@@ -115,7 +136,7 @@ fn running_totals(entries: [Entry]) -> List<Step> {
   claim result.first()?.time == entries.first()?.time
     and result.last()?.time == entries.last()?.time
 
-  var steps = List<Step>(), totals = Totals {}
+  var steps = List<Step>(), totals = Totals {}, never_canceled = 0
   for index, entry in entries {
     invariant index == entries.size or every step in steps { step.time < entries[index].time }
     invariant every i in 0..index {
@@ -132,24 +153,27 @@ fn running_totals(entries: [Entry]) -> List<Step> {
     invariant totals.collected == all_logged(entries[..index], :collected)
     invariant totals.discarded == all_logged(entries[..index], :discarded)
     invariant index == entries.size
-      or totals.unrequested == unrequested(entries, entries[index].time - 1)
+      or totals.unrequested == unrequested(entries, cuts, entries[index].time - 1)
 
     match entry.kind {
       :made => totals.made += entry.blocks
-      :requested => totals.requested += entry.blocks
+      :requested => {
+        totals.requested += entry.blocks
+        never_canceled += entry.blocks - cut_by_row[index]
+      }
       :collected => totals.collected += entry.blocks
       :discarded => totals.discarded += entry.blocks
-      :canceled => {}
+      :canceled => totals.canceled += cut_by_row[index]
     }
 
     if index + 1 == entries.size or entries[index + 1].time > entry.time {
-      totals.unrequested = max(totals.unrequested, totals.collected - totals.requested)
+      totals.unrequested = max(totals.unrequested, totals.collected - never_canceled)
       proof logged_is_prefix(entries, index + 1, entry.time, :made)
       proof logged_is_prefix(entries, index + 1, entry.time, :requested)
       proof logged_is_prefix(entries, index + 1, entry.time, :collected)
       proof logged_is_prefix(entries, index + 1, entry.time, :discarded)
       proof if index + 1 < entries.size {
-        nothing_changes(entries, entry.time, entries[index + 1].time - 1)
+        nothing_changes(entries, cuts, entry.time, entries[index + 1].time - 1)
       }
 
       steps.push(Step { time: entry.time, totals })
@@ -179,13 +203,17 @@ pub proof fn logged_grows(entries: [Entry], kind: Kind, from: Int, to: Int) {
 }
 
 // All of the totals stand still while there are no rows.
-pub proof fn nothing_changes(entries: [Entry], from: Int, to: Int) {
+pub proof fn nothing_changes(entries: [Entry], cuts: [Cut], from: Int, to: Int) {
+  require cancellations.are_from(cuts, entries)
   require from <= to and every entry in entries { not (from < entry.time <= to) }
   claim every kind: Kind { logged(entries, kind, to) == logged(entries, kind, from) }
-  claim owed(entries, to) == owed(entries, from)
+  claim blocks_canceled(cuts, to) == blocks_canceled(cuts, from)
+    and kept(entries, cuts, to) == kept(entries, cuts, from)
+  claim to_be_collected(entries, cuts, to) == to_be_collected(entries, cuts, from)
+  claim to_be_canceled(cuts, to) == to_be_canceled(cuts, from)
   decreases to - from
 
-  if from < to { nothing_changes(entries, from, to - 1) }
+  if from < to { nothing_changes(entries, cuts, from, to - 1) }
 }
 
 // How many steps there have been by the end of this minute.
@@ -201,15 +229,15 @@ pub fn Ledger.totals_after(self, step_count: Size) -> Totals {
 }
 
 pub fn Ledger.at(self, minute: Minute) -> Totals {
-  claim agrees(result, @entries, minute)
+  claim agrees(result, @entries, @cuts, minute)
 
   // Blocks made always equal blocks collected, discarded and in stock.
   claim logged(@entries, :made, minute)
     == logged(@entries, :collected, minute) + logged(@entries, :discarded, minute) + result.stock()
-  claim result.owed() == owed(@entries, minute)
+  claim result.owed() == owed(@entries, @cuts, minute)
 
   proof if @steps_by(minute) > 0 {
-    nothing_changes(@entries, @steps[@steps_by(minute) - 1].time, minute)
+    nothing_changes(@entries, @cuts, @steps[@steps_by(minute) - 1].time, minute)
   }
 
   @totals_after(@steps_by(minute))

@@ -1,4 +1,5 @@
-import ./helpers { Row, collected, discarded, last_minute, ledger_of, made, requested }
+import ./helpers { Row, collected, discarded, entries_of, last_minute, ledger_of, made, requested }
+import ./model
 
 test "the totals hold from one row until the next, whatever order the rows come in" {
   books = Ledger.new([discarded(30, 2), made(10, 20), collected(20, 5), requested(15, 8)])
@@ -24,19 +25,21 @@ test "a collection may be written above its request, in the same minute" {
 
 test "the stock and what's owed match a count that's kept minute by minute" (rows: List<Row>) {
   books = ledger_of(rows)
-  var stock = 0, owed = 0
+  given_up = model.given_up(entries_of(rows))
+  var stock = 0, to_collect = 0
   for minute in 0..=last_minute {
     for row in rows.filter(row => row.time == minute) {
       match row.kind {
         :made => stock += row.blocks
-        :requested => owed += row.blocks
-        :collected => (stock, owed) = (stock - row.blocks, owed - row.blocks)
+        :requested => to_collect += row.blocks
+        :collected => (stock, to_collect) = (stock - row.blocks, to_collect - row.blocks)
         :discarded => stock -= row.blocks
         :canceled => {}
       }
     }
 
-    owed = max(owed, 0)
-    expect books.at(minute).stock() == stock and books.at(minute).owed() == owed
+    to_collect = max(to_collect - given_up.count(block => block.request.time == minute), 0)
+    to_cancel = given_up.count(block => block.request.time <= minute < block.row.time)
+    expect books.at(minute).stock() == stock and books.at(minute).owed() == to_collect + to_cancel
   }
 }

@@ -8,6 +8,7 @@ pub data Crew {
   asked_at: Int,
   blocks: Int,
   needs: Int,
+  canceled: Int = 0,
   // The minutes that it has waited with too little ice, and with enough.
   short: Int = 0,
   ice_there: Int = 0,
@@ -47,6 +48,7 @@ pub data House {
   // Blocks that left when there were none.
   missing: Int = 0,
   line: List<Crew> = [],
+  // The crews whose waits have ended, by that minute and then as they stood in line.
   served: List<Crew> = [],
   counts: Counts = Counts {},
   // The counts at the end of each minute so far.
@@ -87,12 +89,18 @@ pub fn given_up(rows: [Entry]) -> List<GivenUp> {
   found
 }
 
+// The house before the first of these rows.
+pub fn House.new(rows: [Entry]) -> House {
+  var house = House { given_up: given_up(rows) }
+  for row in rows { house.files.push_unique(row.file) }
+  house
+}
+
 // The house at the end of a minute, or of the last row's.
 pub fn run(rows: [Entry], until: Int? = none) -> House {
   times = rows.map(row => row.time)
   by_minute = rows.group_by(row => row.time)
-  var house = House { given_up: given_up(rows) }
-  for row in rows { house.files.push_unique(row.file) }
+  var house = House.new(rows)
   for minute in (times.min() else 0)..=(until else times.max() else 0) {
     house.run_minute(minute, by_minute.get(minute) else [])
   }
@@ -122,6 +130,9 @@ pub fn House.run_minute(edit self, minute: Int, rows: [Entry]) {
   }
 
   @excuse_collections(minute, rows)
+  if not rows.is_empty() { @cancel(minute) }
+  @served += @line.filter(crew => crew.needs == 0)
+  @line.retain(crew => crew.needs > 0)
   @counts.stock = @ice.size - @missing
   @history.push(@counts)
   @note_overdraft(minute)
@@ -160,22 +171,32 @@ fn House.take_out(edit self, row: Entry) {
 fn House.hand_over(edit self, row: Entry) {
   var collection = Collection { row }
   for _ in 0..row.blocks {
-    if @line.is_empty() {
+    // Blocks that a crew will cancel are passed over.
+    place = @line.find_where(crew => {
+      crew.needs > @given_up.count(block => block.request == crew.row) - crew.canceled
+    }) else {
       collection.unrequested += 1
       continue
     }
 
-    names = [@line[0].name.lower_ascii(), row.crew.lower_ascii()]
+    names = [@line[place].name.lower_ascii(), row.crew.lower_ascii()]
     if collection.credited_to is none and names[0] != names[1] and names.all(name => name != "") {
-      collection.credited_to = @line[0].name
+      collection.credited_to = @line[place].name
     }
 
     @credited.push(names[0])
-    @line[0].needs -= 1
-    if @line[0].needs == 0 { @served.push(@line.remove(0)) }
+    @line[place].needs -= 1
   }
 
   @collections.push(collection)
+}
+
+fn House.cancel(edit self, minute: Int) {
+  for block in @given_up.filter(block => block.row.time == minute) {
+    place = @line.find_where(crew => crew.row == block.request) else panic("it's still owed")
+    @line[place].needs -= 1
+    @line[place].canceled += 1
+  }
 }
 
 fn House.excuse_collections(edit self, minute: Int, rows: [Entry]) {
@@ -189,6 +210,11 @@ fn House.excuse_collections(edit self, minute: Int, rows: [Entry]) {
       each.credited_to = none
     }
   }
+}
+
+// Every crew so far, in the order that they asked.
+pub fn House.crews(self) -> List<Crew> {
+  (@served + @line).sorted_by(crew => @rows.find(crew.row) else panic("it has a row"))
 }
 
 // The flags other than negative stock, row by row. The rows have to differ, if only by their lines.

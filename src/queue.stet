@@ -2,36 +2,64 @@
 // made, and again in the order that they're wanted, and each kind leaves in number order.
 part proofs/queue
 
+import ./cancellations
 import ./clock { Minute }
 import ./ledger { Ledger, Totals, logged, owed, unrequested }
 import ./log { Entry }
 
-// `ahead` is how many blocks were wanted before this order's. It never changes, which is how a
-// partly filled order keeps its place.
+// `ahead` is how many blocks are credited before this order's. It never changes, which is how
+// what's left of an order keeps its place.
 pub type Order {
+  // The position of its request among the ledger's entries.
+  pub readonly row: Size,
   pub readonly time: Minute,
   pub readonly crew: Text,
   pub readonly blocks: u32,
+  // The blocks that are never canceled. The others have no number, so they're never credited.
+  pub readonly kept: u32,
   pub readonly ahead: Int,
   // When its wait ended, or none if the logs end first.
   pub readonly ended: Minute?,
 }
-  claim @blocks > 0 and @ahead >= 0
+  claim @blocks > 0 and @kept <= @blocks and @ahead >= 0
 
-// The order is filled once this many blocks have been collected in all.
-pub fn Order.end(self) -> Int { @ahead + @blocks }
+// The order has all that it will get once this many blocks have been collected in all.
+pub fn Order.end(self) -> Int { @ahead + @kept }
 
-// The blocks that the order has yet to get, by the end of a minute.
-pub spec fn Order.still_needs(self, entries: [Entry], minute: Int) -> Int {
-  min(max(@ahead + @blocks - logged(entries, :collected, minute), 0), @blocks)
+// The order's blocks that will be canceled after this minute.
+pub spec fn Order.to_be_canceled(self, books: Ledger, minute: Int) -> Int {
+  books.cuts.sum(cut => if cut.request == @row and cut.time > minute { cut.blocks } else { 0 })
 }
 
-pub fn Order.received(self, totals: Totals) -> Int { (totals.collected - @ahead).clamp(0, @blocks) }
+pub spec fn Order.to_be_collected(self, books: Ledger, minute: Int) -> Int {
+  min(max(@ahead + @kept - logged(books.entries, :collected, minute), 0), @kept)
+}
+
+// The blocks that the order is still owed, by the end of a minute.
+pub spec fn Order.still_needs(self, books: Ledger, minute: Int) -> Int {
+  @to_be_collected(books, minute) + @to_be_canceled(books, minute)
+}
+
+// The same for this order and all those ahead of it, once it has been placed.
+pub spec fn Order.needs_with_those_ahead(self, books: Ledger, minute: Int) -> Int {
+  max(@ahead + @kept - logged(books.entries, :collected, minute), 0)
+    + books.cuts.sum(cut => if cut.request <= @row and cut.time > minute { cut.blocks } else { 0 })
+}
+
+pub fn Order.received(self, totals: Totals) -> Int { (totals.collected - @ahead).clamp(0, @kept) }
 
 pub fn Order.received_by(self, books: Ledger, minute: Minute) -> Int {
-  claim result == @blocks - @still_needs(books.entries, minute)
+  claim result == @kept - @to_be_collected(books, minute)
 
   @received(books.at(minute))
+}
+
+pub fn Order.canceled_by(self, books: Ledger, minute: Minute) -> Int {
+  books.cuts.sum(cut => if cut.request == @row and cut.time <= minute {
+    Int(cut.blocks)
+  } else {
+    0
+  })
 }
 
 pub fn Order.has_ended(self, minute: Minute) -> Bool { @ended is some(time) and time <= minute }
@@ -58,7 +86,9 @@ fn collected_at(books: Ledger, blocks: Int) -> Minute? {
 spec fn is_in_line(orders: [Order]) -> Bool {
   every j in 0..orders.size {
     every i in 0..j {
-      orders[i].time <= orders[j].time and orders[i].ahead + orders[i].blocks <= orders[j].ahead
+      orders[i].row < orders[j].row
+        and orders[i].time <= orders[j].time
+        and orders[i].ahead + orders[i].kept <= orders[j].ahead
     }
   }
 }
@@ -80,39 +110,47 @@ pub spec fn are_endings(endings: [Ending], orders: [Order]) -> Bool {
 pub type Queue { pub readonly orders: List<Order>, pub readonly endings: List<Ending> }
   claim is_in_line(@orders) and are_endings(@endings, @orders)
 
-spec fn blocks_in(orders: [Order]) -> Int { orders.sum(order => Int(order.blocks)) }
+spec fn kept_in(orders: [Order]) -> Int { orders.sum(order => Int(order.kept)) }
 
 // Every request for some ice has a place, in the order of the rows. Ahead of it are just the blocks
-// of the earlier orders, and those that had been collected with no request before its minute.
-pub spec fn Queue.is_from(self, entries: [Entry]) -> Bool {
+// that the earlier orders keep, and those that had been collected with no request before its
+// minute.
+pub spec fn Queue.is_from(self, books: Ledger) -> Bool {
   opaque
 
   @orders.map(order => (order.time, order.blocks, order.crew))
-      == entries
+      == books.entries
         .filter(entry => entry.kind is :requested and entry.blocks > 0)
         .map(entry => (entry.time, entry.blocks, entry.crew))
     and every i, order in @orders {
-      order.ahead == blocks_in(@orders[..i]) + unrequested(entries, order.time - 1)
+      order.ahead == kept_in(@orders[..i]) + unrequested(books.entries, books.cuts, order.time - 1)
+    }
+    and every order in @orders {
+      books.entries.get(order.row) is some(entry)
+        and entry.kind is :requested
+        and (entry.time, entry.blocks) == (order.time, order.blocks)
+        and order.kept == order.blocks - cancellations.cut_in(books.cuts, order.row)
     }
     // An order needs nothing once its wait has ended, and needs something in every minute before.
     and every order in @orders {
       every minute: Minute {
-        (order.still_needs(entries, minute) == 0) == order.has_ended(minute)
+        (order.still_needs(books, minute) == 0) == order.has_ended(minute)
       }
     }
 }
 
 pub fn Queue.new(books: Ledger) -> Queue {
-  claim result.is_from(books.entries)
+  claim result.is_from(books)
 
-  var orders = List<Order>(), requested = 0
+  last_cuts = Map.of(books.cuts, cut => (cut.request, cut.time))
+  var orders = List<Order>(), kept_so_far = 0
   for index, entry in books.entries {
-    invariant requested == blocks_in(orders)
+    invariant kept_so_far == kept_in(orders)
 
     invariant index == books.entries.size or every order in orders {
       order.time <= books.entries[index].time
-        and order.ahead + order.blocks
-          <= requested + unrequested(books.entries, books.entries[index].time - 1)
+        and order.ahead + order.kept
+          <= kept_so_far + unrequested(books.entries, books.cuts, books.entries[index].time - 1)
     }
 
     proof if index + 1 < books.entries.size {
@@ -122,10 +160,24 @@ pub fn Queue.new(books: Ledger) -> Queue {
     if entry.kind is not :requested or entry.blocks == 0 { continue }
 
     // The line also moves on when blocks are collected with no request.
-    ahead = requested + books.at(entry.time - 1).unrequested
-    ended = collected_at(books, ahead + entry.blocks)
-    orders.push(Order { time: entry.time, crew: entry.crew, blocks: entry.blocks, ahead, ended })
-    requested += entry.blocks
+    ahead = kept_so_far + books.at(entry.time - 1).unrequested
+    kept = entry.blocks - books.cut_by_row[index]
+
+    // A wait ends at the last block that's credited or the last that's canceled, whichever is
+    // later.
+    filled = if kept > 0 { collected_at(books, ahead + kept) } else { entry.time }
+    ended = filled.map(time => max(time, last_cuts.get(index) else time))
+    orders.push(Order {
+      row: index,
+      time: entry.time,
+      crew: entry.crew,
+      blocks: entry.blocks,
+      kept,
+      ahead,
+      ended,
+    })
+
+    kept_so_far += kept
   }
 
   Queue { endings: endings_of(orders), orders }
@@ -146,7 +198,7 @@ fn endings_of(orders: [Order]) -> List<Ending> {
 
 // No order is credited with a block that was collected before its crew asked.
 pub proof fn nothing_comes_early(queue: Queue, books: Ledger, index: Size, minute: Int) {
-  require queue.is_from(books.entries)
+  require queue.is_from(books)
   require index < queue.orders.size and minute < queue.orders[index].time
   claim logged(books.entries, :collected, minute) <= queue.orders[index].ahead
 
@@ -157,9 +209,9 @@ pub proof fn nothing_comes_early(queue: Queue, books: Ledger, index: Size, minut
 
 // The line has no gaps: what the crews in it still need adds up to what the rows say is owed.
 pub proof fn line_needs_what_is_owed(queue: Queue, books: Ledger, minute: Int) {
-  require queue.is_from(books.entries)
-  claim owed(books.entries, minute) == queue.orders.sum(order => {
-    if order.time <= minute { order.still_needs(books.entries, minute) } else { 0 }
+  require queue.is_from(books)
+  claim owed(books.entries, books.cuts, minute) == queue.orders.sum(order => {
+    if order.time <= minute { order.still_needs(books, minute) } else { 0 }
   })
 
   spec count = queue.orders.partition_point(order => order.time <= minute)
@@ -167,19 +219,19 @@ pub proof fn line_needs_what_is_owed(queue: Queue, books: Ledger, minute: Int) {
   needs_add_up(queue, books, minute, count)
 }
 
-// No order gets a block until every earlier one is full.
+// No order gets a block until every earlier one has all the blocks that it doesn't cancel.
 pub proof fn nobody_jumps_the_queue(queue: Queue, earlier: Size, later: Size, totals: Totals) {
   require earlier < later < queue.orders.size
   claim if queue.orders[later].received(totals) > 0 {
-    queue.orders[earlier].received(totals) == queue.orders[earlier].blocks
+    queue.orders[earlier].received(totals) == queue.orders[earlier].kept
   }
 }
 
-// How many orders have been filled by the time this many blocks are collected.
+// How many orders have had all that they keep, by the time this many blocks are collected.
 pub fn Queue.filled_by(self, collected: Int) -> Size {
   claim result <= @orders.size
   claim every i in 0..@orders.size {
-    (@orders[i].ahead + @orders[i].blocks <= collected) == (i < result)
+    (@orders[i].ahead + @orders[i].kept <= collected) == (i < result)
   }
 
   @orders.partition_point(order => order.end() <= collected)
@@ -202,9 +254,9 @@ pub fn Queue.ended_by(self, minute: Minute) -> Size {
 
 // The places of the orders that have been placed and still need ice, earliest first.
 pub fn Queue.waiting_at(self, books: Ledger, minute: Minute) -> List<Size> {
-  proved require @is_from(books.entries)
+  proved require @is_from(books)
   claim result == range_list(0, @orders.size).filter(place => {
-    @orders[place].time <= minute and @orders[place].still_needs(books.entries, minute) > 0
+    @orders[place].time <= minute and @orders[place].still_needs(books, minute) > 0
   })
 
   var places = List<Size>()

@@ -14,7 +14,7 @@ pub type Season {
   pub readonly shortages: List<Shortage>,
   pub readonly flags: List<Flag>,
 }
-  claim @line.is_from(@books.entries)
+  claim @line.is_from(@books)
   claim standings.are_from(@standings, @books, @line)
   claim shortages.are_from(@shortages, @books, @line)
   claim flags.are_from(@flags, @books)

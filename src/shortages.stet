@@ -37,14 +37,14 @@ spec fn minutes_lost(books: Ledger, line: Queue, from: Int, to: Int) -> Int {
   decreases max(to - from, 0)
 
   if to <= from { return 0 }
-  minutes_lost(books, line, from, to - 1) + short_count(books.entries, line.orders, to - 1)
+  minutes_lost(books, line, from, to - 1) + short_count(books, line.orders, to - 1)
 }
 
 // Whether the shortage's figures are the ones that the rows give.
 spec fn Shortage.is_measured(self, books: Ledger, line: Queue) -> Bool {
   opaque
 
-  Trouble.shortage.is_worst(@most_lacking, books.entries, @start, @finish)
+  Trouble.shortage.is_worst(@most_lacking, books, @start, @finish)
     and @crew_minutes
       == minutes_lost(books, line, @start, @finish else books.entries.last()?.time else @start)
     and @is_doubtful
@@ -77,8 +77,7 @@ pub spec fn are_from(found: [Shortage], books: Ledger, line: Queue) -> Bool {
 
   // A shortage lasts exactly while some waiting order is short of ice.
   lasts_while_short = every minute: Minute {
-    (short_count(books.entries, line.orders, minute) > 0)
-      == any each in found { each.covers(minute) }
+    (short_count(books, line.orders, minute) > 0) == any each in found { each.covers(minute) }
   }
 
   // They're in order, with a minute or more between them, and none is empty.
@@ -93,7 +92,7 @@ pub spec fn are_from(found: [Shortage], books: Ledger, line: Queue) -> Bool {
 }
 
 pub fn find(books: Ledger, line: Queue, by_step: [Standing]) -> List<Shortage> {
-  proved require line.is_from(books.entries) and standings.are_from(by_step, books, line)
+  proved require line.is_from(books) and standings.are_from(by_step, books, line)
   claim are_from(result, books, line)
 
   tops = fall_tops(books)
@@ -101,8 +100,7 @@ pub fn find(books: Ledger, line: Queue, by_step: [Standing]) -> List<Shortage> {
   found = stretches.map(spell => measure(books, line, by_step, spell, tops[spell.first]))
 
   prove every minute: Minute {
-    (short_count(books.entries, line.orders, minute) > 0)
-      == any each in found { each.covers(minute) }
+    (short_count(books, line.orders, minute) > 0) == any each in found { each.covers(minute) }
   } by {
     blame.short_when_owed(line, books, minute)
     prove every i, spell in stretches { found[i].covers(minute) == spell.covers(books, minute) }
@@ -114,7 +112,7 @@ pub fn find(books: Ledger, line: Queue, by_step: [Standing]) -> List<Shortage> {
 // `top` is the step at the top of the fall that leads to the spell.
 fn measure(books: Ledger, line: Queue, by_step: [Standing], spell: Spell, top: Size) -> Shortage {
   proved require standings.are_from(by_step, books, line)
-  proved require line.is_from(books.entries) and spell.is_in(books)
+  proved require line.is_from(books) and spell.is_in(books)
   proved require top == top_of(books, spell.first)
   claim result.start == books.steps[spell.first].time
   claim result.finish == books.steps.get(spell.end)?.time
@@ -132,7 +130,7 @@ fn measure(books: Ledger, line: Queue, by_step: [Standing], spell: Spell, top: S
 
 fn crew_minutes(books: Ledger, line: Queue, by_step: [Standing], spell: Spell) -> Int {
   proved require standings.are_from(by_step, books, line)
-  proved require line.is_from(books.entries) and spell.is_in(books)
+  proved require line.is_from(books) and spell.is_in(books)
   spec start = books.steps[spell.first].time
   claim result
     == minutes_lost(books, line, start, books.steps[min(spell.end, books.steps.size - 1)].time)

@@ -94,7 +94,7 @@ test "a shortage is doubtful if the stock is negative during it" {
 
 test "the shortages cover the minutes in which the model has a crew short" (rows: List<Row>) {
   found = shortages_of(entries_of(rows))
-  var house = model.House {}, lost_minutes = 0
+  var house = model.House.new(entries_of(rows)), lost_minutes = 0
   for minute in 0..=last_minute {
     house.run_minute(minute, entries_of(rows).filter(row => row.time == minute))
     short = house.who_is_short().count(is_short => is_short)

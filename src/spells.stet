@@ -3,7 +3,6 @@ part proofs/spells
 
 import ./clock { Minute }
 import ./ledger { Ledger, Totals, in_stock, owed }
-import ./log { Entry }
 
 pub type Trouble = negative_stock | shortage
 
@@ -20,10 +19,10 @@ pub fn Trouble.depth(self, totals: Totals) -> Int {
 }
 
 // The same figure, read straight from the rows of the log.
-pub spec fn Trouble.depth_at(self, entries: [Entry], minute: Int) -> Int {
+pub spec fn Trouble.depth_at(self, books: Ledger, minute: Int) -> Int {
   match self {
-    :negative_stock => -in_stock(entries, minute)
-    :shortage => owed(entries, minute) - max(in_stock(entries, minute), 0)
+    :negative_stock => -in_stock(books.entries, minute)
+    :shortage => owed(books.entries, books.cuts, minute) - max(in_stock(books.entries, minute), 0)
   }
 }
 
@@ -33,18 +32,12 @@ pub spec fn is_during(minute: Int, start: Int, finish: Minute?) -> Bool {
 }
 
 // Whether this is the greatest depth of any minute in the stretch.
-pub spec fn Trouble.is_worst(
-  self,
-  depth: Int,
-  entries: [Entry],
-  start: Int,
-  finish: Minute?,
-) -> Bool {
+pub spec fn Trouble.is_worst(self, depth: Int, books: Ledger, start: Int, finish: Minute?) -> Bool {
   every minute: Minute {
-    if is_during(minute, start, finish) { @depth_at(entries, minute) <= depth }
+    if is_during(minute, start, finish) { @depth_at(books, minute) <= depth }
   }
     and any minute: Minute {
-      is_during(minute, start, finish) and @depth_at(entries, minute) == depth
+      is_during(minute, start, finish) and @depth_at(books, minute) == depth
     }
 }
 
@@ -78,14 +71,12 @@ pub fn find(books: Ledger, trouble: Trouble) -> List<Spell> {
 
   // No troubled minute is missed, and no other minute is included.
   claim every minute: Minute {
-    (trouble.depth_at(books.entries, minute) > 0)
-      == any spell in result { spell.covers(books, minute) }
+    (trouble.depth_at(books, minute) > 0) == any spell in result { spell.covers(books, minute) }
   }
 
   spells = troubled_runs(books, trouble)
   prove every minute: Minute {
-    (trouble.depth_at(books.entries, minute) > 0)
-      == any spell in spells { spell.covers(books, minute) }
+    (trouble.depth_at(books, minute) > 0) == any spell in spells { spell.covers(books, minute) }
   } by {
     depth_holds(books, trouble, minute)
   }
@@ -94,7 +85,7 @@ pub fn find(books: Ledger, trouble: Trouble) -> List<Spell> {
 }
 
 spec fn is_troubled(books: Ledger, trouble: Trouble, index: Int) -> Bool {
-  books.steps.get(index) is some(step) and trouble.depth_at(books.entries, step.time) > 0
+  books.steps.get(index) is some(step) and trouble.depth_at(books, step.time) > 0
 }
 
 fn troubled_runs(books: Ledger, trouble: Trouble) -> List<Spell> {
@@ -129,21 +120,16 @@ pub fn Spell.finish(self, books: Ledger) -> Minute? { books.steps.get(@end)?.tim
 
 pub fn Spell.worst(self, books: Ledger, trouble: Trouble) -> Int {
   proved require @is_in(books)
-  claim trouble.is_worst(
-    result,
-    books.entries,
-    books.steps[@first].time,
-    books.steps.get(@end)?.time,
-  )
+  claim trouble.is_worst(result, books, books.steps[@first].time, books.steps.get(@end)?.time)
 
   depths = books.steps[@first..@end].map(step => trouble.depth(step.totals))
   worst = depths.max() else panic("a spell has at least one step")
   prove every i in @first..@end {
-    depths[i - @first] == trouble.depth_at(books.entries, books.steps[i].time)
+    depths[i - @first] == trouble.depth_at(books, books.steps[i].time)
   }
 
   prove every minute: Minute {
-    if @covers(books, minute) { trouble.depth_at(books.entries, minute) <= worst }
+    if @covers(books, minute) { trouble.depth_at(books, minute) <= worst }
   } by {
     depth_holds(books, trouble, minute)
     prove depths[step_for(books, minute) - @first] <= worst
@@ -151,7 +137,7 @@ pub fn Spell.worst(self, books: Ledger, trouble: Trouble) -> Int {
 
   proof if depths.find_where(depth => depth == worst) is some(at) {
     prove @covers(books, books.steps[@first + at].time)
-    prove trouble.depth_at(books.entries, books.steps[@first + at].time) == worst
+    prove trouble.depth_at(books, books.steps[@first + at].time) == worst
   }
 
   worst

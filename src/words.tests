@@ -20,7 +20,7 @@ pub fn balance(house: House) -> Text {
 
 pub fn order(crew: Crew) -> Text {
   name = if crew.name == "" { "(no name)" } else { crew.name }
-  "{name} {moment_text(crew.asked_at)} {crew.blocks - crew.needs}/{crew.blocks}"
+  "{name} {moment_text(crew.asked_at)} {crew.blocks - crew.needs - crew.canceled}/{crew.blocks}"
     + " {length_text(crew.short + crew.ice_there)} {length_text(crew.short)} {length_text(crew.ice_there)}"
 }
 

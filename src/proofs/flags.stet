@@ -32,7 +32,12 @@ proof fn minute_overdraws(books: Ledger, spell: Spell, from: Int, to: Int) {
     }
 
   if spell.first > 0 {
-    ledger.nothing_changes(books.entries, books.steps[spell.first - 1].time, step.time - 1)
+    ledger.nothing_changes(
+      books.entries,
+      books.cuts,
+      books.steps[spell.first - 1].time,
+      step.time - 1,
+    )
   }
 
   ledger.logged_grows(books.entries, :made, step.time - 1, step.time)

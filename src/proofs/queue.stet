@@ -3,7 +3,9 @@ part of queue
 
 proof fn unrequested_grows(books: Ledger, from: Int, to: Int) {
   require from <= to
-  claim 0 <= unrequested(books.entries, from) <= unrequested(books.entries, to)
+  claim 0
+    <= unrequested(books.entries, books.cuts, from)
+    <= unrequested(books.entries, books.cuts, to)
   decreases to - from
 
   unrequested_is_positive(books, from)
@@ -11,7 +13,7 @@ proof fn unrequested_grows(books: Ledger, from: Int, to: Int) {
 }
 
 proof fn unrequested_is_positive(books: Ledger, minute: Int) {
-  claim unrequested(books.entries, minute) >= 0
+  claim unrequested(books.entries, books.cuts, minute) >= 0
   decreases if books.entries.is_empty() { 0 } else { max(minute + 1 - books.entries[0].time, 0) }
 
   if not books.entries.is_empty() and minute >= books.entries[0].time {
@@ -21,11 +23,11 @@ proof fn unrequested_is_positive(books: Ledger, minute: Int) {
 
 // `count` is how many orders have been placed by this minute.
 proof fn requests_are_placed(queue: Queue, books: Ledger, minute: Int, count: Int) {
-  require queue.is_from(books.entries) and 0 <= count <= queue.orders.size
+  require queue.is_from(books) and 0 <= count <= queue.orders.size
   require every i in 0..queue.orders.size { (queue.orders[i].time <= minute) == (i < count) }
-  claim blocks_in(queue.orders[..count]) == logged(books.entries, :requested, minute)
+  claim kept_in(queue.orders[..count]) == logged(books.entries, :requested, minute)
 
-  prove blocks_in(queue.orders[..count])
+  prove kept_in(queue.orders[..count])
     == queue.orders.sum(order => if order.time <= minute { order.blocks } else { 0 })
   prove logged(books.entries, :requested, minute)
     == books.entries
@@ -36,13 +38,13 @@ proof fn requests_are_placed(queue: Queue, books: Ledger, minute: Int, count: In
 
 // What's owed runs up to the end of the last order that has been placed.
 pub proof fn last_order_ends_what_is_owed(queue: Queue, books: Ledger, minute: Int, count: Int) {
-  require queue.is_from(books.entries) and 0 <= count <= queue.orders.size
+  require queue.is_from(books) and 0 <= count <= queue.orders.size
   require every i in 0..queue.orders.size { (queue.orders[i].time <= minute) == (i < count) }
 
-  claim owed(books.entries, minute)
+  claim owed(books.entries, books.cuts, minute)
     == max(end_of(queue.orders, count) - logged(books.entries, :collected, minute), 0)
 
-  unfold queue.is_from(books.entries)
+  unfold queue.is_from(books)
   requests_are_placed(queue, books, minute, count)
   if count > 0 {
     // Nothing has been requested since the last order, so what's owed has only gone down.
@@ -52,10 +54,10 @@ pub proof fn last_order_ends_what_is_owed(queue: Queue, books: Ledger, minute: I
 
 // Any gap in front of an order was collected before it was placed, so no gap counts as needed.
 proof fn needs_add_up(queue: Queue, books: Ledger, minute: Int, count: Int) {
-  require queue.is_from(books.entries) and 0 <= count <= queue.orders.size
+  require queue.is_from(books) and 0 <= count <= queue.orders.size
   require every i in 0..count { queue.orders[i].time <= minute }
   claim queue.orders[..count].sum(order => {
-    if order.time <= minute { order.still_needs(books.entries, minute) } else { 0 }
+    if order.time <= minute { order.still_needs(books, minute) } else { 0 }
   }) == max(end_of(queue.orders, count) - logged(books.entries, :collected, minute), 0)
 
   decreases count
@@ -68,11 +70,11 @@ proof fn needs_add_up(queue: Queue, books: Ledger, minute: Int, count: Int) {
 
 // The number of blocks that fills the first `count` orders.
 pub spec fn end_of(orders: [Order], count: Int) -> Int {
-  if 0 < count <= orders.size { orders[count - 1].ahead + orders[count - 1].blocks } else { 0 }
+  if 0 < count <= orders.size { orders[count - 1].ahead + orders[count - 1].kept } else { 0 }
 }
 
 proof fn gap_was_collected(queue: Queue, books: Ledger, index: Int) {
-  require queue.is_from(books.entries) and 0 <= index < queue.orders.size
+  require queue.is_from(books) and 0 <= index < queue.orders.size
 
   spec time = queue.orders[index].time
   claim queue.orders[index].ahead
@@ -109,9 +111,9 @@ proof fn collections_reach(books: Ledger, blocks: Int, count: Int, minute: Int) 
     == (count < books.steps.size and books.steps[count].time <= minute)
 }
 
-pub proof fn orders_have_rows(queue: Queue, entries: [Entry]) {
-  require queue.is_from(entries)
+pub proof fn orders_have_rows(queue: Queue, books: Ledger) {
+  require queue.is_from(books)
   claim every order in queue.orders {
-    any entry in entries { entry.time == order.time }
+    any entry in books.entries { entry.time == order.time }
   }
 }

@@ -3,17 +3,16 @@ part of shortages
 
 // The same crews are short in every minute between two rows.
 proof fn steady_loss(books: Ledger, line: Queue, start: Int, from: Int, to: Int) {
-  require line.is_from(books.entries) and start <= from <= to
+  require line.is_from(books) and start <= from <= to
   require every entry in books.entries { not (from < entry.time < to) }
   claim minutes_lost(books, line, start, to)
-    == minutes_lost(books, line, start, from)
-      + short_count(books.entries, line.orders, from) * (to - from)
+    == minutes_lost(books, line, start, from) + short_count(books, line.orders, from) * (to - from)
   decreases to - from
 
   if from < to {
     steady_loss(books, line, start, from, to - 1)
-    ledger.nothing_changes(books.entries, from, to - 1)
-    queue.orders_have_rows(line, books.entries)
+    ledger.nothing_changes(books.entries, books.cuts, from, to - 1)
+    queue.orders_have_rows(line, books)
   }
 }
 
@@ -87,13 +86,18 @@ proof fn below_the_top(books: Ledger, top: Int, bottom: Int) {
   require 0 <= top < bottom < books.steps.size and top == top_of(books, bottom)
 
   spec began = books.steps[top + 1].time
-  claim ledger.agrees(books.steps[top].totals, books.entries, began - 1)
+  claim ledger.agrees(books.steps[top].totals, books.entries, books.cuts, began - 1)
   claim every minute in began..=books.steps[bottom].time {
     in_stock(books.entries, minute) < level(books.steps[top])
   } by {
     never_regains_top(books, bottom)
-    ledger.nothing_changes(books.entries, books.steps[spells.step_for(books, minute)].time, minute)
+    ledger.nothing_changes(
+      books.entries,
+      books.cuts,
+      books.steps[spells.step_for(books, minute)].time,
+      minute,
+    )
   }
 
-  ledger.nothing_changes(books.entries, books.steps[top].time, began - 1)
+  ledger.nothing_changes(books.entries, books.cuts, books.steps[top].time, began - 1)
 }
