@@ -25,10 +25,10 @@ table upper_style(pair: Pair) -> Style {
   :boats => styles.waiting
 }
 
-pub fn legend(pair: Pair) -> List<Run> {
+pub fn legend(season: Season, pair: Pair) -> List<Run> {
   var runs: List<Run> = [
     Run { text: "⠒⠒ {pair.upper_name}  ", style: upper_style(pair) },
-    Run { text: "⠒⠒ {pair.lower_name}", style: styles.taken },
+    Run { text: "⠒⠒ {pair.lower_name(season)}", style: styles.taken },
   ]
 
   between: (Shade, Str) = if pair is :ice { (:stock, "stock") } else { (:ice_there, "ice there") }

@@ -5,9 +5,16 @@ import ./ledger { Totals }
 import ./queue
 import ./season { Season }
 
-pub table Pair | upper_name: Str | lower_name: Str | gap_name: Str {
-  ice          | "made"          | "taken"         | "in stock"
-  boats        | "requested"     | "collected"     | "owed"
+pub table Pair | upper_name: Str | gap_name: Str {
+  ice          | "made"          | "in stock"
+  boats        | "requested"     | "owed"
+}
+
+pub fn Pair.lower_name(self, season: Season) -> Str {
+  match self {
+    :ice => "taken"
+    :boats => if season.has_cancellations { "collected or canceled" } else { "collected" }
+  }
 }
 
 pub fn Pair.other(self) -> Pair {

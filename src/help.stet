@@ -13,7 +13,7 @@ const keys = [
 
 const reading = [
   "Ice: the upper curve counts blocks made, and the lower one blocks taken, whether collected or discarded. The gap upward is the stock, and the gap across is the age of the oldest ice.",
-  "Boats: the upper curve counts blocks requested, and the lower one blocks collected. The gap upward is the ice owed, and the gap across is the first crew's wait.",
+  "Boats: the upper curve counts blocks requested, and the lower one blocks collected or canceled. The gap upward is the ice owed, and the gap across is the first crew's wait.",
   "Below the chart, the bars are the lowest stock in each column. ▲ marks a crew that's short of ice, · one that's waiting with its ice there, and ! a negative stock, which means a mistake in the logs.",
 ]
 

@@ -44,7 +44,7 @@ fn number_column(title: Str) -> ui.TableColumn {
   ui.TableColumn { title, width: :fit, align: :right }
 }
 
-fn Listing.columns(self) -> List<ui.TableColumn> {
+fn Listing.columns(self, season: Season) -> List<ui.TableColumn> {
   match self {
     :shortages => [
       number_column("Began"),
@@ -56,14 +56,8 @@ fn Listing.columns(self) -> List<ui.TableColumn> {
       // If the figures need the room, this word gives way to them.
       ui.TableColumn { title: "", width: :fill },
     ]
-    :orders => [
-      ui.TableColumn { title: "Crew", width: :fill },
-      number_column("Asked"),
-      number_column("Blocks"),
-      number_column("Waited"),
-      number_column("Ice short"),
-      number_column("Ice there"),
-    ]
+    :orders => [ui.TableColumn { title: "Crew", width: :fill }]
+      + readout.order_columns(season).map(column => number_column(column.0))
     :flags => [
       number_column("When"),
       number_column("Line"),
@@ -109,7 +103,7 @@ fn Listing.cells(self, season: Season, row: Size) -> List<Text> {
 pub fn show(listing: Listing, season: Season, selected: Size) -> Size {
   count = listing.size(season)
   ui.label("{listing.title} ({count.with_commas()})", style: styles.strong)
-  columns = listing.columns()
+  columns = listing.columns(season)
 
   // A long wait is slow to measure, so a row's cells are worked out together, once.
   var cells_by_row = Map<Size, List<Text>>()

@@ -23,7 +23,7 @@ test "every cell of every list is the model's" (rows: LongLog) {
 
   // One more column leaves room for all of "doubtful", even beside a hundred days of lost time.
   expect listed(entries, "s", 81) == house.shortages.map(each => words.shortage(each))
-  expect listed(entries, "o") == house.crews().map(crew => words.order(crew))
+  expect listed(entries, "o") == house.crews().map(crew => words.order(house, crew))
   expect listed(entries, "f") == words.flags(house).map(flag => flag.in_list())
 }
 

@@ -39,6 +39,7 @@ pub type Remark = unrequested(Int) | no_order(Int) | out_of_turn(Text) | long_wa
 pub data House {
   // The files, in the order that they were named.
   files: List<Text> = [],
+  has_canceled_row: Bool = false,
   // All the blocks that are ever canceled.
   given_up: List<GivenUp> = [],
   // The rows so far, by minute, and then as they were given.
@@ -91,7 +92,11 @@ pub fn given_up(rows: [Entry]) -> List<GivenUp> {
 
 // The house before the first of these rows.
 pub fn House.new(rows: [Entry]) -> House {
-  var house = House { given_up: given_up(rows) }
+  var house = House {
+    has_canceled_row: rows.any(row => row.kind is :canceled),
+    given_up: given_up(rows),
+  }
+
   for row in rows { house.files.push_unique(row.file) }
   house
 }

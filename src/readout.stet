@@ -9,9 +9,23 @@ import ./queue { Order }
 import ./season { Season }
 import ./styles
 
-const order_headings = ["Asked", "Blocks", "Waited", "Ice short", "Ice there"]
-const least_widths = [16, 9, 11, 11, 11]
 const crew_width = 17
+
+// Each figure of an order, and its least width. With the crew's name, they fill 80 columns.
+pub fn order_columns(season: Season) -> List<(Str, Int)> {
+  if season.has_cancellations {
+    [
+      ("Asked", 16),
+      ("Blocks", 6),
+      ("Canceled", 8),
+      ("Waited", 9),
+      ("Ice short", 9),
+      ("Ice there", 9),
+    ]
+  } else {
+    [("Asked", 16), ("Blocks", 9), ("Waited", 11), ("Ice short", 11), ("Ice there", 11)]
+  }
+}
 
 // The readout takes `rows`, and a row more for each time that a line wraps, up to `most_rows`.
 pub fn show(
@@ -107,11 +121,14 @@ fn nearby_orders(season: Season, cursor: Minute, rows: Size) {
 
   places = ended.map(ending => ending.place) + front
   cells = places.map(place => order_cells(season, place, cursor))
-  widths = List.filled_by(least_widths.size, column => {
-    max(least_widths[column], cells.map(row => row[column].size).max() else 0)
+  columns = order_columns(season)
+  widths = List.filled_by(columns.size, column => {
+    max(columns[column].1, cells.map(row => row[column].size).max() else 0)
   })
 
-  order_row("Crew", order_headings.map(heading => "{heading}"), widths, styles.faint)
+  // The crew's name gives up its room to a long figure, which couldn't be read if it were cut off.
+  room = max(crew_width + columns.sum(column => column.1) - widths.sum(), 0)
+  order_row("Crew", room, columns.map(column => "{column.0}"), widths, styles.faint)
   for index, place in places {
     order = season.line.orders[place]
     style = if order.has_ended(cursor) {
@@ -122,13 +139,11 @@ fn nearby_orders(season: Season, cursor: Minute, rows: Size) {
       styles.waiting
     }
 
-    order_row(crew_name(order), cells[index], widths, style)
+    order_row(crew_name(order), room, cells[index], widths, style)
   }
 }
 
-// The crew's name gives up its room to a long figure, which couldn't be read if it were cut off.
-fn order_row(crew: Str, cells: [Text], widths: [Int], style: tui.Style) {
-  room = max(crew_width + least_widths.sum() - widths.sum(), 0)
+fn order_row(crew: Str, room: Size, cells: [Text], widths: [Int], style: tui.Style) {
   ui.row(height: :fixed(1), gap: 1, () => {
     ui.label(crew, style: style, width: :fixed(room))
     for column, cell in cells {
@@ -145,11 +160,10 @@ pub fn crew_name(order: Order) -> Text {
 pub fn order_cells(season: Season, place: Size, minute: Minute) -> List<Text> {
   order = season.line.orders[place]
   wait = blame.wait_at(season.books, season.line, season.standings, place, minute)
-  [
+  var cells: List<Text> = [
     moment_text(order.time),
     "{order.received_by(season.books, minute)}/{order.blocks}",
-    length_text(wait.minutes()),
-    length_text(wait.short),
-    length_text(wait.ice_there),
   ]
+  if season.has_cancellations { cells.push("{order.canceled_by(season.books, minute)}") }
+  cells + [wait.minutes(), wait.short, wait.ice_there].map(minutes => length_text(minutes))
 }

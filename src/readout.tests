@@ -22,7 +22,7 @@ fn lines_above_crews(now: model.House, at_end: model.House, cursor: Minute) -> L
     expected += words.explanation(at_end.shortages, index)
   }
 
-  expected.push("Crew Asked Blocks Waited Ice short Ice there")
+  expected.push(words.order_headings(now))
   expected
 }
 
@@ -38,7 +38,7 @@ test "every figure in the readout is the model's" (rows: LongLog, time: LongTime
   room = readout_rows - expected.size
   waiting = now.line.first_items(room)
   for crew in now.served.last_items(room - waiting.size) + waiting {
-    expected.push(words.order(crew))
+    expected.push(words.order(now, crew))
   }
 
   shown = screen_lines(edit app, season, screen_size).last_items(readout_rows + 1)[..readout_rows]
@@ -84,7 +84,7 @@ test "an 80 by 24 screen has every line in full, and the first crew" (
   screen = screen_lines(edit app, season, (80, 24)).join(" ")
   expect screen.contains("●")
   expect screen.contains(lines_above_crews(now, model.run(entries), cursor).join(" "))
-  if now.line.first() is some(crew) { expect screen.contains(words.order(crew)) }
+  if now.line.first() is some(crew) { expect screen.contains(words.order(now, crew)) }
 }
 
 test "a large order that waits for months has its figures in full" {

@@ -13,6 +13,8 @@ pub type Season {
   pub readonly standings: List<Standing>,
   pub readonly shortages: List<Shortage>,
   pub readonly flags: List<Flag>,
+  // Whether any row is a canceled one, even if it cancels nothing.
+  pub readonly has_cancellations: Bool,
 }
   claim @line.is_from(@books)
   claim standings.are_from(@standings, @books, @line)
@@ -30,6 +32,7 @@ pub fn Season.new(take entries: List<Entry>) -> Season {
   Season {
     shortages: shortages.find(books, line, by_step),
     flags: flags.find(books, line, by_step),
+    has_cancellations: books.entries.any(entry => entry.kind is :canceled),
     books,
     line,
     standings: by_step,

@@ -56,7 +56,7 @@ fn chart_page(edit app: App, season: Season, rows: Size) {
     flag_badge(season)
   })
 
-  ui.styled_text(chart.legend(app.pair), wraps: false)
+  ui.styled_text(chart.legend(season, app.pair), wraps: false)
   ui.canvas((edit frame) => chart.draw(edit frame, season, app.window, app.pair, traced))
   if rows >= 20 {
     ui.canvas(height: :fixed(3), (edit frame) => strips.draw(edit frame, season.books, app.window))

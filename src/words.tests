@@ -18,9 +18,14 @@ pub fn balance(house: House) -> Text {
   "{counts.made} made = {counts.collected} collected + {counts.discarded} discarded + {counts.stock} in stock"
 }
 
-pub fn order(crew: Crew) -> Text {
+pub fn order_headings(house: House) -> Text {
+  "Crew Asked Blocks {if house.has_canceled_row { "Canceled " } else { "" }}Waited Ice short Ice there"
+}
+
+pub fn order(house: House, crew: Crew) -> Text {
   name = if crew.name == "" { "(no name)" } else { crew.name }
   "{name} {moment_text(crew.asked_at)} {crew.blocks - crew.needs - crew.canceled}/{crew.blocks}"
+    + (if house.has_canceled_row { " {crew.canceled}" } else { "" })
     + " {length_text(crew.short + crew.ice_there)} {length_text(crew.short)} {length_text(crew.ice_there)}"
 }
 
