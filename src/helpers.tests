@@ -81,6 +81,16 @@ pub fn overlapping_entries(rows: [LongRow]) -> List<Entry> {
   })
 }
 
+// The rows fall in twelve minutes around a midnight, and half of the discards become requests. So
+// the line is long, and crews often leave it from the middle.
+pub fn crowded_entries(rows: [LongRow]) -> List<Entry> {
+  long_entries(rows).map(entry => Entry {
+    ..entry,
+    time: day - 6 + entry.time / (12 * hour) % 12,
+    kind: if entry.kind is :discarded and entry.line % 2 == 0 { :requested } else { entry.kind },
+  })
+}
+
 // Ama is left four blocks short until 07:00, and Kofi waits behind her.
 pub const short_morning = """
   time,event,blocks,crew

@@ -2,7 +2,8 @@
 import ./app { App }
 import ./clock { day, hour }
 import ./helpers {
-  LongLog, collected, discarded, long_entries, made, overlapping_entries, requested, screen_lines,
+  LongLog, collected, crowded_entries, discarded, long_entries, made, overlapping_entries,
+  requested, screen_lines,
 }
 import ./log { Entry }
 import ./model
@@ -18,7 +19,7 @@ fn listed(entries: [Entry], key: Str, columns: Int = 80) -> List<Text> {
 }
 
 test "every cell of every list is the model's" (rows: LongLog) {
-  entries = long_entries(rows)
+  entries = each(long_entries(rows), crowded_entries(rows))
   house = model.run(entries)
 
   // One more column leaves room for all of "doubtful", even beside a hundred days of lost time.

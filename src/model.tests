@@ -36,6 +36,21 @@ pub data Collection { row: Entry, unrequested: Int = 0, credited_to: Text? = non
 
 pub type Remark = unrequested(Int) | no_order(Int) | out_of_turn(Text) | long_wait | repeats(Int)
 
+pub data Day {
+  start: Int,
+  made: Int = 0,
+  collected: Int = 0,
+  discarded: Int = 0,
+  canceled: Int = 0,
+  lost: Int = 0,
+  short: Int = 0,
+  ice_there: Int = 0,
+}
+
+pub fn Day.figures(self) -> List<Int> {
+  [@made, @collected, @discarded, @canceled, @lost, @short, @ice_there]
+}
+
 pub data House {
   // The files, in the order that they were named.
   files: List<Text> = [],
@@ -54,6 +69,7 @@ pub data House {
   counts: Counts = Counts {},
   // The counts at the end of each minute so far.
   history: List<Counts> = [],
+  days: List<Day> = [],
   shortages: List<Shortage> = [],
   overdrafts: List<Overdraft> = [],
   collections: List<Collection> = [],
@@ -115,6 +131,7 @@ pub fn run(rows: [Entry], until: Int? = none) -> House {
 
 pub fn House.run_minute(edit self, minute: Int, rows: [Entry]) {
   @wait_a_minute()
+  if @days.is_empty() or minute % 1440 == 0 { @days.push(Day { start: minute - minute % 1440 }) }
   @rows.extend(rows)
   for row in rows {
     if row.kind is :made { @put_in(row) }
@@ -144,14 +161,18 @@ pub fn House.run_minute(edit self, minute: Int, rows: [Entry]) {
   @note_shortage(minute)
 }
 
+fn House.today(self) -> edit Day { @days[@days.size - 1] }
+
 // Charges the minute that has just gone by to everyone in line.
 fn House.wait_a_minute(edit self) {
   for place, is_short in @who_is_short() {
     if is_short {
       @line[place].short += 1
+      @today().short += 1
       @shortages[@shortages.size - 1].crew_minutes += 1
     } else {
       @line[place].ice_there += 1
+      @today().ice_there += 1
     }
   }
 }
@@ -159,6 +180,7 @@ fn House.wait_a_minute(edit self) {
 fn House.put_in(edit self, row: Entry) {
   for _ in 0..row.blocks {
     @counts.made += 1
+    @today().made += 1
     if @missing > 0 { @missing -= 1 } else { @ice.push(row.time) }
   }
 }
@@ -166,6 +188,7 @@ fn House.put_in(edit self, row: Entry) {
 fn House.take_out(edit self, row: Entry) {
   for _ in 0..row.blocks {
     if row.kind is :collected { @counts.collected += 1 } else { @counts.discarded += 1 }
+    if row.kind is :collected { @today().collected += 1 } else { @today().discarded += 1 }
     if @ice.is_empty() { @missing += 1 } else { _ = @ice.remove(0) }
     if @missing > 0 and @overdrafts.all(each => each.until is not none) {
       @overdrafts.push(Overdraft { row })
@@ -197,10 +220,13 @@ fn House.hand_over(edit self, row: Entry) {
 }
 
 fn House.cancel(edit self, minute: Int) {
+  was_short = @who_is_short()
   for block in @given_up.filter(block => block.row.time == minute) {
     place = @line.find_where(crew => crew.row == block.request) else panic("it's still owed")
     @line[place].needs -= 1
     @line[place].canceled += 1
+    @today().canceled += 1
+    if was_short[place] { @today().lost += 1 }
   }
 }
 

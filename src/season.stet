@@ -3,6 +3,7 @@ import ./clock { Minute }
 import ./flags { Flag }
 import ./ledger { Ledger, in_stock }
 import ./log { Entry }
+import ./losses
 import ./queue { Queue }
 import ./shortages { Shortage }
 import ./standings { Standing }
@@ -13,6 +14,8 @@ pub type Season {
   pub readonly standings: List<Standing>,
   pub readonly shortages: List<Shortage>,
   pub readonly flags: List<Flag>,
+  // For each of the ledger's cuts, whether it's a lost sale.
+  pub readonly is_lost: List<Bool>,
   // Whether any row is a canceled one, even if it cancels nothing.
   pub readonly has_cancellations: Bool,
 }
@@ -20,6 +23,7 @@ pub type Season {
   claim standings.are_from(@standings, @books, @line)
   claim shortages.are_from(@shortages, @books, @line)
   claim flags.are_from(@flags, @books)
+  claim losses.are_from(@is_lost, @books, @line)
 
 pub fn Season.new(take entries: List<Entry>) -> Season {
   require not entries.is_empty()
@@ -32,6 +36,7 @@ pub fn Season.new(take entries: List<Entry>) -> Season {
   Season {
     shortages: shortages.find(books, line, by_step),
     flags: flags.find(books, line, by_step),
+    is_lost: losses.find(books, line),
     has_cancellations: books.entries.any(entry => entry.kind is :canceled),
     books,
     line,

@@ -1,6 +1,7 @@
 // The owner's own cases of crews that give up, as the screens show them.
 import ./app { App }
 import ./curves { Pair }
+import ./days { Figure }
 import ./helpers { screen_lines, season_of }
 
 // Each row is on Monday 3 August 2026, unless it begins with its day, as in "04 05:00,made,1,".
@@ -16,6 +17,10 @@ fn Season.listed(self, key: Str) -> List<Text> {
   var app = App.new(self)
   lines = screen_lines(edit app, self, (80, 24), key)
   if app.page is :chart { [] } else { lines[2..lines.size - 1].filter(line => line != "") }
+}
+
+fn Season.canceled_and_lost(self, index: Size = 0) -> (Int, Int) {
+  (Figure.canceled.on_day(self, index), Figure.lost.on_day(self, index))
 }
 
 // The boats' chart, with the cursor at this time on Monday.
@@ -43,6 +48,7 @@ test "a crew that cancels the rest of its order doesn't spoil the next days' wai
     "(no name) Wed 5 Aug 05:00 10/10 0 10m 0m 10m",
   ]
   expect season.flags.is_empty()
+  expect season.canceled_and_lost() == (2, 0)
 }
 
 test "a crew that gives up keeps its wait and its shortage, and holds up the crew behind" {
@@ -64,6 +70,7 @@ test "a crew that gives up keeps its wait and its shortage, and holds up the cre
   expect Pair.boats.waiting_since(season, monday_at("05:59")) == monday_at("04:00")
   expect Pair.boats.waiting_since(season, monday_at("06:00")) == monday_at("04:30")
   expect season.flags.is_empty()
+  expect season.canceled_and_lost() == (30, 30)
 }
 
 test "a collection passes over blocks that are canceled later" {
@@ -83,6 +90,7 @@ test "a collection passes over blocks that are canceled later" {
   expect screen.contains("Ama Mon 3 Aug 05:00 0/10 0 30m 0m 30m")
   expect screen.contains("requested ⠒⠒ collected or canceled")
   expect season.flags.is_empty()
+  expect season.canceled_and_lost() == (10, 0)
 }
 
 test "a crew that cancels part of its order waits on for the rest" {
@@ -103,6 +111,7 @@ test "a crew that cancels part of its order waits on for the rest" {
     "Kofi Mon 3 Aug 04:30 10/10 0 2h 40m 2h 30m 10m",
   ]
   expect season.flags.is_empty()
+  expect season.canceled_and_lost() == (12, 12)
 }
 
 test "a crew that asks and gives up in one minute has an order, and causes no shortage" {
@@ -117,6 +126,7 @@ test "a crew that asks and gives up in one minute has an order, and causes no sh
   expect season.listed("o")
     == ["Yaw Mon 3 Aug 05:00 0/20 20 0m 0m 0m", "Esi Mon 3 Aug 06:00 0/4 4 0m 0m 0m"]
   expect season.shortages.is_empty() and season.flags.is_empty()
+  expect season.canceled_and_lost() == (24, 20)
 }
 
 test "a cancellation takes the latest request first, and any excess is only flagged" {
@@ -140,6 +150,7 @@ test "a cancellation takes the latest request first, and any excess is only flag
     "Tue 4 Aug 06:00 8 No order for 3 canceled blocks (log.csv)",
     "Tue 4 Aug 06:00 9 No order for 1 canceled block (log.csv)",
   ]
+  expect season.canceled_and_lost(1) == (10, 0)
 }
 
 test "the screens speak of cancellations just when the logs have such a row" {
