@@ -108,6 +108,8 @@ pub fn App.go_to_listed(edit self, season: Season, listing: Listing) {
   @page = :chart
   @traced = none
   if listing is :flags { @chosen_flag = @row }
-  @window.jump_to(listing.time_of(season, @row))
+  minute = listing.time_of(season, @row)
+  if listing is :days { return @window.show_day(minute) }
+  @window.jump_to(minute)
   @window.zoom_to(min(@window.span, clock.day))
 }

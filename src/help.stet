@@ -8,7 +8,8 @@ const keys = [
   ("PgUp PgDn", "scroll half a screen", "b", "back to when the stock began falling"),
   ("Home End", "start, end of the logs", "Tab", "swap the ice's and the boats' curves"),
   ("1 2 3 4", "season, month, week, day", "s o f", "list shortages, orders, flags"),
-  ("5", "that day's morning", "q", "quit"),
+  ("5", "that day's morning", "d", "list the days, and what each cost"),
+  ("q", "quit", "", ""),
 ]
 
 const reading = [

@@ -1,6 +1,7 @@
-// Pages that list every shortage, order or flag. Each row leads to its minute on the chart.
+// Pages that list every shortage, order, flag or day. Each row leads to its minute on the chart.
 import extra/term_ui as ui
 import ./clock { Minute, length_text, moment_text }
+import ./days { Figure }
 import ./readout
 import ./season { Season }
 import ./styles
@@ -9,6 +10,7 @@ pub table Listing | title: Str {
   shortages       | "Shortages"
   orders          | "Orders"
   flags           | "Flags"
+  days            | "Days"
 }
 
 pub fn Listing.size(self, season: Season) -> Size {
@@ -16,6 +18,7 @@ pub fn Listing.size(self, season: Season) -> Size {
     :shortages => season.shortages.size
     :orders => season.line.orders.size
     :flags => season.flags.size
+    :days => days.count(season)
   }
 }
 
@@ -24,6 +27,7 @@ pub fn Listing.time_of(self, season: Season, row: Size) -> Minute {
     :shortages => season.shortages[row].start
     :orders => season.line.orders[row].time
     :flags => season.flags[row].entry.time
+    :days => days.start(season, row)
   }
 }
 
@@ -34,6 +38,7 @@ pub fn Listing.row_near(self, season: Season, cursor: Minute) -> Size {
     :orders =>
       season.line.waiting_at(season.books, cursor).first() else (season.line.placed_by(cursor) - 1)
     :flags => 0
+    :days => (cursor - days.start(season, 0)) / clock.day
   }
 
   max(row, 0)
@@ -63,7 +68,28 @@ fn Listing.columns(self, season: Season) -> List<ui.TableColumn> {
       number_column("Line"),
       ui.TableColumn { title: "What to check", width: :fill },
     ]
+    :days => [ui.TableColumn { title: "Day", width: :fixed("Mon 30 Aug".size) }]
+      + Figure.all.map(figure => day_column(season, figure))
   }
+}
+
+// The width is fixed, so that the line of totals can match it. No day's figure is above the total.
+// A time is rounded up to 23h 59m, since "1d 23h 00m" is longer than "2d 0h 00m".
+fn day_column(season: Season, figure: Figure) -> ui.TableColumn {
+  total = figure.in_all(season)
+  widest = figure_text(
+    figure,
+    if figure.is_time { (total + 1).round_up(clock.day) - 1 } else { total },
+  ).size
+  ui.TableColumn {
+    title: figure.title,
+    width: :fixed(max(widest, figure.title.size)),
+    align: :right,
+  }
+}
+
+fn figure_text(figure: Figure, amount: Int) -> Text {
+  if figure.is_time { length_text(amount) } else { amount.with_commas() }
 }
 
 fn Listing.cells(self, season: Season, row: Size) -> List<Text> {
@@ -96,6 +122,8 @@ fn Listing.cells(self, season: Season, row: Size) -> List<Text> {
         "{readout.problem_text(flag)} ({flag.entry.file})",
       ]
     }
+    :days => [clock.day_text(days.start(season, row))]
+      + Figure.all.map(figure => figure_text(figure, figure.on_day(season, row)))
   }
 }
 
@@ -107,8 +135,21 @@ pub fn show(listing: Listing, season: Season, selected: Size) -> Size {
 
   // A long wait is slow to measure, so a row's cells are worked out together, once.
   var cells_by_row = Map<Size, List<Text>>()
-  ui.table_list(listing.name, columns, count, selected, (row, column) => {
+  chosen = ui.table_list(listing.name, columns, count, selected, (row, column) => {
     cells = cells_by_row.get_or_insert_by(row, () => listing.cells(season, row))
     ui.label(cells[column], align: columns[column].align)
+  })
+
+  if listing is :days { season_totals(season, columns) }
+  chosen
+}
+
+// This is below the list and not in it, so that it doesn't scroll away.
+fn season_totals(season: Season, columns: [ui.TableColumn]) {
+  cells = ["All"] + Figure.all.map(figure => figure_text(figure, figure.in_all(season)))
+  ui.row(height: :fixed(1), gap: 1, () => {
+    for index, column in columns {
+      ui.label(cells[index], style: styles.strong, align: column.align, width: column.width)
+    }
   })
 }

@@ -13,7 +13,7 @@ import ./words
 fn listed(entries: [Entry], key: Str, columns: Int = 80) -> List<Text> {
   season = Season.new(copy entries)
   var app = App.new(season)
-  lines = screen_lines(edit app, season, (columns, 3 * entries.size + 7), key)
+  lines = screen_lines(edit app, season, (columns, 3 * entries.size + 9), key)
   if app.page is :chart { return [] }
   lines[2..lines.size - 1].filter(line => line != "")
 }
@@ -26,12 +26,22 @@ test "every cell of every list is the model's" (rows: LongLog) {
   expect listed(entries, "s", 81) == house.shortages.map(each => words.shortage(each))
   expect listed(entries, "o") == house.crews().map(crew => words.order(house, crew))
   expect listed(entries, "f") == words.flags(house).map(flag => flag.in_list())
+  expect listed(entries, "d") == words.days(house)
 }
 
 test "repeats are listed among the other flags, and change no wait" (rows: LongLog) {
   entries = overlapping_entries(rows)
   expect listed(entries, "f") == words.flags(model.run(entries)).map(flag => flag.in_list())
   expect listed(entries, "o") == listed(entries.map(entry => Entry { ..entry, file: "log" }), "o")
+}
+
+test "a day's time isn't cut off when it takes more room than the season's" {
+  entries = [requested(hour / 2, 1), requested(hour / 2, 1), made(day + hour / 2, 0)]
+  expect listed(entries, "d") == [
+    "Thu 1 Jan 0 0 0 0 0 1d 23h 00m 0m",
+    "Fri 2 Jan 0 0 0 0 0 1h 00m 0m",
+    "All 0 0 0 0 0 2d 0h 00m 0m",
+  ]
 }
 
 test "ten days of lost time aren't cut off" {

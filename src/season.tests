@@ -160,3 +160,46 @@ test "the screens speak of cancellations just when the logs have such a row" {
   with_one = august(["05:00,requested,4,Ama", "06:00,canceled,0,"]).screen_at("05:00")
   expect with_one.contains("Blocks Canceled Waited") and with_one.contains("collected or canceled")
 }
+
+fn four_days() -> Season {
+  august([
+    "20:00,made,10,",
+    "21:00,discarded,4,",
+    "23:00,requested,10,Ama",
+    "23:30,requested,5,Kofi",
+    "04 01:00,canceled,5,Kofi",
+    "04 02:00,made,20,",
+    "04 02:20,collected,10,Ama",
+    "06 09:00,discarded,16,",
+  ])
+}
+
+test "d lists every day, with its waits split at midnight, and the season's totals" {
+  season = four_days()
+  var app = App.new(season)
+  expect screen_lines(edit app, season, (80, 24), "d")[1]
+    == "Day Made Collected Discarded Canceled Lost Ice short Ice there"
+  expect season.listed("d") == [
+    "Mon 3 Aug 10 0 4 0 0 1h 30m 0m",
+    "Tue 4 Aug 20 10 0 5 5 3h 00m 20m",
+    "Wed 5 Aug 0 0 0 0 0 0m 0m",
+    "Thu 6 Aug 0 0 16 0 0 0m 0m",
+    "All 30 10 20 5 5 4h 30m 20m",
+  ]
+  expect season.flags.is_empty()
+}
+
+test "the days open at the cursor's, and Enter shows all of one, from its first minute in the logs" {
+  season = four_days()
+  var app = App.new(season)
+  _ = screen_lines(edit app, season, (80, 24), "gd\r")
+  expect app.window.cursor == monday_at("20:00")
+
+  // However far she had zoomed in.
+  screen = screen_lines(edit app, season, (80, 24), "+++d\x1b[B\r")
+  expect app.window.cursor == monday_at("00:00") + clock.day
+  expect screen[0].contains("Tue 4 Aug 2026, 00:00–23:59")
+
+  expect screen_lines(edit app, season, (80, 24), "Gd\r")
+    .any(line => line.starts_with("Thu 6 Aug 00:00"))
+}

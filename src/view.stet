@@ -35,11 +35,12 @@ pub fn show(edit app: App, season: Season) {
   if is_typed("s") { app.open_list(season, :shortages) }
   if is_typed("o") { app.open_list(season, :orders) }
   if is_typed("f") { app.open_list(season, :flags) }
+  if is_typed("d") { app.open_list(season, :days) }
   if is_typed("q") { ui.quit() }
 }
 
 table key_hints(page: Page) -> Str {
-  :chart   => "? help  ←→ move  ↑↓ zoom  n p shortage  b trace  Tab curves  s o f lists  q quit"
+  :chart   => "? help  ←→ move  ↑↓ zoom  n p shortage  b trace  Tab swap  s o f d lists  q quit"
   :list(_) => "↑↓ choose  Enter show on the chart  Esc back  q quit"
   :help    => "Esc back  q quit"
 }

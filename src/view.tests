@@ -109,6 +109,17 @@ test "the lists have every shortage and every order, and Enter goes to one" {
   expect screen_after("o{up}\x1b").contains("Tue 4 Aug 07:30 Stock 21")
 }
 
+test "the days' totals stay in sight, each under its column" {
+  season = season_of("{short_morning}\n2026-12-01 05:00,made,12000,")
+  var app = App.new(season), session = ui.Session.new((80, 24))
+  session.send_keys(each("d", "gd"))
+  screen = render(edit session, edit app, season)
+  expect screen.lines()[1]
+    == "Day          Made Collected Discarded Canceled Lost Ice short Ice there"
+  expect screen.lines()[22]
+    == "All        12,050        27         2        0    0    3h 00m    1h 15m"
+}
+
 test "a shortage that rests on a negative stock is called doubtful" {
   overdrawn = "{short_morning}\n2026-08-04 06:30,discarded,1,"
   expect screen_after("p", overdrawn).contains("Doubtful shortage 1 of 1")
@@ -118,6 +129,8 @@ test "a shortage that rests on a negative stock is called doubtful" {
 test "? explains the chart, and Esc goes back to it" {
   expect screen_after("?").contains("back to when the stock began falling")
   expect screen_after("?").contains("a mistake in the logs.")
+  expect screen_after("?").contains("d list the days, and what each cost")
+  expect screen_after("").ends_with("s o f d lists q quit")
   expect screen_after("?\x1b") == screen_after("")
 }
 
@@ -167,7 +180,10 @@ test "the largest rows, at the ends of the calendar, can be browsed" {
     5000-01-01 00:00,collected,4294967295,Esi
     9999-12-31 23:59,made,4294967295,
     """
-  screen = screen_after(each("", "5l]+++", "g5h[4b", "g.-\t", "o\r", "s\r", "f\r"), extremes)
+  screen = screen_after(
+    each("", "5l]+++", "g5h[4b", "g.-\t", "o\r", "s\r", "f\r", "d\r", "gd\r"),
+    extremes,
+  )
   expect screen.contains("is impossible") and not screen.contains("\x1b")
 }
 

@@ -114,6 +114,13 @@ pub fn Window.zoom_out(edit self) {
   @zoom_to(zoom_spans.first_where(span => span > @span) else @whole_span())
 }
 
+// Shows the day that begins at this midnight, with the cursor as early in it as the logs allow.
+pub fn Window.show_day(edit self, midnight: Minute) {
+  claim @cursor == midnight.clamp(@first, @last)
+
+  @place(midnight, day, midnight)
+}
+
 // Shows the morning of the cursor's day, and brings the cursor into it.
 pub fn Window.show_morning(edit self) {
   start = clock.start_of_day(@cursor) + morning_start

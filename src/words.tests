@@ -83,6 +83,19 @@ pub fn explanation(shortages: [Shortage], index: Int) -> List<Text> {
   ]
 }
 
+// The list of days, and its line of totals.
+pub fn days(house: House) -> List<Text> {
+  rows = house.days.map(each => each.figures())
+  totals = List.filled_by(7, column => rows.sum(row => row[column]))
+  house.days.map(each => day_row(clock.day_text(each.start), each.figures()))
+    + [day_row("All", totals)]
+}
+
+fn day_row(name: Str, figures: [Int]) -> Text {
+  counts = figures[..5].map(blocks => blocks.with_commas()).join(" ")
+  "{name} {counts} {length_text(figures[5])} {length_text(figures[6])}"
+}
+
 // A row of the list of shortages.
 pub fn shortage(each: Shortage) -> Text {
   length = each.finish.map(finish => length_text(finish - each.start)) else "not over"
