@@ -28,7 +28,7 @@ const crews = [
   "Travel And See",
 ]
 
-data Crew { name: Text, needs: Int }
+data Crew { name: Text, needs: Int, leaves_at: Minute }
 
 type Harbor {
   rng: random.Rng,
@@ -49,6 +49,7 @@ pub fn entries() -> List<Entry> {
       harbor.run_plant(date, now)
       harbor.take_request(date, now)
       harbor.serve(now)
+      harbor.give_up(now)
     }
   }
 
@@ -94,7 +95,14 @@ fn Harbor.take_request(edit self, date: Int, now: Minute) {
   is_open = clock.date_of(now).weekday() != 2 and 4 * hour <= now % day < 10 * hour
   if not is_open or @rng.below(100) >= demand(date) { return }
 
-  crew = Crew { name: crews[@arrivals * 7 % crews.size], needs: 6 + @rng.below(13) }
+  // Most crews will wait all day, but one in four has a tide to catch.
+  patience = if @arrivals % 4 == 0 { 2 * hour } else { day }
+  crew = Crew {
+    name: crews[@arrivals * 7 % crews.size],
+    needs: 6 + @rng.below(13),
+    leaves_at: now + patience,
+  }
+
   @arrivals += 1
   @record(now, :requested, crew.needs, crew.name)
   if @line.is_empty() { @hatch_free_at = now + tick * (1 + @rng.below(4)) }
@@ -103,7 +111,14 @@ fn Harbor.take_request(edit self, date: Int, now: Minute) {
 
 fn Harbor.serve(edit self, now: Minute) {
   if now < @hatch_free_at or @stock == 0 { return }
-  crew = @line.pop_front() else return
+  var crew = @line.pop_front() else return
+
+  // Now and then a crew finds that it has no room for all that it asked for.
+  if @entries.size % 50 == 0 and crew.needs > 2 {
+    @record(now, :canceled, 2, crew.name)
+    crew.needs -= 2
+  }
+
   blocks = min(crew.needs, @stock)
   @stock -= blocks
   @record(now, :collected, blocks, crew.name)
@@ -111,4 +126,12 @@ fn Harbor.serve(edit self, now: Minute) {
   if blocks < crew.needs {
     @line.push_front(Crew { ..crew, needs: crew.needs - blocks })
   }
+}
+
+fn Harbor.give_up(edit self, now: Minute) {
+  for crew in @line.filter(crew => crew.leaves_at <= now) {
+    @record(now, :canceled, crew.needs, crew.name)
+  }
+
+  @line.retain(crew => crew.leaves_at > now)
 }
