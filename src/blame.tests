@@ -41,7 +41,7 @@ test "each minute of each wait is blamed as the model blames it" (rows: List<Row
   var house = model.House.new(entries_of(rows))
   for minute in 0..=last_minute {
     house.run_minute(minute, entries_of(rows).filter(row => row.time == minute))
-    blamed = line.waiting_at(books, minute).map(place => {
+    blamed = line.waiting_at(books, minute, line.orders.size).map(place => {
       wait_at(books, line, by_step, place, minute + 1).short
         > wait_at(books, line, by_step, place, minute).short
     })

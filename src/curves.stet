@@ -39,7 +39,7 @@ pub fn Pair.lower(self, totals: Totals) -> Int {
 pub fn Pair.waiting_since(self, season: Season, minute: Minute) -> Minute? {
   match self {
     :ice => queue.oldest_ice(season.books, minute)
-    :boats => season.line.waiting_at(season.books, minute)
+    :boats => season.line.waiting_at(season.books, minute, most: 1)
       .first()
       .map(place => season.line.orders[place].time)
   }

@@ -107,8 +107,20 @@ pub spec fn are_endings(endings: [Ending], orders: [Order]) -> Bool {
     }
 }
 
-pub type Queue { pub readonly orders: List<Order>, pub readonly endings: List<Ending> }
-  claim is_in_line(@orders) and are_endings(@endings, @orders)
+// For each order, a time by which it and all those ahead of it have ended. The list stops at the
+// first order that's still open when the logs end.
+spec fn are_cleared(times: [Minute], orders: [Order]) -> Bool {
+  times.size <= orders.size and every j, time in times {
+    every i in 0..=j { orders[i].has_ended(time) }
+  }
+}
+
+pub type Queue {
+  pub readonly orders: List<Order>,
+  pub readonly endings: List<Ending>,
+  cleared: List<Minute>,
+}
+  claim is_in_line(@orders) and are_endings(@endings, @orders) and are_cleared(@cleared, @orders)
 
 spec fn kept_in(orders: [Order]) -> Int { orders.sum(order => Int(order.kept)) }
 
@@ -180,7 +192,19 @@ pub fn Queue.new(books: Ledger) -> Queue {
     kept_so_far += kept
   }
 
-  Queue { endings: endings_of(orders), orders }
+  Queue { endings: endings_of(orders), cleared: clearing_times(orders), orders }
+}
+
+fn clearing_times(orders: [Order]) -> List<Minute> {
+  claim are_cleared(result, orders)
+
+  var times = List<Minute>()
+  for order in orders {
+    ended = order.ended else break
+    times.push(max(ended, times.last() else ended))
+  }
+
+  times
 }
 
 // Waits that end in the same minute stay in the order of the line.
@@ -252,15 +276,29 @@ pub fn Queue.ended_by(self, minute: Minute) -> Size {
   @endings.partition_point(ending => ending.time <= minute)
 }
 
-// The places of the orders that have been placed and still need ice, earliest first.
-pub fn Queue.waiting_at(self, books: Ledger, minute: Minute) -> List<Size> {
+// Whether the order has been placed, and is still owed some blocks.
+pub spec fn Order.is_waiting(self, books: Ledger, minute: Int) -> Bool {
+  @time <= minute and @still_needs(books, minute) > 0
+}
+
+pub fn Queue.waiting_count(self, books: Ledger, minute: Minute) -> Int {
   proved require @is_from(books)
-  claim result == range_list(0, @orders.size).filter(place => {
-    @orders[place].time <= minute and @orders[place].still_needs(books, minute) > 0
-  })
+  claim result == @orders.count(order => order.is_waiting(books, minute))
+
+  @placed_by(minute) - @ended_by(minute)
+}
+
+// The places of the first `most` orders that are waiting.
+pub fn Queue.waiting_at(self, books: Ledger, minute: Minute, most: Size) -> List<Size> {
+  proved require @is_from(books)
+  claim result
+    == range_list(0, @orders.size)
+      .filter(place => @orders[place].is_waiting(books, minute))
+      .first_items(most)
 
   var places = List<Size>()
-  for place in 0..@placed_by(minute) {
+  for place in @cleared.partition_point(time => time <= minute)..@placed_by(minute) {
+    if places.size == most { break }
     if not @orders[place].has_ended(minute) { places.push(place) }
   }
 

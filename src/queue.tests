@@ -5,7 +5,7 @@ import ./model
 
 fn line_at(books: Ledger, minute: Minute) -> List<Text> {
   queue = Queue.new(books)
-  queue.waiting_at(books, minute)
+  queue.waiting_at(books, minute, queue.orders.size)
     .map(place => queue.orders[place])
     .map(order => "{order.crew} {order.received(books.at(minute))}/{order.blocks}")
 }
@@ -65,7 +65,7 @@ test "the line and the oldest ice match the model's" (rows: List<Row>) {
   for minute in 0..=last_minute {
     house.run_minute(minute, entries_of(rows).filter(row => row.time == minute))
     expect oldest_ice(books, minute) == house.ice.first()
-    expect queue.waiting_at(books, minute)
+    expect queue.waiting_at(books, minute, queue.orders.size)
         .map(place => queue.orders[place])
         .map(
           order => (

@@ -61,9 +61,10 @@ fn headline(season: Season, cursor: Minute) -> List<Run> {
     runs += [gap, Run { text: "Oldest ice {length_text(cursor - made_at)}", style: styles.ice }]
   }
 
-  waiting = season.line.waiting_at(season.books, cursor)
-  first = waiting.first() else return runs + [gap, Run { text: "Nobody waiting" }]
-  text = "{waiting.size} waiting, up to {length_text(cursor - season.line.orders[first].time)}"
+  first = season.line.waiting_at(season.books, cursor, most: 1).first()
+    else return runs + [gap, Run { text: "Nobody waiting" }]
+  count = season.line.waiting_count(season.books, cursor)
+  text = "{count} waiting, up to {length_text(cursor - season.line.orders[first].time)}"
   runs + [gap, Run { text, style: styles.waiting }]
 }
 
@@ -115,8 +116,7 @@ fn explain_shortage(season: Season, index: Size) {
 // Lists the line from its front. Any rows left over go to the waits that ended last.
 fn nearby_orders(season: Season, cursor: Minute, rows: Size) {
   if rows < 2 { return }
-  waiting = season.line.waiting_at(season.books, cursor)
-  front = waiting.first_items(rows - 1)
+  front = season.line.waiting_at(season.books, cursor, most: rows - 1)
   ended = season.line.endings[..season.line.ended_by(cursor)].last_items(rows - 1 - front.size)
 
   places = ended.map(ending => ending.place) + front
