@@ -25,30 +25,25 @@ pub spec fn to_be_canceled(cuts: [Cut], minute: Int) -> Int {
 
 // Whether the cut joins a canceled row to a request that had been made by then.
 pub spec fn Cut.is_from(self, entries: [Entry]) -> Bool {
-  entries.get(@row) is some(cancellation)
-    and entries.get(@request) is some(request)
-    and cancellation.kind is :canceled
-    and request.kind is :requested
-    and request.time == @asked <= @time == cancellation.time
-    and @blocks > 0
+  @row < entries.size
+    and @request < entries.size
+    and entries[@row].kind is :canceled
+    and entries[@request].kind is :requested
+    and entries[@request].time == @asked <= @time == entries[@row].time
+    and 0 < @blocks <= entries[@request].blocks
+}
+
+pub spec fn is_in_time_order(cuts: [Cut]) -> Bool {
+  every j in 0..cuts.size {
+    every i in 0..j { cuts[i].time <= cuts[j].time }
+  }
 }
 
 pub spec fn are_from(cuts: [Cut], entries: [Entry]) -> Bool {
-  in_time_order = every j in 0..cuts.size {
-    every i in 0..j { cuts[i].time <= cuts[j].time }
-  }
-
   // No row cancels more than it says, and no request loses more than it asked for.
-  in_time_order
+  is_in_time_order(cuts)
     and every cut in cuts { cut.is_from(entries) }
     and every row, entry in entries { cut_in(cuts, row) <= entry.blocks }
-}
-
-// `by_row` has `cut_in` for each of the entries.
-pub data Cancellations { cuts: List<Cut>, by_row: List<u32> }
-
-pub spec fn are_sums(by_row: [u32], cuts: [Cut], entries: [Entry]) -> Bool {
-  by_row.size == entries.size and every row, blocks in by_row { blocks == cut_in(cuts, row) }
 }
 
 // The order in which a minute's rows take effect on a crew's requests.
@@ -59,50 +54,111 @@ table turn(kind: Kind) -> Int {
   :made or :discarded => 3
 }
 
-// The part of a request that its crew has neither collected nor canceled.
-data Open { request: Size, blocks: u32 }
+pub fn find(entries: [Entry]) -> List<Cut> {
+  claim are_from(result, entries)
 
-pub fn Cancellations.new(entries: [Entry]) -> Cancellations {
-  claim are_from(result.cuts, entries) and are_sums(result.by_row, result.cuts, entries)
+  if not entries.any(entry => entry.kind is :canceled) { return [] }
 
-  var found = Cancellations { cuts: [], by_row: List.filled(entries.size, u32(0)) }
-  if not entries.any(entry => entry.kind is :canceled) { return found }
+  // `unmatched` has each row's blocks that haven't been paired with another row's.
+  var cuts = List<Cut>(), unmatched = entries.map(entry => entry.blocks)
+  var requests_by_crew = Map<Text, Deque<Size>>()
+  rows = List
+    .filled_by(entries.size, row => Size(row))
+    .sorted_by(row => (entries[row].time, turn(entries[row].kind)))
+  for at, row in rows {
+    invariant are_matched(cuts, unmatched, entries)
+    invariant at == rows.size or every cut in cuts { cut.time <= entries[rows[at]].time }
+    invariant at == rows.size or every _, requests in requests_by_crew {
+      were_made_by(requests, entries, entries[rows[at]].time)
+    }
 
-  var open_by_crew = Map<Text, Deque<Open>>()
-  rows = List.filled_by(entries.size, row => row)
-  for row in rows.sorted_by(row => (entries[row].time, turn(entries[row].kind))) {
     entry = entries[row]
-    if entry.kind is :made | :discarded or entry.blocks == 0 { continue }
-    edit open = open_by_crew.get_or_insert(unicode.name_key(entry.crew), Deque())
-    if entry.kind is :requested { open.push_back(Open { request: row, blocks: entry.blocks }) }
-    if entry.kind is :collected { use_up_earliest(edit open, entry.blocks) }
-    if entry.kind is :canceled { found.cut_latest(edit open, entries, row) }
+    if entry.kind is :made | :discarded { continue }
+    edit requests = requests_by_crew.get_or_insert(unicode.name_key(entry.crew), Deque())
+    if entry.kind is :requested { requests.push_back(row) }
+    if entry.kind is :collected { use_up_earliest(edit requests, edit unmatched, row) }
+    if entry.kind is :canceled {
+      cut_latest(edit cuts, edit requests, edit unmatched, entries, row)
+    }
   }
 
-  found
+  cuts
 }
 
-fn use_up_earliest(edit open: Deque<Open>, blocks: u32) {
-  var left = blocks
-  while left > 0 and open.pop_front() is some(earliest) {
-    used = min(left, earliest.blocks)
-    left -= used
-    if used < earliest.blocks {
-      open.push_front(Open { ..earliest, blocks: earliest.blocks - used })
+spec fn are_matched(cuts: [Cut], unmatched: [u32], entries: [Entry]) -> Bool {
+  unmatched.size == entries.size
+    and is_in_time_order(cuts)
+    and every cut in cuts { cut.is_from(entries) }
+    and every row, entry in entries { 0 <= cut_in(cuts, row) <= entry.blocks - unmatched[row] }
+}
+
+spec fn were_made_by(requests: Deque<Size>, entries: [Entry], minute: Int) -> Bool {
+  every row in requests {
+    row < entries.size and entries[row].kind is :requested and entries[row].time <= minute
+  }
+}
+
+fn use_up_earliest(edit requests: Deque<Size>, edit unmatched: List<u32>, row: Size) {
+  claim unmatched.size == old unmatched.size
+    and every i, blocks in unmatched { blocks <= (old unmatched)[i] }
+  claim every request in requests { (old requests).has(request) }
+
+  while unmatched[row] > 0 and requests.first() is some(request) {
+    if pair_off(edit unmatched, row, request) == 0 { requests.pop_front() }
+  }
+}
+
+fn cut_latest(
+  edit cuts: List<Cut>,
+  edit requests: Deque<Size>,
+  edit unmatched: List<u32>,
+  entries: [Entry],
+  row: Size,
+) {
+  proved require row < entries.size and entries[row].kind is :canceled
+  spec time = entries[row].time
+  proved require are_matched(cuts, unmatched, entries) and were_made_by(requests, entries, time)
+  proved require every cut in cuts { cut.time <= time }
+  claim are_matched(cuts, unmatched, entries) and were_made_by(requests, entries, time)
+  claim every cut in cuts { cut.time <= time }
+
+  while unmatched[row] > 0 and requests.last() is some(request) {
+    invariant are_matched(cuts, unmatched, entries) and were_made_by(requests, entries, time)
+    invariant every cut in cuts { cut.time <= time }
+
+    blocks = pair_off(edit unmatched, row, request)
+    if blocks == 0 {
+      requests.pop_back()
+    } else {
+      cuts.push(Cut { row, time: entries[row].time, request, asked: entries[request].time, blocks })
     }
   }
 }
 
-fn Cancellations.cut_latest(edit self, edit open: Deque<Open>, entries: [Entry], row: Size) {
-  entry = entries[row]
-  while @by_row[row] < entry.blocks and open.pop_back() is some(latest) {
-    request = latest.request
-    blocks = min(entry.blocks - @by_row[row], latest.blocks)
-    @cuts.push(Cut { row, time: entry.time, request, asked: entries[request].time, blocks })
-    @by_row[row] += blocks
-    @by_row[request] += blocks
-    if blocks < latest.blocks {
-      open.push_back(Open { request, blocks: latest.blocks - blocks })
-    }
+// Pairs as many blocks as these two rows both have left, and returns how many.
+fn pair_off(edit unmatched: List<u32>, row: Size, request: Size) -> u32 {
+  blocks = min(unmatched[row], unmatched[request])
+  unmatched[row] -= blocks
+  unmatched[request] -= blocks
+  blocks
+}
+
+// Whether `by_row` has `cut_in` for each of the entries.
+pub spec fn are_sums(by_row: [u32], cuts: [Cut], entries: [Entry]) -> Bool {
+  by_row.size == entries.size and every row, blocks in by_row { blocks == cut_in(cuts, row) }
+}
+
+pub fn blocks_by_row(cuts: [Cut], entries: [Entry]) -> List<u32> {
+  proved require are_from(cuts, entries)
+  claim are_sums(result, cuts, entries)
+
+  var by_row = List.filled(entries.size, u32(0))
+  for at, cut in cuts {
+    invariant are_sums(by_row, cuts[..at], entries)
+
+    by_row[cut.row] += cut.blocks
+    by_row[cut.request] += cut.blocks
   }
+
+  by_row
 }

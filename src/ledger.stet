@@ -1,5 +1,5 @@
 // The running totals, which are the heights of the cumulative curves at any minute.
-import ./cancellations { Cancellations, Cut, blocks_canceled, to_be_canceled }
+import ./cancellations { Cut, blocks_canceled, to_be_canceled }
 import ./clock { Minute }
 import ./log { Entry, Kind }
 
@@ -118,9 +118,10 @@ pub fn Ledger.new(take entries: List<Entry>) -> Ledger {
   claim keeps_ties(result.entries, old entries, (a, b) => a.time < b.time)
 
   entries.sort_by_int(entry => entry.time)
-  Cancellations { cuts, by_row } = Cancellations.new(entries)
-  steps = running_totals(entries, cuts, by_row)
-  Ledger { entries, cuts, cut_by_row: by_row, steps }
+  cuts = cancellations.find(entries)
+  cut_by_row = cancellations.blocks_by_row(cuts, entries)
+  steps = running_totals(entries, cuts, cut_by_row)
+  Ledger { entries, cuts, cut_by_row, steps }
 }
 
 fn running_totals(entries: [Entry], cuts: [Cut], cut_by_row: [u32]) -> List<Step> {
@@ -152,9 +153,12 @@ fn running_totals(entries: [Entry], cuts: [Cut], cut_by_row: [u32]) -> List<Step
     invariant totals.requested == all_logged(entries[..index], :requested)
     invariant totals.collected == all_logged(entries[..index], :collected)
     invariant totals.discarded == all_logged(entries[..index], :discarded)
+    invariant totals.canceled == cut_by_rows_before(cuts, index)
+    invariant never_canceled == totals.requested - cut_from_rows_before(cuts, index)
     invariant index == entries.size
       or totals.unrequested == unrequested(entries, cuts, entries[index].time - 1)
 
+    proof one_more_row(entries, cuts, index)
     match entry.kind {
       :made => totals.made += entry.blocks
       :requested => {
@@ -172,6 +176,7 @@ fn running_totals(entries: [Entry], cuts: [Cut], cut_by_row: [u32]) -> List<Step
       proof logged_is_prefix(entries, index + 1, entry.time, :requested)
       proof logged_is_prefix(entries, index + 1, entry.time, :collected)
       proof logged_is_prefix(entries, index + 1, entry.time, :discarded)
+      proof cuts_are_prefix(entries, cuts, index + 1, entry.time)
       proof if index + 1 < entries.size {
         nothing_changes(entries, cuts, entry.time, entries[index + 1].time - 1)
       }
@@ -195,6 +200,32 @@ proof fn logged_is_prefix(entries: [Entry], count: Int, until: Int, kind: Kind) 
   if entries.size > 0 {
     logged_is_prefix(entries[..entries.size - 1], min(count, entries.size - 1), until, kind)
   }
+}
+
+spec fn cut_by_rows_before(cuts: [Cut], row: Int) -> Int {
+  cuts.sum(cut => if cut.row < row { cut.blocks } else { 0 })
+}
+
+spec fn cut_from_rows_before(cuts: [Cut], row: Int) -> Int {
+  cuts.sum(cut => if cut.request < row { cut.blocks } else { 0 })
+}
+
+proof fn one_more_row(entries: [Entry], cuts: [Cut], row: Int) {
+  require 0 <= row < entries.size and every cut in cuts { cut.is_from(entries) }
+
+  spec blocks = cancellations.cut_in(cuts, row)
+  claim cut_by_rows_before(cuts, row + 1)
+    == cut_by_rows_before(cuts, row) + if entries[row].kind is :canceled { blocks } else { 0 }
+  claim cut_from_rows_before(cuts, row + 1)
+    == cut_from_rows_before(cuts, row) + if entries[row].kind is :requested { blocks } else { 0 }
+}
+
+proof fn cuts_are_prefix(entries: [Entry], cuts: [Cut], count: Int, until: Int) {
+  require every cut in cuts { cut.is_from(entries) }
+  require every i in 0..entries.size { (entries[i].time <= until) == (i < count) }
+  claim blocks_canceled(cuts, until) == cut_by_rows_before(cuts, count)
+  claim kept(entries, cuts, until)
+    == logged(entries, :requested, until) - cut_from_rows_before(cuts, count)
 }
 
 pub proof fn logged_grows(entries: [Entry], kind: Kind, from: Int, to: Int) {
