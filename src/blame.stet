@@ -1,4 +1,6 @@
 // Splits a crew's wait into the time when ice was short and the time when it was there.
+part proofs/blame
+
 import ./clock { Minute }
 import ./ledger { Ledger, in_stock, owed }
 import ./queue { Order, Queue }
@@ -23,6 +25,8 @@ pub fn is_short(
   require place < line.orders.size and line.orders[place].time <= minute
   claim result == was_short(books, line.orders[place], minute)
 
+  proof queue.ended_were_placed(line, books, minute)
+  proof has_standing(books, line, by_step, place, books.steps_by(minute), minute)
   not line.orders[place].has_ended(minute) and by_step[books.steps_by(minute) - 1].covered <= place
 }
 
@@ -37,9 +41,12 @@ pub proof fn blame_is_fair(books: Ledger, line: Queue, place: Size, minute: Int)
   spec still_needs = order.still_needs(books, minute)
   claim if stock >= owed_ahead + still_needs { not was_short(books, order, minute) }
   claim if still_needs > 0 and stock < still_needs { was_short(books, order, minute) }
+
+  queue.needs_with_those_ahead_add_up(line, books, place, minute)
+  queue.needs_are_positive(books, order, minute)
 }
 
-spec fn minutes_short(books: Ledger, order: Order, until: Int) -> Int {
+pub spec fn minutes_short(books: Ledger, order: Order, until: Int) -> Int {
   decreases max(until - order.time, 0)
 
   if until <= order.time { return 0 }
@@ -114,6 +121,7 @@ fn short_until(books: Ledger, line: Queue, by_step: [Standing], place: Size, unt
 
     to = if books.steps.get(step_count) is some(next) { min(next.time, until) } else { until }
     proof steady_stretch(books, order, step_count, from, to)
+    proof has_standing(books, line, by_step, place, step_count, from)
     if by_step[step_count - 1].covered <= place { short += to - from }
     from = to
     if from < until { step_count += 1 }
@@ -133,7 +141,10 @@ proof fn steady_stretch(books: Ledger, order: Order, step_count: Size, from: Int
     == minutes_short(books, order, from) + (to - from) * Int(was_short(books, order, from))
   decreases to - from
 
-  if from < to { steady_stretch(books, order, step_count, from, to - 1) }
+  if from < to {
+    steady_stretch(books, order, step_count, from, to - 1)
+    stands_still(books, order, from, to - 1)
+  }
 }
 
 // Each order's time with its ice there, by the last row of the logs. To call `wait_at` for every
@@ -145,14 +156,27 @@ pub fn ice_there_by_order(books: Ledger, line: Queue, by_step: [Standing]) -> Li
     every i, order in line.orders { result[i] == minutes_ice_there(books, order, last.time) }
   }
 
-  proof queue.orders_have_rows(line, books)
-
   // `spent` has the minutes in which the stock covered just so many orders. So an order has had its
   // ice there for all the time so far, except what's there up to its place.
   var spent = Sums.new(line.orders.size + 1), elapsed = 0
   var times = List.filled(line.orders.size, 0), ended = 0
   for index, step in books.steps {
+    invariant books.steps.is_empty()
+      or is_counted(
+        books,
+        line,
+        spent,
+        elapsed,
+        times,
+        ended,
+        books.steps[min(index, books.steps.size - 1)].time,
+      )
+    invariant index == 0
+      or every k in ended..line.endings.size { line.endings[k].time > books.steps[index - 1].time }
+
     while line.endings.get(ended) is some(ending) and ending.time <= step.time {
+      invariant is_counted(books, line, spent, elapsed, times, ended, step.time)
+
       times[ending.place] = elapsed - spent.before(ending.place + 1)
       ended += 1
     }
@@ -160,16 +184,31 @@ pub fn ice_there_by_order(books: Ledger, line: Queue, by_step: [Standing]) -> Li
     next = books.steps.get(index + 1) else continue
     spent.add(by_step[index].covered, next.time - step.time)
     elapsed += next.time - step.time
-    prove every i, order in line.orders {
-      if not order.has_ended(step.time) {
-        elapsed - spent.sum_before(i + 1) == minutes_ice_there(books, order, next.time)
-      }
+    prove every place, order in line.orders {
+      minutes_ice_there(books, order, next.time)
+        == minutes_ice_there(books, order, step.time)
+          + if not order.has_ended(step.time) and place < by_step[index].covered {
+            next.time - step.time
+          } else {
+            0
+          }
     } by {
-      steady_wait(books, order, step.time, next.time)
+      one_more_step(books, line, by_step, place, index)
     }
   }
 
+  proof endings_are_logged(books, line)
+  spec closed = times
   for place, order in line.orders {
+    invariant times.size == line.orders.size and every i, each in line.orders {
+      times[i]
+        == if i < place and each.ended is none {
+          elapsed - spent.sum_before(i + 1)
+        } else {
+          closed[i]
+        }
+    }
+
     if order.ended is none { times[place] = elapsed - spent.before(place + 1) }
   }
 
@@ -194,7 +233,7 @@ proof fn steady_wait(books: Ledger, order: Order, from: Int, to: Int) {
 
   if from < to {
     steady_wait(books, order, from, to - 1)
-    ledger.nothing_changes(books.entries, books.cuts, from, to - 1)
+    stands_still(books, order, from, to - 1)
   }
 }
 
@@ -214,5 +253,6 @@ pub proof fn short_when_owed(line: Queue, books: Ledger, minute: Int) {
     == (owed(books.entries, books.cuts, minute) > max(in_stock(books.entries, minute), 0))
 
   spec count = line.orders.partition_point(order => order.time <= minute)
-  queue.last_order_ends_what_is_owed(line, books, minute, count)
+  queue.placed_orders_need_what_is_owed(line, books, minute, count)
+  some_order_is_short(books, line, minute, count)
 }

@@ -23,6 +23,11 @@ pub spec fn to_be_canceled(cuts: [Cut], minute: Int) -> Int {
   cuts.sum(cut => if cut.asked <= minute < cut.time { cut.blocks } else { 0 })
 }
 
+// The blocks that will be canceled after this minute, of the requests before this row.
+pub spec fn later_cuts_before(cuts: [Cut], row: Int, minute: Int) -> Int {
+  cuts.sum(cut => if cut.request < row and cut.time > minute { cut.blocks } else { 0 })
+}
+
 // Whether the cut joins a canceled row to a request that had been made by then.
 pub spec fn Cut.is_from(self, entries: [Entry]) -> Bool {
   @row < entries.size

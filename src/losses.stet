@@ -1,6 +1,6 @@
 // Tells the sales that were lost for want of ice from the crews that just changed their minds.
 import ./backlog { Backlog }
-import ./cancellations { Cut }
+import ./cancellations { Cut, later_cuts_before }
 import ./ledger { Ledger, in_stock, logged }
 import ./queue { Order, Queue }
 
@@ -8,12 +8,7 @@ import ./queue { Order, Queue }
 // were it not for that minute's cancellations.
 pub spec fn would_be_short(books: Ledger, order: Order, minute: Int) -> Bool {
   to_collect = max(order.ahead + order.kept - logged(books.entries, :collected, minute), 0)
-  to_cancel = books.cuts.sum(cut => if cut.request <= order.row and cut.time >= minute {
-    cut.blocks
-  } else {
-    0
-  })
-
+  to_cancel = later_cuts_before(books.cuts, order.row + 1, minute - 1)
   in_stock(books.entries, minute) < to_collect + to_cancel
 }
 
@@ -34,10 +29,16 @@ pub fn find(books: Ledger, line: Queue) -> List<Bool> {
   claim are_from(result, books, line)
 
   var found = List<Bool>(), backlog = Backlog.new(books)
-  for cut in books.cuts {
+  for at, cut in books.cuts {
+    invariant found.size == at
+      and every i, lost in found { lost == is_lost(books, line, books.cuts[i]) }
+    invariant at == books.cuts.size or backlog.is_by(books, books.cuts[at].time - 1)
+
     backlog.pass(books, cut.time - 1)
-    order = line.orders[line.orders.partition_point(each => each.row < cut.request)]
+    order = line.orders[line.place_of(books, cut)]
     totals = books.at(cut.time)
+    proof backlog.has_later_cuts(books, order, cut.time - 1, totals.collected)
+    prove is_lost(books, line, cut) == would_be_short(books, order, cut.time)
     found.push(totals.stock() < backlog.needs_with_those_ahead(order, totals))
   }
 

@@ -2,7 +2,7 @@
 // made, and again in the order that they're wanted, and each kind leaves in number order.
 part proofs/queue
 
-import ./cancellations
+import ./cancellations { Cut, cut_in, later_cuts_before }
 import ./clock { Minute }
 import ./ledger { Ledger, Totals, logged, owed, unrequested }
 import ./log { Entry }
@@ -43,7 +43,7 @@ pub spec fn Order.still_needs(self, books: Ledger, minute: Int) -> Int {
 // The same for this order and all those ahead of it, once it has been placed.
 pub spec fn Order.needs_with_those_ahead(self, books: Ledger, minute: Int) -> Int {
   max(@ahead + @kept - logged(books.entries, :collected, minute), 0)
-    + books.cuts.sum(cut => if cut.request <= @row and cut.time > minute { cut.blocks } else { 0 })
+    + later_cuts_before(books.cuts, @row + 1, minute)
 }
 
 pub fn Order.received(self, totals: Totals) -> Int { (totals.collected - @ahead).clamp(0, @kept) }
@@ -54,7 +54,13 @@ pub fn Order.received_by(self, books: Ledger, minute: Minute) -> Int {
   @received(books.at(minute))
 }
 
+pub spec fn Order.has_canceled(self, books: Ledger, minute: Int) -> Int {
+  books.cuts.sum(cut => if cut.request == @row and cut.time <= minute { cut.blocks } else { 0 })
+}
+
 pub fn Order.canceled_by(self, books: Ledger, minute: Minute) -> Int {
+  claim result == @has_canceled(books, minute)
+
   books.cuts.sum(cut => if cut.request == @row and cut.time <= minute {
     Int(cut.blocks)
   } else {
@@ -63,6 +69,22 @@ pub fn Order.canceled_by(self, books: Ledger, minute: Minute) -> Int {
 }
 
 pub fn Order.has_ended(self, minute: Minute) -> Bool { @ended is some(time) and time <= minute }
+
+// Whether the order is its row's request, and its wait ends just when it's owed nothing more.
+pub spec fn Order.is_from(self, books: Ledger) -> Bool {
+  @row < books.entries.size
+    and books.entries[@row].kind is :requested
+    and books.entries[@row].time == @time
+    and books.entries[@row].blocks == @blocks
+    and @kept == @blocks - cut_in(books.cuts, @row)
+    and @ends_when_settled(books)
+}
+
+pub spec fn Order.ends_when_settled(self, books: Ledger) -> Bool {
+  opaque
+
+  every minute: Minute { (@still_needs(books, minute) == 0) == @has_ended(minute) }
+}
 
 // When this many blocks had been collected in all, or none if the logs end first.
 fn collected_at(books: Ledger, blocks: Int) -> Minute? {
@@ -96,7 +118,7 @@ spec fn is_in_line(orders: [Order]) -> Bool {
 // The end of the wait of the order at this place in the line.
 pub data Ending { time: Minute, place: Size }
 
-// Each wait that has ended is there, in time order.
+// Each wait that has ended is there once, in time order.
 pub spec fn are_endings(endings: [Ending], orders: [Order]) -> Bool {
   every j, ending in endings {
     orders.get(ending.place)?.ended == ending.time
@@ -105,6 +127,21 @@ pub spec fn are_endings(endings: [Ending], orders: [Order]) -> Bool {
     and every place, order in orders {
       order.ended is none or any ending in endings { ending.place == place }
     }
+    and count_each_once(endings, orders)
+}
+
+pub spec fn ended_before(endings: [Ending], end: Int, minute: Int) -> Int {
+  endings.count(ending => ending.place < end and ending.time <= minute)
+}
+
+pub spec fn count_each_once(endings: [Ending], orders: [Order]) -> Bool {
+  opaque
+
+  every minute: Minute {
+    every end in 0..=orders.size {
+      ended_before(endings, end, minute) == orders[..end].count(order => order.has_ended(minute))
+    }
+  }
 }
 
 // For each order, a time by which it and all those ahead of it have ended. The list stops at the
@@ -137,27 +174,23 @@ pub spec fn Queue.is_from(self, books: Ledger) -> Bool {
     and every i, order in @orders {
       order.ahead == kept_in(@orders[..i]) + unrequested(books.entries, books.cuts, order.time - 1)
     }
-    and every order in @orders {
-      books.entries.get(order.row) is some(entry)
-        and entry.kind is :requested
-        and (entry.time, entry.blocks) == (order.time, order.blocks)
-        and order.kept == order.blocks - cancellations.cut_in(books.cuts, order.row)
-    }
-    // An order needs nothing once its wait has ended, and needs something in every minute before.
-    and every order in @orders {
-      every minute: Minute {
-        (order.still_needs(books, minute) == 0) == order.has_ended(minute)
-      }
+    and every order in @orders { order.is_from(books) }
+    and every cut in books.cuts {
+      any order in @orders { order.row == cut.request }
     }
 }
 
 pub fn Queue.new(books: Ledger) -> Queue {
   claim result.is_from(books)
 
-  last_cuts = Map.of(books.cuts, cut => (cut.request, cut.time))
+  last_cuts = last_cut_times(books.cuts)
   var orders = List<Order>(), kept_so_far = 0
   for index, entry in books.entries {
     invariant kept_so_far == kept_in(orders)
+    invariant every order in orders { order.row < index and order.is_from(books) }
+    invariant every cut in books.cuts {
+      cut.request >= index or any order in orders { order.row == cut.request }
+    }
 
     invariant index == books.entries.size or every order in orders {
       order.time <= books.entries[index].time
@@ -173,26 +206,72 @@ pub fn Queue.new(books: Ledger) -> Queue {
 
     // The line also moves on when blocks are collected with no request.
     ahead = kept_so_far + books.at(entry.time - 1).unrequested
-    kept = entry.blocks - books.cut_by_row[index]
-
-    // A wait ends at the last block that's credited or the last that's canceled, whichever is
-    // later.
-    filled = if kept > 0 { collected_at(books, ahead + kept) } else { entry.time }
-    ended = filled.map(time => max(time, last_cuts.get(index) else time))
-    orders.push(Order {
-      row: index,
-      time: entry.time,
-      crew: entry.crew,
-      blocks: entry.blocks,
-      kept,
-      ahead,
-      ended,
-    })
-
-    kept_so_far += kept
+    order = order_for(books, index, ahead, last_cuts)
+    kept_so_far += order.kept
+    orders.push(order)
   }
 
   Queue { endings: endings_of(orders), cleared: clearing_times(orders), orders }
+}
+
+spec fn are_last_cuts(times: Map<Size, Minute>, cuts: [Cut]) -> Bool {
+  every cut in cuts { times.get(cut.request) is some(time) and cut.time <= time }
+    and every request, time in times {
+      any cut in cuts { cut.request == request and cut.time == time }
+    }
+}
+
+// When each request was last cut, by its row.
+fn last_cut_times(cuts: [Cut]) -> Map<Size, Minute> {
+  proved require cancellations.is_in_time_order(cuts)
+  claim are_last_cuts(result, cuts)
+
+  var times = Map<Size, Minute>()
+  for at, cut in cuts {
+    invariant are_last_cuts(times, cuts[..at])
+
+    times[cut.request] = cut.time
+  }
+
+  times
+}
+
+fn order_for(books: Ledger, row: Size, ahead: Int, last_cuts: Map<Size, Minute>) -> Order {
+  proved require row < books.entries.size and ahead >= 0 and are_last_cuts(last_cuts, books.cuts)
+  proved require books.entries[row].kind is :requested and books.entries[row].blocks > 0
+  claim result.is_from(books)
+  claim result.row == row and result.ahead == ahead and result.crew == books.entries[row].crew
+
+  entry = books.entries[row]
+  kept = entry.blocks - books.cut_by_row[row]
+
+  // A wait ends with its last block that's credited or canceled.
+  last_cut = last_cuts.get(row)
+  ended = if kept == 0 {
+    last_cut
+  } else {
+    collected_at(books, ahead + kept).map(filled => max(filled, last_cut else filled))
+  }
+
+  order = Order {
+    row,
+    time: entry.time,
+    crew: entry.crew,
+    blocks: entry.blocks,
+    kept,
+    ahead,
+    ended,
+  }
+
+  prove every minute: Minute {
+    (order.still_needs(books, minute) == 0) == order.has_ended(minute)
+  } by {
+    cuts_are_over(books, order, minute)
+    order_is_split(books, order, entry.time - 1)
+    cuts_are_over(books, order, entry.time - 1)
+  }
+
+  order
 }
 
 fn clearing_times(orders: [Order]) -> List<Minute> {
@@ -213,6 +292,21 @@ fn endings_of(orders: [Order]) -> List<Ending> {
 
   var endings = List<Ending>()
   for place, order in orders {
+    invariant every ending in endings {
+      ending.place < place and orders[ending.place].ended == ending.time
+    }
+
+    invariant every i in 0..place {
+      orders[i].ended is none or any ending in endings { ending.place == i }
+    }
+
+    invariant every minute: Minute {
+      every end in 0..=orders.size {
+        ended_before(endings, end, minute)
+          == orders[..min(end, place)].count(each => each.has_ended(minute))
+      }
+    }
+
     if order.ended is some(time) { endings.push(Ending { time, place }) }
   }
 
@@ -239,8 +333,39 @@ pub proof fn line_needs_what_is_owed(queue: Queue, books: Ledger, minute: Int) {
   })
 
   spec count = queue.orders.partition_point(order => order.time <= minute)
-  last_order_ends_what_is_owed(queue, books, minute, count)
-  needs_add_up(queue, books, minute, count)
+  placed_orders_need_what_is_owed(queue, books, minute, count)
+}
+
+// At every minute, each block of an order is exactly one of credited, canceled or still owed.
+pub proof fn every_block_is_counted_once(queue: Queue, books: Ledger, place: Size, minute: Minute) {
+  require queue.is_from(books) and place < queue.orders.size
+
+  spec order = queue.orders[place]
+  claim order.received_by(books, minute)
+      + order.canceled_by(books, minute)
+      + order.still_needs(books, minute)
+    == order.blocks
+  claim order.received_by(books, minute) >= 0
+    and order.canceled_by(books, minute) >= 0
+    and order.still_needs(books, minute) >= 0
+
+  order_is_split(books, order, minute)
+}
+
+// A crew is never credited with blocks that it cancels, however much later it does so.
+pub proof fn canceled_blocks_are_never_credited(
+  queue: Queue,
+  books: Ledger,
+  place: Size,
+  minute: Minute,
+  later: Minute,
+) {
+  require queue.is_from(books) and place < queue.orders.size
+
+  spec order = queue.orders[place]
+  claim order.received_by(books, minute) <= order.blocks - order.canceled_by(books, later)
+
+  order_is_split(books, order, later)
 }
 
 // No order gets a block until every earlier one has all the blocks that it doesn't cancel.
@@ -268,6 +393,15 @@ pub fn Queue.placed_by(self, minute: Minute) -> Size {
   @orders.partition_point(order => order.time <= minute)
 }
 
+// The place of the order that a cut is from.
+pub fn Queue.place_of(self, books: Ledger, cut: Cut) -> Size {
+  proved require @is_from(books) and books.cuts.has(cut)
+  claim result < @orders.size
+    and every i, order in @orders { (order.row == cut.request) == (i == result) }
+
+  @orders.partition_point(order => order.row < cut.request)
+}
+
 // How many waits have ended by the end of this minute.
 pub fn Queue.ended_by(self, minute: Minute) -> Size {
   claim result <= @endings.size
@@ -285,19 +419,35 @@ pub fn Queue.waiting_count(self, books: Ledger, minute: Minute) -> Int {
   proved require @is_from(books)
   claim result == @orders.count(order => order.is_waiting(books, minute))
 
+  proof count_all_waiting(self, books, minute, @placed_by(minute), @ended_by(minute))
   @placed_by(minute) - @ended_by(minute)
+}
+
+// The places before `end` whose orders are waiting.
+pub spec fn waiting_before(queue: Queue, books: Ledger, minute: Int, end: Int) -> [Int] {
+  range_list(0, end)
+    .filter(place => queue.orders.get(place) is some(order) and order.is_waiting(books, minute))
 }
 
 // The places of the first `most` orders that are waiting.
 pub fn Queue.waiting_at(self, books: Ledger, minute: Minute, most: Size) -> List<Size> {
   proved require @is_from(books)
-  claim result
-    == range_list(0, @orders.size)
-      .filter(place => @orders[place].is_waiting(books, minute))
-      .first_items(most)
+  claim result == waiting_before(self, books, minute, @orders.size).first_items(most)
 
+  front = @cleared.partition_point(time => time <= minute)
+  placed = @placed_by(minute)
+  proof ended_were_placed(self, books, minute)
+  prove front == 0 or @cleared[front - 1] <= minute
+  prove every i in 0..front { @orders[i].has_ended(minute) }
+  prove front <= placed
+  proof none_waiting(self, books, minute, 0, front)
+  proof none_waiting(self, books, minute, placed, @orders.size)
   var places = List<Size>()
-  for place in @cleared.partition_point(time => time <= minute)..@placed_by(minute) {
+  for place in front..placed {
+    invariant places.size <= most
+    invariant places == waiting_before(self, books, minute, place)
+
+    proof waiting_grows(self, books, minute, place, @orders.size)
     if places.size == most { break }
     if not @orders[place].has_ended(minute) { places.push(place) }
   }

@@ -1,8 +1,9 @@
 // Goes through the season once, and works out who is short of ice after each of the ledger's steps.
 import ./backlog { Backlog }
 import ./blame { had_ice_there, ice_there_count, short_count }
-import ./ledger { Ledger, Totals }
-import ./queue { Queue }
+import ./clock { Minute }
+import ./ledger { Ledger, Step, in_stock }
+import ./queue { Queue, ended_before }
 import ./sums { Sums }
 
 // The stock covers the first `covered` orders of the line. `short` and `ice_there` count the crews
@@ -10,6 +11,8 @@ import ./sums { Sums }
 pub data Standing { covered: Size, short: Int, ice_there: Int }
 
 pub spec fn Standing.is_at(self, books: Ledger, line: Queue, minute: Int) -> Bool {
+  opaque
+
   @covered <= line.orders.size
     and @short == short_count(books, line.orders, minute)
     and @ice_there == ice_there_count(books, line.orders, minute)
@@ -32,27 +35,132 @@ pub fn find(books: Ledger, line: Queue) -> List<Standing> {
   // `gone` has a 1 at the place of each wait that has ended.
   var found = List<Standing>(), gone = Sums.new(line.orders.size), ended = 0
   var backlog = Backlog.new(books)
-  for step in books.steps {
+  for index, step in books.steps {
+    invariant found.size == index
+      and every i, standing in found { standing.is_at(books, line, books.steps[i].time) }
+    invariant has_first(gone, line, ended)
+    invariant index == books.steps.size
+      or every i in 0..ended { line.endings[i].time <= books.steps[index].time }
+    invariant index == books.steps.size or backlog.is_by(books, books.steps[index].time)
+
     while line.endings.get(ended) is some(ending) and ending.time <= step.time {
+      invariant has_first(gone, line, ended)
+        and every i in 0..ended { line.endings[i].time <= step.time }
+
       gone.add(ending.place, 1)
       ended += 1
     }
 
     backlog.pass(books, step.time)
     placed = line.placed_by(step.time)
-    covered = covered_by(line, placed, backlog, step.totals)
+    covered = covered_by(books, line, placed, backlog, step)
     ice_there = covered - gone.before(covered)
-    found.push(Standing { covered, short: placed - ended - ice_there, ice_there })
+    standing = Standing { covered, short: placed - ended - ice_there, ice_there }
+    proof counts_follow(books, line, gone, ended, placed, standing, step.time)
+    found.push(standing)
   }
 
   found
 }
 
+// Whether `gone` counts the first `ended` endings.
+spec fn has_first(gone: Sums, line: Queue, ended: Int) -> Bool {
+  0 <= ended <= line.endings.size and gone.parts.size == line.orders.size and every end: Size {
+    gone.sum_before(end) == line.endings[..ended].count(ending => ending.place < end)
+  }
+}
+
+spec fn is_covered(books: Ledger, line: Queue, placed: Int, covered: Int, minute: Int) -> Bool {
+  0 <= covered <= placed <= line.orders.size and every i in 0..placed {
+    (i < covered)
+      == (line.orders[i].needs_with_those_ahead(books, minute)
+        <= max(in_stock(books.entries, minute), 0))
+  }
+}
+
+spec fn is_placed(line: Queue, placed: Int, minute: Int) -> Bool {
+  0 <= placed <= line.orders.size
+    and every i, order in line.orders { (order.time <= minute) == (i < placed) }
+}
+
 // How many of the orders that have been placed the stock can cover.
-fn covered_by(line: Queue, placed: Size, backlog: Backlog, totals: Totals) -> Size {
+fn covered_by(books: Ledger, line: Queue, placed: Size, backlog: Backlog, step: Step) -> Size {
+  proved require line.is_from(books) and is_placed(line, placed, step.time)
+  proved require backlog.is_at(books, step.time)
+    and ledger.agrees(step.totals, books.entries, books.cuts, step.time)
+  claim is_covered(books, line, placed, result, step.time)
+
+  totals = step.totals
   stock = max(totals.stock(), 0)
+  proof needs_rise_to_what_is_owed(books, line, placed, step.time)
+  proof ledger.owed_is_exact(totals, books, step.time)
   if totals.owed() <= stock { return placed }
-  line.orders[..placed].partition_point(
+
+  prove every order in line.orders {
+    backlog.needs(order, totals.collected) == order.needs_with_those_ahead(books, step.time)
+  } by {
+    prove order.is_from(books)
+    backlog.has_later_cuts(books, order, step.time, totals.collected)
+  }
+
+  covered = line.orders[..placed].partition_point(
     order => backlog.needs_with_those_ahead(order, totals) <= stock
   )
+  prove covered == 0 or line.orders[covered - 1].needs_with_those_ahead(books, step.time) <= stock
+  prove covered == placed or line.orders[covered].needs_with_those_ahead(books, step.time) > stock
+  covered
+}
+
+proof fn needs_rise_to_what_is_owed(books: Ledger, line: Queue, placed: Int, minute: Int) {
+  require line.is_from(books) and is_placed(line, placed, minute)
+  claim every j in 0..placed {
+    every i in 0..=j {
+      line.orders[i].needs_with_those_ahead(books, minute)
+        <= line.orders[j].needs_with_those_ahead(books, minute)
+    }
+  } by {
+    queue.needs_grow(line, books, i, j, minute)
+  }
+
+  claim placed == 0
+    or line.orders[placed - 1].needs_with_those_ahead(books, minute)
+      == ledger.owed(books.entries, books.cuts, minute)
+
+  queue.placed_orders_need_what_is_owed(line, books, minute, placed)
+  if placed > 0 {
+    queue.needs_with_those_ahead_add_up(line, books, placed - 1, minute)
+  }
+}
+
+proof fn counts_follow(
+  books: Ledger,
+  line: Queue,
+  gone: Sums,
+  ended: Int,
+  placed: Size,
+  standing: Standing,
+  minute: Minute,
+) {
+  require line.is_from(books) and is_placed(line, placed, minute) and has_first(gone, line, ended)
+  require every i, ending in line.endings { (ending.time <= minute) == (i < ended) }
+  require is_covered(books, line, placed, standing.covered, minute)
+  require standing.ice_there == standing.covered - gone.sum_before(standing.covered)
+  require standing.short == placed - ended - standing.ice_there
+  claim standing.is_at(books, line, minute)
+
+  spec covered = standing.covered
+  prove every i, order in line.orders {
+    had_ice_there(books, order, minute) == (i < covered and order.is_waiting(books, minute))
+  } by {
+    queue.needs_are_positive(books, order, minute)
+  }
+
+  prove ended_before(line.endings, covered, minute)
+    == line.endings[..ended].count(ending => ending.place < covered)
+  queue.count_waiting(line, books, minute, covered)
+  prove ice_there_count(books, line.orders, minute)
+    == line.orders[..covered].count(order => order.is_waiting(books, minute))
+  queue.count_all_waiting(line, books, minute, placed, ended)
+  prove short_count(books, line.orders, minute) + ice_there_count(books, line.orders, minute)
+    == line.orders.count(order => order.is_waiting(books, minute))
 }

@@ -21,13 +21,70 @@ proof fn unrequested_is_positive(books: Ledger, minute: Int) {
   }
 }
 
+// The blocks that an order doesn't keep are canceled by this minute or after it.
+pub proof fn order_is_split(books: Ledger, order: Order, minute: Int) {
+  require order.row < books.entries.size and books.entries[order.row].kind is :requested
+  claim order.has_canceled(books, minute) + order.to_be_canceled(books, minute)
+    == cut_in(books.cuts, order.row)
+  claim order.has_canceled(books, minute) >= 0 and order.to_be_canceled(books, minute) >= 0
+  claim minute >= books.entries[order.row].time or order.has_canceled(books, minute) == 0
+
+  prove every cut in books.cuts {
+    cut.row != order.row and (cut.request != order.row or cut.time >= books.entries[order.row].time)
+  }
+}
+
+proof fn cuts_are_over(books: Ledger, order: Order, minute: Int) {
+  claim order.to_be_canceled(books, minute) >= 0
+  claim (order.to_be_canceled(books, minute) == 0)
+    == every cut in books.cuts { cut.request != order.row or cut.time <= minute }
+
+  prove every cut in books.cuts { cut.blocks > 0 }
+}
+
+// The row after that of the last of the first `count` orders.
+spec fn row_after(orders: [Order], count: Int) -> Int {
+  if 0 < count <= orders.size { orders[count - 1].row + 1 } else { 0 }
+}
+
+// Every cut is some order's, so adding them up by order or by row comes to the same.
+proof fn cuts_add_up(queue: Queue, books: Ledger, minute: Int, count: Int) {
+  require queue.is_from(books) and 0 <= count <= queue.orders.size
+  claim queue.orders[..count].sum(order => order.to_be_canceled(books, minute))
+    == later_cuts_before(books.cuts, row_after(queue.orders, count), minute)
+  decreases count
+
+  if count > 0 {
+    cuts_add_up(queue, books, minute, count - 1)
+    spec order = queue.orders[count - 1]
+    spec from = row_after(queue.orders, count - 1)
+    prove from <= order.row and every cut in books.cuts { not (from <= cut.request < order.row) }
+    one_more_request(books, order, from, minute)
+  }
+}
+
+proof fn one_more_request(books: Ledger, order: Order, from: Int, minute: Int) {
+  require from <= order.row and every cut in books.cuts { not (from <= cut.request < order.row) }
+  claim later_cuts_before(books.cuts, order.row + 1, minute)
+    == later_cuts_before(books.cuts, from, minute) + order.to_be_canceled(books, minute)
+}
+
 // `count` is how many orders have been placed by this minute.
-proof fn requests_are_placed(queue: Queue, books: Ledger, minute: Int, count: Int) {
+proof fn cuts_are_placed(queue: Queue, books: Ledger, minute: Int, count: Int) {
   require queue.is_from(books) and 0 <= count <= queue.orders.size
   require every i in 0..queue.orders.size { (queue.orders[i].time <= minute) == (i < count) }
-  claim kept_in(queue.orders[..count]) == logged(books.entries, :requested, minute)
+  claim every cut in books.cuts {
+    (cut.request < row_after(queue.orders, count)) == (cut.asked <= minute)
+  }
+}
 
-  prove kept_in(queue.orders[..count])
+proof fn all_blocks_are_placed(queue: Queue, books: Ledger, minute: Int, count: Int) {
+  require queue.is_from(books) and 0 <= count <= queue.orders.size
+  require every i in 0..queue.orders.size { (queue.orders[i].time <= minute) == (i < count) }
+  claim queue.orders[..count].sum(order => Int(order.blocks))
+    == logged(books.entries, :requested, minute)
+
+  prove queue.orders[..count].sum(order => Int(order.blocks))
     == queue.orders.sum(order => if order.time <= minute { order.blocks } else { 0 })
   prove logged(books.entries, :requested, minute)
     == books.entries
@@ -36,35 +93,182 @@ proof fn requests_are_placed(queue: Queue, books: Ledger, minute: Int, count: In
       .sum(row => if row.0 <= minute { row.1 } else { 0 })
 }
 
-// What's owed runs up to the end of the last order that has been placed.
-pub proof fn last_order_ends_what_is_owed(queue: Queue, books: Ledger, minute: Int, count: Int) {
+proof fn requests_are_placed(queue: Queue, books: Ledger, minute: Int, count: Int) {
+  require queue.is_from(books) and 0 <= count <= queue.orders.size
+  require every i in 0..queue.orders.size { (queue.orders[i].time <= minute) == (i < count) }
+  claim kept_in(queue.orders[..count]) == ledger.kept(books.entries, books.cuts, minute)
+
+  // Before the first row, all that will ever be canceled is still to come.
+  spec start = (books.entries.first()?.time else 0) - 1
+  all_blocks_are_placed(queue, books, minute, count)
+  cuts_add_up(queue, books, start, count)
+  cuts_are_placed(queue, books, minute, count)
+  prove every cut in books.cuts { cut.time > start }
+  prove later_cuts_before(books.cuts, row_after(queue.orders, count), start)
+    == books.cuts.sum(cut => if cut.asked <= minute { cut.blocks } else { 0 })
+  prove every order in queue.orders {
+    order.kept == order.blocks - order.to_be_canceled(books, start)
+  } by {
+    order_is_split(books, order, start)
+  }
+
+  kept_adds_up(queue.orders[..count], books, start)
+}
+
+proof fn kept_adds_up(orders: [Order], books: Ledger, start: Int) {
+  require every order in orders {
+    order.kept == order.blocks - order.to_be_canceled(books, start)
+  }
+
+  claim kept_in(orders)
+    == orders.sum(order => Int(order.blocks))
+      - orders.sum(order => order.to_be_canceled(books, start))
+}
+
+// What's to be collected runs up to the end of the last order that has been placed.
+proof fn last_order_ends_what_is_owed(queue: Queue, books: Ledger, minute: Int, count: Int) {
   require queue.is_from(books) and 0 <= count <= queue.orders.size
   require every i in 0..queue.orders.size { (queue.orders[i].time <= minute) == (i < count) }
 
-  claim owed(books.entries, books.cuts, minute)
+  claim ledger.to_be_collected(books.entries, books.cuts, minute)
     == max(end_of(queue.orders, count) - logged(books.entries, :collected, minute), 0)
 
-  unfold queue.is_from(books)
   requests_are_placed(queue, books, minute, count)
   if count > 0 {
     // Nothing has been requested since the last order, so what's owed has only gone down.
-    requests_are_placed(queue, books, queue.orders[count - 1].time, count)
+    spec time = queue.orders[count - 1].time
+    requests_are_placed(queue, books, time, count)
+    ahead_is_counted(queue, books, count - 1)
+    prove every between in time..=minute {
+      ledger.kept(books.entries, books.cuts, between) == kept_in(queue.orders[..count])
+    } by {
+      requests_are_placed(queue, books, between, count)
+    }
+
+    only_goes_down(books, time, minute, kept_in(queue.orders[..count]))
+  } else {
+    prove every between in (books.entries.first()?.time else 0) - 1..=minute {
+      ledger.kept(books.entries, books.cuts, between) == 0
+    } by {
+      requests_are_placed(queue, books, between, count)
+    }
+
+    spec start = books.entries.first()?.time else 0
+    if start <= minute { only_goes_down(books, start, minute, 0) }
   }
+}
+
+proof fn ahead_is_counted(queue: Queue, books: Ledger, index: Int) {
+  require queue.is_from(books) and 0 <= index < queue.orders.size
+  claim queue.orders[index].ahead
+    == kept_in(queue.orders[..index])
+      + unrequested(books.entries, books.cuts, queue.orders[index].time - 1)
+  claim kept_in(queue.orders[..index + 1])
+    == kept_in(queue.orders[..index]) + queue.orders[index].kept
+}
+
+proof fn only_goes_down(books: Ledger, from: Int, to: Int, total: Int) {
+  require books.entries.first() is some(first) and first.time <= from <= to
+    or books.entries.is_empty() and total == 0 and from <= to
+  require every minute in from..=to { ledger.kept(books.entries, books.cuts, minute) == total }
+  claim ledger.to_be_collected(books.entries, books.cuts, to) == max(
+    total
+      + unrequested(books.entries, books.cuts, from - 1)
+      - logged(books.entries, :collected, to),
+    0,
+  )
+  decreases to - from
+
+  if from < to { only_goes_down(books, from, to - 1, total) }
+  ledger.logged_grows(books.entries, :collected, to - 1, to)
 }
 
 // Any gap in front of an order was collected before it was placed, so no gap counts as needed.
 proof fn needs_add_up(queue: Queue, books: Ledger, minute: Int, count: Int) {
   require queue.is_from(books) and 0 <= count <= queue.orders.size
   require every i in 0..count { queue.orders[i].time <= minute }
-  claim queue.orders[..count].sum(order => {
-    if order.time <= minute { order.still_needs(books, minute) } else { 0 }
-  }) == max(end_of(queue.orders, count) - logged(books.entries, :collected, minute), 0)
+  claim queue.orders[..count].sum(order => order.to_be_collected(books, minute))
+    == max(end_of(queue.orders, count) - logged(books.entries, :collected, minute), 0)
 
   decreases count
 
   if count > 0 {
     needs_add_up(queue, books, minute, count - 1)
     gap_was_collected(queue, books, count - 1)
+    ledger.logged_grows(books.entries, :collected, queue.orders[count - 1].time - 1, minute)
+  }
+}
+
+pub spec fn needs_of(orders: [Order], books: Ledger, minute: Int) -> Int {
+  orders.sum(order => order.still_needs(books, minute))
+}
+
+proof fn needs_are_split(orders: [Order], books: Ledger, minute: Int) {
+  claim needs_of(orders, books, minute)
+    == orders.sum(order => order.to_be_collected(books, minute))
+      + orders.sum(order => order.to_be_canceled(books, minute))
+}
+
+pub proof fn needs_with_those_ahead_add_up(queue: Queue, books: Ledger, place: Int, minute: Int) {
+  require queue.is_from(books)
+    and 0 <= place < queue.orders.size
+    and queue.orders[place].time <= minute
+  claim queue.orders[place].needs_with_those_ahead(books, minute)
+    == needs_of(queue.orders[..place + 1], books, minute)
+
+  needs_add_up(queue, books, minute, place + 1)
+  cuts_add_up(queue, books, minute, place + 1)
+  needs_are_split(queue.orders[..place + 1], books, minute)
+}
+
+pub proof fn placed_orders_need_what_is_owed(queue: Queue, books: Ledger, minute: Int, count: Int) {
+  require queue.is_from(books) and 0 <= count <= queue.orders.size
+  require every i in 0..queue.orders.size { (queue.orders[i].time <= minute) == (i < count) }
+  claim owed(books.entries, books.cuts, minute) == needs_of(queue.orders[..count], books, minute)
+
+  last_order_ends_what_is_owed(queue, books, minute, count)
+  needs_add_up(queue, books, minute, count)
+  cuts_add_up(queue, books, minute, count)
+  cuts_are_placed(queue, books, minute, count)
+  prove later_cuts_before(books.cuts, row_after(queue.orders, count), minute)
+    == cancellations.to_be_canceled(books.cuts, minute)
+  needs_are_split(queue.orders[..count], books, minute)
+}
+
+pub proof fn needs_are_positive(books: Ledger, order: Order, minute: Int) {
+  claim 0 <= order.still_needs(books, minute) <= order.needs_with_those_ahead(books, minute)
+
+  prove 0
+    <= order.to_be_canceled(books, minute)
+    <= later_cuts_before(books.cuts, order.row + 1, minute)
+}
+
+// An order's wait has ended just when it needs nothing, which is never before it's placed.
+pub proof fn ended_were_placed(queue: Queue, books: Ledger, minute: Minute) {
+  require queue.is_from(books)
+  claim every place, order in queue.orders {
+    order.has_ended(minute) == (order.still_needs(books, minute) <= 0)
+      and (order.time <= minute or not order.has_ended(minute))
+  } by {
+    prove order.is_from(books)
+    unfold order.ends_when_settled(books)
+    order_is_split(books, order, minute)
+    if minute < order.time { nothing_comes_early(queue, books, place, minute) }
+  }
+}
+
+// Of the first `end` orders, which have been placed, those that haven't ended are waiting.
+pub proof fn count_waiting(queue: Queue, books: Ledger, minute: Minute, end: Size) {
+  require queue.is_from(books) and end <= queue.orders.size
+  require every i in 0..end { queue.orders[i].time <= minute }
+  claim queue.orders[..end].count(order => order.is_waiting(books, minute))
+    == end - ended_before(queue.endings, end, minute)
+
+  ended_were_placed(queue, books, minute)
+  prove ended_before(queue.endings, end, minute)
+    == queue.orders[..end].count(order => order.has_ended(minute))
+  prove every order in queue.orders[..end] {
+    order.is_waiting(books, minute) == not order.has_ended(minute)
   }
 }
 
@@ -87,19 +291,21 @@ proof fn gap_was_collected(queue: Queue, books: Ledger, index: Int) {
   }
 }
 
-pub proof fn filter_is_slice(orders: [Order], from: Int, to: Int, keep: fn(Order) -> Bool) {
-  require 0 <= from <= to <= orders.size
-  require every i in 0..orders.size { keep(orders[i]) == (from <= i < to) }
-  claim orders.filter(keep) == orders[from..to]
+pub proof fn count_all_waiting(
+  queue: Queue,
+  books: Ledger,
+  minute: Minute,
+  placed: Size,
+  ended: Int,
+) {
+  require queue.is_from(books) and placed <= queue.orders.size and 0 <= ended <= queue.endings.size
+  require every i, order in queue.orders { (order.time <= minute) == (i < placed) }
+  require every i, ending in queue.endings { (ending.time <= minute) == (i < ended) }
+  claim queue.orders.count(order => order.is_waiting(books, minute)) == placed - ended
 
-  if orders.size > 0 {
-    filter_is_slice(
-      orders[..orders.size - 1],
-      min(from, orders.size - 1),
-      min(to, orders.size - 1),
-      keep,
-    )
-  }
+  count_waiting(queue, books, minute, placed)
+  ended_were_placed(queue, books, minute)
+  prove ended_before(queue.endings, placed, minute) == ended
 }
 
 // `count` is the first step by which this many blocks have been collected.
@@ -116,4 +322,43 @@ pub proof fn orders_have_rows(queue: Queue, books: Ledger) {
   claim every order in queue.orders {
     any entry in books.entries { entry.time == order.time }
   }
+}
+
+proof fn none_waiting(queue: Queue, books: Ledger, minute: Int, from: Int, to: Int) {
+  require 0 <= from <= to <= queue.orders.size
+  require every i in from..to { not queue.orders[i].is_waiting(books, minute) }
+  claim waiting_before(queue, books, minute, to) == waiting_before(queue, books, minute, from)
+  decreases to - from
+
+  if from < to { none_waiting(queue, books, minute, from, to - 1) }
+}
+
+proof fn waiting_grows(queue: Queue, books: Ledger, minute: Int, from: Int, to: Int) {
+  require 0 <= from <= to
+  claim waiting_before(queue, books, minute, from)
+    .is_prefix_of(waiting_before(queue, books, minute, to))
+  decreases to - from
+
+  if from < to { waiting_grows(queue, books, minute, from, to - 1) }
+}
+
+// Whether an order is waiting, and what it needs, stand still while there are no rows.
+pub proof fn needs_stand_still(books: Ledger, order: Order, from: Int, to: Int) {
+  require from <= to and every entry in books.entries { not (from < entry.time <= to) }
+  claim order.still_needs(books, to) == order.still_needs(books, from)
+  claim order.needs_with_those_ahead(books, to) == order.needs_with_those_ahead(books, from)
+
+  ledger.nothing_changes(books.entries, books.cuts, from, to)
+  prove every cut in books.cuts { (cut.time > from) == (cut.time > to) }
+}
+
+// What's needed up to an order only grows along the line.
+pub proof fn needs_grow(queue: Queue, books: Ledger, earlier: Int, later: Int, minute: Int) {
+  require 0 <= earlier <= later < queue.orders.size
+  claim queue.orders[earlier].needs_with_those_ahead(books, minute)
+    <= queue.orders[later].needs_with_those_ahead(books, minute)
+
+  prove queue.orders[earlier].row <= queue.orders[later].row
+  prove later_cuts_before(books.cuts, queue.orders[earlier].row + 1, minute)
+    <= later_cuts_before(books.cuts, queue.orders[later].row + 1, minute)
 }

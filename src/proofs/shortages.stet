@@ -11,8 +11,7 @@ proof fn steady_loss(books: Ledger, line: Queue, start: Int, from: Int, to: Int)
 
   if from < to {
     steady_loss(books, line, start, from, to - 1)
-    ledger.nothing_changes(books.entries, books.cuts, from, to - 1)
-    queue.orders_have_rows(line, books)
+    blame.counts_stand_still(books, line, from, to - 1)
   }
 }
 
