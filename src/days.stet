@@ -1,7 +1,13 @@
 // What each calendar day made and cost. A day's figures are worked out when they're shown, since
 // one mistyped year puts millions of days between the first row and the last.
-import ./blame { Wait }
+part proofs/days
+
+import ./blame { Wait, minutes_ice_there, minutes_short }
+import ./cancellations { Cut, blocks_canceled }
 import ./clock { Minute, day }
+import ./ledger { logged }
+import ./losses
+import ./queue
 import ./season { Season }
 
 pub table Figure | title: Str  | is_time: Bool {
@@ -14,26 +20,97 @@ pub table Figure | title: Str  | is_time: Bool {
   ice_there      | "Ice there" | true
 }
 
+// The figure for all the minutes before this one, read from the rows and the orders. As in the list
+// of orders, a wait that's still open is counted up to the last row.
+pub spec fn Figure.before(self, season: Season, minute: Int) -> Int {
+  books = season.books
+  until = min(minute, books.entries.last()?.time else minute)
+  match self {
+    :made => logged(books.entries, :made, minute - 1)
+    :collected => logged(books.entries, :collected, minute - 1)
+    :discarded => logged(books.entries, :discarded, minute - 1)
+    :canceled => blocks_canceled(books.cuts, minute - 1)
+    :lost => lost_in(season, books.cuts, minute)
+    :ice_short => all_short(season, until)
+    :ice_there => all_ice_there(season, until)
+  }
+}
+
+pub spec fn lost_in(season: Season, cuts: [Cut], before: Int) -> Int {
+  cuts.sum(cut => if cut.time < before and losses.is_lost(season.books, season.line, cut) {
+    cut.blocks
+  } else {
+    0
+  })
+}
+
+pub spec fn all_short(season: Season, until: Int) -> Int {
+  season.line.orders.sum(order => minutes_short(season.books, order, until))
+}
+
+pub spec fn all_ice_there(season: Season, until: Int) -> Int {
+  season.line.orders.sum(order => minutes_ice_there(season.books, order, until))
+}
+
+// The midnight that comes this many days after the one that begins the first row's day.
+pub spec fn midnight(season: Season, days: Int) -> Int {
+  ((season.books.entries.first()?.time else 0).floor_div(1440) + days) * 1440
+}
+
+pub spec fn Figure.in_day(self, season: Season, index: Int) -> Int {
+  @before(season, midnight(season, index + 1)) - @before(season, midnight(season, index))
+}
+
 // The days run from the first row's to the last's.
 pub fn count(season: Season) -> Size {
+  claim season.books.entries.last() is some(last)
+    and midnight(season, result - 1) <= last.time < midnight(season, result)
+
   season.last_minute().floor_div(day) - season.first_minute().floor_div(day) + 1
 }
 
 // The midnight at which a day begins.
 pub fn start(season: Season, index: Size) -> Minute {
+  claim result == midnight(season, index)
+
   clock.start_of_day(season.first_minute()) + index * day
 }
 
 pub fn Figure.on_day(self, season: Season, index: Size) -> Int {
+  claim result == @in_day(season, index)
+
   @between(season, start(season, index), start(season, index + 1))
 }
 
 pub fn Figure.in_all(self, season: Season) -> Int {
+  claim season.books.entries.last() is some(last) and result == @before(season, last.time + 1)
+
+  proof nothing_before_the_logs(self, season, season.first_minute())
   @between(season, season.first_minute(), season.last_minute() + 1)
+}
+
+// The days add up exactly to the season's totals and to the orders' waits. `days` is what `count`
+// gives, and the total is what `in_all` gives.
+pub proof fn days_add_up(figure: Figure, season: Season, days: Size, last: Minute) {
+  require season.books.entries.last()?.time == last and last < midnight(season, days)
+  claim range_list(0, days).sum(index => figure.in_day(season, index))
+    == figure.before(season, last + 1)
+
+  first_days_add_up(figure, season, days)
+  nothing_before_the_logs(figure, season, midnight(season, 0))
+  nothing_after_the_logs(figure, season, midnight(season, days))
+}
+
+// A day never loses more blocks than were canceled in it.
+pub proof fn lost_is_part_of_canceled(season: Season, index: Int) {
+  claim 0 <= Figure.lost.in_day(season, index) <= Figure.canceled.in_day(season, index)
 }
 
 // The figure for the minutes from `from` up to `to`.
 fn Figure.between(self, season: Season, from: Minute, to: Minute) -> Int {
+  require from <= to
+  claim result == @before(season, to) - @before(season, from)
+
   (before, after) = (season.books.at(from - 1), season.books.at(to - 1))
   match self {
     :made => after.made - before.made
@@ -47,11 +124,18 @@ fn Figure.between(self, season: Season, from: Minute, to: Minute) -> Int {
 }
 
 fn lost_between(season: Season, from: Minute, to: Minute) -> Int {
+  proved require from <= to
+  claim result == lost_in(season, season.books.cuts, to) - lost_in(season, season.books.cuts, from)
+
   cuts = season.books.cuts
+  first = cuts.partition_point(cut => cut.time < from)
+  end = cuts.partition_point(cut => cut.time < to)
+  proof lost_is_prefix(season, cuts, first, from)
+  proof lost_is_prefix(season, cuts, end, to)
   var lost = 0
-  for index in cuts.partition_point(cut => cut.time < from)..cuts.partition_point(
-    cut => cut.time < to
-  ) {
+  for index in first..end {
+    invariant lost == all_lost(season, cuts[..index]) - all_lost(season, cuts[..first])
+
     if season.is_lost[index] { lost += cuts[index].blocks }
   }
 
@@ -60,15 +144,26 @@ fn lost_between(season: Season, from: Minute, to: Minute) -> Int {
 
 // All the crews' waiting. Nobody waits before the first row, and no wait is counted past the last.
 fn waits_between(season: Season, from: Minute, to: Minute) -> Wait {
+  proved require from <= to
+  claim result.short == Figure.ice_short.before(season, to) - Figure.ice_short.before(season, from)
+  claim result.ice_there
+    == Figure.ice_there.before(season, to) - Figure.ice_there.before(season, from)
+
   steps = season.books.steps
+  first = max(season.books.steps_by(from) - 1, 0)
+  end = min(season.books.steps_by(to), steps.size - 1)
+  proof nobody_waits_early(season, from)
+  proof nobody_waits_early(season, to)
+  proof if steps.first() is some(step) { nobody_waits_early(season, step.time) }
   var wait = Wait { short: 0, ice_there: 0 }
-  for index in max(season.books.steps_by(from) - 1, 0)..min(
-    season.books.steps_by(to),
-    steps.size - 1,
-  ) {
-    minutes = min(steps[index + 1].time, to) - max(steps[index].time, from)
-    wait.short += season.standings[index].short * minutes
-    wait.ice_there += season.standings[index].ice_there * minutes
+  for index in first..end {
+    invariant steps.is_empty()
+      or is_wait_between(wait, season, from, min(max(steps[index].time, from), to))
+
+    (since, until) = (max(steps[index].time, from), min(steps[index + 1].time, to))
+    proof steady_waits(season, index, since, until)
+    wait.short += season.standings[index].short * (until - since)
+    wait.ice_there += season.standings[index].ice_there * (until - since)
   }
 
   wait

@@ -273,6 +273,9 @@ pub fn Ledger.at(self, minute: Minute) -> Totals {
   // Blocks made always equal blocks collected, discarded and in stock.
   claim logged(@entries, :made, minute)
     == logged(@entries, :collected, minute) + logged(@entries, :discarded, minute) + result.stock()
+
+  // A cancellation never changes the stock.
+  claim result.stock() == in_stock(@entries.filter(entry => entry.kind is not :canceled), minute)
   claim result.owed() == owed(@entries, @cuts, minute)
 
   proof if @steps_by(minute) > 0 {

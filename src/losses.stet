@@ -3,6 +3,7 @@ import ./backlog { Backlog }
 import ./cancellations { Cut, later_cuts_before }
 import ./ledger { Ledger, in_stock, logged }
 import ./queue { Order, Queue }
+import ./standings
 
 // Whether the order would be short of ice at the end of a minute in which it cancels some blocks,
 // were it not for that minute's cancellations.
@@ -43,4 +44,27 @@ pub fn find(books: Ledger, line: Queue) -> List<Bool> {
   }
 
   found
+}
+
+// A sale is never called lost if the store could have met all that was owed, and always is if the
+// store hadn't even the canceled blocks.
+pub proof fn losses_are_fair(books: Ledger, line: Queue, cut: Cut) {
+  require line.is_from(books) and books.cuts.has(cut)
+
+  spec stock = in_stock(books.entries, cut.time)
+  spec canceled_now = books.cuts.sum(each => if each.time == cut.time { each.blocks } else { 0 })
+  claim if stock >= ledger.owed(books.entries, books.cuts, cut.time) + canceled_now {
+    not is_lost(books, line, cut)
+  }
+
+  claim if stock < cut.blocks { is_lost(books, line, cut) }
+
+  spec place = line.place_of(books, cut)
+  spec order = line.orders[place]
+  prove is_lost(books, line, cut) == would_be_short(books, order, cut.time)
+  prove order.is_from(books) and order.time <= cut.time
+  standings.needs_rise_to_what_is_owed(books, line, line.placed_by(cut.time), cut.time)
+  prove cut.blocks
+    <= later_cuts_before(books.cuts, order.row + 1, cut.time - 1)
+    <= later_cuts_before(books.cuts, order.row + 1, cut.time) + canceled_now
 }

@@ -111,7 +111,7 @@ fn covered_by(books: Ledger, line: Queue, placed: Size, backlog: Backlog, step: 
   covered
 }
 
-proof fn needs_rise_to_what_is_owed(books: Ledger, line: Queue, placed: Int, minute: Int) {
+pub proof fn needs_rise_to_what_is_owed(books: Ledger, line: Queue, placed: Int, minute: Int) {
   require line.is_from(books) and is_placed(line, placed, minute)
   claim every j in 0..placed {
     every i in 0..=j {

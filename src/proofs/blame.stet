@@ -133,3 +133,15 @@ proof fn some_order_is_short(books: Ledger, line: Queue, minute: Int, count: Int
         + line.orders[count - 1].still_needs(books, minute)
   }
 }
+
+// Each minute adds one to the wait of every crew that's waiting.
+pub proof fn one_more_minute(books: Ledger, orders: [Order], until: Int) {
+  claim orders.sum(order => minutes_short(books, order, until))
+    == orders.sum(order => minutes_short(books, order, until - 1))
+      + short_count(books, orders, until - 1)
+  claim orders.sum(order => minutes_ice_there(books, order, until))
+    == orders.sum(order => minutes_ice_there(books, order, until - 1))
+      + ice_there_count(books, orders, until - 1)
+
+  if orders.size > 0 { one_more_minute(books, orders[..orders.size - 1], until) }
+}

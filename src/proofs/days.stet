@@ -1,0 +1,83 @@
+// Lemmas for the claims on the days.
+part of days
+
+proof fn first_days_add_up(figure: Figure, season: Season, days: Int) {
+  require days >= 0
+  claim range_list(0, days).sum(index => figure.in_day(season, index))
+    == figure.before(season, midnight(season, days)) - figure.before(season, midnight(season, 0))
+  decreases days
+
+  if days > 0 { first_days_add_up(figure, season, days - 1) }
+}
+
+proof fn nobody_waits_early(season: Season, minute: Int) {
+  claim if every entry in season.books.entries { minute <= entry.time } {
+    all_short(season, minute) == 0 and all_ice_there(season, minute) == 0
+  }
+
+  queue.orders_have_rows(season.line, season.books)
+  if every entry in season.books.entries { minute <= entry.time } {
+    prove every order in season.line.orders {
+      minutes_short(season.books, order, minute) == 0
+        and minutes_ice_there(season.books, order, minute) == 0
+    }
+  }
+}
+
+proof fn nothing_before_the_logs(figure: Figure, season: Season, minute: Int) {
+  require season.books.entries.first() is some(first) and minute <= first.time
+  claim figure.before(season, minute) == 0
+
+  nobody_waits_early(season, minute)
+  prove every entry in season.books.entries { minute <= entry.time }
+  prove every cut in season.books.cuts { minute <= cut.time }
+}
+
+proof fn nothing_after_the_logs(figure: Figure, season: Season, minute: Int) {
+  require season.books.entries.last() is some(last) and last.time < minute
+
+  spec end = season.books.entries[season.books.entries.size - 1].time + 1
+  claim figure.before(season, minute) == figure.before(season, end)
+
+  ledger.nothing_changes(season.books.entries, season.books.cuts, end - 1, minute - 1)
+  prove every cut in season.books.cuts { cut.time < end }
+}
+
+spec fn all_lost(season: Season, cuts: [Cut]) -> Int {
+  cuts.sum(cut => if losses.is_lost(season.books, season.line, cut) { cut.blocks } else { 0 })
+}
+
+proof fn lost_is_prefix(season: Season, cuts: [Cut], count: Int, before: Int) {
+  require 0 <= count <= cuts.size and every i, cut in cuts { (cut.time < before) == (i < count) }
+  claim lost_in(season, cuts, before) == all_lost(season, cuts[..count])
+
+  if cuts.size > 0 {
+    lost_is_prefix(season, cuts[..cuts.size - 1], min(count, cuts.size - 1), before)
+  }
+}
+
+spec fn is_wait_between(wait: Wait, season: Season, from: Int, to: Int) -> Bool {
+  wait.short == Figure.ice_short.before(season, to) - Figure.ice_short.before(season, from)
+    and wait.ice_there
+      == Figure.ice_there.before(season, to) - Figure.ice_there.before(season, from)
+}
+
+// Between two steps, the same crews wait in every minute.
+proof fn steady_waits(season: Season, index: Int, from: Int, to: Int) {
+  require 0 <= index < season.books.steps.size - 1
+  require season.books.steps[index].time <= from <= to <= season.books.steps[index + 1].time
+  claim all_short(season, to)
+    == all_short(season, from) + season.standings[index].short * (to - from)
+  claim all_ice_there(season, to)
+    == all_ice_there(season, from) + season.standings[index].ice_there * (to - from)
+  decreases to - from
+
+  if from < to {
+    spec time = season.books.steps[index].time
+    steady_waits(season, index, from, to - 1)
+    blame.counts_stand_still(season.books, season.line, time, to - 1)
+    blame.one_more_minute(season.books, season.line.orders, to)
+    prove season.standings[index].is_at(season.books, season.line, time)
+    unfold season.standings[index].is_at(season.books, season.line, time)
+  }
+}
