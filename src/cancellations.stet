@@ -62,6 +62,9 @@ table turn(kind: Kind) -> Int {
 pub fn find(entries: [Entry]) -> List<Cut> {
   claim are_from(result, entries)
 
+  // A crew never loses blocks to another crew's cancellation.
+  claim are_within_crews(result, entries)
+
   if not entries.any(entry => entry.kind is :canceled) { return [] }
 
   // `unmatched` has each row's blocks that haven't been paired with another row's.
@@ -71,7 +74,8 @@ pub fn find(entries: [Entry]) -> List<Cut> {
     .filled_by(entries.size, row => Size(row))
     .sorted_by(row => (entries[row].time, turn(entries[row].kind)))
   for at, row in rows {
-    invariant are_matched(cuts, unmatched, entries)
+    invariant are_matched(cuts, unmatched, entries) and are_within_crews(cuts, entries)
+    invariant every crew, requests in requests_by_crew { are_by(requests, entries, crew) }
     invariant at == rows.size or every cut in cuts { cut.time <= entries[rows[at]].time }
     invariant at == rows.size or every _, requests in requests_by_crew {
       were_made_by(requests, entries, entries[rows[at]].time)
@@ -88,6 +92,19 @@ pub fn find(entries: [Entry]) -> List<Cut> {
   }
 
   cuts
+}
+
+pub spec fn are_within_crews(cuts: [Cut], entries: [Entry]) -> Bool {
+  every cut in cuts {
+    cut.is_from(entries)
+      and unicode.name_key(entries[cut.row].crew) == unicode.name_key(entries[cut.request].crew)
+  }
+}
+
+spec fn are_by(requests: Deque<Size>, entries: [Entry], crew: Str) -> Bool {
+  every row in requests {
+    row < entries.size and unicode.name_key(entries[row].crew) == crew
+  }
 }
 
 spec fn are_matched(cuts: [Cut], unmatched: [u32], entries: [Entry]) -> Bool {
@@ -126,6 +143,10 @@ fn cut_latest(
   proved require every cut in cuts { cut.time <= time }
   claim are_matched(cuts, unmatched, entries) and were_made_by(requests, entries, time)
   claim every cut in cuts { cut.time <= time }
+  claim every request in requests { (old requests).has(request) }
+  claim every cut in cuts {
+    (old cuts).has(cut) or cut.row == row and (old requests).has(cut.request)
+  }
 
   while unmatched[row] > 0 and requests.last() is some(request) {
     invariant are_matched(cuts, unmatched, entries) and were_made_by(requests, entries, time)
