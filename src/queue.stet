@@ -383,7 +383,12 @@ pub fn Queue.filled_by(self, collected: Int) -> Size {
     (@orders[i].ahead + @orders[i].kept <= collected) == (i < result)
   }
 
-  @orders.partition_point(order => order.end() <= collected)
+  count = @orders.partition_point(order => order.end() <= collected)
+
+  // The orders' ends only rise, so the two on either side of `count` settle all the rest.
+  prove count == 0 or @orders[count - 1].ahead + @orders[count - 1].kept <= collected
+  prove count == @orders.size or @orders[count].ahead + @orders[count].kept > collected
+  count
 }
 
 pub fn Queue.placed_by(self, minute: Minute) -> Size {
@@ -470,7 +475,14 @@ pub fn oldest_ice(books: Ledger, minute: Minute) -> Minute? {
   totals = books.at(minute)
   if totals.stock() <= 0 { return none }
   so_far = books.steps[..books.steps_by(minute)]
-  so_far[so_far.partition_point(step => step.totals.made <= totals.taken())].time
+  oldest = so_far.partition_point(step => step.totals.made <= totals.taken())
+
+  // Nothing was made between that step and the one before it.
+  prove logged(books.entries, :made, so_far[oldest].time - 1) <= gone(books.entries, minute) by {
+    made_before_step(books, oldest)
+  }
+
+  so_far[oldest].time
 }
 
 spec fn gone(entries: [Entry], minute: Int) -> Int {

@@ -362,3 +362,18 @@ pub proof fn needs_grow(queue: Queue, books: Ledger, earlier: Int, later: Int, m
   prove later_cuts_before(books.cuts, queue.orders[earlier].row + 1, minute)
     <= later_cuts_before(books.cuts, queue.orders[later].row + 1, minute)
 }
+
+proof fn made_before_step(books: Ledger, index: Int) {
+  require 0 <= index < books.steps.size
+  claim logged(books.entries, :made, books.steps[index].time - 1)
+    == if index == 0 { 0 } else { books.steps[index - 1].totals.made }
+
+  if index > 0 {
+    ledger.nothing_changes(
+      books.entries,
+      books.cuts,
+      books.steps[index - 1].time,
+      books.steps[index].time - 1,
+    )
+  }
+}
