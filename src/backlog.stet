@@ -32,7 +32,6 @@ pub fn Backlog.new(books: Ledger) -> Backlog {
 
   var by_request = Sums.new(books.cuts.map(cut => cut.request + 1).max() else 0)
   for at, cut in books.cuts {
-    invariant every each in books.cuts { each.request < by_request.parts.size }
     invariant every row: Size {
       by_request.sum_before(row) == blocks_before(books.cuts[..at], row)
     }
@@ -78,8 +77,6 @@ pub proof fn Backlog.has_later_cuts(
     == max(order.ahead + order.kept - collected, 0)
       + later_cuts_before(books.cuts, order.row + 1, minute)
 
-  prove @by_request.sum_before(order.row + 1) == blocks_before(books.cuts[@passed..], order.row + 1)
-  prove later_cuts_before(books.cuts[..@passed], order.row + 1, minute) == 0
   prove later_cuts_before(books.cuts[@passed..], order.row + 1, minute)
     == blocks_before(books.cuts[@passed..], order.row + 1)
 }

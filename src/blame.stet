@@ -43,7 +43,6 @@ pub proof fn blame_is_fair(books: Ledger, line: Queue, place: Size, minute: Int)
   claim if still_needs > 0 and stock < still_needs { was_short(books, order, minute) }
 
   queue.needs_with_those_ahead_add_up(line, books, place, minute)
-  queue.needs_are_positive(books, order, minute)
 }
 
 pub spec fn minutes_short(books: Ledger, order: Order, until: Int) -> Int {
@@ -117,7 +116,6 @@ fn short_until(books: Ledger, line: Queue, by_step: [Standing], place: Size, unt
   while from < until {
     invariant from == until
       or every i in 0..books.steps.size { (books.steps[i].time <= from) == (i < step_count) }
-    invariant short == minutes_short(books, order, from)
 
     to = if books.steps.get(step_count) is some(next) { min(next.time, until) } else { until }
     proof steady_stretch(books, order, step_count, from, to)
@@ -161,6 +159,7 @@ pub fn ice_there_by_order(books: Ledger, line: Queue, by_step: [Standing]) -> Li
   var spent = Sums.new(line.orders.size + 1), elapsed = 0
   var times = List.filled(line.orders.size, 0), ended = 0
   for index, step in books.steps {
+    // A wait's time is taken from `spent` as it ends, so that later steps don't add to it.
     invariant books.steps.is_empty()
       or is_counted(
         books,

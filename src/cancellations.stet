@@ -179,9 +179,7 @@ pub fn blocks_by_row(cuts: [Cut], entries: [Entry]) -> List<u32> {
   claim are_sums(result, cuts, entries)
 
   var by_row = List.filled(entries.size, u32(0))
-  for at, cut in cuts {
-    invariant are_sums(by_row, cuts[..at], entries)
-
+  for cut in cuts {
     by_row[cut.row] += cut.blocks
     by_row[cut.request] += cut.blocks
   }

@@ -247,14 +247,6 @@ pub proof fn nothing_changes(entries: [Entry], cuts: [Cut], from: Int, to: Int) 
   if from < to { nothing_changes(entries, cuts, from, to - 1) }
 }
 
-pub proof fn owed_is_exact(totals: Totals, books: Ledger, minute: Int) {
-  require agrees(totals, books.entries, books.cuts, minute)
-  claim totals.requested + totals.unrequested - totals.collected - totals.canceled
-    == owed(books.entries, books.cuts, minute)
-
-  prove every cut in books.cuts { cut.asked <= cut.time }
-}
-
 // How many steps there have been by the end of this minute.
 pub fn Ledger.steps_by(self, minute: Minute) -> Size {
   claim result <= @steps.size

@@ -31,15 +31,12 @@ pub fn find(books: Ledger, line: Queue) -> List<Bool> {
 
   var found = List<Bool>(), backlog = Backlog.new(books)
   for at, cut in books.cuts {
-    invariant found.size == at
-      and every i, lost in found { lost == is_lost(books, line, books.cuts[i]) }
     invariant at == books.cuts.size or backlog.is_by(books, books.cuts[at].time - 1)
 
     backlog.pass(books, cut.time - 1)
     order = line.orders[line.place_of(books, cut)]
     totals = books.at(cut.time)
     proof backlog.has_later_cuts(books, order, cut.time - 1, totals.collected)
-    prove is_lost(books, line, cut) == would_be_short(books, order, cut.time)
     found.push(totals.stock() < backlog.needs_with_those_ahead(order, totals))
   }
 
@@ -61,7 +58,6 @@ pub proof fn losses_are_fair(books: Ledger, line: Queue, cut: Cut) {
 
   spec place = line.place_of(books, cut)
   spec order = line.orders[place]
-  prove is_lost(books, line, cut) == would_be_short(books, order, cut.time)
   prove order.is_from(books) and order.time <= cut.time
   standings.needs_rise_to_what_is_owed(books, line, line.placed_by(cut.time), cut.time)
   prove cut.blocks

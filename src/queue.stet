@@ -227,11 +227,7 @@ fn last_cut_times(cuts: [Cut]) -> Map<Size, Minute> {
   claim are_last_cuts(result, cuts)
 
   var times = Map<Size, Minute>()
-  for at, cut in cuts {
-    invariant are_last_cuts(times, cuts[..at])
-
-    times[cut.request] = cut.time
-  }
+  for cut in cuts { times[cut.request] = cut.time }
 
   times
 }

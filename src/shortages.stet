@@ -103,7 +103,6 @@ pub fn find(books: Ledger, line: Queue, by_step: [Standing]) -> List<Shortage> {
     (short_count(books, line.orders, minute) > 0) == any each in found { each.covers(minute) }
   } by {
     blame.short_when_owed(line, books, minute)
-    prove every i, spell in stretches { found[i].covers(minute) == spell.covers(books, minute) }
   }
 
   found

@@ -38,17 +38,11 @@ pub fn find(books: Ledger, line: Queue) -> List<Standing> {
   var found = List<Standing>(), gone = Sums.new(line.orders.size), ended = 0
   var backlog = Backlog.new(books)
   for index, step in books.steps {
-    invariant found.size == index
-      and every i, standing in found { standing.is_at(books, line, books.steps[i].time) }
-    invariant has_first(gone, line, ended)
     invariant index == books.steps.size
       or every i in 0..ended { line.endings[i].time <= books.steps[index].time }
     invariant index == books.steps.size or backlog.is_by(books, books.steps[index].time)
 
     while line.endings.get(ended) is some(ending) and ending.time <= step.time {
-      invariant has_first(gone, line, ended)
-        and every i in 0..ended { line.endings[i].time <= step.time }
-
       gone.add(ending.place, 1)
       ended += 1
     }
@@ -95,13 +89,11 @@ fn covered_by(books: Ledger, line: Queue, placed: Size, backlog: Backlog, step: 
   totals = step.totals
   stock = max(totals.stock(), 0)
   proof needs_rise_to_what_is_owed(books, line, placed, step.time)
-  proof ledger.owed_is_exact(totals, books, step.time)
   if totals.owed() <= stock { return placed }
 
   prove every order in line.orders {
     backlog.needs(order, totals.collected) == order.needs_with_those_ahead(books, step.time)
   } by {
-    prove order.is_from(books)
     backlog.has_later_cuts(books, order, step.time, totals.collected)
   }
 

@@ -60,8 +60,6 @@ pub fn Sums.add(edit self, place: Size, amount: Int) {
 
   var part: Int = place
   while part < @parts.size {
-    invariant @parts.size == old @parts.size and place <= part
-    invariant part >= @parts.size or is_in_part(place, part)
     invariant every i in 0..@parts.size {
       @parts[i] == (old @parts)[i] + if i < part and is_in_part(place, i) { amount } else { 0 }
     }
@@ -91,6 +89,7 @@ pub fn Sums.before(self, place: Size) -> Int {
 
   var total = 0, end = min(place, @parts.size)
   while end > 0 {
+    // Each part takes the sum back to where an earlier one ends.
     invariant 0 <= end <= @parts.size and total + @sum_before(end) == @sum_before(place)
 
     total += @parts[end - 1]

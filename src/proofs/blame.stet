@@ -6,7 +6,6 @@ proof fn stands_still(books: Ledger, order: Order, from: Int, to: Int) {
   claim was_short(books, order, to) == was_short(books, order, from)
   claim order.still_needs(books, to) == order.still_needs(books, from)
 
-  ledger.nothing_changes(books.entries, books.cuts, from, to)
   queue.needs_stand_still(books, order, from, to)
 }
 
@@ -16,7 +15,6 @@ pub proof fn counts_stand_still(books: Ledger, line: Queue, from: Int, to: Int) 
   claim short_count(books, line.orders, to) == short_count(books, line.orders, from)
   claim ice_there_count(books, line.orders, to) == ice_there_count(books, line.orders, from)
 
-  queue.orders_have_rows(line, books)
   prove every order in line.orders {
     (order.time <= to) == (order.time <= from)
       and was_short(books, order, to) == was_short(books, order, from)
@@ -44,14 +42,8 @@ proof fn has_standing(
     was_short(books, line.orders[place], minute) == (by_step[step_count - 1].covered <= place)
   }
 
-  queue.orders_have_rows(line, books)
-  queue.ended_were_placed(line, books, minute)
-  prove step_count > 0
   spec time = books.steps[step_count - 1].time
-  prove line.orders[place].time <= time
   stands_still(books, line.orders[place], time, minute)
-  prove by_step[step_count - 1].is_at(books, line, time)
-  unfold by_step[step_count - 1].is_at(books, line, time)
 }
 
 // The first `ended` waits to end have their times in `times`, and the rest have theirs in `spent`.
@@ -93,11 +85,7 @@ proof fn one_more_step(books: Ledger, line: Queue, by_step: [Standing], place: S
     == minutes_ice_there(books, order, from)
       + if not order.has_ended(from) and place < by_step[index].covered { to - from } else { 0 }
 
-  queue.orders_have_rows(line, books)
-  queue.ended_were_placed(line, books, from)
   steady_wait(books, order, from, to)
-  prove by_step[index].is_at(books, line, from)
-  unfold by_step[index].is_at(books, line, from)
 }
 
 // No wait ends after the last row.
@@ -109,8 +97,6 @@ proof fn endings_are_logged(books: Ledger, line: Queue) {
     spec order = line.orders[ending.place]
     prove order.is_from(books)
     spec last = books.steps[books.steps.size - 1].time
-    queue.ended_were_placed(line, books, last)
-    queue.ended_were_placed(line, books, ending.time)
     if last < ending.time { stands_still(books, order, last, ending.time) }
   }
 }
@@ -128,9 +114,6 @@ proof fn some_order_is_short(books: Ledger, line: Queue, minute: Int, count: Int
     some_order_is_short(books, line, minute, count - 1)
     queue.needs_with_those_ahead_add_up(line, books, count - 1, minute)
     queue.needs_are_positive(books, line.orders[count - 1], minute)
-    prove queue.needs_of(line.orders[..count], books, minute)
-      == queue.needs_of(line.orders[..count - 1], books, minute)
-        + line.orders[count - 1].still_needs(books, minute)
   }
 }
 

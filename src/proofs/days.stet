@@ -16,12 +16,6 @@ proof fn nobody_waits_early(season: Season, minute: Int) {
   }
 
   queue.orders_have_rows(season.line, season.books)
-  if every entry in season.books.entries { minute <= entry.time } {
-    prove every order in season.line.orders {
-      minutes_short(season.books, order, minute) == 0
-        and minutes_ice_there(season.books, order, minute) == 0
-    }
-  }
 }
 
 proof fn nothing_before_the_logs(figure: Figure, season: Season, minute: Int) {
@@ -29,7 +23,6 @@ proof fn nothing_before_the_logs(figure: Figure, season: Season, minute: Int) {
   claim figure.before(season, minute) == 0
 
   nobody_waits_early(season, minute)
-  prove every entry in season.books.entries { minute <= entry.time }
   prove every cut in season.books.cuts { minute <= cut.time }
 }
 
@@ -39,7 +32,6 @@ proof fn nothing_after_the_logs(figure: Figure, season: Season, minute: Int) {
   spec end = season.books.entries[season.books.entries.size - 1].time + 1
   claim figure.before(season, minute) == figure.before(season, end)
 
-  ledger.nothing_changes(season.books.entries, season.books.cuts, end - 1, minute - 1)
   prove every cut in season.books.cuts { cut.time < end }
 }
 
@@ -78,6 +70,5 @@ proof fn steady_waits(season: Season, index: Int, from: Int, to: Int) {
     blame.counts_stand_still(season.books, season.line, time, to - 1)
     blame.one_more_minute(season.books, season.line.orders, to)
     prove season.standings[index].is_at(season.books, season.line, time)
-    unfold season.standings[index].is_at(season.books, season.line, time)
   }
 }

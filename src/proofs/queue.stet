@@ -28,18 +28,12 @@ pub proof fn order_is_split(books: Ledger, order: Order, minute: Int) {
     == cut_in(books.cuts, order.row)
   claim order.has_canceled(books, minute) >= 0 and order.to_be_canceled(books, minute) >= 0
   claim minute >= books.entries[order.row].time or order.has_canceled(books, minute) == 0
-
-  prove every cut in books.cuts {
-    cut.row != order.row and (cut.request != order.row or cut.time >= books.entries[order.row].time)
-  }
 }
 
 proof fn cuts_are_over(books: Ledger, order: Order, minute: Int) {
   claim order.to_be_canceled(books, minute) >= 0
   claim (order.to_be_canceled(books, minute) == 0)
     == every cut in books.cuts { cut.request != order.row or cut.time <= minute }
-
-  prove every cut in books.cuts { cut.blocks > 0 }
 }
 
 // The row after that of the last of the first `count` orders.
@@ -59,14 +53,7 @@ proof fn cuts_add_up(queue: Queue, books: Ledger, minute: Int, count: Int) {
     spec order = queue.orders[count - 1]
     spec from = row_after(queue.orders, count - 1)
     prove from <= order.row and every cut in books.cuts { not (from <= cut.request < order.row) }
-    one_more_request(books, order, from, minute)
   }
-}
-
-proof fn one_more_request(books: Ledger, order: Order, from: Int, minute: Int) {
-  require from <= order.row and every cut in books.cuts { not (from <= cut.request < order.row) }
-  claim later_cuts_before(books.cuts, order.row + 1, minute)
-    == later_cuts_before(books.cuts, from, minute) + order.to_be_canceled(books, minute)
 }
 
 // `count` is how many orders have been placed by this minute.
@@ -103,7 +90,6 @@ proof fn requests_are_placed(queue: Queue, books: Ledger, minute: Int, count: In
   all_blocks_are_placed(queue, books, minute, count)
   cuts_add_up(queue, books, start, count)
   cuts_are_placed(queue, books, minute, count)
-  prove every cut in books.cuts { cut.time > start }
   prove later_cuts_before(books.cuts, row_after(queue.orders, count), start)
     == books.cuts.sum(cut => if cut.asked <= minute { cut.blocks } else { 0 })
   prove every order in queue.orders {
@@ -111,18 +97,6 @@ proof fn requests_are_placed(queue: Queue, books: Ledger, minute: Int, count: In
   } by {
     order_is_split(books, order, start)
   }
-
-  kept_adds_up(queue.orders[..count], books, start)
-}
-
-proof fn kept_adds_up(orders: [Order], books: Ledger, start: Int) {
-  require every order in orders {
-    order.kept == order.blocks - order.to_be_canceled(books, start)
-  }
-
-  claim kept_in(orders)
-    == orders.sum(order => Int(order.blocks))
-      - orders.sum(order => order.to_be_canceled(books, start))
 }
 
 // What's to be collected runs up to the end of the last order that has been placed.
@@ -133,28 +107,21 @@ proof fn last_order_ends_what_is_owed(queue: Queue, books: Ledger, minute: Int, 
   claim ledger.to_be_collected(books.entries, books.cuts, minute)
     == max(end_of(queue.orders, count) - logged(books.entries, :collected, minute), 0)
 
-  requests_are_placed(queue, books, minute, count)
   if count > 0 {
     // Nothing has been requested since the last order, so what's owed has only gone down.
     spec time = queue.orders[count - 1].time
-    requests_are_placed(queue, books, time, count)
     ahead_is_counted(queue, books, count - 1)
     prove every between in time..=minute {
       ledger.kept(books.entries, books.cuts, between) == kept_in(queue.orders[..count])
     } by {
       requests_are_placed(queue, books, between, count)
     }
-
-    only_goes_down(books, time, minute, kept_in(queue.orders[..count]))
   } else {
     prove every between in (books.entries.first()?.time else 0) - 1..=minute {
       ledger.kept(books.entries, books.cuts, between) == 0
     } by {
       requests_are_placed(queue, books, between, count)
     }
-
-    spec start = books.entries.first()?.time else 0
-    if start <= minute { only_goes_down(books, start, minute, 0) }
   }
 }
 
@@ -165,22 +132,6 @@ proof fn ahead_is_counted(queue: Queue, books: Ledger, index: Int) {
       + unrequested(books.entries, books.cuts, queue.orders[index].time - 1)
   claim kept_in(queue.orders[..index + 1])
     == kept_in(queue.orders[..index]) + queue.orders[index].kept
-}
-
-proof fn only_goes_down(books: Ledger, from: Int, to: Int, total: Int) {
-  require books.entries.first() is some(first) and first.time <= from <= to
-    or books.entries.is_empty() and total == 0 and from <= to
-  require every minute in from..=to { ledger.kept(books.entries, books.cuts, minute) == total }
-  claim ledger.to_be_collected(books.entries, books.cuts, to) == max(
-    total
-      + unrequested(books.entries, books.cuts, from - 1)
-      - logged(books.entries, :collected, to),
-    0,
-  )
-  decreases to - from
-
-  if from < to { only_goes_down(books, from, to - 1, total) }
-  ledger.logged_grows(books.entries, :collected, to - 1, to)
 }
 
 // Any gap in front of an order was collected before it was placed, so no gap counts as needed.
@@ -195,7 +146,6 @@ proof fn needs_add_up(queue: Queue, books: Ledger, minute: Int, count: Int) {
   if count > 0 {
     needs_add_up(queue, books, minute, count - 1)
     gap_was_collected(queue, books, count - 1)
-    ledger.logged_grows(books.entries, :collected, queue.orders[count - 1].time - 1, minute)
   }
 }
 
@@ -230,17 +180,11 @@ pub proof fn placed_orders_need_what_is_owed(queue: Queue, books: Ledger, minute
   needs_add_up(queue, books, minute, count)
   cuts_add_up(queue, books, minute, count)
   cuts_are_placed(queue, books, minute, count)
-  prove later_cuts_before(books.cuts, row_after(queue.orders, count), minute)
-    == cancellations.to_be_canceled(books.cuts, minute)
   needs_are_split(queue.orders[..count], books, minute)
 }
 
 pub proof fn needs_are_positive(books: Ledger, order: Order, minute: Int) {
   claim 0 <= order.still_needs(books, minute) <= order.needs_with_those_ahead(books, minute)
-
-  prove 0
-    <= order.to_be_canceled(books, minute)
-    <= later_cuts_before(books.cuts, order.row + 1, minute)
 }
 
 // An order's wait has ended just when it needs nothing, which is never before it's placed.
@@ -250,8 +194,6 @@ pub proof fn ended_were_placed(queue: Queue, books: Ledger, minute: Minute) {
     order.has_ended(minute) == (order.still_needs(books, minute) <= 0)
       and (order.time <= minute or not order.has_ended(minute))
   } by {
-    prove order.is_from(books)
-    unfold order.ends_when_settled(books)
     order_is_split(books, order, minute)
     if minute < order.time { nothing_comes_early(queue, books, place, minute) }
   }
@@ -267,9 +209,6 @@ pub proof fn count_waiting(queue: Queue, books: Ledger, minute: Minute, end: Siz
   ended_were_placed(queue, books, minute)
   prove ended_before(queue.endings, end, minute)
     == queue.orders[..end].count(order => order.has_ended(minute))
-  prove every order in queue.orders[..end] {
-    order.is_waiting(books, minute) == not order.has_ended(minute)
-  }
 }
 
 // The number of blocks that fills the first `count` orders.
@@ -348,19 +287,7 @@ pub proof fn needs_stand_still(books: Ledger, order: Order, from: Int, to: Int) 
   claim order.still_needs(books, to) == order.still_needs(books, from)
   claim order.needs_with_those_ahead(books, to) == order.needs_with_those_ahead(books, from)
 
-  ledger.nothing_changes(books.entries, books.cuts, from, to)
   prove every cut in books.cuts { (cut.time > from) == (cut.time > to) }
-}
-
-// What's needed up to an order only grows along the line.
-pub proof fn needs_grow(queue: Queue, books: Ledger, earlier: Int, later: Int, minute: Int) {
-  require 0 <= earlier <= later < queue.orders.size
-  claim queue.orders[earlier].needs_with_those_ahead(books, minute)
-    <= queue.orders[later].needs_with_those_ahead(books, minute)
-
-  prove queue.orders[earlier].row <= queue.orders[later].row
-  prove later_cuts_before(books.cuts, queue.orders[earlier].row + 1, minute)
-    <= later_cuts_before(books.cuts, queue.orders[later].row + 1, minute)
 }
 
 proof fn made_before_step(books: Ledger, index: Int) {

@@ -8,8 +8,6 @@ pub proof fn needs_rise_to_what_is_owed(books: Ledger, line: Queue, placed: Int,
       line.orders[i].needs_with_those_ahead(books, minute)
         <= line.orders[j].needs_with_those_ahead(books, minute)
     }
-  } by {
-    queue.needs_grow(line, books, i, j, minute)
   }
 
   claim placed == 0
