@@ -64,6 +64,8 @@ pub spec fn to_be_collected(entries: [Entry], cuts: [Cut], minute: Int) -> Int {
 
 // Until they're canceled, blocks are owed like any others.
 pub spec fn owed(entries: [Entry], cuts: [Cut], minute: Int) -> Int {
+  claim result >= 0
+
   to_be_collected(entries, cuts, minute) + to_be_canceled(cuts, minute)
 }
 
