@@ -19,7 +19,12 @@ fn listed(entries: [Entry], key: Str, columns: Int = 80) -> List<Text> {
 }
 
 test "every cell of every list is the model's" (rows: LongLog) {
-  entries = each(long_entries(rows), crowded_entries(rows))
+  uncanceled = long_entries(rows).map(entry => Entry {
+    ..entry,
+    kind: if entry.kind is :canceled { :collected } else { entry.kind },
+  })
+
+  entries = each(long_entries(rows), crowded_entries(rows), uncanceled)
   house = model.run(entries)
 
   // One more column leaves room for all of "doubtful", even beside a hundred days of lost time.

@@ -58,6 +58,19 @@ fn endless_queue() -> Text {
   log
 }
 
+// 100,000 crews line up, and then give up from the back, one a minute. So every one of them leaves
+// from behind all the others.
+fn everyone_gives_up() -> Text {
+  var log = "1970-01-01 00:00,made,7\n"
+  for minute in 0..200_000 {
+    moment = Moment.from_ms(minute * 60_000)
+    event = if minute < 100_000 { "requested" } else { "canceled" }
+    log.add("{time.date(moment)} {time.time_of_day(moment)},{event},5\n")
+  }
+
+  log
+}
+
 fn main() {
   browse("2026-08-04 02:00,made,40\n2026-08-04 05:00,discarded,7\n", [
     ("", "Stock 33"),
@@ -69,5 +82,12 @@ fn main() {
     ("f", "Flags (79,808)"),
     ("s", "not over"),
     ("\r", "Stock 0"),
+    ("d", "Days (139)"),
+  ])
+  browse(everyone_gives_up(), [
+    ("", "Nobody waiting"),
+    ("o", "Canceled"),
+    ("d", "500,000 499,995"),
+    ("\r", "1279 waiting"),
   ])
 }
