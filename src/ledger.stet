@@ -118,6 +118,7 @@ pub fn Ledger.new(take entries: List<Entry>) -> Ledger {
   // No row is lost or counted twice.
   claim is_permutation(result.entries, old entries)
   claim keeps_ties(result.entries, old entries, (a, b) => a.time < b.time)
+  claim cancellations.are_within_crews(result.cuts, result.entries)
 
   entries.sort_by_int(entry => entry.time)
   cuts = cancellations.find(entries)
