@@ -1,7 +1,9 @@
 # Notes
 
 ## Open questions
-None.
+- Ama waits with her ice there, Kofi comes later and takes it, and then Ama cancels from an empty store. Is
+  that a lost sale? For now it is: "were it not for that minute's cancellations" leaves her blocks owed, and
+  doesn't credit her with Kofi's collection.
 
 ## Rules that must always hold
 1. Blocks made always equal blocks collected, discarded and in stock, and every row is counted once.
@@ -30,8 +32,8 @@ None.
   ends when all of the order's blocks are credited or canceled.
 - Canceled blocks are lost if their order would be short of ice at the end of that minute, were it not for
   that minute's cancellations.
-- `d` lists every calendar day from the first row's to the last's. A wait is split at midnight, Lost is part
-  of Canceled, and excess is in neither.
+- If an order is short by even one block, all that it cancels in that minute is lost. A cancellation's
+  excess is in neither Canceled nor Lost.
 - Requests of the same minute line up as they're written, and across files, as the files are named.
 - Ice that's owed to earlier crews isn't there for a later order. With 10 blocks in stock and two orders of
   10, the second crew is short of ice and the first isn't.
@@ -42,7 +44,7 @@ None.
 - After the negative stocks, the other flags are listed together, by time, and then in the rows' order.
 - Discards use up the oldest ice, as collections do.
 - Blocks collected with no open request count as wanted on the spot, and are flagged. They never fill a
-  later order.
+  later order. That goes too if the only blocks that were owed are canceled later.
 - After a negative stock, the next blocks made first make up for the missing ones.
 - A wait during a negative stock is blamed on shortage, and that shortage is marked as doubtful.
 - A shortage lasts as long as some waiting order is short of ice. An empty store with nobody waiting
@@ -59,8 +61,11 @@ None.
   would swallow the rows between them.
 - The columns of figures, in the lists and the readout, grow to fit. If there's no room, a crew's name or
   the word "doubtful" is cut first. In the list of flags it's the file's name, which Enter shows in full.
+- The readout lists the waits that ended last, in that order, and below them the crews that are waiting.
+- A canceled row brings the "Canceled" column even if it cancels nothing. The list of days always has it.
 - The readout shows one flag of the cursor's minute: the one that was chosen in the list, or else the first.
 - When a line of the readout wraps, the chart gives up a row for it, down to six rows.
 - From a million blocks, the chart's axis shows three digits, as in 1.23e6. The readout is always exact.
 - A label on the chart is left out if it would hide a curve.
 - A morning is 04:00 to noon. If the logs start or end within it, the window slides to stay inside them.
+  So does a day's, after Enter in the list of days.

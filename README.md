@@ -2,32 +2,32 @@
 
 A terminal viewer for a harbor ice house's logs. It draws the running totals of blocks made and blocks
 taken. The gap upward is the stock, and the gap across is the age of the oldest ice. Tab swaps in blocks
-requested and collected, where the gap across is the crews' wait.
+requested and collected or canceled, where the gap across is the crews' wait.
 
-    Ice Made and Taken  12 Aug – 19 Aug 2026                Negative stock: press f
+    Ice Made and Taken  17 Aug – 24 Aug 2026                Negative stock: press f
     ⠒⠒ made  ⠒⠒ taken  ░ stock  ▒ short
-           │                   ┊╌ stock falling ╌╌╌╌╌╌╌╌╌╌╌╌╌╌╌╌╮           ⢀⣀⣠⠤⠤⠴⠒⠚
-           │                   ┊                                ╎   ⣀⣠⠤⠴⠒⠒⠒⠋⠉░░░░░░⢀
-      7,000┤                   ┊                           ⢀⣀⡤⠤⣶⠞⠋⠉⠉⠉⠉⠉⠉⠉⠉⠉⠉⠉⠉⠉⠉⠉⠉⠉⠉
-           │                   ┊                 ⣀⣀⣀⣠⢤⡴⠒⠛⠛⠛⠛⠒⠒⠚⠁╎
-           │                   ┊        ⢀⣀⣀⣀⡤⠴⠒⣚⣉⣁⣀⣀⡴⠋          ╎
-      6,500┤                   ┊⣀⣠⠤⠤⠤⠖⠒⠋⠉░⣠⠞⠉⠉⠉⠁                ╎
-           │           ⢀⣀⡤⠤⠖⠒⠒⠚┃⠁⣠⠖⠒⠒⠒⠒⠒⠒⠚⠁                     ╎
-           │   ━━━ 1d 14h 45m ━●⠴⠃                              ╎
-      6,000┤⠉⠉⠉⠁░░░░░⢀⡴⠋⠉⠉⠉⠉⠉⠉⠉⠉ 314 in stock                   ╎
-           │⡴⠋⠉⠉⠉⠉⠉⠉⠉⠉         ┊                                ╎
-           └───────┴13 Aug───┴14 Aug───┴15 Aug────┴16 Aug───┴17 Aug───┴18 Aug────┴──
-        296 ▃▂▃▃▄▆▆▇▇▇▄▂▄▄▅▅▇██▇▆     ▁▁▃▂        ▁▁                        ▂▃▃▄▄▆█▇
-      stock █████████████████████▇▆▆███████▅▄▅▆▆████▇▃ ▁▁▃▄▄▆▆▅▁   ▁▁▃▅▅▆▆██████████
-      waits ··       ···       ····      ····       ··▲       ··▲▲▲                ·
-    Fri 14 Aug 04:45  Stock 314  Oldest ice 1d 14h 45m  2 waiting, up to 5m
-    6,336 made = 5,282 collected + 740 discarded + 314 in stock
-    Shortage 8 of 15: Mon 17 Aug 08:45 for 5h 15m, up to 53 blocks short
-    Falling since Fri 14 Aug 04:45 from 328: +608 made -912 collected -20 discarded
-    Crew                         Asked    Blocks      Waited   Ice short   Ice there
-    Nhyira            Fri 14 Aug 04:40      0/15          5m          0m          5m
-    Still One God     Fri 14 Aug 04:45      0/10          0m          0m          0m
-    ? help  ←→ move  ↑↓ zoom  n p shortage  b trace  Tab curves  s o f lists  q quit
+           │               ┊╌ stock falling ╌╌╌╌╌╌╌╌╌╌╌╌╌╌╌╌╌╌╌╌╌╌╌╌╮         ⢀⣀⣤⠤⠤⠴
+           │               ┊                                        ╎▒▒⢀⣀⣤⣤⣖⣚⣩⠟⠁
+      8,000┤               ┊                                   ⣀⣠⠤⠴⠒⢲⠞⠉⠉
+           │               ┊                            ⣀⣠⢤⡴⠒⠛⠛⠓⠒⠒⠒⠚⠉
+           │               ┊                   ⢀⣀⡤⠤⠖⠚⠉⠉⠉⠁⢀⡞         ╎
+           │               ┊            ⢀⣀⣠⠤⠖⠚⠉⠉⣠⠏⠉⠉⠉⠉⠉⠉⠉⠉          ╎
+      7,500┤  315 in stock ┊    ⣀⣠⠤⠴⠒⠋⠉⠉⠉░⣀⣀⣀⣀⣀⡴⠃                   ╎
+           │         ⢀⣀⣀⣀⡤⠤┃⠴⠒⠚⠉⠁░░░░⢠⠞⠉⠉⠉⠁                         ╎
+           │   ⣀⣠⠤⠴⠒⠋⠉░░░░░┃⣠⠤⠤⠤⠤⠤⠤⠤⠴⠋                              ╎
+      7,000┤◀━ 1d 15h 50m ━●⠁                                       ╎
+           └──┴18 Aug───┴19 Aug───┴20 Aug────┴21 Aug───┴22 Aug───┴23 Aug───┴24 Aug──
+        324      ▁▁▃▃▄▅▅▇▇█▄▂▃▃▄▄▅▇▇▇▂   ▂▁▃▃▄▆▂       ▁▁
+      stock ▅▅▆▆██████████████████████▇▇████████▆▄▄▄▆▇▇███▂ ▁▁▃▃▄▆▆▆▄   ▁▁▂▂▄▄▁
+      waits               ···       ····      ····       ··▲       ·▲▲▲▲     ·▲▲▲▲▲▲
+    Wed 19 Aug 05:50  Stock 315  Oldest ice 1d 15h 50m  Nobody waiting
+    7,328 made = 6,230 collected + 783 discarded + 315 in stock
+    Shortage 8 of 13: Sun 23 Aug 07:45 for 6h 15m, up to 89 blocks short
+    Falling since Wed 19 Aug 05:50 from 324: +768 made -991 collected -40 discarded
+    Crew                         Asked Blocks Canceled    Waited Ice short Ice there
+    Nhyira            Mon 17 Aug 09:25    7/7        0       50m       35m       15m
+    Still One God     Wed 19 Aug 05:35    9/9        0       15m        0m       15m
+    ? help  ←→ move  ↑↓ zoom  n p shortage  b trace  Tab swap  s o f d lists  q quit
 
 ## Running it
 
@@ -49,7 +49,7 @@ terminal, and is laid out for 80 by 24 or more.
 | `p` `n` | Go to the previous or next shortage |
 | `b` | Trace a shortage back to when the stock began falling, and return |
 | Tab | Swap the ice's curves and the boats' |
-| `s` `o` `f` | List the shortages, orders or flags. Enter goes to one, and Esc goes back |
+| `s` `o` `f` `d` | List the shortages, orders, flags or days. Enter goes to one, and Esc goes back |
 | `?` `q` | Help, and quit |
 
 ## The logs
@@ -62,12 +62,36 @@ A log is a CSV file in UTF-8, as a spreadsheet saves it. The rows may be in any 
     2026-08-04 04:30,collected,12,Yaw
     2026-08-04 04:45,discarded,2,
 
-`crew` is optional, and other columns are ignored. The store starts empty, so write any opening stock as
-a `made` row. NOTES.md has the finer rules.
+The events are `made`, `requested`, `collected`, `discarded` and `canceled` (or `cancelled`). `crew` is
+optional, and other columns are ignored. The store starts empty, so write any opening stock as a `made`
+row. NOTES.md has the finer rules.
 
 A date may also have slashes, as in 04/08/2026 or 4/8/2026, and one file may have both forms. It's always
 day first, with a four-digit year. Month first is never read: 08/13/2026 is refused, and 08/04/2026 is
 taken as 8 April.
+
+## Crews that give up
+
+When a crew sails without all its ice, add a `canceled` row for the blocks that it no longer wants, at the
+minute that it left:
+
+    2026-08-04 06:00,canceled,4,Ama
+
+Until then those blocks are owed like any others, so the crew's wait and any shortage stay on record. No
+collection is credited to them, even an earlier one. If the logs have such a row, the orders get a
+"Canceled" column, and the boats' lower curve counts canceled blocks too.
+
+A cancellation takes from its crew's latest request first, and only what that crew hasn't collected. This
+goes by the names on the rows, so write the name on the request, the collections and the cancellation.
+All the rows with no name count as one crew's, so **without names the wrong order may be cut.**
+
+## The days
+
+`d` lists every day from the first row's to the last's, above a line of season totals. Enter shows a day
+on the chart.
+
+- **Lost** is the part of **Canceled** whose order was short of ice when the crew gave up.
+- **Ice short** and **Ice there** add up all the crews' waiting in that day. A wait is split at midnight.
 
 ## Traces
 
@@ -84,15 +108,18 @@ lifts the stock, the fall has ended there, and the next shortage may have none.
 The title bar says when there's something to check, and `f` lists it, with any negative stock first. A
 flag never changes a total, a wait or its blame.
 
-- **"Collected by Kofi, credited to Ama."** Blocks always go to the front of the line, whoever took them.
-  Crews that are served in one minute may be written in any order: a row isn't flagged if, over that whole
-  minute, its crew is credited with at least as many blocks as it collected.
+- **"Collected by Kofi, credited to Ama."** Blocks always go to the front of the line, whoever took them,
+  and only pass over those that are canceled. Crews that are served in one minute may be written in any
+  order: a row isn't flagged if, over that whole minute, its crew is credited with at least as many blocks
+  as it collected.
 - **"Ice there 8h or more. Did a crew leave?"** is on the request's row of any order, filled or still open,
   whose "Ice there" time is that long. Time short of ice doesn't count. A crew that sails without all its
   ice keeps its place, and is credited with the next crews' blocks, so their waits look too long as well.
-  The logs can't show who left, and it may be an earlier crew than the one that's flagged. To correct the
-  log, start at the first such flag, and look at that order and the ones before it. Lower the request of
-  the crew that left to the blocks that it took, or to 0 if it took none, and load the log again.
+  It may be an earlier crew that left than the one that's flagged. To correct the log, start at the first
+  such flag, and look at that order and the ones before it. Add a `canceled` row for the blocks that the
+  crew left without, at the time that it left, and load the log again.
+- **"No order for 3 canceled blocks"** means that the row cancels more than its crew was still waiting for,
+  going by the names. The excess changes nothing. Check how the name is spelled.
 - **"3 rows repeat an earlier file"** may mean that two logs overlap. A row repeats if a file named earlier
   has a row with the same minute, event, blocks and crew, ignoring the name's case. Each file with such
   rows gets one flag, on the earliest of them. They still count, since two machines may log alike, so
@@ -101,23 +128,31 @@ flag never changes a total, a wait or its blame.
 ## What's proved
 
 These hold for any rows, once they've been read, and for every minute. The screen reads from one
-`Season`, whose line, shortages and negative-stock flags are proved to come from the same rows.
+`Season`, whose line, shortages, lost sales and negative-stock flags are proved to come from the same rows.
 
 - **Totals.** No row is lost or counted twice. The totals equal the sums of the rows so far, and blocks
   made equal blocks collected, discarded and in stock. What's owed is exact, even when ice is collected
   with no request.
+- **Cancellations** never change the stock. A row cancels no more than it says, and only from requests that
+  its own crew had made by then. No order loses more than it asked for. Which of the crew's requests are
+  cut, and how much of a row is excess, is only tested, and the proofs below take that as given.
 - **Negative stock.** Each stretch of it has one flag, with its exact start, end and lowest figure, and
   no other minute is under such a flag. The flag names a row that took ice in the stretch's first
   minute. Which row, if there are several, is only tested.
 - **The line.** Every request for ice has a place, in time order, and as written within a minute. No
-  order is credited with a block before it's placed, or until all those before it are full. The line has
-  no gaps: what its crews still need adds up to what's owed. Who is waiting, how much each has had and
-  when each order was filled all follow exactly from the rows.
+  order is credited with a block before it's placed, or until all those before it have all that they don't
+  cancel. Each block of an order is exactly one of credited, canceled or still owed, and one that's
+  canceled is never credited. The line has no gaps: what its crews still need adds up to what's owed. Who
+  is waiting, how much each has had and when each wait ended all follow exactly from the rows.
 - **The ice's age.** The oldest ice is the earliest batch that hasn't all gone.
-- **Blame.** A wait runs from the request until the order is filled. The part that's blamed on shortage
-  is exactly the minutes in which the stock couldn't cover the rest of that order and those ahead of it.
-  The "Ice there" times behind the 8-hour flag are exactly the rest of each wait, up to the last row. Which
-  rows then get that flag is only tested.
+- **Blame.** A wait runs from the request until all of the order is credited or canceled. The part that's
+  blamed on shortage is exactly the minutes in which the stock couldn't cover the rest of that order and
+  those ahead of it. The "Ice there" times behind the 8-hour flag are exactly the rest of each wait, up to
+  the last row. Which rows then get that flag is only tested.
+- **Lost sales.** Canceled blocks are lost just when their order would be short of ice but for that
+  minute's cancellations. So they never are if the stock covered all that was owed before those.
+- **The days** run from the first row's to the last's. Each figure is exact for its day, Lost is part of
+  Canceled, and the days add up to the season's totals and to the orders' waits.
 - **Shortages.** A shortage lasts exactly while some waiting order is short. They're in time order, and
   none is empty, split or repeated. Each one's "short by" and its crews' lost time are exact, and it's
   doubtful just when the stock is negative during it.
@@ -134,16 +169,17 @@ are checked at run time.
 ## What's only tested
 
 A slow model moves one block and one minute at a time. It's compared with the program on generated logs,
-some of 25 minutes, and some of five days with crews named. That checks the figures above a second
-way, and is the main check on these:
+some of 25 minutes, some of five days with crews named, and some with a crowd at midnight. That checks the
+figures above a second way, and is the main check on these:
 
-- The flags for a collection that's out of turn or has no request, for 8 hours with ice there, and for
-  rows that repeat an earlier file, and the order of those flags.
-- The text of the readout and of the three lists, and which shortage the readout explains.
+- Which requests a cancellation cuts, and by how much.
+- The flags for a collection that's out of turn or has no request, for a cancellation with no order, for 8
+  hours with ice there, and for rows that repeat an earlier file, and the order of those flags.
+- The text of the readout and of the four lists, and which shortage the readout explains.
 - The colors of the crews in the readout, and how many blocks each of the chart's shades covers.
 - The figures on the rulers, and the strips' marks for a wait, a shortage and a negative stock.
 - Where `n` and `b` go, and which flag Enter shows.
 
 Reading and merging the files, both forms of date, writing times, the curves, the stock's bars, the title
-bar and the other keys have their own tests, and no proofs. A script runs the built program on a log of
+bar and the other keys have their own tests, and no proofs. A script runs the built program on logs of
 200,000 rows. Nothing checks the other colors.
