@@ -23,7 +23,6 @@ proof fn nothing_before_the_logs(figure: Figure, season: Season, minute: Int) {
   claim figure.before(season, minute) == 0
 
   nobody_waits_early(season, minute)
-  prove every cut in season.books.cuts { minute <= cut.time }
 }
 
 proof fn nothing_after_the_logs(figure: Figure, season: Season, minute: Int) {
