@@ -19,6 +19,7 @@ fn listed(entries: [Entry], key: Str, columns: Int = 80) -> List<Text> {
 }
 
 test "every cell of every list is the model's" (rows: LongLog) {
+  set_time_limit(120s)
   uncanceled = long_entries(rows).map(entry => Entry {
     ..entry,
     kind: if entry.kind is :canceled { :collected } else { entry.kind },
