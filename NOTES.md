@@ -1,13 +1,15 @@
 # Notes
 
 ## Open questions
-- Ama waits with her ice there, Kofi comes later and takes it, and then Ama cancels from an empty store. Is
-  that a lost sale? For now it is: "were it not for that minute's cancellations" leaves her blocks owed, and
-  doesn't credit her with Kofi's collection.
+- Should `--checked` leave out a negative stock on a day that I've checked? For now it doesn't. The ticket
+  leaves out every flag of those days but the repeats, yet rule 2 says that a negative stock is never
+  hidden, and the ticket doesn't lift that rule. Such a flag is also dated when the stock went negative,
+  and it may still be negative today.
 
 ## Rules that must always hold
 1. Blocks made always equal blocks collected, discarded and in stock, and every row is counted once.
-2. Whenever the logs make the stock negative, I'm told. It's never hidden or rounded up to zero.
+2. Whenever the logs make the stock negative, I'm told. It's never hidden or rounded up to zero, so its
+   flag stays even on a day that I've checked.
 3. The oldest ice goes first, to the earliest request, but never to blocks that are canceled, even later.
    What's left of an order that's partly filled or partly canceled keeps its place.
 4. A wait is blamed on shortage only for the time when there was too little ice for that order.
@@ -19,6 +21,8 @@
 9. At every minute, each block of an order is exactly one of credited, canceled or still owed.
 10. A cancellation never changes the stock.
 11. The days add up exactly to the season's totals and to the orders' waits.
+12. `--checked` never changes a total, a wait or its blame.
+13. No flag that's dated after the `--checked` day is left out.
 
 ## Other rules
 - Times are local, and count to the minute. Seconds are dropped.
@@ -31,7 +35,8 @@
 - Until they're canceled, blocks are owed like any others, and count in waits, blame and shortages. A wait
   ends when all of the order's blocks are credited or canceled.
 - Canceled blocks are lost if their order would be short of ice at the end of that minute, were it not for
-  that minute's cancellations.
+  that minute's cancellations. It doesn't matter who took the ice: if Ama waits with her ice there, Kofi
+  comes later and takes it, and she then cancels from an empty store, that's a lost sale.
 - If an order is short by even one block, all that it cancels in that minute is lost. A cancellation's
   excess is in neither Canceled nor Lost.
 - Requests of the same minute line up as they're written, and across files, as the files are named.
@@ -42,6 +47,9 @@
 - A file's flag for repeats is on the first written, if several are earliest. Every row that matches is
   counted, even if they all match one row of the earlier file.
 - After the negative stocks, the other flags are listed together, by time, and then in the rows' order.
+- `--checked` goes by a flag's date under "When", so a long wait's flag is left out if its request is on a
+  checked day, even if the 8 hours end later. A flag for repeats always stays.
+- A flag that stays on a checked day counts in the list's "Flags (4)", and not in its "1 checked".
 - Discards use up the oldest ice, as collections do.
 - Blocks collected with no open request count as wanted on the spot, and are flagged. They never fill a
   later order. That goes too if the only blocks that were owed are canceled later.
