@@ -24,6 +24,16 @@ pub type Problem =
 
 pub data Flag { entry: Entry, problem: Problem }
 
+// Whether the flag is left out, once the manager has been through the logs to the end of this day.
+pub fn Flag.is_checked(self, checked_day: Minute) -> Bool {
+  match @problem {
+    // A negative stock is never hidden, and a new file may overlap days that she has checked.
+    :negative_stock(_, _) | :repeats(_) => false
+    :unrequested(_) | :no_order(_) | :out_of_turn(_) | :long_wait =>
+      clock.start_of_day(@entry.time) <= checked_day
+  }
+}
+
 pub spec fn Flag.is_negative_at(self, minute: Int) -> Bool {
   @problem is :negative_stock(_, until) and is_during(minute, @entry.time, until)
 }

@@ -1,8 +1,9 @@
 import ./helpers {
-  overlapping_entries, LongLog, Name, Row, RowBlocks, long_entries, canceled, collected, discarded,
-  entries_of, last_minute, ledger_of, made, requested,
+  overlapping_entries, LongLog, LongTime, Name, Row, RowBlocks, long_entries, canceled, collected,
+  discarded, entries_of, last_minute, ledger_of, made, requested,
 }
 import ./model
+import ./season { Season }
 
 fn flags_of(entries: [Entry]) -> List<Flag> {
   books = Ledger.new(copy entries)
@@ -106,8 +107,8 @@ test "a minute is under a flag exactly when the model is missing blocks" (rows: 
     == books.at(last_minute).unrequested
 }
 
-fn flags_of_model(entries: [Entry]) -> List<Flag> {
-  house = model.run(entries)
+fn flags_of_model(entries: [Entry], checked_until: Minute? = none) -> List<Flag> {
+  house = model.House { ..model.run(entries), checked_until }
   var expected = house.overdrafts.map(each => Flag {
     entry: each.row,
     problem: :negative_stock(each.lowest, each.until),
@@ -148,4 +149,33 @@ test "when waits of about 8 hours are common, the flags are still the model's" (
 test "when files overlap, the flags are still the model's" (rows: LongLog) {
   entries = overlapping_entries(rows)
   expect flags_of(entries) == flags_of_model(entries)
+}
+
+test "with some days checked, the flags that are left are the model's" (
+  rows: LongLog,
+  time: LongTime,
+) {
+  set_time_limit(120s)
+
+  // The rows fall on both sides of each midnight, and a second file repeats one of them.
+  first_file = long_entries(rows).map(entry => Entry { ..entry, time: entry.time - 1 })
+  entries = first_file + [Entry { ..first_file[0], file: "copy" }]
+  day = clock.start_of_day(time.minute() - 1)
+  shown = Season.new(entries, day)
+  expected = flags_of_model(entries, day + 23 * hour + 59)
+  expect shown.flags == expected
+
+  count = flags_of(entries).size - expected.size
+  expect shown.checked == if count == 0 { none } else { season.Checked { day, count } }
+}
+
+test "a negative stock keeps its flag on a checked day, whether or not it recovers" {
+  shown = Season.new([collected(1, 5), made(2, each(0, 5))], checked_day: 0)
+  expect shown.has_negative_stock() and shown.flags.size == 1
+  expect shown.checked?.count == 1
+}
+
+test "a checked day ends at midnight, even before 1970" {
+  entries = [canceled(-clock.day - 1, 1), canceled(-clock.day, 2)]
+  expect Season.new(entries, -2 * clock.day).flags.map(flag => flag.problem) == [:no_order(2)]
 }

@@ -55,6 +55,8 @@ pub data House {
   // The files, in the order that they were named.
   files: List<Text> = [],
   has_canceled_row: Bool = false,
+  // The last minute of the last day that the manager has checked.
+  checked_until: Int? = none,
   // All the blocks that are ever canceled.
   given_up: List<GivenUp> = [],
   // The rows so far, by minute, and then as they were given.
@@ -272,7 +274,8 @@ pub fn House.remarks(self) -> List<(Entry, Remark)> {
     }
   }
 
-  found
+  until = @checked_until else return found
+  found.filter(((row, remark)) => row.time > until or remark is :repeats(_))
 }
 
 fn House.is_repeat(self, row: Entry) -> Bool {
