@@ -95,7 +95,12 @@ pub fn App.trace_back(edit self, season: Season) {
 
 pub fn App.open_list(edit self, season: Season, listing: Listing) {
   if listing.size(season) == 0 {
-    @notice = "There are no {listing.name}."
+    @notice = if listing is :flags and season.checked is some(checked) {
+      "There are no flags after {clock.day_text(checked.day)}."
+    } else {
+      "There are no {listing.name}."
+    }
+
     return
   }
 

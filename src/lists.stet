@@ -130,7 +130,12 @@ fn Listing.cells(self, season: Season, row: Size) -> List<Text> {
 // Returns the row that's selected now.
 pub fn show(listing: Listing, season: Season, selected: Size) -> Size {
   count = listing.size(season)
-  ui.label("{listing.title} ({count.with_commas()})", style: styles.strong)
+  var title = "{listing.title} ({count.with_commas()})"
+  if listing is :flags and season.checked is some(checked) {
+    title.add(", {checked.count.with_commas()} checked")
+  }
+
+  ui.label(title, style: styles.strong)
   columns = listing.columns(season)
 
   // A long wait is slow to measure, so a row's cells are worked out together, once.

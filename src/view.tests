@@ -344,3 +344,99 @@ test "rows that repeat an earlier file are flagged and still count, but not with
 
   expect flags_listed(first + second.trim_prefix("time,event,blocks,crew")).is_empty()
 }
+
+const five_flags = """
+  time,event,blocks,crew
+  2026-08-03 02:00,made,100,
+  2026-08-03 05:00,collected,4,Yaw
+  2026-08-04 05:00,requested,10,Ama
+  2026-08-04 05:05,requested,10,Kofi
+  2026-08-04 05:10,collected,10,Kofi
+  2026-08-04 05:20,collected,10,Ama
+  2026-08-04 23:59,canceled,3,Esi
+  2026-08-05 00:00,collected,2,Yaw
+  """
+
+// The screen after these keys, with the logs checked to the end of this date.
+fn checked_screen(date: Str, keys: Str, a: Str = five_flags, b: Str = "time,event,blocks") -> Text {
+  day = clock.parse("{date} 00:00") else panic("that's a date")
+  season = Season.new(log.parse("log.csv", a) + log.parse("b.csv", b), day)
+  var app = App.new(season)
+  screen_lines(edit app, season, (80, 24), keys).join("\n")
+}
+
+test "if no flag is on a checked day, the screens are as they were" {
+  expect checked_screen("2026-08-02", "").contains("5 flags: press f")
+  list = checked_screen("2026-08-02", "f")
+  expect list.starts_with("Flags (5)\n")
+  expect list.lines()[2..23].filter_map(line => line.words().get(4)) == ["3", "6", "7", "8", "9"]
+
+  (keys, text) = (each("", "f", "f\r"), each(five_flags, short_morning))
+  expect checked_screen("2026-08-02", keys, text) == screen_after(keys, text)
+  expect checked_screen("2026-08-05", keys, short_morning) == screen_after(keys)
+}
+
+test "a checked flag is left out of the count, the list and the readout" {
+  expect checked_screen("2026-08-03", "").contains("4 flags: press f")
+  expect checked_screen("2026-08-03", "f").starts_with("Flags (4), 1 checked\n")
+
+  chosen = checked_screen("2026-08-03", "f\r")
+  expect chosen.contains("Tue 4 Aug 05:10 Stock 86")
+  expect chosen.contains("Collected by Kofi, credited to Ama")
+
+  monday = checked_screen("2026-08-03", "g.")
+  expect monday.contains("Mon 3 Aug 05:00 Stock 96") and not monday.contains("No request")
+  expect screen_after("g.", five_flags).contains("No request")
+}
+
+test "a day is checked to its last minute, and no further" {
+  expect checked_screen("4/8/2026", "").contains(" 1 flag: press f")
+  expect checked_screen("4/8/2026", "f").lines()[..4] == [
+    "Flags (1), 4 checked",
+    "When Line What to check",
+    "Wed 5 Aug 00:00 9 No request for 2 blocks collected (log.csv)",
+    "",
+  ]
+}
+
+test "checking days leaves the other lists alone" {
+  key = each("o", "d")
+  expect checked_screen("4/8/2026", key) == screen_after(key, five_flags)
+  expect checked_screen("4/8/2026", "s").ends_with("There are no shortages.")
+}
+
+test "when every flag is checked, f gives the date, even if it's after the logs" {
+  (date, day) = each(("2026-08-05", "Wed 5 Aug"), ("31/12/2026", "Thu 31 Dec"))
+  expect checked_screen(date, "").starts_with("Ice Made and Taken 3 Aug – 5 Aug 2026\n")
+  expect checked_screen(date, "f").ends_with("There are no flags after {day}.")
+}
+
+test "a flag for repeats stays on a checked day" {
+  again = "time,event,blocks,crew\n2026-08-03 02:00,made,100,"
+  list = checked_screen("2026-08-05", "f", b: again)
+  expect list.starts_with("Flags (1), 5 checked\n")
+  expect list.contains("1 row repeats an earlier file (b.csv)")
+  expect checked_screen("2026-08-05", "", b: again).contains("200 made")
+}
+
+test "a long wait is checked with the day of its request, and is still as long" {
+  overnight = """
+    time,event,blocks,crew
+    2026-08-03 02:00,made,20,
+    2026-08-03 20:00,requested,10,Ama
+    2026-08-04 06:00,collected,10,Ama
+    """
+  expect flags_listed(overnight)
+    == ["Mon 3 Aug 20:00 3 Ice there 8h or more. Did a crew leave? (log.csv)"]
+  expect checked_screen("2026-08-03", "f", overnight).ends_with("no flags after Mon 3 Aug.")
+  expect checked_screen("2026-08-03", "o", overnight)
+    .contains("Ama Mon 3 Aug 20:00 10/10 10h 00m 0m 10h 00m")
+}
+
+test "a negative stock on a checked day is still in the title bar, the list and the readout" {
+  overdrawn = "{five_flags}\n2026-08-03 01:00,discarded,5,"
+  expect checked_screen("2026-08-05", "", overdrawn).contains("Negative stock: press f")
+  expect checked_screen("2026-08-05", "f", overdrawn).starts_with("Flags (1), 5 checked\n")
+  expect checked_screen("2026-08-05", "f\r", overdrawn)
+    .contains("Stock is -5 at worst, until Mon 3 Aug 02:00 (log.csv, line 10)")
+}
