@@ -14,13 +14,19 @@ const weekday_names = ["Mon", "Tue", "Wed", "Thu", "Fri", "Sat", "Sun"]
 // Reads a time such as "2026-08-04 05:30" or "04/08/2026 05:30". Any seconds are dropped.
 pub fn parse(text: Str) -> Minute? {
   (date_text, rest) = text.cut(if text.has('T') { 'T' } else { ' ' })
-  date = try (time.Date.parse(date_text) else parse_day_first(date_text))
+  midnight = try parse_date(date_text)
   time_text = try rest
 
   // Spreadsheets write 5:30 for 05:30.
   padded = if time_text.find(':') == 1 { "0{time_text}" } else { "{time_text}" }
   time_of_day = try time.TimeOfDay.parse(padded)
-  date.day_number() * day + time_of_day.hour * hour + time_of_day.minute
+  midnight + time_of_day.hour * hour + time_of_day.minute
+}
+
+// Reads a date with no time, such as "2026-08-04" or "04/08/2026", and returns its first minute.
+pub fn parse_date(text: Str) -> Minute? {
+  date = try (time.Date.parse(text) else parse_day_first(text))
+  date.day_number() * day
 }
 
 // Reads a date such as "04/08/2026" or "4/8/2026", which are both in August.

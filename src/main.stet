@@ -1,4 +1,4 @@
-// icehouse LOG...
+// icehouse [--checked DATE] LOG...
 //
 // Loads an ice house's logs, and shows them on the terminal until the user quits.
 import cli
@@ -8,6 +8,7 @@ import system
 import terminal
 import extra/term_ui as ui
 import ./app { App }
+import ./clock
 import ./demo
 import ./log { Entry }
 import ./season { Season }
@@ -18,14 +19,25 @@ import ./view
 data Options {
   logs: List<cli.File>,
   demo: Bool,  // show a made-up season
+  // leave out flags to the end of this day, but not negative stocks or repeats
+  checked: cli.AnyText?,
 } where demo == logs.is_empty(), "name one or more logs, or else pass --demo"
 
-Options is cli.Cli { logs as "LOG" }
+Options is cli.Cli { logs as "LOG", checked as "--checked DATE" }
 
 // How long the program has to finish after a signal such as SIGTERM.
 const time_to_stop = 5s
 
 type LoadFailure { message: Text }
+
+// std/cli could read the date itself, but its messages never quote a value.
+fn Options.checked_day(self) -> clock.Minute? {
+  text = try @checked?.text()
+  clock.parse_date(text) else {
+    problem = "--checked should be a date such as 2026-08-04 or 4/8/2026, and not \"{text}\""
+    fail cli.invalid("icehouse", system.unquoted_line(problem))
+  }
+}
 
 fn read_log(file: cli.File) -> List<Entry> {
   text = io.read_text(file.path()) catch e { fail LoadFailure { message: "{e.unquoted()}" } }
@@ -74,11 +86,12 @@ fn run_on_screen(season: Season) -> ui.Ending {
 
 fn main() -> u8 {
   options = cli.read<Options>("icehouse") catch e { return cli.report(e) }
+  checked_day = options.checked_day() catch e { return cli.report(e) }
   entries = (if options.demo { demo.entries() } else { read_logs(options.logs) }) catch failure {
     return io.report(1, "icehouse: {system.unquoted_line(failure.message)}")
   }
 
-  ending = run_on_screen(Season.new(entries)) catch e {
+  ending = run_on_screen(Season.new(entries, checked_day)) catch e {
     return io.report(1, "icehouse: can't use the terminal: {e}")
   }
 

@@ -92,3 +92,34 @@ test "the demo needs no files" {
   Stdin.after(1s, "q")
   expect main() == 0 and Stdout.out.contains("1 Jul – 30 Sep 2026")
 }
+
+test "--checked takes either form of date" {
+  run_as_written()
+  Fs.files["sales.csv"] = copy "time,event,blocks\n2026-08-04 23:59,collected,7\n".bytes
+  Env.arguments += ["--checked", each("2026-08-04", "04/08/2026", "4/8/2026")]
+  Stdin.after(1s, "q")
+  expect main() == 0 and Stdout.out.contains("Stock 33")
+  expect not Stdout.out.contains("press f") and not Stdout.out.contains("No request")
+}
+
+test "--checked goes with the demo, whose negative stock stays" {
+  run_as_written()
+  Env.arguments = ["--demo", "--checked", each("0000-01-01", "31/12/9999")]
+  Stdin.after(1s, "q")
+  expect main() == 0 and Stdout.out.contains("Negative stock: press f")
+}
+
+test "--checked refuses anything but a date, and quotes it, before the screen opens" {
+  date = each("2026-02-30", "08/13/2026", "yesterday", "2026-08-04 06:00", "4/8/26", "-x", "")
+  Env.arguments += ["--checked", date]
+  expect main() == 2 and Stdout.out.is_empty()
+  expect Log.lines.any(line => line.contains("and not \"{date}\""))
+}
+
+test "--help has --checked" {
+  Env.arguments = ["--help"]
+
+  // In main, printing the help would end the test.
+  _ = cli.read<Options>("icehouse", prints_help: false) catch e { expect cli.report(e) == 0 }
+  expect Stdout.out.contains("--checked DATE")
+}

@@ -359,7 +359,7 @@ const five_flags = """
 
 // The screen after these keys, with the logs checked to the end of this date.
 fn checked_screen(date: Str, keys: Str, a: Str = five_flags, b: Str = "time,event,blocks") -> Text {
-  day = clock.parse("{date} 00:00") else panic("that's a date")
+  day = clock.parse_date(date) else panic("that's a date")
   season = Season.new(log.parse("log.csv", a) + log.parse("b.csv", b), day)
   var app = App.new(season)
   screen_lines(edit app, season, (80, 24), keys).join("\n")

@@ -4,7 +4,6 @@
 import exec
 import io
 import net
-import settings
 import tasks
 import time
 import extra/tui
@@ -18,8 +17,8 @@ fn wait_for(terminal: net.Conn, edit screen: tui.Pane, text: Str) {
 }
 
 // Each step is some keys to type, and the text that they should bring up.
-fn browse(log: Str, steps: [(Str, Str)]) {
-  program = settings.program("PROGRAM") else panic("PROGRAM isn't set")
+fn browse(log: Str, steps: [(Str, Str)], checked: Str? = none) {
+  program = Env.get("PROGRAM") else panic("PROGRAM isn't set")
   options = exec.Start {
     input: :terminal,
     output: :terminal,
@@ -29,7 +28,13 @@ fn browse(log: Str, steps: [(Str, Str)]) {
   }
 
   io.save("log.csv", "time,event,blocks\n{log}")
-  :started(child) = exec.start("{program} log.csv", options) else panic("it didn't start")
+  started = if checked is some(date) {
+    exec.start("{program} log.csv --checked {exec.any_argument(date)}", options)
+  } else {
+    exec.start("{program} log.csv", options)
+  }
+
+  :started(child) = started else panic("it didn't start")
   terminal = Exec.stream(child, :input) else panic("it has no terminal")
   var screen = tui.Pane.new(80, 24, 0)
   for (keys, expected) in steps {
@@ -84,6 +89,17 @@ fn main() {
     ("\r", "Stock 0"),
     ("d", "Days (139)"),
   ])
+
+  // The flagged orders are the first ones, and there are 720 a day.
+  browse(
+    endless_queue(),
+    steps: [
+      ("", "57,488 flags: press f"),
+      ("f", "Flags (57,488), 22,320 checked"),
+      ("\r", "Sun 1 Feb 00:00"),
+    ],
+    checked: "31/1/1970",
+  )
   browse(everyone_gives_up(), [
     ("", "Nobody waiting"),
     ("o", "Canceled"),
