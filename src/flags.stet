@@ -26,11 +26,17 @@ pub data Flag { entry: Entry, problem: Problem }
 
 // Whether the flag is left out, once the manager has been through the logs to the end of this day.
 pub fn Flag.is_checked(self, checked_day: Minute) -> Bool {
+  claim if checked_day % clock.day == 0 {
+    result
+      == (@entry.time < checked_day + 24 * 60
+        and @problem is not :negative_stock(_, _) | :repeats(_))
+  }
+
   match @problem {
     // A negative stock is never hidden, and a new file may overlap days that she has checked.
     :negative_stock(_, _) | :repeats(_) => false
     :unrequested(_) | :no_order(_) | :out_of_turn(_) | :long_wait =>
-      clock.start_of_day(@entry.time) <= checked_day
+      @entry.time.floor_div(clock.day) <= checked_day.floor_div(clock.day)
   }
 }
 

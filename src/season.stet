@@ -40,7 +40,12 @@ pub fn Season.new(take entries: List<Entry>, checked_day: Minute? = none) -> Sea
   line = Queue.new(books)
   by_step = standings.find(books, line)
   var shown = flags.find(books, line, by_step)
-  checked = if checked_day is some(day) { leave_out_checked(edit shown, day) } else { none }
+  var checked: Checked? = none
+  if checked_day is some(day) {
+    proof flags.negative_stocks_stay(shown, books, day)
+    checked = leave_out_checked(edit shown, day)
+  }
+
   Season {
     shortages: shortages.find(books, line, by_step),
     flags: shown,
@@ -54,9 +59,38 @@ pub fn Season.new(take entries: List<Entry>, checked_day: Minute? = none) -> Sea
 }
 
 fn leave_out_checked(edit shown: List<Flag>, day: Minute) -> Checked? {
+  claim shown == (old shown).filter(flag => not flag.is_checked(day))
+  claim shown.size + (result?.count else 0) == (old shown).size
+
   count = shown.count(flag => flag.is_checked(day))
   shown.retain(flag => not flag.is_checked(day))
   if count > 0 { Checked { day, count } } else { none }
+}
+
+// Checking days drops their flags, and changes nothing that a total, a wait or its blame comes
+// from.
+pub proof fn checking_only_drops_flags(entries: List<Entry>, day: Minute) {
+  require not entries.is_empty()
+
+  claim if Season.new(entries) returns whole and Season.new(entries, day) returns shown {
+    shown.flags == whole.flags.filter(flag => not flag.is_checked(day))
+      and shown.flags.size + (shown.checked?.count else 0) == whole.flags.size
+      and shown.books == whole.books
+      and shown.line == whole.line
+      and shown.standings == whole.standings
+      and shown.shortages == whole.shortages
+      and shown.is_lost == whole.is_lost
+  }
+}
+
+// `day` is the first minute of the last day that's checked.
+pub proof fn later_flags_stay(entries: List<Entry>, day: Minute) {
+  require not entries.is_empty()
+  claim if Season.new(entries) returns whole and Season.new(entries, day) returns shown {
+    every flag in whole.flags {
+      if flag.entry.time >= day + 24 * 60 { shown.flags.has(flag) }
+    }
+  }
 }
 
 pub fn Season.first_minute(self) -> Minute {
