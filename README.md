@@ -34,6 +34,7 @@ requested and collected or canceled, where the gap across is the crews' wait.
     stet build
     tmp/main --demo         # a made-up season
     tmp/main example.csv    # one short morning
+    tmp/main --checked 2026-08-04 log.csv    # without the flags that you've already checked
 
 Name as many logs as you have, and they're merged by time. The program only reads them. It needs a UTF-8
 terminal, and is laid out for 80 by 24 or more.
@@ -125,6 +126,21 @@ flag never changes a total, a wait or its blame.
   rows gets one flag, on the earliest of them. They still count, since two machines may log alike, so
   delete them if they're copies. Equal rows within one file aren't repeats.
 
+## Flags that you've checked
+
+A flag stays even if the log is right. `--checked DATE` says that you've been through the logs up to the
+end of that day. Flags whose "When" is that day or earlier are then left out of the list, the title bar's
+count and the readout, and the list's title says how many, as in "Flags (4), 1 checked". Write DATE as in
+the logs, with no time: 2026-08-04 or 4/8/2026. It may be before or after the logs.
+
+Two kinds of flag always stay: rows that repeat an earlier file, since a new file may overlap days that
+you've checked, and a negative stock, which is never hidden. The option works with `--demo` too, but the
+demo's only flag is a negative stock.
+
+**New or edited rows can raise a flag on a day that you've checked, so now and then run without
+`--checked`.** For example, this morning's rows can take last night's order past 8 hours with ice there,
+and that flag is dated last night.
+
 ## What's proved
 
 These hold for any rows, once they've been read, and for every minute. The screen reads from one
@@ -139,7 +155,10 @@ These hold for any rows, once they've been read, and for every minute. The scree
 - **Negative stock.** Each stretch of it has one flag, with its exact start, end and lowest figure, and
   no other minute is under such a flag. The flag names a row that took ice in the stretch's first
   minute. Which row, if there are several, is only tested.
-- **The line.** Every request for ice has a place, in time order, and as written within a minute. No
+- **Checked days** change no total, wait or blame. The flags that are left out are exactly those up to the
+  end of the day, other than repeats and negative stocks, so no later one is. The rest keep their order,
+  and the count of those left out is exact. Reading DATE is only tested.
+ Every request for ice has a place, in time order, and as written within a minute. No
   order is credited with a block before it's placed, or until all those before it have all that they don't
   cancel. Each block of an order is exactly one of credited, canceled or still owed, and one that's
   canceled is never credited. The line has no gaps: what its crews still need adds up to what's owed. Who
@@ -181,5 +200,5 @@ figures above a second way, and is the main check on these:
 - Where `n` and `b` go, and which flag Enter shows.
 
 Reading and merging the files, both forms of date, writing times, the curves, the stock's bars, the title
-bar and the other keys have their own tests, and no proofs. A script runs the built program on logs of
-200,000 rows. Nothing checks the other colors.
+bar, what the screens say of checked flags and the other keys have their own tests, and no proofs. A script
+runs the built program on logs of 200,000 rows. Nothing checks the other colors.
