@@ -143,47 +143,49 @@ and that flag is dated last night.
 
 ## What's proved
 
-These hold for any rows, once they've been read, and for every minute. The screen reads from one
-`Season`, whose line, shortages, lost sales and negative-stock flags are proved to come from the same rows.
+These rules hold for any logs, at every minute. The proofs have three limits:
 
-- **Totals.** No row is lost or counted twice. The totals equal the sums of the rows so far, and blocks
-  made equal blocks collected, discarded and in stock. What's owed is exact, even when ice is collected
-  with no request.
+- They start at the rows that were read, and stop at the figures. Reading the logs and the `--checked`
+  date is only tested, and so is putting the right figure on the screen.
+- They take as given how many blocks each `canceled` row cancels, and from which of its crew's requests.
+  It's only tested that a row cancels all that it should, takes the latest request first, and spares what
+  the crew has collected. What's owed, the waits, the shortages and the lost sales all rest on that.
+- They don't rule out a crash.
+
+The rules:
+
+- **Totals.** No row is lost or counted twice. Blocks made, requested, collected and discarded are the sums
+  of the rows so far, and blocks made equal blocks collected, discarded and in stock. What's owed is exact,
+  even when ice is collected with no request.
 - **Cancellations** never change the stock. A row cancels no more than it says, and only from requests that
-  its own crew had made by then. No order loses more than it asked for. Which of the crew's requests are
-  cut, and how much of a row is excess, is only tested, and the proofs below take that as given.
+  its own crew had made by then. No order loses more than it asked for.
 - **Negative stock.** Each stretch of it has one flag, with its exact start, end and lowest figure, and
-  no other minute is under such a flag. The flag names a row that took ice in the stretch's first
-  minute. Which row, if there are several, is only tested.
-- **Checked days** change no total, wait or blame. The flags that are left out are exactly those up to the
-  end of the day, other than repeats and negative stocks, so no later one is. The rest keep their order,
-  and the count of those left out is exact. Reading DATE is only tested.
- Every request for ice has a place, in time order, and as written within a minute. No
-  order is credited with a block before it's placed, or until all those before it have all that they don't
-  cancel. Each block of an order is exactly one of credited, canceled or still owed, and one that's
-  canceled is never credited. The line has no gaps: what its crews still need adds up to what's owed. Who
-  is waiting, how much each has had and when each wait ended all follow exactly from the rows.
+  there are no false ones. The flag names a row that took ice in the stretch's first minute. Which row, if
+  there are several, is only tested. So is finding and dating every other kind of flag.
+- **Checked days.** `--checked` changes no total, wait or blame. It leaves out exactly the flags dated that
+  day or earlier, other than repeats and negative stocks. The rest keep their order, and the count of
+  those left out is exact.
+- **The line.** Every request for ice has a place, in time order, and as written within a minute. An order
+  is credited with nothing before it's placed, or until the orders ahead have all that they don't cancel.
+  So a wait goes by who is credited, which may not be who took the ice.
+- **Orders.** Each block of an order is exactly one of credited, canceled or still owed, and one that's
+  canceled is never credited. A crew is waiting just while its order is owed some blocks, and those blocks
+  add up to the total that's owed.
 - **The ice's age.** The oldest ice is the earliest batch that hasn't all gone.
-- **Blame.** A wait runs from the request until all of the order is credited or canceled. The part that's
-  blamed on shortage is exactly the minutes in which the stock couldn't cover the rest of that order and
-  those ahead of it. The "Ice there" times behind the 8-hour flag are exactly the rest of each wait, up to
-  the last row. Which rows then get that flag is only tested.
-- **Lost sales.** Canceled blocks are lost just when their order would be short of ice but for that
-  minute's cancellations. So they never are if the stock covered all that was owed before those.
+- **Blame.** "Ice short" is exactly the minutes of a wait in which the stock couldn't cover the rest of that
+  order and those ahead of it. "Ice there" is exactly the rest of the wait.
+- **Lost sales.** Canceled blocks are lost just when their order would have been short of ice, had nobody
+  canceled in that minute. So none is lost if there was enough ice for everyone.
 - **The days** run from the first row's to the last's. Each figure is exact for its day, Lost is part of
   Canceled, and the days add up to the season's totals and to the orders' waits.
 - **Shortages.** A shortage lasts exactly while some waiting order is short. They're in time order, and
-  none is empty, split or repeated. Each one's "short by" and its crews' lost time are exact, and it's
-  doubtful just when the stock is negative during it.
+  none is empty, split or repeated. Each one's "Short by" and "Crews lost" are exact, and it's doubtful
+  just when the stock is negative during it.
 - **Traces.** A trace goes back exactly as far as the 36-hour rule above says, to a stock that isn't
   reached again before the shortage. It never stops short of a higher stock when only an empty store lies
-  between them. The blocks made, collected and discarded in the fall are the rows'.
+  between them. The blocks made, collected and discarded during the fall match the rows.
 - **The cursor** stays within the logs and within the stretch of time that's shown, and each minute of
   that stretch falls in one of the chart's columns.
-
-The proofs start at the rows that were read, and stop at the figures, before those become text or a
-picture. They're about calls that return, so they don't rule out a panic. Indexes and arithmetic overflow
-are checked at run time.
 
 ## What's only tested
 
