@@ -1,5 +1,70 @@
 # Reviews
 
+## 7 January 2027, again, at 14ee5d5
+
+**One bug, a small one.** This review looked where the one below didn't, and the program is the same.
+
+### What I tried
+
+All of it was on the built program, in a terminal.
+
+- 9,000 random keys on 150 random logs, checking each screen against a minute-by-minute model of my own: the
+  readout, the rulers' figures, the cursor's place on both axes, the strips' marks under it, and where `n`,
+  `p`, `b`, `,` and `.` go. Also the list of orders as it scrolls, and the shortages' figures and traces.
+  All matched.
+- Keys sent in one burst, Ctrl-Z and `fg`, Ctrl-C, and running with no terminal.
+- Some 35 odd files, with quotes and ditto marks in different columns, blank lines, remarks of several
+  lines, two logs joined by `cat`, and accents typed in two ways.
+- A line of 96,000 waiting orders, where the keys answer at once, and a file for each day. 365 files load
+  in 0.2 seconds, 1,100 in 1.6, and 3,650 in 20.
+
+### The bug
+
+**A mistyped row under a ditto mark is dropped, with no message or flag.**
+
+    time,event,blocks,crew,note
+    2026-08-03 02:00,made,30,,big machine
+    2026-08-03 03:00,made,30,,"
+    2026-08-03 04.00,made,30,,"
+
+- **The right answer** is a message and exit code 1. NOTES.md says that every row is counted once, and that
+  one unreadable row stops the program. Either slip alone is refused: the ditto marks if the time is 04:00,
+  and the time if the note is written out.
+- **The program** opens with "60 made", where the log has 90, and `f` says "There are no flags." It does the
+  same if the last row has `4:00 PM` for its time, or `mde` for its event. Add a request for 80 at 05:00 and
+  a batch at 07:00, and it reports a shortage of 2h 00m that never happened.
+
+It takes a log that's typed by hand, since a spreadsheet would escape the marks.
+
+### For the owner to decide
+
+I saw each of these, and the worst come first. The first three follow a rule in README.md or NOTES.md.
+Times are on Mon 3 Aug 2026 unless a day is given.
+
+1. **A crew that leaves an empty store can make up a shortage every day after, with no flag.** No crew is
+   named. 05:00 requested 10, and that crew sails with no canceled row. On each of 4, 5 and 6 Aug: 02:00 made
+   10; 05:00 requested 10; 05:10 collected 10. Those crews waited ten minutes, but the orders of Monday to
+   Wednesday each show 1d 0h 10m, and each brings a shortage of 21 hours. Only 3h 10m of a wait is "Ice
+   there", so "Did a crew leave?" is never asked. Should a wait of a day be flagged, whatever its blame?
+2. **A batch that wasn't logged makes up later shortages, and they aren't marked doubtful.** 02:00 made 10;
+   04:00 Ama requests 30; 04:10 Ama collects 30. 4 Aug: 02:00 made 25; 04:00 Kofi requests 10; 06:00 made 10,
+   and Kofi collects 10. The flag says that the stock is -20 "until Tue 4 Aug 02:00", as if the trouble ended
+   then. Yet Kofi's 2 hours are blamed on shortage, with 25 fresh blocks in the store. With the missing 20
+   logged at 03:00, there are no shortages. Should those after a negative stock be doubtful too?
+3. **Correcting a request with a canceled row can count as a lost sale.** 02:00 made 50; 05:00 Ama requests
+   100, a slip for 10, and cancels 90; 05:10 Ama collects 10. The day has 90 lost. README.md could say to
+   mend such a slip in the request itself.
+4. **A crew with two orders counts as two crews.** 02:00 made 5; 04:00 Ama requests 10; 04:30 Ama requests
+   5; 06:30 made 10; 06:40 Ama collects 15. She was short for 2h 30m, but the readout says "2 waiting", and
+   "Crews lost" and the day's "Ice short" are 4h 30m. Also, neither README.md nor the help says what "Crews
+   lost" means. It's a time, and has nothing to do with the days' "Lost".
+5. **The readout can leave out the crew that's short.** Run `--demo` at 80 by 24, and press `p` twice. It
+   says "3 waiting", and lists the two whose ice is there. Black Stars, whose order began the shortage,
+   doesn't fit, and the readout can't be scrolled. It shows with 30 rows.
+6. **A wrong year in `--checked` hides new flags, and the screen doesn't show the year.** 02:00 made 20;
+   05:00 Yaw collects 2. With `--checked 2027-08-02`, `f` says "There are no flags after Mon 2 Aug.", though
+   Yaw's is on 3 Aug. The ticket allows a date after the logs, and gives that wording.
+
 ## 7 January 2027, at 07c25cb
 
 **No bug found.** There are some gaps below for the owner to decide.
