@@ -81,6 +81,29 @@ test "a date that's month first, doesn't exist or has a short year is refused wi
   expect Log.lines.any(line => line.contains("plant.csv, line 3: time should be"))
 }
 
+test "a mistyped row under a ditto mark is refused" {
+  (second, third) = each(
+    (`made,30,,"`, `2026-08-03 04.00,made,30,,"`),
+    (`made,30,,"`, `2026-08-03 04:00,mde,30,,"`),
+    (`made,30,,"`, `4:00 PM mde 30,,"`),
+    (`made,30,",x`, `2026-08-03 04.00,made,30,",x`),
+  )
+
+  text = """
+    time,event,blocks,crew,note
+    2026-08-03 02:00,made,30,,big machine
+    2026-08-03 03:00,{second}
+    {third}
+    """
+  Fs.files["a.csv"] = copy text.bytes
+  Env.arguments = ["a.csv"]
+  Stdin.after(1s, "q")
+  expect main() == 1 and Stdout.out.is_empty()
+  expect Log.lines.any(
+    line => line.contains(`a.csv, line 3: a quote mark (") joins this row to the ones below it`)
+  )
+}
+
 test "it asks for a log if there's none" {
   Env.arguments = []
   expect main() == 2

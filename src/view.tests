@@ -259,6 +259,17 @@ test "both forms of date may be in one log" {
   expect screen_after("g.", text).contains("Tue 4 Aug 03:00 Stock 40")
 }
 
+test "a remark of two lines, and a quote mark as a spreadsheet saves it, lose no row" {
+  text = [
+    "time,event,blocks,crew,note",
+    "2026-08-03 02:00,made,30,,big machine",
+    `2026-08-03 03:00,made,30,,"belt slipped,`,
+    `mended at dawn"`,
+    `2026-08-03 04:00,made,30,,""""`,
+  ].join("\n")
+  expect screen_after("", text).contains("90 made") and flags_listed(text).is_empty()
+}
+
 test "crews served together aren't flagged, unless one takes more than it's credited with" {
   until_ama = """
     time,event,blocks,crew
