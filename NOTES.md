@@ -1,13 +1,17 @@
 # Notes
 
 ## Open questions
+- Should every remark of several lines be refused? For now they load, as you asked, and that leaves a gap in
+  rule 1. If one row ends in `"Ama`, and the next is mistyped and ends in a quote mark, it can't be told
+  from a remark's second line, so it isn't counted.
 - Should `--checked` leave out a negative stock on a day that I've checked? For now it doesn't. The ticket
   leaves out every flag of those days but the repeats, yet rule 2 says that a negative stock is never
   hidden, and the ticket doesn't lift that rule. Such a flag is also dated when the stock went negative,
   and it may still be negative today.
 
 ## Rules that must always hold
-1. Blocks made always equal blocks collected, discarded and in stock, and every row is counted once.
+1. Blocks made always equal blocks collected, discarded and in stock. Every row of a log is counted once,
+   or the log is refused.
 2. Whenever the logs make the stock negative, I'm told. It's never hidden or rounded up to zero, so its
    flag stays even on a day that I've checked.
 3. The oldest ice goes first, to the earliest request, but never to blocks that are canceled, even later.
@@ -65,8 +69,10 @@
   message and exit code 1.
 - Cells may be separated by commas, semicolons, tabs or bars, and the heading decides which. No two
   columns may have the same name, and each row needs a cell for every column, even if it's empty.
-- A cell of several lines that holds a time and an event is refused too. That's how two ditto marks (")
-  would swallow the rows between them.
+- A cell of several lines that holds a time and an event is refused too, even in the heading. That's how
+  two stray quote marks would swallow the rows between them.
+- A ditto mark that runs on is reported at its row's first line, unless an earlier row has a fault. Any
+  blank beside the mark counts as a space, such as a no-break space.
 - The columns of figures, in the lists and the readout, grow to fit. If there's no room, a crew's name or
   the word "doubtful" is cut first. In the list of flags it's the file's name, which Enter shows in full.
 - The readout lists the waits that ended last, in that order, and below them the crews that are waiting.

@@ -71,6 +71,13 @@ A date may also have slashes, as in 04/08/2026 or 4/8/2026, and one file may hav
 day first, with a four-digit year. Month first is never read: 08/13/2026 is refused, and 08/04/2026 is
 taken as 8 April.
 
+Don't type ditto marks. In a CSV file, a quote mark (") opens a cell that runs to the next one, and
+swallows any rows between them. So a log is refused if a quote mark that's alone in its cell, but for
+spaces, opens a cell that runs on to another line. **A real remark of several lines is refused too if it
+begins with a line break or the separator,** so begin it with a word. Other remarks of several lines load,
+unless they hold a row's time and event. So close each quote that you open: a mistyped row between `"Ama`
+and a later quote mark in that column is taken for part of the remark.
+
 ## Crews that give up
 
 When a crew sails without all its ice, add a `canceled` row for the blocks that it no longer wants, at the

@@ -77,8 +77,13 @@ test "ditto marks don't make rows vanish" {
 }
 
 test "a quote mark in the heading doesn't make rows vanish" {
-  (name, row) = each((`"`, "2026-08-04 05.30,made,1"), (`"note`, "2026-08-04 05:30,made,1"))
-  expect problem_in("time,event,blocks,{name}\n{row},\"\n2026-08-04 06:00,made,1,")
+  (name, row) = each(
+    (`"`, `,2026-08-04 05.30,made,1,"`),
+    (`"note`, `,2026-08-04 05:30,made,1,"`),
+    (`"note`, `Ama",2026-08-04 05:30,made,1,`),
+  )
+
+  expect problem_in("crew,time,event,blocks,{name}\n{row}")
     == `1: a quote mark (") joins this row to the ones below it`
 }
 
