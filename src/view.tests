@@ -337,6 +337,56 @@ test "an order is flagged from 8 hours with its ice there, filled or not, howeve
     == ["Mon 3 Aug 01:00 2 Ice there 8h or more. Did a crew leave? (log.csv)"]
 }
 
+// Monday's crew leaves an empty store, and each later crew is served in ten minutes.
+const left_an_empty_store = """
+  time,event,blocks,crew
+  2026-08-03 05:00,requested,10,
+  2026-08-04 02:00,made,10,
+  2026-08-04 05:00,requested,10,
+  2026-08-04 05:10,collected,10,
+  2026-08-05 02:00,made,10,
+  2026-08-05 05:00,requested,10,
+  2026-08-05 05:10,collected,10,
+  2026-08-06 02:00,made,10,
+  2026-08-06 05:00,requested,10,
+  2026-08-06 05:10,collected,10,
+  """
+
+test "the waits that a crew spoils by leaving an empty store are flagged, and stay as they were" {
+  expect screen_after("o", left_an_empty_store).lines()[2..7] == [
+    "(no name) Mon 3 Aug 05:00 10/10 1d 0h 10m 21h 00m 3h 10m",
+    "(no name) Tue 4 Aug 05:00 10/10 1d 0h 10m 21h 00m 3h 10m",
+    "(no name) Wed 5 Aug 05:00 10/10 1d 0h 10m 21h 00m 3h 10m",
+    "(no name) Thu 6 Aug 05:00 0/10 10m 10m 0m",
+    "",
+  ]
+  expect screen_after("s", left_an_empty_store).starts_with("Shortages (4)\n")
+
+  expect flags_listed(left_an_empty_store) == [
+    "Mon 3 Aug 05:00 2 Waited 16h or more. Did a crew leave? (log.csv)",
+    "Tue 4 Aug 05:00 4 Waited 16h or more. Did a crew leave? (log.csv)",
+    "Wed 5 Aug 05:00 7 Waited 16h or more. Did a crew leave? (log.csv)",
+  ]
+
+  screen = screen_after("f{down}\r", left_an_empty_store)
+  expect screen.contains("3 flags: press f")
+  expect screen.contains("Waited 16h or more. Did a crew leave? (log.csv, line 4)")
+}
+
+const ama_asks = "time,event,blocks,crew\n2026-08-03 05:00,requested,10,Ama"
+
+test "an order is flagged from 16 hours of waiting, whether it's filled, canceled or still open" {
+  last_row = each("collected,10,Ama", "canceled,10,Ama", "made,0,")
+  text = "{ama_asks}\n2026-08-03 21:00,made,10,\n2026-08-03 21:00,{last_row}"
+  expect flags_listed(text) == ["Mon 3 Aug 05:00 2 Waited 16h or more. Did a crew leave? (log.csv)"]
+  expect flags_listed(text.replace("21:00", "20:59")).is_empty()
+}
+
+test "an order that reaches both limits has only the flag for 8 hours" {
+  expect flags_listed("{ama_asks}\n2026-08-03 13:00,made,10,\n2026-08-03 21:00,collected,10,Ama")
+    == ["Mon 3 Aug 05:00 2 Ice there 8h or more. Did a crew leave? (log.csv)"]
+}
+
 test "rows that repeat an earlier file are flagged and still count, but not within one file" {
   first = """
     time,event,blocks,crew
