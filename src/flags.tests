@@ -119,7 +119,7 @@ fn flags_of_model(entries: [Entry], checked_until: Minute? = none) -> List<Flag>
       :unrequested(blocks) => :unrequested(blocks)
       :no_order(blocks) => :no_order(blocks)
       :out_of_turn(name) => :out_of_turn(name)
-      :long_wait => :long_wait
+      :eight_hours_with_ice | :sixteen_hours => :long_wait
       :repeats(rows) => :repeats(rows)
     }
 
@@ -139,11 +139,32 @@ test "when all the rows fall in three minutes, the flags are still the model's" 
   expect flags_of(entries) == flags_of_model(entries)
 }
 
-test "when waits of about 8 hours are common, the flags are still the model's" (rows: LongLog) {
+test "when waits of about 8 and 16 hours are common, the flags are still the model's" (
+  rows: LongLog,
+) {
   entries = long_entries(rows)
     .map(entry => Entry { ..entry, time: entry.time / (12 * hour) * 4 * hour + entry.time % hour })
 
   expect flags_of(entries) == flags_of_model(entries)
+}
+
+type MorningMinute = Int where 4 * 60 <= it <= 12 * 60
+data Morning { made_at: MorningMinute, asked_at: MorningMinute, spare_blocks: RowBlocks }
+
+test "a crew that leaves is flagged by the next morning, however much ice there is" (
+  first: Morning,
+  next: Morning,
+) {
+  left = requested(first.asked_at, 5)
+  entries = [
+    made(first.made_at, first.spare_blocks),
+    left,
+    made(clock.day + next.made_at, 5 + next.spare_blocks),
+    requested(clock.day + next.asked_at, 5),
+    collected(clock.day + max(next.made_at, next.asked_at), 5),
+  ]
+
+  expect flags_of(entries).any(flag => flag.entry == left)
 }
 
 test "when files overlap, the flags are still the model's" (rows: LongLog) {

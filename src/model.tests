@@ -34,7 +34,13 @@ pub data Overdraft { row: Entry, lowest: Int = 0, until: Int? = none }
 // crew was credited with as many blocks as it collected in that minute.
 pub data Collection { row: Entry, unrequested: Int = 0, credited_to: Text? = none }
 
-pub type Remark = unrequested(Int) | no_order(Int) | out_of_turn(Text) | long_wait | repeats(Int)
+pub type Remark =
+  | unrequested(Int)
+  | no_order(Int)
+  | out_of_turn(Text)
+  | eight_hours_with_ice
+  | sixteen_hours
+  | repeats(Int)
 
 pub data Day {
   start: Int,
@@ -265,7 +271,9 @@ pub fn House.remarks(self) -> List<(Entry, Remark)> {
     if row.kind is :canceled and excess > 0 { found.push((row, :no_order(excess))) }
 
     if crews.any(crew => crew.row == row and crew.ice_there >= 8 * 60) {
-      found.push((row, :long_wait))
+      found.push((row, :eight_hours_with_ice))
+    } else if crews.any(crew => crew.row == row and crew.short + crew.ice_there >= 16 * 60) {
+      found.push((row, :sixteen_hours))
     }
 
     in_file = repeated.filter(each => each.file == row.file)

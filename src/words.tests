@@ -55,7 +55,8 @@ pub fn flags(house: House) -> List<Flag> {
       :no_order(1) => "No order for 1 canceled block"
       :no_order(blocks) => "No order for {blocks} canceled blocks"
       :out_of_turn(name) => "Collected by {row.crew}, credited to {name}"
-      :long_wait => "Ice there 8h or more. Did a crew leave?"
+      :eight_hours_with_ice => "Ice there 8h or more. Did a crew leave?"
+      :sixteen_hours => "Waited 16h or more. Did a crew leave?"
       :repeats(1) => "1 row repeats an earlier file"
       :repeats(rows) => "{rows} rows repeat an earlier file"
     }
