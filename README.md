@@ -126,6 +126,10 @@ flag never changes a total, a wait or its blame.
   It may be an earlier crew that left than the one that's flagged. To correct the log, start at the first
   such flag, and look at that order and the ones before it. Add a `canceled` row for the blocks that the
   crew left without, at the time that it left, and load the log again.
+- **"Waited 16h or more. Did a crew leave?"** is on the request's row of any other order that has waited
+  that long, whatever the blame, and whether it's filled, canceled or still open. A crew that leaves an
+  empty store keeps its place too, and can make up a long wait and a shortage on every day after. Correct
+  the log in the same way. **A crew that left can go unnoticed if no wait reaches either limit.**
 - **"No order for 3 canceled blocks"** means that the row cancels more than its crew was still waiting for,
   going by the names. The excess changes nothing. Check how the name is spelled.
 - **"3 rows repeat an earlier file"** may mean that two logs overlap. A row repeats if a file named earlier
@@ -201,8 +205,8 @@ some of 25 minutes, some of five days with crews named, and some with a crowd at
 figures above a second way, and is the main check on these:
 
 - Which requests a cancellation cuts, and by how much.
-- The flags for a collection that's out of turn or has no request, for a cancellation with no order, for 8
-  hours with ice there, and for rows that repeat an earlier file, and the order of those flags.
+- The flags for a collection that's out of turn or has no request, for a cancellation with no order, for a
+  long wait, and for rows that repeat an earlier file, and the order of those flags.
 - The text of the readout and of the four lists, and which shortage the readout explains.
 - The colors of the crews in the readout, and how many blocks each of the chart's shades covers.
 - The figures on the rulers, and the strips' marks for a wait, a shortage and a negative stock.

@@ -10,8 +10,12 @@ import ./queue { Queue }
 import ./spells { Spell, Trouble, is_during }
 import ./standings { Standing }
 
-// No crew stands this long beside its ice, so the blocks are probably owed to one that has sailed.
-pub const long_wait_hours = 8
+// No crew stands this long beside its ice, or waits this long in all, so the blocks are probably
+// owed to one that has sailed.
+pub table WaitLimit | hours: Int {
+  ice_there         | 8
+  in_all            | 16
+}
 
 pub type Problem =
   // `until` is none if the stock never recovers.
@@ -19,7 +23,7 @@ pub type Problem =
   | unrequested(blocks: Int)
   | no_order(blocks: Int)
   | out_of_turn(credited_to: Text)
-  | long_wait
+  | long_wait(limit: WaitLimit)
   | repeats(rows: Int)
 
 pub data Flag { entry: Entry, problem: Problem }
@@ -35,7 +39,7 @@ pub fn Flag.is_checked(self, checked_day: Minute) -> Bool {
   match @problem {
     // A negative stock is never hidden, and a new file may overlap days that she has checked.
     :negative_stock(_, _) | :repeats(_) => false
-    :unrequested(_) | :no_order(_) | :out_of_turn(_) | :long_wait =>
+    :unrequested(_) | :no_order(_) | :out_of_turn(_) | :long_wait(_) =>
       @entry.time.floor_div(clock.day) <= checked_day.floor_div(clock.day)
   }
 }
@@ -177,20 +181,22 @@ fn excess_cancellations(books: Ledger) -> List<Finding> {
 
 fn long_waits(books: Ledger, line: Queue, by_step: [Standing]) -> List<Finding> {
   proved require line.is_from(books) and standings.are_from(by_step, books, line)
-  claim every each in result { each.problem is :long_wait }
+  claim every each in result { each.problem is :long_wait(_) }
 
   ice_there = blame.ice_there_by_order(books, line, by_step)
-  var found = List<Finding>(), place = 0
-  for row, entry in books.entries {
-    if entry.kind is not :requested or entry.blocks == 0 { continue }
-    if ice_there[place] >= long_wait_hours * hour {
-      found.push(Finding { row, problem: :long_wait })
-    }
-
-    place += 1
+  var found = List<Finding>()
+  for place, order in line.orders {
+    until = order.ended else books.entries[books.entries.size - 1].time
+    limit = limit_reached(until - order.time, ice_there[place]) else continue
+    found.push(Finding { row: order.row, problem: :long_wait(limit) })
   }
 
   found
+}
+
+fn limit_reached(waited: Int, ice_there: Int) -> WaitLimit? {
+  if ice_there >= WaitLimit.ice_there.hours * hour { return :ice_there }
+  if waited >= WaitLimit.in_all.hours * hour { :in_all } else { none }
 }
 
 // Within a minute, the ledger has the rows in the order that their files were named. So of the rows

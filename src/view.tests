@@ -332,7 +332,8 @@ test "an order is flagged from 8 hours with its ice there, filled or not, howeve
   waiting = "time,event,blocks,crew\n2026-08-03 01:00,requested,10,Ama\n2026-08-03 10:00,made,10,"
   last_row = each("collected,10,Ama", "made,0,")
   expect screen_after("o", "{waiting}\n2026-08-03 17:59,{last_row}").contains("9h 00m 7h 59m")
-  expect flags_listed("{waiting}\n2026-08-03 17:59,{last_row}").is_empty()
+  expect flags_listed("{waiting}\n2026-08-03 17:59,{last_row}")
+    == ["Mon 3 Aug 01:00 2 Waited 16h or more. Did a crew leave? (log.csv)"]
   expect flags_listed("{waiting}\n2026-08-03 18:00,{last_row}")
     == ["Mon 3 Aug 01:00 2 Ice there 8h or more. Did a crew leave? (log.csv)"]
 }

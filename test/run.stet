@@ -84,7 +84,7 @@ fn main() {
   browse(endless_queue(), [
     ("", "Stock 400,000"),
     ("o", "Orders (100,000)"),
-    ("f", "Flags (79,808)"),
+    ("f", "Flags (99,520)"),
     ("s", "not over"),
     ("\r", "Stock 0"),
     ("d", "Days (139)"),
@@ -94,8 +94,8 @@ fn main() {
   browse(
     endless_queue(),
     steps: [
-      ("", "57,488 flags: press f"),
-      ("f", "Flags (57,488), 22,320 checked"),
+      ("", "77,200 flags: press f"),
+      ("f", "Flags (77,200), 22,320 checked"),
       ("\r", "Sun 1 Feb 00:00"),
     ],
     checked: "31/1/1970",
