@@ -481,18 +481,38 @@ test "a flag for repeats stays on a checked day" {
   expect checked_screen("2026-08-05", "", b: again).contains("200 made")
 }
 
-test "a long wait is checked with the day of its request, and is still as long" {
-  overnight = """
-    time,event,blocks,crew
-    2026-08-03 02:00,made,20,
-    2026-08-03 20:00,requested,10,Ama
-    2026-08-04 06:00,collected,10,Ama
-    """
-  expect flags_listed(overnight)
+const overnight = """
+  time,event,blocks,crew
+  2026-08-03 02:00,made,20,
+  2026-08-03 20:00,requested,10,Ama
+  2026-08-04 06:00,made,10,
+  """
+
+test "an order that's still open keeps its flag, whatever day is checked" {
+  expect checked_screen(each("2026-08-03", "2026-08-31"), "f", overnight).lines()[..3] == [
+    "Flags (1)",
+    "When Line What to check",
+    "Mon 3 Aug 20:00 3 Ice there 8h or more. Did a crew leave? (log.csv)",
+  ]
+}
+
+test "a long wait is checked with the day that it ended, and is still as long" {
+  filled = "{overnight}\n2026-08-04 06:00,collected,10,Ama"
+  expect flags_listed(filled)
     == ["Mon 3 Aug 20:00 3 Ice there 8h or more. Did a crew leave? (log.csv)"]
-  expect checked_screen("2026-08-03", "f", overnight).ends_with("no flags after Mon 3 Aug.")
-  expect checked_screen("2026-08-03", "o", overnight)
+  expect checked_screen("2026-08-03", "f", filled) == screen_after("f", filled)
+  expect checked_screen("2026-08-04", "f", filled).ends_with("There are no flags after Tue 4 Aug.")
+  expect checked_screen(each("2026-08-03", "2026-08-04"), "o", filled)
     .contains("Ama Mon 3 Aug 20:00 10/10 10h 00m 0m 10h 00m")
+}
+
+test "a wait of 16 hours is checked with the day that it ended too" {
+  expect checked_screen("2026-08-05", "f", left_an_empty_store).lines()[..4] == [
+    "Flags (1), 2 checked",
+    "When Line What to check",
+    "Wed 5 Aug 05:00 7 Waited 16h or more. Did a crew leave? (log.csv)",
+    "",
+  ]
 }
 
 test "a negative stock on a checked day is still in the title bar, the list and the readout" {
