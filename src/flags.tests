@@ -191,6 +191,22 @@ test "with some days checked, the flags that are left are the model's" (
   expect shown.checked == if count == 0 { none } else { season.Checked { day, count } }
 }
 
+test "a flag is left out only if its row had a flag by the end of the checked day" (
+  rows: LongLog,
+  time: LongTime,
+) {
+  day = clock.start_of_day(time.minute())
+  midnight = day + clock.day
+
+  // A later cancellation changes who was credited before it, which is an open question in NOTES.md.
+  entries = long_entries(rows).filter(entry => entry.time < midnight or entry.kind is not :canceled)
+  so_far = entries.filter(entry => entry.time < midnight)
+  if so_far.is_empty() { return }
+  (seen, shown) = (flags_of(so_far), Season.new(entries, day).flags)
+  expect flags_of(entries)
+    .all(flag => shown.has(flag) or seen.any(earlier => earlier.entry == flag.entry))
+}
+
 test "a negative stock keeps its flag on a checked day, whether or not it recovers" {
   shown = Season.new([collected(1, 5), made(2, each(0, 5))], checked_day: 0)
   expect shown.has_negative_stock() and shown.flags.size == 1

@@ -283,7 +283,12 @@ pub fn House.remarks(self) -> List<(Entry, Remark)> {
   }
 
   until = @checked_until else return found
-  found.filter(((row, remark)) => row.time > until or remark is :repeats(_))
+  found.filter(((row, remark)) => match remark {
+    :repeats(_) => true
+    :eight_hours_with_ice | :sixteen_hours =>
+      not @served.any(crew => crew.row == row and crew.asked_at + crew.short + crew.ice_there <= until)
+    else => row.time > until
+  })
 }
 
 fn House.is_repeat(self, row: Entry) -> Bool {
