@@ -4,10 +4,9 @@
 - Should every remark of several lines be refused? For now they load, as you asked, and that leaves a gap in
   rule 1. If one row ends in `"Ama`, and the next is mistyped and ends in a quote mark, it can't be told
   from a remark's second line, so it isn't counted.
-- Should `--checked` leave out a negative stock on a day that I've checked? For now it doesn't. The ticket
-  leaves out every flag of those days but the repeats, yet rule 2 says that a negative stock is never
-  hidden, and the ticket doesn't lift that rule. Such a flag is also dated when the stock went negative,
-  and it may still be negative today.
+- Should `--checked` keep a collection's flag that a later day's canceled row raised? For now it doesn't,
+  since you named only the "Did a crew leave?" flags. On Monday, Ama requests 10, and 10 are collected with
+  no name. If she cancels on Tuesday, Monday gets "No request for 10 blocks collected", which is left out.
 
 ## Rules that must always hold
 1. Blocks made always equal blocks collected, discarded and in stock. Every row of a log is counted once,
@@ -20,13 +19,13 @@
 5. Every shortage is found, and traced back to when the stock began falling, however long the store then
    stood empty.
 6. However I scroll and zoom, the cursor is on the screen, and its numbers are exact for its minute.
-7. A flag never changes a total, a wait or its blame.
+7. No flag, checked or not, changes a total, a wait or its blame.
 8. A log gives the same figures whichever way its dates are written.
 9. At every minute, each block of an order is exactly one of credited, canceled or still owed.
 10. A cancellation never changes the stock.
 11. The days add up exactly to the season's totals and to the orders' waits.
 12. `--checked` never changes a total, a wait or its blame.
-13. No flag that's dated after the `--checked` day is left out.
+13. No flag that's dated after the `--checked` day is left out, nor that of a wait that hadn't ended by then.
 
 ## Other rules
 - Times are local, and count to the minute. Seconds are dropped.
@@ -51,8 +50,6 @@
 - A file's flag for repeats is on the first written, if several are earliest. Every row that matches is
   counted, even if they all match one row of the earlier file.
 - After the negative stocks, the other flags are listed together, by time, and then in the rows' order.
-- `--checked` goes by a flag's date under "When", so a long wait's flag is left out if its request is on a
-  checked day, even if the 8 hours end later. A flag for repeats always stays.
 - A flag that stays on a checked day counts in the list's "Flags (4)", and not in its "1 checked".
 - Discards use up the oldest ice, as collections do.
 - Blocks collected with no open request count as wanted on the spot, and are flagged. They never fill a

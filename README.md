@@ -144,12 +144,15 @@ end of that day. Flags whose "When" is that day or earlier are then left out of 
 count and the readout, and the list's title says how many, as in "Flags (4), 1 checked". Write DATE as in
 the logs, with no time: 2026-08-04 or 4/8/2026. It may be before or after the logs.
 
+Either "Did a crew leave?" flag is left out only if that order's wait ended on the checked day or earlier.
+An order that's still open keeps its flag, whatever date you give. The flag's "When" is still the request's.
+
 Two kinds of flag always stay: rows that repeat an earlier file, since a new file may overlap days that
 you've checked, and a negative stock, which is never hidden. The option works with `--demo` too, but the
 demo's only flag is a negative stock.
 
 **New or edited rows can raise a flag on a day that you've checked, so now and then run without
-`--checked`.** For example, this morning's rows can take last night's order past 8 hours with ice there,
+`--checked`.** For example, a `canceled` row this morning can leave last night's collection with no request,
 and that flag is dated last night.
 
 ## What's proved

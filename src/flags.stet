@@ -23,7 +23,8 @@ pub type Problem =
   | unrequested(blocks: Int)
   | no_order(blocks: Int)
   | out_of_turn(credited_to: Text)
-  | long_wait(limit: WaitLimit)
+  // `ended` is none if the order is still open.
+  | long_wait(limit: WaitLimit, ended: Minute?)
   | repeats(rows: Int)
 
 pub data Flag { entry: Entry, problem: Problem }
@@ -32,16 +33,21 @@ pub data Flag { entry: Entry, problem: Problem }
 pub fn Flag.is_checked(self, checked_day: Minute) -> Bool {
   claim if checked_day % clock.day == 0 {
     result
-      == (@entry.time < checked_day + 24 * 60
-        and @problem is not :negative_stock(_, _) | :repeats(_))
+      == if @problem is :long_wait(_, ended) {
+        ended is some(time) and time < checked_day + 24 * 60
+      } else {
+        @entry.time < checked_day + 24 * 60 and @problem is not :negative_stock(_, _) | :repeats(_)
+      }
   }
 
-  match @problem {
+  settled = match @problem {
     // A negative stock is never hidden, and a new file may overlap days that she has checked.
-    :negative_stock(_, _) | :repeats(_) => false
-    :unrequested(_) | :no_order(_) | :out_of_turn(_) | :long_wait(_) =>
-      @entry.time.floor_div(clock.day) <= checked_day.floor_div(clock.day)
+    :negative_stock(_, _) | :repeats(_) => return false
+    :long_wait(_, ended) => ended else return false
+    :unrequested(_) | :no_order(_) | :out_of_turn(_) => @entry.time
   }
+
+  settled.floor_div(clock.day) <= checked_day.floor_div(clock.day)
 }
 
 pub spec fn Flag.is_negative_at(self, minute: Int) -> Bool {
@@ -181,14 +187,14 @@ fn excess_cancellations(books: Ledger) -> List<Finding> {
 
 fn long_waits(books: Ledger, line: Queue, by_step: [Standing]) -> List<Finding> {
   proved require line.is_from(books) and standings.are_from(by_step, books, line)
-  claim every each in result { each.problem is :long_wait(_) }
+  claim every each in result { each.problem is :long_wait(_, _) }
 
   ice_there = blame.ice_there_by_order(books, line, by_step)
   var found = List<Finding>()
   for place, order in line.orders {
     until = order.ended else books.entries[books.entries.size - 1].time
     limit = limit_reached(until - order.time, ice_there[place]) else continue
-    found.push(Finding { row: order.row, problem: :long_wait(limit) })
+    found.push(Finding { row: order.row, problem: :long_wait(limit, order.ended) })
   }
 
   found

@@ -119,8 +119,8 @@ fn flags_of_model(entries: [Entry], checked_until: Minute? = none) -> List<Flag>
       :unrequested(blocks) => :unrequested(blocks)
       :no_order(blocks) => :no_order(blocks)
       :out_of_turn(name) => :out_of_turn(name)
-      :eight_hours_with_ice => :long_wait(:ice_there)
-      :sixteen_hours => :long_wait(:in_all)
+      :eight_hours_with_ice => :long_wait(:ice_there, house.end_of_wait(entry))
+      :sixteen_hours => :long_wait(:in_all, house.end_of_wait(entry))
       :repeats(rows) => :repeats(rows)
     }
 

@@ -285,10 +285,15 @@ pub fn House.remarks(self) -> List<(Entry, Remark)> {
   until = @checked_until else return found
   found.filter(((row, remark)) => match remark {
     :repeats(_) => true
-    :eight_hours_with_ice | :sixteen_hours =>
-      not @served.any(crew => crew.row == row and crew.asked_at + crew.short + crew.ice_there <= until)
+    :eight_hours_with_ice | :sixteen_hours => not (@end_of_wait(row) is some(end) and end <= until)
     else => row.time > until
   })
+}
+
+// This is none if the crew that made the request is still waiting.
+pub fn House.end_of_wait(self, request: Entry) -> Int? {
+  crew = try @served.first_where(each => each.row == request)
+  crew.asked_at + crew.short + crew.ice_there
 }
 
 fn House.is_repeat(self, row: Entry) -> Bool {

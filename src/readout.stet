@@ -84,7 +84,7 @@ pub fn problem_text(flag: Flag) -> Text {
     :unrequested(blocks) => "No request for {blocks.with_noun("block", "blocks")} collected"
     :no_order(blocks) => "No order for {blocks.with_noun("canceled block", "canceled blocks")}"
     :out_of_turn(credited_to) => "Collected by {flag.entry.crew}, credited to {credited_to}"
-    :long_wait(limit) => {
+    :long_wait(limit, _) => {
       figure = if limit is :ice_there { "Ice there" } else { "Waited" }
       "{figure} {limit.hours}h or more. Did a crew leave?"
     }

@@ -90,15 +90,17 @@ fn main() {
     ("d", "Days (139)"),
   ])
 
-  // The flagged orders are the first ones, and there are 720 a day.
+  browse(endless_queue(), [("", "99,520 flags: press f")], checked: "31/1/1970")
+
+  // The first 99,520 crews wait 16 hours or more, and the first 70,400 are still there in April.
   browse(
-    endless_queue(),
+    everyone_gives_up(),
     steps: [
-      ("", "77,200 flags: press f"),
-      ("f", "Flags (77,200), 22,320 checked"),
-      ("\r", "Sun 1 Feb 00:00"),
+      ("", "70,400 flags: press f"),
+      ("f", "Flags (70,400), 29,120 checked"),
+      ("\r", "Thu 1 Jan 00:00  Stock 7"),
     ],
-    checked: "31/1/1970",
+    checked: "31/3/1970",
   )
   browse(everyone_gives_up(), [
     ("", "Nobody waiting"),
