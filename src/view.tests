@@ -522,3 +522,16 @@ test "a negative stock on a checked day is still in the title bar, the list and 
   expect checked_screen("2026-08-05", "f\r", overdrawn)
     .contains("Stock is -5 at worst, until Mon 3 Aug 02:00 (log.csv, line 10)")
 }
+
+test "an old negative stock doesn't hide a new flag from the title bar" {
+  text = """
+    time,event,blocks,crew
+    2026-08-03 02:00,made,10,
+    2026-08-03 05:00,discarded,11,
+    2026-08-03 06:00,made,20,
+    2026-08-05 05:00,collected,2,Yaw
+    """
+  expect screen_after("", text).lines()[0].ends_with("2026 Negative stock, 2 flags: f")
+  expect checked_screen("2026-08-04", "", text).lines()[0].ends_with("Negative stock, 2 flags: f")
+  expect checked_screen("2026-08-05", "", text).lines()[0].ends_with("Negative stock: press f")
+}
