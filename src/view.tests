@@ -1,6 +1,6 @@
 // A Session runs the view with no terminal.
 import ./helpers {
-  LongLog, Row, entries_of, long_entries, made, screen_lines, season_of, short_morning,
+  LongLog, LongTime, Row, entries_of, long_entries, made, screen_lines, season_of, short_morning,
 }
 import ./log
 import ./model
@@ -534,4 +534,22 @@ test "an old negative stock doesn't hide a new flag from the title bar" {
   expect screen_after("", text).lines()[0].ends_with("2026 Negative stock, 2 flags: f")
   expect checked_screen("2026-08-04", "", text).lines()[0].ends_with("Negative stock, 2 flags: f")
   expect checked_screen("2026-08-05", "", text).lines()[0].ends_with("Negative stock: press f")
+}
+
+test "the title bar has the list's count, and says if a stock is negative" (
+  rows: LongLog,
+  checked: LongTime?,
+) {
+  season = Season.new(long_entries(rows), checked.map(time => clock.start_of_day(time.minute())))
+  var app = App.new(season)
+  bar = screen_lines(edit app, season, (80, 24), each("", "5"))[0]
+  list = screen_lines(edit app, season, (80, 24), "f").join("\n")
+  count = list.strip_prefix("Flags (")?.cut(')').0 else "0"
+  expect match (list.contains("at worst"), count) {
+    (_, "0") => not bar.contains("flag") and not bar.contains("Negative")
+    (true, "1") => bar.ends_with(" Negative stock: press f")
+    (true, _) => bar.ends_with(" Negative stock, {count} flags: f")
+    (false, "1") => bar.ends_with(" 1 flag: press f")
+    (false, _) => bar.ends_with(" {count} flags: press f")
+  }
 }
