@@ -113,7 +113,8 @@ lifts the stock, the fall has ended there, and the next shortage may have none.
 
 ## Flags
 
-The title bar says when there's something to check, and `f` lists it, with any negative stock first. A
+The title bar says when there's something to check, and `f` lists it, with any negative stock first. If a
+negative stock isn't the only flag, the bar counts them all, as in "Negative stock, 2 flags: f". A
 flag never changes a total, a wait or its blame.
 
 - **"Collected by Kofi, credited to Ama."** Blocks always go to the front of the line, whoever took them,

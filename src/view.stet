@@ -75,10 +75,17 @@ fn chart_page(edit app: App, season: Season, rows: Size) {
 // This stays on the screen wherever the cursor is, since a mistake in a log affects all that
 // follows.
 fn flag_badge(season: Season) {
+  count = season.flags.size.with_noun("flag", "flags")
   if season.has_negative_stock() {
-    ui.label(" Negative stock: press f ", style: styles.impossible)
+    text = if season.flags.size > 1 {
+      "Negative stock, {count}: f"
+    } else {
+      "Negative stock: press f"
+    }
+
+    ui.label(" {text} ", style: styles.impossible)
   } else if not season.flags.is_empty() {
-    ui.label("{season.flags.size.with_noun("flag", "flags")}: press f", style: styles.flag)
+    ui.label("{count}: press f", style: styles.flag)
   }
 }
 

@@ -85,7 +85,7 @@ const down = "\x1b[B"
 
 test "a negative stock is flagged wherever the cursor is, ahead of lesser flags" {
   overdrawn = "{short_morning}\n2026-08-04 08:00,collected,1,\n2026-08-04 09:00,discarded,25,"
-  expect screen_after("g", overdrawn).contains("Negative stock: press f")
+  expect screen_after("g", overdrawn).contains("Negative stock, 2 flags: f")
   expect screen_after("gf", overdrawn).contains(
     "Tue 4 Aug 09:00 13 Stock is -5 at worst, and never recovers (log.csv)\n"
       + "Tue 4 Aug 08:00 12 No request for 1 block collected (log.csv)"
