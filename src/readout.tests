@@ -1,7 +1,9 @@
 // Compares all that the readout says with the slow model. `words` has the text that's expected.
 import ./app { App }
 import ./clock { day, hour }
-import ./helpers { LongLog, LongTime, collected, long_entries, made, requested, screen_lines }
+import ./helpers {
+  LongLog, LongTime, RowBlocks, canceled, collected, long_entries, made, requested, screen_lines,
+}
 import ./log { Entry }
 import ./model
 import ./words
@@ -36,7 +38,11 @@ test "every figure in the readout is the model's" (rows: LongLog, time: LongTime
 
   var expected = lines_above_crews(now, at_end, cursor)
   room = readout_rows - expected.size
-  waiting = now.line.first_items(room)
+  var waiting = copy now.line.first_items(room)
+  if now.who_is_short().find(true) is some(place) and place >= room {
+    waiting[room - 1] = now.line[place]
+  }
+
   for crew in now.served.last_items(room - waiting.size) + waiting {
     expected.push(words.order(now, crew))
   }
@@ -69,7 +75,7 @@ test "a crew is red if the model has it short, yellow if its ice is there, and d
 
 type NameLength = Int where 1 <= it <= 78
 
-test "an 80 by 24 screen has every line in full, and the first crew" (
+test "an 80 by 24 screen has every line in full, and the first crew that's short, or else the first" (
   rows: LongLog,
   choice: u8,
   length: NameLength,
@@ -83,8 +89,50 @@ test "an 80 by 24 screen has every line in full, and the first crew" (
 
   screen = screen_lines(edit app, season, (80, 24)).join(" ")
   expect screen.contains("●")
-  expect screen.contains(lines_above_crews(now, model.run(entries), cursor).join(" "))
-  if now.line.first() is some(crew) { expect screen.contains(words.order(now, crew)) }
+  above = lines_above_crews(now, model.run(entries), cursor)
+  expect screen.contains(above.join(" "))
+  if now.line.get(now.who_is_short().find(true) else 0) is some(crew) {
+    expect screen.contains(words.order(now, crew))
+  }
+
+  // A flag and a shortage together leave one row. Otherwise there's room for the front crew too.
+  if above.size < 6 and now.line.first() is some(crew) {
+    expect screen.contains(words.order(now, crew))
+  }
+}
+
+// Each crew's blocks, and whether it has left.
+type Crews = List<(RowBlocks, Bool)> where it.size <= 16
+type Columns = Int where 20 <= it <= 120
+type Rows = Int where 1 <= it <= 45
+
+test "on a screen of any size, if a crew is listed, so is the first that's short" (
+  crews: Crews,
+  spare_blocks: u8,
+  flagged_file: u8?,
+  size: (Columns, Rows),
+) {
+  // The first three crews have their ice there.
+  var entries: List<Entry> = [made(0, 3 + spare_blocks % 40)]
+  for number, (blocks, has_left) in List.filled(3, (RowBlocks(1), false)) + crews {
+    entries.push(requested(0, blocks, "#{number}."))
+    if has_left { entries.push(canceled(0, blocks, "#{number}.")) }
+  }
+
+  // A long name makes the flag's line wrap.
+  if flagged_file is some(length) {
+    entries.push(Entry { ..canceled(0, 1), file: "x".repeat(length) })
+  }
+
+  house = model.run(entries)
+  first_short = house.who_is_short().find(true) else return
+  season = Season.new(entries)
+  var app = App.new(season)
+  listed = screen_lines(edit app, season, size).filter(line => line.starts_with("#"))
+  expect listed.is_empty() or listed.any(line => line.starts_with(house.line[first_short].name))
+
+  waiting = listed.filter(line => not house.served.any(crew => line.starts_with(crew.name)))
+  for row in 0..waiting.size - 1 { expect waiting[row].starts_with(house.line[row].name) }
 }
 
 test "a large order that waits for months has its figures in full" {
