@@ -26,6 +26,7 @@
 11. The days add up exactly to the season's totals and to the orders' waits.
 12. `--checked` never changes a total, a wait or its blame.
 13. No flag that's dated after the `--checked` day is left out, nor that of a wait that hadn't ended by then.
+14. If the readout lists any crew while one is short of ice, it lists the first that's short.
 
 ## Other rules
 - Times are local, and count to the minute. Seconds are dropped.
@@ -73,6 +74,8 @@
 - The columns of figures, in the lists and the readout, grow to fit. If there's no room, a crew's name or
   the word "doubtful" is cut first. In the list of flags it's the file's name, which Enter shows in full.
 - The readout lists the waits that ended last, in that order, and below them the crews that are waiting.
+  Those start from the front of the line. If they don't all fit, and the first that's short of ice would be
+  left out, it takes the last row, even if that's the only one.
 - A canceled row brings the "Canceled" column even if it cancels nothing. The list of days always has it.
 - The readout shows one flag of the cursor's minute: the one that was chosen in the list, or else the first.
 - When a line of the readout wraps, the chart gives up a row for it, down to six rows.

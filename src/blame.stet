@@ -30,6 +30,16 @@ pub fn is_short(
   not line.orders[place].has_ended(minute) and by_step[books.steps_by(minute) - 1].covered <= place
 }
 
+// The place of the first order that's short of ice at the end of a minute.
+pub fn first_short(books: Ledger, line: Queue, by_step: [Standing], minute: Minute) -> Size? {
+  standing = try by_step.get(books.steps_by(minute) - 1)
+  for place in standing.covered..line.placed_by(minute) {
+    if not line.orders[place].has_ended(minute) { return place }
+  }
+
+  none
+}
+
 // A crew is never told that ice is short when there's enough for it and everyone ahead, even if the
 // crews behind will go without. Nor is it told that its ice is there when the store is empty.
 pub proof fn blame_is_fair(books: Ledger, line: Queue, place: Size, minute: Int) {

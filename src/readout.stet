@@ -43,7 +43,9 @@ pub fn show(
     ui.text(balance(season.books.at(cursor)), style: styles.faint)
     if flag is some(index) { ui.text(flag_text(season.flags[index]), style: styles.flag) }
     if shortage is some(index) { explain_shortage(season, index) }
-    ui.column(height: :fixed(order_rows), () => nearby_orders(season, cursor, order_rows))
+
+    // Lines that wrap may leave fewer rows than these, and the last one mustn't be cut off.
+    ui.with_size(height: :fixed(order_rows), (_, room) => nearby_orders(season, cursor, room))
   })
 }
 
@@ -116,13 +118,22 @@ fn explain_shortage(season: Season, index: Size) {
   )
 }
 
-// Lists the line from its front. Any rows left over go to the waits that ended last.
+// The places of up to `most` waiting crews, from the front of the line. If that would leave out the
+// first that's short of ice, it replaces the last.
+fn crews_to_list(season: Season, cursor: Minute, most: Size) -> List<Size> {
+  var places = season.line.waiting_at(season.books, cursor, most)
+  short = blame.first_short(season.books, season.line, season.standings, cursor) else return places
+  if places.last() is some(last) and last < short { places[places.size - 1] = short }
+  places
+}
+
+// Lists the crews that are waiting. Any rows left over go to the waits that ended last.
 fn nearby_orders(season: Season, cursor: Minute, rows: Size) {
   if rows < 2 { return }
-  front = season.line.waiting_at(season.books, cursor, most: rows - 1)
-  ended = season.line.endings[..season.line.ended_by(cursor)].last_items(rows - 1 - front.size)
+  waiting = crews_to_list(season, cursor, most: rows - 1)
+  ended = season.line.endings[..season.line.ended_by(cursor)].last_items(rows - 1 - waiting.size)
 
-  places = ended.map(ending => ending.place) + front
+  places = ended.map(ending => ending.place) + waiting
   cells = places.map(place => order_cells(season, place, cursor))
   columns = order_columns(season)
   widths = List.filled_by(columns.size, column => {
