@@ -32,7 +32,23 @@ pub fn is_short(
 
 // The place of the first order that's short of ice at the end of a minute.
 pub fn first_short(books: Ledger, line: Queue, by_step: [Standing], minute: Minute) -> Size? {
-  standing = try by_step.get(books.steps_by(minute) - 1)
+  proved require line.is_from(books) and standings.are_from(by_step, books, line)
+  claim result
+    == line.orders.find_where(order => order.time <= minute and was_short(books, order, minute))
+
+  step_count = books.steps_by(minute)
+  proof queue.ended_were_placed(line, books, minute)
+  prove every place, order in line.orders {
+    if order.time <= minute {
+      step_count > 0
+        and was_short(books, order, minute)
+          == (not order.has_ended(minute) and by_step[step_count - 1].covered <= place)
+    }
+  } by {
+    has_standing(books, line, by_step, place, step_count, minute)
+  }
+
+  standing = try by_step.get(step_count - 1)
   for place in standing.covered..line.placed_by(minute) {
     if not line.orders[place].has_ended(minute) { return place }
   }

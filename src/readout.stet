@@ -121,9 +121,17 @@ fn explain_shortage(season: Season, index: Size) {
 // The places of up to `most` waiting crews, from the front of the line. If that would leave out the
 // first that's short of ice, it replaces the last.
 fn crews_to_list(season: Season, cursor: Minute, most: Size) -> List<Size> {
+  spec front = queue.waiting_before(season.line, season.books, cursor, season.line.orders.size)
+    .first_items(most)
+  spec first_short = season.line.orders.find_where(
+    order => order.time <= cursor and blame.was_short(season.books, order, cursor)
+  )
+  claim if first_short is some(place) and most > 0 { result.has(place) }
+  claim result.size == front.size and every i in 0..front.size - 1 { result[i] == front[i] }
+
   var places = season.line.waiting_at(season.books, cursor, most)
   short = blame.first_short(season.books, season.line, season.standings, cursor) else return places
-  if places.last() is some(last) and last < short { places[places.size - 1] = short }
+  if most > 0 and not places.has(short) { places[places.size - 1] = short }
   places
 }
 
