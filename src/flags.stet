@@ -6,7 +6,7 @@ import ./blame
 import ./clock { Minute, hour }
 import ./ledger { Ledger, in_stock }
 import ./log { Entry, Kind }
-import ./queue { Queue }
+import ./queue { Order, Queue }
 import ./spells { Spell, Trouble, is_during }
 import ./standings { Standing }
 
@@ -84,11 +84,41 @@ pub spec fn are_from(found: [Flag], books: Ledger) -> Bool {
   }
 }
 
+// The limit that an order is flagged for, going by each minute of its wait until the logs end.
+pub spec fn limit_for(books: Ledger, order: Order) -> WaitLimit? {
+  last = books.entries.last() else return none
+  ice_there = blame.minutes_ice_there(books, order, last.time)
+  if ice_there >= 8 * 60 { return :ice_there }
+  if ice_there + blame.minutes_short(books, order, last.time) >= 16 * 60 { :in_all } else { none }
+}
+
+pub spec fn Problem.is_wait_of(self, books: Ledger, order: Order) -> Bool {
+  self is :long_wait(limit, ended) and limit_for(books, order) == limit and ended == order.ended
+}
+
+pub spec fn Flag.is_wait_of(self, books: Ledger, order: Order) -> Bool {
+  books.entries.get(order.row) == @entry and @problem.is_wait_of(books, order)
+}
+
+// Each order that reaches a limit has its flag, and no such flag is false.
+pub spec fn match_waits(found: [Flag], books: Ledger, line: Queue) -> Bool {
+  opaque
+
+  every order in line.orders {
+    limit_for(books, order) is none or any flag in found { flag.is_wait_of(books, order) }
+  }
+    and every flag in found {
+      flag.problem is not :long_wait(_, _)
+        or any order in line.orders { flag.is_wait_of(books, order) }
+    }
+}
+
 // Negative stocks come first, so that lesser flags can't bury them. They're in time order, and
 // so are the rest.
 pub fn find(books: Ledger, line: Queue, by_step: [Standing]) -> List<Flag> {
   proved require line.is_from(books) and standings.are_from(by_step, books, line)
   claim are_from(result, books)
+  claim match_waits(result, books, line)
 
   stretches = spells.find(books, :negative_stock)
   prove every spell in stretches {
@@ -158,10 +188,15 @@ fn overdrawing_row(books: Ledger, spell: Spell) -> Entry {
 // A problem, and the position of its row in the ledger.
 data Finding { row: Size, problem: Problem }
 
+spec fn Finding.is_wait_of(self, books: Ledger, order: Order) -> Bool {
+  @row == order.row and @problem.is_wait_of(books, order)
+}
+
 // These are in the order of their rows.
 fn lesser_flags(books: Ledger, line: Queue, by_step: [Standing]) -> List<Flag> {
   proved require line.is_from(books) and standings.are_from(by_step, books, line)
   claim every flag in result { flag.problem is not :negative_stock(_, _) }
+  claim match_waits(result, books, line)
 
   found = odd_collections(books, line)
     + excess_cancellations(books)
@@ -187,13 +222,30 @@ fn excess_cancellations(books: Ledger) -> List<Finding> {
 
 fn long_waits(books: Ledger, line: Queue, by_step: [Standing]) -> List<Finding> {
   proved require line.is_from(books) and standings.are_from(by_step, books, line)
-  claim every each in result { each.problem is :long_wait(_, _) }
+  claim every each in result {
+    any order in line.orders { each.is_wait_of(books, order) }
+  }
+
+  claim every order in line.orders {
+    limit_for(books, order) is none or any each in result { each.is_wait_of(books, order) }
+  }
 
   ice_there = blame.ice_there_by_order(books, line, by_step)
   var found = List<Finding>()
   for place, order in line.orders {
-    until = order.ended else books.entries[books.entries.size - 1].time
-    limit = limit_reached(until - order.time, ice_there[place]) else continue
+    invariant every each in found {
+      any earlier in line.orders { each.is_wait_of(books, earlier) }
+    }
+
+    invariant every i in 0..place {
+      limit_for(books, line.orders[i]) is none
+        or any each in found { each.is_wait_of(books, line.orders[i]) }
+    }
+
+    last_minute = books.entries[books.entries.size - 1].time
+    waited = (order.ended else last_minute) - order.time
+    proof blame.whole_wait(books, line, place, last_minute)
+    limit = limit_reached(waited, ice_there[place]) else continue
     found.push(Finding { row: order.row, problem: :long_wait(limit, order.ended) })
   }
 

@@ -91,6 +91,25 @@ pub proof fn later_flags_stay(entries: List<Entry>, day: Minute) {
       if flag.entry.time >= day + 24 * 60 { shown.flags.has(flag) }
     }
   }
+
+  if Season.new(entries) returns whole {
+    flags.later_flags_are_unchecked(whole.flags, whole.books, whole.line, day)
+  }
+}
+
+// A long wait keeps its flag if its crew was still owed ice as the checked day ended.
+pub proof fn unfinished_waits_stay(entries: List<Entry>, day: Minute, minute: Minute) {
+  require not entries.is_empty() and minute == day + 23 * 60 + 59
+  claim if Season.new(entries, day) returns shown {
+    every order in shown.line.orders {
+      if flags.limit_for(shown.books, order) is not none
+          and order.still_needs(shown.books, minute) > 0 {
+        any flag in shown.flags { flag.is_wait_of(shown.books, order) }
+      }
+    }
+  }
+
+  if Season.new(entries) returns whole { queue.ended_were_placed(whole.line, whole.books, minute) }
 }
 
 pub fn Season.first_minute(self) -> Minute {

@@ -128,3 +128,22 @@ pub proof fn one_more_minute(books: Ledger, orders: [Order], until: Int) {
 
   if orders.size > 0 { one_more_minute(books, orders[..orders.size - 1], until) }
 }
+
+// By the last row of the logs, a wait has run from its request to its end, or else to that row.
+pub proof fn whole_wait(books: Ledger, line: Queue, place: Size, last: Minute) {
+  require line.is_from(books) and place < line.orders.size and books.entries.last()?.time == last
+
+  spec order = line.orders[place]
+  claim minutes_ice_there(books, order, last) + minutes_short(books, order, last)
+    == (order.ended else last) - order.time
+
+  endings_are_logged(books, line)
+  queue.ended_were_placed(line, books, order.ended else last)
+  prove every minute in order.time..last {
+    (order.still_needs(books, minute) > 0) == (minute < (order.ended else last))
+  } by {
+    queue.ended_were_placed(line, books, minute)
+  }
+
+  wait_stops(books, order, order.ended else last, last)
+}

@@ -1,4 +1,4 @@
-// Lemmas for finding the row that overdrew the stock, and for keeping its flag on a checked day.
+// Lemmas for finding the row that overdrew the stock, and for keeping flags on a checked day.
 part of flags
 
 spec fn taken_in(entries: [Entry]) -> Int {
@@ -73,4 +73,16 @@ pub proof fn negative_stocks_stay(found: [Flag], books: Ledger, day: Minute) {
   claim are_from(found.filter(flag => not flag.is_checked(day)), books)
 
   front_stays(found, day)
+}
+
+// No wait ends before its request.
+pub proof fn later_flags_are_unchecked(found: [Flag], books: Ledger, line: Queue, day: Minute) {
+  require line.is_from(books) and match_waits(found, books, line)
+  claim every flag in found {
+    if flag.entry.time >= day + 24 * 60 { not flag.is_checked(day) }
+  }
+
+  prove every order in line.orders { order.time <= (order.ended else order.time) } by {
+    queue.ended_were_placed(line, books, order.ended else order.time)
+  }
 }
