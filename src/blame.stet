@@ -37,7 +37,6 @@ pub fn first_short(books: Ledger, line: Queue, by_step: [Standing], minute: Minu
     == line.orders.find_where(order => order.time <= minute and was_short(books, order, minute))
 
   step_count = books.steps_by(minute)
-  proof queue.ended_were_placed(line, books, minute)
   prove every place, order in line.orders {
     if order.time <= minute {
       step_count > 0

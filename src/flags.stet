@@ -233,15 +233,6 @@ fn long_waits(books: Ledger, line: Queue, by_step: [Standing]) -> List<Finding> 
   ice_there = blame.ice_there_by_order(books, line, by_step)
   var found = List<Finding>()
   for place, order in line.orders {
-    invariant every each in found {
-      any earlier in line.orders { each.is_wait_of(books, earlier) }
-    }
-
-    invariant every i in 0..place {
-      limit_for(books, line.orders[i]) is none
-        or any each in found { each.is_wait_of(books, line.orders[i]) }
-    }
-
     last_minute = books.entries[books.entries.size - 1].time
     waited = (order.ended else last_minute) - order.time
     proof blame.whole_wait(books, line, place, last_minute)

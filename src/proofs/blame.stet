@@ -141,8 +141,6 @@ pub proof fn whole_wait(books: Ledger, line: Queue, place: Size, last: Minute) {
   queue.ended_were_placed(line, books, order.ended else last)
   prove every minute in order.time..last {
     (order.still_needs(books, minute) > 0) == (minute < (order.ended else last))
-  } by {
-    queue.ended_were_placed(line, books, minute)
   }
 
   wait_stops(books, order, order.ended else last, last)
