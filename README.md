@@ -114,8 +114,8 @@ lifts the stock, the fall has ended there, and the next shortage may have none.
 ## Flags
 
 The title bar says when there's something to check, and `f` lists it, with any negative stock first. If a
-negative stock isn't the only flag, the bar counts them all, as in "Negative stock, 2 flags: f". A
-flag never changes a total, a wait or its blame.
+negative stock isn't the only flag, the bar counts them all, as in "Negative stock, 2 flags: f". A flag
+never changes a total, a wait or its blame.
 
 - **"Collected by Kofi, credited to Ama."** Blocks always go to the front of the line, whoever took them,
   and only pass over those that are canceled. Crews that are served in one minute may be written in any
@@ -176,10 +176,12 @@ The rules:
   its own crew had made by then. No order loses more than it asked for.
 - **Negative stock.** Each stretch of it has one flag, with its exact start, end and lowest figure, and
   there are no false ones. The flag names a row that took ice in the stretch's first minute. Which row, if
-  there are several, is only tested. So is finding and dating every other kind of flag.
-- **Checked days.** `--checked` changes no total, wait or blame. It leaves out exactly the flags dated that
-  day or earlier, other than repeats and negative stocks. The rest keep their order, and the count of
-  those left out is exact.
+  there are several, is only tested.
+- **Long waits.** A request has the 8-hour flag just when its order's "Ice there" is that long, and otherwise
+  the 16-hour flag just when its whole wait is. It's only tested that a flag isn't listed twice.
+- **Checked days.** `--checked` changes no total, wait or blame. It leaves out exactly the flags of waits
+  that had ended by then, and the other flags dated that day or earlier, except repeats and negative
+  stocks. The rest keep their order, and the count of those left out is exact.
 - **The line.** Every request for ice has a place, in time order, and as written within a minute. An order
   is credited with nothing before it's placed, or until the orders ahead have all that they don't cancel.
   So a wait goes by who is credited, which may not be who took the ice.
@@ -199,6 +201,8 @@ The rules:
 - **Traces.** A trace goes back exactly as far as the 36-hour rule above says, to a stock that isn't
   reached again before the shortage. It never stops short of a higher stock when only an empty store lies
   between them. The blocks made, collected and discarded during the fall match the rows.
+- **The readout's crews.** If there's a row for any crew, the first that's short of ice is chosen, and the
+  waiting crews above the last row are the front of the line. That those rows fit the screen is only tested.
 - **The cursor** stays within the logs and within the stretch of time that's shown, and each minute of
   that stretch falls in one of the chart's columns.
 
@@ -209,8 +213,8 @@ some of 25 minutes, some of five days with crews named, and some with a crowd at
 figures above a second way, and is the main check on these:
 
 - Which requests a cancellation cuts, and by how much.
-- The flags for a collection that's out of turn or has no request, for a cancellation with no order, for a
-  long wait, and for rows that repeat an earlier file, and the order of those flags.
+- The flags for a collection that's out of turn or has no request, for a cancellation with no order, and
+  for rows that repeat an earlier file, and the order of those flags.
 - The text of the readout and of the four lists, and which shortage the readout explains.
 - The colors of the crews in the readout, and how many blocks each of the chart's shades covers.
 - The figures on the rulers, and the strips' marks for a wait, a shortage and a negative stock.

@@ -19,8 +19,8 @@ import ./view
 data Options {
   logs: List<cli.File>,
   demo: Bool,  // show a made-up season
-  // leave out flags to the end of this day, but not negative stocks, repeats or waits that outlast
-  // it
+  // leave out flags to the end of this day, but not negative stocks, repeats or waits that hadn't
+  // ended by then
   checked: cli.AnyText?,
 } where demo == logs.is_empty(), "name one or more logs, or else pass --demo"
 
