@@ -198,7 +198,8 @@ test "a flag is left out only if its row had a flag by the end of the checked da
   day = clock.start_of_day(time.minute())
   midnight = day + clock.day
 
-  // A later cancellation changes who was credited before it, which is an open question in NOTES.md.
+  // A later cancellation can raise a flag on a collection of a checked day. That flag may be left
+  // out, as README.md warns.
   entries = long_entries(rows).filter(entry => entry.time < midnight or entry.kind is not :canceled)
   so_far = entries.filter(entry => entry.time < midnight)
   if so_far.is_empty() { return }
