@@ -1,6 +1,5 @@
-import ./app { App }
 import ./days { Figure }
-import ./helpers { screen_lines }
+import ./screens { Screen }
 import ./season { Season }
 
 test "the demo has a fall of several days, and one negative stock" {
@@ -15,8 +14,8 @@ test "crews give up in the demo, most for want of ice, and its days fit 80 colum
     > Figure.lost.in_all(shown)
     > Figure.canceled.in_all(shown) / 2
 
-  var app = App.new(shown)
-  lines = screen_lines(edit app, shown, (80, 96), "d")
+  screen = Screen(shown, (80, 96))
+  lines = screen.after("d").lines()
   expect lines[2].starts_with("Wed 1 Jul") and lines[94].starts_with("All")
   expect not lines.any(line => line.contains("…"))
 }
@@ -28,9 +27,8 @@ test "at the start of a shortage, the readout has the crew that's short" {
     (10, "", "Black Stars", "Psalm 23"),
   )
 
-  shown = Season.new(entries())
-  var app = App.new(shown)
-  lines = screen_lines(edit app, shown, (80, 24), "p".repeat(14 - number))
+  screen = Screen(Season.new(entries()))
+  lines = screen.after("p".repeat(14 - number)).lines()
   expect lines[16].starts_with(headline) and lines[18].starts_with("Shortage {number} of 13")
   expect lines[21].starts_with(first) and lines[22].starts_with(last)
   if number == 12 {

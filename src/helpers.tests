@@ -1,11 +1,8 @@
-// Builds logs and screens for the other tests.
-import extra/term_ui as ui
-import ./app { App }
+// Builds logs and seasons for the other tests.
 import ./clock { Minute, day, hour }
 import ./ledger { Ledger }
 import ./log { Entry, Kind }
 import ./season { Season }
-import ./view
 
 pub fn made(time: Minute, blocks: u32) -> Entry { Entry { time, kind: :made, blocks } }
 
@@ -106,13 +103,9 @@ pub const short_morning = """
   2026-08-04 07:30,collected,5,Kofi
   """
 
-pub fn season_of(text: Str) -> Season { Season.new(log.parse("log.csv", text)) }
-
-// The whole screen after these keys are typed, with each run of spaces cut to one.
-pub fn screen_lines(edit app: App, season: Season, size: (Int, Int), keys: Str = "") -> List<Text> {
-  var session = ui.Session.new(size)
-  session.send_keys(keys)
-  frame =
-    session.render((edit provider) => with ui.View = edit provider { view.show(edit app, season) })
-  frame.text().lines().map(line => line.words().list().join(" "))
+// `checked` is a date, as `--checked` takes it.
+pub fn season_of(text: Str, checked: Str? = none) -> Season {
+  Season.new(log.parse("log.csv", text), checked.map(date => minute_of("{date} 00:00")))
 }
+
+pub fn minute_of(time: Str) -> Minute { clock.parse(time) else panic("that's a time") }

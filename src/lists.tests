@@ -1,22 +1,13 @@
 // Compares the lists with the slow model. `words` has the text that's expected.
-import ./app { App }
 import ./clock { day, hour }
 import ./helpers {
   LongLog, collected, crowded_entries, discarded, long_entries, made, overlapping_entries,
-  requested, screen_lines,
+  requested,
 }
 import ./log { Entry }
 import ./model
+import ./screens { Screen }
 import ./words
-
-// The rows that this key lists, on a screen that's tall enough for them all.
-fn listed(entries: [Entry], key: Str, columns: Int = 80) -> List<Text> {
-  season = Season.new(copy entries)
-  var app = App.new(season)
-  lines = screen_lines(edit app, season, (columns, 3 * entries.size + 9), key)
-  if app.page is :chart { return [] }
-  lines[2..lines.size - 1].filter(line => line != "")
-}
 
 test "every cell of every list is the model's" (rows: LongLog) {
   set_time_limit(120s)
@@ -29,21 +20,26 @@ test "every cell of every list is the model's" (rows: LongLog) {
   house = model.run(entries)
 
   // One more column leaves room for all of "doubtful", even beside a hundred days of lost time.
-  expect listed(entries, "s", 81) == house.shortages.map(each => words.shortage(each))
-  expect listed(entries, "o") == house.crews().map(crew => words.order(house, crew))
-  expect listed(entries, "f") == words.flags(house).map(flag => flag.in_list())
-  expect listed(entries, "d") == words.days(house)
+  expect Screen(Season.new(entries), (81, 24)).listed("s")
+    == house.shortages.map(each => words.shortage(each))
+  screen = Screen(Season.new(entries))
+  expect screen.listed("o") == house.crews().map(crew => words.order(house, crew))
+  expect screen.listed("f") == words.flags(house).map(flag => flag.in_list())
+  expect screen.listed("d") == words.days(house)
 }
 
 test "repeats are listed among the other flags, and change no wait" (rows: LongLog) {
   entries = overlapping_entries(rows)
-  expect listed(entries, "f") == words.flags(model.run(entries)).map(flag => flag.in_list())
-  expect listed(entries, "o") == listed(entries.map(entry => Entry { ..entry, file: "log" }), "o")
+  screen = Screen(Season.new(entries))
+  expect screen.listed("f") == words.flags(model.run(entries)).map(flag => flag.in_list())
+
+  in_one_file = entries.map(entry => Entry { ..entry, file: "log" })
+  expect screen.listed("o") == Screen(Season.new(in_one_file)).listed("o")
 }
 
 test "a day's time isn't cut off when it takes more room than the season's" {
   entries = [requested(hour / 2, 1), requested(hour / 2, 1), made(day + hour / 2, 0)]
-  expect listed(entries, "d") == [
+  expect Screen(Season.new(entries)).listed("d") == [
     "Thu 1 Jan 0 0 0 0 0 1d 23h 00m 0m",
     "Fri 2 Jan 0 0 0 0 0 1h 00m 0m",
     "All 0 0 0 0 0 2d 0h 00m 0m",
@@ -52,7 +48,8 @@ test "a day's time isn't cut off when it takes more room than the season's" {
 
 test "ten days of lost time aren't cut off" {
   entries = [requested(0, 1), requested(0, 1), requested(0, 1), made(3 * day + 12 * hour, 0)]
-  expect listed(entries, "s") == ["Thu 1 Jan 00:00 not over 3 10d 12h 00m no fall"]
+  expect Screen(Season.new(entries)).listed("s")
+    == ["Thu 1 Jan 00:00 not over 3 10d 12h 00m no fall"]
 }
 
 test "a large order that waits for weeks has its figures in full" {
@@ -64,8 +61,9 @@ test "a large order that waits for weeks has its figures in full" {
     made(20 * day + 10 * hour, 2_000),
   ]
 
-  expect listed(entries, "o") == ["Ama Sun 11 Jan 00:00 10000/13000 10d 10h 00m 10d 10h 00m 0m"]
-  expect listed(entries, "s")
+  screen = Screen(Season.new(entries))
+  expect screen.listed("o") == ["Ama Sun 11 Jan 00:00 10000/13000 10d 10h 00m 10d 10h 00m 0m"]
+  expect screen.listed("s")
     == ["Sun 11 Jan 00:00 10d 10h 00m 1,001 10d 10h 00m Thu 1 Jan 00:01 12,000"]
 }
 
@@ -78,7 +76,7 @@ test "a shortage of months keeps its figures, even if it has to cut its last wor
     made(132 * day, 2_000),
   ]
 
-  expect listed(entries, "s")
+  expect Screen(Season.new(entries)).listed("s")
     == ["Sun 11 Jan 00:00 122d 0h 00m 910 244d 0h 00m Sun 11 Jan 00:00 12,000 doub…"]
 }
 
@@ -91,21 +89,21 @@ test "a crew that's passed over isn't said to have jumped the line" {
     collected(4, 5, "Ama"),
   ]
 
-  [kofi, ama] = listed(entries, "f") else panic("both collections are flagged")
+  [kofi, ama] = Screen(Season.new(entries)).listed("f") else panic("both collections are flagged")
   expect kofi.contains("Collected by Kofi, credited to Ama")
   expect ama.contains("Collected by Ama, credited to Kofi")
 }
 
 test "a flag's line number isn't cut off" {
   row = Entry { ..discarded(0, 5), file: "august-sales.csv", line: 1234 }
-  expect listed([row, made(day, 5)], "f")[0].contains("1234")
+  expect Screen(Season.new([row, made(day, 5)])).listed("f")[0].contains("1234")
 }
 
 test "each flag keeps its line number, whatever its file is called" (rows: LongLog, length: u8) {
   entries = long_entries(rows)
     .map(entry => Entry { ..entry, file: "x".repeat(length), line: 1_000 + entry.line })
   flags = words.flags(model.run(entries))
-  shown = listed(entries, "f")
+  shown = Screen(Season.new(entries)).listed("f")
   expect shown.size == flags.size
   for index, flag in flags { expect shown[index].contains("{flag.row.line}") }
 }

@@ -1,11 +1,11 @@
 // Compares all that the readout says with the slow model. `words` has the text that's expected.
-import ./app { App }
 import ./clock { day, hour }
 import ./helpers {
-  LongLog, LongTime, RowBlocks, canceled, collected, long_entries, made, requested, screen_lines,
+  LongLog, LongTime, RowBlocks, canceled, collected, long_entries, made, requested,
 }
 import ./log { Entry }
 import ./model
+import ./screens { Screen }
 import ./words
 
 // At this size, nothing wraps, and the readout has 14 rows above the line of key hints.
@@ -30,10 +30,8 @@ fn lines_above_crews(now: model.House, at_end: model.House, cursor: Minute) -> L
 
 test "every figure in the readout is the model's" (rows: LongLog, time: LongTime, nudge: i8) {
   entries = long_entries(rows)
-  season = Season.new(entries)
-  var app = App.new(season)
-  app.window.jump_to(time.minute() + nudge % 3)
-  cursor = app.window.cursor
+  screen = Screen(Season.new(entries), screen_size).at(time.minute() + nudge % 3)
+  cursor = screen.app.window.cursor
   (now, at_end) = (model.run(entries, cursor), model.run(entries))
 
   var expected = lines_above_crews(now, at_end, cursor)
@@ -47,7 +45,7 @@ test "every figure in the readout is the model's" (rows: LongLog, time: LongTime
     expected.push(words.order(now, crew))
   }
 
-  shown = screen_lines(edit app, season, screen_size).last_items(readout_rows + 1)[..readout_rows]
+  shown = screen.lines().last_items(readout_rows + 1)[..readout_rows]
   expect shown.filter(line => line != "") == expected
 }
 
@@ -56,12 +54,12 @@ test "a crew is red if the model has it short, yellow if its ice is there, and d
   time: LongTime,
 ) {
   entries = long_entries(rows)
-  season = Season.new(entries)
-  var shown = App.new(season).window, session = ui.Session.new((80, 70))
-  shown.jump_to(time.minute())
-  house = model.run(entries, shown.cursor)
+  screen = Screen(Season.new(entries)).at(time.minute())
+  cursor = screen.app.window.cursor
+  var session = ui.Session.new((80, 70))
+  house = model.run(entries, cursor)
   frame = session.render((edit provider) => with ui.View = edit provider {
-    nearby_orders(season, shown.cursor, 70)
+    nearby_orders(screen.season, cursor, 70)
   })
 
   looks =
@@ -81,23 +79,21 @@ test "an 80 by 24 screen has every line in full, and the first crew that's short
   length: NameLength,
 ) {
   entries = long_entries(rows).map(entry => Entry { ..entry, file: "x".repeat(length) })
-  season = Season.new(entries)
-  var app = App.new(season)
   cursor = entries[choice % entries.size].time
-  app.window.jump_to(cursor)
+  screen = Screen(Season.new(entries)).at(cursor)
   now = model.run(entries, cursor)
 
-  screen = screen_lines(edit app, season, (80, 24)).join(" ")
-  expect screen.contains("●")
+  shown = screen.lines().join(" ")
+  expect shown.contains("●")
   above = lines_above_crews(now, model.run(entries), cursor)
-  expect screen.contains(above.join(" "))
+  expect shown.contains(above.join(" "))
   if now.line.get(now.who_is_short().find(true) else 0) is some(crew) {
-    expect screen.contains(words.order(now, crew))
+    expect shown.contains(words.order(now, crew))
   }
 
   // A flag and a shortage together leave one row. Otherwise there's room for the front crew too.
   if above.size < 6 and now.line.first() is some(crew) {
-    expect screen.contains(words.order(now, crew))
+    expect shown.contains(words.order(now, crew))
   }
 }
 
@@ -126,9 +122,8 @@ test "on a screen of any size, if a crew is listed, so is the first that's short
 
   house = model.run(entries)
   first_short = house.who_is_short().find(true) else return
-  season = Season.new(entries)
-  var app = App.new(season)
-  listed = screen_lines(edit app, season, size).filter(line => line.starts_with("#"))
+  screen = Screen(Season.new(entries), size)
+  listed = screen.lines().filter(line => line.starts_with("#"))
   expect listed.is_empty() or listed.any(line => line.starts_with(house.line[first_short].name))
 
   waiting = listed.filter(line => not house.served.any(crew => line.starts_with(crew.name)))
@@ -143,9 +138,7 @@ test "a large order that waits for months has its figures in full" {
     made(100 * day + 10 * hour, 0),
   ])
 
-  var app = App.new(season)
-  expect screen_lines(edit app, season, (80, 24))
-    .has("Ama Thu 1 Jan 00:00 1000/10000 100d 10h 00m 100d 10h 00m 0m")
+  expect Screen(season).lines().has("Ama Thu 1 Jan 00:00 1000/10000 100d 10h 00m 100d 10h 00m 0m")
 }
 
 test "lines that wrap don't push the fall or the first crew off an 80 by 24 screen" {
@@ -164,8 +157,7 @@ test "lines that wrap don't push the fall or the first crew off an 80 by 24 scre
     })
   )
 
-  var app = App.new(season)
-  screen = screen_lines(edit app, season, (80, 24), "f\r").join(" ")
-  expect screen.contains("from 1300: +0 made -1120 collected -0 discarded")
-  expect screen.contains("Ama Sun 11 Jan 01:20 400/1500 10m 10m 0m")
+  shown = Screen(season).after("f\r").lines().join(" ")
+  expect shown.contains("from 1300: +0 made -1120 collected -0 discarded")
+  expect shown.contains("Ama Sun 11 Jan 01:20 400/1500 10m 10m 0m")
 }

@@ -1,8 +1,8 @@
 // The owner's own cases of crews that give up, as the screens show them.
-import ./app { App }
 import ./curves { Pair }
 import ./days { Figure }
-import ./helpers { screen_lines, season_of }
+import ./helpers { minute_of, season_of }
+import ./screens { Screen }
 
 // Each row is on Monday 3 August 2026, unless it begins with its day, as in "04 05:00,made,1,".
 fn august(rows: [Str]) -> Season {
@@ -10,24 +10,13 @@ fn august(rows: [Str]) -> Season {
   season_of("time,event,blocks,crew\n{dated.join("\n")}")
 }
 
-fn monday_at(time: Str) -> Minute { clock.parse("2026-08-03 {time}") else panic("that's a time") }
+fn monday_at(time: Str) -> Minute { minute_of("2026-08-03 {time}") }
 
-// The rows that this key lists.
-fn Season.listed(self, key: Str) -> List<Text> {
-  var app = App.new(self)
-  lines = screen_lines(edit app, self, (80, 24), key)
-  if app.page is :chart { [] } else { lines[2..lines.size - 1].filter(line => line != "") }
-}
+// At this size, the chart has room for its labels.
+const roomy = (80, 30)
 
 fn Season.canceled_and_lost(self, index: Size = 0) -> (Int, Int) {
   (Figure.canceled.on_day(self, index), Figure.lost.on_day(self, index))
-}
-
-// The boats' chart, with the cursor at this time on Monday.
-fn Season.screen_at(self, time: Str) -> Text {
-  var app = App.new(self)
-  app.window.jump_to(monday_at(time))
-  screen_lines(edit app, self, (80, 30), "\t").join("\n")
 }
 
 test "a crew that cancels the rest of its order doesn't spoil the next days' waits" {
@@ -42,7 +31,8 @@ test "a crew that cancels the rest of its order doesn't spoil the next days' wai
     "05 05:10,collected,10,",
   ])
 
-  expect season.listed("o") == [
+  screen = Screen(season)
+  expect screen.listed("o") == [
     "(no name) Mon 3 Aug 05:00 8/10 2 10m 0m 10m",
     "(no name) Tue 4 Aug 05:00 10/10 0 10m 0m 10m",
     "(no name) Wed 5 Aug 05:00 10/10 0 10m 0m 10m",
@@ -60,13 +50,14 @@ test "a crew that gives up keeps its wait and its shortage, and holds up the cre
     "06:15,collected,10,Kofi",
   ])
 
-  expect season.listed("o") == [
+  screen = Screen(season, roomy)
+  expect screen.listed("o") == [
     "Ama Mon 3 Aug 04:00 0/30 30 2h 00m 2h 00m 0m",
     "Kofi Mon 3 Aug 04:30 10/10 0 1h 45m 1h 30m 15m",
   ]
-  expect season.listed("s") == ["Mon 3 Aug 04:00 2h 00m 30 3h 30m no fall"]
-  expect season.screen_at("05:59").contains(" 40 owed")
-  expect season.screen_at("06:00").contains(" 10 owed")
+  expect screen.listed("s") == ["Mon 3 Aug 04:00 2h 00m 30 3h 30m no fall"]
+  expect screen.at(monday_at("05:59")).after("\t").contains(" 40 owed")
+  expect screen.at(monday_at("06:00")).after("\t").contains(" 10 owed")
   expect Pair.boats.waiting_since(season, monday_at("05:59")) == monday_at("04:00")
   expect Pair.boats.waiting_since(season, monday_at("06:00")) == monday_at("04:30")
   expect season.flags.is_empty()
@@ -82,13 +73,14 @@ test "a collection passes over blocks that are canceled later" {
     "06:00,canceled,10,AMA",
   ])
 
-  expect season.listed("o")
+  screen = Screen(season, roomy)
+  expect screen.listed("o")
     == ["Ama Mon 3 Aug 05:00 0/10 10 1h 00m 0m 1h 00m", "Kofi Mon 3 Aug 05:10 10/10 0 10m 0m 10m"]
 
-  screen = season.screen_at("05:30")
-  expect screen.contains("1 waiting, up to 30m") and screen.contains(" 10 owed")
-  expect screen.contains("Ama Mon 3 Aug 05:00 0/10 0 30m 0m 30m")
-  expect screen.contains("requested ⠒⠒ collected or canceled")
+  shown = screen.at(monday_at("05:30")).after("\t")
+  expect shown.contains("1 waiting, up to 30m") and shown.contains(" 10 owed")
+  expect shown.contains("Ama Mon 3 Aug 05:00 0/10 0 30m 0m 30m")
+  expect shown.contains("requested ⠒⠒ collected or canceled")
   expect season.flags.is_empty()
   expect season.canceled_and_lost() == (10, 0)
 }
@@ -106,7 +98,8 @@ test "a crew that cancels part of its order waits on for the rest" {
     "07:10,collected,10,Kofi",
   ])
 
-  expect season.listed("o") == [
+  screen = Screen(season)
+  expect screen.listed("o") == [
     "Ama Mon 3 Aug 04:00 18/30 12 2h 30m 2h 00m 30m",
     "Kofi Mon 3 Aug 04:30 10/10 0 2h 40m 2h 30m 10m",
   ]
@@ -123,7 +116,8 @@ test "a crew that asks and gives up in one minute has an order, and causes no sh
     "06:00,canceled,4,Esi",
   ])
 
-  expect season.listed("o")
+  screen = Screen(season)
+  expect screen.listed("o")
     == ["Yaw Mon 3 Aug 05:00 0/20 20 0m 0m 0m", "Esi Mon 3 Aug 06:00 0/4 4 0m 0m 0m"]
   expect season.shortages.is_empty() and season.flags.is_empty()
   expect season.canceled_and_lost() == (24, 20)
@@ -141,12 +135,13 @@ test "a cancellation takes the latest request first, and any excess is only flag
     "04 06:00,canceled,1,Kofi",
   ])
 
-  expect season.listed("o") == [
+  screen = Screen(season)
+  expect screen.listed("o") == [
     "Ama Mon 3 Aug 04:00 10/10 0 10m 0m 10m",
     "Ama Tue 4 Aug 05:00 0/6 6 1h 00m 0m 1h 00m",
     "Ama Tue 4 Aug 05:05 0/4 4 25m 0m 25m",
   ]
-  expect season.listed("f") == [
+  expect screen.listed("f") == [
     "Tue 4 Aug 06:00 8 No order for 3 canceled blocks (log.csv)",
     "Tue 4 Aug 06:00 9 No order for 1 canceled block (log.csv)",
   ]
@@ -154,10 +149,12 @@ test "a cancellation takes the latest request first, and any excess is only flag
 }
 
 test "the screens speak of cancellations just when the logs have such a row" {
-  without = august(["05:00,requested,4,Ama"]).screen_at("05:00")
+  without = Screen(august(["05:00,requested,4,Ama"]), roomy).at(monday_at("05:00")).after("\t")
   expect not without.lower_ascii().contains("canceled")
 
-  with_one = august(["05:00,requested,4,Ama", "06:00,canceled,0,"]).screen_at("05:00")
+  with_one = Screen(august(["05:00,requested,4,Ama", "06:00,canceled,0,"]), roomy)
+    .at(monday_at("05:00"))
+    .after("\t")
   expect with_one.contains("Blocks Canceled Waited") and with_one.contains("collected or canceled")
 }
 
@@ -175,31 +172,28 @@ fn four_days() -> Season {
 }
 
 test "d lists every day, with its waits split at midnight, and the season's totals" {
-  season = four_days()
-  var app = App.new(season)
-  expect screen_lines(edit app, season, (80, 24), "d")[1]
+  screen = Screen(four_days())
+  expect screen.after("d").lines()[1]
     == "Day Made Collected Discarded Canceled Lost Ice short Ice there"
-  expect season.listed("d") == [
+  expect screen.listed("d") == [
     "Mon 3 Aug 10 0 4 0 0 1h 30m 0m",
     "Tue 4 Aug 20 10 0 5 5 3h 00m 20m",
     "Wed 5 Aug 0 0 0 0 0 0m 0m",
     "Thu 6 Aug 0 0 16 0 0 0m 0m",
     "All 30 10 20 5 5 4h 30m 20m",
   ]
-  expect season.flags.is_empty()
+  expect screen.season.flags.is_empty()
 }
 
 test "the days open at the cursor's, and Enter shows all of one, from its first minute in the logs" {
-  season = four_days()
-  var app = App.new(season)
-  _ = screen_lines(edit app, season, (80, 24), "gd\r")
-  expect app.window.cursor == monday_at("20:00")
+  var screen = Screen(four_days())
+  _ = screen.press("gd\r")
+  expect screen.app.window.cursor == monday_at("20:00")
 
   // However far she had zoomed in.
-  screen = screen_lines(edit app, season, (80, 24), "+++d\x1b[B\r")
-  expect app.window.cursor == monday_at("00:00") + clock.day
-  expect screen[0].contains("Tue 4 Aug 2026, 00:00–23:59")
+  shown = screen.press("+++d\x1b[B\r").lines()
+  expect screen.app.window.cursor == monday_at("00:00") + clock.day
+  expect shown[0].contains("Tue 4 Aug 2026, 00:00–23:59")
 
-  expect screen_lines(edit app, season, (80, 24), "Gd\r")
-    .any(line => line.starts_with("Thu 6 Aug 00:00"))
+  expect screen.press("Gd\r").lines().any(line => line.starts_with("Thu 6 Aug 00:00"))
 }

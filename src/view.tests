@@ -1,137 +1,140 @@
-// A Session runs the view with no terminal.
 import ./helpers {
-  LongLog, LongTime, Row, entries_of, long_entries, made, screen_lines, season_of, short_morning,
+  LongLog, LongTime, Row, entries_of, long_entries, made, minute_of, season_of, short_morning,
 }
 import ./log
 import ./model
+import ./screens { Screen, down, up }
 import ./words
 
-fn render(edit session: ui.Session, edit app: App, season: Season) -> Text {
-  session.render((edit provider) => with ui.View = edit provider { show(edit app, season) }).text()
-}
-
-// The screen after these keys are typed, with each run of spaces cut to one.
-fn screen_after(keys: Str, text: Str = short_morning) -> Text {
-  season = season_of(text)
-  var app = App.new(season)
-  screen_lines(edit app, season, (80, 24), keys).join("\n")
-}
-
 test "the cursor gives the stock, the ice's age and the crews' wait" {
-  screen = screen_after(",,")
-  expect screen.contains("Tue 4 Aug 07:00 Stock 30 Oldest ice 0m 2 waiting, up to 2h 00m")
-  expect screen.contains("50 made = 18 collected + 2 discarded + 30 in stock")
-  expect screen_after("g..").contains("Tue 4 Aug 04:30 Stock 8 Oldest ice 6h 30m Nobody waiting")
+  screen = Screen(season_of(short_morning))
+  shown = screen.after(",,")
+  expect shown.contains("Tue 4 Aug 07:00 Stock 30 Oldest ice 0m 2 waiting, up to 2h 00m")
+  expect shown.contains("50 made = 18 collected + 2 discarded + 30 in stock")
+  expect screen.after("g..").contains("Tue 4 Aug 04:30 Stock 8 Oldest ice 6h 30m Nobody waiting")
 }
 
 test "each wait is split into the time that ice was short and the time that it was there" {
-  screen = screen_after(",,5l")
-  expect screen.contains(
+  screen = Screen(season_of(short_morning))
+  shown = screen.after(",,5l")
+  expect shown.contains(
     "Ama Tue 4 Aug 05:00 6/10 2h 10m 2h 00m 10m\nKofi Tue 4 Aug 06:00 0/5 1h 10m 1h 00m 10m"
   )
-  expect screen_after("").contains("Ama Tue 4 Aug 05:00 10/10 2h 15m 2h 00m 15m")
+  expect screen.text().contains("Ama Tue 4 Aug 05:00 10/10 2h 15m 2h 00m 15m")
 }
 
 test "a negative stock is shown as it is, and called impossible" {
-  expect screen_after("", "{short_morning}\n2026-08-04 08:00,discarded,25,")
+  expect Screen(season_of("{short_morning}\n2026-08-04 08:00,discarded,25,"))
+    .text()
     .contains("Stock -4 is impossible")
 }
 
 test "the title follows the zoom" {
-  expect screen_after("").contains("3 Aug – 4 Aug 2026")
-  expect screen_after("5").contains("Tue 4 Aug 2026, 00:00–07:59")
+  screen = Screen(season_of(short_morning))
+  expect screen.text().contains("3 Aug – 4 Aug 2026")
+  expect screen.after("5").contains("Tue 4 Aug 2026, 00:00–07:59")
 }
 
 test "Tab swaps the ice's curves for the boats'" {
-  expect screen_after("").contains("made ⠒⠒ taken")
-  expect screen_after("\t").contains("requested ⠒⠒ collected")
+  screen = Screen(season_of(short_morning))
+  expect screen.text().contains("made ⠒⠒ taken")
+  expect screen.after("\t").contains("requested ⠒⠒ collected")
 }
 
 test "a shortage is explained, and b goes back to when the stock began falling" {
-  at_shortage = screen_after("gn")
+  screen = Screen(season_of(short_morning))
+  at_shortage = screen.after("gn")
   expect at_shortage.contains("Tue 4 Aug 05:00 Stock 6")
   expect at_shortage.contains("Shortage 1 of 1: Tue 4 Aug 05:00 for 2h 00m, up to 9 blocks short")
   expect at_shortage.contains(
     "Falling since Tue 4 Aug 04:30 from 20: +0 made -12 collected -2 discarded"
   )
 
-  traced = screen_after("gnb")
+  traced = screen.after("gnb")
   expect traced.contains("Tue 4 Aug 04:30 Stock 8") and traced.contains("stock falling")
-  expect screen_after("gnbb").contains("Tue 4 Aug 05:00 Stock 6")
-  expect not screen_after("g").contains("Shortage") and not screen_after(",,").contains("Shortage")
+  expect screen.after("gnbb").contains("Tue 4 Aug 05:00 Stock 6")
+  expect not screen.after("g").contains("Shortage") and not screen.after(",,").contains("Shortage")
 }
 
 test "the second shortage of one fall stays in view while it's traced" {
   longer = "{short_morning}\n2026-08-04 07:00,discarded,20,\n2026-08-04 09:00,requested,5,Esi"
-  expect screen_after("b", longer).contains("Shortage 2 of 2: Tue 4 Aug 09:00 and not over")
-  expect screen_after("b", longer).contains("Tue 4 Aug 04:30 Stock 8")
-  expect screen_after("bb", longer).contains("Tue 4 Aug 09:00 Stock 1")
+  screen = Screen(season_of(longer))
+  expect screen.after("b").contains("Shortage 2 of 2: Tue 4 Aug 09:00 and not over")
+  expect screen.after("b").contains("Tue 4 Aug 04:30 Stock 8")
+  expect screen.after("bb").contains("Tue 4 Aug 09:00 Stock 1")
 }
 
 test "a key that can do nothing says why, until the next key" {
-  expect screen_after("n").contains("There's no later shortage.")
-  expect screen_after("b").contains("There's no shortage here")
-  expect not screen_after("n,").contains("There's no")
+  screen = Screen(season_of(short_morning))
+  expect screen.after("n").contains("There's no later shortage.")
+  expect screen.after("b").contains("There's no shortage here")
+  expect not screen.after("n,").contains("There's no")
 
   no_ice = "time,event,blocks\n2026-08-04 09:00,requested,5"
-  expect screen_after("b", no_ice).contains("The stock wasn't falling before this shortage.")
+  expect Screen(season_of(no_ice))
+    .after("b")
+    .contains("The stock wasn't falling before this shortage.")
 
   spoiled = "{no_ice}\n2026-08-04 08:00,made,5\n2026-08-04 09:30,discarded,1"
-  expect screen_after("b", spoiled).contains("The stock began falling in this very minute.")
+  expect Screen(season_of(spoiled))
+    .after("b")
+    .contains("The stock began falling in this very minute.")
 }
-
-const up = "\x1b[A"
-const down = "\x1b[B"
 
 test "a negative stock is flagged wherever the cursor is, ahead of lesser flags" {
   overdrawn = "{short_morning}\n2026-08-04 08:00,collected,1,\n2026-08-04 09:00,discarded,25,"
-  expect screen_after("g", overdrawn).contains("Negative stock, 2 flags: f")
-  expect screen_after("gf", overdrawn).contains(
+  screen = Screen(season_of(overdrawn))
+  expect screen.after("g").contains("Negative stock, 2 flags: f")
+  expect screen.after("gf").contains(
     "Tue 4 Aug 09:00 13 Stock is -5 at worst, and never recovers (log.csv)\n"
       + "Tue 4 Aug 08:00 12 No request for 1 block collected (log.csv)"
   )
 
-  at_flag = screen_after("gf\r", overdrawn)
+  at_flag = screen.after("gf\r")
   expect at_flag.contains("Tue 4 Aug 09:00 Stock -5") and at_flag.contains("(log.csv, line 13)")
-  expect screen_after("f").contains("There are no flags.")
+  expect Screen(season_of(short_morning)).after("f").contains("There are no flags.")
 }
 
 test "Enter on the second flag of a minute shows that flag" {
   overdrawn = "{short_morning}\n2026-08-04 09:00,discarded,25,\n2026-08-04 09:00,collected,1,"
-  expect screen_after("f{down}\r", overdrawn)
+  expect Screen(season_of(overdrawn))
+    .after("f{down}\r")
     .contains("No request for 1 block collected (log.csv, line 13)")
 }
 
 test "the lists have every shortage and every order, and Enter goes to one" {
-  expect screen_after("s").contains("Tue 4 Aug 05:00 2h 00m 9 3h 00m Tue 4 Aug 04:30 20")
-  expect screen_after("go").contains("Kofi Tue 4 Aug 06:00 5/5 1h 30m 1h 00m 30m")
-  expect screen_after("o{up}\r").contains("Tue 4 Aug 05:00 Stock 6")
-  expect screen_after("o{up}\x1b").contains("Tue 4 Aug 07:30 Stock 21")
+  screen = Screen(season_of(short_morning))
+  expect screen.after("s").contains("Tue 4 Aug 05:00 2h 00m 9 3h 00m Tue 4 Aug 04:30 20")
+  expect screen.after("go").contains("Kofi Tue 4 Aug 06:00 5/5 1h 30m 1h 00m 30m")
+  expect screen.after("o{up}\r").contains("Tue 4 Aug 05:00 Stock 6")
+  expect screen.after("o{up}\x1b").contains("Tue 4 Aug 07:30 Stock 21")
 }
 
 test "the days' totals stay in sight, each under its column" {
-  season = season_of("{short_morning}\n2026-12-01 05:00,made,12000,")
-  var app = App.new(season), session = ui.Session.new((80, 24))
+  var screen = Screen(season_of("{short_morning}\n2026-12-01 05:00,made,12000,"))
+  var session = ui.Session.new(screen.size)
   session.send_keys(each("d", "gd"))
-  screen = render(edit session, edit app, season)
-  expect screen.lines()[1]
+  shown = screen.render(edit session)
+  expect shown.lines()[1]
     == "Day          Made Collected Discarded Canceled Lost Ice short Ice there"
-  expect screen.lines()[22]
+  expect shown.lines()[22]
     == "All        12,050        27         2        0    0    3h 00m    1h 15m"
 }
 
 test "a shortage that rests on a negative stock is called doubtful" {
   overdrawn = "{short_morning}\n2026-08-04 06:30,discarded,1,"
-  expect screen_after("p", overdrawn).contains("Doubtful shortage 1 of 1")
-  expect screen_after("s", overdrawn).contains("Tue 4 Aug 04:30 20 doubtful")
+  screen = Screen(season_of(overdrawn))
+  expect screen.after("p").contains("Doubtful shortage 1 of 1")
+  expect screen.after("s").contains("Tue 4 Aug 04:30 20 doubtful")
 }
 
 test "? explains the chart, and Esc goes back to it" {
-  expect screen_after("?").contains("back to when the stock began falling")
-  expect screen_after("?").contains("a mistake in the logs.")
-  expect screen_after("?").contains("d list the days, and what each cost")
-  expect screen_after("").ends_with("s o f d lists q quit")
-  expect screen_after("?\x1b") == screen_after("")
+  screen = Screen(season_of(short_morning))
+  expect screen.after("?").contains("back to when the stock began falling")
+  expect screen.after("?").contains("a mistake in the logs.")
+  expect screen.after("?").contains("d list the days, and what each cost")
+  expect screen.text().ends_with("s o f d lists q quit")
+  expect screen.after("?\x1b") == screen.text()
 }
 
 // This runs the view directly, so a panic in it fails the test.
@@ -144,18 +147,17 @@ test "whatever is pressed, the readout is for the cursor's minute" (
   set_time_limit(120s)
   entries =
     entries_of(rows).map(entry => log.Entry { ..entry, time: entry.time * 500 }) + [made(0, 0)]
-  season = Season.new(entries)
-  var app = App.new(season), session = ui.Session.new((columns % 120, height % 40))
-  _ = render(edit session, edit app, season)
+  var screen = Screen(Season.new(entries)), session = ui.Session.new((columns % 120, height % 40))
+  _ = screen.render(edit session)
   for choice in choices.first_items(25) {
     events = session.active_events()
     if events.is_empty() { break }
     session.send_event(events[choice % events.size])
-    _ = render(edit session, edit app, season)
+    _ = screen.render(edit session)
   }
 
-  app.page = :chart
-  cursor = app.window.cursor
+  screen.app.page = :chart
+  cursor = screen.app.window.cursor
   stock = rows.filter(row => row.time * 500 <= cursor).sum(row => match row.kind {
     :made => Int(row.blocks)
     :requested | :canceled => 0
@@ -163,13 +165,10 @@ test "whatever is pressed, the readout is for the cursor's minute" (
   })
 
   var full_size = ui.Session.new((80, 24))
-  screen = render(edit full_size, edit app, season)
-  expect screen.contains("{clock.moment_text(cursor)}  Stock {stock.with_commas()} ")
-    and screen.contains("●")
-  expect screen.words()
-    .list()
-    .join(" ")
-    .contains(words.headline(model.run(entries, cursor), cursor))
+  shown = screen.render(edit full_size)
+  expect shown.contains("{clock.moment_text(cursor)}  Stock {stock.with_commas()} ")
+    and shown.contains("●")
+  expect shown.words().list().join(" ").contains(words.headline(model.run(entries, cursor), cursor))
 }
 
 test "the largest rows, at the ends of the calendar, can be browsed" {
@@ -180,25 +179,22 @@ test "the largest rows, at the ends of the calendar, can be browsed" {
     5000-01-01 00:00,collected,4294967295,Esi
     9999-12-31 23:59,made,4294967295,
     """
-  screen = screen_after(
-    each("", "5l]+++", "g5h[4b", "g.-\t", "o\r", "s\r", "f\r", "d\r", "gd\r"),
-    extremes,
-  )
-  expect screen.contains("is impossible") and not screen.contains("\x1b")
+  shown = Screen(season_of(extremes))
+    .after(each("", "5l]+++", "g5h[4b", "g.-\t", "o\r", "s\r", "f\r", "d\r", "gd\r"))
+  expect shown.contains("is impossible") and not shown.contains("\x1b")
 }
 
 test "n reaches each of the model's shortages, and b goes to its fall and back" (rows: LongLog) {
   entries = long_entries(rows)
-  season = Season.new(entries)
-  var app = App.new(season)
-  _ = screen_lines(edit app, season, (80, 24), "g")
+  var screen = Screen(Season.new(entries))
+  _ = screen.press("g")
   for each in model.run(entries).shortages {
-    if app.window.cursor < each.start { _ = screen_lines(edit app, season, (80, 24), "n") }
-    expect app.window.cursor == each.start
-    _ = screen_lines(edit app, season, (80, 24), "b")
-    expect app.window.cursor == (each.fall?.began else each.start)
-    _ = screen_lines(edit app, season, (80, 24), "b")
-    expect app.window.cursor == each.start
+    if screen.app.window.cursor < each.start { _ = screen.press("n") }
+    expect screen.app.window.cursor == each.start
+    _ = screen.press("b")
+    expect screen.app.window.cursor == (each.fall?.began else each.start)
+    _ = screen.press("b")
+    expect screen.app.window.cursor == each.start
   }
 }
 
@@ -209,13 +205,12 @@ test "Enter on any flag shows it, until the cursor leaves its minute" (rows: Lon
   row = choice % flags.size
   (minute, text) = (flags[row].row.time, flags[row].in_readout())
 
-  season = Season.new(entries)
-  var app = App.new(season)
-  expect screen_lines(edit app, season, (120, 43), "f{down.repeat(row)}\r").has(text)
-  expect app.window.cursor == minute
+  var screen = Screen(Season.new(entries), (120, 43))
+  expect screen.press("f{down.repeat(row)}\r").lines().has(text)
+  expect screen.app.window.cursor == minute
 
-  at_start = screen_lines(edit app, season, (120, 43), "g")
-  if app.window.cursor != minute { expect not at_start.has(text) }
+  at_start = screen.press("g").lines()
+  if screen.app.window.cursor != minute { expect not at_start.has(text) }
 }
 
 // The store is run down on Monday, and no ice comes until Thursday.
@@ -234,18 +229,19 @@ fn breakdown(first_batch: Int) -> Text {
 }
 
 test "a shortage after a breakdown is traced to the fall that emptied the store" {
-  screen = screen_after("p", breakdown(100))
-  expect screen.contains("Shortage 1 of 1: Thu 6 Aug 05:00 for 2h 00m")
-  expect screen.contains(
+  screen = Screen(season_of(breakdown(100)))
+  shown = screen.after("p")
+  expect shown.contains("Shortage 1 of 1: Thu 6 Aug 05:00 for 2h 00m")
+  expect shown.contains(
     "Falling since Mon 3 Aug 05:00 from 100: +5 made -100 collected -0 discarded"
   )
-  expect screen_after("pb", breakdown(100)).contains("Mon 3 Aug 05:00 Stock 40")
+  expect screen.after("pb").contains("Mon 3 Aug 05:00 Stock 40")
 }
 
 test "one block left in the store for days ends the fall" {
-  screen = screen_after("p", breakdown(101))
-  expect screen.contains("Shortage 1 of 1: Thu 6 Aug 05:00 for 2h 00m")
-  expect screen.contains("The stock wasn't falling.")
+  shown = Screen(season_of(breakdown(101))).after("p")
+  expect shown.contains("Shortage 1 of 1: Thu 6 Aug 05:00 for 2h 00m")
+  expect shown.contains("The stock wasn't falling.")
 }
 
 test "both forms of date may be in one log" {
@@ -255,8 +251,9 @@ test "both forms of date may be in one log" {
     4/8/2026 3:00,made,20,
     2026-08-04 04:00,made,20,
     """
-  expect screen_after("", text).contains("Tue 4 Aug 04:00 Stock 60")
-  expect screen_after("g.", text).contains("Tue 4 Aug 03:00 Stock 40")
+  screen = Screen(season_of(text))
+  expect screen.text().contains("Tue 4 Aug 04:00 Stock 60")
+  expect screen.after("g.").contains("Tue 4 Aug 03:00 Stock 40")
 }
 
 test "a remark of two lines, and a quote mark as a spreadsheet saves it, lose no row" {
@@ -267,7 +264,8 @@ test "a remark of two lines, and a quote mark as a spreadsheet saves it, lose no
     `mended at dawn"`,
     `2026-08-03 04:00,made,30,,""""`,
   ].join("\n")
-  expect screen_after("", text).contains("90 made") and flags_listed(text).is_empty()
+  screen = Screen(season_of(text))
+  expect screen.text().contains("90 made") and screen.listed("f").is_empty()
 }
 
 test "crews served together aren't flagged, unless one takes more than it's credited with" {
@@ -278,19 +276,13 @@ test "crews served together aren't flagged, unless one takes more than it's cred
     2026-08-03 04:05,requested,10,Kofi
     2026-08-03 04:30,collected,10,Kofi
     """
-  expect screen_after("f", "{until_ama}\n2026-08-03 04:30,collected,10,Ama")
+  expect Screen(season_of("{until_ama}\n2026-08-03 04:30,collected,10,Ama"))
+    .after("f")
     .contains("There are no flags.")
 
-  screen = screen_after("f\r", "{until_ama}\n2026-08-03 04:30,collected,5,Ama")
-  expect screen.contains("1 flag: press f")
-  expect screen.contains("Collected by Kofi, credited to Ama (log.csv, line 5)")
-}
-
-// The rows of the list of flags.
-fn flags_listed(text: Str) -> List<Text> {
-  screen = screen_after("f", text)
-  if screen.contains("There are no flags.") { return [] }
-  screen.lines().filter(line => line.contains("Aug")).map(line => "{line}")
+  shown = Screen(season_of("{until_ama}\n2026-08-03 04:30,collected,5,Ama")).after("f\r")
+  expect shown.contains("1 flag: press f")
+  expect shown.contains("Collected by Kofi, credited to Ama (log.csv, line 5)")
 }
 
 // Monday's crew sails with 8 of the blocks that it asked for.
@@ -308,33 +300,34 @@ fn crew_that_left(asked_for: Int) -> Text {
 }
 
 test "the waits that a crew spoils by leaving are flagged, and stay as they were" {
-  expect flags_listed(crew_that_left(10)) == [
+  screen = Screen(season_of(crew_that_left(10)))
+  expect screen.listed("f") == [
     "Mon 3 Aug 05:00 3 Ice there 8h or more. Did a crew leave? (log.csv)",
     "Tue 4 Aug 05:00 5 Ice there 8h or more. Did a crew leave? (log.csv)",
   ]
 
-  expect screen_after("o", crew_that_left(10)).contains(
+  expect screen.after("o").contains(
     "(no name) Mon 3 Aug 05:00 10/10 1d 0h 10m 0m 1d 0h 10m\n"
       + "(no name) Tue 4 Aug 05:00 10/10 1d 0h 10m 0m 1d 0h 10m\n"
       + "(no name) Wed 5 Aug 05:00 8/10 10m 0m 10m"
   )
 
-  screen = screen_after("f{down}\r", crew_that_left(10))
-  expect screen.contains("2 flags: press f")
-  expect screen.contains("Ice there 8h or more. Did a crew leave? (log.csv, line 5)")
+  shown = screen.after("f{down}\r")
+  expect shown.contains("2 flags: press f")
+  expect shown.contains("Ice there 8h or more. Did a crew leave? (log.csv, line 5)")
 }
 
 test "lowering the request of the crew that left clears the flags" {
-  expect flags_listed(crew_that_left(8)).is_empty()
+  expect Screen(season_of(crew_that_left(8))).listed("f").is_empty()
 }
 
 test "an order is flagged from 8 hours with its ice there, filled or not, however long it was short" {
   waiting = "time,event,blocks,crew\n2026-08-03 01:00,requested,10,Ama\n2026-08-03 10:00,made,10,"
   last_row = each("collected,10,Ama", "made,0,")
-  expect screen_after("o", "{waiting}\n2026-08-03 17:59,{last_row}").contains("9h 00m 7h 59m")
-  expect flags_listed("{waiting}\n2026-08-03 17:59,{last_row}")
-    == ["Mon 3 Aug 01:00 2 Waited 16h or more. Did a crew leave? (log.csv)"]
-  expect flags_listed("{waiting}\n2026-08-03 18:00,{last_row}")
+  screen = Screen(season_of("{waiting}\n2026-08-03 17:59,{last_row}"))
+  expect screen.after("o").contains("9h 00m 7h 59m")
+  expect screen.listed("f") == ["Mon 3 Aug 01:00 2 Waited 16h or more. Did a crew leave? (log.csv)"]
+  expect Screen(season_of("{waiting}\n2026-08-03 18:00,{last_row}")).listed("f")
     == ["Mon 3 Aug 01:00 2 Ice there 8h or more. Did a crew leave? (log.csv)"]
 }
 
@@ -354,24 +347,25 @@ const left_an_empty_store = """
   """
 
 test "the waits that a crew spoils by leaving an empty store are flagged, and stay as they were" {
-  expect screen_after("o", left_an_empty_store).lines()[2..7] == [
+  screen = Screen(season_of(left_an_empty_store))
+  expect screen.after("o").lines()[2..7] == [
     "(no name) Mon 3 Aug 05:00 10/10 1d 0h 10m 21h 00m 3h 10m",
     "(no name) Tue 4 Aug 05:00 10/10 1d 0h 10m 21h 00m 3h 10m",
     "(no name) Wed 5 Aug 05:00 10/10 1d 0h 10m 21h 00m 3h 10m",
     "(no name) Thu 6 Aug 05:00 0/10 10m 10m 0m",
     "",
   ]
-  expect screen_after("s", left_an_empty_store).starts_with("Shortages (4)\n")
+  expect screen.after("s").starts_with("Shortages (4)\n")
 
-  expect flags_listed(left_an_empty_store) == [
+  expect screen.listed("f") == [
     "Mon 3 Aug 05:00 2 Waited 16h or more. Did a crew leave? (log.csv)",
     "Tue 4 Aug 05:00 4 Waited 16h or more. Did a crew leave? (log.csv)",
     "Wed 5 Aug 05:00 7 Waited 16h or more. Did a crew leave? (log.csv)",
   ]
 
-  screen = screen_after("f{down}\r", left_an_empty_store)
-  expect screen.contains("3 flags: press f")
-  expect screen.contains("Waited 16h or more. Did a crew leave? (log.csv, line 4)")
+  shown = screen.after("f{down}\r")
+  expect shown.contains("3 flags: press f")
+  expect shown.contains("Waited 16h or more. Did a crew leave? (log.csv, line 4)")
 }
 
 const ama_asks = "time,event,blocks,crew\n2026-08-03 05:00,requested,10,Ama"
@@ -379,12 +373,14 @@ const ama_asks = "time,event,blocks,crew\n2026-08-03 05:00,requested,10,Ama"
 test "an order is flagged from 16 hours of waiting, whether it's filled, canceled or still open" {
   last_row = each("collected,10,Ama", "canceled,10,Ama", "made,0,")
   text = "{ama_asks}\n2026-08-03 21:00,made,10,\n2026-08-03 21:00,{last_row}"
-  expect flags_listed(text) == ["Mon 3 Aug 05:00 2 Waited 16h or more. Did a crew leave? (log.csv)"]
-  expect flags_listed(text.replace("21:00", "20:59")).is_empty()
+  expect Screen(season_of(text)).listed("f")
+    == ["Mon 3 Aug 05:00 2 Waited 16h or more. Did a crew leave? (log.csv)"]
+  expect Screen(season_of(text.replace("21:00", "20:59"))).listed("f").is_empty()
 }
 
 test "an order that reaches both limits has only the flag for 8 hours" {
-  expect flags_listed("{ama_asks}\n2026-08-03 13:00,made,10,\n2026-08-03 21:00,collected,10,Ama")
+  text = "{ama_asks}\n2026-08-03 13:00,made,10,\n2026-08-03 21:00,collected,10,Ama"
+  expect Screen(season_of(text)).listed("f")
     == ["Mon 3 Aug 05:00 2 Ice there 8h or more. Did a crew leave? (log.csv)"]
 }
 
@@ -396,15 +392,15 @@ test "rows that repeat an earlier file are flagged and still count, but not with
     2026-08-03 05:10,collected,10,Ama
     """
   second = "{first.replace("Ama", "AMA")}\n2026-08-04 02:00,made,20,"
-  season = Season.new(log.parse("a.csv", first) + log.parse("b.csv", second))
-  var app = App.new(season)
-  at_end = screen_lines(edit app, season, (80, 24))
+  screen = Screen(Season.new(log.parse("a.csv", first) + log.parse("b.csv", second)))
+  at_end = screen.lines()
   expect at_end[0].ends_with(" 1 flag: press f")
   expect at_end.has("60 made = 20 collected + 0 discarded + 40 in stock")
-  expect screen_lines(edit app, season, (80, 24), "f\r")
-    .has("3 rows repeat an earlier file (b.csv, line 2)")
+  expect screen.after("f\r").lines().has("3 rows repeat an earlier file (b.csv, line 2)")
 
-  expect flags_listed(first + second.trim_prefix("time,event,blocks,crew")).is_empty()
+  expect Screen(season_of(first + second.trim_prefix("time,event,blocks,crew")))
+    .listed("f")
+    .is_empty()
 }
 
 const five_flags = """
@@ -419,41 +415,38 @@ const five_flags = """
   2026-08-05 00:00,collected,2,Yaw
   """
 
-// The screen after these keys, with the logs checked to the end of this date.
-fn checked_screen(date: Str, keys: Str, a: Str = five_flags, b: Str = "time,event,blocks") -> Text {
-  day = clock.parse_date(date) else panic("that's a date")
-  season = Season.new(log.parse("log.csv", a) + log.parse("b.csv", b), day)
-  var app = App.new(season)
-  screen_lines(edit app, season, (80, 24), keys).join("\n")
-}
-
 test "if no flag is on a checked day, the screens are as they were" {
-  expect checked_screen("2026-08-02", "").contains("5 flags: press f")
-  list = checked_screen("2026-08-02", "f")
+  screen = Screen(season_of(five_flags, checked: "2026-08-02"))
+  expect screen.text().contains("5 flags: press f")
+  list = screen.after("f")
   expect list.starts_with("Flags (5)\n")
   expect list.lines()[2..23].filter_map(line => line.words().get(4)) == ["3", "6", "7", "8", "9"]
 
   (keys, text) = (each("", "f", "f\r"), each(five_flags, short_morning))
-  expect checked_screen("2026-08-02", keys, text) == screen_after(keys, text)
-  expect checked_screen("2026-08-05", keys, short_morning) == screen_after(keys)
+  expect Screen(season_of(text, checked: "2026-08-02")).after(keys)
+    == Screen(season_of(text)).after(keys)
+  expect Screen(season_of(short_morning, checked: "2026-08-05")).after(keys)
+    == Screen(season_of(short_morning)).after(keys)
 }
 
 test "a checked flag is left out of the count, the list and the readout" {
-  expect checked_screen("2026-08-03", "").contains("4 flags: press f")
-  expect checked_screen("2026-08-03", "f").starts_with("Flags (4), 1 checked\n")
+  screen = Screen(season_of(five_flags, checked: "2026-08-03"))
+  expect screen.text().contains("4 flags: press f")
+  expect screen.after("f").starts_with("Flags (4), 1 checked\n")
 
-  chosen = checked_screen("2026-08-03", "f\r")
+  chosen = screen.after("f\r")
   expect chosen.contains("Tue 4 Aug 05:10 Stock 86")
   expect chosen.contains("Collected by Kofi, credited to Ama")
 
-  monday = checked_screen("2026-08-03", "g.")
+  monday = screen.after("g.")
   expect monday.contains("Mon 3 Aug 05:00 Stock 96") and not monday.contains("No request")
-  expect screen_after("g.", five_flags).contains("No request")
+  expect Screen(season_of(five_flags)).after("g.").contains("No request")
 }
 
 test "a day is checked to its last minute, and no further" {
-  expect checked_screen("4/8/2026", "").contains(" 1 flag: press f")
-  expect checked_screen("4/8/2026", "f").lines()[..4] == [
+  screen = Screen(season_of(five_flags, checked: "4/8/2026"))
+  expect screen.text().contains(" 1 flag: press f")
+  expect screen.after("f").lines()[..4] == [
     "Flags (1), 4 checked",
     "When Line What to check",
     "Wed 5 Aug 00:00 9 No request for 2 blocks collected (log.csv)",
@@ -463,22 +456,26 @@ test "a day is checked to its last minute, and no further" {
 
 test "checking days leaves the other lists alone" {
   key = each("o", "d")
-  expect checked_screen("4/8/2026", key) == screen_after(key, five_flags)
-  expect checked_screen("4/8/2026", "s").ends_with("There are no shortages.")
+  screen = Screen(season_of(five_flags, checked: "4/8/2026"))
+  expect screen.after(key) == Screen(season_of(five_flags)).after(key)
+  expect screen.after("s").ends_with("There are no shortages.")
 }
 
 test "when every flag is checked, f gives the date, even if it's after the logs" {
   (date, day) = each(("2026-08-05", "Wed 5 Aug"), ("31/12/2026", "Thu 31 Dec"))
-  expect checked_screen(date, "").starts_with("Ice Made and Taken 3 Aug – 5 Aug 2026\n")
-  expect checked_screen(date, "f").ends_with("There are no flags after {day}.")
+  screen = Screen(season_of(five_flags, checked: date))
+  expect screen.text().starts_with("Ice Made and Taken 3 Aug – 5 Aug 2026\n")
+  expect screen.after("f").ends_with("There are no flags after {day}.")
 }
 
 test "a flag for repeats stays on a checked day" {
   again = "time,event,blocks,crew\n2026-08-03 02:00,made,100,"
-  list = checked_screen("2026-08-05", "f", b: again)
+  entries = log.parse("log.csv", five_flags) + log.parse("b.csv", again)
+  screen = Screen(Season.new(entries, minute_of("2026-08-05 00:00")))
+  list = screen.after("f")
   expect list.starts_with("Flags (1), 5 checked\n")
   expect list.contains("1 row repeats an earlier file (b.csv)")
-  expect checked_screen("2026-08-05", "", b: again).contains("200 made")
+  expect screen.text().contains("200 made")
 }
 
 const overnight = """
@@ -489,7 +486,8 @@ const overnight = """
   """
 
 test "an order that's still open keeps its flag, whatever day is checked" {
-  expect checked_screen(each("2026-08-03", "2026-08-31"), "f", overnight).lines()[..3] == [
+  screen = Screen(season_of(overnight, checked: each("2026-08-03", "2026-08-31")))
+  expect screen.after("f").lines()[..3] == [
     "Flags (1)",
     "When Line What to check",
     "Mon 3 Aug 20:00 3 Ice there 8h or more. Did a crew leave? (log.csv)",
@@ -498,16 +496,20 @@ test "an order that's still open keeps its flag, whatever day is checked" {
 
 test "a long wait is checked with the day that it ended, and is still as long" {
   filled = "{overnight}\n2026-08-04 06:00,collected,10,Ama"
-  expect flags_listed(filled)
+  screen = Screen(season_of(filled))
+  expect screen.listed("f")
     == ["Mon 3 Aug 20:00 3 Ice there 8h or more. Did a crew leave? (log.csv)"]
-  expect checked_screen("2026-08-03", "f", filled) == screen_after("f", filled)
-  expect checked_screen("2026-08-04", "f", filled).ends_with("There are no flags after Tue 4 Aug.")
-  expect checked_screen(each("2026-08-03", "2026-08-04"), "o", filled)
+  expect Screen(season_of(filled, checked: "2026-08-03")).after("f") == screen.after("f")
+  expect Screen(season_of(filled, checked: "2026-08-04"))
+    .after("f")
+    .ends_with("There are no flags after Tue 4 Aug.")
+  expect Screen(season_of(filled, checked: each("2026-08-03", "2026-08-04")))
+    .after("o")
     .contains("Ama Mon 3 Aug 20:00 10/10 10h 00m 0m 10h 00m")
 }
 
 test "a wait of 16 hours is checked with the day that it ended too" {
-  expect checked_screen("2026-08-05", "f", left_an_empty_store).lines()[..4] == [
+  expect Screen(season_of(left_an_empty_store, checked: "2026-08-05")).after("f").lines()[..4] == [
     "Flags (1), 2 checked",
     "When Line What to check",
     "Wed 5 Aug 05:00 7 Waited 16h or more. Did a crew leave? (log.csv)",
@@ -517,9 +519,10 @@ test "a wait of 16 hours is checked with the day that it ended too" {
 
 test "a negative stock on a checked day is still in the title bar, the list and the readout" {
   overdrawn = "{five_flags}\n2026-08-03 01:00,discarded,5,"
-  expect checked_screen("2026-08-05", "", overdrawn).contains("Negative stock: press f")
-  expect checked_screen("2026-08-05", "f", overdrawn).starts_with("Flags (1), 5 checked\n")
-  expect checked_screen("2026-08-05", "f\r", overdrawn)
+  screen = Screen(season_of(overdrawn, checked: "2026-08-05"))
+  expect screen.text().contains("Negative stock: press f")
+  expect screen.after("f").starts_with("Flags (1), 5 checked\n")
+  expect screen.after("f\r")
     .contains("Stock is -5 at worst, until Mon 3 Aug 02:00 (log.csv, line 10)")
 }
 
@@ -531,19 +534,23 @@ test "an old negative stock doesn't hide a new flag from the title bar" {
     2026-08-03 06:00,made,20,
     2026-08-05 05:00,collected,2,Yaw
     """
-  expect screen_after("", text).lines()[0].ends_with("2026 Negative stock, 2 flags: f")
-  expect checked_screen("2026-08-04", "", text).lines()[0].ends_with("Negative stock, 2 flags: f")
-  expect checked_screen("2026-08-05", "", text).lines()[0].ends_with("Negative stock: press f")
+  expect Screen(season_of(text)).lines()[0].ends_with("2026 Negative stock, 2 flags: f")
+  expect Screen(season_of(text, checked: "2026-08-04"))
+    .lines()[0]
+    .ends_with("Negative stock, 2 flags: f")
+  expect Screen(season_of(text, checked: "2026-08-05"))
+    .lines()[0]
+    .ends_with("Negative stock: press f")
 }
 
 test "the title bar has the list's count, and says if a stock is negative" (
   rows: LongLog,
   checked: LongTime?,
 ) {
-  season = Season.new(long_entries(rows), checked.map(time => clock.start_of_day(time.minute())))
-  var app = App.new(season)
-  bar = screen_lines(edit app, season, (80, 24), each("", "5"))[0]
-  list = screen_lines(edit app, season, (80, 24), "f").join("\n")
+  checked_day = checked.map(time => clock.start_of_day(time.minute()))
+  var screen = Screen(Season.new(long_entries(rows), checked_day))
+  bar = screen.press(each("", "5")).lines()[0]
+  list = screen.after("f")
   count = list.strip_prefix("Flags (")?.cut(')').0 else "0"
   expect match (list.contains("at worst"), count) {
     (_, "0") => not bar.contains("flag") and not bar.contains("Negative")
