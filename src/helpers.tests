@@ -109,3 +109,11 @@ pub fn season_of(text: Str, checked: Str? = none) -> Season {
 }
 
 pub fn minute_of(time: Str) -> Minute { clock.parse(time) else panic("that's a time") }
+
+// Each row is on Monday 3 August 2026, unless it begins with its day, as in "04 05:00,made,1,".
+pub fn august(rows: [Str]) -> Season {
+  dated = rows.map(row => if row[2] == ':' { "2026-08-03 {row}" } else { "2026-08-{row}" })
+  season_of("time,event,blocks,crew\n{dated.join("\n")}")
+}
+
+pub fn monday_at(time: Str) -> Minute { minute_of("2026-08-03 {time}") }

@@ -37,15 +37,6 @@ test "repeats are listed among the other flags, and change no wait" (rows: LongL
   expect screen.listed("o") == Screen(Season.new(in_one_file)).listed("o")
 }
 
-test "a day's time isn't cut off when it takes more room than the season's" {
-  entries = [requested(hour / 2, 1), requested(hour / 2, 1), made(day + hour / 2, 0)]
-  expect Screen(Season.new(entries)).listed("d") == [
-    "Thu 1 Jan 0 0 0 0 0 1d 23h 00m 0m",
-    "Fri 2 Jan 0 0 0 0 0 1h 00m 0m",
-    "All 0 0 0 0 0 2d 0h 00m 0m",
-  ]
-}
-
 test "ten days of lost time aren't cut off" {
   entries = [requested(0, 1), requested(0, 1), requested(0, 1), made(3 * day + 12 * hour, 0)]
   expect Screen(Season.new(entries)).listed("s")

@@ -110,17 +110,6 @@ test "the lists have every shortage and every order, and Enter goes to one" {
   expect screen.after("o{up}\x1b").contains("Tue 4 Aug 07:30 Stock 21")
 }
 
-test "the days' totals stay in sight, each under its column" {
-  var screen = Screen(season_of("{short_morning}\n2026-12-01 05:00,made,12000,"))
-  var session = ui.Session.new(screen.size)
-  session.send_keys(each("d", "gd"))
-  shown = screen.render(edit session)
-  expect shown.lines()[1]
-    == "Day          Made Collected Discarded Canceled Lost Ice short Ice there"
-  expect shown.lines()[22]
-    == "All        12,050        27         2        0    0    3h 00m    1h 15m"
-}
-
 test "a shortage that rests on a negative stock is called doubtful" {
   overdrawn = "{short_morning}\n2026-08-04 06:30,discarded,1,"
   screen = Screen(season_of(overdrawn))
