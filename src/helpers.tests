@@ -117,3 +117,18 @@ pub fn august(rows: [Str]) -> Season {
 }
 
 pub fn monday_at(time: Str) -> Minute { minute_of("2026-08-03 {time}") }
+
+// Monday's crew leaves an empty store, and each later crew is served in ten minutes.
+pub const left_an_empty_store = """
+  time,event,blocks,crew
+  2026-08-03 05:00,requested,10,
+  2026-08-04 02:00,made,10,
+  2026-08-04 05:00,requested,10,
+  2026-08-04 05:10,collected,10,
+  2026-08-05 02:00,made,10,
+  2026-08-05 05:00,requested,10,
+  2026-08-05 05:10,collected,10,
+  2026-08-06 02:00,made,10,
+  2026-08-06 05:00,requested,10,
+  2026-08-06 05:10,collected,10,
+  """

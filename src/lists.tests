@@ -71,20 +71,6 @@ test "a shortage of months keeps its figures, even if it has to cut its last wor
     == ["Sun 11 Jan 00:00 122d 0h 00m 910 244d 0h 00m Sun 11 Jan 00:00 12,000 doub…"]
 }
 
-test "a crew that's passed over isn't said to have jumped the line" {
-  entries = [
-    made(0, 10),
-    requested(1, 5, "Ama"),
-    requested(2, 5, "Kofi"),
-    collected(3, 5, "Kofi"),
-    collected(4, 5, "Ama"),
-  ]
-
-  [kofi, ama] = Screen(Season.new(entries)).listed("f") else panic("both collections are flagged")
-  expect kofi.contains("Collected by Kofi, credited to Ama")
-  expect ama.contains("Collected by Ama, credited to Kofi")
-}
-
 test "a flag's line number isn't cut off" {
   row = Entry { ..discarded(0, 5), file: "august-sales.csv", line: 1234 }
   expect Screen(Season.new([row, made(day, 5)])).listed("f")[0].contains("1234")

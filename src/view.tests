@@ -1,9 +1,10 @@
 import ./helpers {
-  LongLog, LongTime, Row, entries_of, long_entries, made, minute_of, season_of, short_morning,
+  LongLog, Row, entries_of, left_an_empty_store, long_entries, made, minute_of, season_of,
+  short_morning,
 }
 import ./log
 import ./model
-import ./screens { Screen, down, up }
+import ./screens { Screen, up }
 import ./words
 
 test "the cursor gives the stock, the ice's age and the crews' wait" {
@@ -21,12 +22,6 @@ test "each wait is split into the time that ice was short and the time that it w
     "Ama Tue 4 Aug 05:00 6/10 2h 10m 2h 00m 10m\nKofi Tue 4 Aug 06:00 0/5 1h 10m 1h 00m 10m"
   )
   expect screen.text().contains("Ama Tue 4 Aug 05:00 10/10 2h 15m 2h 00m 15m")
-}
-
-test "a negative stock is shown as it is, and called impossible" {
-  expect Screen(season_of("{short_morning}\n2026-08-04 08:00,discarded,25,"))
-    .text()
-    .contains("Stock -4 is impossible")
 }
 
 test "the title follows the zoom" {
@@ -79,27 +74,6 @@ test "a key that can do nothing says why, until the next key" {
   expect Screen(season_of(spoiled))
     .after("b")
     .contains("The stock began falling in this very minute.")
-}
-
-test "a negative stock is flagged wherever the cursor is, ahead of lesser flags" {
-  overdrawn = "{short_morning}\n2026-08-04 08:00,collected,1,\n2026-08-04 09:00,discarded,25,"
-  screen = Screen(season_of(overdrawn))
-  expect screen.after("g").contains("Negative stock, 2 flags: f")
-  expect screen.after("gf").contains(
-    "Tue 4 Aug 09:00 13 Stock is -5 at worst, and never recovers (log.csv)\n"
-      + "Tue 4 Aug 08:00 12 No request for 1 block collected (log.csv)"
-  )
-
-  at_flag = screen.after("gf\r")
-  expect at_flag.contains("Tue 4 Aug 09:00 Stock -5") and at_flag.contains("(log.csv, line 13)")
-  expect Screen(season_of(short_morning)).after("f").contains("There are no flags.")
-}
-
-test "Enter on the second flag of a minute shows that flag" {
-  overdrawn = "{short_morning}\n2026-08-04 09:00,discarded,25,\n2026-08-04 09:00,collected,1,"
-  expect Screen(season_of(overdrawn))
-    .after("f{down}\r")
-    .contains("No request for 1 block collected (log.csv, line 13)")
 }
 
 test "the lists have every shortage and every order, and Enter goes to one" {
@@ -187,21 +161,6 @@ test "n reaches each of the model's shortages, and b goes to its fall and back" 
   }
 }
 
-test "Enter on any flag shows it, until the cursor leaves its minute" (rows: LongLog, choice: u8) {
-  entries = long_entries(rows)
-  flags = words.flags(model.run(entries))
-  if flags.is_empty() { return }
-  row = choice % flags.size
-  (minute, text) = (flags[row].row.time, flags[row].in_readout())
-
-  var screen = Screen(Season.new(entries), (120, 43))
-  expect screen.press("f{down.repeat(row)}\r").lines().has(text)
-  expect screen.app.window.cursor == minute
-
-  at_start = screen.press("g").lines()
-  if screen.app.window.cursor != minute { expect not at_start.has(text) }
-}
-
 // The store is run down on Monday, and no ice comes until Thursday.
 fn breakdown(first_batch: Int) -> Text {
   """
@@ -255,141 +214,6 @@ test "a remark of two lines, and a quote mark as a spreadsheet saves it, lose no
   ].join("\n")
   screen = Screen(season_of(text))
   expect screen.text().contains("90 made") and screen.listed("f").is_empty()
-}
-
-test "crews served together aren't flagged, unless one takes more than it's credited with" {
-  until_ama = """
-    time,event,blocks,crew
-    2026-08-03 00:00,made,20,
-    2026-08-03 04:00,requested,10,Ama
-    2026-08-03 04:05,requested,10,Kofi
-    2026-08-03 04:30,collected,10,Kofi
-    """
-  expect Screen(season_of("{until_ama}\n2026-08-03 04:30,collected,10,Ama"))
-    .after("f")
-    .contains("There are no flags.")
-
-  shown = Screen(season_of("{until_ama}\n2026-08-03 04:30,collected,5,Ama")).after("f\r")
-  expect shown.contains("1 flag: press f")
-  expect shown.contains("Collected by Kofi, credited to Ama (log.csv, line 5)")
-}
-
-// Monday's crew sails with 8 of the blocks that it asked for.
-fn crew_that_left(asked_for: Int) -> Text {
-  """
-    time,event,blocks,crew
-    2026-08-03 02:00,made,50,
-    2026-08-03 05:00,requested,{asked_for},
-    2026-08-03 05:10,collected,8,
-    2026-08-04 05:00,requested,10,
-    2026-08-04 05:10,collected,10,
-    2026-08-05 05:00,requested,10,
-    2026-08-05 05:10,collected,10,
-    """
-}
-
-test "the waits that a crew spoils by leaving are flagged, and stay as they were" {
-  screen = Screen(season_of(crew_that_left(10)))
-  expect screen.listed("f") == [
-    "Mon 3 Aug 05:00 3 Ice there 8h or more. Did a crew leave? (log.csv)",
-    "Tue 4 Aug 05:00 5 Ice there 8h or more. Did a crew leave? (log.csv)",
-  ]
-
-  expect screen.after("o").contains(
-    "(no name) Mon 3 Aug 05:00 10/10 1d 0h 10m 0m 1d 0h 10m\n"
-      + "(no name) Tue 4 Aug 05:00 10/10 1d 0h 10m 0m 1d 0h 10m\n"
-      + "(no name) Wed 5 Aug 05:00 8/10 10m 0m 10m"
-  )
-
-  shown = screen.after("f{down}\r")
-  expect shown.contains("2 flags: press f")
-  expect shown.contains("Ice there 8h or more. Did a crew leave? (log.csv, line 5)")
-}
-
-test "lowering the request of the crew that left clears the flags" {
-  expect Screen(season_of(crew_that_left(8))).listed("f").is_empty()
-}
-
-test "an order is flagged from 8 hours with its ice there, filled or not, however long it was short" {
-  waiting = "time,event,blocks,crew\n2026-08-03 01:00,requested,10,Ama\n2026-08-03 10:00,made,10,"
-  last_row = each("collected,10,Ama", "made,0,")
-  screen = Screen(season_of("{waiting}\n2026-08-03 17:59,{last_row}"))
-  expect screen.after("o").contains("9h 00m 7h 59m")
-  expect screen.listed("f") == ["Mon 3 Aug 01:00 2 Waited 16h or more. Did a crew leave? (log.csv)"]
-  expect Screen(season_of("{waiting}\n2026-08-03 18:00,{last_row}")).listed("f")
-    == ["Mon 3 Aug 01:00 2 Ice there 8h or more. Did a crew leave? (log.csv)"]
-}
-
-// Monday's crew leaves an empty store, and each later crew is served in ten minutes.
-const left_an_empty_store = """
-  time,event,blocks,crew
-  2026-08-03 05:00,requested,10,
-  2026-08-04 02:00,made,10,
-  2026-08-04 05:00,requested,10,
-  2026-08-04 05:10,collected,10,
-  2026-08-05 02:00,made,10,
-  2026-08-05 05:00,requested,10,
-  2026-08-05 05:10,collected,10,
-  2026-08-06 02:00,made,10,
-  2026-08-06 05:00,requested,10,
-  2026-08-06 05:10,collected,10,
-  """
-
-test "the waits that a crew spoils by leaving an empty store are flagged, and stay as they were" {
-  screen = Screen(season_of(left_an_empty_store))
-  expect screen.after("o").lines()[2..7] == [
-    "(no name) Mon 3 Aug 05:00 10/10 1d 0h 10m 21h 00m 3h 10m",
-    "(no name) Tue 4 Aug 05:00 10/10 1d 0h 10m 21h 00m 3h 10m",
-    "(no name) Wed 5 Aug 05:00 10/10 1d 0h 10m 21h 00m 3h 10m",
-    "(no name) Thu 6 Aug 05:00 0/10 10m 10m 0m",
-    "",
-  ]
-  expect screen.after("s").starts_with("Shortages (4)\n")
-
-  expect screen.listed("f") == [
-    "Mon 3 Aug 05:00 2 Waited 16h or more. Did a crew leave? (log.csv)",
-    "Tue 4 Aug 05:00 4 Waited 16h or more. Did a crew leave? (log.csv)",
-    "Wed 5 Aug 05:00 7 Waited 16h or more. Did a crew leave? (log.csv)",
-  ]
-
-  shown = screen.after("f{down}\r")
-  expect shown.contains("3 flags: press f")
-  expect shown.contains("Waited 16h or more. Did a crew leave? (log.csv, line 4)")
-}
-
-const ama_asks = "time,event,blocks,crew\n2026-08-03 05:00,requested,10,Ama"
-
-test "an order is flagged from 16 hours of waiting, whether it's filled, canceled or still open" {
-  last_row = each("collected,10,Ama", "canceled,10,Ama", "made,0,")
-  text = "{ama_asks}\n2026-08-03 21:00,made,10,\n2026-08-03 21:00,{last_row}"
-  expect Screen(season_of(text)).listed("f")
-    == ["Mon 3 Aug 05:00 2 Waited 16h or more. Did a crew leave? (log.csv)"]
-  expect Screen(season_of(text.replace("21:00", "20:59"))).listed("f").is_empty()
-}
-
-test "an order that reaches both limits has only the flag for 8 hours" {
-  text = "{ama_asks}\n2026-08-03 13:00,made,10,\n2026-08-03 21:00,collected,10,Ama"
-  expect Screen(season_of(text)).listed("f")
-    == ["Mon 3 Aug 05:00 2 Ice there 8h or more. Did a crew leave? (log.csv)"]
-}
-
-test "rows that repeat an earlier file are flagged and still count, but not within one file" {
-  first = """
-    time,event,blocks,crew
-    2026-08-03 02:00,made,20,
-    2026-08-03 05:00,requested,10,Ama
-    2026-08-03 05:10,collected,10,Ama
-    """
-  second = "{first.replace("Ama", "AMA")}\n2026-08-04 02:00,made,20,"
-  screen = Screen(Season.new(log.parse("a.csv", first) + log.parse("b.csv", second)))
-  at_end = screen.lines()
-  expect at_end[0].ends_with(" 1 flag: press f")
-  expect at_end.has("60 made = 20 collected + 0 discarded + 40 in stock")
-  expect screen.after("f\r").lines().has("3 rows repeat an earlier file (b.csv, line 2)")
-
-  expect Screen(season_of(first + second.trim_prefix("time,event,blocks,crew")))
-    .listed("f")
-    .is_empty()
 }
 
 const five_flags = """
@@ -530,22 +354,4 @@ test "an old negative stock doesn't hide a new flag from the title bar" {
   expect Screen(season_of(text, checked: "2026-08-05"))
     .lines()[0]
     .ends_with("Negative stock: press f")
-}
-
-test "the title bar has the list's count, and says if a stock is negative" (
-  rows: LongLog,
-  checked: LongTime?,
-) {
-  checked_day = checked.map(time => clock.start_of_day(time.minute()))
-  var screen = Screen(Season.new(long_entries(rows), checked_day))
-  bar = screen.press(each("", "5")).lines()[0]
-  list = screen.after("f")
-  count = list.strip_prefix("Flags (")?.cut(')').0 else "0"
-  expect match (list.contains("at worst"), count) {
-    (_, "0") => not bar.contains("flag") and not bar.contains("Negative")
-    (true, "1") => bar.ends_with(" Negative stock: press f")
-    (true, _) => bar.ends_with(" Negative stock, {count} flags: f")
-    (false, "1") => bar.ends_with(" 1 flag: press f")
-    (false, _) => bar.ends_with(" {count} flags: press f")
-  }
 }

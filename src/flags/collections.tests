@@ -1,0 +1,34 @@
+import ../helpers { collected, made, requested, season_of }
+import ../screens { Screen }
+import ../season { Season }
+
+test "crews served together aren't flagged, unless one takes more than it's credited with" {
+  until_ama = """
+    time,event,blocks,crew
+    2026-08-03 00:00,made,20,
+    2026-08-03 04:00,requested,10,Ama
+    2026-08-03 04:05,requested,10,Kofi
+    2026-08-03 04:30,collected,10,Kofi
+    """
+  expect Screen(season_of("{until_ama}\n2026-08-03 04:30,collected,10,Ama"))
+    .after("f")
+    .contains("There are no flags.")
+
+  shown = Screen(season_of("{until_ama}\n2026-08-03 04:30,collected,5,Ama")).after("f\r")
+  expect shown.contains("1 flag: press f")
+  expect shown.contains("Collected by Kofi, credited to Ama (log.csv, line 5)")
+}
+
+test "a crew that's passed over isn't said to have jumped the line" {
+  entries = [
+    made(0, 10),
+    requested(1, 5, "Ama"),
+    requested(2, 5, "Kofi"),
+    collected(3, 5, "Kofi"),
+    collected(4, 5, "Ama"),
+  ]
+
+  [kofi, ama] = Screen(Season.new(entries)).listed("f") else panic("both collections are flagged")
+  expect kofi.contains("Collected by Kofi, credited to Ama")
+  expect ama.contains("Collected by Ama, credited to Kofi")
+}
