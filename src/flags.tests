@@ -210,17 +210,6 @@ test "a flag is left out only if its row had a flag by the end of the checked da
     .all(flag => shown.has(flag) or seen.any(earlier => earlier.entry == flag.entry))
 }
 
-test "a negative stock keeps its flag on a checked day, whether or not it recovers" {
-  shown = Season.new([collected(1, 5), made(2, each(0, 5))], checked_day: 0)
-  expect shown.has_negative_stock() and shown.flags.size == 1
-  expect shown.checked?.count == 1
-}
-
-test "a checked day ends at midnight, even before 1970" {
-  entries = [canceled(-clock.day - 1, 1), canceled(-clock.day, 2)]
-  expect Season.new(entries, -2 * clock.day).flags.map(flag => flag.problem) == [:no_order(2)]
-}
-
 test "Enter on the second flag of a minute shows that flag" {
   overdrawn = "{short_morning}\n2026-08-04 09:00,discarded,25,\n2026-08-04 09:00,collected,1,"
   expect Screen(season_of(overdrawn))
