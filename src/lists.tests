@@ -1,13 +1,21 @@
-// Compares the lists with the slow model. `words` has the text that's expected.
+// Where these compare the lists with the slow model, `words` has the text that's expected.
 import ./clock { day, hour }
 import ./helpers {
   LongLog, collected, crowded_entries, discarded, long_entries, made, overlapping_entries,
-  requested,
+  requested, season_of, short_morning,
 }
 import ./log { Entry }
 import ./model
-import ./screens { Screen }
+import ./screens { Screen, up }
 import ./words
+
+test "the lists have every shortage and every order, and Enter goes to one" {
+  screen = Screen(season_of(short_morning))
+  expect screen.after("s").contains("Tue 4 Aug 05:00 2h 00m 9 3h 00m Tue 4 Aug 04:30 20")
+  expect screen.after("go").contains("Kofi Tue 4 Aug 06:00 5/5 1h 30m 1h 00m 30m")
+  expect screen.after("o{up}\r").contains("Tue 4 Aug 05:00 Stock 6")
+  expect screen.after("o{up}\x1b").contains("Tue 4 Aug 07:30 Stock 21")
+}
 
 test "every cell of every list is the model's" (rows: LongLog) {
   set_time_limit(120s)

@@ -1,3 +1,6 @@
+import ./helpers { season_of }
+import ./screens { Screen }
+
 const heading = "time,event,blocks,crew\n"
 
 fn problem_in(text: Str) -> Text {
@@ -48,6 +51,18 @@ test "every row that's written is read back" (rows: List<(u16, Kind, u32)>) {
 
   expect parse("", text).map(entry => (entry.time, entry.kind, entry.blocks))
     == rows.map(((minute, kind, blocks)) => (Int(minute), kind, blocks))
+}
+
+test "both forms of date may be in one log" {
+  text = """
+    time,event,blocks,crew
+    04/08/2026 02:00,made,20,
+    4/8/2026 3:00,made,20,
+    2026-08-04 04:00,made,20,
+    """
+  screen = Screen(season_of(text))
+  expect screen.text().contains("Tue 4 Aug 04:00 Stock 60")
+  expect screen.after("g.").contains("Tue 4 Aug 03:00 Stock 40")
 }
 
 test "a log is the same whichever way each date is written" (rows: List<(u16, Kind, u32, Bool)>) {
@@ -179,6 +194,18 @@ test "a remark of several lines is refused if it begins as a ditto mark would" {
   expect problem_in("{row}\"{each("\n", ",", " ,")}belt\nmended\"")
     == `2: a quote mark (") joins this row to the ones below it`
   expect problem_in("{row}\"{each(" ", ";")}belt\n\"\n{Typing.right.text},") == "none"
+}
+
+test "a remark of two lines, and a quote mark as a spreadsheet saves it, lose no row" {
+  text = [
+    "time,event,blocks,crew,note",
+    "2026-08-03 02:00,made,30,,big machine",
+    `2026-08-03 03:00,made,30,,"belt slipped,`,
+    `mended at dawn"`,
+    `2026-08-03 04:00,made,30,,""""`,
+  ].join("\n")
+  screen = Screen(season_of(text))
+  expect screen.text().contains("90 made") and screen.listed("f").is_empty()
 }
 
 test "a note of several lines doesn't change the separator" {

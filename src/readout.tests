@@ -1,12 +1,30 @@
-// Compares all that the readout says with the slow model. `words` has the text that's expected.
+// Where these compare the readout with the slow model, `words` has the text that's expected.
 import ./clock { day, hour }
 import ./helpers {
-  LongLog, LongTime, RowBlocks, canceled, collected, long_entries, made, requested,
+  LongLog, LongTime, RowBlocks, canceled, collected, long_entries, made, requested, season_of,
+  short_morning,
 }
 import ./log { Entry }
 import ./model
 import ./screens { Screen }
 import ./words
+
+test "the cursor gives the stock, the ice's age and the crews' wait" {
+  screen = Screen(season_of(short_morning))
+  shown = screen.after(",,")
+  expect shown.contains("Tue 4 Aug 07:00 Stock 30 Oldest ice 0m 2 waiting, up to 2h 00m")
+  expect shown.contains("50 made = 18 collected + 2 discarded + 30 in stock")
+  expect screen.after("g..").contains("Tue 4 Aug 04:30 Stock 8 Oldest ice 6h 30m Nobody waiting")
+}
+
+test "each wait is split into the time that ice was short and the time that it was there" {
+  screen = Screen(season_of(short_morning))
+  shown = screen.after(",,5l")
+  expect shown.contains(
+    "Ama Tue 4 Aug 05:00 6/10 2h 10m 2h 00m 10m\nKofi Tue 4 Aug 06:00 0/5 1h 10m 1h 00m 10m"
+  )
+  expect screen.text().contains("Ama Tue 4 Aug 05:00 10/10 2h 15m 2h 00m 15m")
+}
 
 // At this size, nothing wraps, and the readout has 14 rows above the line of key hints.
 const screen_size = (120, 43)

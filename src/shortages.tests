@@ -1,10 +1,12 @@
 import ./clock { day }
 import ./helpers {
-  LongLog, Row, long_entries, collected, discarded, entries_of, last_minute, ledger_of, made,
-  requested,
+  LongLog, Row, collected, discarded, entries_of, last_minute, ledger_of, long_entries, made,
+  requested, season_of, short_morning,
 }
-import ./model
 import ./log { Entry }
+import ./model
+import ./screens { Screen }
+import ./season { Season }
 
 fn shortages_of(entries: [Entry]) -> List<Shortage> {
   books = Ledger.new(copy entries)
@@ -135,4 +137,79 @@ test "over several days, each shortage and its fall are the model's" (rows: Long
     }),
     is_doubtful: each.is_doubtful,
   })
+}
+
+test "a shortage is explained, and b goes back to when the stock began falling" {
+  screen = Screen(season_of(short_morning))
+  at_shortage = screen.after("gn")
+  expect at_shortage.contains("Tue 4 Aug 05:00 Stock 6")
+  expect at_shortage.contains("Shortage 1 of 1: Tue 4 Aug 05:00 for 2h 00m, up to 9 blocks short")
+  expect at_shortage.contains(
+    "Falling since Tue 4 Aug 04:30 from 20: +0 made -12 collected -2 discarded"
+  )
+
+  traced = screen.after("gnb")
+  expect traced.contains("Tue 4 Aug 04:30 Stock 8") and traced.contains("stock falling")
+  expect screen.after("gnbb").contains("Tue 4 Aug 05:00 Stock 6")
+  expect not screen.after("g").contains("Shortage") and not screen.after(",,").contains("Shortage")
+}
+
+test "the second shortage of one fall stays in view while it's traced" {
+  longer = "{short_morning}\n2026-08-04 07:00,discarded,20,\n2026-08-04 09:00,requested,5,Esi"
+  screen = Screen(season_of(longer))
+  expect screen.after("b").contains("Shortage 2 of 2: Tue 4 Aug 09:00 and not over")
+  expect screen.after("b").contains("Tue 4 Aug 04:30 Stock 8")
+  expect screen.after("bb").contains("Tue 4 Aug 09:00 Stock 1")
+}
+
+test "a shortage that rests on a negative stock is called doubtful" {
+  overdrawn = "{short_morning}\n2026-08-04 06:30,discarded,1,"
+  screen = Screen(season_of(overdrawn))
+  expect screen.after("p").contains("Doubtful shortage 1 of 1")
+  expect screen.after("s").contains("Tue 4 Aug 04:30 20 doubtful")
+}
+
+test "n reaches each of the model's shortages, and b goes to its fall and back" (rows: LongLog) {
+  entries = long_entries(rows)
+  var screen = Screen(Season.new(entries))
+  _ = screen.press("g")
+  for each in model.run(entries).shortages {
+    if screen.app.window.cursor < each.start { _ = screen.press("n") }
+    expect screen.app.window.cursor == each.start
+    _ = screen.press("b")
+    expect screen.app.window.cursor == (each.fall?.began else each.start)
+    _ = screen.press("b")
+    expect screen.app.window.cursor == each.start
+  }
+}
+
+// The store is run down on Monday, and no ice comes until Thursday.
+fn breakdown(first_batch: Int) -> Text {
+  """
+    time,event,blocks,crew
+    2026-08-03 02:00,made,{first_batch},
+    2026-08-03 05:00,requested,100,Ama
+    2026-08-03 05:00,collected,60,Ama
+    2026-08-03 06:00,collected,40,Ama
+    2026-08-06 02:00,made,5,
+    2026-08-06 05:00,requested,10,Kofi
+    2026-08-06 07:00,made,5,
+    2026-08-06 07:00,collected,10,Kofi
+    """
+}
+
+test "a shortage after a breakdown is traced to the fall that emptied the store" {
+  screen = Screen(season_of(breakdown(100)))
+  shown = screen.after("p")
+  expect shown.contains("Shortage 1 of 1: Thu 6 Aug 05:00 for 2h 00m")
+  expect shown.contains(
+    "Falling since Mon 3 Aug 05:00 from 100: +5 made -100 collected -0 discarded"
+  )
+  expect screen.after("pb").contains("Mon 3 Aug 05:00 Stock 40")
+}
+
+test "one block left in the store for days ends the fall" {
+  shown = Screen(season_of(breakdown(101))).after("p")
+  expect shown.contains("Shortage 1 of 1: Thu 6 Aug 05:00 for 2h 00m")
+  expect shown.contains("The stock wasn't falling.")
 }
