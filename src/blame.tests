@@ -1,6 +1,9 @@
-import ./helpers { Row, collected, discarded, entries_of, last_minute, ledger_of, made, requested }
-import ./model
+import ./helpers {
+  Row, august, collected, discarded, entries_of, last_minute, ledger_of, made, monday_at, requested,
+}
 import ./log { Entry }
+import ./model
+import ./screens { Screen }
 
 fn waits(entries: [Entry], until: Minute) -> List<Wait> {
   books = Ledger.new(copy entries)
@@ -51,4 +54,19 @@ test "each minute of each wait is blamed as the model blames it" (rows: List<Row
     expect (counts else (0, 0))
       == (blamed.count(is_blamed => is_blamed), blamed.count(is_blamed => not is_blamed))
   }
+}
+
+test "waits count by order, so a crew with two orders counts twice" {
+  season = august([
+    "02:00,made,5,",
+    "04:00,requested,10,Ama",
+    "04:30,requested,5,Ama",
+    "06:30,made,10,",
+    "06:40,collected,15,Ama",
+  ])
+
+  screen = Screen(season)
+  expect screen.at(monday_at("04:30")).text().contains("2 waiting, up to 30m")
+  expect screen.listed("s") == ["Mon 3 Aug 04:00 2h 30m 10 4h 30m no fall"]
+  expect screen.listed("d")[0] == "Mon 3 Aug 15 15 0 0 0 4h 30m 20m"
 }

@@ -81,6 +81,13 @@ test "a date that's month first, doesn't exist or has a short year is refused wi
   expect Log.lines.any(line => line.contains("plant.csv, line 3: time should be"))
 }
 
+test "two columns whose names differ only in case are refused" {
+  Fs.files["a.csv"] = copy "time,event,blocks,Blocks\n".bytes
+  Env.arguments = ["a.csv"]
+  expect main() == 1 and Stdout.out.is_empty()
+  expect Log.lines.any(line => line.contains("a.csv, line 1: two columns have the same name"))
+}
+
 test "a mistyped row under a ditto mark is refused" {
   (second, third) = each(
     (`made,30,,"`, `2026-08-03 04.00,made,30,,"`),

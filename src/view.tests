@@ -1,7 +1,8 @@
+import ./demo
 import ./helpers { Row, entries_of, made, season_of, short_morning }
 import ./log
 import ./model
-import ./screens { Screen }
+import ./screens { Screen, down, home, left, page_down, page_up, right, up }
 import ./words
 
 test "the title follows the zoom" {
@@ -10,10 +11,53 @@ test "the title follows the zoom" {
   expect screen.after("5").contains("Tue 4 Aug 2026, 00:00–07:59")
 }
 
+test "1, 2 and 3 show the season, a month and a week, and leave the cursor where it is" {
+  var screen = Screen(Season.new(demo.entries()))
+  for (key, from) in [("2", "31 Aug"), ("3", "23 Sep"), ("1", "1 Jul")] {
+    shown = screen.press(key)
+    expect shown.starts_with("Ice Made and Taken {from} – 30 Sep 2026")
+    expect shown.contains("Wed 30 Sep 18:00 Stock 327 ")
+  }
+}
+
+test "the page keys scroll, and the arrows or their letters move and zoom" {
+  var screen = Screen(Season.new(demo.entries()))
+  expect screen.press("{home}4{page_down}").contains("Wed 1 Jul 14:00 Stock 128 ")
+  expect screen.press(right).contains("Wed 1 Jul 14:20 Stock")
+  expect screen.press(left).contains("Wed 1 Jul 14:00 Stock")
+  expect screen.press(page_up).contains("Wed 1 Jul 02:00 Stock")
+  expect screen.press(each(up, "k", "=")).lines()[0].contains("Wed 1 Jul 2026, 02:00–13:59")
+  expect screen.press(each(down, "j")).lines()[0].contains("1 Jul – 2 Jul 2026")
+}
+
+test "a log may run into the new year, and have no orders" {
+  text = "time,event,blocks\n2026-12-30 02:00,made,20\n2027-01-02 05:00,discarded,3"
+  screen = Screen(season_of(text))
+  expect screen.lines()[0] == "Ice Made and Taken 30 Dec 2026 – 2 Jan 2027"
+  expect screen.text().contains("Stock 17 Oldest ice 3d 3h 00m")
+  expect screen.after("d").starts_with("Days (4)\n")
+  expect screen.after("o").ends_with("There are no orders.")
+}
+
 test "Tab swaps the ice's curves for the boats'" {
   screen = Screen(season_of(short_morning))
   expect screen.text().contains("made ⠒⠒ taken")
   expect screen.after("\t").contains("requested ⠒⠒ collected")
+}
+
+test "c swaps the curves, as Tab does" {
+  screen = Screen(Season.new(demo.entries()))
+  expect screen.after("c") == screen.after("\t") and screen.after("c") != screen.text()
+}
+
+test "below 21 rows the strips give way, and the readout keeps its crews" {
+  height = each(20, 21)
+  lines = Screen(season_of(short_morning), (80, height)).lines()
+  for strip in ["stock", "waits"] {
+    expect lines.any(line => line.starts_with(strip)) == (height == 21)
+  }
+
+  for crew in ["Yaw", "Ama", "Kofi"] { expect lines.any(line => line.starts_with(crew)) }
 }
 
 test "a key that can do nothing says why, until the next key" {

@@ -1,4 +1,4 @@
-import ../helpers { collected, made, requested, season_of }
+import ../helpers { august, collected, made, requested, season_of }
 import ../screens { Screen }
 import ../season { Season }
 
@@ -31,4 +31,20 @@ test "a crew that's passed over isn't said to have jumped the line" {
   [kofi, ama] = Screen(Season.new(entries)).listed("f") else panic("both collections are flagged")
   expect kofi.contains("Collected by Kofi, credited to Ama")
   expect ama.contains("Collected by Ama, credited to Kofi")
+}
+
+test "a request that's timed after its collection is flagged, and makes up a shortage" {
+  season = august([
+    "02:00,made,10,",
+    "05:00,collected,10,Ama",
+    "05:01,requested,10,Ama",
+    "04 02:00,made,10,",
+  ])
+
+  screen = Screen(season)
+  expect screen.listed("f") == [
+    "Mon 3 Aug 05:00 3 No request for 10 blocks collected (log.csv)",
+    "Mon 3 Aug 05:01 4 Waited 16h or more. Did a crew leave? (log.csv)",
+  ]
+  expect screen.listed("s") == ["Mon 3 Aug 05:01 20h 59m 10 20h 59m Mon 3 Aug 05:00 10"]
 }

@@ -1,4 +1,4 @@
-import ../helpers { season_of, short_morning }
+import ../helpers { august, season_of, short_morning }
 import ../screens { Screen }
 
 test "a negative stock is shown as it is, and called impossible" {
@@ -19,4 +19,25 @@ test "a negative stock is flagged wherever the cursor is, ahead of lesser flags"
   at_flag = screen.after("gf\r")
   expect at_flag.contains("Tue 4 Aug 09:00 Stock -5") and at_flag.contains("(log.csv, line 13)")
   expect Screen(season_of(short_morning)).after("f").contains("There are no flags.")
+}
+
+test "a batch that wasn't logged makes up shortages that aren't doubtful, until it's added" {
+  rows: List<Str> = [
+    "02:00,made,10,",
+    "04:00,requested,30,Ama",
+    "04:10,collected,30,Ama",
+    "04 02:00,made,25,",
+    "04 04:00,requested,10,Kofi",
+    "04 06:00,made,10,",
+    "04 06:00,collected,10,Kofi",
+  ]
+
+  screen = Screen(august(rows))
+  expect screen.listed("f")
+    == ["Mon 3 Aug 04:10 4 Stock is -20 at worst, until Tue 4 Aug 02:00 (log.csv)"]
+  expect screen.listed("s")
+    == ["Mon 3 Aug 04:00 10m 20 10m no fall", "Tue 4 Aug 04:00 2h 00m 5 2h 00m Mon 3 Aug 04:10 10"]
+
+  mended = august(rows + ["03:00,made,20,"])
+  expect mended.shortages.is_empty() and mended.flags.is_empty()
 }
