@@ -22,8 +22,8 @@ pub data App {
 }
 
 pub fn App.new(season: Season) -> App {
-  claim result.window.first == season.books.entries.first()?.time
-    and result.window.last == season.books.entries.last()?.time
+  claim result.window.first == season.history.books.entries.first()?.time
+    and result.window.last == season.history.books.entries.last()?.time
 
   App { window: Window.new(season.first_minute(), season.last_minute()) }
 }
@@ -31,11 +31,11 @@ pub fn App.new(season: Season) -> App {
 // Moves to the nearest minute in that direction that has a row in the logs.
 pub fn App.go_to_row(edit self, season: Season, direction: Direction) {
   index = match direction {
-    :back => season.books.steps_by(@window.cursor - 1) - 1
-    :forward => season.books.steps_by(@window.cursor)
+    :back => season.history.books.steps_by(@window.cursor - 1) - 1
+    :forward => season.history.books.steps_by(@window.cursor)
   }
 
-  if season.books.steps.get(index) is some(step) { @window.jump_to(step.time) }
+  if season.history.books.steps.get(index) is some(step) { @window.jump_to(step.time) }
 }
 
 // The shortage that the cursor is in, or that the stock is falling toward.

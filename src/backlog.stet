@@ -1,4 +1,4 @@
-// The blocks that will be canceled, and are owed until then. They have no numbers in the line, so
+// The blocks that will be canceled, and are owed until then. They have no numbers in the queue, so
 // they're counted here, as the season goes by.
 import ./cancellations { Cut, later_cuts_before }
 import ./clock { Minute }

@@ -2,9 +2,12 @@
 part proofs/blame
 
 import ./clock { Minute }
+import ./history { History }
 import ./ledger { Ledger, in_stock, owed }
-import ./queue { Order, Queue }
-import ./standings { Standing }
+import ./queue {
+  Order, Queue, ended_were_placed, needs_are_positive, needs_of, needs_stand_still,
+  needs_with_those_ahead_add_up, placed_orders_need_what_is_owed,
+}
 import ./sums { Sums }
 
 // An order is short of ice while the stock can't cover the rest of it, after the orders ahead.
@@ -14,42 +17,36 @@ pub spec fn was_short(books: Ledger, order: Order, minute: Int) -> Bool {
 }
 
 // Whether the order at this place is waiting, and short of ice, at the end of a minute.
-pub fn is_short(
-  books: Ledger,
-  line: Queue,
-  by_step: [Standing],
-  place: Size,
-  minute: Minute,
-) -> Bool {
-  proved require line.is_from(books) and standings.are_from(by_step, books, line)
-  require place < line.orders.size and line.orders[place].time <= minute
-  claim result == was_short(books, line.orders[place], minute)
+pub fn is_short(history: History, place: Size, minute: Minute) -> Bool {
+  require place < history.queue.orders.size and history.queue.orders[place].time <= minute
+  claim result == was_short(history.books, history.queue.orders[place], minute)
 
-  proof queue.ended_were_placed(line, books, minute)
-  proof has_standing(books, line, by_step, place, books.steps_by(minute), minute)
-  not line.orders[place].has_ended(minute) and by_step[books.steps_by(minute) - 1].covered <= place
+  proof ended_were_placed(history.queue, history.books, minute)
+  proof has_standing(history, place, history.books.steps_by(minute), minute)
+  not history.queue.orders[place].has_ended(minute)
+    and history.standings[history.books.steps_by(minute) - 1].covered <= place
 }
 
 // The place of the first order that's short of ice at the end of a minute.
-pub fn first_short(books: Ledger, line: Queue, by_step: [Standing], minute: Minute) -> Size? {
-  proved require line.is_from(books) and standings.are_from(by_step, books, line)
-  claim result
-    == line.orders.find_where(order => order.time <= minute and was_short(books, order, minute))
+pub fn first_short(history: History, minute: Minute) -> Size? {
+  claim result == history.queue.orders.find_where(
+    order => order.time <= minute and was_short(history.books, order, minute)
+  )
 
-  step_count = books.steps_by(minute)
-  prove every place, order in line.orders {
+  step_count = history.books.steps_by(minute)
+  prove every place, order in history.queue.orders {
     if order.time <= minute {
       step_count > 0
-        and was_short(books, order, minute)
-          == (not order.has_ended(minute) and by_step[step_count - 1].covered <= place)
+        and was_short(history.books, order, minute)
+          == (not order.has_ended(minute) and history.standings[step_count - 1].covered <= place)
     }
   } by {
-    has_standing(books, line, by_step, place, step_count, minute)
+    has_standing(history, place, step_count, minute)
   }
 
-  standing = try by_step.get(step_count - 1)
-  for place in standing.covered..line.placed_by(minute) {
-    if not line.orders[place].has_ended(minute) { return place }
+  standing = try history.standings.get(step_count - 1)
+  for place in standing.covered..history.queue.placed_by(minute) {
+    if not history.queue.orders[place].has_ended(minute) { return place }
   }
 
   none
@@ -57,17 +54,17 @@ pub fn first_short(books: Ledger, line: Queue, by_step: [Standing], minute: Minu
 
 // A crew is never told that ice is short when there's enough for it and everyone ahead, even if the
 // crews behind will go without. Nor is it told that its ice is there when the store is empty.
-pub proof fn blame_is_fair(books: Ledger, line: Queue, place: Size, minute: Int) {
-  require line.is_from(books) and place < line.orders.size and line.orders[place].time <= minute
+pub proof fn blame_is_fair(books: Ledger, queue: Queue, place: Size, minute: Int) {
+  require queue.is_from(books) and place < queue.orders.size and queue.orders[place].time <= minute
 
-  spec order = line.orders[place]
+  spec order = queue.orders[place]
   spec stock = in_stock(books.entries, minute)
-  spec owed_ahead = line.orders[..place].sum(ahead => ahead.still_needs(books, minute))
+  spec owed_ahead = queue.orders[..place].sum(ahead => ahead.still_needs(books, minute))
   spec still_needs = order.still_needs(books, minute)
   claim if stock >= owed_ahead + still_needs { not was_short(books, order, minute) }
   claim if still_needs > 0 and stock < still_needs { was_short(books, order, minute) }
 
-  queue.needs_with_those_ahead_add_up(line, books, place, minute)
+  needs_with_those_ahead_add_up(queue, books, place, minute)
 }
 
 pub spec fn minutes_short(books: Ledger, order: Order, until: Int) -> Int {
@@ -94,23 +91,17 @@ pub data Wait { short: Int, ice_there: Int }
 pub fn Wait.minutes(self) -> Int { @short + @ice_there }
 
 // The wait as the screen shows it at this minute. It stops when the order needs nothing more.
-pub fn wait_at(
-  books: Ledger,
-  line: Queue,
-  by_step: [Standing],
-  place: Size,
-  minute: Minute,
-) -> Wait {
-  proved require line.is_from(books) and standings.are_from(by_step, books, line)
-  require place < line.orders.size
-  claim result.short == minutes_short(books, line.orders[place], minute)
-  claim result.short + result.ice_there == minutes_waiting(books, line.orders[place], minute)
+pub fn wait_at(history: History, place: Size, minute: Minute) -> Wait {
+  require place < history.queue.orders.size
+  claim result.short == minutes_short(history.books, history.queue.orders[place], minute)
+  claim result.short + result.ice_there
+    == minutes_waiting(history.books, history.queue.orders[place], minute)
   claim result.short >= 0 and result.ice_there >= 0
 
-  order = line.orders[place]
+  order = history.queue.orders[place]
   until = min(order.ended else minute, minute)
-  short = short_until(books, line, by_step, place, until)
-  proof wait_stops(books, order, until, minute)
+  short = short_until(history, place, until)
+  proof wait_stops(history.books, order, until, minute)
   Wait { short, ice_there: until - order.time - short }
 }
 
@@ -130,22 +121,24 @@ proof fn wait_stops(books: Ledger, order: Order, until: Int, minute: Int) {
 }
 
 // The time short of ice from the request until this minute begins, while the order is waiting.
-fn short_until(books: Ledger, line: Queue, by_step: [Standing], place: Size, until: Minute) -> Int {
-  proved require line.is_from(books) and standings.are_from(by_step, books, line)
-  require place < line.orders.size and line.orders[place].time <= until
-  proved require line.orders[place].ended is none or until <= (line.orders[place].ended else until)
-  claim result == minutes_short(books, line.orders[place], until)
+fn short_until(history: History, place: Size, until: Minute) -> Int {
+  require place < history.queue.orders.size and history.queue.orders[place].time <= until
+  proved require history.queue.orders[place].ended is none
+    or until <= (history.queue.orders[place].ended else until)
+  claim result == minutes_short(history.books, history.queue.orders[place], until)
 
-  order = line.orders[place]
+  History { books, queue, .. } = history
+  order = queue.orders[place]
   var short = 0, from = order.time, step_count = books.steps_by(order.time)
   while from < until {
     invariant from == until
       or every i in 0..books.steps.size { (books.steps[i].time <= from) == (i < step_count) }
 
     to = if books.steps.get(step_count) is some(next) { min(next.time, until) } else { until }
+
     proof steady_stretch(books, order, step_count, from, to)
-    proof has_standing(books, line, by_step, place, step_count, from)
-    if by_step[step_count - 1].covered <= place { short += to - from }
+    proof has_standing(history, place, step_count, from)
+    if history.standings[step_count - 1].covered <= place { short += to - from }
     from = to
     if from < until { step_count += 1 }
   }
@@ -172,59 +165,62 @@ proof fn steady_stretch(books: Ledger, order: Order, step_count: Size, from: Int
 
 // Each order's time with its ice there, by the last row of the logs. To call `wait_at` for every
 // order would walk a long queue's steps once for each, and this walks them once in all.
-pub fn ice_there_by_order(books: Ledger, line: Queue, by_step: [Standing]) -> List<Int> {
-  proved require line.is_from(books) and standings.are_from(by_step, books, line)
-  claim result.size == line.orders.size
-  claim if books.entries.last() is some(last) {
-    every i, order in line.orders { result[i] == minutes_ice_there(books, order, last.time) }
+pub fn ice_there_by_order(history: History) -> List<Int> {
+  claim result.size == history.queue.orders.size
+  claim if history.books.entries.last() is some(last) {
+    every i, order in history.queue.orders {
+      result[i] == minutes_ice_there(history.books, order, last.time)
+    }
   }
+
+  History { books, queue, .. } = history
 
   // `spent` has the minutes in which the stock covered just so many orders. So an order has had its
   // ice there for all the time so far, except what's there up to its place.
-  var spent = Sums.new(line.orders.size + 1), elapsed = 0
-  var times = List.filled(line.orders.size, 0), ended = 0
+  var spent = Sums.new(queue.orders.size + 1), elapsed = 0
+  var times = List.filled(queue.orders.size, 0), ended = 0
   for index, step in books.steps {
     // A wait's time is taken from `spent` as it ends, so that later steps don't add to it.
     invariant books.steps.is_empty()
       or is_counted(
-        books,
-        line,
+        history,
         spent,
         elapsed,
         times,
         ended,
         books.steps[min(index, books.steps.size - 1)].time,
       )
-    invariant index == 0
-      or every k in ended..line.endings.size { line.endings[k].time > books.steps[index - 1].time }
+    invariant index == 0 or every k in ended..queue.endings.size {
+      queue.endings[k].time > books.steps[index - 1].time
+    }
 
-    while line.endings.get(ended) is some(ending) and ending.time <= step.time {
-      invariant is_counted(books, line, spent, elapsed, times, ended, step.time)
+    while queue.endings.get(ended) is some(ending) and ending.time <= step.time {
+      invariant is_counted(history, spent, elapsed, times, ended, step.time)
 
       times[ending.place] = elapsed - spent.before(ending.place + 1)
       ended += 1
     }
 
     next = books.steps.get(index + 1) else continue
-    spent.add(by_step[index].covered, next.time - step.time)
+    spent.add(history.standings[index].covered, next.time - step.time)
     elapsed += next.time - step.time
-    prove every place, order in line.orders {
+    prove every place, order in queue.orders {
       minutes_ice_there(books, order, next.time)
         == minutes_ice_there(books, order, step.time)
-          + if not order.has_ended(step.time) and place < by_step[index].covered {
+          + if not order.has_ended(step.time) and place < history.standings[index].covered {
             next.time - step.time
           } else {
             0
           }
     } by {
-      one_more_step(books, line, by_step, place, index)
+      one_more_step(history, place, index)
     }
   }
 
-  proof endings_are_logged(books, line)
+  proof endings_are_logged(history)
   spec closed = times
-  for place, order in line.orders {
-    invariant times.size == line.orders.size and every i, each in line.orders {
+  for place, order in queue.orders {
+    invariant times.size == queue.orders.size and every i, each in queue.orders {
       times[i]
         == if i < place and each.ended is none {
           elapsed - spent.sum_before(i + 1)
@@ -271,12 +267,12 @@ pub spec fn ice_there_count(books: Ledger, orders: [Order], minute: Int) -> Int 
 }
 
 // Some waiting order is short exactly when more is owed than the store holds.
-pub proof fn short_when_owed(line: Queue, books: Ledger, minute: Int) {
-  require line.is_from(books)
-  claim (short_count(books, line.orders, minute) > 0)
+pub proof fn short_when_owed(queue: Queue, books: Ledger, minute: Int) {
+  require queue.is_from(books)
+  claim (short_count(books, queue.orders, minute) > 0)
     == (owed(books.entries, books.cuts, minute) > max(in_stock(books.entries, minute), 0))
 
-  spec count = line.orders.partition_point(order => order.time <= minute)
-  queue.placed_orders_need_what_is_owed(line, books, minute, count)
-  some_order_is_short(books, line, minute, count)
+  spec count = queue.orders.partition_point(order => order.time <= minute)
+  placed_orders_need_what_is_owed(queue, books, minute, count)
+  some_order_is_short(books, queue, minute, count)
 }

@@ -1,15 +1,13 @@
 import ./helpers {
-  Row, august, collected, discarded, entries_of, last_minute, ledger_of, made, monday_at, requested,
+  Row, august, collected, discarded, entries_of, last_minute, made, monday_at, requested,
 }
 import ./log { Entry }
 import ./model
 import ./screens { Screen }
 
 fn waits(entries: [Entry], until: Minute) -> List<Wait> {
-  books = Ledger.new(copy entries)
-  line = Queue.new(books)
-  by_step = standings.find(books, line)
-  List.filled_by(line.orders.size, place => wait_at(books, line, by_step, place, until))
+  history = History.new(copy entries)
+  List.filled_by(history.queue.orders.size, place => wait_at(history, place, until))
 }
 
 test "a wait beside enough ice isn't blamed on shortage" {
@@ -38,19 +36,18 @@ test "a partly filled order only needs the rest" {
 }
 
 test "each minute of each wait is blamed as the model blames it" (rows: List<Row>) {
-  books = ledger_of(rows)
-  line = Queue.new(books)
-  by_step = standings.find(books, line)
+  history = History.new(entries_of(rows))
+  (books, queue) = (history.books, history.queue)
   var house = model.House.new(entries_of(rows))
   for minute in 0..=last_minute {
     house.run_minute(minute, entries_of(rows).filter(row => row.time == minute))
-    blamed = line.waiting_at(books, minute, line.orders.size).map(place => {
-      wait_at(books, line, by_step, place, minute + 1).short
-        > wait_at(books, line, by_step, place, minute).short
+    blamed = queue.waiting_at(books, minute, queue.orders.size).map(place => {
+      wait_at(history, place, minute + 1).short > wait_at(history, place, minute).short
     })
 
     expect blamed == house.who_is_short()
-    counts = by_step.get(books.steps_by(minute) - 1).map(each => (each.short, each.ice_there))
+    counts =
+      history.standings.get(books.steps_by(minute) - 1).map(each => (each.short, each.ice_there))
     expect (counts else (0, 0))
       == (blamed.count(is_blamed => is_blamed), blamed.count(is_blamed => not is_blamed))
   }

@@ -1,5 +1,5 @@
 // Works out whose blocks each canceled row gives up. This goes by the names on the rows, and not by
-// who was credited in the line.
+// who was credited in the queue.
 import unicode
 import ./clock { Minute }
 import ./log { Entry, Kind }

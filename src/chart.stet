@@ -50,9 +50,9 @@ pub fn draw(
 ) {
   if frame.columns <= margin or frame.rows < 2 { return }
   times = TimeScale { start: shown.start, span: shown.span, columns: frame.columns - margin }
-  before = season.books.at(shown.start - 1)
+  before = season.history.books.at(shown.start - 1)
   samples = sample(season, times, shown.last)
-  heights = fit(pair, samples + [before, season.books.at(shown.cursor)], frame.rows - 1)
+  heights = fit(pair, samples + [before, season.history.books.at(shown.cursor)], frame.rows - 1)
 
   var plot = Plot.new(times.columns, heights.rows)
   totals = [before] + samples
@@ -70,7 +70,7 @@ fn sample(season: Season, times: TimeScale, last_logged: Minute) -> List<Totals>
   var samples = List<Totals>()
   for dot in 0..times.dots() {
     (first, last) = times.minutes_at(dot)
-    if first <= last_logged { samples.push(season.books.at(last)) }
+    if first <= last_logged { samples.push(season.history.books.at(last)) }
   }
 
   samples
@@ -135,7 +135,7 @@ fn draw_rulers(
   cursor: Minute,
   pair: Pair,
 ) {
-  totals = season.books.at(cursor)
+  totals = season.history.books.at(cursor)
   gap = pair.upper(totals) - pair.lower(totals)
   column = times.column_of(cursor)
   (top, corner) = (heights.row_of(pair.upper(totals)), heights.row_of(pair.lower(totals)))

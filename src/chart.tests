@@ -81,7 +81,8 @@ test "the rulers measure what the model has" (rows: LongLog, time: LongTime, pai
     :boats => (house.line.sum(crew => crew.needs), "owed", house.line.first()?.asked_at)
   }
 
-  expect pair.upper(season.books.at(shown.cursor)) - pair.lower(season.books.at(shown.cursor))
+  expect pair.upper(season.history.books.at(shown.cursor))
+      - pair.lower(season.history.books.at(shown.cursor))
     == gap
   expect pair.waiting_since(season, shown.cursor) == since
 
@@ -103,7 +104,7 @@ test "the shading between the curves is the model's" (rows: LongLog, time: LongT
     :boats => [(:ice_there, covered)]
   }
 
-  bands = pair.bands(Season.new(entries).books.at(time.minute()))
+  bands = pair.bands(Season.new(entries).history.books.at(time.minute()))
   expect bands.map(band => (band.shade, band.high - band.low))
     == (between + [(:short, owed - covered)]).filter(((_, blocks)) => blocks > 0)
 }

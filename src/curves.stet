@@ -38,10 +38,10 @@ pub fn Pair.lower(self, totals: Totals) -> Int {
 // When the next block to leave came in, or none if there's none between the curves.
 pub fn Pair.waiting_since(self, season: Season, minute: Minute) -> Minute? {
   match self {
-    :ice => queue.oldest_ice(season.books, minute)
-    :boats => season.line.waiting_at(season.books, minute, most: 1)
+    :ice => queue.oldest_ice(season.history.books, minute)
+    :boats => season.history.queue.waiting_at(season.history.books, minute, most: 1)
       .first()
-      .map(place => season.line.orders[place].time)
+      .map(place => season.history.queue.orders[place].time)
   }
 }
 

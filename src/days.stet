@@ -23,7 +23,7 @@ pub table Figure | title: Str  | is_time: Bool {
 // The figure for all the minutes before this one, read from the rows and the orders. As in the list
 // of orders, a wait that's still open is counted up to the last row.
 pub spec fn Figure.before(self, season: Season, minute: Int) -> Int {
-  books = season.books
+  books = season.history.books
   until = min(minute, books.entries.last()?.time else minute)
   match self {
     :made => logged(books.entries, :made, minute - 1)
@@ -37,7 +37,7 @@ pub spec fn Figure.before(self, season: Season, minute: Int) -> Int {
 }
 
 pub spec fn lost_in(season: Season, cuts: [Cut], before: Int) -> Int {
-  cuts.sum(cut => if cut.time < before and losses.is_lost(season.books, season.line, cut) {
+  cuts.sum(cut => if cut.time < before and losses.is_lost(season.history, cut) {
     cut.blocks
   } else {
     0
@@ -45,16 +45,16 @@ pub spec fn lost_in(season: Season, cuts: [Cut], before: Int) -> Int {
 }
 
 pub spec fn all_short(season: Season, until: Int) -> Int {
-  season.line.orders.sum(order => minutes_short(season.books, order, until))
+  season.history.queue.orders.sum(order => minutes_short(season.history.books, order, until))
 }
 
 pub spec fn all_ice_there(season: Season, until: Int) -> Int {
-  season.line.orders.sum(order => minutes_ice_there(season.books, order, until))
+  season.history.queue.orders.sum(order => minutes_ice_there(season.history.books, order, until))
 }
 
 // The midnight that comes this many days after the one that begins the first row's day.
 pub spec fn midnight(season: Season, days: Int) -> Int {
-  ((season.books.entries.first()?.time else 0).floor_div(1440) + days) * 1440
+  ((season.history.books.entries.first()?.time else 0).floor_div(1440) + days) * 1440
 }
 
 pub spec fn Figure.in_day(self, season: Season, index: Int) -> Int {
@@ -63,7 +63,7 @@ pub spec fn Figure.in_day(self, season: Season, index: Int) -> Int {
 
 // The days run from the first row's to the last's.
 pub fn count(season: Season) -> Size {
-  claim season.books.entries.last() is some(last)
+  claim season.history.books.entries.last() is some(last)
     and midnight(season, result - 1) <= last.time < midnight(season, result)
 
   season.last_minute().floor_div(day) - season.first_minute().floor_div(day) + 1
@@ -83,7 +83,8 @@ pub fn Figure.on_day(self, season: Season, index: Size) -> Int {
 }
 
 pub fn Figure.in_all(self, season: Season) -> Int {
-  claim season.books.entries.last() is some(last) and result == @before(season, last.time + 1)
+  claim season.history.books.entries.last() is some(last)
+    and result == @before(season, last.time + 1)
 
   proof nothing_before_the_logs(self, season, season.first_minute())
   @between(season, season.first_minute(), season.last_minute() + 1)
@@ -92,7 +93,7 @@ pub fn Figure.in_all(self, season: Season) -> Int {
 // The days add up exactly to the season's totals and to the orders' waits. `days` is what `count`
 // gives, and the total is what `in_all` gives.
 pub proof fn days_add_up(figure: Figure, season: Season, days: Size, last: Minute) {
-  require season.books.entries.last()?.time == last and last < midnight(season, days)
+  require season.history.books.entries.last()?.time == last and last < midnight(season, days)
   claim range_list(0, days).sum(index => figure.in_day(season, index))
     == figure.before(season, last + 1)
 
@@ -111,7 +112,7 @@ fn Figure.between(self, season: Season, from: Minute, to: Minute) -> Int {
   require from <= to
   claim result == @before(season, to) - @before(season, from)
 
-  (before, after) = (season.books.at(from - 1), season.books.at(to - 1))
+  (before, after) = (season.history.books.at(from - 1), season.history.books.at(to - 1))
   match self {
     :made => after.made - before.made
     :collected => after.collected - before.collected
@@ -125,9 +126,11 @@ fn Figure.between(self, season: Season, from: Minute, to: Minute) -> Int {
 
 fn lost_between(season: Season, from: Minute, to: Minute) -> Int {
   proved require from <= to
-  claim result == lost_in(season, season.books.cuts, to) - lost_in(season, season.books.cuts, from)
+  claim result
+    == lost_in(season, season.history.books.cuts, to)
+      - lost_in(season, season.history.books.cuts, from)
 
-  cuts = season.books.cuts
+  cuts = season.history.books.cuts
   first = cuts.partition_point(cut => cut.time < from)
   end = cuts.partition_point(cut => cut.time < to)
   proof lost_is_prefix(season, cuts, first, from)
@@ -149,9 +152,9 @@ fn waits_between(season: Season, from: Minute, to: Minute) -> Wait {
   claim result.ice_there
     == Figure.ice_there.before(season, to) - Figure.ice_there.before(season, from)
 
-  steps = season.books.steps
-  first = max(season.books.steps_by(from) - 1, 0)
-  end = min(season.books.steps_by(to), steps.size - 1)
+  steps = season.history.books.steps
+  first = max(season.history.books.steps_by(from) - 1, 0)
+  end = min(season.history.books.steps_by(to), steps.size - 1)
   proof nobody_waits_early(season, from)
   proof nobody_waits_early(season, to)
   proof if steps.first() is some(step) { nobody_waits_early(season, step.time) }
@@ -162,8 +165,8 @@ fn waits_between(season: Season, from: Minute, to: Minute) -> Wait {
 
     (since, until) = (max(steps[index].time, from), min(steps[index + 1].time, to))
     proof steady_waits(season, index, since, until)
-    wait.short += season.standings[index].short * (until - since)
-    wait.ice_there += season.standings[index].ice_there * (until - since)
+    wait.short += season.history.standings[index].short * (until - since)
+    wait.ice_there += season.history.standings[index].ice_there * (until - since)
   }
 
   wait

@@ -34,7 +34,7 @@ type Harbor {
   rng: random.Rng,
   entries: List<Entry> = [],
   stock: Int = 0,
-  line: Deque<Crew> = Deque(),
+  queue: Deque<Crew> = Deque(),
   // The hatch serves one crew at a time.
   hatch_free_at: Minute = 0,
   arrivals: Size = 0,
@@ -105,13 +105,13 @@ fn Harbor.take_request(edit self, date: Int, now: Minute) {
 
   @arrivals += 1
   @record(now, :requested, crew.needs, crew.name)
-  if @line.is_empty() { @hatch_free_at = now + tick * (1 + @rng.below(4)) }
-  @line.push_back(crew)
+  if @queue.is_empty() { @hatch_free_at = now + tick * (1 + @rng.below(4)) }
+  @queue.push_back(crew)
 }
 
 fn Harbor.serve(edit self, now: Minute) {
   if now < @hatch_free_at or @stock == 0 { return }
-  var crew = @line.pop_front() else return
+  var crew = @queue.pop_front() else return
 
   // Now and then a crew finds that it has no room for all that it asked for.
   if @entries.size % 50 == 0 and crew.needs > 2 {
@@ -124,14 +124,14 @@ fn Harbor.serve(edit self, now: Minute) {
   @record(now, :collected, blocks, crew.name)
   @hatch_free_at = now + tick * (1 + @rng.below(4))
   if blocks < crew.needs {
-    @line.push_front(Crew { ..crew, needs: crew.needs - blocks })
+    @queue.push_front(Crew { ..crew, needs: crew.needs - blocks })
   }
 }
 
 fn Harbor.give_up(edit self, now: Minute) {
-  for crew in @line.filter(crew => crew.leaves_at <= now) {
+  for crew in @queue.filter(crew => crew.leaves_at <= now) {
     @record(now, :canceled, crew.needs, crew.name)
   }
 
-  @line.retain(crew => crew.leaves_at > now)
+  @queue.retain(crew => crew.leaves_at > now)
 }

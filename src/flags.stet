@@ -4,11 +4,11 @@ part proofs/flags
 import unicode
 import ./blame
 import ./clock { Minute, hour }
+import ./history { History }
 import ./ledger { Ledger, in_stock }
 import ./log { Entry, Kind }
-import ./queue { Order, Queue }
+import ./queue { Order, Queue, ended_were_placed }
 import ./spells { Spell, Trouble, is_during }
-import ./standings { Standing }
 
 // No crew stands this long beside its ice, or waits this long in all, so the blocks are probably
 // owed to one that has sailed.
@@ -101,25 +101,26 @@ pub spec fn Flag.is_wait_of(self, books: Ledger, order: Order) -> Bool {
 }
 
 // Each order that reaches a limit has its flag, and no such flag is false.
-pub spec fn match_waits(found: [Flag], books: Ledger, line: Queue) -> Bool {
+pub spec fn match_waits(found: [Flag], history: History) -> Bool {
   opaque
 
-  every order in line.orders {
-    limit_for(books, order) is none or any flag in found { flag.is_wait_of(books, order) }
+  every order in history.queue.orders {
+    limit_for(history.books, order) is none
+      or any flag in found { flag.is_wait_of(history.books, order) }
   }
     and every flag in found {
       flag.problem is not :long_wait(_, _)
-        or any order in line.orders { flag.is_wait_of(books, order) }
+        or any order in history.queue.orders { flag.is_wait_of(history.books, order) }
     }
 }
 
 // Negative stocks come first, so that lesser flags can't bury them. They're in time order, and
 // so are the rest.
-pub fn find(books: Ledger, line: Queue, by_step: [Standing]) -> List<Flag> {
-  proved require line.is_from(books) and standings.are_from(by_step, books, line)
-  claim are_from(result, books)
-  claim match_waits(result, books, line)
+pub fn find(history: History) -> List<Flag> {
+  claim are_from(result, history.books)
+  claim match_waits(result, history)
 
+  books = history.books
   stretches = spells.find(books, :negative_stock)
   prove every spell in stretches {
     spell.covers(books, books.steps[spell.first].time) and goes_negative(books, spell)
@@ -127,7 +128,7 @@ pub fn find(books: Ledger, line: Queue, by_step: [Standing]) -> List<Flag> {
     prove spell.covers(books, books.steps[spell.first].time)
   }
 
-  found = stretches.map(spell => flag_negative(books, spell)) + lesser_flags(books, line, by_step)
+  found = stretches.map(spell => flag_negative(books, spell)) + lesser_flags(history)
   prove every i, spell in stretches {
     found[i].entry.time == books.steps[spell.first].time
       and found[i].problem is :negative_stock(_, until)
@@ -193,18 +194,17 @@ spec fn Finding.is_wait_of(self, books: Ledger, order: Order) -> Bool {
 }
 
 // These are in the order of their rows.
-fn lesser_flags(books: Ledger, line: Queue, by_step: [Standing]) -> List<Flag> {
-  proved require line.is_from(books) and standings.are_from(by_step, books, line)
+fn lesser_flags(history: History) -> List<Flag> {
   claim every flag in result { flag.problem is not :negative_stock(_, _) }
-  claim match_waits(result, books, line)
+  claim match_waits(result, history)
 
-  found = odd_collections(books, line)
-    + excess_cancellations(books)
-    + long_waits(books, line, by_step)
-    + repeats(books)
+  found = odd_collections(history.books, history.queue)
+    + excess_cancellations(history.books)
+    + long_waits(history)
+    + repeats(history.books)
   found
     .sorted_by(each => each.row)
-    .map(each => Flag { entry: books.entries[each.row], problem: each.problem })
+    .map(each => Flag { entry: history.books.entries[each.row], problem: each.problem })
 }
 
 fn excess_cancellations(books: Ledger) -> List<Finding> {
@@ -220,22 +220,22 @@ fn excess_cancellations(books: Ledger) -> List<Finding> {
   found
 }
 
-fn long_waits(books: Ledger, line: Queue, by_step: [Standing]) -> List<Finding> {
-  proved require line.is_from(books) and standings.are_from(by_step, books, line)
+fn long_waits(history: History) -> List<Finding> {
   claim every each in result {
-    any order in line.orders { each.is_wait_of(books, order) }
+    any order in history.queue.orders { each.is_wait_of(history.books, order) }
   }
 
-  claim every order in line.orders {
-    limit_for(books, order) is none or any each in result { each.is_wait_of(books, order) }
+  claim every order in history.queue.orders {
+    limit_for(history.books, order) is none
+      or any each in result { each.is_wait_of(history.books, order) }
   }
 
-  ice_there = blame.ice_there_by_order(books, line, by_step)
+  ice_there = blame.ice_there_by_order(history)
   var found = List<Finding>()
-  for place, order in line.orders {
-    last_minute = books.entries[books.entries.size - 1].time
+  for place, order in history.queue.orders {
+    last_minute = history.books.entries[history.books.entries.size - 1].time
     waited = (order.ended else last_minute) - order.time
-    proof blame.whole_wait(books, line, place, last_minute)
+    proof blame.whole_wait(history, place, last_minute)
     limit = limit_reached(waited, ice_there[place]) else continue
     found.push(Finding { row: order.row, problem: :long_wait(limit, order.ended) })
   }
@@ -271,7 +271,7 @@ fn repeats(books: Ledger) -> List<Finding> {
   by_file.map((_, rows) => Finding { row: rows[0], problem: :repeats(rows.size) })
 }
 
-fn odd_collections(books: Ledger, line: Queue) -> List<Finding> {
+fn odd_collections(books: Ledger, queue: Queue) -> List<Finding> {
   claim every each in result { each.problem is :unrequested(_) | :out_of_turn(_) }
 
   // By minute and crew, the blocks that the crew is credited with, less those that it collected.
@@ -279,7 +279,7 @@ fn odd_collections(books: Ledger, line: Queue) -> List<Finding> {
   var found = List<Finding>(), collected = 0
   for row, entry in books.entries {
     if entry.kind is not :collected or entry.blocks == 0 { continue }
-    credits = credits_for(line, entry, collected)
+    credits = credits_for(queue, entry, collected)
     collected += entry.blocks
     unrequested = entry.blocks - credits.sum(credit => credit.blocks)
 
@@ -312,10 +312,11 @@ fn crew_in(minute: Minute, crew: Str) -> (Minute, Text) { (minute, unicode.name_
 data Credit { crew: Str, blocks: Int }
 
 // `before` is how many blocks were collected ahead of this row's.
-fn credits_for(line: Queue, entry: Entry, before: Int) -> List<Credit> {
+fn credits_for(queue: Queue, entry: Entry, before: Int) -> List<Credit> {
   after = before + entry.blocks
-  served =
-    line.orders[line.filled_by(before)..line.orders.partition_point(order => order.ahead < after)]
+  served = queue.orders[
+    queue.filled_by(before)..queue.orders.partition_point(order => order.ahead < after)
+  ]
   served
     .map(order => Credit {
       crew: order.crew,

@@ -7,11 +7,7 @@ import ./screens { Screen, down }
 import ./season { Season }
 import ./words
 
-fn flags_of(entries: [Entry]) -> List<Flag> {
-  books = Ledger.new(copy entries)
-  line = Queue.new(books)
-  find(books, line, standings.find(books, line))
-}
+fn flags_of(entries: [Entry]) -> List<Flag> { find(History.new(copy entries)) }
 
 test "a negative stock is flagged at the row that overdrew it" {
   entries = [made(0, 5), discarded(1, 6), discarded(1, 2), made(1, 1), discarded(2, 1), made(3, 3)]
@@ -34,10 +30,10 @@ test "blocks that a crew had no order for can't be canceled, and are flagged" {
 }
 
 test "a crew that collects out of turn is flagged, and a missing name or a capital isn't" {
-  line = [made(0, 20), requested(1, 5, "Ama"), requested(2, 5, "Kofi")]
-  expect flags_of(line + [collected(3, 5, "Kofi")]).map(flag => flag.problem)
+  queue = [made(0, 20), requested(1, 5, "Ama"), requested(2, 5, "Kofi")]
+  expect flags_of(queue + [collected(3, 5, "Kofi")]).map(flag => flag.problem)
     == [:out_of_turn("Ama")]
-  expect flags_of(line + [collected(3, 5, "AMA"), collected(4, 5)]).is_empty()
+  expect flags_of(queue + [collected(3, 5, "AMA"), collected(4, 5)]).is_empty()
 }
 
 test "crews that are served in full in one minute may be written in any order" (
@@ -50,11 +46,11 @@ test "crews that are served in full in one minute may be written in any order" (
 }
 
 test "a crew's rows of one minute are added up, and other minutes don't count" {
-  line = [made(0, 30), requested(1, 5, "Ama"), requested(2, 5, "Kofi"), requested(2, 5, "Yaw")]
+  queue = [made(0, 30), requested(1, 5, "Ama"), requested(2, 5, "Kofi"), requested(2, 5, "Yaw")]
   jumped = [Flag { entry: collected(3, 5, "Kofi"), problem: :out_of_turn("Ama") }]
-  expect flags_of(line + [collected(3, 5, "Kofi"), collected(3, 5, "KOFI")]) == jumped
-  expect flags_of(line + [collected(3, 5, "Kofi"), collected(4, 5)]) == jumped
-  expect flags_of(line + [collected(3, 5, "Kofi"), collected(3, 5)]).is_empty()
+  expect flags_of(queue + [collected(3, 5, "Kofi"), collected(3, 5, "KOFI")]) == jumped
+  expect flags_of(queue + [collected(3, 5, "Kofi"), collected(4, 5)]) == jumped
+  expect flags_of(queue + [collected(3, 5, "Kofi"), collected(3, 5)]).is_empty()
 }
 
 // The flags of these files, named in this order, as each one's file, line and problem.

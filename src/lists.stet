@@ -16,7 +16,7 @@ pub table Listing | title: Str {
 pub fn Listing.size(self, season: Season) -> Size {
   match self {
     :shortages => season.shortages.size
-    :orders => season.line.orders.size
+    :orders => season.history.queue.orders.size
     :flags => season.flags.size
     :days => days.count(season)
   }
@@ -25,7 +25,7 @@ pub fn Listing.size(self, season: Season) -> Size {
 pub fn Listing.time_of(self, season: Season, row: Size) -> Minute {
   match self {
     :shortages => season.shortages[row].start
-    :orders => season.line.orders[row].time
+    :orders => season.history.queue.orders[row].time
     :flags => season.flags[row].entry.time
     :days => days.start(season, row)
   }
@@ -35,8 +35,8 @@ pub fn Listing.time_of(self, season: Season, row: Size) -> Minute {
 pub fn Listing.row_near(self, season: Season, cursor: Minute) -> Size {
   row = match self {
     :shortages => season.shortages.partition_point(each => each.start <= cursor) - 1
-    :orders => season.line.waiting_at(season.books, cursor, most: 1).first()
-      else (season.line.placed_by(cursor) - 1)
+    :orders => season.history.queue.waiting_at(season.history.books, cursor, most: 1).first()
+      else (season.history.queue.placed_by(cursor) - 1)
     :flags => 0
     :days => (cursor - days.start(season, 0)) / clock.day
   }
@@ -111,7 +111,7 @@ fn Listing.cells(self, season: Season, row: Size) -> List<Text> {
       ]
     }
     :orders => {
-      order = season.line.orders[row]
+      order = season.history.queue.orders[row]
       [readout.crew_name(order)] + readout.order_cells(season, row, season.last_minute())
     }
     :flags => {

@@ -1,8 +1,9 @@
 // Tells the sales that were lost for want of ice from the crews that just changed their minds.
 import ./backlog { Backlog }
 import ./cancellations { Cut, later_cuts_before }
+import ./history { History }
 import ./ledger { Ledger, in_stock, logged }
-import ./queue { Order, Queue }
+import ./queue { Order }
 import ./standings
 
 // Whether the order would be short of ice at the end of a minute in which it cancels some blocks,
@@ -13,28 +14,28 @@ pub spec fn would_be_short(books: Ledger, order: Order, minute: Int) -> Bool {
   in_stock(books.entries, minute) < to_collect + to_cancel
 }
 
-pub spec fn is_lost(books: Ledger, line: Queue, cut: Cut) -> Bool {
-  any order in line.orders {
-    order.row == cut.request and would_be_short(books, order, cut.time)
+pub spec fn is_lost(history: History, cut: Cut) -> Bool {
+  any order in history.queue.orders {
+    order.row == cut.request and would_be_short(history.books, order, cut.time)
   }
 }
 
 // For each of the ledger's cuts, whether it's a lost sale.
-pub spec fn are_from(found: [Bool], books: Ledger, line: Queue) -> Bool {
-  found.size == books.cuts.size
-    and every i, cut in books.cuts { found[i] == is_lost(books, line, cut) }
+pub spec fn are_from(found: [Bool], history: History) -> Bool {
+  found.size == history.books.cuts.size
+    and every i, cut in history.books.cuts { found[i] == is_lost(history, cut) }
 }
 
-pub fn find(books: Ledger, line: Queue) -> List<Bool> {
-  proved require line.is_from(books)
-  claim are_from(result, books, line)
+pub fn find(history: History) -> List<Bool> {
+  claim are_from(result, history)
 
+  History { books, queue, .. } = history
   var found = List<Bool>(), backlog = Backlog.new(books)
   for at, cut in books.cuts {
     invariant at == books.cuts.size or backlog.is_by(books, books.cuts[at].time - 1)
 
     backlog.pass(books, cut.time - 1)
-    order = line.orders[line.place_of(books, cut)]
+    order = queue.orders[queue.place_of(books, cut)]
     totals = books.at(cut.time)
     proof backlog.has_later_cuts(books, order, cut.time - 1, totals.collected)
     found.push(totals.stock() < backlog.needs_with_those_ahead(order, totals))
@@ -45,21 +46,23 @@ pub fn find(books: Ledger, line: Queue) -> List<Bool> {
 
 // A sale is never called lost if the store could have met all that was owed, and always is if the
 // store hadn't even the canceled blocks.
-pub proof fn losses_are_fair(books: Ledger, line: Queue, cut: Cut) {
-  require line.is_from(books) and books.cuts.has(cut)
+pub proof fn losses_are_fair(history: History, cut: Cut) {
+  require history.books.cuts.has(cut)
 
+  spec books = history.books
   spec stock = in_stock(books.entries, cut.time)
   spec canceled_now = books.cuts.sum(each => if each.time == cut.time { each.blocks } else { 0 })
   claim if stock >= ledger.owed(books.entries, books.cuts, cut.time) + canceled_now {
-    not is_lost(books, line, cut)
+    not is_lost(history, cut)
   }
 
-  claim if stock < cut.blocks { is_lost(books, line, cut) }
+  claim if stock < cut.blocks { is_lost(history, cut) }
 
-  spec place = line.place_of(books, cut)
-  spec order = line.orders[place]
+  spec queue = history.queue
+  spec place = queue.place_of(books, cut)
+  spec order = queue.orders[place]
   prove order.is_from(books) and order.time <= cut.time
-  standings.needs_rise_to_what_is_owed(books, line, line.placed_by(cut.time), cut.time)
+  standings.needs_rise_to_what_is_owed(books, queue, queue.placed_by(cut.time), cut.time)
   prove cut.blocks
     <= later_cuts_before(books.cuts, order.row + 1, cut.time - 1)
     <= later_cuts_before(books.cuts, order.row + 1, cut.time) + canceled_now

@@ -105,7 +105,7 @@ fn collected_at(books: Ledger, blocks: Int) -> Minute? {
   books.steps.get(count)?.time
 }
 
-spec fn is_in_line(orders: [Order]) -> Bool {
+spec fn is_in_order(orders: [Order]) -> Bool {
   every j in 0..orders.size {
     every i in 0..j {
       orders[i].row < orders[j].row
@@ -115,7 +115,7 @@ spec fn is_in_line(orders: [Order]) -> Bool {
   }
 }
 
-// The end of the wait of the order at this place in the line.
+// The end of the wait of the order at this place in the queue.
 pub data Ending { time: Minute, place: Size }
 
 // Each wait that has ended is there once, in time order.
@@ -157,7 +157,7 @@ pub type Queue {
   pub readonly endings: List<Ending>,
   cleared: List<Minute>,
 }
-  claim is_in_line(@orders) and are_endings(@endings, @orders) and are_cleared(@cleared, @orders)
+  claim is_in_order(@orders) and are_endings(@endings, @orders) and are_cleared(@cleared, @orders)
 
 spec fn kept_in(orders: [Order]) -> Int { orders.sum(order => Int(order.kept)) }
 
@@ -204,7 +204,7 @@ pub fn Queue.new(books: Ledger) -> Queue {
 
     if entry.kind is not :requested or entry.blocks == 0 { continue }
 
-    // The line also moves on when blocks are collected with no request.
+    // The queue also moves on when blocks are collected with no request.
     ahead = kept_so_far + books.at(entry.time - 1).unrequested
     order = order_for(books, index, ahead, last_cuts)
     kept_so_far += order.kept
@@ -282,7 +282,7 @@ fn clearing_times(orders: [Order]) -> List<Minute> {
   times
 }
 
-// Waits that end in the same minute stay in the order of the line.
+// Waits that end in the same minute stay in the order of the queue.
 fn endings_of(orders: [Order]) -> List<Ending> {
   claim are_endings(result, orders)
 
@@ -321,8 +321,8 @@ pub proof fn nothing_comes_early(queue: Queue, books: Ledger, index: Size, minut
   requests_are_placed(queue, books, time - 1, count)
 }
 
-// The line has no gaps: what the crews in it still need adds up to what the rows say is owed.
-pub proof fn line_needs_what_is_owed(queue: Queue, books: Ledger, minute: Int) {
+// The queue has no gaps: what the crews in it still need adds up to what the rows say is owed.
+pub proof fn queue_needs_what_is_owed(queue: Queue, books: Ledger, minute: Int) {
   require queue.is_from(books)
   claim owed(books.entries, books.cuts, minute) == queue.orders.sum(order => {
     if order.time <= minute { order.still_needs(books, minute) } else { 0 }

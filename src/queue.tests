@@ -3,7 +3,7 @@ import ./helpers {
 }
 import ./model
 
-fn line_at(books: Ledger, minute: Minute) -> List<Text> {
+fn queue_at(books: Ledger, minute: Minute) -> List<Text> {
   queue = Queue.new(books)
   queue.waiting_at(books, minute, queue.orders.size)
     .map(place => queue.orders[place])
@@ -21,9 +21,9 @@ test "a partly filled order keeps its place" {
     collected(6, 1),
   ])
 
-  expect line_at(books, 3) == ["Ama 6/10", "Kofi 0/2"]
-  expect line_at(books, 5) == ["Kofi 1/2"]
-  expect line_at(books, 6).is_empty()
+  expect queue_at(books, 3) == ["Ama 6/10", "Kofi 0/2"]
+  expect queue_at(books, 5) == ["Kofi 1/2"]
+  expect queue_at(books, 6).is_empty()
   queue = Queue.new(books)
   expect queue.orders.map(order => order.ended) == [5, 6]
 }
@@ -36,19 +36,19 @@ test "what's left of a partly canceled order keeps its place" {
     collected(4, 2),
     collected(5, 2),
   ])
-  expect line_at(books, 4) == ["Ama 2/10", "Kofi 0/5"]
-  expect line_at(books, 5) == ["Kofi 1/5"]
+  expect queue_at(books, 4) == ["Ama 2/10", "Kofi 0/5"]
+  expect queue_at(books, 5) == ["Kofi 1/5"]
 }
 
 test "blocks that are canceled later aren't credited, even if nobody else is waiting" {
   books = Ledger.new([requested(1, 10, "Ama"), collected(2, 4), canceled(3, 10, "Ama")])
-  expect line_at(books, 2) == ["Ama 0/10"] and line_at(books, 3).is_empty()
+  expect queue_at(books, 2) == ["Ama 0/10"] and queue_at(books, 3).is_empty()
   expect books.at(2).unrequested == 4 and books.at(2).owed() == 10
 }
 
-test "requests of the same minute line up as they were written" {
+test "requests of the same minute queue up as they were written" {
   books = Ledger.new([requested(5, 1, "Yaw"), requested(5, 9, "Ama"), requested(4, 2, "Kofi")])
-  expect line_at(books, 5) == ["Kofi 0/2", "Yaw 0/1", "Ama 0/9"]
+  expect queue_at(books, 5) == ["Kofi 0/2", "Yaw 0/1", "Ama 0/9"]
   expect Queue.new(books).orders[0].ended is none
 }
 
@@ -58,7 +58,7 @@ test "the oldest ice goes first, whether it's collected or discarded" {
   expect [-1, 0, 20, 30, 40].map(minute => oldest_ice(books, minute)) == [none, 0, 0, 10, none]
 }
 
-test "the line and the oldest ice match the model's" (rows: List<Row>) {
+test "the queue and the oldest ice match the model's" (rows: List<Row>) {
   books = ledger_of(rows)
   queue = Queue.new(books)
   var house = model.House.new(entries_of(rows))

@@ -40,7 +40,7 @@ pub fn show(
   order_rows = max(rows - lines, 0)
   ui.column(height: :at_most(most_rows), () => {
     ui.styled_text(headline(season, cursor))
-    ui.text(balance(season.books.at(cursor)), style: styles.faint)
+    ui.text(balance(season.history.books.at(cursor)), style: styles.faint)
     if flag is some(index) { ui.text(flag_text(season.flags[index]), style: styles.flag) }
     if shortage is some(index) { explain_shortage(season, index) }
 
@@ -50,7 +50,7 @@ pub fn show(
 }
 
 fn headline(season: Season, cursor: Minute) -> List<Run> {
-  stock = season.books.at(cursor).stock()
+  stock = season.history.books.at(cursor).stock()
   gap = Run { text: "  " }
   var runs: List<Run> = [Run { text: moment_text(cursor), style: styles.strong }, gap]
   if stock < 0 {
@@ -59,14 +59,14 @@ fn headline(season: Season, cursor: Minute) -> List<Run> {
     runs.push(Run { text: "Stock {stock.with_commas()}", style: styles.ice })
   }
 
-  if queue.oldest_ice(season.books, cursor) is some(made_at) {
+  if queue.oldest_ice(season.history.books, cursor) is some(made_at) {
     runs += [gap, Run { text: "Oldest ice {length_text(cursor - made_at)}", style: styles.ice }]
   }
 
-  first = season.line.waiting_at(season.books, cursor, most: 1).first()
+  first = season.history.queue.waiting_at(season.history.books, cursor, most: 1).first()
     else return runs + [gap, Run { text: "Nobody waiting" }]
-  count = season.line.waiting_count(season.books, cursor)
-  text = "{count} waiting, up to {length_text(cursor - season.line.orders[first].time)}"
+  count = season.history.queue.waiting_count(season.history.books, cursor)
+  text = "{count} waiting, up to {length_text(cursor - season.history.queue.orders[first].time)}"
   runs + [gap, Run { text, style: styles.waiting }]
 }
 
@@ -118,19 +118,20 @@ fn explain_shortage(season: Season, index: Size) {
   )
 }
 
-// The places of up to `most` waiting crews, from the front of the line. If that would leave out the
-// first that's short of ice, it replaces the last.
+// The places of up to `most` waiting crews, from the front of the queue. If that would leave out
+// the first that's short of ice, it replaces the last.
 fn crews_to_list(season: Season, cursor: Minute, most: Size) -> List<Size> {
-  spec front = queue.waiting_before(season.line, season.books, cursor, season.line.orders.size)
-    .first_items(most)
-  spec first_short = season.line.orders.find_where(
-    order => order.time <= cursor and blame.was_short(season.books, order, cursor)
+  spec front = queue.waiting_before(
+    season.history.queue, season.history.books, cursor, season.history.queue.orders.size,
+  ).first_items(most)
+  spec first_short = season.history.queue.orders.find_where(
+    order => order.time <= cursor and blame.was_short(season.history.books, order, cursor)
   )
   claim if first_short is some(place) and most > 0 { result.has(place) }
   claim result.size == front.size and every i in 0..front.size - 1 { result[i] == front[i] }
 
-  var places = season.line.waiting_at(season.books, cursor, most)
-  short = blame.first_short(season.books, season.line, season.standings, cursor) else return places
+  var places = season.history.queue.waiting_at(season.history.books, cursor, most)
+  short = blame.first_short(season.history, cursor) else return places
   if most > 0 and not places.has(short) { places[places.size - 1] = short }
   places
 }
@@ -139,7 +140,9 @@ fn crews_to_list(season: Season, cursor: Minute, most: Size) -> List<Size> {
 fn nearby_orders(season: Season, cursor: Minute, rows: Size) {
   if rows < 2 { return }
   waiting = crews_to_list(season, cursor, most: rows - 1)
-  ended = season.line.endings[..season.line.ended_by(cursor)].last_items(rows - 1 - waiting.size)
+  ended = season.history.queue.endings[..season.history.queue.ended_by(cursor)].last_items(
+    rows - 1 - waiting.size
+  )
 
   places = ended.map(ending => ending.place) + waiting
   cells = places.map(place => order_cells(season, place, cursor))
@@ -152,10 +155,10 @@ fn nearby_orders(season: Season, cursor: Minute, rows: Size) {
   room = max(crew_width + columns.sum(column => column.1) - widths.sum(), 0)
   order_row("Crew", room, columns.map(column => "{column.0}"), widths, styles.faint)
   for index, place in places {
-    order = season.line.orders[place]
+    order = season.history.queue.orders[place]
     style = if order.has_ended(cursor) {
       styles.faint
-    } else if blame.is_short(season.books, season.line, season.standings, place, cursor) {
+    } else if blame.is_short(season.history, place, cursor) {
       styles.short
     } else {
       styles.waiting
@@ -178,14 +181,17 @@ pub fn crew_name(order: Order) -> Text {
   if order.crew.is_empty() { "(no name)" } else { order.crew }
 }
 
-// The order at this place in the line, as it stood at this minute.
+// The order at this place in the queue, as it stood at this minute.
 pub fn order_cells(season: Season, place: Size, minute: Minute) -> List<Text> {
-  order = season.line.orders[place]
-  wait = blame.wait_at(season.books, season.line, season.standings, place, minute)
+  order = season.history.queue.orders[place]
+  wait = blame.wait_at(season.history, place, minute)
   var cells: List<Text> = [
     moment_text(order.time),
-    "{order.received_by(season.books, minute)}/{order.blocks}",
+    "{order.received_by(season.history.books, minute)}/{order.blocks}",
   ]
-  if season.has_cancellations { cells.push("{order.canceled_by(season.books, minute)}") }
+  if season.has_cancellations {
+    cells.push("{order.canceled_by(season.history.books, minute)}")
+  }
+
   cells + [wait.minutes(), wait.short, wait.ice_there].map(minutes => length_text(minutes))
 }

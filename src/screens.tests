@@ -45,7 +45,11 @@ pub fn Screen.lines(self) -> List<Text> { @text().lines().map(line => "{line}") 
 
 // The rows that this key lists, once the screen is made tall enough for three to each of the logs'.
 pub fn Screen.listed(self, key: Str) -> List<Text> {
-  var tall = Screen { ..self, size: (@size.0, max(@size.1, 3 * @season.books.entries.size + 9)) }
+  var tall = Screen {
+    ..self,
+    size: (@size.0, max(@size.1, 3 * @season.history.books.entries.size + 9)),
+  }
+
   lines = tall.press(key).lines().map(line => "{line}")
   if tall.app.page is :chart { [] } else { lines[2..lines.size - 1].filter(line => line != "") }
 }

@@ -1,20 +1,18 @@
 // All that's worked out from the logs. It never changes once they're loaded.
 import ./clock { Minute }
 import ./flags { Flag }
+import ./history { History }
 import ./ledger { Ledger, in_stock }
 import ./log { Entry }
 import ./losses
-import ./queue { Queue }
+import ./queue { Queue, ended_were_placed }
 import ./shortages { Shortage }
-import ./standings { Standing }
 
 // The last day that the manager has checked, and how many flags that leaves out.
 pub data Checked { day: Minute, count: Size }
 
 pub type Season {
-  pub readonly books: Ledger,
-  pub readonly line: Queue,
-  pub readonly standings: List<Standing>,
+  pub readonly history: History,
   pub readonly shortages: List<Shortage>,
   // The flags to show, without those that the manager has checked.
   pub readonly flags: List<Flag>,
@@ -25,36 +23,30 @@ pub type Season {
   // Whether any row is a canceled one, even if it cancels nothing.
   pub readonly has_cancellations: Bool,
 }
-  claim @line.is_from(@books)
-  claim standings.are_from(@standings, @books, @line)
-  claim shortages.are_from(@shortages, @books, @line)
-  claim flags.are_from(@flags, @books)
-  claim losses.are_from(@is_lost, @books, @line)
+  claim shortages.are_from(@shortages, @history)
+  claim flags.are_from(@flags, @history.books)
+  claim losses.are_from(@is_lost, @history)
 
 pub fn Season.new(take entries: List<Entry>, checked_day: Minute? = none) -> Season {
   require not entries.is_empty()
-  claim is_permutation(result.books.entries, old entries)
-  claim keeps_ties(result.books.entries, old entries, (a, b) => a.time < b.time)
+  claim is_permutation(result.history.books.entries, old entries)
+  claim keeps_ties(result.history.books.entries, old entries, (a, b) => a.time < b.time)
 
-  books = Ledger.new(entries)
-  line = Queue.new(books)
-  by_step = standings.find(books, line)
-  var shown = flags.find(books, line, by_step)
+  history = History.new(entries)
+  var shown = flags.find(history)
   var checked: Checked? = none
   if checked_day is some(day) {
-    proof flags.negative_stocks_stay(shown, books, day)
+    proof flags.negative_stocks_stay(shown, history.books, day)
     checked = leave_out_checked(edit shown, day)
   }
 
   Season {
-    shortages: shortages.find(books, line, by_step),
+    shortages: shortages.find(history),
     flags: shown,
     checked,
-    is_lost: losses.find(books, line),
-    has_cancellations: books.entries.any(entry => entry.kind is :canceled),
-    books,
-    line,
-    standings: by_step,
+    is_lost: losses.find(history),
+    has_cancellations: history.books.entries.any(entry => entry.kind is :canceled),
+    history,
   }
 }
 
@@ -75,9 +67,7 @@ pub proof fn checking_only_drops_flags(entries: List<Entry>, day: Minute) {
   claim if Season.new(entries) returns whole and Season.new(entries, day) returns shown {
     shown.flags == whole.flags.filter(flag => not flag.is_checked(day))
       and shown.flags.size + (shown.checked?.count else 0) == whole.flags.size
-      and shown.books == whole.books
-      and shown.line == whole.line
-      and shown.standings == whole.standings
+      and shown.history == whole.history
       and shown.shortages == whole.shortages
       and shown.is_lost == whole.is_lost
   }
@@ -93,7 +83,7 @@ pub proof fn later_flags_stay(entries: List<Entry>, day: Minute) {
   }
 
   if Season.new(entries) returns whole {
-    flags.later_flags_are_unchecked(whole.flags, whole.books, whole.line, day)
+    flags.later_flags_are_unchecked(whole.flags, whole.history, day)
   }
 }
 
@@ -101,31 +91,33 @@ pub proof fn later_flags_stay(entries: List<Entry>, day: Minute) {
 pub proof fn unfinished_waits_stay(entries: List<Entry>, day: Minute, minute: Minute) {
   require not entries.is_empty() and minute == day + 23 * 60 + 59
   claim if Season.new(entries, day) returns shown {
-    every order in shown.line.orders {
-      if flags.limit_for(shown.books, order) is not none
-          and order.still_needs(shown.books, minute) > 0 {
-        any flag in shown.flags { flag.is_wait_of(shown.books, order) }
+    every order in shown.history.queue.orders {
+      if flags.limit_for(shown.history.books, order) is not none
+          and order.still_needs(shown.history.books, minute) > 0 {
+        any flag in shown.flags { flag.is_wait_of(shown.history.books, order) }
       }
     }
   }
 
-  if Season.new(entries) returns whole { queue.ended_were_placed(whole.line, whole.books, minute) }
+  if Season.new(entries) returns whole {
+    ended_were_placed(whole.history.queue, whole.history.books, minute)
+  }
 }
 
 pub fn Season.first_minute(self) -> Minute {
-  claim result == @books.entries.first()?.time
+  claim result == @history.books.entries.first()?.time
 
-  @books.steps[0].time
+  @history.books.steps[0].time
 }
 
 pub fn Season.last_minute(self) -> Minute {
-  claim result == @books.entries.last()?.time
+  claim result == @history.books.entries.last()?.time
 
-  @books.steps[@books.steps.size - 1].time
+  @history.books.steps[@history.books.steps.size - 1].time
 }
 
 pub fn Season.has_negative_stock(self) -> Bool {
-  claim result == any minute: Minute { in_stock(@books.entries, minute) < 0 }
+  claim result == any minute: Minute { in_stock(@history.books.entries, minute) < 0 }
 
   @flags.first()?.problem is some(:negative_stock(_, _))
 }

@@ -3,11 +3,11 @@ part proofs/shortages
 
 import ./blame { short_count }
 import ./clock { Minute, hour }
+import ./history { History }
 import ./ledger { Ledger, Step, in_stock, logged }
 import ./log { Entry }
 import ./queue { Queue }
 import ./spells { Spell, Trouble, is_during }
-import ./standings { Standing }
 
 // Every batch lifts the stock a little, and every night lifts it more. A lift doesn't end a fall if
 // the stock was higher still within this time, which reaches back to the previous day's top. Only
@@ -33,22 +33,23 @@ pub data Shortage {
 spec fn Shortage.covers(self, minute: Int) -> Bool { is_during(minute, @start, @finish) }
 
 // The crews that are short in each minute from `from` up to `to`, added up.
-spec fn minutes_lost(books: Ledger, line: Queue, from: Int, to: Int) -> Int {
+spec fn minutes_lost(history: History, from: Int, to: Int) -> Int {
   decreases max(to - from, 0)
 
   if to <= from { return 0 }
-  minutes_lost(books, line, from, to - 1) + short_count(books, line.orders, to - 1)
+  minutes_lost(history, from, to - 1) + short_count(history.books, history.queue.orders, to - 1)
 }
 
 // Whether the shortage's figures are the ones that the rows give.
-spec fn Shortage.is_measured(self, books: Ledger, line: Queue) -> Bool {
+spec fn Shortage.is_measured(self, history: History) -> Bool {
   opaque
 
-  Trouble.shortage.is_worst(@most_lacking, books, @start, @finish)
+  Trouble.shortage.is_worst(@most_lacking, history.books, @start, @finish)
     and @crew_minutes
-      == minutes_lost(books, line, @start, @finish else books.entries.last()?.time else @start)
-    and @is_doubtful
-      == any minute: Minute { @covers(minute) and in_stock(books.entries, minute) < 0 }
+      == minutes_lost(history, @start, @finish else history.books.entries.last()?.time else @start)
+    and @is_doubtful == any minute: Minute {
+      @covers(minute) and in_stock(history.books.entries, minute) < 0
+    }
 }
 
 // The stock is lower in every minute of the fall than just before it, and its blocks are the rows'.
@@ -72,12 +73,13 @@ spec fn Shortage.is_traced(self, books: Ledger) -> Bool {
   0 <= top < at and fall.began == books.steps[top + 1].time and fall.leads_to(books.entries, @start)
 }
 
-pub spec fn are_from(found: [Shortage], books: Ledger, line: Queue) -> Bool {
+pub spec fn are_from(found: [Shortage], history: History) -> Bool {
   opaque
 
   // A shortage lasts exactly while some waiting order is short of ice.
   lasts_while_short = every minute: Minute {
-    (short_count(books, line.orders, minute) > 0) == any each in found { each.covers(minute) }
+    (short_count(history.books, history.queue.orders, minute) > 0)
+      == any each in found { each.covers(minute) }
   }
 
   // They're in order, with a minute or more between them, and none is empty.
@@ -88,57 +90,56 @@ pub spec fn are_from(found: [Shortage], books: Ledger, line: Queue) -> Bool {
 
   lasts_while_short
     and are_whole
-    and every each in found { each.is_measured(books, line) and each.is_traced(books) }
+    and every each in found { each.is_measured(history) and each.is_traced(history.books) }
 }
 
-pub fn find(books: Ledger, line: Queue, by_step: [Standing]) -> List<Shortage> {
-  proved require line.is_from(books) and standings.are_from(by_step, books, line)
-  claim are_from(result, books, line)
+pub fn find(history: History) -> List<Shortage> {
+  claim are_from(result, history)
 
+  History { books, queue, .. } = history
   tops = fall_tops(books)
   stretches = spells.find(books, :shortage)
-  found = stretches.map(spell => measure(books, line, by_step, spell, tops[spell.first]))
+  found = stretches.map(spell => measure(history, spell, tops[spell.first]))
 
   prove every minute: Minute {
-    (short_count(books, line.orders, minute) > 0) == any each in found { each.covers(minute) }
+    (short_count(books, queue.orders, minute) > 0) == any each in found { each.covers(minute) }
   } by {
-    blame.short_when_owed(line, books, minute)
+    blame.short_when_owed(queue, books, minute)
   }
 
   found
 }
 
 // `top` is the step at the top of the fall that leads to the spell.
-fn measure(books: Ledger, line: Queue, by_step: [Standing], spell: Spell, top: Size) -> Shortage {
-  proved require standings.are_from(by_step, books, line)
-  proved require line.is_from(books) and spell.is_in(books)
-  proved require top == top_of(books, spell.first)
-  claim result.start == books.steps[spell.first].time
-  claim result.finish == books.steps.get(spell.end)?.time
-  claim result.is_measured(books, line) and result.is_traced(books)
+fn measure(history: History, spell: Spell, top: Size) -> Shortage {
+  proved require spell.is_in(history.books)
+  proved require top == top_of(history.books, spell.first)
+  claim result.start == history.books.steps[spell.first].time
+  claim result.finish == history.books.steps.get(spell.end)?.time
+  claim result.is_measured(history) and result.is_traced(history.books)
 
   Shortage {
-    start: spell.start(books),
-    finish: spell.finish(books),
-    most_lacking: spell.worst(books, :shortage),
-    crew_minutes: crew_minutes(books, line, by_step, spell),
-    fall: fall_between(books, top, spell.first),
-    is_doubtful: spell.worst(books, :negative_stock) > 0,
+    start: spell.start(history.books),
+    finish: spell.finish(history.books),
+    most_lacking: spell.worst(history.books, :shortage),
+    crew_minutes: crew_minutes(history, spell),
+    fall: fall_between(history.books, top, spell.first),
+    is_doubtful: spell.worst(history.books, :negative_stock) > 0,
   }
 }
 
-fn crew_minutes(books: Ledger, line: Queue, by_step: [Standing], spell: Spell) -> Int {
-  proved require standings.are_from(by_step, books, line)
-  proved require line.is_from(books) and spell.is_in(books)
-  spec start = books.steps[spell.first].time
-  claim result
-    == minutes_lost(books, line, start, books.steps[min(spell.end, books.steps.size - 1)].time)
+fn crew_minutes(history: History, spell: Spell) -> Int {
+  proved require spell.is_in(history.books)
+  spec start = history.books.steps[spell.first].time
+  spec end = history.books.steps[min(spell.end, history.books.steps.size - 1)].time
+  claim result == minutes_lost(history, start, end)
 
+  steps = history.books.steps
   var total = 0
-  for index in spell.first..min(spell.end, books.steps.size - 1) {
-    (from, to) = (books.steps[index].time, books.steps[index + 1].time)
-    proof steady_loss(books, line, start, from, to)
-    total += by_step[index].short * (to - from)
+  for index in spell.first..min(spell.end, steps.size - 1) {
+    (from, to) = (steps[index].time, steps[index + 1].time)
+    proof steady_loss(history, start, from, to)
+    total += history.standings[index].short * (to - from)
   }
 
   total

@@ -8,11 +8,7 @@ import ./model
 import ./screens { Screen }
 import ./season { Season }
 
-fn shortages_of(entries: [Entry]) -> List<Shortage> {
-  books = Ledger.new(copy entries)
-  line = Queue.new(books)
-  find(books, line, standings.find(books, line))
-}
+fn shortages_of(entries: [Entry]) -> List<Shortage> { find(History.new(copy entries)) }
 
 // When the fall began that leads to a huge order at this time.
 fn traced(entries: [Entry], order_time: Minute) -> Minute? {

@@ -60,7 +60,10 @@ fn chart_page(edit app: App, season: Season, rows: Size) {
   ui.styled_text(chart.legend(season, app.pair), wraps: false)
   ui.canvas((edit frame) => chart.draw(edit frame, season, app.window, app.pair, traced))
   if rows >= 20 {
-    ui.canvas(height: :fixed(3), (edit frame) => strips.draw(edit frame, season.books, app.window))
+    ui.canvas(
+      height: :fixed(3),
+      (edit frame) => strips.draw(edit frame, season.history.books, app.window),
+    )
   }
 
   readout_rows = (rows / 3).clamp(4, 14)

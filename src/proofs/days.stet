@@ -11,31 +11,31 @@ proof fn first_days_add_up(figure: Figure, season: Season, days: Int) {
 }
 
 proof fn nobody_waits_early(season: Season, minute: Int) {
-  claim if every entry in season.books.entries { minute <= entry.time } {
+  claim if every entry in season.history.books.entries { minute <= entry.time } {
     all_short(season, minute) == 0 and all_ice_there(season, minute) == 0
   }
 
-  queue.orders_have_rows(season.line, season.books)
+  queue.orders_have_rows(season.history.queue, season.history.books)
 }
 
 proof fn nothing_before_the_logs(figure: Figure, season: Season, minute: Int) {
-  require season.books.entries.first() is some(first) and minute <= first.time
+  require season.history.books.entries.first() is some(first) and minute <= first.time
   claim figure.before(season, minute) == 0
 
   nobody_waits_early(season, minute)
 }
 
 proof fn nothing_after_the_logs(figure: Figure, season: Season, minute: Int) {
-  require season.books.entries.last() is some(last) and last.time < minute
+  require season.history.books.entries.last() is some(last) and last.time < minute
 
-  spec end = season.books.entries[season.books.entries.size - 1].time + 1
+  spec end = season.history.books.entries[season.history.books.entries.size - 1].time + 1
   claim figure.before(season, minute) == figure.before(season, end)
 
-  prove every cut in season.books.cuts { cut.time < end }
+  prove every cut in season.history.books.cuts { cut.time < end }
 }
 
 spec fn all_lost(season: Season, cuts: [Cut]) -> Int {
-  cuts.sum(cut => if losses.is_lost(season.books, season.line, cut) { cut.blocks } else { 0 })
+  cuts.sum(cut => if losses.is_lost(season.history, cut) { cut.blocks } else { 0 })
 }
 
 proof fn lost_is_prefix(season: Season, cuts: [Cut], count: Int, before: Int) {
@@ -55,19 +55,22 @@ spec fn is_wait_between(wait: Wait, season: Season, from: Int, to: Int) -> Bool 
 
 // Between two steps, the same crews wait in every minute.
 proof fn steady_waits(season: Season, index: Int, from: Int, to: Int) {
-  require 0 <= index < season.books.steps.size - 1
-  require season.books.steps[index].time <= from <= to <= season.books.steps[index + 1].time
+  require 0 <= index < season.history.books.steps.size - 1
+  require season.history.books.steps[index].time
+    <= from
+    <= to
+    <= season.history.books.steps[index + 1].time
   claim all_short(season, to)
-    == all_short(season, from) + season.standings[index].short * (to - from)
+    == all_short(season, from) + season.history.standings[index].short * (to - from)
   claim all_ice_there(season, to)
-    == all_ice_there(season, from) + season.standings[index].ice_there * (to - from)
+    == all_ice_there(season, from) + season.history.standings[index].ice_there * (to - from)
   decreases to - from
 
   if from < to {
-    spec time = season.books.steps[index].time
+    spec time = season.history.books.steps[index].time
     steady_waits(season, index, from, to - 1)
-    blame.counts_stand_still(season.books, season.line, time, to - 1)
-    blame.one_more_minute(season.books, season.line.orders, to)
-    prove season.standings[index].is_at(season.books, season.line, time)
+    blame.counts_stand_still(season.history.books, season.history.queue, time, to - 1)
+    blame.one_more_minute(season.history.books, season.history.queue.orders, to)
+    prove season.history.standings[index].is_at(season.history.books, season.history.queue, time)
   }
 }

@@ -76,13 +76,13 @@ pub proof fn negative_stocks_stay(found: [Flag], books: Ledger, day: Minute) {
 }
 
 // No wait ends before its request.
-pub proof fn later_flags_are_unchecked(found: [Flag], books: Ledger, line: Queue, day: Minute) {
-  require line.is_from(books) and match_waits(found, books, line)
+pub proof fn later_flags_are_unchecked(found: [Flag], history: History, day: Minute) {
+  require match_waits(found, history)
   claim every flag in found {
     if flag.entry.time >= day + 24 * 60 { not flag.is_checked(day) }
   }
 
-  prove every order in line.orders { order.time <= (order.ended else order.time) } by {
-    queue.ended_were_placed(line, books, order.ended else order.time)
+  prove every order in history.queue.orders { order.time <= (order.ended else order.time) } by {
+    ended_were_placed(history.queue, history.books, order.ended else order.time)
   }
 }

@@ -1,4 +1,4 @@
-// Lemmas for the claims on the line.
+// Lemmas for the claims on the queue.
 part of queue
 
 proof fn unrequested_grows(books: Ledger, from: Int, to: Int) {

@@ -2,16 +2,17 @@
 part of shortages
 
 // The same crews are short in every minute between two rows.
-proof fn steady_loss(books: Ledger, line: Queue, start: Int, from: Int, to: Int) {
-  require line.is_from(books) and start <= from <= to
-  require every entry in books.entries { not (from < entry.time < to) }
-  claim minutes_lost(books, line, start, to)
-    == minutes_lost(books, line, start, from) + short_count(books, line.orders, from) * (to - from)
+proof fn steady_loss(history: History, start: Int, from: Int, to: Int) {
+  require start <= from <= to
+  require every entry in history.books.entries { not (from < entry.time < to) }
+  claim minutes_lost(history, start, to)
+    == minutes_lost(history, start, from)
+      + short_count(history.books, history.queue.orders, from) * (to - from)
   decreases to - from
 
   if from < to {
-    steady_loss(books, line, start, from, to - 1)
-    blame.counts_stand_still(books, line, from, to - 1)
+    steady_loss(history, start, from, to - 1)
+    blame.counts_stand_still(history.books, history.queue, from, to - 1)
   }
 }
 
