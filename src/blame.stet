@@ -21,10 +21,9 @@ pub fn is_short(history: History, place: Size, minute: Minute) -> Bool {
   require place < history.queue.orders.size and history.queue.orders[place].time <= minute
   claim result == was_short(history.books, history.queue.orders[place], minute)
 
-  proof ended_were_placed(history.queue, history.books, minute)
-  proof has_standing(history, place, history.books.steps_by(minute), minute)
-  not history.queue.orders[place].has_ended(minute)
-    and history.standings[history.books.steps_by(minute) - 1].covered <= place
+  step_count = history.books.steps_by(minute)
+  proof has_standing(history, place, step_count, minute)
+  history.standings[step_count - 1].leaves_short(history.queue, place, minute)
 }
 
 // The place of the first order that's short of ice at the end of a minute.
@@ -33,20 +32,21 @@ pub fn first_short(history: History, minute: Minute) -> Size? {
     order => order.time <= minute and was_short(history.books, order, minute)
   )
 
-  step_count = history.books.steps_by(minute)
-  prove every place, order in history.queue.orders {
+  History { books, queue, .. } = history
+  step_count = books.steps_by(minute)
+  prove every place, order in queue.orders {
     if order.time <= minute {
       step_count > 0
-        and was_short(history.books, order, minute)
-          == (not order.has_ended(minute) and history.standings[step_count - 1].covered <= place)
+        and was_short(books, order, minute)
+          == history.standings[step_count - 1].leaves_short(queue, place, minute)
     }
   } by {
     has_standing(history, place, step_count, minute)
   }
 
   standing = try history.standings.get(step_count - 1)
-  for place in standing.covered..history.queue.placed_by(minute) {
-    if not history.queue.orders[place].has_ended(minute) { return place }
+  for place in standing.covered..queue.placed_by(minute) {
+    if standing.leaves_short(queue, place, minute) { return place }
   }
 
   none
@@ -138,7 +138,7 @@ fn short_until(history: History, place: Size, until: Minute) -> Int {
 
     proof steady_stretch(books, order, step_count, from, to)
     proof has_standing(history, place, step_count, from)
-    if history.standings[step_count - 1].covered <= place { short += to - from }
+    if history.standings[step_count - 1].leaves_short(queue, place, from) { short += to - from }
     from = to
     if from < until { step_count += 1 }
   }

@@ -15,6 +15,12 @@ import ./sums { Sums }
 // that are waiting.
 pub data Standing { covered: Size, short: Int, ice_there: Int }
 
+// Whether the order at this place, which has been placed, is short of ice at the end of a minute in
+// which this standing holds.
+pub fn Standing.leaves_short(self, queue: Queue, place: Size, minute: Minute) -> Bool {
+  @covered <= place and not queue.orders[place].has_ended(minute)
+}
+
 pub spec fn Standing.is_at(self, books: Ledger, queue: Queue, minute: Int) -> Bool {
   opaque
 

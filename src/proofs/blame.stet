@@ -33,10 +33,8 @@ proof fn has_standing(history: History, place: Size, step_count: Int, minute: Mi
   }
 
   claim step_count > 0
-  claim if not history.queue.orders[place].has_ended(minute) {
-    was_short(history.books, history.queue.orders[place], minute)
-      == (history.standings[step_count - 1].covered <= place)
-  }
+  claim was_short(history.books, history.queue.orders[place], minute)
+    == history.standings[step_count - 1].leaves_short(history.queue, place, minute)
 
   spec time = history.books.steps[step_count - 1].time
   stands_still(history.books, history.queue.orders[place], time, minute)
