@@ -51,8 +51,8 @@ pub fn App.shortage_at_cursor(self, season: Season) -> Size? {
 // The flag that she chose, if it's in the cursor's minute, or else that minute's first.
 pub fn App.flag_at_cursor(self, season: Season) -> Size? {
   cursor = @window.cursor
-  if @chosen_flag is some(index) and season.flags[index].entry.time == cursor { return index }
-  season.flags.find_where(flag => flag.entry.time == cursor)
+  if @chosen_flag is some(index) and season.flags[index].time == cursor { return index }
+  season.flags.find_where(flag => flag.time == cursor)
 }
 
 pub fn App.go_to_shortage(edit self, season: Season, direction: Direction) {

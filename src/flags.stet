@@ -27,7 +27,14 @@ pub type Problem =
   | long_wait(limit: WaitLimit, ended: Minute?)
   | repeats(rows: Int)
 
-pub data Flag { entry: Entry, problem: Problem }
+// `row` is the position of the flagged row among the ledger's entries, and `time` is its minute.
+pub data Flag { row: Size, time: Minute, problem: Problem }
+
+pub fn Flag.new(books: Ledger, row: Size, take problem: Problem) -> Flag {
+  Flag { row, time: books.entries[row].time, problem }
+}
+
+pub fn Flag.entry(self, books: Ledger) -> read Entry { books.entries[@row] }
 
 // Whether the flag is left out, once the manager has been through the logs to the end of this day.
 pub fn Flag.is_checked(self, checked_day: Minute) -> Bool {
@@ -36,7 +43,7 @@ pub fn Flag.is_checked(self, checked_day: Minute) -> Bool {
       == if @problem is :long_wait(_, ended) {
         ended is some(time) and time < checked_day + 24 * 60
       } else {
-        @entry.time < checked_day + 24 * 60 and @problem is not :negative_stock(_, _) | :repeats(_)
+        @time < checked_day + 24 * 60 and @problem is not :negative_stock(_, _) | :repeats(_)
       }
   }
 
@@ -44,14 +51,14 @@ pub fn Flag.is_checked(self, checked_day: Minute) -> Bool {
     // A negative stock is never hidden, and a new file may overlap days that she has checked.
     :negative_stock(_, _) | :repeats(_) => return false
     :long_wait(_, ended) => ended else return false
-    :unrequested(_) | :no_order(_) | :out_of_turn(_) => @entry.time
+    :unrequested(_) | :no_order(_) | :out_of_turn(_) => @time
   }
 
   settled.floor_div(clock.day) <= checked_day.floor_div(clock.day)
 }
 
 pub spec fn Flag.is_negative_at(self, minute: Int) -> Bool {
-  @problem is :negative_stock(_, until) and is_during(minute, @entry.time, until)
+  @problem is :negative_stock(_, until) and is_during(minute, @time, until)
 }
 
 // Whether a negative stock's flag has its lowest figure, and names a row that took ice as it began.
@@ -59,10 +66,11 @@ spec fn Flag.is_measured(self, books: Ledger) -> Bool {
   opaque
 
   @problem is :negative_stock(lowest, until)
-    and Trouble.negative_stock.is_worst(-lowest, books, @entry.time, until)
-    and books.entries.has(@entry)
-    and @entry.kind is :collected | :discarded
-    and @entry.blocks > 0
+    and Trouble.negative_stock.is_worst(-lowest, books, @time, until)
+    and books.entries.get(@row) is some(entry)
+    and entry.time == @time
+    and entry.kind is :collected | :discarded
+    and entry.blocks > 0
 }
 
 // This says nothing of the lesser flags, except that they come last.
@@ -77,8 +85,8 @@ pub spec fn are_from(found: [Flag], books: Ledger) -> Bool {
   // Those flags come first and in order, with a minute or more between them, and none is empty.
   cover_negative_stock and every j, later in found {
     if later.problem is :negative_stock(_, _) {
-      later.is_measured(books) and later.is_negative_at(later.entry.time) and every i in 0..j {
-        found[i].problem is :negative_stock(_, some(until)) and until < later.entry.time
+      later.is_measured(books) and later.is_negative_at(later.time) and every i in 0..j {
+        found[i].problem is :negative_stock(_, some(until)) and until < later.time
       }
     }
   }
@@ -92,12 +100,12 @@ pub spec fn limit_for(books: Ledger, order: Order) -> WaitLimit? {
   if ice_there + blame.minutes_short(books, order, last.time) >= 16 * 60 { :in_all } else { none }
 }
 
-pub spec fn Problem.is_wait_of(self, books: Ledger, order: Order) -> Bool {
-  self is :long_wait(limit, ended) and limit_for(books, order) == limit and ended == order.ended
-}
-
 pub spec fn Flag.is_wait_of(self, books: Ledger, order: Order) -> Bool {
-  books.entries.get(order.row) == @entry and @problem.is_wait_of(books, order)
+  @row == order.row
+    and @time == order.time
+    and @problem is :long_wait(limit, ended)
+    and limit_for(books, order) == limit
+    and ended == order.ended
 }
 
 // Each order that reaches a limit has its flag, and no such flag is false.
@@ -130,7 +138,7 @@ pub fn find(history: History) -> List<Flag> {
 
   found = stretches.map(spell => flag_negative(books, spell)) + lesser_flags(history)
   prove every i, spell in stretches {
-    found[i].entry.time == books.steps[spell.first].time
+    found[i].time == books.steps[spell.first].time
       and found[i].problem is :negative_stock(_, until)
       and until == books.steps.get(spell.end)?.time
       and found[i].is_measured(books)
@@ -153,21 +161,19 @@ spec fn goes_negative(books: Ledger, spell: Spell) -> Bool {
 
 fn flag_negative(books: Ledger, spell: Spell) -> Flag {
   proved require goes_negative(books, spell)
-  claim result.entry.time == books.steps[spell.first].time
+  claim result.time == books.steps[spell.first].time
   claim result.problem is :negative_stock(_, until) and until == books.steps.get(spell.end)?.time
   claim result.is_measured(books)
 
-  Flag {
-    entry: overdrawing_row(books, spell),
-    problem: :negative_stock(-spell.worst(books, :negative_stock), spell.finish(books)),
-  }
+  lowest = -spell.worst(books, :negative_stock)
+  Flag.new(books, overdrawing_row(books, spell), :negative_stock(lowest, spell.finish(books)))
 }
 
 // The row that first takes a block that isn't there, counting all that was made in its minute.
-fn overdrawing_row(books: Ledger, spell: Spell) -> Entry {
+fn overdrawing_row(books: Ledger, spell: Spell) -> Size {
   proved require goes_negative(books, spell)
-  claim result.time == books.steps[spell.first].time and books.entries.has(result)
-  claim result.kind is :collected | :discarded and result.blocks > 0
+  claim result < books.entries.size and books.entries[result].time == books.steps[spell.first].time
+  claim books.entries[result].kind is :collected | :discarded and books.entries[result].blocks > 0
 
   step = books.steps[spell.first]
   var stock = step.totals.made - books.totals_after(spell.first).taken()
@@ -180,17 +186,10 @@ fn overdrawing_row(books: Ledger, spell: Spell) -> Entry {
 
     entry = books.entries[index]
     if entry.kind is :collected | :discarded { stock -= entry.blocks }
-    if stock < 0 { return entry }
+    if stock < 0 { return index }
   }
 
   panic("some row made the stock negative")
-}
-
-// A problem, and the position of its row in the ledger.
-data Finding { row: Size, problem: Problem }
-
-spec fn Finding.is_wait_of(self, books: Ledger, order: Order) -> Bool {
-  @row == order.row and @problem.is_wait_of(books, order)
 }
 
 // These are in the order of their rows.
@@ -202,42 +201,40 @@ fn lesser_flags(history: History) -> List<Flag> {
     + excess_cancellations(history.books)
     + long_waits(history)
     + repeats(history.books)
-  found
-    .sorted_by(each => each.row)
-    .map(each => Flag { entry: history.books.entries[each.row], problem: each.problem })
+  found.sorted_by(flag => flag.row)
 }
 
-fn excess_cancellations(books: Ledger) -> List<Finding> {
-  claim every each in result { each.problem is :no_order(_) }
+fn excess_cancellations(books: Ledger) -> List<Flag> {
+  claim every flag in result { flag.problem is :no_order(_) }
 
-  var found = List<Finding>()
+  var found = List<Flag>()
   for row, entry in books.entries {
     if entry.kind is not :canceled { continue }
     excess = entry.blocks - books.cut_by_row[row]
-    if excess > 0 { found.push(Finding { row, problem: :no_order(excess) }) }
+    if excess > 0 { found.push(Flag.new(books, row, :no_order(excess))) }
   }
 
   found
 }
 
-fn long_waits(history: History) -> List<Finding> {
-  claim every each in result {
-    any order in history.queue.orders { each.is_wait_of(history.books, order) }
+fn long_waits(history: History) -> List<Flag> {
+  claim every flag in result {
+    any order in history.queue.orders { flag.is_wait_of(history.books, order) }
   }
 
   claim every order in history.queue.orders {
     limit_for(history.books, order) is none
-      or any each in result { each.is_wait_of(history.books, order) }
+      or any flag in result { flag.is_wait_of(history.books, order) }
   }
 
   ice_there = blame.ice_there_by_order(history)
-  var found = List<Finding>()
+  var found = List<Flag>()
   for place, order in history.queue.orders {
     last_minute = history.books.entries[history.books.entries.size - 1].time
     waited = (order.ended else last_minute) - order.time
     proof blame.whole_wait(history, place, last_minute)
     limit = limit_reached(waited, ice_there[place]) else continue
-    found.push(Finding { row: order.row, problem: :long_wait(limit, order.ended) })
+    found.push(Flag.new(history.books, order.row, :long_wait(limit, order.ended)))
   }
 
   found
@@ -250,8 +247,8 @@ fn limit_reached(waited: Int, ice_there: Int) -> WaitLimit? {
 
 // Within a minute, the ledger has the rows in the order that their files were named. So of the rows
 // that are alike, the first is from the earliest file.
-fn repeats(books: Ledger) -> List<Finding> {
-  claim every each in result { each.problem is :repeats(_) }
+fn repeats(books: Ledger) -> List<Flag> {
+  claim every flag in result { flag.problem is :repeats(_) }
 
   var by_file = Map<Str, List<Size>>(), start = 0
   for rows in books.entries.chunks_by(entry => entry.time) {
@@ -268,15 +265,15 @@ fn repeats(books: Ledger) -> List<Finding> {
     start += rows.size
   }
 
-  by_file.map((_, rows) => Finding { row: rows[0], problem: :repeats(rows.size) })
+  by_file.map((_, rows) => Flag.new(books, rows[0], :repeats(rows.size)))
 }
 
-fn odd_collections(books: Ledger, queue: Queue) -> List<Finding> {
-  claim every each in result { each.problem is :unrequested(_) | :out_of_turn(_) }
+fn odd_collections(books: Ledger, queue: Queue) -> List<Flag> {
+  claim every flag in result { flag.problem is :unrequested(_) | :out_of_turn(_) }
 
   // By minute and crew, the blocks that the crew is credited with, less those that it collected.
   var net = Map<(Minute, Text), Int>()
-  var found = List<Finding>(), collected = 0
+  var found = List<Flag>(), collected = 0
   for row, entry in books.entries {
     if entry.kind is not :collected or entry.blocks == 0 { continue }
     credits = credits_for(queue, entry, collected)
@@ -290,19 +287,17 @@ fn odd_collections(books: Ledger, queue: Queue) -> List<Finding> {
       net.get_or_insert(crew_in(entry.time, credit.crew), 0) += credit.blocks
     }
 
-    if unrequested > 0 {
-      found.push(Finding { row, problem: :unrequested(unrequested) })
-    }
+    if unrequested > 0 { found.push(Flag.new(books, row, :unrequested(unrequested))) }
 
     if credits.first_where(credit => are_different_crews(credit.crew, entry.crew)) is some(other) {
-      found.push(Finding { row, problem: :out_of_turn(other.crew) })
+      found.push(Flag.new(books, row, :out_of_turn(other.crew)))
     }
   }
 
   // A minute's rows take effect together, so a crew that came out even wasn't out of turn.
-  found.filter(each => {
-    entry = books.entries[each.row]
-    each.problem is not :out_of_turn(_) or net[crew_in(entry.time, entry.crew)] < 0
+  found.filter(flag => {
+    entry = books.entries[flag.row]
+    flag.problem is not :out_of_turn(_) or net[crew_in(entry.time, entry.crew)] < 0
   })
 }
 

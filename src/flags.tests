@@ -1,18 +1,17 @@
 import ./helpers {
-  LongLog, LongTime, Name, Row, RowBlocks, canceled, collected, discarded, entries_of, last_minute,
-  ledger_of, long_entries, made, overlapping_entries, requested, season_of, short_morning,
+  LongLog, LongTime, Name, Row, RowBlocks, canceled, collected, discarded, entries_of, flags_of,
+  last_minute, ledger_of, long_entries, made, overlapping_entries, requested, season_of,
+  short_morning, with_rows,
 }
 import ./model
 import ./screens { Screen, down }
 import ./season { Season }
 import ./words
 
-fn flags_of(entries: [Entry]) -> List<Flag> { find(History.new(copy entries)) }
-
 test "a negative stock is flagged at the row that overdrew it" {
   entries = [made(0, 5), discarded(1, 6), discarded(1, 2), made(1, 1), discarded(2, 1), made(3, 3)]
-  expect flags_of(entries) == [Flag { entry: discarded(1, 2), problem: :negative_stock(-3, 3) }]
-  expect flags_of([discarded(0, 1)])[0].problem == :negative_stock(-1, none)
+  expect flags_of(entries) == [(discarded(1, 2), :negative_stock(-3, 3))]
+  expect flags_of([discarded(0, 1)])[0].1 == :negative_stock(-1, none)
 }
 
 test "ice may be taken in the minute that it's made, whichever row comes first" {
@@ -21,17 +20,17 @@ test "ice may be taken in the minute that it's made, whichever row comes first" 
 
 test "blocks that nobody requested are flagged" {
   expect flags_of([made(0, 20), requested(1, 5), collected(2, 8), requested(3, 3)])
-    == [Flag { entry: collected(2, 8), problem: :unrequested(3) }]
+    == [(collected(2, 8), :unrequested(3))]
 }
 
 test "blocks that a crew had no order for can't be canceled, and are flagged" {
   expect flags_of([requested(1, 5, "Ama"), canceled(2, 8, "Ama"), canceled(2, 0, "Kofi")])
-    == [Flag { entry: canceled(2, 8, "Ama"), problem: :no_order(3) }]
+    == [(canceled(2, 8, "Ama"), :no_order(3))]
 }
 
 test "a crew that collects out of turn is flagged, and a missing name or a capital isn't" {
   queue = [made(0, 20), requested(1, 5, "Ama"), requested(2, 5, "Kofi")]
-  expect flags_of(queue + [collected(3, 5, "Kofi")]).map(flag => flag.problem)
+  expect flags_of(queue + [collected(3, 5, "Kofi")]).map(((_, problem)) => problem)
     == [:out_of_turn("Ama")]
   expect flags_of(queue + [collected(3, 5, "AMA"), collected(4, 5)]).is_empty()
 }
@@ -47,7 +46,7 @@ test "crews that are served in full in one minute may be written in any order" (
 
 test "a crew's rows of one minute are added up, and other minutes don't count" {
   queue = [made(0, 30), requested(1, 5, "Ama"), requested(2, 5, "Kofi"), requested(2, 5, "Yaw")]
-  jumped = [Flag { entry: collected(3, 5, "Kofi"), problem: :out_of_turn("Ama") }]
+  jumped = [(collected(3, 5, "Kofi"), Problem.out_of_turn("Ama"))]
   expect flags_of(queue + [collected(3, 5, "Kofi"), collected(3, 5, "KOFI")]) == jumped
   expect flags_of(queue + [collected(3, 5, "Kofi"), collected(4, 5)]) == jumped
   expect flags_of(queue + [collected(3, 5, "Kofi"), collected(3, 5)]).is_empty()
@@ -62,7 +61,7 @@ fn flags_in_files(files: [List<Entry>]) -> List<(Text, Int, Problem)> {
     }
   }
 
-  flags_of(entries).map(flag => (flag.entry.file, Int(flag.entry.line), flag.problem))
+  flags_of(entries).map(((entry, problem)) => (entry.file, Int(entry.line), problem))
 }
 
 test "a file's repeats are flagged once, on the earliest, and the first written in a tie" {
@@ -96,21 +95,19 @@ test "a minute is under a flag exactly when the model is missing blocks" (rows: 
   var house = model.House.new(entries_of(rows))
   for minute in 0..=last_minute {
     house.run_minute(minute, entries_of(rows).filter(row => row.time == minute))
-    expect (house.missing > 0) == found.any(flag => {
-      flag.problem is :negative_stock(_, until) and flag.entry.time <= minute < (until else 99)
+    expect (house.missing > 0) == found.any(((entry, problem)) => {
+      problem is :negative_stock(_, until) and entry.time <= minute < (until else 99)
     })
   }
 
-  expect found.sum(flag => if flag.problem is :unrequested(blocks) { blocks } else { 0 })
+  expect found.sum(((_, problem)) => if problem is :unrequested(blocks) { blocks } else { 0 })
     == books.at(last_minute).unrequested
 }
 
-fn flags_of_model(entries: [Entry], checked_until: Minute? = none) -> List<Flag> {
+fn flags_of_model(entries: [Entry], checked_until: Minute? = none) -> List<(Entry, Problem)> {
   house = model.House { ..model.run(entries), checked_until }
-  var expected = house.overdrafts.map(each => Flag {
-    entry: each.row,
-    problem: :negative_stock(each.lowest, each.until),
-  })
+  var expected =
+    house.overdrafts.map(each => (each.row, Problem.negative_stock(each.lowest, each.until)))
 
   for (entry, remark) in house.remarks() {
     problem: Problem = match remark {
@@ -122,7 +119,7 @@ fn flags_of_model(entries: [Entry], checked_until: Minute? = none) -> List<Flag>
       :repeats(rows) => :repeats(rows)
     }
 
-    expected.push(Flag { entry, problem })
+    expected.push((entry, problem))
   }
 
   expected
@@ -154,16 +151,16 @@ test "a crew that leaves is flagged by the next morning, however much ice there 
   first: Morning,
   next: Morning,
 ) {
-  left = requested(first.asked_at, 5)
+  gone = requested(first.asked_at, 5)
   entries = [
     made(first.made_at, first.spare_blocks),
-    left,
+    gone,
     made(clock.day + next.made_at, 5 + next.spare_blocks),
     requested(clock.day + next.asked_at, 5),
     collected(clock.day + max(next.made_at, next.asked_at), 5),
   ]
 
-  expect flags_of(entries).any(flag => flag.entry == left)
+  expect flags_of(entries).any(((entry, _)) => entry == gone)
 }
 
 test "when files overlap, the flags are still the model's" (rows: LongLog) {
@@ -183,7 +180,7 @@ test "with some days checked, the flags that are left are the model's" (
   day = clock.start_of_day(time.minute() - 1)
   shown = Season.new(entries, day)
   expected = flags_of_model(entries, day + 23 * hour + 59)
-  expect shown.flags == expected
+  expect with_rows(shown.flags, shown.history.books) == expected
 
   count = flags_of(entries).size - expected.size
   expect shown.checked == if count == 0 { none } else { season.Checked { day, count } }
@@ -201,9 +198,9 @@ test "a flag is left out only if its row had a flag by the end of the checked da
   entries = long_entries(rows).filter(entry => entry.time < midnight or entry.kind is not :canceled)
   so_far = entries.filter(entry => entry.time < midnight)
   if so_far.is_empty() { return }
-  (seen, shown) = (flags_of(so_far), Season.new(entries, day).flags)
-  expect flags_of(entries)
-    .all(flag => shown.has(flag) or seen.any(earlier => earlier.entry == flag.entry))
+  season = Season.new(entries, day)
+  (seen, shown) = (flags_of(so_far), with_rows(season.flags, season.history.books))
+  expect flags_of(entries).all(flag => shown.has(flag) or seen.any(earlier => earlier.0 == flag.0))
 }
 
 test "Enter on the second flag of a minute shows that flag" {

@@ -1,5 +1,7 @@
 // Builds logs and seasons for the other tests.
 import ./clock { Minute, day, hour }
+import ./flags { Flag, Problem }
+import ./history { History }
 import ./ledger { Ledger }
 import ./log { Entry, Kind }
 import ./season { Season }
@@ -37,6 +39,17 @@ pub fn entries_of(rows: [Row]) -> List<Entry> {
 }
 
 pub fn ledger_of(rows: [Row]) -> Ledger { Ledger.new(entries_of(rows)) }
+
+// Each flag's row and problem.
+pub fn flags_of(entries: [Entry]) -> List<(Entry, Problem)> {
+  history = History.new(copy entries)
+  with_rows(flags.find(history), history.books)
+}
+
+pub fn with_rows(found: [Flag], books: Ledger) -> List<(Entry, Problem)> {
+  expect found.all(flag => flag.time == flag.entry(books).time)
+  found.map(flag => (copy flag.entry(books), flag.problem))
+}
 
 // Long logs span five days, and name their crews. Their rows fall within two minutes of a noon or a
 // midnight, so that gaps of 36 hours, and a minute more or less, are common.

@@ -26,7 +26,7 @@ pub fn Listing.time_of(self, season: Season, row: Size) -> Minute {
   match self {
     :shortages => season.shortages[row].start
     :orders => season.history.queue.orders[row].time
-    :flags => season.flags[row].entry.time
+    :flags => season.flags[row].time
     :days => days.start(season, row)
   }
 }
@@ -116,10 +116,11 @@ fn Listing.cells(self, season: Season, row: Size) -> List<Text> {
     }
     :flags => {
       flag = season.flags[row]
+      entry = flag.entry(season.history.books)
       [
-        moment_text(flag.entry.time),
-        "{flag.entry.line}",
-        "{readout.problem_text(flag)} ({flag.entry.file})",
+        moment_text(flag.time),
+        "{entry.line}",
+        "{readout.problem_text(flag.problem, entry)} ({entry.file})",
       ]
     }
     :days => [clock.day_text(days.start(season, row))]

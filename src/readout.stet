@@ -3,8 +3,9 @@ import extra/term_ui as ui
 import extra/tui { Run }
 import ./blame
 import ./clock { Minute, length_text, moment_text }
-import ./flags { Flag }
-import ./ledger { Totals }
+import ./flags { Flag, Problem }
+import ./ledger { Ledger, Totals }
+import ./log { Entry }
 import ./queue { Order }
 import ./season { Season }
 import ./styles
@@ -41,7 +42,10 @@ pub fn show(
   ui.column(height: :at_most(most_rows), () => {
     ui.styled_text(headline(season, cursor))
     ui.text(balance(season.history.books.at(cursor)), style: styles.faint)
-    if flag is some(index) { ui.text(flag_text(season.flags[index]), style: styles.flag) }
+    if flag is some(index) {
+      ui.text(flag_text(season.history.books, season.flags[index]), style: styles.flag)
+    }
+
     if shortage is some(index) { explain_shortage(season, index) }
 
     // Lines that wrap may leave fewer rows than these, and the last one mustn't be cut off.
@@ -75,17 +79,18 @@ fn balance(totals: Totals) -> Text {
     + " + {totals.discarded.with_commas()} discarded + {totals.stock().with_commas()} in stock"
 }
 
-fn flag_text(flag: Flag) -> Text {
-  "{problem_text(flag)} ({flag.entry.file}, line {flag.entry.line})"
+fn flag_text(books: Ledger, flag: Flag) -> Text {
+  entry = flag.entry(books)
+  "{problem_text(flag.problem, entry)} ({entry.file}, line {entry.line})"
 }
 
-pub fn problem_text(flag: Flag) -> Text {
-  match flag.problem {
+pub fn problem_text(problem: Problem, entry: Entry) -> Text {
+  match problem {
     :negative_stock(lowest, some(until)) => "Stock is {lowest} at worst, until {moment_text(until)}"
     :negative_stock(lowest, none) => "Stock is {lowest} at worst, and never recovers"
     :unrequested(blocks) => "No request for {blocks.with_noun("block", "blocks")} collected"
     :no_order(blocks) => "No order for {blocks.with_noun("canceled block", "canceled blocks")}"
-    :out_of_turn(credited_to) => "Collected by {flag.entry.crew}, credited to {credited_to}"
+    :out_of_turn(credited_to) => "Collected by {entry.crew}, credited to {credited_to}"
     :long_wait(limit, _) => {
       figure = if limit is :ice_there { "Ice there" } else { "Waited" }
       "{figure} {limit.hours}h or more. Did a crew leave?"

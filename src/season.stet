@@ -78,7 +78,7 @@ pub proof fn later_flags_stay(entries: List<Entry>, day: Minute) {
   require not entries.is_empty()
   claim if Season.new(entries) returns whole and Season.new(entries, day) returns shown {
     every flag in whole.flags {
-      if flag.entry.time >= day + 24 * 60 { shown.flags.has(flag) }
+      if flag.time >= day + 24 * 60 { shown.flags.has(flag) }
     }
   }
 

@@ -79,7 +79,7 @@ pub proof fn negative_stocks_stay(found: [Flag], books: Ledger, day: Minute) {
 pub proof fn later_flags_are_unchecked(found: [Flag], history: History, day: Minute) {
   require match_waits(found, history)
   claim every flag in found {
-    if flag.entry.time >= day + 24 * 60 { not flag.is_checked(day) }
+    if flag.time >= day + 24 * 60 { not flag.is_checked(day) }
   }
 
   prove every order in history.queue.orders { order.time <= (order.ended else order.time) } by {
