@@ -1,10 +1,9 @@
-import ./clock
+import ./clock { hour }
 import ./helpers {
-  canceled, collected, left_an_empty_store, made, minute_of, season_of, short_morning,
+  LongLog, LongTime, canceled, collected, flags_of, flags_of_model, left_an_empty_store,
+  long_entries, made, minute_of, season_of, short_morning, with_rows,
 }
-import ./log
 import ./screens { Screen }
-import ./season { Season }
 
 const five_flags = """
   time,event,blocks,crew
@@ -155,4 +154,39 @@ test "a negative stock keeps its flag on a checked day, whether or not it recove
 test "a checked day ends at midnight, even before 1970" {
   entries = [canceled(-clock.day - 1, 1), canceled(-clock.day, 2)]
   expect Season.new(entries, -2 * clock.day).flags.map(flag => flag.problem) == [:no_order(2)]
+}
+
+test "with some days checked, the flags that are left are the model's" (
+  rows: LongLog,
+  time: LongTime,
+) {
+  set_time_limit(120s)
+
+  // The rows fall on both sides of each midnight, and a second file repeats one of them.
+  first_file = long_entries(rows).map(entry => Entry { ..entry, time: entry.time - 1 })
+  entries = first_file + [Entry { ..first_file[0], file: "copy" }]
+  day = clock.start_of_day(time.minute() - 1)
+  shown = Season.new(entries, day)
+  expected = flags_of_model(entries, day + 23 * hour + 59)
+  expect with_rows(shown.flags, shown.history.books) == expected
+
+  count = flags_of(entries).size - expected.size
+  expect shown.checked == if count == 0 { none } else { Checked { day, count } }
+}
+
+test "a flag is left out only if its row had a flag by the end of the checked day" (
+  rows: LongLog,
+  time: LongTime,
+) {
+  day = clock.start_of_day(time.minute())
+  midnight = day + clock.day
+
+  // A later cancellation can raise a flag on a collection of a checked day. That flag may be left
+  // out, as README.md warns.
+  entries = long_entries(rows).filter(entry => entry.time < midnight or entry.kind is not :canceled)
+  so_far = entries.filter(entry => entry.time < midnight)
+  if so_far.is_empty() { return }
+  season = Season.new(entries, day)
+  (seen, shown) = (flags_of(so_far), with_rows(season.flags, season.history.books))
+  expect flags_of(entries).all(flag => shown.has(flag) or seen.any(earlier => earlier.0 == flag.0))
 }

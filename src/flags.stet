@@ -7,7 +7,7 @@ import ./clock { Minute, hour }
 import ./history { History }
 import ./ledger { Ledger, in_stock }
 import ./log { Entry, Kind }
-import ./queue { Order, Queue, ended_were_placed }
+import ./queue { Order, Queue }
 import ./spells { Spell, Trouble, is_during }
 
 // No crew stands this long beside its ice, or waits this long in all, so the blocks are probably
@@ -35,27 +35,6 @@ pub fn Flag.new(books: Ledger, row: Size, take problem: Problem) -> Flag {
 }
 
 pub fn Flag.entry(self, books: Ledger) -> read Entry { books.entries[@row] }
-
-// Whether the flag is left out, once the manager has been through the logs to the end of this day.
-pub fn Flag.is_checked(self, checked_day: Minute) -> Bool {
-  claim if checked_day % clock.day == 0 {
-    result
-      == if @problem is :long_wait(_, ended) {
-        ended is some(time) and time < checked_day + 24 * 60
-      } else {
-        @time < checked_day + 24 * 60 and @problem is not :negative_stock(_, _) | :repeats(_)
-      }
-  }
-
-  settled = match @problem {
-    // A negative stock is never hidden, and a new file may overlap days that she has checked.
-    :negative_stock(_, _) | :repeats(_) => return false
-    :long_wait(_, ended) => ended else return false
-    :unrequested(_) | :no_order(_) | :out_of_turn(_) => @time
-  }
-
-  settled.floor_div(clock.day) <= checked_day.floor_div(clock.day)
-}
 
 pub spec fn Flag.is_negative_at(self, minute: Int) -> Bool {
   @problem is :negative_stock(_, until) and is_during(minute, @time, until)

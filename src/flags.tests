@@ -1,7 +1,7 @@
 import ./helpers {
   LongLog, LongTime, Name, Row, RowBlocks, canceled, collected, discarded, entries_of, flags_of,
-  last_minute, ledger_of, long_entries, made, overlapping_entries, requested, season_of,
-  short_morning, with_rows,
+  flags_of_model, last_minute, ledger_of, long_entries, made, overlapping_entries, requested,
+  season_of, short_morning,
 }
 import ./model
 import ./screens { Screen, down }
@@ -104,27 +104,6 @@ test "a minute is under a flag exactly when the model is missing blocks" (rows: 
     == books.at(last_minute).unrequested
 }
 
-fn flags_of_model(entries: [Entry], checked_until: Minute? = none) -> List<(Entry, Problem)> {
-  house = model.House { ..model.run(entries), checked_until }
-  var expected =
-    house.overdrafts.map(each => (each.row, Problem.negative_stock(each.lowest, each.until)))
-
-  for (entry, remark) in house.remarks() {
-    problem: Problem = match remark {
-      :unrequested(blocks) => :unrequested(blocks)
-      :no_order(blocks) => :no_order(blocks)
-      :out_of_turn(name) => :out_of_turn(name)
-      :eight_hours_with_ice => :long_wait(:ice_there, house.end_of_wait(entry))
-      :sixteen_hours => :long_wait(:in_all, house.end_of_wait(entry))
-      :repeats(rows) => :repeats(rows)
-    }
-
-    expected.push((entry, problem))
-  }
-
-  expected
-}
-
 test "with crews named, each flag and its row are the model's" (rows: LongLog) {
   entries = long_entries(rows)
   expect flags_of(entries) == flags_of_model(entries)
@@ -166,41 +145,6 @@ test "a crew that leaves is flagged by the next morning, however much ice there 
 test "when files overlap, the flags are still the model's" (rows: LongLog) {
   entries = overlapping_entries(rows)
   expect flags_of(entries) == flags_of_model(entries)
-}
-
-test "with some days checked, the flags that are left are the model's" (
-  rows: LongLog,
-  time: LongTime,
-) {
-  set_time_limit(120s)
-
-  // The rows fall on both sides of each midnight, and a second file repeats one of them.
-  first_file = long_entries(rows).map(entry => Entry { ..entry, time: entry.time - 1 })
-  entries = first_file + [Entry { ..first_file[0], file: "copy" }]
-  day = clock.start_of_day(time.minute() - 1)
-  shown = Season.new(entries, day)
-  expected = flags_of_model(entries, day + 23 * hour + 59)
-  expect with_rows(shown.flags, shown.history.books) == expected
-
-  count = flags_of(entries).size - expected.size
-  expect shown.checked == if count == 0 { none } else { season.Checked { day, count } }
-}
-
-test "a flag is left out only if its row had a flag by the end of the checked day" (
-  rows: LongLog,
-  time: LongTime,
-) {
-  day = clock.start_of_day(time.minute())
-  midnight = day + clock.day
-
-  // A later cancellation can raise a flag on a collection of a checked day. That flag may be left
-  // out, as README.md warns.
-  entries = long_entries(rows).filter(entry => entry.time < midnight or entry.kind is not :canceled)
-  so_far = entries.filter(entry => entry.time < midnight)
-  if so_far.is_empty() { return }
-  season = Season.new(entries, day)
-  (seen, shown) = (flags_of(so_far), with_rows(season.flags, season.history.books))
-  expect flags_of(entries).all(flag => shown.has(flag) or seen.any(earlier => earlier.0 == flag.0))
 }
 
 test "Enter on the second flag of a minute shows that flag" {

@@ -4,6 +4,7 @@ import ./flags { Flag, Problem }
 import ./history { History }
 import ./ledger { Ledger }
 import ./log { Entry, Kind }
+import ./model
 import ./season { Season }
 
 pub fn made(time: Minute, blocks: u32) -> Entry { Entry { time, kind: :made, blocks } }
@@ -49,6 +50,28 @@ pub fn flags_of(entries: [Entry]) -> List<(Entry, Problem)> {
 pub fn with_rows(found: [Flag], books: Ledger) -> List<(Entry, Problem)> {
   expect found.all(flag => flag.time == flag.entry(books).time)
   found.map(flag => (copy flag.entry(books), flag.problem))
+}
+
+// What `flags_of` should give, going by the slow model.
+pub fn flags_of_model(entries: [Entry], checked_until: Minute? = none) -> List<(Entry, Problem)> {
+  house = model.House { ..model.run(entries), checked_until }
+  var expected =
+    house.overdrafts.map(each => (each.row, Problem.negative_stock(each.lowest, each.until)))
+
+  for (entry, remark) in house.remarks() {
+    problem: Problem = match remark {
+      :unrequested(blocks) => :unrequested(blocks)
+      :no_order(blocks) => :no_order(blocks)
+      :out_of_turn(name) => :out_of_turn(name)
+      :eight_hours_with_ice => :long_wait(:ice_there, house.end_of_wait(entry))
+      :sixteen_hours => :long_wait(:in_all, house.end_of_wait(entry))
+      :repeats(rows) => :repeats(rows)
+    }
+
+    expected.push((entry, problem))
+  }
+
+  expected
 }
 
 // Long logs span five days, and name their crews. Their rows fall within two minutes of a noon or a
