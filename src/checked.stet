@@ -3,6 +3,7 @@ part proofs/checked
 
 import ./clock { Minute }
 import ./flags { Flag }
+import ./flags/negative_stocks
 import ./history { History }
 import ./ledger { Ledger }
 import ./log { Entry }
@@ -41,7 +42,7 @@ pub fn leave_out(edit shown: List<Flag>, day: Minute) -> Checked? {
 
   // No negative stock is hidden.
   claim every books: Ledger {
-    if flags.are_from(old shown, books) { flags.are_from(shown, books) }
+    if negative_stocks.are_flagged(old shown, books) { negative_stocks.are_flagged(shown, books) }
   } by {
     negative_stocks_stay(old shown, books, day)
   }

@@ -1,14 +1,12 @@
 // Finds what the manager should check in her logs.
-part proofs/flags
-
 import unicode
 import ./blame
 import ./clock { Minute, hour }
+import ./flags/negative_stocks
 import ./history { History }
-import ./ledger { Ledger, in_stock }
+import ./ledger { Ledger }
 import ./log { Entry, Kind }
 import ./queue { Order, Queue }
-import ./spells { Spell, Trouble, is_during }
 
 // No crew stands this long beside its ice, or waits this long in all, so the blocks are probably
 // owed to one that has sailed.
@@ -35,41 +33,6 @@ pub fn Flag.new(books: Ledger, row: Size, take problem: Problem) -> Flag {
 }
 
 pub fn Flag.entry(self, books: Ledger) -> read Entry { books.entries[@row] }
-
-pub spec fn Flag.is_negative_at(self, minute: Int) -> Bool {
-  @problem is :negative_stock(_, until) and is_during(minute, @time, until)
-}
-
-// Whether a negative stock's flag has its lowest figure, and names a row that took ice as it began.
-spec fn Flag.is_measured(self, books: Ledger) -> Bool {
-  opaque
-
-  @problem is :negative_stock(lowest, until)
-    and Trouble.negative_stock.is_worst(-lowest, books, @time, until)
-    and books.entries.get(@row) is some(entry)
-    and entry.time == @time
-    and entry.kind is :collected | :discarded
-    and entry.blocks > 0
-}
-
-// This says nothing of the lesser flags, except that they come last.
-pub spec fn are_from(found: [Flag], books: Ledger) -> Bool {
-  opaque
-
-  // A minute is under a flag exactly when its stock is negative.
-  cover_negative_stock = every minute: Minute {
-    (in_stock(books.entries, minute) < 0) == any flag in found { flag.is_negative_at(minute) }
-  }
-
-  // Those flags come first and in order, with a minute or more between them, and none is empty.
-  cover_negative_stock and every j, later in found {
-    if later.problem is :negative_stock(_, _) {
-      later.is_measured(books) and later.is_negative_at(later.time) and every i in 0..j {
-        found[i].problem is :negative_stock(_, some(until)) and until < later.time
-      }
-    }
-  }
-}
 
 // The limit that an order is flagged for, going by each minute of its wait until the logs end.
 pub spec fn limit_for(books: Ledger, order: Order) -> WaitLimit? {
@@ -104,71 +67,10 @@ pub spec fn match_waits(found: [Flag], history: History) -> Bool {
 // Negative stocks come first, so that lesser flags can't bury them. They're in time order, and
 // so are the rest.
 pub fn find(history: History) -> List<Flag> {
-  claim are_from(result, history.books)
+  claim negative_stocks.are_flagged(result, history.books)
   claim match_waits(result, history)
 
-  books = history.books
-  stretches = spells.find(books, :negative_stock)
-  prove every spell in stretches {
-    spell.covers(books, books.steps[spell.first].time) and goes_negative(books, spell)
-  } by {
-    prove spell.covers(books, books.steps[spell.first].time)
-  }
-
-  found = stretches.map(spell => flag_negative(books, spell)) + lesser_flags(history)
-  prove every i, spell in stretches {
-    found[i].time == books.steps[spell.first].time
-      and found[i].problem is :negative_stock(_, until)
-      and until == books.steps.get(spell.end)?.time
-      and found[i].is_measured(books)
-  }
-
-  prove every i in stretches.size..found.size { found[i].problem is not :negative_stock(_, _) }
-  prove every minute: Minute {
-    (in_stock(books.entries, minute) < 0) == any flag in found { flag.is_negative_at(minute) }
-  }
-
-  found
-}
-
-// Whether the stock goes from none or more to below zero as the spell begins.
-spec fn goes_negative(books: Ledger, spell: Spell) -> Bool {
-  spell.is_in(books)
-    and in_stock(books.entries, books.steps[spell.first].time) < 0
-    and (spell.first == 0 or in_stock(books.entries, books.steps[spell.first - 1].time) >= 0)
-}
-
-fn flag_negative(books: Ledger, spell: Spell) -> Flag {
-  proved require goes_negative(books, spell)
-  claim result.time == books.steps[spell.first].time
-  claim result.problem is :negative_stock(_, until) and until == books.steps.get(spell.end)?.time
-  claim result.is_measured(books)
-
-  lowest = -spell.worst(books, :negative_stock)
-  Flag.new(books, overdrawing_row(books, spell), :negative_stock(lowest, spell.finish(books)))
-}
-
-// The row that first takes a block that isn't there, counting all that was made in its minute.
-fn overdrawing_row(books: Ledger, spell: Spell) -> Size {
-  proved require goes_negative(books, spell)
-  claim result < books.entries.size and books.entries[result].time == books.steps[spell.first].time
-  claim books.entries[result].kind is :collected | :discarded and books.entries[result].blocks > 0
-
-  step = books.steps[spell.first]
-  var stock = step.totals.made - books.totals_after(spell.first).taken()
-  from = books.entries.partition_point(each => each.time < step.time)
-  spec to = books.entries.partition_point(each => each.time <= step.time)
-  proof minute_overdraws(books, spell, from, to)
-  for index in from..books.entries.size {
-    invariant index < to and stock >= 0
-    invariant stock == step.totals.made - taken_in(books.entries[..index])
-
-    entry = books.entries[index]
-    if entry.kind is :collected | :discarded { stock -= entry.blocks }
-    if stock < 0 { return index }
-  }
-
-  panic("some row made the stock negative")
+  negative_stocks.find(history.books) + lesser_flags(history)
 }
 
 // These are in the order of their rows.

@@ -1,22 +1,11 @@
 import ./helpers {
-  LongLog, LongTime, Name, Row, RowBlocks, canceled, collected, discarded, entries_of, flags_of,
-  flags_of_model, last_minute, ledger_of, long_entries, made, overlapping_entries, requested,
-  season_of, short_morning,
+  LongLog, LongTime, Name, RowBlocks, canceled, collected, flags_of, flags_of_model, long_entries,
+  made, overlapping_entries, requested, season_of, short_morning,
 }
 import ./model
 import ./screens { Screen, down }
 import ./season { Season }
 import ./words
-
-test "a negative stock is flagged at the row that overdrew it" {
-  entries = [made(0, 5), discarded(1, 6), discarded(1, 2), made(1, 1), discarded(2, 1), made(3, 3)]
-  expect flags_of(entries) == [(discarded(1, 2), :negative_stock(-3, 3))]
-  expect flags_of([discarded(0, 1)])[0].1 == :negative_stock(-1, none)
-}
-
-test "ice may be taken in the minute that it's made, whichever row comes first" {
-  expect flags_of([collected(1, 5), requested(1, 5), made(1, 5)]).is_empty()
-}
 
 test "blocks that nobody requested are flagged" {
   expect flags_of([made(0, 20), requested(1, 5), collected(2, 8), requested(3, 3)])
@@ -87,21 +76,6 @@ test "a row only repeats if all but the case of its name is the same" {
     Entry { ..row, kind: :made },
   ]
   expect flags_in_files([[row, row], others]).is_empty()
-}
-
-test "a minute is under a flag exactly when the model is missing blocks" (rows: List<Row>) {
-  books = ledger_of(rows)
-  found = flags_of(entries_of(rows))
-  var house = model.House.new(entries_of(rows))
-  for minute in 0..=last_minute {
-    house.run_minute(minute, entries_of(rows).filter(row => row.time == minute))
-    expect (house.missing > 0) == found.any(((entry, problem)) => {
-      problem is :negative_stock(_, until) and entry.time <= minute < (until else 99)
-    })
-  }
-
-  expect found.sum(((_, problem)) => if problem is :unrequested(blocks) { blocks } else { 0 })
-    == books.at(last_minute).unrequested
 }
 
 test "with crews named, each flag and its row are the model's" (rows: LongLog) {

@@ -2,6 +2,7 @@
 import ./checked { Checked }
 import ./clock { Minute }
 import ./flags { Flag }
+import ./flags/negative_stocks
 import ./history { History }
 import ./ledger { in_stock }
 import ./log { Entry }
@@ -21,7 +22,7 @@ pub type Season {
   pub readonly has_cancellations: Bool,
 }
   claim shortages.are_from(@shortages, @history)
-  claim flags.are_from(@flags, @history.books)
+  claim negative_stocks.are_flagged(@flags, @history.books)
   claim losses.are_from(@is_lost, @history)
 
 pub fn Season.new(take entries: List<Entry>, checked_day: Minute? = none) -> Season {

@@ -1,5 +1,34 @@
-import ../helpers { august, season_of, short_morning }
+import ../helpers {
+  Row, august, collected, discarded, entries_of, flags_of, last_minute, ledger_of, made, requested,
+  season_of, short_morning,
+}
+import ../model
 import ../screens { Screen }
+
+test "a negative stock is flagged at the row that overdrew it" {
+  entries = [made(0, 5), discarded(1, 6), discarded(1, 2), made(1, 1), discarded(2, 1), made(3, 3)]
+  expect flags_of(entries) == [(discarded(1, 2), :negative_stock(-3, 3))]
+  expect flags_of([discarded(0, 1)])[0].1 == :negative_stock(-1, none)
+}
+
+test "ice may be taken in the minute that it's made, whichever row comes first" {
+  expect flags_of([collected(1, 5), requested(1, 5), made(1, 5)]).is_empty()
+}
+
+test "a minute is under a flag exactly when the model is missing blocks" (rows: List<Row>) {
+  books = ledger_of(rows)
+  found = flags_of(entries_of(rows))
+  var house = model.House.new(entries_of(rows))
+  for minute in 0..=last_minute {
+    house.run_minute(minute, entries_of(rows).filter(row => row.time == minute))
+    expect (house.missing > 0) == found.any(((entry, problem)) => {
+      problem is :negative_stock(_, until) and entry.time <= minute < (until else 99)
+    })
+  }
+
+  expect found.sum(((_, problem)) => if problem is :unrequested(blocks) { blocks } else { 0 })
+    == books.at(last_minute).unrequested
+}
 
 test "a negative stock is shown as it is, and called impossible" {
   expect Screen(season_of("{short_morning}\n2026-08-04 08:00,discarded,25,"))

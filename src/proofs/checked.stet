@@ -25,8 +25,8 @@ proof fn front_stays(found: [Flag], day: Minute) {
 }
 
 proof fn negative_stocks_stay(found: [Flag], books: Ledger, day: Minute) {
-  require flags.are_from(found, books)
-  claim flags.are_from(found.filter(flag => not is_checked(flag, day)), books)
+  require negative_stocks.are_flagged(found, books)
+  claim negative_stocks.are_flagged(found.filter(flag => not is_checked(flag, day)), books)
 
   front_stays(found, day)
 }

@@ -1,5 +1,5 @@
 // Lemmas for finding the row that overdrew the stock.
-part of flags
+part of negative_stocks
 
 spec fn taken_in(entries: [Entry]) -> Int {
   ledger.all_logged(entries, :collected) + ledger.all_logged(entries, :discarded)
