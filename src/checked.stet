@@ -3,6 +3,7 @@ part proofs/checked
 
 import ./clock { Minute }
 import ./flags { Flag }
+import ./flags/long_waits
 import ./flags/negative_stocks
 import ./history { History }
 import ./ledger { Ledger }
@@ -85,9 +86,9 @@ pub proof fn unfinished_waits_stay(entries: List<Entry>, day: Minute, minute: Mi
   require not entries.is_empty() and minute == day + 23 * 60 + 59
   claim if Season.new(entries, day) returns shown {
     every order in shown.history.queue.orders {
-      if flags.limit_for(shown.history.books, order) is not none
+      if long_waits.limit_for(shown.history.books, order) is not none
           and order.still_needs(shown.history.books, minute) > 0 {
-        any flag in shown.flags { flag.is_wait_of(shown.history.books, order) }
+        any flag in shown.flags { long_waits.is_wait_of(flag, shown.history.books, order) }
       }
     }
   }

@@ -1,19 +1,12 @@
 // Finds what the manager should check in her logs.
 import unicode
-import ./blame
-import ./clock { Minute, hour }
+import ./clock { Minute }
+import ./flags/long_waits { WaitLimit }
 import ./flags/negative_stocks
 import ./history { History }
 import ./ledger { Ledger }
 import ./log { Entry, Kind }
-import ./queue { Order, Queue }
-
-// No crew stands this long beside its ice, or waits this long in all, so the blocks are probably
-// owed to one that has sailed.
-pub table WaitLimit | hours: Int {
-  ice_there         | 8
-  in_all            | 16
-}
+import ./queue { Queue }
 
 pub type Problem =
   // `until` is none if the stock never recovers.
@@ -34,41 +27,11 @@ pub fn Flag.new(books: Ledger, row: Size, take problem: Problem) -> Flag {
 
 pub fn Flag.entry(self, books: Ledger) -> read Entry { books.entries[@row] }
 
-// The limit that an order is flagged for, going by each minute of its wait until the logs end.
-pub spec fn limit_for(books: Ledger, order: Order) -> WaitLimit? {
-  last = books.entries.last() else return none
-  ice_there = blame.minutes_ice_there(books, order, last.time)
-  if ice_there >= 8 * 60 { return :ice_there }
-  if ice_there + blame.minutes_short(books, order, last.time) >= 16 * 60 { :in_all } else { none }
-}
-
-pub spec fn Flag.is_wait_of(self, books: Ledger, order: Order) -> Bool {
-  @row == order.row
-    and @time == order.time
-    and @problem is :long_wait(limit, ended)
-    and limit_for(books, order) == limit
-    and ended == order.ended
-}
-
-// Each order that reaches a limit has its flag, and no such flag is false.
-pub spec fn match_waits(found: [Flag], history: History) -> Bool {
-  opaque
-
-  every order in history.queue.orders {
-    limit_for(history.books, order) is none
-      or any flag in found { flag.is_wait_of(history.books, order) }
-  }
-    and every flag in found {
-      flag.problem is not :long_wait(_, _)
-        or any order in history.queue.orders { flag.is_wait_of(history.books, order) }
-    }
-}
-
 // Negative stocks come first, so that lesser flags can't bury them. They're in time order, and
 // so are the rest.
 pub fn find(history: History) -> List<Flag> {
   claim negative_stocks.are_flagged(result, history.books)
-  claim match_waits(result, history)
+  claim long_waits.are_flagged(result, history)
 
   negative_stocks.find(history.books) + lesser_flags(history)
 }
@@ -76,11 +39,11 @@ pub fn find(history: History) -> List<Flag> {
 // These are in the order of their rows.
 fn lesser_flags(history: History) -> List<Flag> {
   claim every flag in result { flag.problem is not :negative_stock(_, _) }
-  claim match_waits(result, history)
+  claim long_waits.are_flagged(result, history)
 
   found = odd_collections(history.books, history.queue)
     + excess_cancellations(history.books)
-    + long_waits(history)
+    + long_waits.find(history)
     + repeats(history.books)
   found.sorted_by(flag => flag.row)
 }
@@ -96,34 +59,6 @@ fn excess_cancellations(books: Ledger) -> List<Flag> {
   }
 
   found
-}
-
-fn long_waits(history: History) -> List<Flag> {
-  claim every flag in result {
-    any order in history.queue.orders { flag.is_wait_of(history.books, order) }
-  }
-
-  claim every order in history.queue.orders {
-    limit_for(history.books, order) is none
-      or any flag in result { flag.is_wait_of(history.books, order) }
-  }
-
-  ice_there = blame.ice_there_by_order(history)
-  var found = List<Flag>()
-  for place, order in history.queue.orders {
-    last_minute = history.books.entries[history.books.entries.size - 1].time
-    waited = (order.ended else last_minute) - order.time
-    proof blame.whole_wait(history, place, last_minute)
-    limit = limit_reached(waited, ice_there[place]) else continue
-    found.push(Flag.new(history.books, order.row, :long_wait(limit, order.ended)))
-  }
-
-  found
-}
-
-fn limit_reached(waited: Int, ice_there: Int) -> WaitLimit? {
-  if ice_there >= WaitLimit.ice_there.hours * hour { return :ice_there }
-  if waited >= WaitLimit.in_all.hours * hour { :in_all } else { none }
 }
 
 // Within a minute, the ledger has the rows in the order that their files were named. So of the rows

@@ -1,3 +1,4 @@
+import ./clock { hour }
 import ./helpers {
   LongLog, LongTime, Name, RowBlocks, canceled, collected, flags_of, flags_of_model, long_entries,
   made, overlapping_entries, requested, season_of, short_morning,
@@ -86,34 +87,6 @@ test "with crews named, each flag and its row are the model's" (rows: LongLog) {
 test "when all the rows fall in three minutes, the flags are still the model's" (rows: LongLog) {
   entries = long_entries(rows).map(entry => Entry { ..entry, time: entry.time % hour })
   expect flags_of(entries) == flags_of_model(entries)
-}
-
-test "when waits of about 8 and 16 hours are common, the flags are still the model's" (
-  rows: LongLog,
-) {
-  entries = long_entries(rows)
-    .map(entry => Entry { ..entry, time: entry.time / (12 * hour) * 4 * hour + entry.time % hour })
-
-  expect flags_of(entries) == flags_of_model(entries)
-}
-
-type MorningMinute = Int where 4 * 60 <= it <= 12 * 60
-data Morning { made_at: MorningMinute, asked_at: MorningMinute, spare_blocks: RowBlocks }
-
-test "a crew that leaves is flagged by the next morning, however much ice there is" (
-  first: Morning,
-  next: Morning,
-) {
-  gone = requested(first.asked_at, 5)
-  entries = [
-    made(first.made_at, first.spare_blocks),
-    gone,
-    made(clock.day + next.made_at, 5 + next.spare_blocks),
-    requested(clock.day + next.asked_at, 5),
-    collected(clock.day + max(next.made_at, next.asked_at), 5),
-  ]
-
-  expect flags_of(entries).any(((entry, _)) => entry == gone)
 }
 
 test "when files overlap, the flags are still the model's" (rows: LongLog) {

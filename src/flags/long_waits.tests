@@ -1,4 +1,8 @@
-import ../helpers { left_an_empty_store, season_of }
+import ../helpers {
+  LongLog, RowBlocks, collected, flags_of, flags_of_model, left_an_empty_store, long_entries, made,
+  requested, season_of,
+}
+import ../log { Entry }
 import ../screens { Screen, down }
 
 // Monday's crew sails with 8 of the blocks that it asked for.
@@ -83,4 +87,32 @@ test "an order that reaches both limits has only the flag for 8 hours" {
   text = "{ama_asks}\n2026-08-03 13:00,made,10,\n2026-08-03 21:00,collected,10,Ama"
   expect Screen(season_of(text)).listed("f")
     == ["Mon 3 Aug 05:00 2 Ice there 8h or more. Did a crew leave? (log.csv)"]
+}
+
+test "when waits of about 8 and 16 hours are common, the flags are still the model's" (
+  rows: LongLog,
+) {
+  entries = long_entries(rows)
+    .map(entry => Entry { ..entry, time: entry.time / (12 * hour) * 4 * hour + entry.time % hour })
+
+  expect flags_of(entries) == flags_of_model(entries)
+}
+
+type MorningMinute = Int where 4 * 60 <= it <= 12 * 60
+data Morning { made_at: MorningMinute, asked_at: MorningMinute, spare_blocks: RowBlocks }
+
+test "a crew that leaves is flagged by the next morning, however much ice there is" (
+  first: Morning,
+  next: Morning,
+) {
+  gone = requested(first.asked_at, 5)
+  entries = [
+    made(first.made_at, first.spare_blocks),
+    gone,
+    made(clock.day + next.made_at, 5 + next.spare_blocks),
+    requested(clock.day + next.asked_at, 5),
+    collected(clock.day + max(next.made_at, next.asked_at), 5),
+  ]
+
+  expect flags_of(entries).any(((entry, _)) => entry == gone)
 }

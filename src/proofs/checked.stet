@@ -33,7 +33,7 @@ proof fn negative_stocks_stay(found: [Flag], books: Ledger, day: Minute) {
 
 // No wait ends before its request.
 proof fn later_flags_are_unchecked(found: [Flag], history: History, day: Minute) {
-  require flags.match_waits(found, history)
+  require long_waits.are_flagged(found, history)
   claim every flag in found {
     if flag.time >= day + 24 * 60 { not is_checked(flag, day) }
   }
@@ -49,12 +49,14 @@ proof fn unfinished_waits_are_unchecked(
   day: Minute,
   minute: Minute,
 ) {
-  require flags.match_waits(found, history) and minute == day + 23 * 60 + 59
+  require long_waits.are_flagged(found, history) and minute == day + 23 * 60 + 59
 
   spec books = history.books
   claim every order in history.queue.orders {
-    if flags.limit_for(books, order) is not none and order.still_needs(books, minute) > 0 {
-      any flag in found { flag.is_wait_of(books, order) and not is_checked(flag, day) }
+    if long_waits.limit_for(books, order) is not none and order.still_needs(books, minute) > 0 {
+      any flag in found {
+        long_waits.is_wait_of(flag, books, order) and not is_checked(flag, day)
+      }
     }
   }
 
