@@ -1,12 +1,12 @@
 // Finds what the manager should check in her logs.
 import unicode
 import ./clock { Minute }
+import ./flags/collections
 import ./flags/long_waits { WaitLimit }
 import ./flags/negative_stocks
 import ./history { History }
 import ./ledger { Ledger }
 import ./log { Entry, Kind }
-import ./queue { Queue }
 
 pub type Problem =
   // `until` is none if the stock never recovers.
@@ -41,7 +41,7 @@ fn lesser_flags(history: History) -> List<Flag> {
   claim every flag in result { flag.problem is not :negative_stock(_, _) }
   claim long_waits.are_flagged(result, history)
 
-  found = odd_collections(history.books, history.queue)
+  found = collections.find(history)
     + excess_cancellations(history.books)
     + long_waits.find(history)
     + repeats(history.books)
@@ -82,60 +82,4 @@ fn repeats(books: Ledger) -> List<Flag> {
   }
 
   by_file.map((_, rows) => Flag.new(books, rows[0], :repeats(rows.size)))
-}
-
-fn odd_collections(books: Ledger, queue: Queue) -> List<Flag> {
-  claim every flag in result { flag.problem is :unrequested(_) | :out_of_turn(_) }
-
-  // By minute and crew, the blocks that the crew is credited with, less those that it collected.
-  var net = Map<(Minute, Text), Int>()
-  var found = List<Flag>(), collected = 0
-  for row, entry in books.entries {
-    if entry.kind is not :collected or entry.blocks == 0 { continue }
-    credits = credits_for(queue, entry, collected)
-    collected += entry.blocks
-    unrequested = entry.blocks - credits.sum(credit => credit.blocks)
-
-    // Most rows are credited in full to their own crew, which nets to nothing.
-    if unrequested == 0 and credits.all(credit => credit.crew == entry.crew) { continue }
-    net.get_or_insert(crew_in(entry.time, entry.crew), 0) -= entry.blocks
-    for credit in credits {
-      net.get_or_insert(crew_in(entry.time, credit.crew), 0) += credit.blocks
-    }
-
-    if unrequested > 0 { found.push(Flag.new(books, row, :unrequested(unrequested))) }
-
-    if credits.first_where(credit => are_different_crews(credit.crew, entry.crew)) is some(other) {
-      found.push(Flag.new(books, row, :out_of_turn(other.crew)))
-    }
-  }
-
-  // A minute's rows take effect together, so a crew that came out even wasn't out of turn.
-  found.filter(flag => {
-    entry = books.entries[flag.row]
-    flag.problem is not :out_of_turn(_) or net[crew_in(entry.time, entry.crew)] < 0
-  })
-}
-
-fn crew_in(minute: Minute, crew: Str) -> (Minute, Text) { (minute, unicode.name_key(crew)) }
-
-// The part of a collection that goes to one order.
-data Credit { crew: Str, blocks: Int }
-
-// `before` is how many blocks were collected ahead of this row's.
-fn credits_for(queue: Queue, entry: Entry, before: Int) -> List<Credit> {
-  after = before + entry.blocks
-  served = queue.orders[
-    queue.filled_by(before)..queue.orders.partition_point(order => order.ahead < after)
-  ]
-  served
-    .map(order => Credit {
-      crew: order.crew,
-      blocks: min(order.end(), after) - max(order.ahead, before),
-    })
-    .filter(credit => credit.blocks > 0)
-}
-
-fn are_different_crews(a: Str, b: Str) -> Bool {
-  a != b and not a.is_empty() and not b.is_empty() and unicode.name_key(a) != unicode.name_key(b)
 }

@@ -1,6 +1,45 @@
-import ../helpers { august, collected, made, requested, season_of }
+import ../clock { hour }
+import ../flags { Problem }
+import ../helpers {
+  LongLog, Name, RowBlocks, august, collected, flags_of, flags_of_model, long_entries, made,
+  requested, season_of,
+}
 import ../screens { Screen }
 import ../season { Season }
+
+test "blocks that nobody requested are flagged" {
+  expect flags_of([made(0, 20), requested(1, 5), collected(2, 8), requested(3, 3)])
+    == [(collected(2, 8), :unrequested(3))]
+}
+
+test "a crew that collects out of turn is flagged, and a missing name or a capital isn't" {
+  queue = [made(0, 20), requested(1, 5, "Ama"), requested(2, 5, "Kofi")]
+  expect flags_of(queue + [collected(3, 5, "Kofi")]).map(((_, problem)) => problem)
+    == [:out_of_turn("Ama")]
+  expect flags_of(queue + [collected(3, 5, "AMA"), collected(4, 5)]).is_empty()
+}
+
+test "crews that are served in full in one minute may be written in any order" (
+  crews: List<(Name, RowBlocks, u8)>,
+) {
+  asked = crews.map(((name, blocks, _)) => requested(1, blocks, name.text))
+  served =
+    crews.sorted_by(crew => crew.2).map(((name, blocks, _)) => collected(2, blocks, name.text))
+  expect flags_of([made(0, 1_000_000)] + asked + served).is_empty()
+}
+
+test "a crew's rows of one minute are added up, and other minutes don't count" {
+  queue = [made(0, 30), requested(1, 5, "Ama"), requested(2, 5, "Kofi"), requested(2, 5, "Yaw")]
+  jumped = [(collected(3, 5, "Kofi"), Problem.out_of_turn("Ama"))]
+  expect flags_of(queue + [collected(3, 5, "Kofi"), collected(3, 5, "KOFI")]) == jumped
+  expect flags_of(queue + [collected(3, 5, "Kofi"), collected(4, 5)]) == jumped
+  expect flags_of(queue + [collected(3, 5, "Kofi"), collected(3, 5)]).is_empty()
+}
+
+test "when all the rows fall in three minutes, the flags are still the model's" (rows: LongLog) {
+  entries = long_entries(rows).map(entry => Entry { ..entry, time: entry.time % hour })
+  expect flags_of(entries) == flags_of_model(entries)
+}
 
 test "crews served together aren't flagged, unless one takes more than it's credited with" {
   until_ama = """
