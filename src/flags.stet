@@ -1,12 +1,13 @@
-// Finds what the manager should check in her logs.
-import unicode
+// Lists what the manager should check in her logs. The modules in flags/ find each kind.
 import ./clock { Minute }
 import ./flags/collections
+import ./flags/excess_cancellations
 import ./flags/long_waits { WaitLimit }
 import ./flags/negative_stocks
+import ./flags/repeats
 import ./history { History }
 import ./ledger { Ledger }
-import ./log { Entry, Kind }
+import ./log { Entry }
 
 pub type Problem =
   // `until` is none if the stock never recovers.
@@ -42,44 +43,8 @@ fn lesser_flags(history: History) -> List<Flag> {
   claim long_waits.are_flagged(result, history)
 
   found = collections.find(history)
-    + excess_cancellations(history.books)
+    + excess_cancellations.find(history.books)
     + long_waits.find(history)
-    + repeats(history.books)
+    + repeats.find(history.books)
   found.sorted_by(flag => flag.row)
-}
-
-fn excess_cancellations(books: Ledger) -> List<Flag> {
-  claim every flag in result { flag.problem is :no_order(_) }
-
-  var found = List<Flag>()
-  for row, entry in books.entries {
-    if entry.kind is not :canceled { continue }
-    excess = entry.blocks - books.cut_by_row[row]
-    if excess > 0 { found.push(Flag.new(books, row, :no_order(excess))) }
-  }
-
-  found
-}
-
-// Within a minute, the ledger has the rows in the order that their files were named. So of the rows
-// that are alike, the first is from the earliest file.
-fn repeats(books: Ledger) -> List<Flag> {
-  claim every flag in result { flag.problem is :repeats(_) }
-
-  var by_file = Map<Str, List<Size>>(), start = 0
-  for rows in books.entries.chunks_by(entry => entry.time) {
-    if rows.any(entry => entry.file != rows[0].file) {
-      var first_file = Map<(Kind, u32, Text), Str>()
-      for index, entry in rows {
-        key = (entry.kind, entry.blocks, unicode.name_key(entry.crew))
-        if first_file.get_or_insert(key, entry.file) != entry.file {
-          by_file.get_or_insert(entry.file, []).push(start + index)
-        }
-      }
-    }
-
-    start += rows.size
-  }
-
-  by_file.map((_, rows) => Flag.new(books, rows[0], :repeats(rows.size)))
 }

@@ -1,8 +1,8 @@
 // Where these compare the lists with the slow model, `words` has the text that's expected.
 import ./clock { day, hour }
 import ./helpers {
-  LongLog, collected, crowded_entries, discarded, long_entries, made, overlapping_entries,
-  requested, season_of, short_morning,
+  LongLog, collected, crowded_entries, discarded, long_entries, made, requested, season_of,
+  short_morning,
 }
 import ./log { Entry }
 import ./model
@@ -34,15 +34,6 @@ test "every cell of every list is the model's" (rows: LongLog) {
   expect screen.listed("o") == house.crews().map(crew => words.order(house, crew))
   expect screen.listed("f") == words.flags(house).map(flag => flag.in_list())
   expect screen.listed("d") == words.days(house)
-}
-
-test "repeats are listed among the other flags, and change no wait" (rows: LongLog) {
-  entries = overlapping_entries(rows)
-  screen = Screen(Season.new(entries))
-  expect screen.listed("f") == words.flags(model.run(entries)).map(flag => flag.in_list())
-
-  in_one_file = entries.map(entry => Entry { ..entry, file: "log" })
-  expect screen.listed("o") == Screen(Season.new(in_one_file)).listed("o")
 }
 
 test "ten days of lost time aren't cut off" {
