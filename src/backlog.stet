@@ -1,5 +1,7 @@
 // The blocks that will be canceled, and are owed until then. They have no numbers in the queue, so
 // they're counted here, as the season goes by.
+part proofs/backlog
+
 import ./cancellations { Cut, later_cuts_before }
 import ./clock { Minute }
 import ./ledger { Ledger, Totals }
@@ -63,20 +65,4 @@ pub fn Backlog.needs_with_those_ahead(self, order: Order, totals: Totals) -> Int
   claim result == @needs(order, totals.collected)
 
   max(order.end() - totals.collected, 0) + @by_request.before(order.row + 1)
-}
-
-pub proof fn Backlog.has_later_cuts(
-  self,
-  books: Ledger,
-  order: Order,
-  minute: Int,
-  collected: Int,
-) {
-  require @is_at(books, minute) and order.row < books.entries.size
-  claim @needs(order, collected)
-    == max(order.ahead + order.kept - collected, 0)
-      + later_cuts_before(books.cuts, order.row + 1, minute)
-
-  prove later_cuts_before(books.cuts[@passed..], order.row + 1, minute)
-    == blocks_before(books.cuts[@passed..], order.row + 1)
 }

@@ -16,6 +16,39 @@ pub spec fn was_short(books: Ledger, order: Order, minute: Int) -> Bool {
     and in_stock(books.entries, minute) < order.needs_with_those_ahead(books, minute)
 }
 
+pub spec fn had_ice_there(books: Ledger, order: Order, minute: Int) -> Bool {
+  order.time <= minute
+    and order.still_needs(books, minute) > 0
+    and not was_short(books, order, minute)
+}
+
+// How many crews are short of ice at the end of a minute, order by order.
+pub spec fn short_count(books: Ledger, orders: [Order], minute: Int) -> Int {
+  orders.count(order => order.time <= minute and was_short(books, order, minute))
+}
+
+pub spec fn ice_there_count(books: Ledger, orders: [Order], minute: Int) -> Int {
+  orders.count(order => had_ice_there(books, order, minute))
+}
+
+pub spec fn minutes_short(books: Ledger, order: Order, until: Int) -> Int {
+  decreases max(until - order.time, 0)
+
+  if until <= order.time { return 0 }
+  minutes_short(books, order, until - 1) + Int(was_short(books, order, until - 1))
+}
+
+spec fn minutes_waiting(books: Ledger, order: Order, until: Int) -> Int {
+  decreases max(until - order.time, 0)
+
+  if until <= order.time { return 0 }
+  minutes_waiting(books, order, until - 1) + Int(order.still_needs(books, until - 1) > 0)
+}
+
+pub spec fn minutes_ice_there(books: Ledger, order: Order, until: Int) -> Int {
+  minutes_waiting(books, order, until) - minutes_short(books, order, until)
+}
+
 // Whether the order at this place is waiting, and short of ice, at the end of a minute.
 pub fn is_short(history: History, place: Size, minute: Minute) -> Bool {
   require place < history.queue.orders.size and history.queue.orders[place].time <= minute
@@ -52,39 +85,6 @@ pub fn first_short(history: History, minute: Minute) -> Size? {
   none
 }
 
-// A crew is never told that ice is short when there's enough for it and everyone ahead, even if the
-// crews behind will go without. Nor is it told that its ice is there when the store is empty.
-pub proof fn blame_is_fair(books: Ledger, queue: Queue, place: Size, minute: Int) {
-  require queue.is_from(books) and place < queue.orders.size and queue.orders[place].time <= minute
-
-  spec order = queue.orders[place]
-  spec stock = in_stock(books.entries, minute)
-  spec owed_ahead = queue.orders[..place].sum(ahead => ahead.still_needs(books, minute))
-  spec still_needs = order.still_needs(books, minute)
-  claim if stock >= owed_ahead + still_needs { not was_short(books, order, minute) }
-  claim if still_needs > 0 and stock < still_needs { was_short(books, order, minute) }
-
-  needs_with_those_ahead_add_up(queue, books, place, minute)
-}
-
-pub spec fn minutes_short(books: Ledger, order: Order, until: Int) -> Int {
-  decreases max(until - order.time, 0)
-
-  if until <= order.time { return 0 }
-  minutes_short(books, order, until - 1) + Int(was_short(books, order, until - 1))
-}
-
-spec fn minutes_waiting(books: Ledger, order: Order, until: Int) -> Int {
-  decreases max(until - order.time, 0)
-
-  if until <= order.time { return 0 }
-  minutes_waiting(books, order, until - 1) + Int(order.still_needs(books, until - 1) > 0)
-}
-
-pub spec fn minutes_ice_there(books: Ledger, order: Order, until: Int) -> Int {
-  minutes_waiting(books, order, until) - minutes_short(books, order, until)
-}
-
 // `ice_there` is the rest of the wait, which may have gone on loading, paying or turning up.
 pub data Wait { short: Int, ice_there: Int }
 
@@ -103,21 +103,6 @@ pub fn wait_at(history: History, place: Size, minute: Minute) -> Wait {
   short = short_until(history, place, until)
   proof wait_stops(history.books, order, until, minute)
   Wait { short, ice_there: until - order.time - short }
-}
-
-// `until` is when the wait ended, unless that's after this minute.
-proof fn wait_stops(books: Ledger, order: Order, until: Int, minute: Int) {
-  require order.time <= until <= minute
-  require every each in order.time..minute {
-    (order.still_needs(books, each) > 0) == (each < until)
-  }
-
-  claim minutes_short(books, order, minute) == minutes_short(books, order, until)
-  claim minutes_waiting(books, order, minute) == until - order.time
-  claim 0 <= minutes_short(books, order, minute) <= until - order.time
-  decreases minute - order.time
-
-  if minute > order.time { wait_stops(books, order, min(until, minute - 1), minute - 1) }
 }
 
 // The time short of ice from the request until this minute begins, while the order is waiting.
@@ -144,23 +129,6 @@ fn short_until(history: History, place: Size, until: Minute) -> Int {
   }
 
   short
-}
-
-// Between two steps, an order is short for every minute or for none.
-proof fn steady_stretch(books: Ledger, order: Order, step_count: Size, from: Int, to: Int) {
-  require order.time <= from <= to and step_count <= books.steps.size
-  require every i in 0..books.steps.size {
-    if i < step_count { books.steps[i].time <= from } else { books.steps[i].time >= to }
-  }
-
-  claim minutes_short(books, order, to)
-    == minutes_short(books, order, from) + (to - from) * Int(was_short(books, order, from))
-  decreases to - from
-
-  if from < to {
-    steady_stretch(books, order, step_count, from, to - 1)
-    stands_still(books, order, from, to - 1)
-  }
 }
 
 // Each order's time with its ice there, by the last row of the logs. To call `wait_at` for every
@@ -235,44 +203,17 @@ pub fn ice_there_by_order(history: History) -> List<Int> {
   times
 }
 
-pub spec fn had_ice_there(books: Ledger, order: Order, minute: Int) -> Bool {
-  order.time <= minute
-    and order.still_needs(books, minute) > 0
-    and not was_short(books, order, minute)
-}
+// A crew is never told that ice is short when there's enough for it and everyone ahead, even if the
+// crews behind will go without. Nor is it told that its ice is there when the store is empty.
+pub proof fn blame_is_fair(books: Ledger, queue: Queue, place: Size, minute: Int) {
+  require queue.is_from(books) and place < queue.orders.size and queue.orders[place].time <= minute
 
-// Between two rows, an order has its ice there for every minute or for none.
-proof fn steady_wait(books: Ledger, order: Order, from: Int, to: Int) {
-  require from <= to
-  require not (from < order.time < to)
-    and every entry in books.entries { not (from < entry.time < to) }
-  claim minutes_ice_there(books, order, to)
-    == minutes_ice_there(books, order, from)
-      + if had_ice_there(books, order, from) { to - from } else { 0 }
-  decreases to - from
+  spec order = queue.orders[place]
+  spec stock = in_stock(books.entries, minute)
+  spec owed_ahead = queue.orders[..place].sum(ahead => ahead.still_needs(books, minute))
+  spec still_needs = order.still_needs(books, minute)
+  claim if stock >= owed_ahead + still_needs { not was_short(books, order, minute) }
+  claim if still_needs > 0 and stock < still_needs { was_short(books, order, minute) }
 
-  if from < to {
-    steady_wait(books, order, from, to - 1)
-    stands_still(books, order, from, to - 1)
-  }
-}
-
-// How many crews are short of ice at the end of a minute, order by order.
-pub spec fn short_count(books: Ledger, orders: [Order], minute: Int) -> Int {
-  orders.count(order => order.time <= minute and was_short(books, order, minute))
-}
-
-pub spec fn ice_there_count(books: Ledger, orders: [Order], minute: Int) -> Int {
-  orders.count(order => had_ice_there(books, order, minute))
-}
-
-// Some waiting order is short exactly when more is owed than the store holds.
-pub proof fn short_when_owed(queue: Queue, books: Ledger, minute: Int) {
-  require queue.is_from(books)
-  claim (short_count(books, queue.orders, minute) > 0)
-    == (owed(books.entries, books.cuts, minute) > max(in_stock(books.entries, minute), 0))
-
-  spec count = queue.orders.partition_point(order => order.time <= minute)
-  placed_orders_need_what_is_owed(queue, books, minute, count)
-  some_order_is_short(books, queue, minute, count)
+  needs_with_those_ahead_add_up(queue, books, place, minute)
 }

@@ -1,5 +1,7 @@
 // Works out whose blocks each canceled row gives up. This goes by the names on the rows, and not by
 // who was credited in the queue.
+part proofs/cancellations
+
 import unicode
 import ./clock { Minute }
 import ./log { Entry, Kind }
@@ -98,25 +100,6 @@ pub spec fn are_within_crews(cuts: [Cut], entries: [Entry]) -> Bool {
   every cut in cuts {
     cut.is_from(entries)
       and unicode.name_key(entries[cut.row].crew) == unicode.name_key(entries[cut.request].crew)
-  }
-}
-
-spec fn are_by(requests: Deque<Size>, entries: [Entry], crew: Str) -> Bool {
-  every row in requests {
-    row < entries.size and unicode.name_key(entries[row].crew) == crew
-  }
-}
-
-spec fn are_matched(cuts: [Cut], unmatched: [u32], entries: [Entry]) -> Bool {
-  unmatched.size == entries.size
-    and is_in_time_order(cuts)
-    and every cut in cuts { cut.is_from(entries) }
-    and every row, entry in entries { 0 <= cut_in(cuts, row) <= entry.blocks - unmatched[row] }
-}
-
-spec fn were_made_by(requests: Deque<Size>, entries: [Entry], minute: Int) -> Bool {
-  every row in requests {
-    row < entries.size and entries[row].kind is :requested and entries[row].time <= minute
   }
 }
 

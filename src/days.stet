@@ -90,23 +90,6 @@ pub fn Figure.in_all(self, season: Season) -> Int {
   @between(season, season.first_minute(), season.last_minute() + 1)
 }
 
-// The days add up exactly to the season's totals and to the orders' waits. `days` is what `count`
-// gives, and the total is what `in_all` gives.
-pub proof fn days_add_up(figure: Figure, season: Season, days: Size, last: Minute) {
-  require season.history.books.entries.last()?.time == last and last < midnight(season, days)
-  claim range_list(0, days).sum(index => figure.in_day(season, index))
-    == figure.before(season, last + 1)
-
-  first_days_add_up(figure, season, days)
-  nothing_before_the_logs(figure, season, midnight(season, 0))
-  nothing_after_the_logs(figure, season, midnight(season, days))
-}
-
-// A day never loses more blocks than were canceled in it.
-pub proof fn lost_is_part_of_canceled(season: Season, index: Int) {
-  claim 0 <= Figure.lost.in_day(season, index) <= Figure.canceled.in_day(season, index)
-}
-
 // The figure for the minutes from `from` up to `to`.
 fn Figure.between(self, season: Season, from: Minute, to: Minute) -> Int {
   require from <= to
@@ -170,4 +153,21 @@ fn waits_between(season: Season, from: Minute, to: Minute) -> Wait {
   }
 
   wait
+}
+
+// The days add up exactly to the season's totals and to the orders' waits. `days` is what `count`
+// gives, and the total is what `in_all` gives.
+pub proof fn days_add_up(figure: Figure, season: Season, days: Size, last: Minute) {
+  require season.history.books.entries.last()?.time == last and last < midnight(season, days)
+  claim range_list(0, days).sum(index => figure.in_day(season, index))
+    == figure.before(season, last + 1)
+
+  first_days_add_up(figure, season, days)
+  nothing_before_the_logs(figure, season, midnight(season, 0))
+  nothing_after_the_logs(figure, season, midnight(season, days))
+}
+
+// A day never loses more blocks than were canceled in it.
+pub proof fn lost_is_part_of_canceled(season: Season, index: Int) {
+  claim 0 <= Figure.lost.in_day(season, index) <= Figure.canceled.in_day(season, index)
 }

@@ -310,68 +310,6 @@ fn endings_of(orders: [Order]) -> List<Ending> {
   endings
 }
 
-// No order is credited with a block that was collected before its crew asked.
-pub proof fn nothing_comes_early(queue: Queue, books: Ledger, index: Size, minute: Int) {
-  require queue.is_from(books)
-  require index < queue.orders.size and minute < queue.orders[index].time
-  claim logged(books.entries, :collected, minute) <= queue.orders[index].ahead
-
-  spec time = queue.orders[index].time
-  spec count = queue.orders.partition_point(order => order.time <= time - 1)
-  requests_are_placed(queue, books, time - 1, count)
-}
-
-// The queue has no gaps: what the crews in it still need adds up to what the rows say is owed.
-pub proof fn queue_needs_what_is_owed(queue: Queue, books: Ledger, minute: Int) {
-  require queue.is_from(books)
-  claim owed(books.entries, books.cuts, minute) == queue.orders.sum(order => {
-    if order.time <= minute { order.still_needs(books, minute) } else { 0 }
-  })
-
-  spec count = queue.orders.partition_point(order => order.time <= minute)
-  placed_orders_need_what_is_owed(queue, books, minute, count)
-}
-
-// At every minute, each block of an order is exactly one of credited, canceled or still owed.
-pub proof fn every_block_is_counted_once(queue: Queue, books: Ledger, place: Size, minute: Minute) {
-  require queue.is_from(books) and place < queue.orders.size
-
-  spec order = queue.orders[place]
-  claim order.received_by(books, minute)
-      + order.canceled_by(books, minute)
-      + order.still_needs(books, minute)
-    == order.blocks
-  claim order.received_by(books, minute) >= 0
-    and order.canceled_by(books, minute) >= 0
-    and order.still_needs(books, minute) >= 0
-
-  order_is_split(books, order, minute)
-}
-
-// A crew is never credited with blocks that it cancels, however much later it does so.
-pub proof fn canceled_blocks_are_never_credited(
-  queue: Queue,
-  books: Ledger,
-  place: Size,
-  minute: Minute,
-  later: Minute,
-) {
-  require queue.is_from(books) and place < queue.orders.size
-
-  spec order = queue.orders[place]
-  claim order.received_by(books, minute) <= order.blocks - order.canceled_by(books, later)
-
-  order_is_split(books, order, later)
-}
-
-// No order gets a block until every earlier one has all the blocks that it doesn't cancel.
-pub proof fn nobody_jumps_the_queue(queue: Queue, earlier: Size, later: Size, totals: Totals) {
-  require earlier < later < queue.orders.size
-  claim if queue.orders[later].received(totals) > 0 {
-    queue.orders[earlier].received(totals) == queue.orders[earlier].kept
-  }
-}
-
 // How many orders have had all that they keep, by the time this many blocks are collected.
 pub fn Queue.filled_by(self, collected: Int) -> Size {
   claim result <= @orders.size
@@ -483,4 +421,66 @@ pub fn oldest_ice(books: Ledger, minute: Minute) -> Minute? {
 
 spec fn gone(entries: [Entry], minute: Int) -> Int {
   logged(entries, :collected, minute) + logged(entries, :discarded, minute)
+}
+
+// No order is credited with a block that was collected before its crew asked.
+pub proof fn nothing_comes_early(queue: Queue, books: Ledger, index: Size, minute: Int) {
+  require queue.is_from(books)
+  require index < queue.orders.size and minute < queue.orders[index].time
+  claim logged(books.entries, :collected, minute) <= queue.orders[index].ahead
+
+  spec time = queue.orders[index].time
+  spec count = queue.orders.partition_point(order => order.time <= time - 1)
+  requests_are_placed(queue, books, time - 1, count)
+}
+
+// The queue has no gaps: what the crews in it still need adds up to what the rows say is owed.
+pub proof fn queue_needs_what_is_owed(queue: Queue, books: Ledger, minute: Int) {
+  require queue.is_from(books)
+  claim owed(books.entries, books.cuts, minute) == queue.orders.sum(order => {
+    if order.time <= minute { order.still_needs(books, minute) } else { 0 }
+  })
+
+  spec count = queue.orders.partition_point(order => order.time <= minute)
+  placed_orders_need_what_is_owed(queue, books, minute, count)
+}
+
+// At every minute, each block of an order is exactly one of credited, canceled or still owed.
+pub proof fn every_block_is_counted_once(queue: Queue, books: Ledger, place: Size, minute: Minute) {
+  require queue.is_from(books) and place < queue.orders.size
+
+  spec order = queue.orders[place]
+  claim order.received_by(books, minute)
+      + order.canceled_by(books, minute)
+      + order.still_needs(books, minute)
+    == order.blocks
+  claim order.received_by(books, minute) >= 0
+    and order.canceled_by(books, minute) >= 0
+    and order.still_needs(books, minute) >= 0
+
+  order_is_split(books, order, minute)
+}
+
+// A crew is never credited with blocks that it cancels, however much later it does so.
+pub proof fn canceled_blocks_are_never_credited(
+  queue: Queue,
+  books: Ledger,
+  place: Size,
+  minute: Minute,
+  later: Minute,
+) {
+  require queue.is_from(books) and place < queue.orders.size
+
+  spec order = queue.orders[place]
+  claim order.received_by(books, minute) <= order.blocks - order.canceled_by(books, later)
+
+  order_is_split(books, order, later)
+}
+
+// No order gets a block until every earlier one has all the blocks that it doesn't cancel.
+pub proof fn nobody_jumps_the_queue(queue: Queue, earlier: Size, later: Size, totals: Totals) {
+  require earlier < later < queue.orders.size
+  claim if queue.orders[later].received(totals) > 0 {
+    queue.orders[earlier].received(totals) == queue.orders[earlier].kept
+  }
 }

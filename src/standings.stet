@@ -68,13 +68,6 @@ pub fn find(books: Ledger, queue: Queue) -> List<Standing> {
   found
 }
 
-// Whether `gone` counts the first `ended` endings.
-spec fn has_first(gone: Sums, queue: Queue, ended: Int) -> Bool {
-  0 <= ended <= queue.endings.size and gone.parts.size == queue.orders.size and every end: Size {
-    gone.sum_before(end) == queue.endings[..ended].count(ending => ending.place < end)
-  }
-}
-
 spec fn is_covered(books: Ledger, queue: Queue, placed: Int, covered: Int, minute: Int) -> Bool {
   0 <= covered <= placed <= queue.orders.size and every i in 0..placed {
     (i < covered)

@@ -140,3 +140,62 @@ pub proof fn whole_wait(history: History, place: Size, last: Minute) {
 
   wait_stops(history.books, order, order.ended else last, last)
 }
+
+// `until` is when the wait ended, unless that's after this minute.
+proof fn wait_stops(books: Ledger, order: Order, until: Int, minute: Int) {
+  require order.time <= until <= minute
+  require every each in order.time..minute {
+    (order.still_needs(books, each) > 0) == (each < until)
+  }
+
+  claim minutes_short(books, order, minute) == minutes_short(books, order, until)
+  claim minutes_waiting(books, order, minute) == until - order.time
+  claim 0 <= minutes_short(books, order, minute) <= until - order.time
+  decreases minute - order.time
+
+  if minute > order.time { wait_stops(books, order, min(until, minute - 1), minute - 1) }
+}
+
+// Between two steps, an order is short for every minute or for none.
+proof fn steady_stretch(books: Ledger, order: Order, step_count: Size, from: Int, to: Int) {
+  require order.time <= from <= to and step_count <= books.steps.size
+  require every i in 0..books.steps.size {
+    if i < step_count { books.steps[i].time <= from } else { books.steps[i].time >= to }
+  }
+
+  claim minutes_short(books, order, to)
+    == minutes_short(books, order, from) + (to - from) * Int(was_short(books, order, from))
+  decreases to - from
+
+  if from < to {
+    steady_stretch(books, order, step_count, from, to - 1)
+    stands_still(books, order, from, to - 1)
+  }
+}
+
+// Between two rows, an order has its ice there for every minute or for none.
+proof fn steady_wait(books: Ledger, order: Order, from: Int, to: Int) {
+  require from <= to
+  require not (from < order.time < to)
+    and every entry in books.entries { not (from < entry.time < to) }
+  claim minutes_ice_there(books, order, to)
+    == minutes_ice_there(books, order, from)
+      + if had_ice_there(books, order, from) { to - from } else { 0 }
+  decreases to - from
+
+  if from < to {
+    steady_wait(books, order, from, to - 1)
+    stands_still(books, order, from, to - 1)
+  }
+}
+
+// Some waiting order is short exactly when more is owed than the store holds.
+pub proof fn short_when_owed(queue: Queue, books: Ledger, minute: Int) {
+  require queue.is_from(books)
+  claim (short_count(books, queue.orders, minute) > 0)
+    == (owed(books.entries, books.cuts, minute) > max(in_stock(books.entries, minute), 0))
+
+  spec count = queue.orders.partition_point(order => order.time <= minute)
+  placed_orders_need_what_is_owed(queue, books, minute, count)
+  some_order_is_short(books, queue, minute, count)
+}

@@ -20,6 +20,13 @@ pub proof fn needs_rise_to_what_is_owed(books: Ledger, queue: Queue, placed: Int
   }
 }
 
+// Whether `gone` counts the first `ended` endings.
+spec fn has_first(gone: Sums, queue: Queue, ended: Int) -> Bool {
+  0 <= ended <= queue.endings.size and gone.parts.size == queue.orders.size and every end: Size {
+    gone.sum_before(end) == queue.endings[..ended].count(ending => ending.place < end)
+  }
+}
+
 proof fn counts_follow(
   books: Ledger,
   queue: Queue,
