@@ -325,9 +325,14 @@ pub fn Queue.filled_by(self, collected: Int) -> Size {
   count
 }
 
+// Whether just the first `count` orders have been placed by the end of this minute.
+pub spec fn Queue.is_placed(self, count: Int, minute: Int) -> Bool {
+  0 <= count <= @orders.size
+    and every i in 0..@orders.size { (@orders[i].time <= minute) == (i < count) }
+}
+
 pub fn Queue.placed_by(self, minute: Minute) -> Size {
-  claim result <= @orders.size
-  claim every i in 0..@orders.size { (@orders[i].time <= minute) == (i < result) }
+  claim @is_placed(result, minute)
 
   @orders.partition_point(order => order.time <= minute)
 }

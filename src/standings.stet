@@ -76,14 +76,9 @@ spec fn is_covered(books: Ledger, queue: Queue, placed: Int, covered: Int, minut
   }
 }
 
-spec fn is_placed(queue: Queue, placed: Int, minute: Int) -> Bool {
-  0 <= placed <= queue.orders.size
-    and every i, order in queue.orders { (order.time <= minute) == (i < placed) }
-}
-
 // How many of the orders that have been placed the stock can cover.
 fn covered_by(books: Ledger, queue: Queue, placed: Size, backlog: Backlog, step: Step) -> Size {
-  proved require queue.is_from(books) and is_placed(queue, placed, step.time)
+  proved require queue.is_from(books) and queue.is_placed(placed, step.time)
   proved require backlog.is_at(books, step.time)
     and ledger.agrees(step.totals, books.entries, books.cuts, step.time)
   claim is_covered(books, queue, placed, result, step.time)

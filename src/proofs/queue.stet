@@ -56,18 +56,15 @@ proof fn cuts_add_up(queue: Queue, books: Ledger, minute: Int, count: Int) {
   }
 }
 
-// `count` is how many orders have been placed by this minute.
 proof fn cuts_are_placed(queue: Queue, books: Ledger, minute: Int, count: Int) {
-  require queue.is_from(books) and 0 <= count <= queue.orders.size
-  require every i in 0..queue.orders.size { (queue.orders[i].time <= minute) == (i < count) }
+  require queue.is_from(books) and queue.is_placed(count, minute)
   claim every cut in books.cuts {
     (cut.request < row_after(queue.orders, count)) == (cut.asked <= minute)
   }
 }
 
 proof fn all_blocks_are_placed(queue: Queue, books: Ledger, minute: Int, count: Int) {
-  require queue.is_from(books) and 0 <= count <= queue.orders.size
-  require every i in 0..queue.orders.size { (queue.orders[i].time <= minute) == (i < count) }
+  require queue.is_from(books) and queue.is_placed(count, minute)
   claim queue.orders[..count].sum(order => Int(order.blocks))
     == logged(books.entries, :requested, minute)
 
@@ -81,8 +78,7 @@ proof fn all_blocks_are_placed(queue: Queue, books: Ledger, minute: Int, count: 
 }
 
 proof fn requests_are_placed(queue: Queue, books: Ledger, minute: Int, count: Int) {
-  require queue.is_from(books) and 0 <= count <= queue.orders.size
-  require every i in 0..queue.orders.size { (queue.orders[i].time <= minute) == (i < count) }
+  require queue.is_from(books) and queue.is_placed(count, minute)
   claim kept_in(queue.orders[..count]) == ledger.kept(books.entries, books.cuts, minute)
 
   // Before the first row, all that will ever be canceled is still to come.
@@ -101,8 +97,7 @@ proof fn requests_are_placed(queue: Queue, books: Ledger, minute: Int, count: In
 
 // What's to be collected runs up to the end of the last order that has been placed.
 proof fn last_order_ends_what_is_owed(queue: Queue, books: Ledger, minute: Int, count: Int) {
-  require queue.is_from(books) and 0 <= count <= queue.orders.size
-  require every i in 0..queue.orders.size { (queue.orders[i].time <= minute) == (i < count) }
+  require queue.is_from(books) and queue.is_placed(count, minute)
 
   claim ledger.to_be_collected(books.entries, books.cuts, minute)
     == max(end_of(queue.orders, count) - logged(books.entries, :collected, minute), 0)
@@ -172,8 +167,7 @@ pub proof fn needs_with_those_ahead_add_up(queue: Queue, books: Ledger, place: I
 }
 
 pub proof fn placed_orders_need_what_is_owed(queue: Queue, books: Ledger, minute: Int, count: Int) {
-  require queue.is_from(books) and 0 <= count <= queue.orders.size
-  require every i in 0..queue.orders.size { (queue.orders[i].time <= minute) == (i < count) }
+  require queue.is_from(books) and queue.is_placed(count, minute)
   claim owed(books.entries, books.cuts, minute) == needs_of(queue.orders[..count], books, minute)
 
   last_order_ends_what_is_owed(queue, books, minute, count)
@@ -237,8 +231,8 @@ pub proof fn count_all_waiting(
   placed: Size,
   ended: Int,
 ) {
-  require queue.is_from(books) and placed <= queue.orders.size and 0 <= ended <= queue.endings.size
-  require every i, order in queue.orders { (order.time <= minute) == (i < placed) }
+  require queue.is_from(books) and queue.is_placed(placed, minute)
+  require 0 <= ended <= queue.endings.size
   require every i, ending in queue.endings { (ending.time <= minute) == (i < ended) }
   claim queue.orders.count(order => order.is_waiting(books, minute)) == placed - ended
 

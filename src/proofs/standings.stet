@@ -2,7 +2,7 @@
 part of standings
 
 pub proof fn needs_rise_to_what_is_owed(books: Ledger, queue: Queue, placed: Int, minute: Int) {
-  require queue.is_from(books) and is_placed(queue, placed, minute)
+  require queue.is_from(books) and queue.is_placed(placed, minute)
   claim every j in 0..placed {
     every i in 0..=j {
       queue.orders[i].needs_with_those_ahead(books, minute)
@@ -36,9 +36,7 @@ proof fn counts_follow(
   standing: Standing,
   minute: Minute,
 ) {
-  require queue.is_from(books)
-    and is_placed(queue, placed, minute)
-    and has_first(gone, queue, ended)
+  require queue.is_from(books) and queue.is_placed(placed, minute) and has_first(gone, queue, ended)
   require every i, ending in queue.endings { (ending.time <= minute) == (i < ended) }
   require is_covered(books, queue, placed, standing.covered, minute)
   require standing.ice_there == standing.covered - gone.sum_before(standing.covered)
