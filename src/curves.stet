@@ -2,7 +2,6 @@
 // the lower one, so the gap upward is how many are there, and the gap across is how long they stay.
 import ./clock { Minute }
 import ./ledger { Totals }
-import ./queue
 import ./season { Season }
 
 pub table Pair | upper_name: Str | gap_name: Str {
@@ -38,7 +37,7 @@ pub fn Pair.lower(self, totals: Totals) -> Int {
 // When the next block to leave came in, or none if there's none between the curves.
 pub fn Pair.waiting_since(self, season: Season, minute: Minute) -> Minute? {
   match self {
-    :ice => queue.oldest_ice(season.history.books, minute)
+    :ice => season.history.books.oldest_ice(minute)
     :boats => season.history.queue.waiting_at(season.history.books, minute, most: 1)
       .first()
       .map(place => season.history.queue.orders[place].time)

@@ -222,3 +222,32 @@ pub fn Ledger.at(self, minute: Minute) -> Totals {
 
   @totals_after(@steps_by(minute))
 }
+
+spec fn gone(entries: [Entry], minute: Int) -> Int {
+  logged(entries, :collected, minute) + logged(entries, :discarded, minute)
+}
+
+// When the oldest block in stock was made, or none if there's no ice. Discards use up the oldest
+// blocks too.
+pub fn Ledger.oldest_ice(self, minute: Minute) -> Minute? {
+  claim (result is none) == (logged(@entries, :made, minute) <= gone(@entries, minute))
+
+  // The blocks from before then have all gone, and the ones from that minute haven't.
+  claim if result is some(made_at) {
+    made_at <= minute
+      and logged(@entries, :made, made_at - 1) <= gone(@entries, minute)
+      and logged(@entries, :made, made_at) > gone(@entries, minute)
+  }
+
+  totals = @at(minute)
+  if totals.stock() <= 0 { return none }
+  so_far = @steps[..@steps_by(minute)]
+  oldest = so_far.partition_point(step => step.totals.made <= totals.taken())
+
+  // Nothing was made between that step and the one before it.
+  prove logged(@entries, :made, so_far[oldest].time - 1) <= gone(@entries, minute) by {
+    made_before_step(self, oldest)
+  }
+
+  so_far[oldest].time
+}

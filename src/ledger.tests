@@ -43,3 +43,18 @@ test "the stock and what's owed match a count that's kept minute by minute" (row
     expect books.at(minute).stock() == stock and books.at(minute).owed() == to_collect + to_cancel
   }
 }
+
+test "the oldest ice goes first, whether it's collected or discarded" {
+  books =
+    Ledger.new([made(0, 5), made(10, 5), collected(20, 4), discarded(30, 1), collected(40, 5)])
+  expect [-1, 0, 20, 30, 40].map(minute => books.oldest_ice(minute)) == [none, 0, 0, 10, none]
+}
+
+test "the oldest ice is the model's" (rows: List<Row>) {
+  books = ledger_of(rows)
+  var house = model.House.new(entries_of(rows))
+  for minute in 0..=last_minute {
+    house.run_minute(minute, entries_of(rows).filter(row => row.time == minute))
+    expect books.oldest_ice(minute) == house.ice.first()
+  }
+}

@@ -1,11 +1,10 @@
-// Matches the oldest ice to the earliest request. Blocks are numbered in the order that they're
-// made, and again in the order that they're wanted, and each kind leaves in number order.
+// Credits each block that's collected to the earliest request. Blocks are numbered in the order
+// that they're wanted, and are credited in number order.
 part proofs/queue
 
 import ./cancellations { Cut, cut_in, later_cuts_before }
 import ./clock { Minute }
 import ./ledger { Ledger, Totals, logged, owed, unrequested }
-import ./log { Entry }
 
 // `ahead` is how many blocks are credited before this order's. It never changes, which is how
 // what's left of an order keeps its place.
@@ -397,35 +396,6 @@ pub fn Queue.waiting_at(self, books: Ledger, minute: Minute, most: Size) -> List
   }
 
   places
-}
-
-// When the oldest block in stock was made, or none if there's no ice. Discards use up the oldest
-// blocks too.
-pub fn oldest_ice(books: Ledger, minute: Minute) -> Minute? {
-  claim (result is none) == (logged(books.entries, :made, minute) <= gone(books.entries, minute))
-
-  // The blocks from before then have all gone, and the ones from that minute haven't.
-  claim if result is some(made_at) {
-    made_at <= minute
-      and logged(books.entries, :made, made_at - 1) <= gone(books.entries, minute)
-      and logged(books.entries, :made, made_at) > gone(books.entries, minute)
-  }
-
-  totals = books.at(minute)
-  if totals.stock() <= 0 { return none }
-  so_far = books.steps[..books.steps_by(minute)]
-  oldest = so_far.partition_point(step => step.totals.made <= totals.taken())
-
-  // Nothing was made between that step and the one before it.
-  prove logged(books.entries, :made, so_far[oldest].time - 1) <= gone(books.entries, minute) by {
-    made_before_step(books, oldest)
-  }
-
-  so_far[oldest].time
-}
-
-spec fn gone(entries: [Entry], minute: Int) -> Int {
-  logged(entries, :collected, minute) + logged(entries, :discarded, minute)
 }
 
 // No order is credited with a block that was collected before its crew asked.

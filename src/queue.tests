@@ -1,6 +1,4 @@
-import ./helpers {
-  Row, canceled, collected, discarded, entries_of, last_minute, ledger_of, made, requested,
-}
+import ./helpers { Row, canceled, collected, entries_of, last_minute, ledger_of, made, requested }
 import ./model
 
 fn queue_at(books: Ledger, minute: Minute) -> List<Text> {
@@ -52,19 +50,12 @@ test "requests of the same minute queue up as they were written" {
   expect Queue.new(books).orders[0].ended is none
 }
 
-test "the oldest ice goes first, whether it's collected or discarded" {
-  books =
-    Ledger.new([made(0, 5), made(10, 5), collected(20, 4), discarded(30, 1), collected(40, 5)])
-  expect [-1, 0, 20, 30, 40].map(minute => oldest_ice(books, minute)) == [none, 0, 0, 10, none]
-}
-
-test "the queue and the oldest ice match the model's" (rows: List<Row>) {
+test "the queue matches the model's" (rows: List<Row>) {
   books = ledger_of(rows)
   queue = Queue.new(books)
   var house = model.House.new(entries_of(rows))
   for minute in 0..=last_minute {
     house.run_minute(minute, entries_of(rows).filter(row => row.time == minute))
-    expect oldest_ice(books, minute) == house.ice.first()
     expect queue.waiting_at(books, minute, queue.orders.size)
         .map(place => queue.orders[place])
         .map(

@@ -63,7 +63,7 @@ fn headline(season: Season, cursor: Minute) -> List<Run> {
     runs.push(Run { text: "Stock {stock.with_commas()}", style: styles.ice })
   }
 
-  if queue.oldest_ice(season.history.books, cursor) is some(made_at) {
+  if season.history.books.oldest_ice(cursor) is some(made_at) {
     runs += [gap, Run { text: "Oldest ice {length_text(cursor - made_at)}", style: styles.ice }]
   }
 

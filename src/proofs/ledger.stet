@@ -59,3 +59,18 @@ pub proof fn nothing_changes(entries: [Entry], cuts: [Cut], from: Int, to: Int) 
 
   if from < to { nothing_changes(entries, cuts, from, to - 1) }
 }
+
+proof fn made_before_step(books: Ledger, index: Int) {
+  require 0 <= index < books.steps.size
+  claim logged(books.entries, :made, books.steps[index].time - 1)
+    == if index == 0 { 0 } else { books.steps[index - 1].totals.made }
+
+  if index > 0 {
+    nothing_changes(
+      books.entries,
+      books.cuts,
+      books.steps[index - 1].time,
+      books.steps[index].time - 1,
+    )
+  }
+}

@@ -283,18 +283,3 @@ pub proof fn needs_stand_still(books: Ledger, order: Order, from: Int, to: Int) 
 
   prove every cut in books.cuts { (cut.time > from) == (cut.time > to) }
 }
-
-proof fn made_before_step(books: Ledger, index: Int) {
-  require 0 <= index < books.steps.size
-  claim logged(books.entries, :made, books.steps[index].time - 1)
-    == if index == 0 { 0 } else { books.steps[index - 1].totals.made }
-
-  if index > 0 {
-    ledger.nothing_changes(
-      books.entries,
-      books.cuts,
-      books.steps[index - 1].time,
-      books.steps[index].time - 1,
-    )
-  }
-}
