@@ -12,7 +12,7 @@ import ./spells { Spell, Trouble, is_during }
 // Every batch lifts the stock a little, and every night lifts it more. A lift doesn't end a fall if
 // the stock was higher still within this time, which reaches back to the previous day's top. Only
 // time with ice in the store counts, so a breakdown doesn't end a fall either.
-const daily_cycle = 36 * hour
+const longest_lift = 36 * hour
 
 // How the stock got from its top to the start of a shortage.
 pub data Fall { began: Minute, from_stock: Int, made: Int, collected: Int, discarded: Int }
@@ -33,11 +33,12 @@ pub data Shortage {
 spec fn Shortage.covers(self, minute: Int) -> Bool { is_during(minute, @start, @finish) }
 
 // The crews that are short in each minute from `from` up to `to`, added up.
-spec fn minutes_lost(history: History, from: Int, to: Int) -> Int {
+spec fn crew_minutes_short(history: History, from: Int, to: Int) -> Int {
   decreases max(to - from, 0)
 
   if to <= from { return 0 }
-  minutes_lost(history, from, to - 1) + short_count(history.books, history.queue.orders, to - 1)
+  crew_minutes_short(history, from, to - 1)
+    + short_count(history.books, history.queue.orders, to - 1)
 }
 
 // Whether the shortage's figures are the ones that the rows give.
@@ -45,8 +46,11 @@ spec fn Shortage.is_measured(self, history: History) -> Bool {
   opaque
 
   Trouble.shortage.is_worst(@most_lacking, history.books, @start, @finish)
-    and @crew_minutes
-      == minutes_lost(history, @start, @finish else history.books.entries.last()?.time else @start)
+    and @crew_minutes == crew_minutes_short(
+      history,
+      @start,
+      @finish else history.books.entries.last()?.time else @start,
+    )
     and @is_doubtful == any minute: Minute {
       @covers(minute) and in_stock(history.books.entries, minute) < 0
     }
@@ -132,13 +136,13 @@ fn crew_minutes(history: History, spell: Spell) -> Int {
   proved require spell.is_in(history.books)
   spec start = history.books.steps[spell.first].time
   spec end = history.books.steps[min(spell.end, history.books.steps.size - 1)].time
-  claim result == minutes_lost(history, start, end)
+  claim result == crew_minutes_short(history, start, end)
 
   steps = history.books.steps
   var total = 0
   for index in spell.first..min(spell.end, steps.size - 1) {
     (from, to) = (steps[index].time, steps[index + 1].time)
-    proof steady_loss(history, start, from, to)
+    proof steady_short_count(history, start, from, to)
     total += history.standings[index].short * (to - from)
   }
 
@@ -258,7 +262,7 @@ fn fall_tops(books: Ledger) -> List<Size> {
     }
 
     proof nearest_is_enough(books, index, higher[index])
-    if higher[index] is some(high) and iced_when_reached - iced[high + 1] <= daily_cycle {
+    if higher[index] is some(high) and iced_when_reached - iced[high + 1] <= longest_lift {
       tops.push(tops[high])
     } else {
       tops.push(index)

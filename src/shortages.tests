@@ -92,15 +92,15 @@ test "a shortage is doubtful if the stock is negative during it" {
 
 test "the shortages cover the minutes in which the model has a crew short" (rows: List<Row>) {
   found = shortages_of(entries_of(rows))
-  var house = model.House.new(entries_of(rows)), lost_minutes = 0
+  var house = model.House.new(entries_of(rows)), minutes_short = 0
   for minute in 0..=last_minute {
     house.run_minute(minute, entries_of(rows).filter(row => row.time == minute))
     short = house.who_is_short().count(is_short => is_short)
     expect found.count(each => each.start <= minute < (each.finish else 99)) == min(short, 1)
-    if rows.any(row => row.time > minute) { lost_minutes += short }
+    if rows.any(row => row.time > minute) { minutes_short += short }
   }
 
-  expect found.sum(each => each.crew_minutes) == lost_minutes
+  expect found.sum(each => each.crew_minutes) == minutes_short
 }
 
 test "in a short log, a fall starts from the highest stock so far" (rows: List<Row>) {

@@ -2,16 +2,16 @@
 part of shortages
 
 // The same crews are short in every minute between two rows.
-proof fn steady_loss(history: History, start: Int, from: Int, to: Int) {
+proof fn steady_short_count(history: History, start: Int, from: Int, to: Int) {
   require start <= from <= to
   require every entry in history.books.entries { not (from < entry.time < to) }
-  claim minutes_lost(history, start, to)
-    == minutes_lost(history, start, from)
+  claim crew_minutes_short(history, start, to)
+    == crew_minutes_short(history, start, from)
       + short_count(history.books, history.queue.orders, from) * (to - from)
   decreases to - from
 
   if from < to {
-    steady_loss(history, start, from, to - 1)
+    steady_short_count(history, start, from, to - 1)
     blame.counts_stand_still(history.books, history.queue, from, to - 1)
   }
 }
