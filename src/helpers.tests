@@ -139,6 +139,14 @@ pub const short_morning = """
   2026-08-04 07:30,collected,5,Kofi
   """
 
+pub const heading = "time,event,blocks,crew\n"
+
+// The line and the problem for which this log is refused.
+pub fn problem_in(text: Str) -> Text {
+  _ = log.parse("log.csv", text) catch bad { return "{bad.line}: {bad.problem}" }
+  "none"
+}
+
 // `checked` is a date, as `--checked` takes it.
 pub fn season_of(text: Str, checked: Str? = none) -> Season {
   Season.new(log.parse("log.csv", text), checked.map(date => minute_of("{date} 00:00")))
