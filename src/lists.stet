@@ -2,9 +2,9 @@
 import extra/term_ui as ui
 import ./clock { Minute, length_text, moment_text }
 import ./days { Figure }
-import ./readout
 import ./season { Season }
 import ./styles
+import ./wording
 
 pub table Listing | title: Str {
   shortages       | "Shortages"
@@ -62,7 +62,7 @@ fn Listing.columns(self, season: Season) -> List<ui.TableColumn> {
       ui.TableColumn { title: "", width: :fill },
     ]
     :orders => [ui.TableColumn { title: "Crew", width: :fill }]
-      + readout.order_columns(season).map(column => number_column(column.0))
+      + wording.order_columns(season).map(column => number_column(column.title))
     :flags => [
       number_column("When"),
       number_column("Line"),
@@ -112,7 +112,7 @@ fn Listing.cells(self, season: Season, row: Size) -> List<Text> {
     }
     :orders => {
       order = season.history.queue.orders[row]
-      [readout.crew_name(order)] + readout.order_cells(season, row, season.last_minute())
+      [wording.crew_name(order)] + wording.order_cells(season, row, season.last_minute())
     }
     :flags => {
       flag = season.flags[row]
@@ -120,7 +120,7 @@ fn Listing.cells(self, season: Season, row: Size) -> List<Text> {
       [
         moment_text(flag.time),
         "{entry.line}",
-        "{readout.problem_text(flag.problem, entry)} ({entry.file})",
+        "{wording.problem_text(flag.problem, entry)} ({entry.file})",
       ]
     }
     :days => [clock.day_text(days.start(season, row))]

@@ -3,29 +3,23 @@ import extra/term_ui as ui
 import extra/tui { Run }
 import ./blame
 import ./clock { Minute, length_text, moment_text }
-import ./flags { Flag, Problem }
+import ./flags { Flag }
 import ./ledger { Ledger, Totals }
-import ./log { Entry }
-import ./queue { Order }
+import ./queue
 import ./season { Season }
 import ./styles
+import ./wording { OrderColumn }
 
 const crew_width = 17
 
-// Each figure of an order, and its least width. With the crew's name, they fill 80 columns.
-pub fn order_columns(season: Season) -> List<(Str, Int)> {
-  if season.has_cancellations {
-    [
-      ("Asked", 16),
-      ("Blocks", 6),
-      ("Canceled", 8),
-      ("Waited", 9),
-      ("Ice short", 9),
-      ("Ice there", 9),
-    ]
-  } else {
-    [("Asked", 16), ("Blocks", 9), ("Waited", 11), ("Ice short", 11), ("Ice there", 11)]
-  }
+// With the crew's name, these fill 80 columns. The others close up to make room for "Canceled".
+table least_width(column: OrderColumn, has_canceled_column: Bool) -> Int {
+  :asked                              | _     => 16
+  :canceled                           | _     => 8
+  :blocks                             | false => 9
+  :blocks                             | true  => 6
+  :waited or :ice_short or :ice_there | false => 11
+  :waited or :ice_short or :ice_there | true  => 9
 }
 
 // The readout takes `rows`, and a row more for each time that a line wraps, up to `most_rows`.
@@ -81,22 +75,7 @@ fn balance(totals: Totals) -> Text {
 
 fn flag_text(books: Ledger, flag: Flag) -> Text {
   entry = flag.entry(books)
-  "{problem_text(flag.problem, entry)} ({entry.file}, line {entry.line})"
-}
-
-pub fn problem_text(problem: Problem, entry: Entry) -> Text {
-  match problem {
-    :negative_stock(lowest, some(until)) => "Stock is {lowest} at worst, until {moment_text(until)}"
-    :negative_stock(lowest, none) => "Stock is {lowest} at worst, and never recovers"
-    :unrequested(blocks) => "No request for {blocks.with_noun("block", "blocks")} collected"
-    :no_order(blocks) => "No order for {blocks.with_noun("canceled block", "canceled blocks")}"
-    :out_of_turn(credited_to) => "Collected by {entry.crew}, credited to {credited_to}"
-    :long_wait(limit, _) => {
-      figure = if limit is :ice_there { "Ice there" } else { "Waited" }
-      "{figure} {limit.hours}h or more. Did a crew leave?"
-    }
-    :repeats(rows) => "{rows.with_noun("row repeats", "rows repeat")} an earlier file"
-  }
+  "{wording.problem_text(flag.problem, entry)} ({entry.file}, line {entry.line})"
 }
 
 fn explain_shortage(season: Season, index: Size) {
@@ -150,15 +129,16 @@ fn nearby_orders(season: Season, cursor: Minute, rows: Size) {
   )
 
   places = ended.map(ending => ending.place) + waiting
-  cells = places.map(place => order_cells(season, place, cursor))
-  columns = order_columns(season)
+  cells = places.map(place => wording.order_cells(season, place, cursor))
+  columns = wording.order_columns(season)
+  least = columns.map(column => least_width(column, columns.has(:canceled)))
   widths = List.filled_by(columns.size, column => {
-    max(columns[column].1, cells.map(row => row[column].size).max() else 0)
+    max(least[column], cells.map(row => row[column].size).max() else 0)
   })
 
   // The crew's name gives up its room to a long figure, which couldn't be read if it were cut off.
-  room = max(crew_width + columns.sum(column => column.1) - widths.sum(), 0)
-  order_row("Crew", room, columns.map(column => "{column.0}"), widths, styles.faint)
+  room = max(crew_width + least.sum() - widths.sum(), 0)
+  order_row("Crew", room, columns.map(column => "{column.title}"), widths, styles.faint)
   for index, place in places {
     order = season.history.queue.orders[place]
     style = if order.has_ended(cursor) {
@@ -169,7 +149,7 @@ fn nearby_orders(season: Season, cursor: Minute, rows: Size) {
       styles.waiting
     }
 
-    order_row(crew_name(order), room, cells[index], widths, style)
+    order_row(wording.crew_name(order), room, cells[index], widths, style)
   }
 }
 
@@ -180,23 +160,4 @@ fn order_row(crew: Str, room: Size, cells: [Text], widths: [Int], style: tui.Sty
       ui.label(cell, style: style, align: :right, width: :fixed(widths[column]))
     }
   })
-}
-
-pub fn crew_name(order: Order) -> Text {
-  if order.crew.is_empty() { "(no name)" } else { order.crew }
-}
-
-// The order at this place in the queue, as it stood at this minute.
-pub fn order_cells(season: Season, place: Size, minute: Minute) -> List<Text> {
-  order = season.history.queue.orders[place]
-  wait = blame.wait_at(season.history, place, minute)
-  var cells: List<Text> = [
-    moment_text(order.time),
-    "{order.received_by(season.history.books, minute)}/{order.blocks}",
-  ]
-  if season.has_cancellations {
-    cells.push("{order.canceled_by(season.history.books, minute)}")
-  }
-
-  cells + [wait.minutes(), wait.short, wait.ice_there].map(minutes => length_text(minutes))
 }
