@@ -4,12 +4,16 @@ import extra/tui { Run }
 import ./blame
 import ./clock { Minute, length_text, moment_text }
 import ./flags { Flag }
+import ./layout { Layout }
 import ./ledger { Ledger, Totals }
 import ./queue
 import ./season { Season }
+import ./shortages { Shortage }
 import ./styles
 import ./wording { OrderColumn }
 
+const headline_rows = 1
+const heading_rows = 1
 const crew_width = 17
 
 // With the crew's name, these fill 80 columns. The others close up to make room for "Canceled".
@@ -22,25 +26,19 @@ table least_width(column: OrderColumn, has_canceled_column: Bool) -> Int {
   :waited or :ice_short or :ice_there | true  => 9
 }
 
-// The readout takes `rows`, and a row more for each time that a line wraps, up to `most_rows`.
-pub fn show(
-  season: Season,
-  cursor: Minute,
-  flag: Size?,
-  shortage: Size?,
-  rows: Size,
-  most_rows: Size,
-) {
-  lines = 2 + Int(flag is not none) + 2 * Int(shortage is not none)
-  order_rows = max(rows - lines, 0)
-  ui.column(height: :at_most(most_rows), () => {
-    ui.styled_text(headline(season, cursor))
-    ui.text(balance(season.history.books.at(cursor)), style: styles.faint)
-    if flag is some(index) {
-      ui.text(flag_text(season.history.books, season.flags[index]), style: styles.flag)
-    }
+// The headline and each note count as one row, even if they wrap, and the orders get the rest.
+pub fn show(season: Season, cursor: Minute, flag: Size?, shortage: Size?, parts: Layout) {
+  books = season.history.books
+  var notes: List<Run> = [Run { text: balance(books.at(cursor)), style: styles.faint }]
+  if flag is some(index) {
+    notes.push(Run { text: flag_text(books, season.flags[index]), style: styles.flag })
+  }
 
-    if shortage is some(index) { explain_shortage(season, index) }
+  if shortage is some(index) { notes += explain_shortage(season, index) }
+  order_rows = max(parts.readout_rows - headline_rows - notes.size, 0)
+  ui.column(height: :at_most(parts.wrapped_readout_rows), () => {
+    ui.styled_text(headline(season, cursor))
+    for note in notes { ui.text(note.text, style: note.style) }
 
     // Lines that wrap may leave fewer rows than these, and the last one mustn't be cut off.
     ui.with_size(height: :fixed(order_rows), (_, room) => nearby_orders(season, cursor, room))
@@ -78,7 +76,7 @@ fn flag_text(books: Ledger, flag: Flag) -> Text {
   "{wording.problem_text(flag.problem, entry)} ({entry.file}, line {entry.line})"
 }
 
-fn explain_shortage(season: Season, index: Size) {
+fn explain_shortage(season: Season, index: Size) -> List<Run> {
   shortage = season.shortages[index]
   length = if shortage.finish is some(finish) {
     "for {length_text(finish - shortage.start)}"
@@ -87,19 +85,17 @@ fn explain_shortage(season: Season, index: Size) {
   }
 
   name = if shortage.is_doubtful { "Doubtful shortage" } else { "Shortage" }
-  ui.text(
-    "{name} {index + 1} of {season.shortages.size}: {moment_text(shortage.start)} {length},"
-      + " up to {shortage.most_lacking.with_noun("block", "blocks")} short",
-    style: styles.short,
-  )
+  text = "{name} {index + 1} of {season.shortages.size}: {moment_text(shortage.start)} {length},"
+    + " up to {shortage.most_lacking.with_noun("block", "blocks")} short"
+  [Run { text, style: styles.short }, explain_fall(shortage)]
+}
 
+fn explain_fall(shortage: Shortage) -> Run {
   fall = shortage.fall
-    else return ui.text("The stock wasn't falling. The orders were more than it held.")
-  ui.text(
-    "Falling since {moment_text(fall.began)} from {fall.from_stock}:"
-      + " +{fall.made} made -{fall.collected} collected -{fall.discarded} discarded",
-    style: styles.falling,
-  )
+    else return Run { text: "The stock wasn't falling. The orders were more than it held." }
+  text = "Falling since {moment_text(fall.began)} from {fall.from_stock}:"
+    + " +{fall.made} made -{fall.collected} collected -{fall.discarded} discarded"
+  Run { text, style: styles.falling }
 }
 
 // The places of up to `most` waiting crews, from the front of the queue. If that would leave out
@@ -122,10 +118,11 @@ fn crews_to_list(season: Season, cursor: Minute, most: Size) -> List<Size> {
 
 // Lists the crews that are waiting. Any rows left over go to the waits that ended last.
 fn nearby_orders(season: Season, cursor: Minute, rows: Size) {
-  if rows < 2 { return }
-  waiting = crews_to_list(season, cursor, most: rows - 1)
+  crew_rows = rows - heading_rows
+  if crew_rows <= 0 { return }
+  waiting = crews_to_list(season, cursor, most: crew_rows)
   ended = season.history.queue.endings[..season.history.queue.ended_by(cursor)].last_items(
-    rows - 1 - waiting.size
+    crew_rows - waiting.size
   )
 
   places = ended.map(ending => ending.place) + waiting

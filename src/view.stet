@@ -4,6 +4,7 @@ import ./app { App, Page }
 import ./chart
 import ./clock
 import ./help
+import ./layout { Layout }
 import ./lists { Listing }
 import ./readout
 import ./season { Season }
@@ -19,7 +20,7 @@ pub fn show(edit app: App, season: Season) {
   })
 
   match app.page {
-    :chart => ui.with_size((_, rows) => chart_page(edit app, season, rows))
+    :chart => ui.with_size((_, rows) => chart_page(edit app, season, Layout.new(rows)))
     :list(listing) => list_page(edit app, season, listing)
     :help => help.show()
   }
@@ -45,31 +46,25 @@ table key_hints(page: Page) -> Str {
   :help    => "Esc back  q quit"
 }
 
-// The title, the legend, the strips and a chart of six rows.
-const least_rows_above = 11
-
-// The readout grows with the screen, and on a short one the strips give way to the chart.
-fn chart_page(edit app: App, season: Season, rows: Size) {
+fn chart_page(edit app: App, season: Season, parts: Layout) {
   shortage = app.shortage_at_cursor(season)
   traced = shortage.map(index => season.shortages[index])
-  ui.row(height: :fixed(1), gap: 1, () => {
+  ui.row(height: :fixed(layout.title_rows), gap: 1, () => {
     ui.label("Ice Made and Taken  {period_text(app.window)}", style: styles.strong, width: :fill)
     flag_badge(season)
   })
 
   ui.styled_text(chart.legend(season, app.pair), wraps: false)
   ui.canvas((edit frame) => chart.draw(edit frame, season, app.window, app.pair, traced))
-  if rows >= 20 {
+  if parts.has_strips {
     ui.canvas(
-      height: :fixed(3),
+      height: :fixed(layout.strip_rows),
       (edit frame) => strips.draw(edit frame, season.history.books, app.window),
     )
   }
 
-  readout_rows = (rows / 3).clamp(4, 14)
-  most_rows = max(readout_rows, rows - least_rows_above)
   flag = app.flag_at_cursor(season)
-  readout.show(season, app.window.cursor, flag, shortage, readout_rows, most_rows)
+  readout.show(season, app.window.cursor, flag, shortage, parts)
 
   movement_keys(edit app, season)
   if ui.is_pressed(:tab) or is_typed("c") { app.pair = app.pair.other() }
