@@ -38,9 +38,7 @@ pub fn Pair.lower(self, totals: Totals) -> Int {
 pub fn Pair.waiting_since(self, season: Season, minute: Minute) -> Minute? {
   match self {
     :ice => season.history.books.oldest_ice(minute)
-    :boats => season.history.queue.waiting_at(season.history.books, minute, most: 1)
-      .first()
-      .map(place => season.history.queue.orders[place].time)
+    :boats => season.history.waiting_since(minute)
   }
 }
 

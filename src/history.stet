@@ -1,5 +1,6 @@
 // What happened, minute by minute: the totals, the orders, and who was short of ice. The waits, the
 // flags and the shortages are all worked out from this.
+import ./clock { Minute }
 import ./ledger { Ledger }
 import ./log { Entry }
 import ./queue { Queue }
@@ -21,4 +22,14 @@ pub fn History.new(take entries: List<Entry>) -> History {
   books = Ledger.new(entries)
   queue = Queue.new(books)
   History { standings: standings.find(books, queue), books, queue }
+}
+
+// The place of the first order that's waiting at the end of this minute.
+pub fn History.front_at(self, minute: Minute) -> Size? {
+  @queue.waiting_at(@books, minute, most: 1).first()
+}
+
+// When the order at the front was placed.
+pub fn History.waiting_since(self, minute: Minute) -> Minute? {
+  @front_at(minute).map(place => @queue.orders[place].time)
 }

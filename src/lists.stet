@@ -35,8 +35,7 @@ pub fn Listing.time_of(self, season: Season, row: Size) -> Minute {
 pub fn Listing.row_near(self, season: Season, cursor: Minute) -> Size {
   row = match self {
     :shortages => season.shortages.partition_point(each => each.start <= cursor) - 1
-    :orders => season.history.queue.waiting_at(season.history.books, cursor, most: 1).first()
-      else (season.history.queue.placed_by(cursor) - 1)
+    :orders => season.history.front_at(cursor) else (season.history.queue.placed_by(cursor) - 1)
     :flags => 0
     :days => (cursor - days.start(season, 0)) / clock.day
   }

@@ -59,10 +59,10 @@ fn headline(season: Season, cursor: Minute) -> List<Run> {
     runs += [gap, Run { text: "Oldest ice {length_text(cursor - made_at)}", style: styles.ice }]
   }
 
-  first = season.history.queue.waiting_at(season.history.books, cursor, most: 1).first()
-    else return runs + [gap, Run { text: "Nobody waiting" }]
+  since =
+    season.history.waiting_since(cursor) else return runs + [gap, Run { text: "Nobody waiting" }]
   count = season.history.queue.waiting_count(season.history.books, cursor)
-  text = "{count} waiting, up to {length_text(cursor - season.history.queue.orders[first].time)}"
+  text = "{count} waiting, up to {length_text(cursor - since)}"
   runs + [gap, Run { text, style: styles.waiting }]
 }
 
