@@ -28,11 +28,17 @@ pub fn Flag.new(books: Ledger, row: Size, take problem: Problem) -> Flag {
 
 pub fn Flag.entry(self, books: Ledger) -> read Entry { books.entries[@row] }
 
+// Whether each flag has its row's minute.
+pub spec fn are_dated(found: [Flag], books: Ledger) -> Bool {
+  every flag in found { books.entries.get(flag.row)?.time == flag.time }
+}
+
 // Negative stocks come first, so that lesser flags can't bury them. They're in time order, and
 // so are the rest.
 pub fn find(history: History) -> List<Flag> {
   claim negative_stocks.are_flagged(result, history.books)
   claim long_waits.are_flagged(result, history)
+  claim are_dated(result, history.books)
 
   negative_stocks.find(history.books) + lesser_flags(history)
 }
@@ -41,6 +47,7 @@ pub fn find(history: History) -> List<Flag> {
 fn lesser_flags(history: History) -> List<Flag> {
   claim every flag in result { flag.problem is not :negative_stock(_, _) }
   claim long_waits.are_flagged(result, history)
+  claim are_dated(result, history.books)
 
   found = collections.find(history)
     + excess_cancellations.find(history.books)

@@ -21,6 +21,7 @@ fn Collection.is_usual(self) -> Bool {
 }
 
 pub fn find(history: History) -> List<Flag> {
+  claim flags.are_dated(result, history.books)
   claim every flag in result { flag.problem is :unrequested(_) | :out_of_turn(_) }
 
   History { books, queue, .. } = history
@@ -44,6 +45,7 @@ pub fn find(history: History) -> List<Flag> {
 }
 
 fn with_no_request(books: Ledger, collections: [Collection]) -> List<Flag> {
+  claim flags.are_dated(result, books)
   claim every flag in result { flag.problem is :unrequested(_) }
 
   collections.filter_map(each => {
@@ -54,6 +56,7 @@ fn with_no_request(books: Ledger, collections: [Collection]) -> List<Flag> {
 
 // A crew that came out even over the whole minute wasn't out of turn.
 fn out_of_turn(books: Ledger, in_one_minute: [Collection]) -> List<Flag> {
+  claim flags.are_dated(result, books)
   claim every flag in result { flag.problem is :out_of_turn(_) }
 
   net = net_by_crew(in_one_minute)

@@ -3,6 +3,7 @@ import ../flags { Flag }
 import ../ledger { Ledger }
 
 pub fn find(books: Ledger) -> List<Flag> {
+  claim flags.are_dated(result, books)
   claim every flag in result { flag.problem is :no_order(_) }
 
   var found = List<Flag>()

@@ -44,6 +44,7 @@ pub spec fn are_flagged(found: [Flag], history: History) -> Bool {
 }
 
 pub fn find(history: History) -> List<Flag> {
+  claim flags.are_dated(result, history.books)
   claim every flag in result {
     any order in history.queue.orders { is_wait_of(flag, history.books, order) }
   }

@@ -44,6 +44,7 @@ pub spec fn are_flagged(found: [Flag], books: Ledger) -> Bool {
 
 // These are in time order.
 pub fn find(books: Ledger) -> List<Flag> {
+  claim flags.are_dated(result, books)
   claim are_flagged(result, books)
   claim every flag in result { flag.problem is :negative_stock(_, _) }
 

@@ -7,6 +7,7 @@ import ../log { Kind }
 // Within a minute, the ledger has the rows in the order that their files were named. So of the rows
 // that are alike, the first is from the earliest file.
 pub fn find(books: Ledger) -> List<Flag> {
+  claim flags.are_dated(result, books)
   claim every flag in result { flag.problem is :repeats(_) }
 
   var by_file = Map<Str, List<Size>>(), start = 0
