@@ -38,8 +38,8 @@
   cancellations come after its requests and collections.
 - Requests of the same minute in different files line up as the files are named.
 - Discards use up the oldest ice, as collections do.
-- Blocks collected with no open request count as wanted on the spot, and are flagged. They never fill a
-  later order. That goes too if the only blocks that were owed are canceled later.
+- Blocks collected with no open request count as wanted on the spot, and never fill a later order.
+  That goes too if the only blocks that were owed are canceled later.
 - After a negative stock, the next blocks made first make up for the missing ones.
 
 ### Cancellations

@@ -1,43 +1,99 @@
 # Ice Made and Taken
 
-A terminal viewer for a harbor ice house's logs. It draws the running totals of blocks made and blocks
-taken. The gap upward is the stock, and the gap across is the age of the oldest ice. Tab swaps in blocks
-requested and collected or canceled, where the gap across is the crews' wait.
+Why do crews wait for ice on some days, while it melts on others? This program helps the manager of a harbor
+ice house to find out. It reads your logs of the blocks that were made, requested, collected and discarded,
+and draws them in a terminal. You can see how long the ice sat and the crews waited, whether a wait was for
+want of ice, and when the stock began to fall before each shortage.
 
-    Ice Made and Taken  17 Aug – 24 Aug 2026                Negative stock: press f
-    ⠒⠒ made  ⠒⠒ taken  ░ stock  ▒ short
-           │               ┊╌ stock falling ╌╌╌╌╌╌╌╌╌╌╌╌╌╌╌╌╌╌╌╌╌╌╌╌╮         ⢀⣀⣤⠤⠤⠴
-           │               ┊                                        ╎▒▒⢀⣀⣤⣤⣖⣚⣩⠟⠁
-      8,000┤               ┊                                   ⣀⣠⠤⠴⠒⢲⠞⠉⠉
-           │               ┊                            ⣀⣠⢤⡴⠒⠛⠛⠓⠒⠒⠒⠚⠉
-           │               ┊                   ⢀⣀⡤⠤⠖⠚⠉⠉⠉⠁⢀⡞         ╎
-           │               ┊            ⢀⣀⣠⠤⠖⠚⠉⠉⣠⠏⠉⠉⠉⠉⠉⠉⠉⠉          ╎
-      7,500┤  315 in stock ┊    ⣀⣠⠤⠴⠒⠋⠉⠉⠉░⣀⣀⣀⣀⣀⡴⠃                   ╎
-           │         ⢀⣀⣀⣀⡤⠤┃⠴⠒⠚⠉⠁░░░░⢠⠞⠉⠉⠉⠁                         ╎
-           │   ⣀⣠⠤⠴⠒⠋⠉░░░░░┃⣠⠤⠤⠤⠤⠤⠤⠤⠴⠋                              ╎
-      7,000┤◀━ 1d 15h 50m ━●⠁                                       ╎
-           └──┴18 Aug───┴19 Aug───┴20 Aug────┴21 Aug───┴22 Aug───┴23 Aug───┴24 Aug──
-        324      ▁▁▃▃▄▅▅▇▇█▄▂▃▃▄▄▅▇▇▇▂   ▂▁▃▃▄▆▂       ▁▁
-      stock ▅▅▆▆██████████████████████▇▇████████▆▄▄▄▆▇▇███▂ ▁▁▃▃▄▆▆▆▄   ▁▁▂▂▄▄▁
-      waits               ···       ····      ····       ··▲       ·▲▲▲▲     ·▲▲▲▲▲▲
-    Wed 19 Aug 05:50  Stock 315  Oldest ice 1d 15h 50m  Nobody waiting
-    7,328 made = 6,230 collected + 783 discarded + 315 in stock
-    Shortage 8 of 13: Sun 23 Aug 07:45 for 6h 15m, up to 89 blocks short
-    Falling since Wed 19 Aug 05:50 from 324: +768 made -991 collected -40 discarded
-    Crew                         Asked Blocks Canceled    Waited Ice short Ice there
-    Nhyira            Mon 17 Aug 09:25    7/7        0       50m       35m       15m
-    Still One God     Wed 19 Aug 05:35    9/9        0       15m        0m       15m
-    ? help  ←→ move  ↑↓ zoom  n p shortage  b trace  Tab swap  s o f d lists  q quit
+## A first morning
 
-## Running it
+The log example.csv has one short morning. Twenty blocks are made on Monday night. On Tuesday, Yaw, Ama and
+Kofi ask for 27 between them, and the next batch comes at 07:00. To open it, run these two commands in this
+folder. You need a UTF-8 terminal of 80 by 24 or more.
 
     stet build
-    tmp/main --demo         # a made-up season
-    tmp/main example.csv    # one short morning
-    tmp/main --checked 2026-08-04 log.csv    # without the flags that you've already checked
+    tmp/main example.csv
 
-Name as many logs as you have, and they're merged by time. The program only reads them. It needs a UTF-8
-terminal, and is laid out for 80 by 24 or more.
+**Press `p`** to go to the previous shortage. A shortage is a stretch of time in which some crew is waiting
+and there's too little ice for its order. At 80 by 24, that one key gives this screen:
+
+    Ice Made and Taken  3 Aug – 4 Aug 2026
+    ⠒⠒ made  ⠒⠒ taken  ░ stock  ▒ short
+         50┤                                stock falling ╭╌╌╌┊             ⢸⠉⠉⠉⠉
+           │                                              ╎   ┊             ⢸░░░░
+         40┤                                              ╎   ┊             ⢸░░░░
+           │                                              ╎   ┊             ⢸░░░░
+         30┤                                              ╎   ┊      ▒▒▒▒▒▒▒⢸░░░⡏
+         20┤⣀⣀⣀⣀⣀⣀⣀⣀⣀⣀⣀⣀⣀⣀⣀⣀⣀⣀⣀⣀⣀⣀⣀⣀⣀⣀⣀⣀⣀⣀⣀⣀⣀⣀⣀⣀⣀⣀⣀⣀⣀⣀⣀⣀⣀⣀⣀⣀⣀⣀┃⣀⣀⣀⣀⣀⣀⣀⣀⣀⣀⣀⣀⣀⣸⣀⣸⠉⠁
+           │⡇░░░░░░░░░░░░░░░░░░░░░░░░░░░░░░░░░░░░░ 6 in stock ┃⢸
+         10┤━━━━━━━━━━━━━━━━━━━━━━ 7h 00m ━━━━━━━━━━━━━━━━━━━━●⠉
+           │⡇░░░░░░░░░░░░░░░░░░░░░░░░░░░░░░░░░░░░░░░░░░░░░⢸   ┊
+          0┤⣇⣀⣀⣀⣀⣀⣀⣀⣀⣀⣀⣀⣀⣀⣀⣀⣀⣀⣀⣀⣀⣀⣀⣀⣀⣀⣀⣀⣀⣀⣀⣀⣀⣀⣀⣀⣀⣀⣀⣀⣀⣀⣀⣀⣀⣀⣸   ┊
+           └┴22:00────────┴4 Aug────────┴02:00─────────┴04:00────────┴06:00─────────
+         30 ▃▃▃▃▃▃▃▃▃▃▃▃▃▃▃▃▃▃▃▃▃▃▃▃▃▃▃▃▃▃▃▃▃▃▃▃▃▃▃▃▃▃▃▃▃▃                   █▆▆▄
+      stock ██████████████████████████████████████████████▅▅▄▄▄              ████
+      waits                                            ····   ▲▲▲▲▲▲▲▲▲▲▲▲▲▲▲····
+    Tue 4 Aug 05:00  Stock 6  Oldest ice 7h 00m  1 waiting, up to 0m
+    20 made = 12 collected + 2 discarded + 6 in stock
+    Shortage 1 of 1: Tue 4 Aug 05:00 for 2h 00m, up to 9 blocks short
+    Falling since Tue 4 Aug 04:30 from 20: +0 made -12 collected -2 discarded
+    Crew                         Asked    Blocks      Waited   Ice short   Ice there
+    Yaw                Tue 4 Aug 04:00     12/12         30m          0m         30m
+    Ama                Tue 4 Aug 05:00      0/10          0m          0m          0m
+    ? help  ←→ move  ↑↓ zoom  n p shortage  b trace  Tab swap  s o f d lists  q quit
+
+The upper curve counts the blocks made so far, and the lower one counts those taken, whether they were
+collected or discarded. The cursor is the ●. From there, the gap upward is the stock, which is 6 blocks, and
+the gap across is the age of the oldest ice, which is 7 hours. Below the chart, the "stock" strip shows the
+stock as bars. The "waits" strip has ▲ where a crew was short of ice, and · where one waited with enough.
+The lines under the strips are the readout, which gives the figures for the cursor's minute. It says that
+the shortage began at 05:00, when Ama asked for 10 blocks, and lasted two hours.
+
+**Press `b`** to go back to when the stock began falling. The readout now says "Tue 4 Aug 04:30" and
+"Stock 8". The store had held 20 blocks all night. Then Yaw collected 12, and 2 were discarded, and none
+were made before Ama came.
+
+**Press `o`** to list the orders. "Blocks" is how many the order got, out of those that it asked for.
+
+    Crew                                    Asked Blocks Waited Ice short Ice there
+    Yaw                           Tue 4 Aug 04:00  12/12    30m        0m       30m
+    Ama                           Tue 4 Aug 05:00  10/10 2h 15m    2h 00m       15m
+    Kofi                          Tue 4 Aug 06:00    5/5 1h 30m    1h 00m       30m
+
+- **Ice short** is the part of a wait in which the stock couldn't cover the rest of that order and the
+  orders ahead of it in the queue. Only this part is blamed on shortage.
+- **Ice there** is the rest of the wait, which may have gone on loading, paying or turning up.
+
+**Press `s`** to list the shortages.
+
+              Began Lasted Short by Crews lost   Falling since From
+    Tue 4 Aug 05:00 2h 00m        9     3h 00m Tue 4 Aug 04:30   20
+
+- **Short by** is the most blocks that were lacking at once, and **From** is the stock before it fell.
+- **Crews lost** is a time. It adds up the "Ice short" of all the orders during the shortage, which here is
+  two hours for Ama and one for Kofi. It isn't a number of crews, and it isn't the days' "Lost".
+- A shortage is marked **doubtful** if the logs make the stock negative at some time during it. That can't
+  really happen, so the ice may have been there and not written down. This one isn't doubtful.
+
+**Press `d`** to list the days.
+
+    Day        Made Collected Discarded Canceled Lost Ice short Ice there
+    Mon 3 Aug    20         0         0        0    0        0m        0m
+    Tue 4 Aug    30        27         2        0    0    3h 00m    1h 15m
+
+So there was enough ice in all, but it came at the wrong time. The first batch sat for six and a half hours
+before any was collected, and the second came two hours after Ama needed it. **Press `q`** to quit.
+
+## Your own season
+
+    tmp/main plant.csv sales.csv             # your own logs
+    tmp/main --checked 2026-08-04 log.csv    # without the flags that you've already checked
+    tmp/main --demo                          # a made-up season, to practice on
+
+Name as many logs as you have, and they're merged by time. The program only reads them. First press `f` for
+the flags, which are rows that may be mistakes, since one mistake can spoil every figure after it. Then
+press `d`, and compare the days that have much "Discarded" with those that have much "Ice short". Press
+Enter on a day to see it on the chart, `n` for the next shortage, and `b` for where that began.
 
 | Keys | What they do |
 |-|-|
@@ -49,9 +105,12 @@ terminal, and is laid out for 80 by 24 or more.
 | `,` `.` | Go to the previous or next row of the logs |
 | `p` `n` | Go to the previous or next shortage |
 | `b` | Trace a shortage back to when the stock began falling, and return |
-| Tab | Swap the ice's curves and the boats' |
+| Tab or `c` | Swap the ice's curves and the boats' |
 | `s` `o` `f` `d` | List the shortages, orders, flags or days. Enter goes to one, and Esc goes back |
-| `?` `q` | Help, and quit |
+| `?` `q` | Show the help, and quit |
+
+The boats' curves count the blocks requested, and those collected or canceled. There the gap upward is the
+ice that's owed, and the gap across is how long the first crew in the queue has waited.
 
 ## The logs
 
@@ -66,6 +125,9 @@ A log is a CSV file in UTF-8, as a spreadsheet saves it. The rows may be in any 
 The events are `made`, `requested`, `collected`, `discarded` and `canceled` (or `cancelled`). `crew` is
 optional, and other columns are ignored. The store starts empty, so write any opening stock as a `made`
 row. NOTES.md has the finer rules.
+
+**Write numbers without commas.** A row that ends in `made,1,200` is read as 1 block for a crew called
+"200", and nothing flags it.
 
 A date may also have slashes, as in 04/08/2026 or 4/8/2026, and one file may have both forms. It's always
 day first, with a four-digit year. Month first is never read: 08/13/2026 is refused, and 08/04/2026 is
@@ -93,13 +155,24 @@ A cancellation takes from its crew's latest request first, and only what that cr
 goes by the names on the rows, so write the name on the request, the collections and the cancellation.
 All the rows with no name count as one crew's, so **without names the wrong order may be cut.**
 
-## The days
+**A missing or misspelled name can make a cancellation cut an old order.** Say that Ama's collection on
+Monday has no name, and her request on Tuesday is written "Amma". If Ama then cancels, it's Monday's order
+that's cut, though it was filled, and Tuesday's stays open.
+
+**Mend a mistyped request in its own row,** since a canceled row can count as a lost sale. If 100 was typed
+for 10 with 50 in stock, canceling 90 shows as 90 blocks lost.
+
+## The days and the waits
 
 `d` lists every day from the first row's to the last's, above a line of season totals. Enter shows a day
 on the chart.
 
-- **Lost** is the part of **Canceled** whose order was short of ice when the crew gave up.
+- **Lost** counts the blocks of lost sales. It's the part of **Canceled** whose order was short of ice when
+  the crew gave up.
 - **Ice short** and **Ice there** add up all the crews' waiting in that day. A wait is split at midnight.
+
+**Waits count by order, so a crew with two orders counts twice.** That goes for the days, for "Crews lost"
+and for the readout, where "2 waiting" may be one crew.
 
 ## Traces
 
@@ -117,7 +190,13 @@ The title bar says when there's something to check, and `f` lists it, with any n
 negative stock isn't the only flag, the bar counts them all, as in "Negative stock, 2 flags: f". A flag
 never changes a total, a wait or its blame.
 
-- **"Collected by Kofi, credited to Ama."** Blocks always go to the front of the line, whoever took them,
+- **"Stock is -20 at worst, until Tue 4 Aug 02:00"** means that the logs have more ice gone than was made,
+  as when a batch wasn't logged. **After such a batch, the stock stays too low even once it's above zero.**
+  Later shortages may be false, and they aren't marked doubtful. Add the batch to the log.
+- **"No request for 10 blocks collected"** means that no order was waiting for those blocks. A request
+  that's timed after its collection raises this flag, even if it's only a minute late. That request then
+  waits for ice that has already gone, and **can make up a shortage.** Correct its time.
+- **"Collected by Kofi, credited to Ama."** Blocks always go to the front of the queue, whoever took them,
   and only pass over those that are canceled. Crews that are served in one minute may be written in any
   order: a row isn't flagged if, over that whole minute, its crew is credited with at least as many blocks
   as it collected.
@@ -158,7 +237,8 @@ and that flag is dated last night.
 
 ## What's proved
 
-These rules hold for any logs, at every minute. The proofs have three limits:
+The compiler proves that the rules below hold for any logs, at every minute, where a test only tries some
+logs. The proofs have three limits:
 
 - They start at the rows that were read, and stop at the figures. Reading the logs and the `--checked`
   date is only tested, and so is putting the right figure on the screen.
@@ -167,7 +247,7 @@ These rules hold for any logs, at every minute. The proofs have three limits:
   the crew has collected. What's owed, the waits, the shortages and the lost sales all rest on that.
 - They don't rule out a crash.
 
-The rules:
+These are the rules:
 
 - **Totals.** No row is lost or counted twice. Blocks made, requested, collected and discarded are the sums
   of the rows so far, and blocks made equal blocks collected, discarded and in stock. What's owed is exact,
@@ -182,7 +262,7 @@ The rules:
 - **Checked days.** `--checked` changes no total, wait or blame. It leaves out exactly the flags of waits
   that had ended by then, and the other flags dated that day or earlier, except repeats and negative
   stocks. The rest keep their order, and the count of those left out is exact.
-- **The line.** Every request for ice has a place, in time order, and as written within a minute. An order
+- **The queue.** Every request for ice has a place, in time order, and as written within a minute. An order
   is credited with nothing before it's placed, or until the orders ahead have all that they don't cancel.
   So a wait goes by who is credited, which may not be who took the ice.
 - **Orders.** Each block of an order is exactly one of credited, canceled or still owed, and one that's
@@ -202,7 +282,7 @@ The rules:
   reached again before the shortage. It never stops short of a higher stock when only an empty store lies
   between them. The blocks made, collected and discarded during the fall match the rows.
 - **The readout's crews.** If there's a row for any crew, the first that's short of ice is chosen, and the
-  waiting crews above the last row are the front of the line. That those rows fit the screen is only tested.
+  waiting crews above the last row are the front of the queue. That those rows fit the screen is only tested.
 - **The cursor** stays within the logs and within the stretch of time that's shown, and each minute of
   that stretch falls in one of the chart's columns.
 
@@ -210,7 +290,7 @@ The rules:
 
 A slow model moves one block and one minute at a time. It's compared with the program on generated logs,
 some of 25 minutes, some of five days with crews named, and some with a crowd at midnight. That checks the
-figures above a second way, and is the main check on these:
+figures above a second way, and is the main check on the following:
 
 - Which requests a cancellation cuts, and by how much.
 - The flags for a collection that's out of turn or has no request, for a cancellation with no order, and
@@ -221,5 +301,6 @@ figures above a second way, and is the main check on these:
 - Where `n` and `b` go, and which flag Enter shows.
 
 Reading and merging the files, both forms of date, writing times, the curves, the stock's bars, the title
-bar, what the screens say of checked flags and the other keys have their own tests, and no proofs. A script
-runs the built program on logs of 200,000 rows. Nothing checks the other colors.
+bar, what the screens say of checked flags and the other keys have their own tests, and no proofs. So does
+the walk through example.csv above. A script runs the built program on logs of 200,000 rows. Nothing checks
+the other colors.

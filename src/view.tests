@@ -5,6 +5,24 @@ import ./model
 import ./screens { Screen, down, home, left, page_down, page_up, right, up }
 import ./words
 
+test "the walk through example.csv goes as README.md says" {
+  var screen = Screen(season_of(short_morning))
+  expect screen.press("p").contains("Tue 4 Aug 05:00 Stock 6 Oldest ice 7h 00m 1 waiting, up to 0m")
+  expect screen.press("b").contains("Tue 4 Aug 04:30 Stock 8 ")
+  expect screen.press("o").lines()[1..5] == [
+    "Crew Asked Blocks Waited Ice short Ice there",
+    "Yaw Tue 4 Aug 04:00 12/12 30m 0m 30m",
+    "Ama Tue 4 Aug 05:00 10/10 2h 15m 2h 00m 15m",
+    "Kofi Tue 4 Aug 06:00 5/5 1h 30m 1h 00m 30m",
+  ]
+  expect screen.press("s").lines()[1..3] == [
+    "Began Lasted Short by Crews lost Falling since From",
+    "Tue 4 Aug 05:00 2h 00m 9 3h 00m Tue 4 Aug 04:30 20",
+  ]
+  expect screen.press("d").lines()[2..4]
+    == ["Mon 3 Aug 20 0 0 0 0 0m 0m", "Tue 4 Aug 30 27 2 0 0 3h 00m 1h 15m"]
+}
+
 test "the title follows the zoom" {
   screen = Screen(season_of(short_morning))
   expect screen.text().contains("3 Aug – 4 Aug 2026")
